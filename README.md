@@ -1,0 +1,3 @@
+# unearth
+
+Recovers a readable rule table from decision code that can only be called. SPEC.md describes it.
