@@ -1,0 +1,97 @@
+// The fields that the old code reads, its inputs, and regions of those inputs.
+
+pub type Value = number(Int) | category(Text)
+
+// One value for each field, in the order of the fields.
+pub type Input = List<Value>
+
+// Some of one field's values. A range includes both of its ends.
+pub type Condition = between(Int, Int) | one_of(List<Text>)
+
+pub fn Condition.allows(self, value: Value) -> Bool {
+  match self {
+    :between(low, high) => value is :number(number) and low <= number <= high
+    :one_of(names) => value is :category(name) and names.has(name)
+  }
+}
+
+// The inputs that meet one condition for each field.
+pub data Region { conditions: List<Condition> }
+
+pub fn Region.has(self, input: [Value]) -> Bool {
+  if input.size != @conditions.size { return false }
+  for field, condition in @conditions {
+    if not condition.allows(input[field]) { return false }
+  }
+
+  true
+}
+
+pub data Field { name: Text, values: Condition }
+
+// A whole number from low to high, including both.
+pub fn Field.number(name: Str, low: Int, high: Int) -> Field {
+  Field { name, values: :between(low, high) }
+}
+
+// One of a list of names, whose order only affects how they're shown.
+pub fn Field.category(name: Str, take values: List<Text>) -> Field {
+  Field { name, values: :one_of(values) }
+}
+
+// Every input that the fields allow.
+pub fn whole(fields: [Field]) -> Region { Region { conditions: fields.map(field => field.values) } }
+
+pub type BadField = repeated_name(Text) | no_values(Text) | repeated_value(field: Text, value: Text)
+
+pub BadField is Shown {
+  fn text(self) -> Text {
+    match self {
+      :repeated_name(field) => "two fields are named {field}"
+      :no_values(field) => "the field {field} has no values"
+      :repeated_value(field, value) => "the field {field} lists {value} twice"
+    }
+  }
+}
+
+pub fn check_fields(fields: [Field]) fails BadField {
+  if first_repeat(fields.map(field => field.name)) is some(name) { fail :repeated_name(name) }
+  for field in fields {
+    match field.values {
+      :between(low, high) => if low > high { fail :no_values(field.name) }
+      :one_of(names) => {
+        if names.is_empty() { fail :no_values(field.name) }
+        if first_repeat(names) is some(name) { fail :repeated_value(field.name, name) }
+      }
+    }
+  }
+}
+
+fn first_repeat(names: [Text]) -> Text? {
+  var seen = Set<Text>()
+  for name in names {
+    if seen.has(name) { return name }
+    seen.add(name)
+  }
+
+  none
+}
+
+pub type BadInput = wrong_size(expected: Int, found: Int) | not_allowed(field: Text, value: Value)
+
+pub BadInput is Shown {
+  fn text(self) -> Text {
+    match self {
+      :wrong_size(expected, found) => "an input needs {expected} values, but this one has {found}"
+      :not_allowed(field, :number(number)) => "the field {field} can't be the number {number}"
+      :not_allowed(field, :category(name)) => "the field {field} can't be the category {name}"
+    }
+  }
+}
+
+pub fn check_input(fields: [Field], input: [Value]) fails BadInput {
+  if input.size != fields.size { fail :wrong_size(fields.size, input.size) }
+  for at, field in fields {
+    if not field.values.allows(input[at]) { fail :not_allowed(field.name, input[at]) }
+  }
+}
