@@ -2,6 +2,7 @@
 
 pub module
 
+import ./core/evidence { Evidence }
 import ./core/space
 
 pub type Field = space.Field
@@ -11,3 +12,26 @@ pub type Condition = space.Condition
 pub type Region = space.Region
 pub type BadField = space.BadField
 pub type BadInput = space.BadInput
+pub type Observation = evidence.Observation
+pub type Conflict = evidence.Conflict
+
+// One attempt to recover a table. It never calls the old code itself.
+pub type Study { pub readonly fields: List<Field>, evidence: Evidence }
+
+pub fn Study.new(take fields: List<Field>) -> Study fails BadField {
+  space.check_fields(fields)
+  Study { fields, evidence: Evidence.new() }
+}
+
+// Records what the old code answered. Recording the same answer again changes nothing, and a
+// different answer is kept beside the first as a conflict.
+pub fn Study.record(edit self, input: [Value], outcome: Str) fails BadInput {
+  space.check_input(@fields, input)
+  @evidence.add(input, outcome)
+}
+
+// Every distinct observation, in the order that their inputs were first recorded.
+pub fn Study.observations(self) -> List<Observation> { @evidence.observations() }
+
+// The inputs that have given more than one outcome.
+pub fn Study.conflicts(self) -> List<Conflict> { @evidence.conflicts() }

@@ -1,0 +1,36 @@
+// What the old code has been seen to do.
+
+import ./space { Input, Value }
+
+pub data Observation { input: Input, outcome: Text }
+
+// An input that gave different outcomes, so the old code depends on something besides the fields.
+// The outcomes are in the order that they were first seen.
+pub data Conflict { input: Input, outcomes: List<Text> }
+
+pub type Evidence { pub readonly outcomes: Map<Input, List<Text>> }
+
+pub fn Evidence.new() -> Evidence { Evidence { outcomes: Map() } }
+
+pub fn Evidence.add(edit self, input: [Value], outcome: Str) {
+  @outcomes.get_or_insert(copy input, []).push_unique(outcome)
+}
+
+// Every distinct observation, in the order that their inputs were first seen.
+pub fn Evidence.observations(self) -> List<Observation> {
+  var found = List<Observation>()
+  for input, outcomes in @outcomes {
+    for outcome in outcomes { found.push(Observation { input, outcome }) }
+  }
+
+  found
+}
+
+pub fn Evidence.conflicts(self) -> List<Conflict> {
+  var found = List<Conflict>()
+  for input, outcomes in @outcomes {
+    if outcomes.size > 1 { found.push(Conflict { input, outcomes }) }
+  }
+
+  found
+}
