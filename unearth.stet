@@ -3,7 +3,9 @@
 pub module
 
 import ./core/evidence { Evidence }
+import ./core/reports
 import ./core/space
+import ./core/tables
 
 pub type Field = space.Field
 pub type Value = space.Value
@@ -14,6 +16,10 @@ pub type BadField = space.BadField
 pub type BadInput = space.BadInput
 pub type Observation = evidence.Observation
 pub type Conflict = evidence.Conflict
+pub type Decision = tables.Decision
+pub type Row = tables.Row
+pub type Table = tables.Table
+pub type Report = reports.Report
 
 // One attempt to recover a table. It never calls the old code itself.
 pub type Study { pub readonly fields: List<Field>, evidence: Evidence }
@@ -35,3 +41,6 @@ pub fn Study.observations(self) -> List<Observation> { @evidence.observations() 
 
 // The inputs that have given more than one outcome.
 pub fn Study.conflicts(self) -> List<Conflict> { @evidence.conflicts() }
+
+// Works out the best table for what has been recorded so far. It can be called at any time.
+pub fn Study.report(self) -> Report { reports.report(@fields, @evidence) }

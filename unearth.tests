@@ -20,3 +20,32 @@ test "bad fields and inputs are refused, and nothing is recorded" {
   expect study.record([:number(100)], "no") fails :not_allowed("age", :number(100))
   expect study.observations().is_empty()
 }
+
+fn row(take conditions: List<Condition>, outcome: Str) -> Row {
+  Row { region: Region { conditions }, decision: :always(outcome) }
+}
+
+test "with nothing recorded, the one row has no outcome" {
+  report = Study.new(ages()).report()
+  expect report.table.rows.size == 1 and report.table.decide([:number(5)]) == :unknown
+  expect report.table.decide([:number(100)]) is none
+}
+
+test "a threshold is guessed halfway between seeds" {
+  var study = Study.new(ages())
+  for age in [2, 10] { study.record([:number(age)], "child") }
+  study.record([:number(30)], "adult")
+
+  report = study.report()
+  expect report.table.rows == [row([:between(0, 20)], "child"), row([:between(21, 99)], "adult")]
+  expect report.support.map(seen => seen.size) == [2, 1]
+}
+
+test "seeds that behave alike are grouped" {
+  var study = Study.new([Field.category("day", ["fri", "sat", "sun", "mon"])])
+  for day in ["mon", "fri"] { study.record([:category(day)], "open") }
+  for day in ["sun", "sat"] { study.record([:category(day)], "shut") }
+
+  expect study.report().table.rows
+    == [row([:one_of(["fri", "mon"])], "open"), row([:one_of(["sat", "sun"])], "shut")]
+}

@@ -2,6 +2,21 @@
 
 pub type Value = number(Int) | category(Text)
 
+// Panics if the value is a category.
+pub fn Value.as_number(self) -> Int {
+  :number(number) = self else panic("the value is a category, and not a number")
+  number
+}
+
+// Panics if the value is a number.
+pub fn Value.as_category(self) -> Str {
+  :category(name) = self else panic("the value is a number, and not a category")
+  name
+}
+
+// Rounds down, so the result is less than high unless the two are equal.
+pub fn halfway(low: Int, high: Int) -> Int { Int((i128(low) + i128(high)) >> 1) }
+
 // One value for each field, in the order of the fields.
 pub type Input = List<Value>
 
@@ -25,6 +40,12 @@ pub fn Region.has(self, input: [Value]) -> Bool {
   }
 
   true
+}
+
+pub fn Region.replacing(self, field: Size, take condition: Condition) -> Region {
+  var conditions = copy @conditions
+  conditions[field] = condition
+  Region { conditions }
 }
 
 pub data Field { name: Text, values: Condition }

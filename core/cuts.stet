@@ -1,0 +1,38 @@
+// A yes-or-no test of one field, which divides a region in two.
+
+import ./space { Condition, Region, Value }
+
+pub type Test = at_most(Int) | among(Set<Text>)
+
+pub data Cut { field: Size, test: Test }
+
+pub fn Test.passes(self, value: Value) -> Bool {
+  match self {
+    :at_most(limit) => value is :number(number) and number <= limit
+    :among(names) => value is :category(name) and names.has(name)
+  }
+}
+
+pub fn Cut.passes(self, input: [Value]) -> Bool { @test.passes(input[@field]) }
+
+// Returns the values that pass the test, and the rest.
+pub fn Test.divide(self, condition: Condition) -> (Condition, Condition) {
+  match (self, condition) {
+    (:at_most(limit), :between(low, high)) if low <= limit < high => {
+      (:between(low, limit), :between(limit + 1, high))
+    }
+    (:among(chosen), :one_of(names)) => {
+      (
+        :one_of(names.filter(name => chosen.has(name))),
+        :one_of(names.filter(name => not chosen.has(name))),
+      )
+    }
+    else => panic("a test is made from the values of the condition that it divides")
+  }
+}
+
+// Returns the inputs that pass the test, and the rest.
+pub fn Cut.divide(self, region: Region) -> (Region, Region) {
+  (passing, rest) = @test.divide(region.conditions[@field])
+  (region.replacing(@field, passing), region.replacing(@field, rest))
+}

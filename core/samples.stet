@@ -1,0 +1,19 @@
+// The observations that the table is learned from.
+
+import ./evidence { Evidence }
+import ./space { Input }
+
+// An input that has given just one outcome. The label numbers that outcome, for counting.
+pub data Sample { input: Input, outcome: Text, label: Size }
+
+// Leaves out the conflicts, which say nothing reliable about the inputs around them.
+pub fn undisputed(evidence: Evidence) -> List<Sample> {
+  var samples = List<Sample>(), labels = Map<Text, Size>()
+  for input, outcomes in evidence.outcomes {
+    [outcome] = outcomes else continue
+    label = labels.get_or_insert(outcome, labels.size)
+    samples.push(Sample { input, outcome, label })
+  }
+
+  samples
+}

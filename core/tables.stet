@@ -1,0 +1,16 @@
+// The rule table, as plain data.
+
+import ./space { Field, Region, Value }
+
+pub type Decision =
+  | always(Text)
+  | unknown  // Nothing has been observed that could suggest an outcome.
+
+pub data Row { region: Region, decision: Decision }
+
+pub data Table { fields: List<Field>, rows: List<Row> }
+
+// Returns none for an input that the fields don't allow.
+pub fn Table.decide(self, input: [Value]) -> Decision? {
+  (try @rows.first_where(row => row.region.has(input))).decision
+}

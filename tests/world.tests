@@ -1,0 +1,62 @@
+// A world that's small enough to check every input, and the rules of NOTES.md in plain terms. The
+// checks read the report as data, and call none of the package's own tests.
+
+import unearth { Field, Input, Observation, Region, Report, Value }
+
+pub type Coordinate = Int where -2 <= it <= 2
+pub type Color = red | green | blue
+pub type Outcome = a | b | c
+pub data Spot { x: Coordinate, color: Color, y: Coordinate }
+
+pub fn fields() -> List<Field> {
+  [
+    Field.number("x", -2, 2),
+    Field.category("color", ["red", "green", "blue"]),
+    Field.number("y", -2, 2),
+  ]
+}
+
+pub fn Spot.input(self) -> Input { [:number(@x), :category(@color.name), :number(@y)] }
+
+pub fn all_inputs() -> List<Input> {
+  var inputs = List<Input>()
+  for x in -2..=2 {
+    for color in Color.all {
+      for y in -2..=2 { inputs.push(Spot { x, color, y }.input()) }
+    }
+  }
+
+  inputs
+}
+
+pub fn is_inside(input: [Value], region: Region) -> Bool {
+  for field, value in input {
+    is_met = match (region.conditions[field], value) {
+      (:between(low, high), :number(number)) => number >= low and number <= high
+      (:one_of(names), :category(name)) => names.count(each => each == name) == 1
+      else => false
+    }
+
+    if not is_met { return false }
+  }
+
+  true
+}
+
+// `log` has each distinct observation that was recorded.
+pub fn check_report(report: Report, log: [Observation]) {
+  rows = report.table.rows
+  inputs = all_inputs()
+  for input in inputs { expect rows.count(row => is_inside(input, row.region)) == 1 }
+  for seen in log {
+    expect report.table.decide(seen.input) == :always(seen.outcome)
+  }
+
+  expect report.support.size == rows.size
+  for at, row in rows {
+    expect inputs.any(input => is_inside(input, row.region))
+    inside = log.filter(seen => is_inside(seen.input, row.region))
+    expect report.support[at].size == inside.size
+      and inside.all(seen => report.support[at].has(seen))
+  }
+}
