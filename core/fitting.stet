@@ -1,6 +1,7 @@
 // Makes the rows that agree with the evidence.
 
 import ./evidence { Evidence }
+import ./merging
 import ./parts { Part }
 import ./samples { Sample, undisputed }
 import ./space { Region }
@@ -8,7 +9,17 @@ import ./tables { Row }
 
 pub fn fit(whole: Region, evidence: Evidence) -> List<Row> {
   known = undisputed(evidence)
-  parts.partition(whole, known).map(part => row_of(part, known))
+  var rows = merging.merge(whole, parts.partition(whole, known).map(part => row_of(part, known)))
+  rows.sort_by(row => reading_order(whole, row.region))
+  rows
+}
+
+// Sorts by where the first field's values start, and then by the second's, and so on.
+fn reading_order(whole: Region, region: Region) -> List<Int> {
+  List.filled_by(
+    whole.conditions.size,
+    field => whole.conditions[field].position(region.conditions[field].first()),
+  )
 }
 
 fn row_of(part: Part, known: [Sample]) -> Row {

@@ -30,6 +30,21 @@ pub fn Condition.allows(self, value: Value) -> Bool {
   }
 }
 
+pub fn Condition.first(self) -> Value {
+  match self {
+    :between(low, _) => :number(low)
+    :one_of(names) => :category(names[0])
+  }
+}
+
+// A number that puts this condition's values in order.
+pub fn Condition.position(self, value: Value) -> Int {
+  match self {
+    :between(_, _) => value.as_number()
+    :one_of(names) => names.find(value.as_category()) else panic("the condition allows the value")
+  }
+}
+
 // The inputs that meet one condition for each field.
 pub data Region { conditions: List<Condition> }
 
