@@ -49,3 +49,16 @@ test "seeds that behave alike are grouped" {
   expect study.report().table.rows
     == [row([:one_of(["fri", "mon"])], "open"), row([:one_of(["sat", "sun"])], "shut")]
 }
+
+test "an input with two answers gets a row of its own, and doesn't sway its neighbors" {
+  var study = Study.new(ages())
+  study.record([:number(10)], "yes")
+  study.record([:number(50)], "no")
+  study.record([:number(50)], "yes")
+
+  expect study.report().table.rows == [
+    row([:between(0, 49)], "yes"),
+    Row { region: Region { conditions: [:between(50, 50)] }, decision: :varies(["no", "yes"]) },
+    row([:between(51, 99)], "yes"),
+  ]
+}

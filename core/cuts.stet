@@ -36,3 +36,22 @@ pub fn Cut.divide(self, region: Region) -> (Region, Region) {
   (passing, rest) = @test.divide(region.conditions[@field])
   (region.replacing(@field, passing), region.replacing(@field, rest))
 }
+
+// Returns a cut right next to an input in the region, or none if the region has no other input.
+pub fn beside(input: [Value], region: Region) -> Cut? {
+  for field, condition in region.conditions {
+    match condition {
+      :between(low, high) => {
+        number = input[field].as_number()
+        if low < number { return Cut { field, test: :at_most(number - 1) } }
+        if number < high { return Cut { field, test: :at_most(number) } }
+      }
+      :one_of(names) => {
+        name: Text = input[field].as_category()
+        if names.any(other => other != name) { return Cut { field, test: :among(Set.of([name])) } }
+      }
+    }
+  }
+
+  none
+}

@@ -1,6 +1,7 @@
 // Makes the rows that agree with the evidence.
 
-import ./evidence { Evidence }
+import ./cuts
+import ./evidence { Conflict, Evidence }
 import ./merging
 import ./parts { Part }
 import ./samples { Sample, undisputed }
@@ -10,6 +11,7 @@ import ./tables { Row }
 pub fn fit(whole: Region, evidence: Evidence) -> List<Row> {
   known = undisputed(evidence)
   var rows = merging.merge(whole, parts.partition(whole, known).map(part => row_of(part, known)))
+  for conflict in evidence.conflicts() { isolate(edit rows, conflict) }
   rows.sort_by(row => reading_order(whole, row.region))
   rows
 }
@@ -25,4 +27,20 @@ fn reading_order(whole: Region, region: Region) -> List<Int> {
 fn row_of(part: Part, known: [Sample]) -> Row {
   first = part.members.first() else return Row { region: part.region, decision: :unknown }
   Row { region: part.region, decision: :always(known[first].outcome) }
+}
+
+// Gives a conflict's input a row of its own. The rest of the row that it was in keeps its decision.
+fn isolate(edit rows: List<Row>, conflict: Conflict) {
+  at = rows.find_where(row => row.region.has(conflict.input))
+    else panic("the rows cover every input")
+  Row { region, decision } = rows.swap_remove(at)
+  var around = region
+  while cuts.beside(conflict.input, around) is some(cut) {
+    (passing, rest) = cut.divide(around)
+    (near, far) = if cut.passes(conflict.input) { (passing, rest) } else { (rest, passing) }
+    rows.push(Row { region: far, decision })
+    around = near
+  }
+
+  rows.push(Row { region: around, decision: :varies(conflict.outcomes) })
 }

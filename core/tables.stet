@@ -4,7 +4,8 @@ import ./space { Field, Region, Value }
 
 pub type Decision =
   | always(Text)
-  | unknown  // Nothing has been observed that could suggest an outcome.
+  | varies(List<Text>)  // The row is a single input, which has given each of these outcomes.
+  | unknown             // Nothing has been observed that could suggest an outcome.
 
 pub data Row { region: Region, decision: Decision }
 

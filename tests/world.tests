@@ -1,7 +1,7 @@
 // A world that's small enough to check every input, and the rules of NOTES.md in plain terms. The
 // checks read the report as data, and call none of the package's own tests.
 
-import unearth { Field, Input, Observation, Region, Report, Value }
+import unearth { Conflict, Field, Input, Observation, Region, Report, Value }
 
 pub type Coordinate = Int where -2 <= it <= 2
 pub type Color = red | green | blue
@@ -48,9 +48,23 @@ pub fn check_report(report: Report, log: [Observation]) {
   rows = report.table.rows
   inputs = all_inputs()
   for input in inputs { expect rows.count(row => is_inside(input, row.region)) == 1 }
-  for seen in log {
-    expect report.table.decide(seen.input) == :always(seen.outcome)
+
+  var conflicts = List<Conflict>()
+  for input in inputs {
+    outcomes = log.filter(seen => seen.input == input).map(seen => seen.outcome)
+    decision = report.table.decide(input) else panic("an input has no row")
+    match outcomes {
+      [] => expect decision is :always(_) | :unknown
+      [outcome] => expect decision == :always(outcome)
+      else => {
+        expect decision == :varies(outcomes)
+        conflicts.push(Conflict { input, outcomes })
+      }
+    }
   }
+
+  expect report.conflicts.size == conflicts.size
+    and conflicts.all(each => report.conflicts.has(each))
 
   expect report.support.size == rows.size
   for at, row in rows {
