@@ -3,6 +3,7 @@
 pub module
 
 import ./core/evidence { Evidence }
+import ./core/planning { Planner }
 import ./core/reports
 import ./core/space
 import ./core/tables
@@ -22,15 +23,36 @@ pub type Table = tables.Table
 pub type Report = reports.Report
 
 // One attempt to recover a table. It never calls the old code itself.
-pub type Study { pub readonly fields: List<Field>, evidence: Evidence }
-
-pub fn Study.new(take fields: List<Field>) -> Study fails BadField {
-  space.check_fields(fields)
-  Study { fields, evidence: Evidence.new() }
+pub type Study {
+  pub readonly fields: List<Field>,
+  pub readonly budget: Size,
+  evidence: Evidence,
+  planner: Planner,
 }
 
-// Records what the old code answered. Recording the same answer again changes nothing, and a
-// different answer is kept beside the first as a conflict.
+// The budget is the most inputs that will be proposed. The same calls always lead to the same
+// proposals, and another random_seed explores in another order.
+pub fn Study.new(take fields: List<Field>, budget: Size, random_seed: u64 = 0) -> Study
+    fails BadField {
+  space.check_fields(fields)
+  planner = Planner.new(space.whole(fields), random_seed)
+  Study { fields, budget, evidence: Evidence.new(), planner }
+}
+
+// Returns an input to run, which has never been proposed or recorded. Returns none when the budget
+// is spent, or there's no such input.
+pub fn Study.propose(edit self) -> Input? {
+  if @budget_left() == 0 { return none }
+  input = try @planner.next(@evidence)
+  @evidence.note_proposal(input)
+  input
+}
+
+pub fn Study.budget_left(self) -> Size { @budget - @evidence.proposed.size }
+
+// Records what the old code answered, for a seed or a proposal, and uses none of the budget.
+// Recording the same answer again changes nothing, and a different answer is kept beside the first
+// as a conflict.
 pub fn Study.record(edit self, input: [Value], outcome: Str) fails BadInput {
   space.check_input(@fields, input)
   @evidence.add(input, outcome)

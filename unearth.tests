@@ -1,7 +1,7 @@
 fn ages() -> List<Field> { [Field.number("age", 0, 99)] }
 
 test "only different answers for the same input are a conflict" {
-  var study = Study.new(ages())
+  var study = Study.new(ages(), 0)
   study.record([:number(1)], "no")
   study.record([:number(1)], "no")
   study.record([:number(2)], "yes")
@@ -14,9 +14,9 @@ test "only different answers for the same input are a conflict" {
 }
 
 test "bad fields and inputs are refused, and nothing is recorded" {
-  expect Study.new(ages() + ages()) fails :repeated_name("age")
+  expect Study.new(ages() + ages(), 0) fails :repeated_name("age")
 
-  var study = Study.new(ages())
+  var study = Study.new(ages(), 0)
   expect study.record([:number(100)], "no") fails :not_allowed("age", :number(100))
   expect study.observations().is_empty()
 }
@@ -26,13 +26,13 @@ fn row(take conditions: List<Condition>, outcome: Str) -> Row {
 }
 
 test "with nothing recorded, the one row has no outcome" {
-  report = Study.new(ages()).report()
+  report = Study.new(ages(), 0).report()
   expect report.table.rows.size == 1 and report.table.decide([:number(5)]) == :unknown
   expect report.table.decide([:number(100)]) is none
 }
 
 test "a threshold is guessed halfway between seeds" {
-  var study = Study.new(ages())
+  var study = Study.new(ages(), 0)
   for age in [2, 10] { study.record([:number(age)], "child") }
   study.record([:number(30)], "adult")
 
@@ -42,7 +42,7 @@ test "a threshold is guessed halfway between seeds" {
 }
 
 test "seeds that behave alike are grouped" {
-  var study = Study.new([Field.category("day", ["fri", "sat", "sun", "mon"])])
+  var study = Study.new([Field.category("day", ["fri", "sat", "sun", "mon"])], 0)
   for day in ["mon", "fri"] { study.record([:category(day)], "open") }
   for day in ["sun", "sat"] { study.record([:category(day)], "shut") }
 
@@ -51,7 +51,7 @@ test "seeds that behave alike are grouped" {
 }
 
 test "an input with two answers gets a row of its own, and doesn't sway its neighbors" {
-  var study = Study.new(ages())
+  var study = Study.new(ages(), 0)
   study.record([:number(10)], "yes")
   study.record([:number(50)], "no")
   study.record([:number(50)], "yes")
@@ -61,4 +61,19 @@ test "an input with two answers gets a row of its own, and doesn't sway its neig
     Row { region: Region { conditions: [:between(50, 50)] }, decision: :varies(["no", "yes"]) },
     row([:between(51, 99)], "yes"),
   ]
+}
+
+test "the budget counts proposals, answered or not, and not seeds" {
+  var study = Study.new(ages(), budget: 2)
+  study.record([:number(1)], "no")
+  expect study.budget_left() == 2
+  expect study.propose() is not none and study.propose() is not none
+  expect study.propose() is none and study.budget_left() == 0
+}
+
+test "with no fields, there's one input" {
+  var study = Study.new([], budget: 5)
+  expect study.propose() is some([]) and study.propose() is none
+  study.record([], "yes")
+  expect study.report().table.rows == [row([], "yes")]
 }

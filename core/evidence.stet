@@ -1,4 +1,4 @@
-// What the old code has been seen to do.
+// What the old code has been asked, and what it has answered.
 
 import ./space { Input, Value }
 
@@ -8,9 +8,18 @@ pub data Observation { input: Input, outcome: Text }
 // The outcomes are in the order that they were first seen.
 pub data Conflict { input: Input, outcomes: List<Text> }
 
-pub type Evidence { pub readonly outcomes: Map<Input, List<Text>> }
+pub type Evidence {
+  pub readonly outcomes: Map<Input, List<Text>>,
+  pub readonly proposed: Set<Input>,
+}
 
-pub fn Evidence.new() -> Evidence { Evidence { outcomes: Map() } }
+pub fn Evidence.new() -> Evidence { Evidence { outcomes: Map(), proposed: Set() } }
+
+pub fn Evidence.is_untried(self, input: [Value]) -> Bool {
+  not @proposed.has(input) and not @outcomes.has(input)
+}
+
+pub fn Evidence.note_proposal(edit self, take input: Input) { @proposed.add(input) }
 
 pub fn Evidence.add(edit self, input: [Value], outcome: Str) {
   @outcomes.get_or_insert(copy input, []).push_unique(outcome)

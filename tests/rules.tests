@@ -1,13 +1,47 @@
-import unearth { Observation, Study }
+import sim
+import unearth { Input, Observation, Study }
 import ./world { Outcome, Spot }
 
-test "any seeds give a table that keeps the rules" (seeds: List<(Spot, Outcome)>) {
-  var study = Study.new(world.fields()), log = List<Observation>()
-  for (spot, outcome) in seeds {
-    if log.any(seen => seen.input == spot.input() and seen.outcome == outcome.name) { continue }
-    study.record(spot.input(), outcome.name)
-    log.push(Observation { input: spot.input(), outcome: outcome.name })
+// A number picks one of the proposals so far. It may have been answered already, or never be.
+type Step = seed(Spot, Outcome) | propose | answer(u8, Outcome) | run(Outcome)
+type Budget = Int where 0 <= it <= 80
+
+type Session { study: Study, log: List<Observation> = [], proposals: List<Input> = [] }
+
+fn Session.record(edit self, input: Input, outcome: Outcome) {
+  @study.record(input, outcome.name)
+  @log.push_unique(Observation { input, outcome: outcome.name })
+}
+
+fn Session.propose(edit self, budget: Budget) -> Input? {
+  untried = world.all_inputs().filter(input => {
+    not @proposals.has(input) and not @log.any(seen => seen.input == input)
+  })
+
+  proposal = @study.propose()
+  expect (proposal is none) == (@proposals.size == budget or untried.is_empty())
+  input = try proposal
+  expect untried.has(input)
+  @proposals.push(input)
+  input
+}
+
+test "any calls, in any order, keep the rules" (budget: Budget, steps: List<Step>) {
+  var session = Session { study: Study.new(world.fields(), budget) }
+  for step in steps {
+    match step {
+      :seed(spot, outcome) => session.record(spot.input(), outcome)
+      :propose => _ = session.propose(budget)
+      :answer(pick, outcome) => if not session.proposals.is_empty() {
+        session.record(session.proposals[pick % session.proposals.size], outcome)
+      }
+      :run(outcome) => if session.propose(budget) is some(input) { session.record(input, outcome) }
+    }
   }
 
-  world.check_report(study.report(), log)
+  world.check_report(session.study.report(), session.log)
+
+  // Whatever has happened, the rest of the budget can be spent.
+  while session.propose(budget) is some(input) { session.record(input, sim.one_of(Outcome.all)) }
+  world.check_report(session.study.report(), session.log)
 }

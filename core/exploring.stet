@@ -1,0 +1,73 @@
+// Picks inputs to try when there's no particular question to settle.
+
+import random { Rng }
+import ./space { Condition, Input, Region, Value }
+
+// Old rules tend to turn on extremes and on small numbers, which an even spread would rarely hit.
+type Style = even | near_zero | lowest | highest
+
+// Half of the inputs avoid the region's edges, or a rule about its middle would seldom be met.
+const inner_styles: List<Style> = [:even, :even, :near_zero]
+const outer_styles: List<Style> = [:even, :near_zero, :lowest, :highest]
+
+pub fn random_input(region: Region, edit rng: Rng) -> Input {
+  styles = if rng.chance(0.5) { inner_styles } else { outer_styles }
+  region.conditions.map(
+    condition => random_value(condition, styles[rng.below(styles.size)], edit rng)
+  )
+}
+
+fn random_value(condition: Condition, style: Style, edit rng: Rng) -> Value {
+  match condition {
+    :one_of(names) => :category(names[rng.below(names.size)])
+    :between(low, high) => :number(match style {
+      :even => random_number(low, high, edit rng)
+      :near_zero => random_near_zero(low, high, edit rng)
+      :lowest => low
+      :highest => high
+    })
+  }
+}
+
+// Unlike Rng.between, this takes a range as wide as an Int's.
+pub fn random_number(low: Int, high: Int, edit rng: Rng) -> Int {
+  Int(i128(low) + i128(rng.next()) % (i128(high) - low + 1))
+}
+
+// Each order of magnitude is about as likely as the next.
+fn random_near_zero(low: Int, high: Int, edit rng: Rng) -> Int {
+  center = i128(Int(0).clamp(low, high))
+  width = i128(high) - low
+  var bits = 0
+  while width >> bits > 0 { bits += 1 }
+  radius = i128(1) << rng.below(bits + 1)
+  random_number(
+    Int(max(center - radius, i128(low))),
+    Int(min(center + radius, i128(high))),
+    edit rng,
+  )
+}
+
+// Counts through a region's inputs like an odometer, from its first values. Returns none at the
+// end.
+pub fn next_in_order(region: Region, take input: Input) -> Input? {
+  var next = input
+  for field, condition in reverse region.conditions {
+    if value_after(condition, next[field]) is some(value) {
+      next[field] = value
+      return next
+    }
+
+    next[field] = condition.first()
+  }
+
+  none
+}
+
+fn value_after(condition: Condition, value: Value) -> Value? {
+  at = condition.position(value)
+  match condition {
+    :between(_, high) => if at < high { :number(at + 1) } else { none }
+    :one_of(names) => :category(try names.get(at + 1))
+  }
+}
