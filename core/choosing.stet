@@ -1,6 +1,7 @@
 // Chooses where to divide samples that have different outcomes. A poor choice only makes the table
 // longer, and never makes it disagree with a sample.
 
+import ./boundaries { Boundary }
 import ./cuts { Cut }
 import ./samples { Sample }
 import ./space { Region, halfway }
@@ -36,7 +37,55 @@ fn candidate(take cut: Cut, passing: Tally, rest: Tally) -> Candidate {
   Candidate { cut, disorder, smaller_side: min(passing.total, rest.total) }
 }
 
-// Returns the best cut that the members suggest. They must have more than one outcome.
+// Returns the best cut along one of the boundaries. There must be at least one.
+pub fn boundary_cut(
+  samples: [Sample],
+  members: [Size],
+  region: Region,
+  boundaries: [Boundary],
+) -> Cut {
+  var candidates = List<Candidate>()
+  for field, along in boundaries.group_by(boundary => boundary.field) {
+    match region.conditions[field] {
+      :between(_, _) => {
+        limits = Set.of(along.map(boundary => boundary.limit(samples)))
+        for each in take number_candidates(samples, members, field) {
+          if each.cut.test is :at_most(limit) and limits.has(limit) { candidates.push(each) }
+        }
+      }
+      :one_of(_) => for names in take likeliest_groups(samples, along) {
+        candidates.push(weigh(Cut { field, test: :among(names) }, samples, members))
+      }
+    }
+  }
+
+  best(candidates, tally(samples, members)) else panic("a boundary has samples on both sides")
+}
+
+// Weighing a group takes a pass over the members, so only this many are weighed for each field.
+const groups_to_weigh = 16
+
+// Prefers the boundaries where the most names were tried, since their groups are the most complete.
+fn likeliest_groups(samples: [Sample], boundaries: [Boundary]) -> List<Set<Text>> {
+  var found = List<Set<Text>>()
+  for boundary in boundaries.sorted_by(each => -each.members.size) {
+    for names in take boundary.groups(samples) {
+      found.push_unique(names)
+      if found.size == groups_to_weigh { return found }
+    }
+  }
+
+  found
+}
+
+fn weigh(take cut: Cut, samples: [Sample], members: [Size]) -> Candidate {
+  passing = tally(samples, members.filter(member => cut.passes(samples[member].input)))
+  rest = tally(samples, members.filter(member => not cut.passes(samples[member].input)))
+  candidate(cut, passing, rest)
+}
+
+// Returns the best cut that the members suggest, for when they show no boundary. They must have
+// more than one outcome.
 pub fn guess_cut(samples: [Sample], members: [Size], region: Region) -> Cut {
   var candidates = List<Candidate>()
   for field, condition in region.conditions {

@@ -10,7 +10,8 @@ import ./tables { Row }
 
 pub fn fit(whole: Region, evidence: Evidence) -> List<Row> {
   known = undisputed(evidence)
-  var rows = merging.merge(whole, parts.partition(whole, known).map(part => row_of(part, known)))
+  var rows =
+    merging.merge(whole, parts.partition(whole, known, :guess).map(part => row_of(part, known)))
   for conflict in evidence.conflicts() { isolate(edit rows, conflict) }
   rows.sort_by(row => reading_order(whole, row.region))
   rows

@@ -1,38 +1,53 @@
 // Divides the inputs into parts, until the samples in each part have one outcome.
 
+import ./boundaries { Boundary }
 import ./choosing
 import ./cuts { Cut }
-import ./samples { Sample }
+import ./samples { Sample, is_uniform }
 import ./space { Region }
 
-// A region, and the positions of the samples that are in it.
-pub data Part { region: Region, members: List<Size> }
+// A region, the positions of the samples that are in it, and the boundaries between those.
+pub data Part { region: Region, members: List<Size>, boundaries: List<Boundary> }
 
-pub fn Part.is_uniform(self, samples: [Sample]) -> Bool {
-  @members.all(member => samples[member].outcome == samples[@members[0]].outcome)
-}
+// What to do with a part that has several outcomes, but no boundary to show where they change.
+pub type Unexplained = guess | leave_mixed
 
-fn Part.divide(self, cut: Cut, samples: [Sample]) -> (Part, Part) {
-  (passing, rest) = cut.divide(@region)
-  (
-    Part { region: passing, members: @members.filter(at => cut.passes(samples[at].input)) },
-    Part { region: rest, members: @members.filter(at => not cut.passes(samples[at].input)) },
-  )
-}
-
-pub fn partition(whole: Region, samples: [Sample]) -> List<Part> {
+pub fn partition(whole: Region, samples: [Sample], unexplained: Unexplained) -> List<Part> {
+  members: List<Size> = List.filled_by(samples.size, at => at)
+  var todo: List<Part> = [
+    Part { region: whole, members, boundaries: boundaries.find_all(whole, samples) },
+  ]
   var done = List<Part>()
-  var todo: List<Part> = [Part { region: whole, members: List.filled_by(samples.size, at => at) }]
   while todo.pop() is some(part) {
-    if part.is_uniform(samples) {
+    if part.next_cut(samples, unexplained) is some(cut) {
+      (passing, rest) = cut.divide(part.region)
+      todo.push(part.beside(cut, false, rest, samples))
+      todo.push(part.beside(cut, true, passing, samples))
+    } else {
       done.push(part)
-      continue
     }
-
-    (passing, rest) = part.divide(choosing.guess_cut(samples, part.members, part.region), samples)
-    todo.push(rest)
-    todo.push(passing)
   }
 
   done
+}
+
+fn Part.next_cut(self, samples: [Sample], unexplained: Unexplained) -> Cut? {
+  if is_uniform(samples, @members) { return none }
+  if not @boundaries.is_empty() {
+    return choosing.boundary_cut(samples, @members, @region, @boundaries)
+  }
+
+  match unexplained {
+    :guess => choosing.guess_cut(samples, @members, @region)
+    :leave_mixed => none
+  }
+}
+
+// The part's share of one side of a cut.
+fn Part.beside(self, cut: Cut, passes: Bool, take region: Region, samples: [Sample]) -> Part {
+  Part {
+    region,
+    members: @members.filter(member => cut.passes(samples[member].input) == passes),
+    boundaries: @boundaries.filter_map(boundary => boundary.beside(cut, passes, samples)),
+  }
 }

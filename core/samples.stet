@@ -17,3 +17,8 @@ pub fn undisputed(evidence: Evidence) -> List<Sample> {
 
   samples
 }
+
+// Whether the samples at these positions all have the same outcome.
+pub fn is_uniform(samples: [Sample], members: [Size]) -> Bool {
+  members.all(member => samples[member].outcome == samples[members[0]].outcome)
+}
