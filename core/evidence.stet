@@ -19,6 +19,12 @@ pub fn Evidence.is_untried(self, input: [Value]) -> Bool {
   not @proposed.has(input) and not @outcomes.has(input)
 }
 
+// Returns none if the input has no answer yet, or has a conflict.
+pub fn Evidence.sole_outcome(self, input: [Value]) -> Str? {
+  [outcome] = try @outcomes.get(input) else return none
+  outcome
+}
+
 pub fn Evidence.note_proposal(edit self, take input: Input) { @proposed.add(input) }
 
 pub fn Evidence.add(edit self, input: [Value], outcome: Str) {

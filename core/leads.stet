@@ -1,0 +1,128 @@
+// Bisects between two inputs that have different outcomes, to find out why they do. It first finds
+// one field that matters. Then it finds a number's threshold, or tries each name of a category.
+
+import random { Rng }
+import ./evidence { Evidence }
+import ./exploring
+import ./space { Input, Region, Value, halfway }
+
+pub type Lead {
+  region: Region,
+  near: Input,
+  far: Input,
+  probe: Input?,  // The input whose answer will move one of the two ends.
+}
+
+pub type Progress =
+  | ask(Input)          // Go on once this untried input is answered.
+  | sweep(List<Input>)  // The lead ends with these untried inputs, which differ in one category.
+  | threshold(field: Size, limit: Int)
+  | dead_end
+
+// Both inputs are in the region. `near` has an answer, and `far` needn't have one yet. If it turns
+// out to be the same, the lead is a dead end.
+pub fn Lead.new(take region: Region, take near: Input, take far: Input) -> Lead {
+  Lead { region, near, far, probe: far }
+}
+
+// Goes as far as it can on the answers so far. `limits` has each field's known thresholds.
+pub fn Lead.advance(edit self, evidence: Evidence, limits: [List<Int>], edit rng: Rng) -> Progress {
+  loop {
+    expected = evidence.sole_outcome(@near) else return :dead_end
+    if @probe.take() is some(probe) {
+      if evidence.is_untried(probe) {
+        @probe = probe
+        return :ask(probe)
+      }
+
+      if evidence.sole_outcome(probe) is some(outcome) {
+        if outcome == expected { @near = probe } else { @far = probe }
+      }
+    }
+
+    if @near == @far or evidence.sole_outcome(@far) is none { return :dead_end }
+    fields = differing_fields(@near, @far)
+    if fields is [field] and @ending(field, evidence) is some(ending) { return ending }
+    @probe = @usable_middle(fields, evidence, limits, edit rng) else return :dead_end
+  }
+}
+
+fn differing_fields(a: [Value], b: [Value]) -> List<Size> {
+  var fields = List<Size>()
+  for field, value in a {
+    if value != b[field] { fields.push(field) }
+  }
+
+  fields
+}
+
+// The ends differ in just this field. Returns none if there's still a number between them.
+fn Lead.ending(self, field: Size, evidence: Evidence) -> Progress? {
+  match @region.conditions[field] {
+    :between(_, _) => {
+      (below, above) = @numbers(field)
+      if below + 1 == above { :threshold(field, below) } else { none }
+    }
+    :one_of(names) => {
+      line = names.map(name => @near_with(field, :category(name)))
+      :sweep(line.filter(input => evidence.is_untried(input)))
+    }
+  }
+}
+
+// The two ends' numbers, with the lower one first.
+fn Lead.numbers(self, field: Size) -> (Int, Int) {
+  (a, b) = (@near[field].as_number(), @far[field].as_number())
+  (min(a, b), max(a, b))
+}
+
+fn Lead.near_with(self, field: Size, take value: Value) -> Input {
+  var input = copy @near
+  input[field] = value
+  input
+}
+
+// How many other inputs to consider if the middle one has a conflict, or was never answered.
+const detours = 8
+
+fn Lead.usable_middle(
+  self,
+  fields: [Size],
+  evidence: Evidence,
+  limits: [List<Int>],
+  edit rng: Rng,
+) -> Input? {
+  for attempt in 0..=detours {
+    input = if attempt == 0 { @middle(fields, limits) } else { @detour(fields, edit rng) }
+    if evidence.is_untried(input) or evidence.sole_outcome(input) is not none { return input }
+  }
+
+  none
+}
+
+fn Lead.middle(self, fields: [Size], limits: [List<Int>]) -> Input {
+  [field] = fields else return @blend(fields)
+  (below, above) = @numbers(field)
+
+  // Rules often share a threshold, and it only takes two runs to confirm one.
+  known = limits[field].filter(limit => below <= limit < above).sorted()
+  number = match known.get(known.size / 2) {
+    some(limit) => if limit == below { limit + 1 } else { limit }
+    none => halfway(below, above)
+  }
+
+  @near_with(field, :number(number))
+}
+
+fn Lead.detour(self, fields: [Size], edit rng: Rng) -> Input {
+  [field] = fields else return @blend(rng.sample(fields, fields.size))
+  (below, above) = @numbers(field)
+  @near_with(field, :number(exploring.random_number(below + 1, above - 1, edit rng)))
+}
+
+// The near end, with the far end's values in the first half of these fields.
+fn Lead.blend(self, fields: [Size]) -> Input {
+  var input = copy @near
+  for field in fields[..fields.size / 2] { input[field] = @far[field] }
+  input
+}
