@@ -56,6 +56,7 @@ pub fn Study.budget_left(self) -> Size { @budget - @evidence.proposed.size }
 pub fn Study.record(edit self, input: [Value], outcome: Str) fails BadInput {
   space.check_input(@fields, input)
   @evidence.add(input, outcome)
+  @planner.note_answer(input)
 }
 
 // Every distinct observation, in the order that their inputs were first recorded.

@@ -19,8 +19,8 @@ pub type Progress =
   | threshold(field: Size, limit: Int)
   | dead_end
 
-// Both inputs are in the region. `near` has an answer, and `far` needn't have one yet. If it turns
-// out to be the same, the lead is a dead end.
+// Both inputs are in the region. If `far` is untried, the lead starts by asking for it, and is a
+// dead end if the outcome is the same.
 pub fn Lead.new(take region: Region, take near: Input, take far: Input) -> Lead {
   Lead { region, near, far, probe: far }
 }
@@ -28,7 +28,6 @@ pub fn Lead.new(take region: Region, take near: Input, take far: Input) -> Lead 
 // Goes as far as it can on the answers so far. `limits` has each field's known thresholds.
 pub fn Lead.advance(edit self, evidence: Evidence, limits: [List<Int>], edit rng: Rng) -> Progress {
   loop {
-    expected = evidence.sole_outcome(@near) else return :dead_end
     if @probe.take() is some(probe) {
       if evidence.is_untried(probe) {
         @probe = probe
@@ -36,11 +35,14 @@ pub fn Lead.advance(edit self, evidence: Evidence, limits: [List<Int>], edit rng
       }
 
       if evidence.sole_outcome(probe) is some(outcome) {
-        if outcome == expected { @near = probe } else { @far = probe }
+        if evidence.sole_outcome(@near) == outcome { @near = probe } else { @far = probe }
       }
     }
 
-    if @near == @far or evidence.sole_outcome(@far) is none { return :dead_end }
+    // Either end may have gained a conflict since the lead began.
+    has_outcomes =
+      evidence.sole_outcome(@near) is not none and evidence.sole_outcome(@far) is not none
+    if @near == @far or not has_outcomes { return :dead_end }
     fields = differing_fields(@near, @far)
     if fields is [field] and @ending(field, evidence) is some(ending) { return ending }
     @probe = @usable_middle(fields, evidence, limits, edit rng) else return :dead_end

@@ -1,32 +1,102 @@
-// Decides which input is most worth running next.
+// Decides which input is most worth running next. In order, it finishes the leads that it has
+// started, starts those that its guess suggests, and then explores at random.
 
 import random { Rng }
 import ./evidence { Evidence }
 import ./exploring
-import ./space { Input, Region }
+import ./guesses { Guess }
+import ./leads { Lead }
+import ./space { Input, Region, Value }
 
 // After this many random inputs that were all tried before, few are likely to be left.
 const random_attempts = 16
 
+// A new guess takes a pass over all the answers, so it waits until they've grown by one part in
+// this many. That keeps a long study from taking quadratic time.
+const growth_between_guesses = 32
+
 pub type Planner {
   whole: Region,
   rng: Rng,
+  guess: Guess,
+  answers_at_guess: Size = 0,
+  has_news: Bool = false,   // Whether a lead has found a boundary since the guess was made.
+  limits: List<List<Int>>,  // The thresholds that have been found in each field.
+  sweeping: Deque<Input> = Deque(),
+  ready: Deque<Lead> = Deque(),  // Leads whose last question has been answered.
+  waiting: Map<Input, Lead> = Map(),  // Leads by the question that they've asked.
+  agenda: Deque<Lead> = Deque(),  // Leads that haven't been started.
   cursor: Input?,  // Every input before this one has been tried. It's none once they all have.
 }
 
 pub fn Planner.new(take whole: Region, random_seed: u64) -> Planner {
-  cursor = whole.conditions.map(condition => condition.first())
-  Planner { whole, rng: random.new(random_seed), cursor }
+  Planner {
+    whole,
+    rng: random.new(random_seed),
+    guess: Guess.new(whole, Evidence.new()),
+    limits: whole.conditions.map(_ => List<Int>()),
+    cursor: whole.conditions.map(condition => condition.first()),
+  }
+}
+
+pub fn Planner.note_answer(edit self, input: [Value]) {
+  if @waiting.swap_remove(input) is some(lead) { @ready.push_back(lead) }
 }
 
 // Returns an input that's neither proposed nor answered, or none if there's no such input.
 pub fn Planner.next(edit self, evidence: Evidence) -> Input? {
-  for _ in 0..random_attempts {
-    input = exploring.random_input(@whole, edit @rng)
-    if evidence.is_untried(input) { return input }
+  var attempts = 0
+  while attempts < random_attempts {
+    while @sweeping.pop_front() is some(input) {
+      if evidence.is_untried(input) { return input }
+    }
+
+    if @ready.is_empty() and @is_stale(evidence) { @guess_again(evidence) }
+    lead = @ready.pop_front() else @agenda.pop_front() else {
+      attempts += 1
+      @guess.random_lead(edit @rng)
+    }
+
+    if @follow(lead, evidence) is some(input) { return input }
   }
 
   @first_untried(evidence)
+}
+
+fn Planner.is_stale(self, evidence: Evidence) -> Bool {
+  has_grown =
+    evidence.outcomes.size - @answers_at_guess > @answers_at_guess / growth_between_guesses
+  has_grown and (@has_news or @agenda.is_empty())
+}
+
+fn Planner.guess_again(edit self, evidence: Evidence) {
+  @guess = Guess.new(@whole, evidence)
+  @answers_at_guess = evidence.outcomes.size
+  @has_news = false
+  @agenda.clear()
+  for lead in take @guess.counterexamples(edit @rng) { @agenda.push_back(lead) }
+}
+
+// Returns the lead's next question, or none if it has ended.
+fn Planner.follow(edit self, take start: Lead, evidence: Evidence) -> Input? {
+  var lead = start
+  match take lead.advance(evidence, @limits, edit @rng) {
+    :ask(input) => {
+      @waiting[input] = lead
+      return input
+    }
+    :sweep(inputs) => {
+      for input in take inputs { @sweeping.push_back(input) }
+      @has_news = true
+    }
+    :threshold(field, limit) => {
+      @limits[field].push_unique(limit)
+      @has_news = true
+    }
+    :dead_end => {}
+  }
+
+  none
 }
 
 fn Planner.first_untried(edit self, evidence: Evidence) -> Input? {

@@ -30,6 +30,14 @@ pub fn Condition.allows(self, value: Value) -> Bool {
   }
 }
 
+// The number of values, which may be too many for an Int.
+pub fn Condition.count(self) -> i128 {
+  match self {
+    :between(low, high) => i128(high) - low + 1
+    :one_of(names) => names.size
+  }
+}
+
 pub fn Condition.first(self) -> Value {
   match self {
     :between(low, _) => :number(low)
@@ -55,6 +63,16 @@ pub fn Region.has(self, input: [Value]) -> Bool {
   }
 
   true
+}
+
+// The fraction of a larger region's inputs that are in this one.
+pub fn Region.share_of(self, whole: Region) -> F64 {
+  var share = 1.0
+  for field, condition in @conditions {
+    share *= F64(condition.count()) / F64(whole.conditions[field].count())
+  }
+
+  share
 }
 
 pub fn Region.replacing(self, field: Size, take condition: Condition) -> Region {

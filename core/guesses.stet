@@ -1,0 +1,78 @@
+// The planner's working idea of the table, and the leads that could prove it wrong.
+
+import random { Rng }
+import ./evidence { Evidence }
+import ./exploring
+import ./leads { Lead }
+import ./parts { Part }
+import ./samples { Sample, is_uniform, undisputed }
+import ./space { Input, Region, Value }
+
+pub type Guess {
+  samples: List<Sample>,
+  parts: List<Part>,
+  shares: List<F64>,  // Each part's share of all the inputs.
+}
+
+pub fn Guess.new(whole: Region, evidence: Evidence) -> Guess {
+  known = undisputed(evidence)
+  found = parts.partition(whole, known, :leave_mixed)
+  Guess { samples: known, parts: found, shares: found.map(part => part.region.share_of(whole)) }
+}
+
+// A lead for each part whose samples disagree, with the largest part first.
+pub fn Guess.counterexamples(self, edit rng: Rng) -> List<Lead> {
+  var found = List<Lead>()
+  for at in @largest_first() {
+    part = @parts[at]
+    if is_uniform(@samples, part.members) { continue }
+
+    // The closer the two ends are, the fewer runs it takes to bisect between them.
+    far = @nearest_opposite(part, part.members[rng.below(part.members.size)])
+    near = @nearest_opposite(part, far)
+    found.push(Lead.new(part.region, @samples[near].input, @samples[far].input))
+  }
+
+  found
+}
+
+fn Guess.largest_first(self) -> List<Int> { @shares.sorted_indexes((a, b) => a > b) }
+
+// The member that's nearest to this one, among those with another outcome.
+fn Guess.nearest_opposite(self, part: Part, member: Size) -> Size {
+  from = @samples[member]
+  opposite = part.members.filter(other => @samples[other].label != from.label)
+  opposite.min_by(other => distance(from.input, @samples[other].input))
+    else panic("the part is mixed")
+}
+
+// Roughly the number of halvings between two inputs.
+fn distance(a: [Value], b: [Value]) -> F64 {
+  var total = 0.0
+  for field, value in a {
+    if value == b[field] { continue }
+    total += 1.0
+    if value is :number(number) {
+      total += F64((i128(number) - b[field].as_number()).abs()).log2()
+    }
+  }
+
+  total
+}
+
+// A lead to a random input. Half of them go by the parts' sizes, and half treat all parts alike.
+pub fn Guess.random_lead(self, edit rng: Rng) -> Lead {
+  at = if rng.chance(0.5) {
+    rng.weighted(@shares) else panic("the shares add up to 1")
+  } else {
+    rng.below(@parts.size)
+  }
+
+  @lead_to(@parts[at], exploring.random_input(@parts[at].region, edit rng), edit rng)
+}
+
+// A lead that tries the input, and bisects if its outcome isn't that of one of the part's samples.
+fn Guess.lead_to(self, part: Part, take input: Input, edit rng: Rng) -> Lead {
+  near = if rng.choice(part.members) is some(member) { @samples[member].input } else { input }
+  Lead.new(part.region, near, input)
+}

@@ -1,0 +1,89 @@
+// Recovers known rules, and checks the table against them.
+
+import unearth { Condition, Field, Input, Region, Row, Study, Value }
+
+fn run(edit study: Study, old_code: fn([Value]) -> Text) {
+  while study.propose() is some(input) { study.record(input, old_code(input)) }
+}
+
+fn row(take conditions: List<Condition>, outcome: Str) -> Row {
+  Row { region: Region { conditions }, decision: :always(outcome) }
+}
+
+test "a threshold among a million numbers takes 20 runs" {
+  limit = each(0, 1, 17, 499_999, 765_432, 999_998)
+  var study = Study.new([Field.number("amount", 0, 999_999)], budget: 20)
+  study.record([:number(0)], "low")
+  study.record([:number(999_999)], "high")
+  run(edit study, input => if input[0].as_number() <= limit { "low" } else { "high" })
+
+  expect study.report().table.rows
+    == [row([:between(0, limit)], "low"), row([:between(limit + 1, 999_999)], "high")]
+}
+
+test "a field can be as wide as an Int" (limit: Int) {
+  (low, high) = (Int.min_value(), Int.max_value())
+  var study = Study.new([Field.number("n", low, high)], budget: 100)
+  run(edit study, input => if input[0].as_number() <= limit { "low" } else { "high" })
+
+  rows = study.report().table.rows
+  expect rows[0] == row([:between(low, limit)], "low")
+  expect rows.size == if limit == high { 1 } else { 2 }
+}
+
+fn shipping_fields() -> List<Field> {
+  [
+    Field.category("country", ["uk", "fr", "us", "de", "ca"]),
+    Field.number("grams", 1, 30_000),
+    Field.number("ignored", -500, 500),
+  ]
+}
+
+fn shipping(input: [Value]) -> Text {
+  grams = input[1].as_number()
+  match input[0].as_category() {
+    "fr" | "de" => if grams <= 2_000 { "post" } else { "truck" }
+    "us" | "ca" => if grams <= 450 { "air" } else { "ship" }
+    else => "van"
+  }
+}
+
+fn shipping_rows() -> List<Row> {
+  ignored = Condition.between(-500, 500)
+  [
+    row([:one_of(["uk"]), :between(1, 30_000), ignored], "van"),
+    row([:one_of(["fr", "de"]), :between(1, 2_000), ignored], "post"),
+    row([:one_of(["fr", "de"]), :between(2_001, 30_000), ignored], "truck"),
+    row([:one_of(["us", "ca"]), :between(1, 450), ignored], "air"),
+    row([:one_of(["us", "ca"]), :between(451, 30_000), ignored], "ship"),
+  ]
+}
+
+test "groups with their own thresholds are found, with no seeds" {
+  var study = Study.new(shipping_fields(), budget: 120, random_seed: u64(each(0..20)))
+  run(edit study, shipping)
+  expect study.report().table.rows == shipping_rows()
+}
+
+test "proposals can be run in batches, answered in any order, or lost" {
+  var study = Study.new(shipping_fields(), budget: 600, random_seed: u64(each(0..20)))
+  while study.budget_left() > 0 {
+    batch: List<Input> = List.filled_by(10, _ => study.propose() else panic("budget is left"))
+    for input in batch[1..].reversed() { study.record(input, shipping(input)) }
+  }
+
+  expect study.report().table.rows == shipping_rows()
+}
+
+test "a later counterexample is followed up" {
+  var study = Study.new([Field.number("code", 0, 1_000_000)], budget: 100)
+  for _ in 0..30 {
+    study.record(study.propose() else panic("budget is left"), "usual")
+  }
+
+  expect study.report().table.rows.size == 1
+
+  study.record([:number(777_100)], "odd")
+  run(edit study, input => if 777_000 <= input[0].as_number() < 777_200 { "odd" } else { "usual" })
+  expect study.report().table.rows[1] == row([:between(777_000, 777_199)], "odd")
+}
