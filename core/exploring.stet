@@ -3,6 +3,19 @@
 import random { Rng }
 import ./space { Condition, Input, Region, Value }
 
+// The values that are most worth trying: every name, or a range's ends and its zero.
+pub fn landmarks(condition: Condition) -> List<Value> {
+  match condition {
+    :one_of(names) => names.map(name => :category(name))
+    :between(low, high) => {
+      var found: List<Value> = [:number(low)]
+      if low < 0 < high { found.push(:number(0)) }
+      if low < high { found.push(:number(high)) }
+      found
+    }
+  }
+}
+
 // Old rules tend to turn on extremes and on small numbers, which an even spread would rarely hit.
 type Style = even | near_zero | lowest | highest
 

@@ -36,6 +36,34 @@ pub fn Guess.counterexamples(self, edit rng: Rng) -> List<Lead> {
   found
 }
 
+// Leads to the values that each part covers with no sample to show for it, with the largest part
+// first. One lead tries such a value in every field, since most will only confirm the guess.
+pub fn Guess.checks(self, edit rng: Rng) -> List<Lead> {
+  var found = List<Lead>()
+  for at in @largest_first() {
+    part = @parts[at]
+    if not is_uniform(@samples, part.members) { continue }
+
+    var unchecked = List.filled_by(part.region.conditions.size, field => @unchecked(part, field))
+    for edit values in unchecked { rng.shuffle(edit values) }
+    while unchecked.any(values => not values.is_empty()) {
+      var input = exploring.random_input(part.region, edit rng)
+      for field, edit values in unchecked {
+        if values.pop() is some(value) { input[field] = value }
+      }
+
+      found.push(@lead_to(part, input, edit rng))
+    }
+  }
+
+  found
+}
+
+fn Guess.unchecked(self, part: Part, field: Size) -> List<Value> {
+  seen = Set.of(part.members.map(member => @samples[member].input[field]))
+  exploring.landmarks(part.region.conditions[field]).filter(value => not seen.has(value))
+}
+
 fn Guess.largest_first(self) -> List<Int> { @shares.sorted_indexes((a, b) => a > b) }
 
 // The member that's nearest to this one, among those with another outcome.

@@ -75,6 +75,7 @@ fn Planner.guess_again(edit self, evidence: Evidence) {
   @has_news = false
   @agenda.clear()
   for lead in take @guess.counterexamples(edit @rng) { @agenda.push_back(lead) }
+  for lead in take @guess.checks(edit @rng) { @agenda.push_back(lead) }
 }
 
 // Returns the lead's next question, or none if it has ended.

@@ -87,3 +87,19 @@ test "a later counterexample is followed up" {
   run(edit study, input => if 777_000 <= input[0].as_number() < 777_200 { "odd" } else { "usual" })
   expect study.report().table.rows[1] == row([:between(777_000, 777_199)], "odd")
 }
+
+test "one odd name among 200 is found by trying each about once" {
+  names = List.filled_by(200, n => "shop {n}")
+  fields: List<Field> = [Field.category("shop", names), Field.number("amount", 0, 9_999)]
+  var study = Study.new(fields, budget: 240, random_seed: u64(each(0..5)))
+  run(edit study, input => if input[0].as_category() == "shop 123" { "odd" } else { "usual" })
+
+  rows = study.report().table.rows
+  expect rows.size == 2 and rows[1] == row([:one_of(["shop 123"]), :between(0, 9_999)], "odd")
+}
+
+test "a special case for zero is found" {
+  var study = Study.new([Field.number("balance", -1_000_000_000, 1_000_000_000)], budget: 150)
+  run(edit study, input => if input[0].as_number() == 0 { "settled" } else { "open" })
+  expect study.report().table.rows[1] == row([:between(0, 0)], "settled")
+}
