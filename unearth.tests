@@ -77,3 +77,13 @@ test "with no fields, there's one input" {
   study.record([], "yes")
   expect study.report().table.rows == [row([], "yes")]
 }
+
+test "a name that was never tried goes with the larger group" {
+  var study = Study.new([Field.category("day", ["mon", "tue", "wed", "sun"])], 0)
+  days: List<Text> = each(["sun", "mon", "tue"], ["mon", "tue", "sun"])
+  for day in days {
+    study.record([:category(day)], if day == "sun" { "shut" } else { "open" })
+  }
+
+  expect study.report().table.decide([:category("wed")]) == :always("open")
+}

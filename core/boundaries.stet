@@ -54,6 +54,15 @@ pub fn Boundary.beside(self, cut: Cut, passes: Bool, samples: [Sample]) -> Bound
   if is_uniform(samples, members) { none } else { Boundary { field: @field, members } }
 }
 
+// Whether the boundary shows which side each of the region's values belongs on. One that lacks some
+// of a category's names doesn't, and cutting along it would part names that behave alike.
+pub fn Boundary.is_complete(self, region: Region) -> Bool {
+  match region.conditions[@field] {
+    :between(_, _) => true
+    :one_of(names) => @members.size == names.size
+  }
+}
+
 // The highest number below a threshold.
 pub fn Boundary.limit(self, samples: [Sample]) -> Int {
   samples[@members[0]].input[@field].as_number()
@@ -68,4 +77,16 @@ pub fn Boundary.groups(self, samples: [Sample]) -> List<Set<Text>> {
   }
 
   by_label.values()
+}
+
+// Boundaries that probably come from the same test in the old code have the same rule. A group is
+// known by its least name, since the lines through two parts needn't have all the same names.
+pub type Rule = threshold(field: Size, limit: Int) | grouping(field: Size, least_names: List<Text>)
+
+pub fn Boundary.rule(self, samples: [Sample]) -> Rule {
+  match samples[@members[0]].input[@field] {
+    :number(limit) => :threshold(@field, limit)
+    :category(_) =>
+      :grouping(@field, @groups(samples).filter_map(names => names.keys().min()).sorted())
+  }
 }

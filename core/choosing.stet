@@ -37,7 +37,7 @@ fn candidate(take cut: Cut, passing: Tally, rest: Tally) -> Candidate {
   Candidate { cut, disorder, smaller_side: min(passing.total, rest.total) }
 }
 
-// Returns the best cut along one of the boundaries. There must be at least one.
+// Returns the best cut along one of the boundaries. There must be some, and all must be complete.
 pub fn boundary_cut(
   samples: [Sample],
   members: [Size],
@@ -53,22 +53,46 @@ pub fn boundary_cut(
           if each.cut.test is :at_most(limit) and limits.has(limit) { candidates.push(each) }
         }
       }
-      :one_of(_) => for names in take likeliest_groups(samples, along) {
+      :one_of(_) => for names in take distinct_groups(samples, along) {
         candidates.push(weigh(Cut { field, test: :among(names) }, samples, members))
       }
     }
   }
 
-  best(candidates, tally(samples, members)) else panic("a boundary has samples on both sides")
+  all = tally(samples, members)
+  if cut_for_noise(candidates, all) is some(cut) { return cut }
+
+  // Entropy alone favors the boundaries that happen to have the most samples. A cut that's made too
+  // early shows itself by leaving the same rule on both sides, where it takes twice the rows.
+  rules = boundaries.group_by(boundary => boundary.rule(samples)).values()
+  candidates.sort_by(each => each.disorder)
+  chosen = candidates.first_items(cuts_to_compare).max_by(each => {
+    repeats = rules.count(rule => is_on_both_sides(rule, each.cut, samples))
+    (all.disorder() - each.disorder) / F64(1 + repeats).powi(repeat_penalty)
+  })
+
+  (chosen else panic("a boundary has samples on both sides")).cut
+}
+
+// Comparing a cut takes a pass over the boundaries, so only this many of the tidiest are compared.
+const cuts_to_compare = 24
+
+// On random hidden tables, this power gave shorter tables than 1 or 2. Ignoring the gain altogether
+// was worse, since a thin slice has too few samples to show the rules that it repeats.
+const repeat_penalty = 4
+
+fn is_on_both_sides(rule: [Boundary], cut: Cut, samples: [Sample]) -> Bool {
+  [true, false].all(
+    passes => rule.any(boundary => boundary.beside(cut, passes, samples) is not none)
+  )
 }
 
 // Weighing a group takes a pass over the members, so only this many are weighed for each field.
 const groups_to_weigh = 16
 
-// Prefers the boundaries where the most names were tried, since their groups are the most complete.
-fn likeliest_groups(samples: [Sample], boundaries: [Boundary]) -> List<Set<Text>> {
+fn distinct_groups(samples: [Sample], boundaries: [Boundary]) -> List<Set<Text>> {
   var found = List<Set<Text>>()
-  for boundary in boundaries.sorted_by(each => -each.members.size) {
+  for boundary in boundaries {
     for names in take boundary.groups(samples) {
       found.push_unique(names)
       if found.size == groups_to_weigh { return found }
@@ -95,17 +119,21 @@ pub fn guess_cut(samples: [Sample], members: [Size], region: Region) -> Cut {
     })
   }
 
-  best(candidates, tally(samples, members)) else panic("different samples differ in some field")
+  if cut_for_noise(candidates, tally(samples, members)) is some(cut) { return cut }
+  (candidates.min_by(each => each.disorder)
+    else panic("different samples differ in some field")).cut
 }
 
 // A cut that removes less than this share of the disorder has found no pattern.
 const least_useful_gain = 0.01
 
-fn best(candidates: [Candidate], all: Tally) -> Cut? {
-  tidiest = try candidates.min_by(each => each.disorder)
-  if tidiest.disorder < all.disorder() * (1.0 - least_useful_gain) { return tidiest.cut }
+// Returns the most even cut if none finds a pattern. The tidiest one would then tend to peel off a
+// sample at a time, in quadratic time.
+fn cut_for_noise(candidates: [Candidate], all: Tally) -> Cut? {
+  if candidates.any(each => each.disorder < all.disorder() * (1.0 - least_useful_gain)) {
+    return none
+  }
 
-  // With no pattern, the tidiest cut tends to peel off one sample at a time, in quadratic time.
   (try candidates.max_by(each => each.smaller_side)).cut
 }
 
@@ -139,15 +167,17 @@ fn category_candidates(samples: [Sample], members: [Size], field: Size) -> List<
   })
 
   var found = List<Candidate>(), passing = Tally {}, rest = tally(samples, members)
-  var names = Set<Text>()
-  for entry in order[..order.size - 1] {
-    names.add(entry.key)
-    for member in entry.value {
+  for at in 1..order.size {
+    for member in order[at - 1].value {
       passing.change(samples[member].label, 1)
       rest.change(samples[member].label, -1)
     }
 
-    found.push(candidate(Cut { field, test: :among(names) }, passing, rest))
+    // A name with no samples fails the test, so it goes with the larger group.
+    smaller = if 2 * at <= order.size { order[..at] } else { order[at..] }
+    found.push(
+      candidate(Cut { field, test: :among(Set.of(smaller.map(entry => entry.key))) }, passing, rest)
+    )
   }
 
   found

@@ -33,8 +33,9 @@ pub fn partition(whole: Region, samples: [Sample], unexplained: Unexplained) -> 
 
 fn Part.next_cut(self, samples: [Sample], unexplained: Unexplained) -> Cut? {
   if is_uniform(samples, @members) { return none }
-  if not @boundaries.is_empty() {
-    return choosing.boundary_cut(samples, @members, @region, @boundaries)
+  complete = @boundaries.filter(boundary => boundary.is_complete(@region))
+  if not complete.is_empty() {
+    return choosing.boundary_cut(samples, @members, @region, complete)
   }
 
   match unexplained {

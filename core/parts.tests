@@ -35,3 +35,7 @@ test "names are grouped by what they do when nothing else changes" {
   samples = [sample(3, "a", 0), sample(3, "b", 1), sample(3, "c", 0)]
   expect regions(samples, :leave_mixed) == [region(0, 9, ["a", "c"]), region(0, 9, ["b"])]
 }
+
+test "names aren't grouped by a boundary that lacks some of them" {
+  expect regions([sample(3, "a", 0), sample(3, "b", 1)], :leave_mixed).size == 1
+}
