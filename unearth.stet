@@ -3,6 +3,7 @@
 pub module
 
 import ./core/evidence { Evidence }
+import ./core/gaps
 import ./core/planning { Planner }
 import ./core/reports
 import ./core/space
@@ -20,6 +21,8 @@ pub type Conflict = evidence.Conflict
 pub type Decision = tables.Decision
 pub type Row = tables.Row
 pub type Table = tables.Table
+pub type Gap = gaps.Gap
+pub type Reason = gaps.Reason
 pub type Report = reports.Report
 
 // One attempt to recover a table. It never calls the old code itself.

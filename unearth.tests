@@ -87,3 +87,27 @@ test "a name that was never tried goes with the larger group" {
 
   expect study.report().table.decide([:category("wed")]) == :always("open")
 }
+
+test "both sides of a guessed threshold are unexplored, and so is the space between seeds" {
+  var study = Study.new(ages(), 0)
+  for age in [0, 1, 2, 40] { study.record([:number(age)], "young") }
+  for age in [60, 61, 62] { study.record([:number(age)], "old") }
+
+  expect study.report().unexplored.map(gap => (gap.row, gap.region.conditions[0], gap.reason)) == [
+    (0, :between(3, 39), :between_observations),
+    (1, :between(63, 99), :untried_values("age")),
+    (0, :between(41, 50), :untried_values("age")),
+    (1, :between(51, 59), :untried_values("age")),
+  ]
+}
+
+test "a corner is unexplored even if each of its values has been tried" {
+  var study = Study.new([Field.number("x", 0, 9), Field.number("y", 0, 9)], 0)
+  for n in 0..10 {
+    study.record([:number(n), :number(0)], "same")
+    study.record([:number(0), :number(n)], "same")
+  }
+
+  expect study.report().unexplored.map(gap => gap.region.conditions)
+    == [[:between(1, 9), :between(1, 9)]]
+}

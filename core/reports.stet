@@ -2,12 +2,14 @@
 
 import ./evidence { Conflict, Evidence, Observation }
 import ./fitting
+import ./gaps { Gap }
 import ./space { Field }
 import ./tables { Table }
 
 pub data Report {
   table: Table,
   support: List<List<Observation>>,  // support[n] has the observations in table.rows[n].
+  unexplored: List<Gap>,             // The largest is first.
   conflicts: List<Conflict>,
 }
 
@@ -15,5 +17,18 @@ pub fn report(fields: [Field], evidence: Evidence) -> Report {
   rows = fitting.fit(space.whole(fields), evidence)
   observations = evidence.observations()
   support = rows.map(row => observations.filter(seen => row.region.has(seen.input)))
-  Report { table: Table { fields: copy fields, rows }, support, conflicts: evidence.conflicts() }
+
+  var unexplored = List<Gap>()
+  for at, row in rows {
+    unexplored.append(gaps.in_row(fields, at, row.region, support[at]))
+  }
+
+  unexplored.sort_by(gap => -gap.share)
+
+  Report {
+    table: Table { fields: copy fields, rows },
+    support,
+    unexplored,
+    conflicts: evidence.conflicts(),
+  }
 }

@@ -66,11 +66,30 @@ pub fn check_report(report: Report, log: [Observation]) {
   expect report.conflicts.size == conflicts.size
     and conflicts.all(each => report.conflicts.has(each))
 
+  check_gaps(report, log)
+
   expect report.support.size == rows.size
   for at, row in rows {
     expect inputs.any(input => is_inside(input, row.region))
     inside = log.filter(seen => is_inside(seen.input, row.region))
     expect report.support[at].size == inside.size
       and inside.all(seen => report.support[at].has(seen))
+  }
+}
+
+fn check_gaps(report: Report, log: [Observation]) {
+  inputs = all_inputs()
+  expect report.unexplored.reversed().is_sorted_by(gap => gap.share)
+  for gap in report.unexplored {
+    inside = inputs.filter(input => is_inside(input, gap.region))
+    expect not inside.is_empty() and not log.any(seen => inside.has(seen.input))
+    expect inside.all(input => is_inside(input, report.table.rows[gap.row].region))
+    expect (gap.share - F64(inside.size) / F64(inputs.size)).abs() < 1e-12
+  }
+
+  for at, row in report.table.rows {
+    is_known =
+      inputs.all(input => not is_inside(input, row.region) or log.any(seen => seen.input == input))
+    expect report.unexplored.any(gap => gap.row == at) == not is_known
   }
 }

@@ -1,0 +1,130 @@
+// Finds regions where the table rests on no observation at all.
+
+import ./evidence { Observation }
+import ./space { Condition, Field, Input, Region, Value, halfway }
+
+pub type Reason =
+  | no_support            // The whole row has no observations.
+  | untried_values(Text)  // The row was never tried with these values of the named field.
+  | between_observations  // A large space that the row's observations leave empty.
+
+// Some or all of a row, with no observation in it. The gaps in one row may overlap.
+pub data Gap {
+  row: Size,  // A position in the table's rows.
+  region: Region,
+  reason: Reason,
+  share: F64,  // The fraction of all inputs that are in the region.
+}
+
+// Returns a row's gaps. It has some unless all of its inputs have been observed.
+pub fn in_row(fields: [Field], row: Size, region: Region, support: [Observation]) -> List<Gap> {
+  var found = List<(Region, Reason)>()
+  if support.is_empty() {
+    found.push((region, :no_support))
+  } else {
+    for field, condition in region.conditions {
+      for values in untried(condition, support.map(seen => seen.input[field])) {
+        found.push((region.replacing(field, values), :untried_values(fields[field].name)))
+      }
+    }
+
+    if empty_space(region, support) is some(empty)
+        and not found.any(((known, _)) => known == empty) {
+      found.push((empty, :between_observations))
+    }
+  }
+
+  whole = space.whole(fields)
+  found.map(((gap, reason)) => Gap { row, region: gap, reason, share: gap.share_of(whole) })
+}
+
+// The names that aren't among the values, or the numbers beyond them at either end.
+fn untried(condition: Condition, values: [Value]) -> List<Condition> {
+  var found = List<Condition>()
+  match condition {
+    :between(low, high) => {
+      numbers = values.map(value => value.as_number())
+      if numbers.min() is some(least) and low < least { found.push(:between(low, least - 1)) }
+      if numbers.max() is some(most) and most < high { found.push(:between(most + 1, high)) }
+    }
+    :one_of(names) => {
+      missing = names_without(names, values)
+      if not missing.is_empty() { found.push(:one_of(missing)) }
+    }
+  }
+
+  found
+}
+
+fn names_without(names: [Text], values: [Value]) -> List<Text> {
+  seen = Set.of(values.map(value => copy value.as_category()))
+  names.filter(name => not seen.has(name))
+}
+
+// Keeps to the sparsest half of the region until it's empty, and then widens that as far as it can.
+// Finding the very largest empty box would take time exponential in the number of fields.
+fn empty_space(region: Region, support: [Observation]) -> Region? {
+  var box = copy region, inside = support.map(seen => seen.input)
+
+  // An input with a conflict has several observations, which are next to each other.
+  inside.dedup()
+  while not inside.is_empty() {
+    (field, half) = try sparsest_half(box, inside)
+    inside.retain(input => half.allows(input[field]))
+    box.conditions[field] = half
+  }
+
+  for field, limits in region.conditions {
+    beam = box.replacing(field, limits)
+    obstacles = support.filter(seen => beam.has(seen.input)).map(seen => seen.input[field])
+    box.conditions[field] = widen(box.conditions[field], limits, obstacles)
+  }
+
+  box
+}
+
+// Returns none if the box is a single input.
+fn sparsest_half(box: Region, inside: [Input]) -> (Size, Condition)? {
+  var options = List<(F64, Size, Condition)>()
+  for field, condition in box.conditions {
+    values = inside.map(input => input[field])
+    for half in halves(condition, values) {
+      fraction = F64(half.count()) / F64(condition.count())
+      options.push((F64(values.count(value => half.allows(value))) / fraction, field, half))
+    }
+  }
+
+  (_, field, half) = try options.min_by(option => option.0)
+  (field, half)
+}
+
+// Both halves of a range, or the half of some names that the fewest of the values have.
+fn halves(condition: Condition, values: [Value]) -> List<Condition> {
+  if condition.count() == 1 { return [] }
+  match condition {
+    :between(low, high) => [
+      :between(low, halfway(low, high)),
+      :between(halfway(low, high) + 1, high),
+    ]
+    :one_of(names) => {
+      var counts = Map.of(names, name => (name, 0))
+      for value in values { counts.increment(value.as_category()) }
+      [:one_of(copy names.sorted_by(name => counts[name])[..names.size / 2])]
+    }
+  }
+}
+
+// Grows a condition within the limits, without taking in any of the obstacles.
+fn widen(condition: Condition, limits: Condition, obstacles: [Value]) -> Condition {
+  match limits {
+    :one_of(names) => :one_of(names_without(names, obstacles))
+    :between(low, high) => {
+      start = condition.first().as_number()
+      numbers = obstacles.map(value => value.as_number())
+      :between(
+        numbers.filter(number => number < start).max().map(number => number + 1) else low,
+        numbers.filter(number => number > start).min().map(number => number - 1) else high,
+      )
+    }
+  }
+}
