@@ -3,6 +3,7 @@
 import ./evidence { Conflict, Evidence, Observation }
 import ./fitting
 import ./gaps { Gap }
+import ./showing
 import ./space { Field }
 import ./tables { Table }
 
@@ -11,6 +12,10 @@ pub data Report {
   support: List<List<Observation>>,  // support[n] has the observations in table.rows[n].
   unexplored: List<Gap>,             // The largest is first.
   conflicts: List<Conflict>,
+}
+
+pub Report is Shown {
+  fn text(self) -> Text { showing.report_text(self) }
 }
 
 pub fn report(fields: [Field], evidence: Evidence) -> Report {

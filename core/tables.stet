@@ -1,5 +1,7 @@
 // The rule table, as plain data.
 
+import json { Json }
+import ./showing
 import ./space { Field, Region, Value }
 
 pub type Decision =
@@ -10,6 +12,12 @@ pub type Decision =
 pub data Row { region: Region, decision: Decision }
 
 pub data Table { fields: List<Field>, rows: List<Row> }
+
+pub Table is Json
+
+pub Table is Shown {
+  fn text(self) -> Text { showing.table_text(self) }
+}
 
 // Returns none for an input that the fields don't allow.
 pub fn Table.decide(self, input: [Value]) -> Decision? {

@@ -1,0 +1,134 @@
+// Writes tables and reports for people to read.
+
+import json
+import unicode
+import ./gaps { Gap }
+import ./reports { Report }
+import ./space { Condition, Field, Region, Value }
+import ./tables { Decision, Table }
+
+// The text lists this many gaps, and says how many more there are.
+const gaps_to_list = 5
+
+pub fn table_text(table: Table) -> Text { unicode.format_table(cells(table), []) }
+
+// A heading and then the rows, with a column for each field that some row depends on.
+fn cells(table: Table) -> List<List<Text>> {
+  var lines: List<List<Text>> = [["row"]]
+  for at, _ in table.rows { lines.push(["{at}"]) }
+  for column, field in table.fields {
+    if not matters(table, column) { continue }
+    lines[0].push(word(field.name))
+    for at, row in table.rows {
+      lines[at + 1].push(condition_text(row.region.conditions[column], field))
+    }
+  }
+
+  lines[0].push("outcome")
+  for at, row in table.rows { lines[at + 1].push(decision_text(row.decision)) }
+  lines
+}
+
+fn matters(table: Table, column: Size) -> Bool {
+  table.rows.any(row => row.region.conditions[column] != table.fields[column].values)
+}
+
+pub fn report_text(report: Report) -> Text {
+  fields = report.table.fields
+  var lines = cells(report.table)
+  lines[0].push("observations")
+  for at, support in report.support { lines[at + 1].push("{support.size}") }
+  var text = unicode.format_table(lines, [])
+
+  var idle = List<Text>()
+  for column, field in fields {
+    if not matters(report.table, column) { idle.push(word(field.name)) }
+  }
+
+  if not idle.is_empty() {
+    text += section("No effect was seen from:", [[idle.join(", ")]])
+  }
+
+  text += section(
+    "Hidden dependency, since one input gave different outcomes:",
+    report.conflicts.map(conflict => [
+      input_text(conflict.input, fields),
+      words(conflict.outcomes),
+    ]),
+  )
+
+  text += section(
+    "Largest unexplored regions:",
+    report.unexplored.first_items(gaps_to_list).map(gap => gap_cells(gap, fields)),
+  )
+  if report.unexplored.size > gaps_to_list {
+    text += "and {report.unexplored.size - gaps_to_list} more\n"
+  }
+
+  text
+}
+
+fn section(heading: Str, lines: [List<Text>]) -> Text {
+  if lines.is_empty() { "" } else { "\n{heading}\n{unicode.format_table(lines, [])}" }
+}
+
+fn gap_cells(gap: Gap, fields: [Field]) -> List<Text> {
+  share: Text = if gap.share < 0.0001 { "<0.01%" } else { "{(gap.share * 100.0).to_fixed(2)}%" }
+  ["row {gap.row}", share, region_text(gap.region, fields)]
+}
+
+fn region_text(region: Region, fields: [Field]) -> Text {
+  var parts = List<Text>()
+  for at, field in fields {
+    condition = region.conditions[at]
+    if condition != field.values {
+      parts.push("{word(field.name)} {condition_text(condition, field)}")
+    }
+  }
+
+  if parts.is_empty() { "every input" } else { parts.join("; ") }
+}
+
+fn input_text(input: [Value], fields: [Field]) -> Text {
+  List
+    .filled_by(fields.size, at => match input[at] {
+      :number(number) => "{word(fields[at].name)} {number}"
+      :category(name) => "{word(fields[at].name)} {word(name)}"
+    })
+    .join("; ")
+}
+
+fn condition_text(condition: Condition, field: Field) -> Text {
+  if condition == field.values { return "any" }
+  match condition {
+    :between(low, high) if low == high => "{low}"
+    :between(low, high) if field.values is :between(least, _) and low == least => "<= {high}"
+    :between(low, high) if field.values is :between(_, most) and high == most => ">= {low}"
+    :between(low, high) => "{low} to {high}"
+    :one_of(names) if field.values is :one_of(all) and names.size > 2 * (all.size - names.size) => {
+      "all but {words(all.filter(name => not names.has(name)))}"
+    }
+    :one_of(names) => words(names)
+  }
+}
+
+fn decision_text(decision: Decision) -> Text {
+  match decision {
+    :always(outcome) => word(outcome)
+    :varies(outcomes) => "varies: {words(outcomes)}"
+    :unknown => "(unknown)"
+  }
+}
+
+fn words(names: [Text]) -> Text { names.map(name => word(name)).join(", ") }
+
+// Quotes a name that could be taken for the table's own wording, or for two names.
+fn word(name: Str) -> Text {
+  is_plain = not name.is_empty()
+    and name == name.trim()
+    and name != "any"
+    and not name.starts_with("all but ")
+    and not name.contains("  ")
+    and not name.chars.any(c => c is ',' | ';' | ':' | '"' | '(' or c.is_unsafe_to_print())
+  if is_plain { name } else { json.quote(name) }
+}

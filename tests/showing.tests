@@ -1,0 +1,62 @@
+import json
+import unearth { Field, Report, Study, Table }
+
+fn report_on_ages() -> Report {
+  var study = Study.new([Field.number("age", 0, 99), Field.category("plan", ["basic"])], 0)
+  for (age, outcome) in [
+    (0, "child"),
+    (17, "child"),
+    (18, "adult"),
+    (64, "adult"),
+    (65, "senior"),
+    (99, "senior"),
+    (99, "free"),
+  ] {
+    study.record([:number(age), :category("basic")], outcome)
+  }
+
+  study.report()
+}
+
+test "a report shows the rows, the conflicts and the gaps" {
+  expect "{report_on_ages()}" == """
+    row  age       outcome               observations
+    0    <= 17     child                 2
+    1    18 to 64  adult                 2
+    2    65 to 98  senior                1
+    3    99        varies: senior, free  2
+
+    No effect was seen from:
+    plan
+
+    Hidden dependency, since one input gave different outcomes:
+    age 99; plan basic  senior, free
+
+    Largest unexplored regions:
+    row 1  45.00%  age 19 to 63
+    row 2  33.00%  age 66 to 98
+    row 0  16.00%  age 1 to 16
+
+    """
+}
+
+test "names that could mislead are quoted, and a long list is given by what it lacks" {
+  names: List<Text> = ["any", "a, b", "c", "d", "e", "f", "g"]
+  var study = Study.new([Field.category("kind", names)], 0)
+  for name in names {
+    study.record([:category(name)], if name.starts_with("a") { "two\nlines" } else { "" })
+  }
+
+  expect "{study.report().table}" == """
+    row  kind                   outcome
+    0    "any", "a, b"          "two\\nlines"
+    1    all but "any", "a, b"  ""
+
+    """
+}
+
+test "a table can be kept as JSON, and used with no study" {
+  table = report_on_ages().table
+  loaded = json.decode<Table>(json.encode(table))
+  expect loaded == table and loaded.decide([:number(30), :category("basic")]) == :always("adult")
+}
