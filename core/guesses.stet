@@ -20,40 +20,44 @@ pub fn Guess.new(whole: Region, evidence: Evidence) -> Guess {
   Guess { samples: known, parts: found, shares: found.map(part => part.region.share_of(whole)) }
 }
 
-// A lead for each part whose samples disagree, with the largest part first.
-pub fn Guess.counterexamples(self, edit rng: Rng) -> List<Lead> {
+// The leads that the parts suggest. The largest part is first, so that a small one with endless
+// detail can't keep the rest waiting.
+pub fn Guess.leads(self, edit rng: Rng) -> List<Lead> {
   var found = List<Lead>()
-  for at in @largest_first() {
+  for at in @shares.sorted_indexes((a, b) => a > b) {
     part = @parts[at]
-    if is_uniform(@samples, part.members) { continue }
-
-    // The closer the two ends are, the fewer runs it takes to bisect between them.
-    far = @nearest_opposite(part, part.members[rng.below(part.members.size)])
-    near = @nearest_opposite(part, far)
-    found.push(Lead.new(part.region, @samples[near].input, @samples[far].input))
+    if is_uniform(@samples, part.members) {
+      found.append(@checks(part, edit rng))
+    } else {
+      found.push(@counterexample(part, edit rng))
+    }
   }
 
   found
 }
 
-// Leads to the values that each part covers with no sample to show for it, with the largest part
-// first. One lead tries such a value in every field, since most will only confirm the guess.
-pub fn Guess.checks(self, edit rng: Rng) -> List<Lead> {
+// A lead between two of the part's samples that disagree. The closer they are, the fewer runs it
+// takes.
+fn Guess.counterexample(self, part: Part, edit rng: Rng) -> Lead {
+  far = @nearest_opposite(part, part.members[rng.below(part.members.size)])
+  near = @nearest_opposite(part, far)
+  Lead.new(part.region, @samples[near].input, @samples[far].input)
+}
+
+// Leads to the values that the part covers with no sample to show for it. One lead tries such a
+// value in every field, since most will only confirm the guess.
+fn Guess.checks(self, part: Part, edit rng: Rng) -> List<Lead> {
+  var unchecked = List.filled_by(part.region.conditions.size, field => @unchecked(part, field))
+  for edit values in unchecked { rng.shuffle(edit values) }
+
   var found = List<Lead>()
-  for at in @largest_first() {
-    part = @parts[at]
-    if not is_uniform(@samples, part.members) { continue }
-
-    var unchecked = List.filled_by(part.region.conditions.size, field => @unchecked(part, field))
-    for edit values in unchecked { rng.shuffle(edit values) }
-    while unchecked.any(values => not values.is_empty()) {
-      var input = exploring.random_input(part.region, edit rng)
-      for field, edit values in unchecked {
-        if values.pop() is some(value) { input[field] = value }
-      }
-
-      found.push(@lead_to(part, input, edit rng))
+  while unchecked.any(values => not values.is_empty()) {
+    var input = exploring.random_input(part.region, edit rng)
+    for field, edit values in unchecked {
+      if values.pop() is some(value) { input[field] = value }
     }
+
+    found.push(@lead_to(part, input, edit rng))
   }
 
   found
@@ -63,8 +67,6 @@ fn Guess.unchecked(self, part: Part, field: Size) -> List<Value> {
   seen = Set.of(part.members.map(member => @samples[member].input[field]))
   exploring.landmarks(part.region.conditions[field]).filter(value => not seen.has(value))
 }
-
-fn Guess.largest_first(self) -> List<Int> { @shares.sorted_indexes((a, b) => a > b) }
 
 // The member that's nearest to this one, among those with another outcome.
 fn Guess.nearest_opposite(self, part: Part, member: Size) -> Size {

@@ -20,7 +20,8 @@ pub type Planner {
   rng: Rng,
   guess: Guess,
   answers_at_guess: Size = 0,
-  has_news: Bool = false,   // Whether a lead has found a boundary since the guess was made.
+  has_news: Bool = false,  // Whether a lead has found a boundary since the guess was made.
+  is_random_due: Bool = false,
   limits: List<List<Int>>,  // The thresholds that have been found in each field.
   sweeping: Deque<Input> = Deque(),
   ready: Deque<Lead> = Deque(),  // Leads whose last question has been answered.
@@ -52,7 +53,7 @@ pub fn Planner.next(edit self, evidence: Evidence) -> Input? {
     }
 
     if @ready.is_empty() and @is_stale(evidence) { @guess_again(evidence) }
-    lead = @ready.pop_front() else @agenda.pop_front() else {
+    lead = @ready.pop_front() else @next_on_agenda() else {
       attempts += 1
       @guess.random_lead(edit @rng)
     }
@@ -61,6 +62,12 @@ pub fn Planner.next(edit self, evidence: Evidence) -> Input? {
   }
 
   @first_untried(evidence)
+}
+
+// Returns none when it's time for a random lead. One follows each discovery, since those never end
+// if the old code does arithmetic, and the rest of its inputs would then go unexplored.
+fn Planner.next_on_agenda(edit self) -> Lead? {
+  if replace(edit @is_random_due, false) { none } else { @agenda.pop_front() }
 }
 
 fn Planner.is_stale(self, evidence: Evidence) -> Bool {
@@ -74,8 +81,7 @@ fn Planner.guess_again(edit self, evidence: Evidence) {
   @answers_at_guess = evidence.outcomes.size
   @has_news = false
   @agenda.clear()
-  for lead in take @guess.counterexamples(edit @rng) { @agenda.push_back(lead) }
-  for lead in take @guess.checks(edit @rng) { @agenda.push_back(lead) }
+  for lead in take @guess.leads(edit @rng) { @agenda.push_back(lead) }
 }
 
 // Returns the lead's next question, or none if it has ended.
@@ -86,17 +92,13 @@ fn Planner.follow(edit self, take start: Lead, evidence: Evidence) -> Input? {
       @waiting[input] = lead
       return input
     }
-    :sweep(inputs) => {
-      for input in take inputs { @sweeping.push_back(input) }
-      @has_news = true
-    }
-    :threshold(field, limit) => {
-      @limits[field].push_unique(limit)
-      @has_news = true
-    }
-    :dead_end => {}
+    :sweep(inputs) => for input in take inputs { @sweeping.push_back(input) }
+    :threshold(field, limit) => @limits[field].push_unique(limit)
+    :dead_end => return none
   }
 
+  @has_news = true
+  @is_random_due = true
   none
 }
 

@@ -103,3 +103,13 @@ test "a special case for zero is found" {
   run(edit study, input => if input[0].as_number() == 0 { "settled" } else { "open" })
   expect study.report().table.rows[1] == row([:between(0, 0)], "settled")
 }
+
+test "a part that no table could describe doesn't use up the whole budget" {
+  var study = Study.new(shipping_fields(), budget: 600, random_seed: u64(each(0..10)))
+  run(edit study, input => {
+    if input[0].as_category() == "uk" { "van {input[1].as_number() % 7}" } else { shipping(input) }
+  })
+
+  rows = study.report().table.rows
+  expect rows.filter(row => row.region.conditions[0] != :one_of(["uk"])) == shipping_rows()[1..]
+}
