@@ -93,7 +93,14 @@ const groups_to_weigh = 16
 fn distinct_groups(samples: [Sample], boundaries: [Boundary]) -> List<Set<Text>> {
   var found = List<Set<Text>>()
   for boundary in boundaries {
-    for names in take boundary.groups(samples) {
+    var groups = boundary.groups(samples)
+
+    // If most names have an outcome of their own, taking one group at a time is quadratic.
+    if groups.size > groups_to_weigh {
+      groups = [Set.of(groups[..groups.size / 2].flat_map(names => names.keys()))]
+    }
+
+    for names in take groups {
       found.push_unique(names)
       if found.size == groups_to_weigh { return found }
     }
@@ -157,7 +164,8 @@ fn number_candidates(samples: [Sample], members: [Size], field: Size) -> List<Ca
   found
 }
 
-// Orders the names by their commonest outcome and how common it is, and cuts between each two.
+// Orders the names by their commonest outcome and how common it is. Returns the tidiest cut of that
+// order, and the one in its middle.
 fn category_candidates(samples: [Sample], members: [Size], field: Size) -> List<Candidate> {
   by_name = members.group_by(member => copy samples[member].input[field].as_category())
   order = by_name.entry_list().sorted_by(entry => {
@@ -166,19 +174,20 @@ fn category_candidates(samples: [Sample], members: [Size], field: Size) -> List<
     (commonest.key, F64(commonest.value) / F64(entry.value.size))
   })
 
-  var found = List<Candidate>(), passing = Tally {}, rest = tally(samples, members)
-  for at in 1..order.size {
-    for member in order[at - 1].value {
+  var disorders = List<F64>(), passing = Tally {}, rest = tally(samples, members)
+  for entry in order[..order.size - 1] {
+    for member in entry.value {
       passing.change(samples[member].label, 1)
       rest.change(samples[member].label, -1)
     }
 
-    // A name with no samples fails the test, so it goes with the larger group.
-    smaller = if 2 * at <= order.size { order[..at] } else { order[at..] }
-    found.push(
-      candidate(Cut { field, test: :among(Set.of(smaller.map(entry => entry.key))) }, passing, rest)
-    )
+    disorders.push(passing.disorder() + rest.disorder())
   }
 
-  found
+  tidiest = disorders.find_min_by(disorder => disorder) else return []
+  [tidiest + 1, order.size / 2].map(at => {
+    // A name with no samples fails the test, so it goes with the larger group.
+    smaller = if 2 * at <= order.size { order[..at] } else { order[at..] }
+    weigh(Cut { field, test: :among(Set.of(smaller.map(entry => entry.key))) }, samples, members)
+  })
 }

@@ -7,7 +7,7 @@ import ./exploring
 import ./space { Input, Region, Value, halfway }
 
 pub type Lead {
-  region: Region,
+  region: Frozen<Region>,  // Shared, since a part with many names has a lead for each.
   near: Input,
   far: Input,
   probe: Input?,  // The input whose answer will move one of the two ends.
@@ -21,7 +21,7 @@ pub type Progress =
 
 // Both inputs are in the region. If `far` is untried, the lead starts by asking for it, and is a
 // dead end if the outcome is the same.
-pub fn Lead.new(take region: Region, take near: Input, take far: Input) -> Lead {
+pub fn Lead.new(take region: Frozen<Region>, take near: Input, take far: Input) -> Lead {
   Lead { region, near, far, probe: far }
 }
 

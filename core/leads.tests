@@ -3,7 +3,9 @@ fn line() -> Region { Region { conditions: [:between(0, 1023)] } }
 // Follows a lead from 0 to 1023, where the outcome changes after 700, and counts the runs.
 fn follow(edit evidence: Evidence, take limits: List<Int>) -> (Progress, Int) {
   evidence.add([:number(0)], "low")
-  var lead = Lead.new(line(), [:number(0)], [:number(1023)]), rng = random.new(0), runs = 0
+  var lead = Lead.new(Frozen.of(line()), [:number(0)], [:number(1023)])
+  var rng = random.new(0)
+  var runs = 0
   loop {
     progress = lead.advance(evidence, [limits], edit rng)
     :ask(input) = progress else return (progress, runs)
@@ -41,7 +43,7 @@ test "a lead finds the field that matters, and then tries its other names" {
   evidence.add([:number(0), :category("a")], "no")
   evidence.add([:number(9), :category("b")], "yes")
 
-  var lead = Lead.new(region, [:number(0), :category("a")], [:number(9), :category("b")])
+  var lead = Lead.new(Frozen.of(region), [:number(0), :category("a")], [:number(9), :category("b")])
   expect lead.advance(evidence, [[], []], edit rng) == :ask([:number(9), :category("a")])
   evidence.add([:number(9), :category("a")], "no")
   expect lead.advance(evidence, [[], []], edit rng) == :sweep([[:number(9), :category("c")]])

@@ -7,7 +7,7 @@ import ./samples { Sample, is_uniform }
 import ./space { Region }
 
 // A region, the positions of the samples that are in it, and the boundaries between those.
-pub data Part { region: Region, members: List<Size>, boundaries: List<Boundary> }
+pub data Part { region: Frozen<Region>, members: List<Size>, boundaries: List<Boundary> }
 
 // What to do with a part that has several outcomes, but no boundary to show where they change.
 pub type Unexplained = guess | leave_mixed
@@ -15,7 +15,7 @@ pub type Unexplained = guess | leave_mixed
 pub fn partition(whole: Region, samples: [Sample], unexplained: Unexplained) -> List<Part> {
   members: List<Size> = List.filled_by(samples.size, at => at)
   var todo: List<Part> = [
-    Part { region: whole, members, boundaries: boundaries.find_all(whole, samples) },
+    Part { region: Frozen.of(whole), members, boundaries: boundaries.find_all(whole, samples) },
   ]
   var done = List<Part>()
   while todo.pop() is some(part) {
@@ -47,7 +47,7 @@ fn Part.next_cut(self, samples: [Sample], unexplained: Unexplained) -> Cut? {
 // The part's share of one side of a cut.
 fn Part.beside(self, cut: Cut, passes: Bool, take region: Region, samples: [Sample]) -> Part {
   Part {
-    region,
+    region: Frozen.of(region),
     members: @members.filter(member => cut.passes(samples[member].input) == passes),
     boundaries: @boundaries.filter_map(boundary => boundary.beside(cut, passes, samples)),
   }
