@@ -32,11 +32,26 @@ pub type Study {
   evidence: Evidence,
   planner: Planner,
 }
+  claim @evidence.proposed.size <= @budget
+
+pub spec fn Study.has_proposed(self, input: Input) -> Bool { @evidence.proposed.has(input) }
+
+pub spec fn Study.has_seen(self, input: Input, outcome: Text) -> Bool {
+  @evidence.has_seen(input, outcome)
+}
 
 // The budget is the most inputs that will be proposed. The same calls always lead to the same
 // proposals, and another random_seed explores in another order.
 pub fn Study.new(take fields: List<Field>, budget: Size, random_seed: u64 = 0) -> Study
     fails BadField {
+  claim if succeeds {
+    result.budget_left() == budget and result.fields == old fields
+  }
+
+  claim if succeeds {
+    every input: Input, outcome: Text { not result.has_seen(input, outcome) }
+  }
+
   space.check_fields(fields)
   planner = Planner.new(space.whole(fields), random_seed)
   Study { fields, budget, evidence: Evidence.new(), planner }
@@ -45,6 +60,17 @@ pub fn Study.new(take fields: List<Field>, budget: Size, random_seed: u64 = 0) -
 // Returns an input to run, which has never been proposed or recorded. Returns none when the budget
 // is spent, or there's no such input.
 pub fn Study.propose(edit self) -> Input? {
+  claim if result is some(input) {
+    not (old self).has_proposed(input) and every outcome: Text { not @has_seen(input, outcome) }
+  }
+
+  claim every input: Input {
+    @has_proposed(input) == ((old self).has_proposed(input) or result == input)
+  }
+
+  claim @budget_left() == (old self).budget_left() - if result is none { 0 } else { 1 }
+  claim @fields == old @fields and identical(@evidence.outcomes, old @evidence.outcomes)
+
   if @budget_left() == 0 { return none }
   input = try @planner.next(@evidence)
   @evidence.note_proposal(input)
@@ -57,6 +83,16 @@ pub fn Study.budget_left(self) -> Size { @budget - @evidence.proposed.size }
 // Recording the same answer again changes nothing, and a different answer is kept beside the first
 // as a conflict.
 pub fn Study.record(edit self, input: [Value], outcome: Str) fails BadInput {
+  claim succeeds == space.whole(@fields).has(input)
+  claim every other: Input, answer: Text {
+    @has_seen(other, answer)
+      == ((old self).has_seen(other, answer) or (succeeds and other == input and answer == outcome))
+  }
+
+  claim @fields == old @fields
+    and @budget == old @budget
+    and identical(@evidence.proposed, old @evidence.proposed)
+
   space.check_input(@fields, input)
   @evidence.add(input, outcome)
   @planner.note_answer(input)

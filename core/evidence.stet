@@ -12,6 +12,17 @@ pub type Evidence {
   pub readonly outcomes: Map<Input, List<Text>>,
   pub readonly proposed: Set<Input>,
 }
+  claim every _, seen in @outcomes { seen.size > 0 and has_no_repeats(seen) }
+
+spec fn has_no_repeats(seen: [Text]) -> Bool {
+  every i in 0..seen.size {
+    every j in 0..i { seen[i] != seen[j] }
+  }
+}
+
+pub spec fn Evidence.has_seen(self, input: Input, outcome: Text) -> Bool {
+  @outcomes.get(input) is some(seen) and seen.has(outcome)
+}
 
 pub fn Evidence.new() -> Evidence { Evidence { outcomes: Map(), proposed: Set() } }
 

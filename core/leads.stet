@@ -27,6 +27,8 @@ pub fn Lead.new(take region: Frozen<Region>, take near: Input, take far: Input) 
 
 // Goes as far as it can on the answers so far. `limits` has each field's known thresholds.
 pub fn Lead.advance(edit self, evidence: Evidence, limits: [List<Int>], edit rng: Rng) -> Progress {
+  claim if result is :ask(input) { evidence.is_untried(input) }
+
   loop {
     if @probe.take() is some(probe) {
       if evidence.is_untried(probe) {

@@ -46,6 +46,8 @@ pub fn Planner.note_answer(edit self, input: [Value]) {
 
 // Returns an input that's neither proposed nor answered, or none if there's no such input.
 pub fn Planner.next(edit self, evidence: Evidence) -> Input? {
+  claim if result is some(input) { evidence.is_untried(input) }
+
   var attempts = 0
   while attempts < random_attempts {
     while @sweeping.pop_front() is some(input) {
@@ -86,6 +88,8 @@ fn Planner.guess_again(edit self, evidence: Evidence) {
 
 // Returns the lead's next question, or none if it has ended.
 fn Planner.follow(edit self, take start: Lead, evidence: Evidence) -> Input? {
+  claim if result is some(input) { evidence.is_untried(input) }
+
   var lead = start
   match take lead.advance(evidence, @limits, edit @rng) {
     :ask(input) => {
@@ -103,6 +107,8 @@ fn Planner.follow(edit self, take start: Lead, evidence: Evidence) -> Input? {
 }
 
 fn Planner.first_untried(edit self, evidence: Evidence) -> Input? {
+  claim if result is some(input) { evidence.is_untried(input) }
+
   loop {
     input = try @cursor
     if evidence.is_untried(input) { return input }

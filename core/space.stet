@@ -57,6 +57,10 @@ pub fn Condition.position(self, value: Value) -> Int {
 pub data Region { conditions: List<Condition> }
 
 pub fn Region.has(self, input: [Value]) -> Bool {
+  claim result
+    == (input.size == @conditions.size
+      and every field, condition in @conditions { condition.allows(input[field]) })
+
   if input.size != @conditions.size { return false }
   for field, condition in @conditions {
     if not condition.allows(input[field]) { return false }

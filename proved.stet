@@ -1,0 +1,36 @@
+// Laws about a whole series of calls. This file is only here for its proofs.
+
+import ./unearth { Field, Input, Study }
+
+pub type Call = propose | record(Input, Text)
+
+// However proposals and answers are interleaved, no input is proposed twice or beyond the budget.
+pub fn all_proposals(
+  take fields: List<Field>,
+  budget: Size,
+  random_seed: u64,
+  calls: [Call],
+) -> List<Input> {
+  claim if succeeds { result.size <= budget }
+  claim if succeeds {
+    every i in 0..result.size {
+      every j in 0..i { result[i] != result[j] }
+    }
+  }
+
+  var study = Study.new(fields, budget, random_seed), proposals = List<Input>()
+  for call in calls {
+    invariant proposals.size + study.budget_left() == budget
+    invariant every input in proposals { study.has_proposed(input) }
+    invariant every i in 0..proposals.size {
+      every j in 0..i { proposals[i] != proposals[j] }
+    }
+
+    match call {
+      :propose => if study.propose() is some(input) { proposals.push(input) }
+      :record(input, outcome) => study.record(input, outcome) catch _ { continue }
+    }
+  }
+
+  proposals
+}
