@@ -33,6 +33,17 @@ pub type Study {
   planner: Planner,
 }
   claim @evidence.proposed.size <= @budget
+  claim every input, _ in @evidence.outcomes { @allows(input) }
+
+pub spec fn Study.allows(self, input: [Value]) -> Bool {
+  input.size == @fields.size and every at, field in @fields { field.values.allows(input[at]) }
+}
+
+pub spec fn Study.has_conflict(self, input: Input) -> Bool {
+  any first: Text, second: Text {
+    first != second and @has_seen(input, first) and @has_seen(input, second)
+  }
+}
 
 pub spec fn Study.has_proposed(self, input: Input) -> Bool { @evidence.proposed.has(input) }
 
@@ -83,7 +94,7 @@ pub fn Study.budget_left(self) -> Size { @budget - @evidence.proposed.size }
 // Recording the same answer again changes nothing, and a different answer is kept beside the first
 // as a conflict.
 pub fn Study.record(edit self, input: [Value], outcome: Str) fails BadInput {
-  claim succeeds == space.whole(@fields).has(input)
+  claim succeeds == @allows(input)
   claim every other: Input, answer: Text {
     @has_seen(other, answer)
       == ((old self).has_seen(other, answer) or (succeeds and other == input and answer == outcome))
@@ -99,10 +110,61 @@ pub fn Study.record(edit self, input: [Value], outcome: Str) fails BadInput {
 }
 
 // Every distinct observation, in the order that their inputs were first recorded.
-pub fn Study.observations(self) -> List<Observation> { @evidence.observations() }
+pub fn Study.observations(self) -> List<Observation> {
+  claim every seen: Observation { result.has(seen) == @has_seen(seen.input, seen.outcome) }
+
+  @evidence.observations()
+}
 
 // The inputs that have given more than one outcome.
-pub fn Study.conflicts(self) -> List<Conflict> { @evidence.conflicts() }
+pub fn Study.conflicts(self) -> List<Conflict> {
+  claim every input: Input {
+    @has_conflict(input) == any conflict in result { conflict.input == input }
+  }
+
+  claim every conflict in result {
+    every outcome: Text {
+      conflict.outcomes.has(outcome) == @has_seen(conflict.input, outcome)
+    }
+  }
+
+  @evidence.conflicts()
+}
 
 // Works out the best table for what has been recorded so far. It can be called at any time.
-pub fn Study.report(self) -> Report { reports.report(@fields, @evidence) }
+pub fn Study.report(self) -> Report {
+  spec rows = result.table.rows
+
+  // Rows never overlap, and leave nothing out.
+  claim every input: Input {
+    rows.count(row => row.region.covers(input)) == if @allows(input) { 1 } else { 0 }
+  }
+
+  // The table agrees with every observation.
+  claim every input: Input, outcome: Text {
+    if @has_seen(input, outcome) {
+      if @has_conflict(input) {
+        result.table.decide(input) is some(:varies(outcomes)) and outcomes.has(outcome)
+      } else {
+        result.table.decide(input) == :always(outcome)
+      }
+    }
+  }
+
+  // Nobody is sent looking for a hidden dependency that was never seen.
+  claim every input: Input {
+    if result.table.decide(input) is some(:varies(_)) { @has_conflict(input) }
+  }
+
+  claim result.conflicts == @conflicts() and result.table.fields == @fields
+
+  claim result.support.size == rows.size
+  claim every at, row in rows {
+    every seen: Observation {
+      result.support[at].has(seen)
+        == (@has_seen(seen.input, seen.outcome) and row.region.covers(seen.input))
+    }
+  }
+
+  reports.report(@fields, @evidence)
+}

@@ -44,15 +44,31 @@ pub fn Evidence.add(edit self, input: [Value], outcome: Str) {
 
 // Every distinct observation, in the order that their inputs were first seen.
 pub fn Evidence.observations(self) -> List<Observation> {
+  claim every seen: Observation { result.has(seen) == @has_seen(seen.input, seen.outcome) }
+
   var found = List<Observation>()
   for input, outcomes in @outcomes {
-    for outcome in outcomes { found.push(Observation { input, outcome }) }
+    invariant every seen: Observation {
+      found.has(seen) == (@has_seen(seen.input, seen.outcome) and not _rest.has(seen.input))
+    }
+
+    found.append(outcomes.map(outcome => Observation { input, outcome }))
   }
 
   found
 }
 
 pub fn Evidence.conflicts(self) -> List<Conflict> {
+  claim every conflict in result {
+    conflict.outcomes.size > 1 and @outcomes.get(conflict.input) == conflict.outcomes
+  }
+
+  claim every input, outcomes in @outcomes {
+    if outcomes.size > 1 {
+      any conflict in result { conflict.input == input }
+    }
+  }
+
   var found = List<Conflict>()
   for input, outcomes in @outcomes {
     if outcomes.size > 1 { found.push(Conflict { input, outcomes }) }

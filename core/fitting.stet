@@ -5,16 +5,60 @@ import ./evidence { Conflict, Evidence }
 import ./merging
 import ./parts { Part }
 import ./samples { Sample, undisputed }
-import ./space { Region }
-import ./tables { Row }
+import ./space { Input, Region }
+import ./tables { Decision, Row, never_vary, only_decide, rows_covering, tile }
+
+pub spec fn agree(rows: [Row], evidence: Evidence) -> Bool {
+  every input, outcomes in evidence.outcomes {
+    only_decide(
+      rows,
+      input,
+      if outcomes.size == 1 { :always(outcomes[0]) } else { :varies(outcomes) },
+    )
+  }
+}
+
+pub spec fn vary_at(rows: [Row], input: Input) -> Bool {
+  any row in rows { row.region.covers(input) and row.decision is :varies(_) }
+}
+
+// A row only says that the outcome varies if each of its inputs has had several.
+pub spec fn vary_with_cause(rows: [Row], evidence: Evidence) -> Bool {
+  every input: Input {
+    if vary_at(rows, input) { evidence.outcomes.get(input) is some(seen) and seen.size > 1 }
+  }
+}
 
 pub fn fit(whole: Region, evidence: Evidence) -> List<Row> {
-  known = undisputed(evidence)
-  var rows =
-    merging.merge(whole, parts.partition(whole, known, :guess).map(part => row_of(part, known)))
-  for conflict in evidence.conflicts() { isolate(edit rows, conflict) }
+  claim tile(result, whole) and agree(result, evidence) and vary_with_cause(result, evidence)
+
+  var rows = merging.merge(whole, undisputed_rows(whole, evidence))
+  conflicts = evidence.conflicts()
+  for done, conflict in conflicts {
+    invariant tile(rows, whole) and vary_with_cause(rows, evidence)
+    invariant every input, outcomes in evidence.outcomes {
+      if outcomes.size == 1 { only_decide(rows, input, :always(outcomes[0])) }
+    }
+
+    invariant every earlier in conflicts[..done] {
+      only_decide(rows, earlier.input, :varies(earlier.outcomes))
+    }
+
+    isolate(edit rows, conflict)
+  }
+
   rows.sort_by(row => reading_order(whole, row.region))
   rows
+}
+
+fn undisputed_rows(whole: Region, evidence: Evidence) -> List<Row> {
+  claim tile(result, whole) and never_vary(result)
+  claim every input, outcomes in evidence.outcomes {
+    if outcomes.size == 1 { only_decide(result, input, :always(outcomes[0])) }
+  }
+
+  known = undisputed(evidence)
+  parts.partition(whole, known, :guess).map(part => row_of(part, known))
 }
 
 // Sorts by where the first field's values start, and then by the second's, and so on.
@@ -32,16 +76,53 @@ fn row_of(part: Part, known: [Sample]) -> Row {
 
 // Gives a conflict's input a row of its own. The rest of the row that it was in keeps its decision.
 fn isolate(edit rows: List<Row>, conflict: Conflict) {
+  claim every input: Input { rows_covering(rows, input) == rows_covering(old rows, input) }
+  claim if rows_covering(old rows, conflict.input) == 1 {
+    only_decide(rows, conflict.input, :varies(conflict.outcomes))
+  }
+
+  claim every input: Input, kept: Decision {
+    if input != conflict.input and only_decide(old rows, input, kept) {
+      only_decide(rows, input, kept)
+    }
+  }
+
+  claim every input: Input {
+    if input != conflict.input and vary_at(rows, input) { vary_at(old rows, input) }
+  }
+
   at = rows.find_where(row => row.region.has(conflict.input))
     else panic("the rows cover every input")
-  Row { region, decision } = rows.swap_remove(at)
-  var around = region
+  rows.append(pieces(rows.swap_remove(at), conflict))
+}
+
+fn pieces(row: Row, conflict: Conflict) -> List<Row> {
+  require row.region.has(conflict.input)
+
+  claim tile(result, row.region)
+  claim only_decide(result, conflict.input, :varies(conflict.outcomes))
+  claim every input: Input {
+    if input != conflict.input { only_decide(result, input, row.decision) }
+  }
+
+  var found = List<Row>(), around = copy row.region
   while cuts.beside(conflict.input, around) is some(cut) {
+    invariant around.covers(conflict.input)
+    invariant every piece in found {
+      piece.decision == row.decision and not piece.region.covers(conflict.input)
+    }
+
+    invariant every input: Input {
+      rows_covering(found, input) + (if around.covers(input) { 1 } else { 0 })
+        == if row.region.covers(input) { 1 } else { 0 }
+    }
+
     (passing, rest) = cut.divide(around)
     (near, far) = if cut.passes(conflict.input) { (passing, rest) } else { (rest, passing) }
-    rows.push(Row { region: far, decision })
+    found.push(Row { region: far, decision: row.decision })
     around = near
   }
 
-  rows.push(Row { region: around, decision: :varies(conflict.outcomes) })
+  found.push(Row { region: around, decision: :varies(conflict.outcomes) })
+  found
 }

@@ -1,11 +1,24 @@
 // Shortens a table, by joining rows that have the same decision and only differ in one field.
 
-import ./space { Condition, Region }
-import ./tables { Decision, Row }
+import ./space { Condition, Input, Region, Value }
+import ./tables { Decision, Row, never_vary, only_decide, rows_covering }
+
+// The same inputs are covered as often, and with no new decision.
+pub spec fn say_the_same(before: [Row], after: [Row]) -> Bool {
+  (every input: Input { rows_covering(after, input) == rows_covering(before, input) })
+    and (every input: Input, decision: Decision {
+      if only_decide(before, input, decision) { only_decide(after, input, decision) }
+    })
+    and (never_vary(after) or not never_vary(before))
+}
 
 pub fn merge(whole: Region, take rows: List<Row>) -> List<Row> {
+  claim say_the_same(old rows, result)
+
   var merged = rows
   loop {
+    invariant say_the_same(old rows, merged)
+
     size_before = merged.size
     for field, values in whole.conditions { merged = merge_along(merged, field, values) }
     if merged.size == size_before { return merged }
@@ -13,12 +26,26 @@ pub fn merge(whole: Region, take rows: List<Row>) -> List<Row> {
 }
 
 fn merge_along(take rows: List<Row>, field: Size, values: Condition) -> List<Row> {
+  claim say_the_same(old rows, result)
+
   // In this order, a row can only extend the latest one that's the same in the other fields.
   var ordered = rows
   ordered.sort_by_int(row => values.position(row.region.conditions[field].first()))
 
   var merged = List<Row>(), latest = Map<(Region, Decision), Size>()
-  for row in take ordered {
+  spec sorted = ordered
+  prove say_the_same(old rows, sorted)
+  for done, row in take ordered {
+    invariant every input: Input {
+      rows_covering(merged, input) == rows_covering(sorted[..done], input)
+    }
+
+    invariant every input: Input, decision: Decision {
+      if only_decide(sorted, input, decision) { only_decide(merged, input, decision) }
+    }
+
+    invariant if never_vary(sorted) { never_vary(merged) }
+
     others = (row.region.replacing(field, :one_of([])), copy row.decision)
     if latest.get(others) is some(at) and join(merged[at], row, field, values) is some(joined) {
       merged[at] = joined
@@ -33,6 +60,17 @@ fn merge_along(take rows: List<Row>, field: Size, values: Condition) -> List<Row
 
 // Returns one row for the inputs of both, if there is one. `values` is all of the field's values.
 fn join(first: Row, second: Row, field: Size, values: Condition) -> Row? {
+  claim if result is some(joined) {
+    joined.decision == first.decision and joined.decision == second.decision
+  }
+
+  claim if result is some(joined) {
+    every input: Input {
+      joined.region.covers(input) == (first.region.covers(input) or second.region.covers(input))
+        and not (first.region.covers(input) and second.region.covers(input))
+    }
+  }
+
   theirs = second.region.conditions[field]
   if first.decision != second.decision or first.region.replacing(field, theirs) != second.region {
     return none
@@ -43,6 +81,13 @@ fn join(first: Row, second: Row, field: Size, values: Condition) -> Row? {
 }
 
 fn union(first: Condition, second: Condition, values: Condition) -> Condition? {
+  claim if result is some(both) {
+    every value: Value {
+      both.allows(value) == (first.allows(value) or second.allows(value))
+        and not (first.allows(value) and second.allows(value))
+    }
+  }
+
   match (first, second) {
     (:between(low, end), :between(start, high))
         if low <= end < start <= high and end + 1 == start => {

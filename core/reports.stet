@@ -5,7 +5,7 @@ import ./fitting
 import ./gaps { Gap }
 import ./showing
 import ./space { Field }
-import ./tables { Table }
+import ./tables { Table, tile }
 
 pub data Report {
   table: Table,
@@ -19,6 +19,18 @@ pub Report is Shown {
 }
 
 pub fn report(fields: [Field], evidence: Evidence) -> Report {
+  claim result.table.fields == fields and tile(result.table.rows, space.whole(fields))
+  claim fitting.agree(result.table.rows, evidence)
+    and fitting.vary_with_cause(result.table.rows, evidence)
+  claim result.conflicts == evidence.conflicts()
+  claim result.support.size == result.table.rows.size
+  claim every at, row in result.table.rows {
+    every seen: Observation {
+      result.support[at].has(seen)
+        == (evidence.has_seen(seen.input, seen.outcome) and row.region.covers(seen.input))
+    }
+  }
+
   rows = fitting.fit(space.whole(fields), evidence)
   observations = evidence.observations()
   support = rows.map(row => observations.filter(seen => row.region.has(seen.input)))

@@ -56,10 +56,13 @@ pub fn Condition.position(self, value: Value) -> Int {
 // The inputs that meet one condition for each field.
 pub data Region { conditions: List<Condition> }
 
+pub spec fn Region.covers(self, input: [Value]) -> Bool {
+  input.size == @conditions.size
+    and every field, condition in @conditions { condition.allows(input[field]) }
+}
+
 pub fn Region.has(self, input: [Value]) -> Bool {
-  claim result
-    == (input.size == @conditions.size
-      and every field, condition in @conditions { condition.allows(input[field]) })
+  claim result == @covers(input)
 
   if input.size != @conditions.size { return false }
   for field, condition in @conditions {

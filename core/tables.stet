@@ -2,7 +2,7 @@
 
 import json { Json }
 import ./showing
-import ./space { Field, Region, Value }
+import ./space { Field, Input, Region, Value }
 
 pub type Decision =
   | always(Text)
@@ -10,6 +10,28 @@ pub type Decision =
   | unknown             // Nothing has been observed that could suggest an outcome.
 
 pub data Row { region: Region, decision: Decision }
+
+pub spec fn rows_covering(rows: [Row], input: [Value]) -> Int {
+  rows.count(row => row.region.covers(input))
+}
+
+// Each input in the whole is in exactly one row, and no other input is in any.
+pub spec fn tile(rows: [Row], whole: Region) -> Bool {
+  every input: Input {
+    rows_covering(rows, input) == if whole.covers(input) { 1 } else { 0 }
+  }
+}
+
+// No row decides anything else for this input.
+pub spec fn only_decide(rows: [Row], input: [Value], decision: Decision) -> Bool {
+  every row in rows {
+    if row.region.covers(input) { row.decision == decision }
+  }
+}
+
+pub spec fn never_vary(rows: [Row]) -> Bool {
+  every row in rows { row.decision is not :varies(_) }
+}
 
 pub data Table { fields: List<Field>, rows: List<Row> }
 
