@@ -166,5 +166,11 @@ pub fn Study.report(self) -> Report {
     }
   }
 
+  claim every gap in result.unexplored {
+    every input: Input, outcome: Text {
+      if @has_seen(input, outcome) { not gap.region.covers(input) }
+    }
+  }
+
   reports.report(@fields, @evidence)
 }

@@ -16,14 +16,42 @@ pub data Gap {
   share: F64,  // The fraction of all inputs that are in the region.
 }
 
+// The gap is part of the region, and none of the observations is in it.
+pub spec fn is_empty_part(gap: Region, region: Region, support: [Observation]) -> Bool {
+  gap.conditions.size == region.conditions.size
+    and (every field, condition in gap.conditions {
+      is_within(condition, region.conditions[field])
+    })
+    and every seen in support { not gap.covers(seen.input) }
+}
+
+pub spec fn is_within(inner: Condition, outer: Condition) -> Bool {
+  every value: Value {
+    if inner.allows(value) { outer.allows(value) }
+  }
+}
+
+spec fn is_reversed(condition: Condition) -> Bool {
+  condition is :between(low, high) and low > high
+}
+
 // Returns a row's gaps. It has some unless all of its inputs have been observed.
 pub fn in_row(fields: [Field], row: Size, region: Region, support: [Observation]) -> List<Gap> {
+  proved require every seen in support { region.covers(seen.input) }
+  claim every gap in result {
+    gap.row == row and is_empty_part(gap.region, region, support)
+  }
+
   var found = List<(Region, Reason)>()
   if support.is_empty() {
     found.push((region, :no_support))
   } else {
     for field, condition in region.conditions {
+      invariant every each in found { is_empty_part(each.0, region, support) }
+
       for values in untried(condition, support.map(seen => seen.input[field])) {
+        invariant every each in found { is_empty_part(each.0, region, support) }
+
         found.push((region.replacing(field, values), :untried_values(fields[field].name)))
       }
     }
@@ -40,6 +68,11 @@ pub fn in_row(fields: [Field], row: Size, region: Region, support: [Observation]
 
 // The names that aren't among the values, or the numbers beyond them at either end.
 fn untried(condition: Condition, values: [Value]) -> List<Condition> {
+  proved require every value in values { condition.allows(value) }
+  claim every part in result {
+    is_within(part, condition) and every value in values { not part.allows(value) }
+  }
+
   var found = List<Condition>()
   match condition {
     :between(low, high) => {
@@ -57,6 +90,8 @@ fn untried(condition: Condition, values: [Value]) -> List<Condition> {
 }
 
 fn names_without(names: [Text], values: [Value]) -> List<Text> {
+  claim every name in result { names.has(name) and not values.has(:category(name)) }
+
   seen = Set.of(values.map(value => copy value.as_category()))
   names.filter(name => not seen.has(name))
 }
@@ -64,17 +99,30 @@ fn names_without(names: [Text], values: [Value]) -> List<Text> {
 // Keeps to the sparsest half of the region until it's empty, and then widens that as far as it can.
 // Finding the very largest empty box would take time exponential in the number of fields.
 fn empty_space(region: Region, support: [Observation]) -> Region? {
+  proved require support.size > 0
+  proved require every seen in support { region.covers(seen.input) }
+  claim if result is some(empty) { is_empty_part(empty, region, support) }
+
   var box = copy region, inside = support.map(seen => seen.input)
 
   // An input with a conflict has several observations, which are next to each other.
   inside.dedup()
   while not inside.is_empty() {
+    invariant every condition in box.conditions { not is_reversed(condition) }
+    invariant is_empty_part(box, region, [])
+    invariant every seen in support {
+      if box.covers(seen.input) { inside.has(seen.input) }
+    }
+
     (field, half) = try sparsest_half(box, inside)
     inside.retain(input => half.allows(input[field]))
     box.conditions[field] = half
   }
 
   for field, limits in region.conditions {
+    invariant every condition in box.conditions { not is_reversed(condition) }
+    invariant is_empty_part(box, region, support)
+
     beam = box.replacing(field, limits)
     obstacles = support.filter(seen => beam.has(seen.input)).map(seen => seen.input[field])
     box.conditions[field] = widen(box.conditions[field], limits, obstacles)
@@ -85,6 +133,11 @@ fn empty_space(region: Region, support: [Observation]) -> Region? {
 
 // Returns none if the box is a single input.
 fn sparsest_half(box: Region, inside: [Input]) -> (Size, Condition)? {
+  proved require every condition in box.conditions { not is_reversed(condition) }
+  claim if result is some((field, half)) {
+    field < box.conditions.size and is_within(half, box.conditions[field]) and not is_reversed(half)
+  }
+
   var options = List<(F64, Size, Condition)>()
   for field, condition in box.conditions {
     values = inside.map(input => input[field])
@@ -100,6 +153,10 @@ fn sparsest_half(box: Region, inside: [Input]) -> (Size, Condition)? {
 
 // Both halves of a range, or the half of some names that the fewest of the values have.
 fn halves(condition: Condition, values: [Value]) -> List<Condition> {
+  claim if not is_reversed(condition) {
+    every half in result { is_within(half, condition) and not is_reversed(half) }
+  }
+
   if condition.count() == 1 { return [] }
   match condition {
     :between(low, high) => [
@@ -116,6 +173,11 @@ fn halves(condition: Condition, values: [Value]) -> List<Condition> {
 
 // Grows a condition within the limits, without taking in any of the obstacles.
 fn widen(condition: Condition, limits: Condition, obstacles: [Value]) -> Condition {
+  proved require not is_reversed(condition) and is_within(condition, limits)
+  proved require every value in obstacles { limits.allows(value) and not condition.allows(value) }
+  claim every value in obstacles { not result.allows(value) }
+  claim is_within(result, limits) and not is_reversed(result)
+
   match limits {
     :one_of(names) => :one_of(names_without(names, obstacles))
     :between(low, high) => {

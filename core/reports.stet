@@ -31,6 +31,11 @@ pub fn report(fields: [Field], evidence: Evidence) -> Report {
     }
   }
 
+  claim every gap in result.unexplored {
+    gap.row < result.support.size
+      and gaps.is_empty_part(gap.region, result.table.rows[gap.row].region, result.support[gap.row])
+  }
+
   rows = fitting.fit(space.whole(fields), evidence)
   observations = evidence.observations()
   support = rows.map(row => observations.filter(seen => row.region.has(seen.input)))
