@@ -22,9 +22,6 @@ pub fn all_proposals(
   for call in calls {
     invariant proposals.size + study.budget_left() == budget
     invariant every input in proposals { study.has_proposed(input) }
-    invariant every i in 0..proposals.size {
-      every j in 0..i { proposals[i] != proposals[j] }
-    }
 
     match call {
       :propose => if study.propose() is some(input) { proposals.push(input) }

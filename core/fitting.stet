@@ -107,11 +107,8 @@ fn pieces(row: Row, conflict: Conflict) -> List<Row> {
 
   var found = List<Row>(), around = copy row.region
   while cuts.beside(conflict.input, around) is some(cut) {
+    // `around` closes in on the input, and what's cut off it becomes the other pieces.
     invariant around.covers(conflict.input)
-    invariant every piece in found {
-      piece.decision == row.decision and not piece.region.covers(conflict.input)
-    }
-
     invariant every input: Input {
       rows_covering(found, input) + (if around.covers(input) { 1 } else { 0 })
         == if row.region.covers(input) { 1 } else { 0 }

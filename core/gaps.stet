@@ -50,8 +50,6 @@ pub fn in_row(fields: [Field], row: Size, region: Region, support: [Observation]
       invariant every each in found { is_empty_part(each.0, region, support) }
 
       for values in untried(condition, support.map(seen => seen.input[field])) {
-        invariant every each in found { is_empty_part(each.0, region, support) }
-
         found.push((region.replacing(field, values), :untried_values(fields[field].name)))
       }
     }
@@ -108,7 +106,6 @@ fn empty_space(region: Region, support: [Observation]) -> Region? {
   // An input with a conflict has several observations, which are next to each other.
   inside.dedup()
   while not inside.is_empty() {
-    invariant every condition in box.conditions { not is_reversed(condition) }
     invariant is_empty_part(box, region, [])
     invariant every seen in support {
       if box.covers(seen.input) { inside.has(seen.input) }

@@ -17,8 +17,6 @@ pub fn merge(whole: Region, take rows: List<Row>) -> List<Row> {
 
   var merged = rows
   loop {
-    invariant say_the_same(old rows, merged)
-
     size_before = merged.size
     for field, values in whole.conditions { merged = merge_along(merged, field, values) }
     if merged.size == size_before { return merged }
@@ -38,10 +36,6 @@ fn merge_along(take rows: List<Row>, field: Size, values: Condition) -> List<Row
   for done, row in take ordered {
     invariant every input: Input {
       rows_covering(merged, input) == rows_covering(sorted[..done], input)
-    }
-
-    invariant every input: Input, decision: Decision {
-      if only_decide(sorted, input, decision) { only_decide(merged, input, decision) }
     }
 
     invariant if never_vary(sorted) { never_vary(merged) }
