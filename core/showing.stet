@@ -74,7 +74,13 @@ fn section(heading: Str, lines: [List<Text>]) -> Text {
 
 fn gap_cells(gap: Gap, fields: [Field]) -> List<Text> {
   share: Text = if gap.share < 0.0001 { "<0.01%" } else { "{(gap.share * 100.0).to_fixed(2)}%" }
-  ["row {gap.row}", share, region_text(gap.region, fields)]
+  reason: Text = match gap.reason {
+    :no_support => "no observations"
+    :untried_values(field) => "untried {word(field)}"
+    :between_observations => "between observations"
+  }
+
+  ["row {gap.row}", share, reason, region_text(gap.region, fields)]
 }
 
 fn region_text(region: Region, fields: [Field]) -> Text {

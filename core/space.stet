@@ -31,14 +31,14 @@ pub fn Condition.allows(self, value: Value) -> Bool {
 }
 
 // The number of values, which may be too many for an Int.
-pub fn Condition.count(self) -> i128 {
+internal fn Condition.count(self) -> i128 {
   match self {
     :between(low, high) => i128(high) - low + 1
     :one_of(names) => names.size
   }
 }
 
-pub fn Condition.first(self) -> Value {
+internal fn Condition.first(self) -> Value {
   match self {
     :between(low, _) => :number(low)
     :one_of(names) => :category(names[0])
@@ -46,7 +46,7 @@ pub fn Condition.first(self) -> Value {
 }
 
 // A number that puts this condition's values in order.
-pub fn Condition.position(self, value: Value) -> Int {
+internal fn Condition.position(self, value: Value) -> Int {
   match self {
     :between(_, _) => value.as_number()
     :one_of(names) => names.find(value.as_category()) else panic("the condition allows the value")
@@ -73,7 +73,7 @@ pub fn Region.has(self, input: [Value]) -> Bool {
 }
 
 // The fraction of a larger region's inputs that are in this one.
-pub fn Region.share_of(self, whole: Region) -> F64 {
+internal fn Region.share_of(self, whole: Region) -> F64 {
   var share = 1.0
   for field, condition in @conditions {
     share *= F64(condition.count()) / F64(whole.conditions[field].count())
@@ -82,7 +82,7 @@ pub fn Region.share_of(self, whole: Region) -> F64 {
   share
 }
 
-pub fn Region.replacing(self, field: Size, take condition: Condition) -> Region {
+internal fn Region.replacing(self, field: Size, take condition: Condition) -> Region {
   var conditions = copy @conditions
   conditions[field] = condition
   Region { conditions }

@@ -34,6 +34,8 @@ pub spec fn never_vary(rows: [Row]) -> Bool {
 }
 
 pub data Table { fields: List<Field>, rows: List<Row> }
+  where every row in rows { row.region.conditions.size == fields.size },
+    "each row needs one condition for each field"
 
 pub Table is Json
 

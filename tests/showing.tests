@@ -33,9 +33,9 @@ test "a report shows the rows, the conflicts and the gaps" {
     age 99; plan basic  senior, free
 
     Largest unexplored regions:
-    row 1  45.00%  age 19 to 63
-    row 2  33.00%  age 66 to 98
-    row 0  16.00%  age 1 to 16
+    row 1  45.00%  between observations  age 19 to 63
+    row 2  33.00%  untried age           age 66 to 98
+    row 0  16.00%  between observations  age 1 to 16
 
     """
 }
@@ -59,4 +59,10 @@ test "a table can be kept as JSON, and used with no study" {
   table = report_on_ages().table
   loaded = json.decode<Table>(json.encode(table))
   expect loaded == table and loaded.decide([:number(30), :category("basic")]) == :always("adult")
+}
+
+test "a table whose row lacks a condition isn't read" {
+  text = `{"fields":[{"name":"age","values":{"between":[0,9]}}],"rows":[{"region":{"conditions":[COND]},"decision":{"always":"yes"}}]}`
+  expect json.decode<Table>(text.replace("COND", `{"between":[0,9]}`)).rows.size == 1
+  expect json.decode<Table>(text.replace("COND", "")) fails json.Error { .. }
 }
