@@ -42,7 +42,22 @@ fn recover(
   if not is_right { panic("the table for {name} is wrong") }
 }
 
+// Every third input gives another answer when it's run again.
+fn many_conflicts() {
+  start = Clock.monotonic()
+  var study = Study.new(six_fields(), 3_000)
+  while study.propose() is some(input) { study.record(input, "first") }
+  for at, seen in study.observations() {
+    if at % 3 == 0 { study.record(seen.input, "second") }
+  }
+
+  rows = study.report().table.rows
+  Console.print("1,000 conflicts: {rows.size} rows, {Clock.monotonic() - start}")
+  if rows.count(row => row.decision is :varies(_)) != 1_000 { panic("a conflict has no row") }
+}
+
 fn main() {
+  many_conflicts()
   recover("a short table", six_fields(), 100_000, 3, input => {
     if input[0].as_number() < 5_000 { "low" } else { input[5].as_category() }
   })
