@@ -12,3 +12,14 @@
 4. I'm never asked for more runs than my budget, and the proposals only stop sooner if no input is left.
 5. If one input gave me two different answers, I'm told, and I'm not told so otherwise.
 6. A row's support is exactly my observations in that row, and a region that's reported as unexplored has none.
+
+## Other rules
+- Names and outcomes are compared exactly, so "UK" and "uk" differ.
+- Recording the same answer again changes nothing, and doesn't add to a row's support.
+- An input with a conflict doesn't sway the rows around it. Cutting it out can add up to two rows for each field, and those may have no support.
+- A row is `unknown` only when there's no observation without a conflict.
+- A threshold that hasn't been pinned down is put halfway between the nearest observations. A name that was never tried goes with the larger group.
+- The proposals don't stop when the table looks settled. The caller can stop asking.
+- "Barely explored" is read as "holds no observation". Each row reports the values that it was never tried with, and one large empty box, which needn't be the largest. They may overlap. A report's text lists the five largest.
+- Rows are numbered from 0, and sorted by where their values start, field by field. The text leaves out the column of a field that no row depends on.
+- The same calls always give the same proposals. `Study.new` takes a `random_seed` to vary them.

@@ -1,3 +1,86 @@
 # unearth
 
-Recovers a readable rule table from decision code that can only be called. SPEC.md describes it.
+Recovers a readable rule table from decision code that can only be called. You describe the input fields and record some seed cases. The package proposes inputs, you run the old code on them, and it returns a table, the observations behind each row, and the regions that it hasn't explored. It never calls the old code itself, so that can be anywhere.
+
+Add it to a project with `stet add DIR legacy/unearth`, where DIR is this folder.
+
+```stet
+import legacy/unearth { Field, Input, Study }
+
+// This stands in for the old code. An input has one value for each field, in order.
+fn old_shipping(input: Input) -> Text {
+  grams = input[1].as_number()
+  match input[0].as_category() {
+    "fr" | "de" => if grams <= 2_000 { "post" } else { "truck" }
+    else => "van"
+  }
+}
+
+fn main() {
+  fields: List<Field> = [
+    Field.category("country", ["uk", "fr", "de", "ie"]),
+    Field.number("grams", 1, 30_000),
+  ]
+
+  var study = Study.new(fields, budget: 60)
+  study.record([:category("uk"), :number(500)], "van")  // A seed.
+  while study.propose() is some(input) { study.record(input, old_shipping(input)) }
+
+  Console.print("{study.report()}")
+}
+```
+```text
+row  country  grams    outcome  observations
+0    uk, ie   any      van      19
+1    fr, de   <= 2000  post     12
+2    fr, de   >= 2001  truck    30
+
+Largest unexplored regions:
+row 0  7.60%  between observations  country uk; grams 20884 to 29999
+row 2  3.60%  between observations  country fr; grams 15251 to 19572
+row 1  0.83%  between observations  country de; grams 999 to 2000
+```
+
+demo/main.stet is a longer example, which also catches a hidden dependency.
+
+## The calls
+
+| Call | What it does |
+|-|-|
+| `Study.new(fields, budget)` | Starts a study. It fails with `BadField` if a field is empty, or a name is repeated. |
+| `record(input, outcome)` | Records an answer, for a seed, a proposal or a repeated run. It fails with `BadInput` if the fields don't allow the input. |
+| `propose()` | Returns the next input to run, or none once the budget is spent or every input has been tried. |
+| `report()` | Returns the `table`, each row's `support`, the `unexplored` regions and the `conflicts`. Call it at any time. |
+| `observations()`, `conflicts()`, `budget_left()` | Return those, without the work of a report. |
+| `table.decide(input)` | Returns `:always(outcome)`, `:varies(outcomes)` or `:unknown`, or none if the fields don't allow the input. |
+
+A table is plain data. `json.encode(report.table)` saves it, and `json.decode<unearth.Table>(text)` reads it back.
+
+- **Fields** are whole numbers or categories. Use cents for money, day numbers for dates, and a category of two names for a flag. If the old code throws an error, record that as an outcome.
+- **A hidden dependency** shows when you record two different answers for one input. That input is listed in `conflicts`, and gets a row of its own that says `varies`. No input is proposed twice, so to look for one, run some again yourself.
+- **Batches** work: propose many, and answer them in any order, or never. Answering one at a time gets the most from a budget, since each step of a bisection needs the last.
+- **To resume** in another process, record the old observations as seeds.
+
+## What to expect
+
+Between its observations the table is a guess. A rule that covers very few inputs, such as one account number, is only likely to be found if a seed meets it. A threshold costs about one run for each halving of its range, and a grouping costs one for each name. Allow 50 to 100 runs for each row that you expect. A rule that compares two fields, or does arithmetic, comes out as many small rows. The table is usually short, but needn't be the shortest.
+
+With six fields and a short table, a study of 100,000 runs takes about 6 seconds. One of 10,000 runs on pure noise takes about 3.
+
+## What's proved
+
+These hold for every call that returns. That the calls end, and don't panic, is only tested.
+
+- The table agrees with every recorded answer. For an input with several, it lists each of them.
+- Every input that the fields allow is in exactly one row, and no other input is in any.
+- No input is proposed twice, or after it has an answer, or beyond the budget.
+- An input is reported as a conflict, and the table says that it varies, exactly if it gave different answers.
+- Every answer for an allowed input is kept, and a row's support is exactly the observations in that row.
+- No region that's reported as unexplored holds an observation.
+
+## What's only tested
+
+- That proposals fit the fields, and go on until the budget or the inputs run out.
+- That the right thresholds and groups are found, and the table is short. The tests recover hand-written rules and random tables.
+- That every row with an unobserved input has an unexplored region, and those regions' sizes and order.
+- The checks on fields, and the text and JSON forms.
