@@ -49,12 +49,14 @@ pub fn check_report(report: Report, log: [Observation]) {
   inputs = all_inputs()
   for input in inputs { expect rows.count(row => is_inside(input, row.region)) == 1 }
 
+  undisputed = log.filter(seen => log.count(other => other.input == seen.input) == 1)
   var conflicts = List<Conflict>()
   for input in inputs {
     outcomes = log.filter(seen => seen.input == input).map(seen => seen.outcome)
     decision = report.table.decide(input) else panic("an input has no row")
     match outcomes {
-      [] => expect decision is :always(_) | :unknown
+      [] if undisputed.is_empty() => expect decision == :unknown
+      [] => expect undisputed.any(seen => decision == :always(seen.outcome))
       [outcome] => expect decision == :always(outcome)
       else => {
         expect decision == :varies(outcomes)

@@ -1,0 +1,111 @@
+// Makes calls in any order, on fields that may have one value, or be as wide as an Int.
+
+import big { Integer }
+import sim
+import unearth { Field, Input, Observation, Study, Value }
+import ./boxes
+import ./world { Outcome }
+
+type Few = Int where 1 <= it <= 5
+type Shape = fixed(Int) | range(Int, Int) | lowest(Few) | highest(Few) | every_int | names(Few)
+type Shapes = List<Shape> where it.size <= 5
+type Budget = Int where 0 <= it <= 150
+
+fn Shape.field(self, name: Str) -> Field {
+  (least, most) = (Int.min_value(), Int.max_value())
+  match self {
+    :fixed(number) => Field.number(name, number, number)
+    :range(a, b) => Field.number(name, min(a, b), max(a, b))
+    :lowest(count) => Field.number(name, least, least + (count - 1))
+    :highest(count) => Field.number(name, most - (count - 1), most)
+    :every_int => Field.number(name, least, most)
+    :names(count) => Field.category(name, List.filled_by(count, n => "x".repeat(n)))
+  }
+}
+
+// Numbers come from a few places, so that seeds are often neighbors, or the same.
+fn some_value(field: Field) -> Value {
+  match field.values {
+    :one_of(names) => :category(sim.one_of(names))
+    :between(low, high) => {
+      number = i128(sim.one_of([low, high, 0, low / 2 + high / 2])) + Sim.below(3) - 1
+      :number(Int(min(max(number, i128(low)), i128(high))))
+    }
+  }
+}
+
+type Step = seed(Outcome) | propose | answer(Outcome) | run(Outcome)
+
+type Session {
+  study: Study,
+  fields: List<Field>,
+  budget: Budget,
+  log: List<Observation> = [],
+  proposals: List<Input> = [],
+  tried: Set<Input> = Set(),
+}
+
+fn Session.new(shapes: [Shape], budget: Budget, random_seed: u64) -> Session {
+  fields = List.filled_by(shapes.size, at => shapes[at].field("field {at}"))
+  Session { study: Study.new(fields, budget, random_seed), fields, budget }
+}
+
+fn Session.record(edit self, input: Input, outcome: Outcome) {
+  @study.record(input, outcome.name)
+  @log.push_unique(Observation { input, outcome: outcome.name })
+  @tried.add(input)
+}
+
+fn Session.propose(edit self) -> Input? {
+  whole = boxes.whole(@fields)
+  is_exhausted = Integer.from_int(@tried.size) == boxes.volume(whole)
+  proposal = @study.propose()
+  expect (proposal is none) == (@proposals.size == @budget or is_exhausted)
+
+  input = try proposal
+  expect input.size == @fields.size and world.is_inside(input, whole) and not @tried.has(input)
+  @proposals.push(input)
+  @tried.add(input)
+  expect @study.budget_left() == @budget - @proposals.size
+  input
+}
+
+fn Session.check(self) { boxes.check_report(@study.report(), @fields, @log) }
+
+test "any calls keep the rules, whatever the fields" (
+  shapes: Shapes,
+  budget: Budget,
+  random_seed: u64,
+  steps: List<Step>,
+) {
+  set_time_limit(120s)
+  var session = Session.new(shapes, budget, random_seed)
+  for step in steps {
+    match step {
+      :seed(outcome) => session.record(session.fields.map(field => some_value(field)), outcome)
+      :propose => _ = session.propose()
+      :answer(outcome) => if not session.proposals.is_empty() {
+        session.record(sim.one_of(session.proposals), outcome)
+      }
+      :run(outcome) => if session.propose() is some(input) { session.record(input, outcome) }
+    }
+  }
+
+  session.check()
+  while session.propose() is some(input) { session.record(input, sim.one_of(Outcome.all)) }
+  session.check()
+}
+
+test "the last input is found at the ends of an Int, and past fields of one value" {
+  shapes: List<Shape> = [:highest(5), :fixed(7), :names(4), :names(1), :lowest(5)]
+  var session = Session.new(shapes, 150, 0)
+  is_answered = each(true, false)
+  while session.propose() is some(input) {
+    if is_answered {
+      session.record(input, Outcome.all[session.proposals.size % 3])
+    }
+  }
+
+  expect session.proposals.size == 100
+  session.check()
+}
