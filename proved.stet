@@ -1,6 +1,18 @@
-// Laws about a whole series of calls. This file is only here for its proofs.
+// Laws about every table, or a whole series of calls. This file is only here for its proofs.
 
-import ./unearth { Field, Input, Study }
+import json
+import ./core/space
+import ./unearth { Field, Input, Study, Table }
+
+// This is about any table, including one that was read from JSON or built by hand.
+pub proof fn an_allowed_input_has_one_row(table: Table, input: Input) {
+  claim table.rows.count(row => row.region.covers(input))
+    == if space.whole(table.fields).covers(input) { 1 } else { 0 }
+}
+
+pub proof fn a_saved_table_reads_back(table: Table) {
+  claim json.try_decode<Table>(json.encode(table)) == table
+}
 
 pub type Call = propose | record(Input, Text)
 

@@ -15,8 +15,41 @@ pub fn Test.passes(self, value: Value) -> Bool {
 
 pub fn Cut.passes(self, input: [Value]) -> Bool { @test.passes(input[@field]) }
 
+// The condition has values on both sides of the test.
+pub spec fn Test.splits(self, condition: Condition) -> Bool {
+  match self {
+    :at_most(limit) => condition is :between(low, high) and low <= limit < high
+    :among(chosen) => condition is :one_of(names)
+      and (any name in names { chosen.has(name) })
+      and any name in names { not chosen.has(name) }
+  }
+}
+
+pub spec fn Cut.splits(self, region: Region) -> Bool {
+  @field < region.conditions.size and @test.splits(region.conditions[@field])
+}
+
+// More than the work that's left in a region of this breadth, however it's cut.
+pub spec fn work_limit(breadth: Int) -> Int {
+  claim result >= 1
+
+  if breadth <= 0 { 1 } else { 3 * work_limit(breadth - 1) }
+}
+
+proof fn narrower_is_less_work(narrow: Int, broad: Int) {
+  claim if 0 <= narrow < broad { 3 * work_limit(narrow) <= work_limit(broad) }
+}
+
 // Returns the values that pass the test, and the rest.
 pub fn Test.divide(self, condition: Condition) -> (Condition, Condition) {
+  claim if @splits(condition) {
+    result.0.breadth() < condition.breadth() and result.1.breadth() < condition.breadth()
+  }
+
+  claim if @splits(condition) {
+    result.0.is_part_of(condition) and result.1.is_part_of(condition)
+  }
+
   claim every value: Value {
     result.0.allows(value) == (condition.allows(value) and @passes(value))
   }
@@ -41,6 +74,10 @@ pub fn Test.divide(self, condition: Condition) -> (Condition, Condition) {
 
 // Returns the inputs that pass the test, and the rest.
 pub fn Cut.divide(self, region: Region) -> (Region, Region) {
+  claim if @splits(region) and region.has_inputs() {
+    result.0.is_part_of(region) and result.1.is_part_of(region)
+  }
+
   claim @field < region.conditions.size
   claim every input: Input {
     result.0.covers(input) == (region.covers(input) and @passes(input))
@@ -50,8 +87,19 @@ pub fn Cut.divide(self, region: Region) -> (Region, Region) {
     result.1.covers(input) == (region.covers(input) and not @passes(input))
   }
 
+  claim if @splits(region) {
+    result.0.breadth() < region.breadth() and result.1.breadth() < region.breadth()
+  }
+
+  claim if @splits(region) {
+    work_limit(result.0.breadth()) + work_limit(result.1.breadth()) < work_limit(region.breadth())
+  }
+
   (passing, rest) = @test.divide(region.conditions[@field])
-  (region.replacing(@field, passing), region.replacing(@field, rest))
+  sides = (region.replacing(@field, passing), region.replacing(@field, rest))
+  proof narrower_is_less_work(sides.0.breadth(), region.breadth())
+  proof narrower_is_less_work(sides.1.breadth(), region.breadth())
+  sides
 }
 
 // Returns a cut right next to an input in the region, or none if the region has no other input.

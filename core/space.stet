@@ -30,6 +30,40 @@ pub fn Condition.allows(self, value: Value) -> Bool {
   }
 }
 
+pub spec fn Condition.has_values(self) -> Bool {
+  match self {
+    :between(low, high) => low <= high
+    :one_of(names) => names.size > 0
+  }
+}
+
+pub spec fn Condition.breadth(self) -> Int {
+  claim result >= 0
+
+  match self {
+    :between(low, high) => max(high - low + 1, 0)
+    :one_of(names) => names.size
+  }
+}
+
+// It has some values, and the outer condition allows them all.
+pub spec fn Condition.is_part_of(self, outer: Condition) -> Bool {
+  @has_values() and match self {
+    :between(low, high) => outer is :between(least, most) and least <= low and high <= most
+    :one_of(names) => outer is :one_of(all) and every name in names { all.has(name) }
+  }
+}
+
+fn Condition.fits(self, outer: Condition) -> Bool {
+  claim result == @is_part_of(outer)
+
+  match (self, outer) {
+    (:between(low, high), :between(least, most)) => least <= low <= high <= most
+    (:one_of(names), :one_of(all)) => not names.is_empty() and names.all(name => all.has(name))
+    else => false
+  }
+}
+
 // The number of values, which may be too many for an Int.
 internal fn Condition.count(self) -> i128 {
   match self {
@@ -59,6 +93,39 @@ pub data Region { conditions: List<Condition> }
 pub spec fn Region.covers(self, input: [Value]) -> Bool {
   input.size == @conditions.size
     and every field, condition in @conditions { condition.allows(input[field]) }
+}
+
+pub spec fn Region.has_inputs(self) -> Bool {
+  every condition in @conditions { condition.has_values() }
+}
+
+pub spec fn Region.is_part_of(self, outer: Region) -> Bool {
+  @conditions.size == outer.conditions.size
+    and every field, condition in @conditions { condition.is_part_of(outer.conditions[field]) }
+}
+
+// This falls whenever a condition is narrowed.
+pub spec fn Region.breadth(self) -> Int {
+  claim result >= 0
+
+  @conditions.sum(condition => condition.breadth())
+}
+
+internal fn Region.first(self) -> Input {
+  claim if @has_inputs() { @covers(result) }
+
+  @conditions.map(condition => condition.first())
+}
+
+internal fn Region.fits(self, fields: [Field]) -> Bool {
+  claim result == @is_part_of(whole(fields))
+
+  if @conditions.size != fields.size { return false }
+  for at, condition in @conditions {
+    if not condition.fits(fields[at].values) { return false }
+  }
+
+  true
 }
 
 pub fn Region.has(self, input: [Value]) -> Bool {
@@ -116,6 +183,10 @@ pub BadField is Shown {
 }
 
 pub fn check_fields(fields: [Field]) fails BadField {
+  claim if succeeds {
+    every field in fields { field.values.has_values() }
+  }
+
   if first_repeat(fields.map(field => field.name)) is some(name) { fail :repeated_name(name) }
   for field in fields {
     match field.values {
@@ -126,6 +197,11 @@ pub fn check_fields(fields: [Field]) fails BadField {
       }
     }
   }
+}
+
+pub fn are_valid(fields: [Field]) -> Bool {
+  check_fields(fields) catch _ { return false }
+  true
 }
 
 fn first_repeat(names: [Text]) -> Text? {

@@ -3,6 +3,7 @@
 import json { Json }
 import ./showing
 import ./space { Field, Input, Region, Value }
+import ./tiling
 
 pub type Decision =
   | always(Text)
@@ -33,9 +34,14 @@ pub spec fn never_vary(rows: [Row]) -> Bool {
   every row in rows { row.decision is not :varies(_) }
 }
 
+// These rules are tested on a table that's read or built by hand.
 pub data Table { fields: List<Field>, rows: List<Row> }
   where every row in rows { row.region.conditions.size == fields.size },
-    "each row needs one condition for each field"
+    "each row needs one condition for each field",
+    space.are_valid(fields), "each field needs some values, and no name may be repeated",
+    rows.all(row => row.region.fits(fields)),
+    "each condition needs some values, and only ones that its field allows",
+    tiling.is_exact(rows, fields), "each input that the fields allow must be in exactly one row"
 
 pub Table is Json
 
@@ -45,5 +51,12 @@ pub Table is Shown {
 
 // Returns none for an input that the fields don't allow.
 pub fn Table.decide(self, input: [Value]) -> Decision? {
+  claim (result is not none) == space.whole(@fields).covers(input)
+
+  // The order of the rows can't change a decision.
+  claim every row in @rows {
+    if row.region.covers(input) { result == row.decision }
+  }
+
   (try @rows.first_where(row => row.region.has(input))).decision
 }

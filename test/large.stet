@@ -1,6 +1,7 @@
 // Runs long studies, including some of code that no short table describes, and prints their times.
 
-import unearth { Field, Study, Value }
+import json
+import unearth { Field, Study, Table, Value }
 
 fn names(count: Size) -> List<Text> { List.filled_by(count, n => "name {n}") }
 
@@ -39,6 +40,7 @@ fn recover(
     and (rows is none or rows == report.table.rows.size)
     and report.support.sum(seen => seen.size) == budget
     and observations.all(seen => report.table.decide(seen.input) == :always(seen.outcome))
+    and json.try_decode<Table>(json.encode(report.table)) == report.table
   if not is_right { panic("the table for {name} is wrong") }
 }
 

@@ -2,7 +2,8 @@
 // in world.tests list them. They too call none of the package's own tests.
 
 import big { Integer }
-import unearth { Condition, Conflict, Field, Observation, Region, Report, Row }
+import json
+import unearth { Condition, Conflict, Field, Observation, Region, Report, Row, Table }
 import ./world { is_inside }
 
 pub fn whole(fields: [Field]) -> Region { Region { conditions: fields.map(field => field.values) } }
@@ -46,6 +47,7 @@ pub fn check_report(report: Report, fields: [Field], log: [Observation]) {
   }
 
   expect covered == volume(whole(fields))
+  expect json.decode<Table>(json.encode(report.table)) == report.table
 
   var conflicts = List<Conflict>(), undisputed = List<Text>()
   for input, answers in log.group_by(seen => seen.input) {

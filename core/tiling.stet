@@ -1,0 +1,217 @@
+// Checks that rows leave no input out, and never overlap. There may be far too many inputs to try,
+// so it cuts along the rows' edges until one input can stand for a whole piece.
+
+import ./cuts { Cut, Test }
+import ./space { Condition, Field, Input, Region, Value }
+import ./tables { Row, rows_covering, tile }
+
+// A region, and the positions of the rows that may reach into it.
+type Piece { region: Region, members: List<Size> }
+
+spec fn Piece.fits(self, rows: [Row]) -> Bool {
+  (every member in @members { member < rows.size })
+    and every row in rows { row.region.conditions.size == @region.conditions.size }
+}
+
+spec fn members_covering(rows: [Row], members: [Size], input: [Value]) -> Int {
+  members.count(member => member < rows.size and rows[member].region.covers(input))
+}
+
+spec fn Piece.lists_its_rows(self, rows: [Row]) -> Bool {
+  every input: Input {
+    if @region.covers(input) {
+      members_covering(rows, @members, input) == rows_covering(rows, input)
+    }
+  }
+}
+
+// Whether each input that the fields allow is in exactly one row, and the rows have no others.
+pub fn is_exact(rows: [Row], fields: [Field]) -> Bool {
+  claim result
+    == (space.whole(fields).has_inputs()
+      and (every row in rows { row.region.is_part_of(space.whole(fields)) })
+      and tile(rows, space.whole(fields)))
+
+  whole = space.whole(fields)
+  whole.fits(fields) and rows.all(row => row.region.fits(fields)) and cover_once(rows, whole)
+}
+
+fn cover_once(rows: [Row], whole: Region) -> Bool {
+  proved require whole.has_inputs()
+  proved require every row in rows { row.region.is_part_of(whole) }
+  claim result == tile(rows, whole)
+
+  members: List<Size> = List.filled_by(rows.size, at => at)
+  prove every input: Input {
+    members_covering(rows, members, input) == rows_covering(rows, input)
+  } by {
+    all_rows_are_counted(rows, members, input, rows.size)
+  }
+
+  var todo: List<Piece> = [Piece { region: whole, members }]
+  while todo.pop() is some(piece) {
+    decreases todo.sum(each => cuts.work_limit(each.region.breadth()))
+    invariant every each in todo { each.fits(rows) and each.region.is_part_of(whole) }
+    invariant every each in todo { each.lists_its_rows(rows) }
+    invariant every input: Input {
+      if whole.covers(input) and rows_covering(rows, input) != 1 {
+        todo.count(each => each.region.covers(input)) > 0
+      }
+    }
+
+    if piece.next_cut(rows) is some(cut) {
+      (passing, rest) = cut.divide(piece.region)
+      todo.push(Piece { region: rest, members: piece.members_beside(cut, false, rows) })
+      todo.push(Piece { region: passing, members: piece.members_beside(cut, true, rows) })
+    } else if not piece.has_one_row(rows) {
+      return false
+    }
+  }
+
+  true
+}
+
+proof fn all_rows_are_counted(rows: [Row], members: [Size], input: [Value], done: Int) {
+  require 0 <= done <= rows.size and members.size == rows.size
+  require every at, member in members { member == at }
+  claim members_covering(rows, members[..done], input) == rows_covering(rows[..done], input)
+
+  if done > 0 { all_rows_are_counted(rows, members, input, done - 1) }
+}
+
+spec fn has_all_or_none(row: Region, region: Region) -> Bool {
+  every a: Input, b: Input {
+    if region.covers(a) and region.covers(b) { row.covers(a) == row.covers(b) }
+  }
+}
+
+spec fn Piece.is_uniform(self, rows: [Row]) -> Bool {
+  every member in @members {
+    member < rows.size and has_all_or_none(rows[member].region, @region)
+  }
+}
+
+fn Piece.has_one_row(self, rows: [Row]) -> Bool {
+  proved require @region.has_inputs() and @is_uniform(rows) and @lists_its_rows(rows)
+  claim if result {
+    every input: Input {
+      if @region.covers(input) { rows_covering(rows, input) == 1 }
+    }
+  } else {
+    any input: Input { @region.covers(input) and rows_covering(rows, input) != 1 }
+  }
+
+  first = @region.first()
+  prove every input: Input {
+    if @region.covers(input) {
+      members_covering(rows, @members, input) == members_covering(rows, @members, first)
+    }
+  }
+
+  @members.count(member => rows[member].region.has(first)) == 1
+}
+
+// Which cut it returns only affects the time. The middle row halves a table that's in order.
+fn Piece.next_cut(self, rows: [Row]) -> Cut? {
+  proved require @fits(rows)
+  claim if result is some(cut) { cut.splits(@region) } else { @is_uniform(rows) }
+
+  middle = try @members.get(@members.size / 2)
+  if @cut_along(rows[middle].region, rows) is some(cut) { return cut }
+  for done, member in @members {
+    invariant every earlier in @members[..done] { has_all_or_none(rows[earlier].region, @region) }
+
+    if @cut_along(rows[member].region, rows) is some(cut) { return cut }
+  }
+
+  none
+}
+
+fn Piece.cut_along(self, row: Region, rows: [Row]) -> Cut? {
+  proved require @fits(rows) and row.conditions.size == @region.conditions.size
+  claim if result is some(cut) { cut.splits(@region) } else { has_all_or_none(row, @region) }
+
+  options = edges(row, @region)
+  options.min_by(cut => @work_after(cut, rows))
+}
+
+// This is least for a cut that has as many rows on each side, and goes through few.
+fn Piece.work_after(self, cut: Cut, rows: [Row]) -> F64 {
+  proved require @fits(rows) and cut.field < @region.conditions.size
+
+  F64(@members_beside(cut, true, rows).size).powi(2)
+    + F64(@members_beside(cut, false, rows).size).powi(2)
+}
+
+fn Piece.members_beside(self, cut: Cut, passes: Bool, rows: [Row]) -> List<Size> {
+  proved require @fits(rows) and cut.field < @region.conditions.size
+  claim every member in result { member < rows.size }
+  claim every input: Input {
+    if @region.covers(input) and cut.passes(input) == passes {
+      members_covering(rows, result, input) == members_covering(rows, @members, input)
+    }
+  }
+
+  @members.filter(member => reaches(rows[member].region.conditions[cut.field], cut.test, passes))
+}
+
+// Whether the condition has a value on this side of the test.
+fn reaches(condition: Condition, test: Test, passes: Bool) -> Bool {
+  claim every value: Value {
+    if condition.allows(value) and test.passes(value) == passes { result }
+  }
+
+  match (condition, test) {
+    (:between(low, high), :at_most(limit)) => if passes { low <= limit } else { limit < high }
+    (:one_of(names), :among(chosen)) => names.any(name => chosen.has(name) == passes)
+    else => not passes
+  }
+}
+
+// The cuts along a row's edges that go through the region.
+fn edges(row: Region, region: Region) -> List<Cut> {
+  proved require row.conditions.size == region.conditions.size
+  claim every cut in result { cut.splits(region) }
+  claim if result.is_empty() { has_all_or_none(row, region) }
+
+  var found = List<Cut>()
+  for field, condition in row.conditions {
+    invariant if found.is_empty() {
+      every done in 0..field {
+        allows_all_or_none(row.conditions[done], region.conditions[done])
+      }
+    }
+
+    found.append(edge_tests(condition, region.conditions[field]).map(test => Cut { field, test }))
+  }
+
+  found
+}
+
+spec fn allows_all_or_none(condition: Condition, limits: Condition) -> Bool {
+  every a: Value, b: Value {
+    if limits.allows(a) and limits.allows(b) { condition.allows(a) == condition.allows(b) }
+  }
+}
+
+fn edge_tests(condition: Condition, limits: Condition) -> List<Test> {
+  claim every test in result { test.splits(limits) }
+  claim if result.is_empty() { allows_all_or_none(condition, limits) }
+
+  var found = List<Test>()
+  match (condition, limits) {
+    (:between(low, high), :between(least, most)) => {
+      if least < low <= most { found.push(:at_most(low - 1)) }
+      if least <= high < most { found.push(:at_most(high)) }
+    }
+    (:one_of(names), :one_of(all)) => {
+      chosen = Set.of(names)
+      if all.any(name => chosen.has(name)) and all.any(name => not chosen.has(name)) {
+        found.push(:among(chosen))
+      }
+    }
+    else => {}
+  }
+
+  found
+}
