@@ -33,6 +33,7 @@ pub type Study {
   planner: Planner,
 }
   claim @evidence.proposed.size <= @budget
+  claim @planner.whole == space.whole(@fields)
   claim every input, _ in @evidence.outcomes { @allows(input) }
 
 pub spec fn Study.allows(self, input: [Value]) -> Bool {

@@ -2,17 +2,62 @@
 // have different outcomes.
 
 import ./cuts { Cut }
-import ./samples { Sample, is_uniform }
+import ./samples {
+  Sample, are_all_in, are_consistent, are_names, are_numbers, is_uniform, share_an_outcome,
+  value_of,
+}
 import ./space { Input, Region }
 
 // The members are positions of samples, which have more than one outcome. For a number they're two
 // neighbors, with the lower one first. For a category they're all the names that were tried.
 pub data Boundary { field: Size, members: List<Size> }
 
+// Among the members, this field's value settles the outcome.
+pub spec fn is_line(samples: [Sample], members: [Size], field: Size) -> Bool {
+  (every member in members { value_of(samples, member, field) is not none })
+    and every a in members {
+      every b in members {
+        if value_of(samples, a, field) == value_of(samples, b, field) {
+          samples[a].label == samples[b].label
+        }
+      }
+    }
+}
+
+pub spec fn Boundary.is_threshold(self, samples: [Sample]) -> Bool {
+  @members.size == 2
+    and value_of(samples, @members[0], @field) is some(:number(below))
+    and value_of(samples, @members[1], @field) is some(:number(above))
+    and below + 1 == above
+}
+
+pub spec fn Boundary.is_grouping(self, samples: [Sample]) -> Bool {
+  are_names(samples, @members, @field)
+    and is_line(samples, @members, @field)
+    and not share_an_outcome(samples, @members)
+}
+
+pub spec fn Boundary.is_valid(self, samples: [Sample]) -> Bool {
+  @is_threshold(samples) or @is_grouping(samples)
+}
+
+pub spec fn Boundary.is_among(self, samples: [Sample], members: [Size]) -> Bool {
+  @is_valid(samples) and every member in @members { members.has(member) }
+}
+
 pub fn find_all(whole: Region, samples: [Sample]) -> List<Boundary> {
+  proved require are_consistent(samples) and are_all_in(samples, whole)
+  claim every boundary in result { boundary.is_valid(samples) }
+
   var found = List<Boundary>()
   for field, condition in whole.conditions {
+    invariant every boundary in found { boundary.is_valid(samples) }
+
     for _, line in lines_along(field, samples) {
+      invariant every boundary in found { boundary.is_valid(samples) }
+
+      prove is_line(samples, line, field)
+        and (condition is :between(_, _) or are_names(samples, line, field))
       if is_uniform(samples, line) { continue }
       match condition {
         :between(_, _) => found.append(thresholds(field, line, samples))
@@ -26,8 +71,18 @@ pub fn find_all(whole: Region, samples: [Sample]) -> List<Boundary> {
 
 // Groups the samples by their values in the other fields.
 fn lines_along(field: Size, samples: [Sample]) -> Map<Input, List<Size>> {
+  proved require are_consistent(samples) and every sample in samples { field < sample.input.size }
+  claim every _, line in result { is_line(samples, line, field) }
+
   var lines = Map<Input, List<Size>>()
   for at, sample in samples {
+    invariant every others, line in lines {
+      every member in line {
+        member < samples.size
+          and others == samples[member].input[..field] + samples[member].input[field + 1..]
+      }
+    }
+
     lines.get_or_insert(sample.input[..field] + sample.input[field + 1..], []).push(at)
   }
 
@@ -35,12 +90,15 @@ fn lines_along(field: Size, samples: [Sample]) -> Map<Input, List<Size>> {
 }
 
 fn thresholds(field: Size, line: [Size], samples: [Sample]) -> List<Boundary> {
+  proved require are_numbers(samples, line, field)
+  claim every boundary in result { boundary.is_threshold(samples) }
+
   order = line.map(member => (samples[member].input[field].as_number(), member)).sorted()
   var found = List<Boundary>()
   for at in 1..order.size {
     (below, lower) = order[at - 1]
     (above, upper) = order[at]
-    if below + 1 == above and samples[lower].label != samples[upper].label {
+    if below < above and below + 1 == above and samples[lower].label != samples[upper].label {
       found.push(Boundary { field, members: [lower, upper] })
     }
   }
@@ -50,6 +108,12 @@ fn thresholds(field: Size, line: [Size], samples: [Sample]) -> List<Boundary> {
 
 // Returns what's left of the boundary on one side of a cut, unless that has just one outcome.
 pub fn Boundary.beside(self, cut: Cut, passes: Bool, samples: [Sample]) -> Boundary? {
+  proved require @is_valid(samples) and every sample in samples { cut.field < sample.input.size }
+  claim if result is some(rest) {
+    rest.is_among(samples, @members)
+      and every member in rest.members { cut.passes(samples[member].input) == passes }
+  }
+
   members = @members.filter(member => cut.passes(samples[member].input) == passes)
   if is_uniform(samples, members) { none } else { Boundary { field: @field, members } }
 }
@@ -57,6 +121,8 @@ pub fn Boundary.beside(self, cut: Cut, passes: Bool, samples: [Sample]) -> Bound
 // Whether the boundary shows which side each of the region's values belongs on. One that lacks some
 // of a category's names doesn't, and cutting along it would part names that behave alike.
 pub fn Boundary.is_complete(self, region: Region) -> Bool {
+  proved require @field < region.conditions.size
+
   match region.conditions[@field] {
     :between(_, _) => true
     :one_of(names) => @members.size == names.size
@@ -65,13 +131,45 @@ pub fn Boundary.is_complete(self, region: Region) -> Bool {
 
 // The highest number below a threshold.
 pub fn Boundary.limit(self, samples: [Sample]) -> Int {
+  proved require @is_threshold(samples)
+
   samples[@members[0]].input[@field].as_number()
+}
+
+pub spec fn is_named(samples: [Sample], member: Size, field: Size, names: Set<Text>) -> Bool {
+  value_of(samples, member, field) is some(:category(name)) and names.has(name)
 }
 
 // A category's names, grouped by their outcomes.
 pub fn Boundary.groups(self, samples: [Sample]) -> List<Set<Text>> {
+  proved require are_consistent(samples) and @is_grouping(samples)
+  claim result.size > 1
+  claim every names in result {
+    any member in @members { is_named(samples, member, @field, names) }
+  }
+
+  claim every i in 0..result.size {
+    every j in 0..i {
+      every member in @members {
+        not (is_named(samples, member, @field, result[i])
+          and is_named(samples, member, @field, result[j]))
+      }
+    }
+  }
+
   var by_label = Map<Size, Set<Text>>()
-  for member in @members {
+  for done, member in @members {
+    invariant every earlier in @members[..done] { by_label.has(samples[earlier].label) }
+    invariant every label, names in by_label {
+      every each in @members {
+        if is_named(samples, each, @field, names) { samples[each].label == label }
+      }
+    }
+
+    invariant every _, names in by_label {
+      any each in @members { is_named(samples, each, @field, names) }
+    }
+
     sample = samples[member]
     by_label.get_or_insert(sample.label, Set()).add(sample.input[@field].as_category())
   }
@@ -84,6 +182,8 @@ pub fn Boundary.groups(self, samples: [Sample]) -> List<Set<Text>> {
 pub type Rule = threshold(field: Size, limit: Int) | grouping(field: Size, least_names: List<Text>)
 
 pub fn Boundary.rule(self, samples: [Sample]) -> Rule {
+  proved require are_consistent(samples) and @is_valid(samples)
+
   match samples[@members[0]].input[@field] {
     :number(limit) => :threshold(@field, limit)
     :category(_) =>

@@ -1,20 +1,37 @@
 // Chooses where to divide samples that have different outcomes. A poor choice only makes the table
 // longer, and never makes it disagree with a sample.
 
-import ./boundaries { Boundary }
+import ./boundaries { Boundary, Rule, is_named }
 import ./cuts { Cut }
-import ./samples { Sample }
-import ./space { Region, halfway }
+import ./samples {
+  Sample, are_consistent, are_in, are_names, are_numbers, share_an_outcome, value_of,
+}
+import ./space { Region, Value, halfway }
 
-// Counts outcomes, and keeps their entropy up to date.
-type Tally { counts: Map<Size, Int> = Map(), total: Int = 0, sum_of_logs: F64 = 0.0 }
-
-fn n_log_n(n: Int) -> F64 {
-  if n == 0 { 0.0 } else { F64(n) * F64(n).ln() }
+pub spec fn passes(samples: [Sample], member: Size, cut: Cut) -> Bool {
+  value_of(samples, member, cut.field) is some(value) and cut.test.passes(value)
 }
 
-fn Tally.change(edit self, label: Size, step: Int) {
-  edit count = @counts.get_or_insert(label, 0)
+// The cut has members on both sides.
+pub spec fn separates(cut: Cut, samples: [Sample], members: [Size]) -> Bool {
+  (any member in members { passes(samples, member, cut) })
+    and any member in members { not passes(samples, member, cut) }
+}
+
+spec fn has_only_some(names: Set<Text>, samples: [Sample], members: [Size], field: Size) -> Bool {
+  (any member in members { is_named(samples, member, field, names) })
+    and any member in members { not is_named(samples, member, field, names) }
+}
+
+// Counts outcomes, and keeps their entropy up to date. A float holds any count of samples exactly.
+type Tally { counts: Map<Size, F64> = Map(), total: F64 = 0.0, sum_of_logs: F64 = 0.0 }
+
+fn n_log_n(n: F64) -> F64 {
+  if n == 0.0 { 0.0 } else { n * n.ln() }
+}
+
+fn Tally.change(edit self, label: Size, step: F64) {
+  edit count = @counts.get_or_insert(label, 0.0)
   @sum_of_logs += n_log_n(count + step) - n_log_n(count)
   count += step
   @total += step
@@ -24,13 +41,20 @@ fn Tally.change(edit self, label: Size, step: Int) {
 fn Tally.disorder(self) -> F64 { n_log_n(@total) - @sum_of_logs }
 
 fn tally(samples: [Sample], members: [Size]) -> Tally {
+  proved require every member in members { member < samples.size }
+  claim members.size == 0 or result.counts.size > 0
+
   var result = Tally {}
-  for member in members { result.change(samples[member].label, 1) }
+  for member in members { result.change(samples[member].label, 1.0) }
   result
 }
 
 // A cut that has samples on both sides, and the disorder that it leaves.
-type Candidate { cut: Cut, disorder: F64, smaller_side: Int }
+type Candidate { cut: Cut, disorder: F64, smaller_side: F64 }
+
+spec fn all_separate(candidates: [Candidate], samples: [Sample], members: [Size]) -> Bool {
+  every each in candidates { separates(each.cut, samples, members) }
+}
 
 fn candidate(take cut: Cut, passing: Tally, rest: Tally) -> Candidate {
   disorder = passing.disorder() + rest.disorder()
@@ -44,19 +68,27 @@ pub fn boundary_cut(
   region: Region,
   boundaries: [Boundary],
 ) -> Cut {
+  proved require are_consistent(samples) and are_in(samples, members, region)
+  proved require every sample in samples { sample.input.size == region.conditions.size }
+  proved require boundaries.size > 0
+    and every boundary in boundaries { boundary.is_among(samples, members) }
+  claim separates(result, samples, members)
+
   var candidates = List<Candidate>()
-  for field, along in boundaries.group_by(boundary => boundary.field) {
-    match region.conditions[field] {
-      :between(_, _) => {
-        limits = Set.of(along.map(boundary => boundary.limit(samples)))
-        for each in take number_candidates(samples, members, field) {
-          if each.cut.test is :at_most(limit) and limits.has(limit) { candidates.push(each) }
-        }
-      }
-      :one_of(_) => for names in take distinct_groups(samples, along) {
-        candidates.push(weigh(Cut { field, test: :among(names) }, samples, members))
-      }
+  by_field = boundaries.group_by(boundary => boundary.field)
+  for field, along in by_field {
+    invariant all_separate(candidates, samples, members)
+    invariant candidates.size > 0 or _rest.has(boundaries[0].field)
+
+    prove every boundary in along {
+      boundary.field == field and boundary.is_among(samples, members)
     }
+
+    prove along[0].is_among(samples, members)
+    candidates.append(match region.conditions[field] {
+      :between(_, _) => threshold_candidates(samples, members, field, along)
+      :one_of(_) => grouping_candidates(samples, members, field, along)
+    })
   }
 
   all = tally(samples, members)
@@ -64,14 +96,66 @@ pub fn boundary_cut(
 
   // Entropy alone favors the boundaries that happen to have the most samples. A cut that's made too
   // early shows itself by leaving the same rule on both sides, where it takes twice the rows.
-  rules = boundaries.group_by(boundary => boundary.rule(samples)).values()
+  rules = by_rule(samples, boundaries)
   candidates.sort_by(each => each.disorder)
+  prove all_separate(candidates, samples, members)
+  prove every each in candidates { each.cut.field < region.conditions.size }
   chosen = candidates.first_items(cuts_to_compare).max_by(each => {
     repeats = rules.count(rule => is_on_both_sides(rule, each.cut, samples))
     (all.disorder() - each.disorder) / F64(1 + repeats).powi(repeat_penalty)
   })
 
   (chosen else panic("a boundary has samples on both sides")).cut
+}
+
+fn threshold_candidates(
+  samples: [Sample],
+  members: [Size],
+  field: Size,
+  along: [Boundary],
+) -> List<Candidate> {
+  proved require are_numbers(samples, members, field) and along.size > 0
+  proved require every boundary in along {
+    boundary.field == field and boundary.is_among(samples, members)
+  }
+
+  claim result.size > 0 and all_separate(result, samples, members)
+
+  prove every boundary in along { boundary.is_threshold(samples) }
+  limits = Set.of(along.map(boundary => boundary.limit(samples)))
+  var found = number_candidates(samples, members, field)
+  prove has_cut_between(
+    found,
+    samples[along[0].members[0]].input[field],
+    samples[along[0].members[1]].input[field],
+  )
+  prove any each in found { each.cut.test is :at_most(limit) and limits.has(limit) }
+  found.retain(each => each.cut.test is :at_most(limit) and limits.has(limit))
+  found
+}
+
+fn grouping_candidates(
+  samples: [Sample],
+  members: [Size],
+  field: Size,
+  along: [Boundary],
+) -> List<Candidate> {
+  proved require are_consistent(samples) and are_names(samples, members, field) and along.size > 0
+  proved require every boundary in along {
+    boundary.field == field and boundary.is_among(samples, members)
+  }
+
+  claim result.size > 0 and all_separate(result, samples, members)
+
+  var found = List<Candidate>()
+  for done, names in take distinct_groups(samples, along) {
+    invariant found.size == done
+
+    prove has_only_some(names, samples, members, field)
+    found.push(weigh(Cut { field, test: :among(names) }, samples, members))
+  }
+
+  found
 }
 
 // Comparing a cut takes a pass over the boundaries, so only this many of the tidiest are compared.
@@ -81,26 +165,48 @@ const cuts_to_compare = 24
 // was worse, since a thin slice has too few samples to show the rules that it repeats.
 const repeat_penalty = 4
 
+fn by_rule(samples: [Sample], boundaries: [Boundary]) -> List<List<Boundary>> {
+  proved require are_consistent(samples)
+    and every boundary in boundaries { boundary.is_valid(samples) }
+  claim every rule in result {
+    every boundary in rule { boundary.is_valid(samples) }
+  }
+
+  var rules = Map<Rule, List<Boundary>>()
+  for boundary in boundaries {
+    rules.get_or_insert(boundary.rule(samples), []).push(boundary)
+  }
+
+  rules.values()
+}
+
 fn is_on_both_sides(rule: [Boundary], cut: Cut, samples: [Sample]) -> Bool {
-  [true, false].all(
-    passes => rule.any(boundary => boundary.beside(cut, passes, samples) is not none)
-  )
+  proved require every boundary in rule { boundary.is_valid(samples) }
+  proved require every sample in samples { cut.field < sample.input.size }
+
+  [true, false].all(side => rule.any(boundary => boundary.beside(cut, side, samples) is not none))
 }
 
 // Weighing a group takes a pass over the members, so only this many are weighed for each field.
 const groups_to_weigh = 16
 
 fn distinct_groups(samples: [Sample], boundaries: [Boundary]) -> List<Set<Text>> {
-  var found = List<Set<Text>>()
-  for boundary in boundaries {
-    var groups = boundary.groups(samples)
-
-    // If most names have an outcome of their own, taking one group at a time is quadratic.
-    if groups.size > groups_to_weigh {
-      groups = [Set.of(groups[..groups.size / 2].flat_map(names => names.keys()))]
+  proved require are_consistent(samples)
+    and every boundary in boundaries { boundary.is_grouping(samples) }
+  claim boundaries.size == 0 or result.size > 0
+  claim every names in result {
+    any boundary in boundaries {
+      has_only_some(names, samples, boundary.members, boundary.field)
     }
+  }
 
-    for names in take groups {
+  var found = List<Set<Text>>()
+  for done, boundary in boundaries {
+    invariant done == 0 or found.size > 0
+
+    for at, names in take few_groups(samples, boundary) {
+      invariant at == 0 or found.size > 0
+
       found.push_unique(names)
       if found.size == groups_to_weigh { return found }
     }
@@ -109,17 +215,70 @@ fn distinct_groups(samples: [Sample], boundaries: [Boundary]) -> List<Set<Text>>
   found
 }
 
+fn few_groups(samples: [Sample], boundary: Boundary) -> List<Set<Text>> {
+  proved require are_consistent(samples) and boundary.is_grouping(samples)
+  claim result.size > 0
+  claim every names in result {
+    has_only_some(names, samples, boundary.members, boundary.field)
+  }
+
+  groups = boundary.groups(samples)
+  if groups.size <= groups_to_weigh {
+    prove every at, names in groups {
+      every member in boundary.members {
+        if is_named(samples, member, boundary.field, groups[if at == 0 { 1 } else { 0 }]) {
+          not is_named(samples, member, boundary.field, names)
+        }
+      }
+    }
+
+    return groups
+  }
+
+  // If most names have an outcome of their own, taking one group at a time is quadratic.
+  var half = copy groups[0]
+  for at in 1..groups.size / 2 {
+    invariant every member in boundary.members {
+      if is_named(samples, member, boundary.field, half) {
+        not is_named(samples, member, boundary.field, groups[groups.size - 1])
+      } else {
+        not is_named(samples, member, boundary.field, groups[0])
+      }
+    }
+
+    half.add_all(groups[at])
+  }
+
+  [half]
+}
+
 fn weigh(take cut: Cut, samples: [Sample], members: [Size]) -> Candidate {
+  proved require every member in members { value_of(samples, member, cut.field) is not none }
+  claim identical(result.cut, old cut)
+
   passing = tally(samples, members.filter(member => cut.passes(samples[member].input)))
   rest = tally(samples, members.filter(member => not cut.passes(samples[member].input)))
   candidate(cut, passing, rest)
 }
 
+spec fn are_alike(samples: [Sample], members: [Size], field: Size) -> Bool {
+  every a in members {
+    every b in members { value_of(samples, a, field) == value_of(samples, b, field) }
+  }
+}
+
 // Returns the best cut that the members suggest, for when they show no boundary. They must have
 // more than one outcome.
 pub fn guess_cut(samples: [Sample], members: [Size], region: Region) -> Cut {
+  proved require are_consistent(samples) and are_in(samples, members, region)
+  proved require not share_an_outcome(samples, members)
+  claim separates(result, samples, members)
+
   var candidates = List<Candidate>()
   for field, condition in region.conditions {
+    invariant all_separate(candidates, samples, members)
+    invariant candidates.size > 0 or every done in 0..field { are_alike(samples, members, done) }
+
     candidates.append(match condition {
       :between(_, _) => number_candidates(samples, members, field)
       :one_of(_) => category_candidates(samples, members, field)
@@ -137,6 +296,10 @@ const least_useful_gain = 0.01
 // Returns the most even cut if none finds a pattern. The tidiest one would then tend to peel off a
 // sample at a time, in quadratic time.
 fn cut_for_noise(candidates: [Candidate], all: Tally) -> Cut? {
+  claim if result is some(cut) {
+    any each in candidates { identical(each.cut, cut) }
+  }
+
   if candidates.any(each => each.disorder < all.disorder() * (1.0 - least_useful_gain)) {
     return none
   }
@@ -144,18 +307,43 @@ fn cut_for_noise(candidates: [Candidate], all: Tally) -> Cut? {
   (try candidates.max_by(each => each.smaller_side)).cut
 }
 
+spec fn has_cut_between(candidates: [Candidate], a: Value, b: Value) -> Bool {
+  if a is :number(below) and b is :number(above) and below < above {
+    any each in candidates { each.cut.test is :at_most(limit) and below <= limit < above }
+  } else {
+    true
+  }
+}
+
 // A cut halfway between each two neighboring numbers.
 fn number_candidates(samples: [Sample], members: [Size], field: Size) -> List<Candidate> {
+  proved require are_numbers(samples, members, field)
+  claim all_separate(result, samples, members)
+  claim every a in members {
+    every b in members {
+      has_cut_between(result, samples[a].input[field], samples[b].input[field])
+    }
+  }
+
+  claim result.size > 0 or are_alike(samples, members, field)
+
   var order =
     members.map(member => (samples[member].input[field].as_number(), samples[member].label))
   order.sort_by_int(((number, _)) => number)
 
   var found = List<Candidate>(), passing = Tally {}, rest = tally(samples, members)
   for at in 1..order.size {
+    invariant all_separate(found, samples, members)
+    invariant every j in 0..min(at, order.size) {
+      every i in 0..j {
+        has_cut_between(found, :number(order[i].0), :number(order[j].0))
+      }
+    }
+
     (below, label) = order[at - 1]
     (above, _) = order[at]
-    passing.change(label, 1)
-    rest.change(label, -1)
+    passing.change(label, 1.0)
+    rest.change(label, -1.0)
     if below < above {
       found.push(candidate(Cut { field, test: :at_most(halfway(below, above)) }, passing, rest))
     }
@@ -167,27 +355,93 @@ fn number_candidates(samples: [Sample], members: [Size], field: Size) -> List<Ca
 // Orders the names by their commonest outcome and how common it is. Returns the tidiest cut of that
 // order, and the one in its middle.
 fn category_candidates(samples: [Sample], members: [Size], field: Size) -> List<Candidate> {
-  by_name = members.group_by(member => copy samples[member].input[field].as_category())
-  order = by_name.entry_list().sorted_by(entry => {
-    counts = tally(samples, entry.value).counts.entry_list()
-    commonest = counts.max_by(each => (each.value, each.key)) else panic("a group isn't empty")
-    (commonest.key, F64(commonest.value) / F64(entry.value.size))
-  })
+  proved require are_names(samples, members, field) and members.size > 0
+  claim all_separate(result, samples, members)
+  claim result.size > 0 or are_alike(samples, members, field)
+
+  var order = by_name(samples, members, field)
+  order.sort_by(group => group.commonest)
+  prove are_name_groups(order, samples, members, field)
 
   var disorders = List<F64>(), passing = Tally {}, rest = tally(samples, members)
-  for entry in order[..order.size - 1] {
-    for member in entry.value {
-      passing.change(samples[member].label, 1)
-      rest.change(samples[member].label, -1)
+  for group in order[..order.size - 1] {
+    for member in group.members {
+      passing.change(samples[member].label, 1.0)
+      rest.change(samples[member].label, -1.0)
     }
 
     disorders.push(passing.disorder() + rest.disorder())
   }
 
   tidiest = disorders.find_min_by(disorder => disorder) else return []
-  [tidiest + 1, order.size / 2].map(at => {
-    // A name with no samples fails the test, so it goes with the larger group.
-    smaller = if 2 * at <= order.size { order[..at] } else { order[at..] }
-    weigh(Cut { field, test: :among(Set.of(smaller.map(entry => entry.key))) }, samples, members)
+  [
+    cut_before(tidiest + 1, order, samples, members, field),
+    cut_before(order.size / 2, order, samples, members, field),
+  ]
+}
+
+// A name, and the members that have it.
+type NameGroup { name: Text, members: List<Size>, commonest: (Size, F64) }
+
+spec fn are_name_groups(
+  groups: [NameGroup],
+  samples: [Sample],
+  members: [Size],
+  field: Size,
+) -> Bool {
+  (every group in groups {
+    group.members.size > 0 and every member in group.members {
+      members.has(member) and value_of(samples, member, field) == :category(group.name)
+    }
   })
+    and every i in 0..groups.size {
+      every j in 0..i { groups[i].name != groups[j].name }
+    }
+}
+
+fn by_name(samples: [Sample], members: [Size], field: Size) -> List<NameGroup> {
+  proved require are_names(samples, members, field) and members.size > 0
+  claim result.size > 0 and are_name_groups(result, samples, members, field)
+  claim result.size > 1 or are_alike(samples, members, field)
+
+  entries = members.group_by(member => copy samples[member].input[field].as_category()).entry_list()
+  prove every entry in entries {
+    entry.value.size > 0 and every member in entry.value {
+      members.has(member) and value_of(samples, member, field) == :category(entry.key)
+    }
+  }
+
+  entries.map(entry => NameGroup {
+    name: entry.key,
+    members: entry.value,
+    commonest: commonest_outcome(samples, entry.value),
+  })
+}
+
+// Returns its label, and the share of the members that have it.
+fn commonest_outcome(samples: [Sample], members: [Size]) -> (Size, F64) {
+  proved require members.size > 0 and every member in members { member < samples.size }
+
+  counts = tally(samples, members).counts.entry_list()
+  commonest = counts.max_by(each => (each.value, each.key)) else panic("a group isn't empty")
+  (commonest.key, commonest.value / F64(members.size))
+}
+
+fn cut_before(
+  at: Size,
+  order: [NameGroup],
+  samples: [Sample],
+  members: [Size],
+  field: Size,
+) -> Candidate {
+  proved require 0 < at < order.size and are_name_groups(order, samples, members, field)
+  proved require are_names(samples, members, field)
+  claim separates(result.cut, samples, members)
+
+  // A name with no samples fails the test, so it goes with the larger group.
+  smaller = if 2 * at <= order.size { order[..at] } else { order[at..] }
+  cut = Cut { field, test: :among(Set.of(smaller.map(group => group.name))) }
+  prove passes(samples, order[0].members[0], cut) != passes(samples, order[at].members[0], cut)
+  prove members.has(order[0].members[0]) and members.has(order[at].members[0])
+  weigh(cut, samples, members)
 }

@@ -1,6 +1,6 @@
 // What the old code has been asked, and what it has answered.
 
-import ./space { Input, Value }
+import ./space { Input, Region, Value }
 
 pub data Observation { input: Input, outcome: Text }
 
@@ -22,6 +22,14 @@ spec fn has_no_repeats(seen: [Text]) -> Bool {
 
 pub spec fn Evidence.has_seen(self, input: Input, outcome: Text) -> Bool {
   @outcomes.get(input) is some(seen) and seen.has(outcome)
+}
+
+pub spec fn Evidence.has_only_seen(self, input: Input, outcome: Text) -> Bool {
+  @outcomes.get(input) is some(seen) and seen.size == 1 and seen[0] == outcome
+}
+
+pub spec fn Evidence.is_all_in(self, region: Region) -> Bool {
+  every input, _ in @outcomes { region.covers(input) }
 }
 
 pub fn Evidence.new() -> Evidence { Evidence { outcomes: Map(), proposed: Set() } }

@@ -30,6 +30,7 @@ pub spec fn vary_with_cause(rows: [Row], evidence: Evidence) -> Bool {
 }
 
 pub fn fit(whole: Region, evidence: Evidence) -> List<Row> {
+  proved require whole.has_inputs() and evidence.is_all_in(whole)
   claim tile(result, whole) and agree(result, evidence) and vary_with_cause(result, evidence)
 
   var rows = merging.merge(whole, undisputed_rows(whole, evidence))
@@ -52,6 +53,7 @@ pub fn fit(whole: Region, evidence: Evidence) -> List<Row> {
 }
 
 fn undisputed_rows(whole: Region, evidence: Evidence) -> List<Row> {
+  proved require whole.has_inputs() and evidence.is_all_in(whole)
   claim tile(result, whole) and never_vary(result)
   claim every input, outcomes in evidence.outcomes {
     if outcomes.size == 1 { only_decide(result, input, :always(outcomes[0])) }

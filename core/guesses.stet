@@ -13,8 +13,11 @@ pub type Guess {
   parts: List<Part>,
   shares: List<F64>,  // Each part's share of all the inputs.
 }
+  claim every part in @parts { samples.are_in(@samples, part.members, part.region) }
 
 pub fn Guess.new(whole: Region, evidence: Evidence) -> Guess {
+  proved require whole.has_inputs() and evidence.is_all_in(whole)
+
   known = undisputed(evidence)
   found = parts.partition(whole, known, :leave_mixed)
   Guess { samples: known, parts: found, shares: found.map(part => part.region.share_of(whole)) }

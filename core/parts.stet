@@ -3,7 +3,7 @@
 import ./boundaries { Boundary }
 import ./choosing
 import ./cuts { Cut }
-import ./samples { Sample, is_uniform, share_an_outcome }
+import ./samples { Sample, are_all_in, are_consistent, are_in, is_uniform, share_an_outcome }
 import ./space { Input, Region }
 
 // A region, the positions of the samples that are in it, and the boundaries between those.
@@ -15,6 +15,18 @@ pub spec fn Part.lists_its_samples(self, samples: [Sample]) -> Bool {
   }
 }
 
+pub spec fn Part.is_valid(self, samples: [Sample], whole: Region) -> Bool {
+  @region.is_part_of(whole)
+    and @lists_its_samples(samples)
+    and @holds_its_boundaries(samples)
+    and are_in(samples, @members, @region)
+    and (@members.size > 0 or samples.size == 0)
+}
+
+spec fn Part.holds_its_boundaries(self, samples: [Sample]) -> Bool {
+  every boundary in @boundaries { boundary.is_among(samples, @members) }
+}
+
 pub spec fn parts_covering(parts: [Part], input: Input) -> Int {
   parts.count(part => part.region.covers(input))
 }
@@ -23,11 +35,13 @@ pub spec fn parts_covering(parts: [Part], input: Input) -> Int {
 pub type Unexplained = guess | leave_mixed
 
 pub fn partition(whole: Region, samples: [Sample], unexplained: Unexplained) -> List<Part> {
+  proved require whole.has_inputs() and are_consistent(samples) and are_all_in(samples, whole)
+  claim never panics
+  claim every part in result { part.is_valid(samples, whole) }
   claim every input: Input {
     parts_covering(result, input) == if whole.covers(input) { 1 } else { 0 }
   }
 
-  claim every part in result { part.lists_its_samples(samples) }
   claim if unexplained == :guess {
     every part in result { share_an_outcome(samples, part.members) }
   }
@@ -38,21 +52,24 @@ pub fn partition(whole: Region, samples: [Sample], unexplained: Unexplained) -> 
   ]
   var done = List<Part>()
   while todo.pop() is some(part) {
+    decreases todo.sum(each => cuts.work_limit(each.region.breadth()))
+    invariant every each in todo { each.is_valid(samples, whole) }
+
+    invariant every each in done { each.is_valid(samples, whole) }
     invariant every input: Input {
       parts_covering(done, input) + parts_covering(todo, input)
         == if whole.covers(input) { 1 } else { 0 }
     }
 
-    invariant every each in todo { each.lists_its_samples(samples) }
-    invariant every each in done { each.lists_its_samples(samples) }
     invariant if unexplained == :guess {
       every each in done { share_an_outcome(samples, each.members) }
     }
 
     if part.next_cut(samples, unexplained) is some(cut) {
-      (passing, rest) = cut.divide(part.region)
-      todo.push(part.beside(cut, false, rest, samples))
-      todo.push(part.beside(cut, true, passing, samples))
+      (passing, rest) = part.divide(cut, samples)
+      prove passing.region.is_part_of(whole) and rest.region.is_part_of(whole)
+      todo.push(rest)
+      todo.push(passing)
     } else {
       done.push(part)
     }
@@ -62,9 +79,23 @@ pub fn partition(whole: Region, samples: [Sample], unexplained: Unexplained) -> 
 }
 
 fn Part.next_cut(self, samples: [Sample], unexplained: Unexplained) -> Cut? {
+  proved require are_consistent(samples)
+    and are_in(samples, @members, @region)
+    and @holds_its_boundaries(samples)
+  proved require every sample in samples { sample.input.size == @region.conditions.size }
+  claim if result is some(cut) {
+    choosing.separates(cut, samples, @members) and cut.splits(@region)
+  }
+
   claim if result is none and unexplained == :guess { share_an_outcome(samples, @members) }
 
   if is_uniform(samples, @members) { return none }
+  prove every boundary in @boundaries {
+    boundary.members.size > 0
+      and @members.has(boundary.members[0])
+      and boundary.field < @region.conditions.size
+  }
+
   complete = @boundaries.filter(boundary => boundary.is_complete(@region))
   if not complete.is_empty() {
     return choosing.boundary_cut(samples, @members, @region, complete)
@@ -76,8 +107,37 @@ fn Part.next_cut(self, samples: [Sample], unexplained: Unexplained) -> Cut? {
   }
 }
 
+fn Part.divide(self, cut: Cut, samples: [Sample]) -> (Part, Part) {
+  proved require @region.has_inputs() and @lists_its_samples(samples)
+  proved require are_in(samples, @members, @region) and @holds_its_boundaries(samples)
+  proved require cut.splits(@region) and choosing.separates(cut, samples, @members)
+  proved require every sample in samples { cut.field < sample.input.size }
+  claim result.0.is_valid(samples, @region) and result.1.is_valid(samples, @region)
+  claim cuts.work_limit(result.0.region.breadth()) + cuts.work_limit(result.1.region.breadth())
+    < cuts.work_limit(@region.breadth())
+  claim every input: Input {
+    @region.covers(input) == (result.0.region.covers(input) or result.1.region.covers(input))
+      and not (result.0.region.covers(input) and result.1.region.covers(input))
+  }
+
+  (passing, rest) = cut.divide(@region)
+  (@beside(cut, true, passing, samples), @beside(cut, false, rest, samples))
+}
+
 // The part's share of one side of a cut.
 fn Part.beside(self, cut: Cut, passes: Bool, take region: Region, samples: [Sample]) -> Part {
+  proved require are_in(samples, @members, @region) and @holds_its_boundaries(samples)
+  proved require every sample in samples { cut.field < sample.input.size }
+  proved require @lists_its_samples(samples)
+  proved require every sample in samples {
+    region.covers(sample.input)
+      == (@region.covers(sample.input) and cut.passes(sample.input) == passes)
+  }
+
+  claim result.region == old region and result.holds_its_boundaries(samples)
+  claim result.lists_its_samples(samples) and are_in(samples, result.members, result.region)
+  claim if choosing.separates(cut, samples, @members) { result.members.size > 0 }
+
   Part {
     region: Frozen.of(region),
     members: @members.filter(member => cut.passes(samples[member].input) == passes),

@@ -16,7 +16,7 @@ const random_attempts = 16
 const growth_between_guesses = 32
 
 pub type Planner {
-  whole: Region,
+  pub readonly whole: Region,
   rng: Rng,
   guess: Guess,
   answers_at_guess: Size = 0,
@@ -29,8 +29,11 @@ pub type Planner {
   agenda: Deque<Lead> = Deque(),  // Leads that haven't been started.
   cursor: Input?,  // Every input before this one has been tried. It's none once they all have.
 }
+  claim @whole.has_inputs()
 
 pub fn Planner.new(take whole: Region, random_seed: u64) -> Planner {
+  proved require whole.has_inputs()
+
   Planner {
     whole,
     rng: random.new(random_seed),
@@ -46,6 +49,7 @@ pub fn Planner.note_answer(edit self, input: [Value]) {
 
 // Returns an input that's neither proposed nor answered, or none if there's no such input.
 pub fn Planner.next(edit self, evidence: Evidence) -> Input? {
+  proved require evidence.is_all_in(@whole)
   claim if result is some(input) { evidence.is_untried(input) }
 
   var attempts = 0
@@ -79,6 +83,8 @@ fn Planner.is_stale(self, evidence: Evidence) -> Bool {
 }
 
 fn Planner.guess_again(edit self, evidence: Evidence) {
+  proved require evidence.is_all_in(@whole)
+
   @guess = Guess.new(@whole, evidence)
   @answers_at_guess = evidence.outcomes.size
   @has_news = false

@@ -1,13 +1,52 @@
 // The observations that the table is learned from.
 
 import ./evidence { Evidence }
-import ./space { Input }
+import ./space { Input, Region, Value }
 
 // An input that has given just one outcome. The label numbers that outcome, for counting.
 pub data Sample { input: Input, outcome: Text, label: Size }
 
+// Labels stand for outcomes, and no input has two outcomes.
+pub spec fn are_consistent(samples: [Sample]) -> Bool {
+  every a in samples {
+    every b in samples {
+      (a.label == b.label) == (a.outcome == b.outcome)
+        and (a.input != b.input or a.label == b.label)
+    }
+  }
+}
+
+pub spec fn are_all_in(samples: [Sample], region: Region) -> Bool {
+  every sample in samples { region.covers(sample.input) }
+}
+
+// Each member is the position of a sample that's in the region.
+pub spec fn are_in(samples: [Sample], members: [Size], region: Region) -> Bool {
+  every member in members {
+    member < samples.size and region.covers(samples[member].input)
+  }
+}
+
+pub spec fn value_of(samples: [Sample], member: Size, field: Size) -> Value? {
+  if member < samples.size and field < samples[member].input.size {
+    samples[member].input[field]
+  } else {
+    none
+  }
+}
+
+pub spec fn are_numbers(samples: [Sample], members: [Size], field: Size) -> Bool {
+  every member in members { value_of(samples, member, field) is some(:number(_)) }
+}
+
+pub spec fn are_names(samples: [Sample], members: [Size], field: Size) -> Bool {
+  every member in members { value_of(samples, member, field) is some(:category(_)) }
+}
+
 // Leaves out the conflicts, which say nothing reliable about the inputs around them.
 pub fn undisputed(evidence: Evidence) -> List<Sample> {
+  claim are_consistent(result)
+  claim every sample in result { evidence.has_only_seen(sample.input, sample.outcome) }
   claim every input, outcomes in evidence.outcomes {
     if outcomes.size == 1 {
       any sample in result { sample.input == input and sample.outcome == outcomes[0] }
@@ -16,6 +55,16 @@ pub fn undisputed(evidence: Evidence) -> List<Sample> {
 
   var samples = List<Sample>(), labels = Map<Text, Size>()
   for input, outcomes in evidence.outcomes {
+    invariant every sample in samples {
+      labels.get(sample.outcome) == sample.label
+        and evidence.has_only_seen(sample.input, sample.outcome)
+    }
+
+    invariant every _, label in labels { label < labels.size }
+    invariant every a: Text, b: Text {
+      if labels.has(a) and labels.get(a) == labels.get(b) { a == b }
+    }
+
     [outcome] = outcomes else continue
     label = labels.get_or_insert(outcome, labels.size)
     samples.push(Sample { input, outcome, label })
@@ -26,7 +75,8 @@ pub fn undisputed(evidence: Evidence) -> List<Sample> {
 
 // Whether the samples at these positions all have the same outcome.
 pub fn is_uniform(samples: [Sample], members: [Size]) -> Bool {
-  claim if result { share_an_outcome(samples, members) }
+  proved require every member in members { member < samples.size }
+  claim result == share_an_outcome(samples, members)
 
   members.all(member => samples[member].outcome == samples[members[0]].outcome)
 }
