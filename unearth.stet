@@ -157,6 +157,20 @@ pub fn Study.report(self) -> Report {
     if result.table.decide(input) is some(:varies(_)) { @has_conflict(input) }
   }
 
+  // No outcome is made up, or taken from a conflict.
+  claim every row in rows {
+    if row.decision is :always(outcome) {
+      any input: Input { @has_seen(input, outcome) and not @has_conflict(input) }
+    }
+  }
+
+  // One observation without a conflict is enough to give every row an outcome.
+  claim every input: Input, outcome: Text {
+    if @has_seen(input, outcome) and not @has_conflict(input) {
+      every row in rows { row.decision is not :unknown }
+    }
+  }
+
   claim result.conflicts == @conflicts() and result.table.fields == @fields
 
   claim result.support.size == rows.size

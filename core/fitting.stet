@@ -29,14 +29,29 @@ pub spec fn vary_with_cause(rows: [Row], evidence: Evidence) -> Bool {
   }
 }
 
+// The observations without a conflict supply each outcome, and `unknown` means that there are none.
+pub spec fn is_grounded(decision: Decision, evidence: Evidence) -> Bool {
+  match decision {
+    :always(outcome) => any input: Input { evidence.has_only_seen(input, outcome) }
+    :unknown => every _, seen in evidence.outcomes { seen.size > 1 }
+    :varies(_) => true
+  }
+}
+
+pub spec fn are_grounded(rows: [Row], evidence: Evidence) -> Bool {
+  every row in rows { is_grounded(row.decision, evidence) }
+}
+
 pub fn fit(whole: Region, evidence: Evidence) -> List<Row> {
   proved require whole.has_inputs() and evidence.is_all_in(whole)
   claim tile(result, whole) and agree(result, evidence) and vary_with_cause(result, evidence)
+  claim are_grounded(result, evidence)
 
   var rows = merging.merge(whole, undisputed_rows(whole, evidence))
   conflicts = evidence.conflicts()
   for done, conflict in conflicts {
     invariant tile(rows, whole) and vary_with_cause(rows, evidence)
+    invariant are_grounded(rows, evidence)
     invariant every input, outcomes in evidence.outcomes {
       if outcomes.size == 1 { only_decide(rows, input, :always(outcomes[0])) }
     }
@@ -54,7 +69,7 @@ pub fn fit(whole: Region, evidence: Evidence) -> List<Row> {
 
 fn undisputed_rows(whole: Region, evidence: Evidence) -> List<Row> {
   proved require whole.has_inputs() and evidence.is_all_in(whole)
-  claim tile(result, whole) and never_vary(result)
+  claim tile(result, whole) and never_vary(result) and are_grounded(result, evidence)
   claim every input, outcomes in evidence.outcomes {
     if outcomes.size == 1 { only_decide(result, input, :always(outcomes[0])) }
   }
@@ -78,6 +93,10 @@ fn row_of(part: Part, known: [Sample]) -> Row {
 
 // Gives a conflict's input a row of its own. The rest of the row that it was in keeps its decision.
 fn isolate(edit rows: List<Row>, conflict: Conflict) {
+  claim every row in rows {
+    row.decision is :varies(_) or any was in old rows { was.decision == row.decision }
+  }
+
   claim every input: Input { rows_covering(rows, input) == rows_covering(old rows, input) }
   claim if rows_covering(old rows, conflict.input) == 1 {
     only_decide(rows, conflict.input, :varies(conflict.outcomes))
@@ -102,6 +121,10 @@ fn pieces(row: Row, conflict: Conflict) -> List<Row> {
   require row.region.has(conflict.input)
 
   claim tile(result, row.region)
+  claim every piece in result {
+    piece.decision == row.decision or piece.decision is :varies(_)
+  }
+
   claim only_decide(result, conflict.input, :varies(conflict.outcomes))
   claim every input: Input {
     if input != conflict.input { only_decide(result, input, row.decision) }

@@ -1,7 +1,7 @@
 // Shortens a table, by joining rows that have the same decision and only differ in one field.
 
 import ./space { Condition, Input, Region, Value }
-import ./tables { Decision, Row, never_vary, only_decide, rows_covering }
+import ./tables { Decision, Row, only_decide, rows_covering }
 
 // The same inputs are covered as often, and with no new decision.
 pub spec fn say_the_same(before: [Row], after: [Row]) -> Bool {
@@ -9,7 +9,13 @@ pub spec fn say_the_same(before: [Row], after: [Row]) -> Bool {
     and (every input: Input, decision: Decision {
       if only_decide(before, input, decision) { only_decide(after, input, decision) }
     })
-    and (never_vary(after) or not never_vary(before))
+    and add_no_decision(before, after)
+}
+
+pub spec fn add_no_decision(before: [Row], after: [Row]) -> Bool {
+  every row in after {
+    any was in before { was.decision == row.decision }
+  }
 }
 
 pub fn merge(whole: Region, take rows: List<Row>) -> List<Row> {
@@ -38,7 +44,7 @@ fn merge_along(take rows: List<Row>, field: Size, values: Condition) -> List<Row
       rows_covering(merged, input) == rows_covering(sorted[..done], input)
     }
 
-    invariant if never_vary(sorted) { never_vary(merged) }
+    invariant add_no_decision(sorted, merged)
 
     others = (row.region.replacing(field, :one_of([])), copy row.decision)
     if latest.get(others) is some(at) and join(merged[at], row, field, values) is some(joined) {

@@ -23,6 +23,7 @@ pub fn report(fields: [Field], evidence: Evidence) -> Report {
   claim result.table.fields == fields and tile(result.table.rows, space.whole(fields))
   claim fitting.agree(result.table.rows, evidence)
     and fitting.vary_with_cause(result.table.rows, evidence)
+  claim fitting.are_grounded(result.table.rows, evidence)
   claim result.conflicts == evidence.conflicts()
   claim result.support.size == result.table.rows.size
   claim every at, row in result.table.rows {
