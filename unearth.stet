@@ -33,6 +33,7 @@ pub type Study {
   planner: Planner,
 }
   claim @evidence.proposed.size <= @budget
+  claim space.are_valid(@fields)
   claim @planner.whole == space.whole(@fields)
   claim every input, _ in @evidence.outcomes { @allows(input) }
 
@@ -134,6 +135,9 @@ pub fn Study.conflicts(self) -> List<Conflict> {
 
 // Works out the best table for what has been recorded so far. It can be called at any time.
 pub fn Study.report(self) -> Report {
+  claim never panics
+  claim terminates
+
   spec rows = result.table.rows
 
   // Rows never overlap, and leave nothing out.
@@ -185,6 +189,10 @@ pub fn Study.report(self) -> Report {
     every input: Input, outcome: Text {
       if @has_seen(input, outcome) { not gap.region.covers(input) }
     }
+  }
+
+  claim every gap in result.unexplored {
+    gap.row < rows.size and gap.region.is_part_of(rows[gap.row].region)
   }
 
   reports.report(@fields, @evidence)

@@ -104,6 +104,7 @@ pub fn Cut.divide(self, region: Region) -> (Region, Region) {
 
 // Returns a cut right next to an input in the region, or none if the region has no other input.
 pub fn beside(input: [Value], region: Region) -> Cut? {
+  claim if result is some(cut) and region.covers(input) { cut.splits(region) }
   claim if result is none and region.covers(input) {
     every other: Input {
       if region.covers(other) { other == input }

@@ -6,7 +6,7 @@ import ./merging
 import ./parts { Part }
 import ./samples { Sample, undisputed }
 import ./space { Input, Region }
-import ./tables { Decision, Row, never_vary, only_decide, rows_covering, tile }
+import ./tables { Decision, Row, lie_in, never_vary, only_decide, rows_covering, tile }
 
 pub spec fn agree(rows: [Row], evidence: Evidence) -> Bool {
   every input, outcomes in evidence.outcomes {
@@ -45,13 +45,13 @@ pub spec fn are_grounded(rows: [Row], evidence: Evidence) -> Bool {
 pub fn fit(whole: Region, evidence: Evidence) -> List<Row> {
   proved require whole.has_inputs() and evidence.is_all_in(whole)
   claim tile(result, whole) and agree(result, evidence) and vary_with_cause(result, evidence)
-  claim are_grounded(result, evidence)
+  claim are_grounded(result, evidence) and lie_in(result, whole)
 
   var rows = merging.merge(whole, undisputed_rows(whole, evidence))
   conflicts = evidence.conflicts()
   for done, conflict in conflicts {
     invariant tile(rows, whole) and vary_with_cause(rows, evidence)
-    invariant are_grounded(rows, evidence)
+    invariant are_grounded(rows, evidence) and lie_in(rows, whole)
     invariant every input, outcomes in evidence.outcomes {
       if outcomes.size == 1 { only_decide(rows, input, :always(outcomes[0])) }
     }
@@ -69,6 +69,7 @@ pub fn fit(whole: Region, evidence: Evidence) -> List<Row> {
 
 fn undisputed_rows(whole: Region, evidence: Evidence) -> List<Row> {
   proved require whole.has_inputs() and evidence.is_all_in(whole)
+  claim lie_in(result, whole)
   claim tile(result, whole) and never_vary(result) and are_grounded(result, evidence)
   claim every input, outcomes in evidence.outcomes {
     if outcomes.size == 1 { only_decide(result, input, :always(outcomes[0])) }
@@ -93,6 +94,12 @@ fn row_of(part: Part, known: [Sample]) -> Row {
 
 // Gives a conflict's input a row of its own. The rest of the row that it was in keeps its decision.
 fn isolate(edit rows: List<Row>, conflict: Conflict) {
+  proved require rows_covering(rows, conflict.input) > 0
+  proved require every row in rows { row.region.has_inputs() }
+  claim every whole: Region {
+    if lie_in(old rows, whole) { lie_in(rows, whole) }
+  }
+
   claim every row in rows {
     row.decision is :varies(_) or any was in old rows { was.decision == row.decision }
   }
@@ -120,7 +127,8 @@ fn isolate(edit rows: List<Row>, conflict: Conflict) {
 fn pieces(row: Row, conflict: Conflict) -> List<Row> {
   require row.region.has(conflict.input)
 
-  claim tile(result, row.region)
+  proved require row.region.has_inputs()
+  claim tile(result, row.region) and lie_in(result, row.region)
   claim every piece in result {
     piece.decision == row.decision or piece.decision is :varies(_)
   }
@@ -133,6 +141,8 @@ fn pieces(row: Row, conflict: Conflict) -> List<Row> {
   var found = List<Row>(), around = copy row.region
   while cuts.beside(conflict.input, around) is some(cut) {
     // `around` closes in on the input, and what's cut off it becomes the other pieces.
+    decreases around.breadth()
+    invariant around.is_part_of(row.region) and lie_in(found, row.region)
     invariant around.covers(conflict.input)
     invariant every input: Input {
       rows_covering(found, input) + (if around.covers(input) { 1 } else { 0 })

@@ -18,25 +18,12 @@ pub data Gap {
 
 // The gap is part of the region, and none of the observations is in it.
 pub spec fn is_empty_part(gap: Region, region: Region, support: [Observation]) -> Bool {
-  gap.conditions.size == region.conditions.size
-    and (every field, condition in gap.conditions {
-      is_within(condition, region.conditions[field])
-    })
-    and every seen in support { not gap.covers(seen.input) }
-}
-
-pub spec fn is_within(inner: Condition, outer: Condition) -> Bool {
-  every value: Value {
-    if inner.allows(value) { outer.allows(value) }
-  }
-}
-
-spec fn is_reversed(condition: Condition) -> Bool {
-  condition is :between(low, high) and low > high
+  gap.is_part_of(region) and every seen in support { not gap.covers(seen.input) }
 }
 
 // Returns a row's gaps. It has some unless all of its inputs have been observed.
 pub fn in_row(fields: [Field], row: Size, region: Region, support: [Observation]) -> List<Gap> {
+  proved require region.has_inputs() and region.conditions.size == fields.size
   proved require every seen in support { region.covers(seen.input) }
   claim every gap in result {
     gap.row == row and is_empty_part(gap.region, region, support)
@@ -68,7 +55,7 @@ pub fn in_row(fields: [Field], row: Size, region: Region, support: [Observation]
 fn untried(condition: Condition, values: [Value]) -> List<Condition> {
   proved require every value in values { condition.allows(value) }
   claim every part in result {
-    is_within(part, condition) and every value in values { not part.allows(value) }
+    part.is_part_of(condition) and every value in values { not part.allows(value) }
   }
 
   var found = List<Condition>()
@@ -88,7 +75,10 @@ fn untried(condition: Condition, values: [Value]) -> List<Condition> {
 }
 
 fn names_without(names: [Text], values: [Value]) -> List<Text> {
-  claim every name in result { names.has(name) and not values.has(:category(name)) }
+  proved require every value in values { value is :category(_) }
+  claim every name: Text {
+    result.has(name) == (names.has(name) and not values.has(:category(name)))
+  }
 
   seen = Set.of(values.map(value => copy value.as_category()))
   names.filter(name => not seen.has(name))
@@ -106,6 +96,8 @@ fn empty_space(region: Region, support: [Observation]) -> Region? {
   // An input with a conflict has several observations, which are next to each other.
   inside.dedup()
   while not inside.is_empty() {
+    decreases box.breadth()
+    invariant every input in inside { box.covers(input) }
     invariant is_empty_part(box, region, [])
     invariant every seen in support {
       if box.covers(seen.input) { inside.has(seen.input) }
@@ -117,7 +109,6 @@ fn empty_space(region: Region, support: [Observation]) -> Region? {
   }
 
   for field, limits in region.conditions {
-    invariant every condition in box.conditions { not is_reversed(condition) }
     invariant is_empty_part(box, region, support)
 
     beam = box.replacing(field, limits)
@@ -130,9 +121,13 @@ fn empty_space(region: Region, support: [Observation]) -> Region? {
 
 // Returns none if the box is a single input.
 fn sparsest_half(box: Region, inside: [Input]) -> (Size, Condition)? {
-  proved require every condition in box.conditions { not is_reversed(condition) }
+  proved require inside.size > 0 and every input in inside { box.covers(input) }
   claim if result is some((field, half)) {
-    field < box.conditions.size and is_within(half, box.conditions[field]) and not is_reversed(half)
+    field < box.conditions.size and half.is_part_of(box.conditions[field])
+  }
+
+  claim if result is some((field, half)) {
+    field < box.conditions.size and half.breadth() < box.conditions[field].breadth()
   }
 
   var options = List<(F64, Size, Condition)>()
@@ -150,8 +145,9 @@ fn sparsest_half(box: Region, inside: [Input]) -> (Size, Condition)? {
 
 // Both halves of a range, or the half of some names that the fewest of the values have.
 fn halves(condition: Condition, values: [Value]) -> List<Condition> {
-  claim if not is_reversed(condition) {
-    every half in result { is_within(half, condition) and not is_reversed(half) }
+  proved require values.size > 0 and every value in values { condition.allows(value) }
+  claim every half in result {
+    half.is_part_of(condition) and half.breadth() < condition.breadth()
   }
 
   if condition.count() == 1 { return [] }
@@ -170,10 +166,10 @@ fn halves(condition: Condition, values: [Value]) -> List<Condition> {
 
 // Grows a condition within the limits, without taking in any of the obstacles.
 fn widen(condition: Condition, limits: Condition, obstacles: [Value]) -> Condition {
-  proved require not is_reversed(condition) and is_within(condition, limits)
+  proved require condition.is_part_of(limits)
   proved require every value in obstacles { limits.allows(value) and not condition.allows(value) }
   claim every value in obstacles { not result.allows(value) }
-  claim is_within(result, limits) and not is_reversed(result)
+  claim result.is_part_of(limits)
 
   match limits {
     :one_of(names) => :one_of(names_without(names, obstacles))

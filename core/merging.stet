@@ -1,7 +1,7 @@
 // Shortens a table, by joining rows that have the same decision and only differ in one field.
 
 import ./space { Condition, Input, Region, Value }
-import ./tables { Decision, Row, only_decide, rows_covering }
+import ./tables { Decision, Row, lie_in, only_decide, rows_covering }
 
 // The same inputs are covered as often, and with no new decision.
 pub spec fn say_the_same(before: [Row], after: [Row]) -> Bool {
@@ -19,18 +19,31 @@ pub spec fn add_no_decision(before: [Row], after: [Row]) -> Bool {
 }
 
 pub fn merge(whole: Region, take rows: List<Row>) -> List<Row> {
+  proved require lie_in(rows, whole)
+  claim lie_in(result, whole)
   claim say_the_same(old rows, result)
 
   var merged = rows
   loop {
+    decreases merged.size
+
     size_before = merged.size
-    for field, values in whole.conditions { merged = merge_along(merged, field, values) }
+    for field, _ in whole.conditions {
+      invariant merged.size <= size_before and lie_in(merged, whole)
+
+      merged = merge_along(merged, field, whole)
+    }
+
     if merged.size == size_before { return merged }
   }
 }
 
-fn merge_along(take rows: List<Row>, field: Size, values: Condition) -> List<Row> {
+fn merge_along(take rows: List<Row>, field: Size, whole: Region) -> List<Row> {
+  proved require lie_in(rows, whole) and field < whole.conditions.size
+  claim lie_in(result, whole) and result.size <= old rows.size
   claim say_the_same(old rows, result)
+
+  values = whole.conditions[field]
 
   // In this order, a row can only extend the latest one that's the same in the other fields.
   var ordered = rows
@@ -44,10 +57,12 @@ fn merge_along(take rows: List<Row>, field: Size, values: Condition) -> List<Row
       rows_covering(merged, input) == rows_covering(sorted[..done], input)
     }
 
+    invariant merged.size <= done and lie_in(merged, whole)
+    invariant every _, at in latest { at < merged.size }
     invariant add_no_decision(sorted, merged)
 
     others = (row.region.replacing(field, :one_of([])), copy row.decision)
-    if latest.get(others) is some(at) and join(merged[at], row, field, values) is some(joined) {
+    if latest.get(others) is some(at) and join(merged[at], row, field, whole) is some(joined) {
       merged[at] = joined
     } else {
       latest[others] = merged.size
@@ -58,8 +73,11 @@ fn merge_along(take rows: List<Row>, field: Size, values: Condition) -> List<Row
   merged
 }
 
-// Returns one row for the inputs of both, if there is one. `values` is all of the field's values.
-fn join(first: Row, second: Row, field: Size, values: Condition) -> Row? {
+// Returns one row for the inputs of both, if there is one.
+fn join(first: Row, second: Row, field: Size, whole: Region) -> Row? {
+  proved require first.region.is_part_of(whole) and second.region.is_part_of(whole)
+  proved require field < whole.conditions.size
+  claim if result is some(joined) { joined.region.is_part_of(whole) }
   claim if result is some(joined) {
     joined.decision == first.decision and joined.decision == second.decision
   }
@@ -76,11 +94,13 @@ fn join(first: Row, second: Row, field: Size, values: Condition) -> Row? {
     return none
   }
 
-  both = try union(first.region.conditions[field], theirs, values)
+  both = try union(first.region.conditions[field], theirs, whole.conditions[field])
   Row { region: first.region.replacing(field, both), decision: first.decision }
 }
 
 fn union(first: Condition, second: Condition, values: Condition) -> Condition? {
+  proved require first.is_part_of(values) and second.is_part_of(values)
+  claim if result is some(both) { both.is_part_of(values) }
   claim if result is some(both) {
     every value: Value {
       both.allows(value) == (first.allows(value) or second.allows(value))

@@ -19,7 +19,9 @@ pub Report is Shown {
 }
 
 pub fn report(fields: [Field], evidence: Evidence) -> Report {
-  proved require space.whole(fields).has_inputs() and evidence.is_all_in(space.whole(fields))
+  proved require space.are_valid(fields)
+    and space.whole(fields).has_inputs()
+    and evidence.is_all_in(space.whole(fields))
   claim result.table.fields == fields and tile(result.table.rows, space.whole(fields))
   claim fitting.agree(result.table.rows, evidence)
     and fitting.vary_with_cause(result.table.rows, evidence)

@@ -23,6 +23,10 @@ pub spec fn tile(rows: [Row], whole: Region) -> Bool {
   }
 }
 
+pub spec fn lie_in(rows: [Row], whole: Region) -> Bool {
+  every row in rows { row.region.is_part_of(whole) }
+}
+
 // No row decides anything else for this input.
 pub spec fn only_decide(rows: [Row], input: [Value], decision: Decision) -> Bool {
   every row in rows {
