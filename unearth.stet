@@ -73,6 +73,8 @@ pub fn Study.new(take fields: List<Field>, budget: Size, random_seed: u64 = 0) -
 // Returns an input to run, which has never been proposed or recorded. Returns none when the budget
 // is spent, or there's no such input.
 pub fn Study.propose(edit self) -> Input? {
+  claim never panics
+  claim if result is some(input) { @allows(input) }
   claim if result is some(input) {
     not (old self).has_proposed(input) and every outcome: Text { not @has_seen(input, outcome) }
   }

@@ -5,6 +5,9 @@ import ./space { Condition, Input, Region, Value }
 
 // The values that are most worth trying: every name, or a range's ends and its zero.
 pub fn landmarks(condition: Condition) -> List<Value> {
+  proved require condition.has_values()
+  claim every value in result { condition.allows(value) }
+
   match condition {
     :one_of(names) => names.map(name => :category(name))
     :between(low, high) => {
@@ -24,6 +27,9 @@ const inner_styles: List<Style> = [:even, :even, :near_zero]
 const outer_styles: List<Style> = [:even, :near_zero, :lowest, :highest]
 
 pub fn random_input(region: Region, edit rng: Rng) -> Input {
+  proved require region.has_inputs()
+  claim region.covers(result)
+
   styles = if rng.chance(0.5) { inner_styles } else { outer_styles }
   region.conditions.map(
     condition => random_value(condition, styles[rng.below(styles.size)], edit rng)
@@ -31,6 +37,9 @@ pub fn random_input(region: Region, edit rng: Rng) -> Input {
 }
 
 fn random_value(condition: Condition, style: Style, edit rng: Rng) -> Value {
+  proved require condition.has_values()
+  claim condition.allows(result)
+
   match condition {
     :one_of(names) => :category(names[rng.below(names.size)])
     :between(low, high) => :number(match style {
@@ -44,11 +53,17 @@ fn random_value(condition: Condition, style: Style, edit rng: Rng) -> Value {
 
 // Unlike Rng.between, this takes a range as wide as an Int's.
 pub fn random_number(low: Int, high: Int, edit rng: Rng) -> Int {
+  proved require low <= high
+  claim low <= result <= high
+
   Int(i128(low) + i128(rng.next()) % (i128(high) - low + 1))
 }
 
 // Each order of magnitude is about as likely as the next.
 fn random_near_zero(low: Int, high: Int, edit rng: Rng) -> Int {
+  proved require low <= high
+  claim low <= result <= high
+
   center = i128(Int(0).clamp(low, high))
   width = i128(high) - low
   var bits = 0
@@ -64,6 +79,9 @@ fn random_near_zero(low: Int, high: Int, edit rng: Rng) -> Int {
 // Counts through a region's inputs like an odometer, from its first values. Returns none at the
 // end.
 pub fn next_in_order(region: Region, take input: Input) -> Input? {
+  proved require region.covers(input)
+  claim if result is some(later) { region.covers(later) }
+
   var next = input
   for field, condition in reverse region.conditions {
     if value_after(condition, next[field]) is some(value) {
@@ -78,6 +96,9 @@ pub fn next_in_order(region: Region, take input: Input) -> Input? {
 }
 
 fn value_after(condition: Condition, value: Value) -> Value? {
+  proved require condition.allows(value)
+  claim if result is some(next) { condition.allows(next) }
+
   at = condition.position(value)
   match condition {
     :between(_, high) => if at < high { :number(at + 1) } else { none }

@@ -5,7 +5,7 @@ import ./evidence { Evidence }
 import ./exploring
 import ./leads { Lead }
 import ./parts { Part }
-import ./samples { Sample, is_uniform, undisputed }
+import ./samples { Sample, are_consistent, are_in, is_uniform, share_an_outcome, undisputed }
 import ./space { Input, Region, Value }
 
 pub type Guess {
@@ -13,10 +13,20 @@ pub type Guess {
   parts: List<Part>,
   shares: List<F64>,  // Each part's share of all the inputs.
 }
-  claim every part in @parts { samples.are_in(@samples, part.members, part.region) }
+  claim @parts.size > 0 and @shares.size == @parts.size and are_consistent(@samples)
+  claim every part in @parts { holds_samples(part, @samples) }
+
+spec fn holds_samples(part: Part, known: [Sample]) -> Bool {
+  part.region.has_inputs() and are_in(known, part.members, part.region)
+}
+
+pub spec fn Guess.lies_in(self, whole: Region) -> Bool {
+  every part in @parts { part.region.is_part_of(whole) }
+}
 
 pub fn Guess.new(whole: Region, evidence: Evidence) -> Guess {
   proved require whole.has_inputs() and evidence.is_all_in(whole)
+  claim result.lies_in(whole)
 
   known = undisputed(evidence)
   found = parts.partition(whole, known, :leave_mixed)
@@ -26,6 +36,10 @@ pub fn Guess.new(whole: Region, evidence: Evidence) -> Guess {
 // The leads that the parts suggest. The largest part is first, so that a small one with endless
 // detail can't keep the rest waiting.
 pub fn Guess.leads(self, edit rng: Rng) -> List<Lead> {
+  claim every lead in result {
+    any part in @parts { lead.region == part.region }
+  }
+
   var found = List<Lead>()
   for at in @shares.sorted_indexes((a, b) => a > b) {
     part = @parts[at]
@@ -42,6 +56,9 @@ pub fn Guess.leads(self, edit rng: Rng) -> List<Lead> {
 // A lead between two of the part's samples that disagree. The closer they are, the fewer runs it
 // takes.
 fn Guess.counterexample(self, part: Part, edit rng: Rng) -> Lead {
+  proved require holds_samples(part, @samples) and not share_an_outcome(@samples, part.members)
+  claim result.region == part.region
+
   far = @nearest_opposite(part, part.members[rng.below(part.members.size)])
   near = @nearest_opposite(part, far)
   Lead.new(part.region, @samples[near].input, @samples[far].input)
@@ -50,13 +67,20 @@ fn Guess.counterexample(self, part: Part, edit rng: Rng) -> Lead {
 // Leads to the values that the part covers with no sample to show for it. One lead tries such a
 // value in every field, since most will only confirm the guess.
 fn Guess.checks(self, part: Part, edit rng: Rng) -> List<Lead> {
+  proved require holds_samples(part, @samples)
+  claim every lead in result { lead.region == part.region }
+
   var unchecked = List.filled_by(part.region.conditions.size, field => @unchecked(part, field))
   for edit values in unchecked { rng.shuffle(edit values) }
 
   var found = List<Lead>()
   while unchecked.any(values => not values.is_empty()) {
+    invariant are_allowed(unchecked, part.region)
+
     var input = exploring.random_input(part.region, edit rng)
     for field, edit values in unchecked {
+      invariant are_allowed(unchecked, part.region) and part.region.covers(input)
+
       if values.pop() is some(value) { input[field] = value }
     }
 
@@ -66,13 +90,26 @@ fn Guess.checks(self, part: Part, edit rng: Rng) -> List<Lead> {
   found
 }
 
+spec fn are_allowed(by_field: [List<Value>], region: Region) -> Bool {
+  by_field.size == region.conditions.size and every field, values in by_field {
+    every value in values { region.conditions[field].allows(value) }
+  }
+}
+
 fn Guess.unchecked(self, part: Part, field: Size) -> List<Value> {
+  proved require holds_samples(part, @samples) and field < part.region.conditions.size
+  claim every value in result { part.region.conditions[field].allows(value) }
+
   seen = Set.of(part.members.map(member => @samples[member].input[field]))
   exploring.landmarks(part.region.conditions[field]).filter(value => not seen.has(value))
 }
 
 // The member that's nearest to this one, among those with another outcome.
 fn Guess.nearest_opposite(self, part: Part, member: Size) -> Size {
+  proved require holds_samples(part, @samples) and not share_an_outcome(@samples, part.members)
+  proved require part.members.has(member)
+  claim part.members.has(result)
+
   from = @samples[member]
   opposite = part.members.filter(other => @samples[other].label != from.label)
   opposite.min_by(other => distance(from.input, @samples[other].input))
@@ -95,17 +132,18 @@ fn distance(a: [Value], b: [Value]) -> F64 {
 
 // A lead to a random input. Half of them go by the parts' sizes, and half treat all parts alike.
 pub fn Guess.random_lead(self, edit rng: Rng) -> Lead {
-  at = if rng.chance(0.5) {
-    rng.weighted(@shares) else panic("the shares add up to 1")
-  } else {
-    rng.below(@parts.size)
-  }
+  claim any part in @parts { result.region == part.region }
 
+  by_size = if rng.chance(0.5) { rng.weighted(@shares) } else { none }
+  at = by_size else rng.below(@parts.size)
   @lead_to(@parts[at], exploring.random_input(@parts[at].region, edit rng), edit rng)
 }
 
 // A lead that tries the input, and bisects if its outcome isn't that of one of the part's samples.
 fn Guess.lead_to(self, part: Part, take input: Input, edit rng: Rng) -> Lead {
+  proved require holds_samples(part, @samples) and part.region.covers(input)
+  claim result.region == part.region
+
   near = if rng.choice(part.members) is some(member) { @samples[member].input } else { input }
   Lead.new(part.region, near, input)
 }

@@ -7,11 +7,13 @@ import ./exploring
 import ./space { Input, Region, Value, halfway }
 
 pub type Lead {
-  region: Frozen<Region>,  // Shared, since a part with many names has a lead for each.
+  pub readonly region: Frozen<Region>,  // Shared, since a part with many names has a lead for each.
   near: Input,
   far: Input,
   probe: Input?,  // The input whose answer will move one of the two ends.
 }
+  claim @region.covers(@near) and @region.covers(@far)
+  claim if @probe is some(probe) { @region.covers(probe) }
 
 pub type Progress =
   | ask(Input)          // Go on once this untried input is answered.
@@ -19,14 +21,27 @@ pub type Progress =
   | threshold(field: Size, limit: Int)
   | dead_end
 
+pub spec fn Progress.stays_in(self, region: Region) -> Bool {
+  match self {
+    :ask(input) => region.covers(input)
+    :sweep(inputs) => every input in inputs { region.covers(input) }
+    :threshold(field, _) => field < region.conditions.size
+    :dead_end => true
+  }
+}
+
 // Both inputs are in the region. If `far` is untried, the lead starts by asking for it, and is a
 // dead end if the outcome is the same.
 pub fn Lead.new(take region: Frozen<Region>, take near: Input, take far: Input) -> Lead {
+  proved require region.covers(near) and region.covers(far)
+
   Lead { region, near, far, probe: far }
 }
 
 // Goes as far as it can on the answers so far. `limits` has each field's known thresholds.
 pub fn Lead.advance(edit self, evidence: Evidence, limits: [List<Int>], edit rng: Rng) -> Progress {
+  proved require limits.size == @region.conditions.size
+  claim @region == old @region and result.stays_in(@region)
   claim if result is :ask(input) { evidence.is_untried(input) }
 
   loop {
@@ -51,9 +66,32 @@ pub fn Lead.advance(edit self, evidence: Evidence, limits: [List<Int>], edit rng
   }
 }
 
+spec fn steps_between(a: Value, b: Value) -> Int {
+  if a is :number(from) and b is :number(to) {
+    max(from - to, to - from)
+  } else if a == b {
+    0
+  } else {
+    1
+  }
+}
+
+spec fn differ_in(a: [Value], b: [Value], fields: [Size]) -> Bool {
+  (every field in fields { field < a.size and field < b.size and a[field] != b[field] })
+    and every i in 0..fields.size {
+      every j in 0..i { fields[i] != fields[j] }
+    }
+}
+
 fn differing_fields(a: [Value], b: [Value]) -> List<Size> {
+  proved require a.size == b.size
+  claim differ_in(a, b, result) and (result.size > 0 or a == b)
+
   var fields = List<Size>()
   for field, value in a {
+    invariant differ_in(a, b, fields) and every earlier in fields { earlier < field }
+    invariant fields.size > 0 or every done in 0..field { a[done] == b[done] }
+
     if value != b[field] { fields.push(field) }
   }
 
@@ -62,6 +100,13 @@ fn differing_fields(a: [Value], b: [Value]) -> List<Size> {
 
 // The ends differ in just this field. Returns none if there's still a number between them.
 fn Lead.ending(self, field: Size, evidence: Evidence) -> Progress? {
+  proved require field < @near.size and @near[field] != @far[field]
+  claim if result is some(ending) {
+    ending.stays_in(@region) and ending is not :ask(_)
+  } else {
+    steps_between(@near[field], @far[field]) > 1
+  }
+
   match @region.conditions[field] {
     :between(_, _) => {
       (below, above) = @numbers(field)
@@ -86,6 +131,13 @@ fn Lead.near_with(self, field: Size, take value: Value) -> Input {
   input
 }
 
+// The ends differ in these fields, and there's an input between them.
+spec fn Lead.has_room(self, fields: [Size]) -> Bool {
+  differ_in(@near, @far, fields)
+    and fields.size > 0
+    and (fields.size > 1 or steps_between(@near[fields[0]], @far[fields[0]]) > 1)
+}
+
 // How many other inputs to consider if the middle one has a conflict, or was never answered.
 const detours = 8
 
@@ -96,6 +148,9 @@ fn Lead.usable_middle(
   limits: [List<Int>],
   edit rng: Rng,
 ) -> Input? {
+  proved require @has_room(fields) and limits.size == @region.conditions.size
+  claim if result is some(input) { @region.covers(input) }
+
   for attempt in 0..=detours {
     input = if attempt == 0 { @middle(fields, limits) } else { @detour(fields, edit rng) }
     if evidence.is_untried(input) or evidence.sole_outcome(input) is not none { return input }
@@ -105,6 +160,9 @@ fn Lead.usable_middle(
 }
 
 fn Lead.middle(self, fields: [Size], limits: [List<Int>]) -> Input {
+  proved require @has_room(fields) and limits.size == @region.conditions.size
+  claim @region.covers(result)
+
   [field] = fields else return @blend(fields)
   (below, above) = @numbers(field)
 
@@ -119,6 +177,9 @@ fn Lead.middle(self, fields: [Size], limits: [List<Int>]) -> Input {
 }
 
 fn Lead.detour(self, fields: [Size], edit rng: Rng) -> Input {
+  proved require @has_room(fields)
+  claim @region.covers(result)
+
   [field] = fields else return @blend(rng.sample(fields, fields.size))
   (below, above) = @numbers(field)
   @near_with(field, :number(exploring.random_number(below + 1, above - 1, edit rng)))
@@ -126,6 +187,9 @@ fn Lead.detour(self, fields: [Size], edit rng: Rng) -> Input {
 
 // The near end, with the far end's values in the first half of these fields.
 fn Lead.blend(self, fields: [Size]) -> Input {
+  proved require differ_in(@near, @far, fields) and fields.size > 1
+  claim @region.covers(result)
+
   var input = copy @near
   for field in fields[..fields.size / 2] { input[field] = @far[field] }
   input

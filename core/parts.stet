@@ -37,7 +37,7 @@ pub type Unexplained = guess | leave_mixed
 pub fn partition(whole: Region, samples: [Sample], unexplained: Unexplained) -> List<Part> {
   proved require whole.has_inputs() and are_consistent(samples) and are_all_in(samples, whole)
   claim never panics
-  claim every part in result { part.is_valid(samples, whole) }
+  claim result.size > 0 and every part in result { part.is_valid(samples, whole) }
   claim every input: Input {
     parts_covering(result, input) == if whole.covers(input) { 1 } else { 0 }
   }
@@ -55,6 +55,7 @@ pub fn partition(whole: Region, samples: [Sample], unexplained: Unexplained) -> 
     decreases todo.sum(each => cuts.work_limit(each.region.breadth()))
     invariant every each in todo { each.is_valid(samples, whole) }
 
+    invariant todo.size + done.size > 0
     invariant every each in done { each.is_valid(samples, whole) }
     invariant every input: Input {
       parts_covering(done, input) + parts_covering(todo, input)

@@ -29,7 +29,13 @@ pub type Planner {
   agenda: Deque<Lead> = Deque(),  // Leads that haven't been started.
   cursor: Input?,  // Every input before this one has been tried. It's none once they all have.
 }
-  claim @whole.has_inputs()
+  // Nothing that could become a proposal is outside the whole.
+  claim @whole.has_inputs() and @limits.size == @whole.conditions.size and @guess.lies_in(@whole)
+  claim every input in @sweeping { @whole.covers(input) }
+  claim every lead in @ready { lead.region.is_part_of(@whole) }
+  claim every _, lead in @waiting { lead.region.is_part_of(@whole) }
+  claim every lead in @agenda { lead.region.is_part_of(@whole) }
+  claim if @cursor is some(input) { @whole.covers(input) }
 
 pub fn Planner.new(take whole: Region, random_seed: u64) -> Planner {
   proved require whole.has_inputs()
@@ -50,7 +56,8 @@ pub fn Planner.note_answer(edit self, input: [Value]) {
 // Returns an input that's neither proposed nor answered, or none if there's no such input.
 pub fn Planner.next(edit self, evidence: Evidence) -> Input? {
   proved require evidence.is_all_in(@whole)
-  claim if result is some(input) { evidence.is_untried(input) }
+  claim if result is some(input) { evidence.is_untried(input) and @whole.covers(input) }
+  claim @whole == old @whole
 
   var attempts = 0
   while attempts < random_attempts {
@@ -94,7 +101,9 @@ fn Planner.guess_again(edit self, evidence: Evidence) {
 
 // Returns the lead's next question, or none if it has ended.
 fn Planner.follow(edit self, take start: Lead, evidence: Evidence) -> Input? {
-  claim if result is some(input) { evidence.is_untried(input) }
+  proved require start.region.is_part_of(@whole)
+  claim if result is some(input) { evidence.is_untried(input) and @whole.covers(input) }
+  claim @whole == old @whole
 
   var lead = start
   match take lead.advance(evidence, @limits, edit @rng) {
@@ -113,7 +122,8 @@ fn Planner.follow(edit self, take start: Lead, evidence: Evidence) -> Input? {
 }
 
 fn Planner.first_untried(edit self, evidence: Evidence) -> Input? {
-  claim if result is some(input) { evidence.is_untried(input) }
+  claim if result is some(input) { evidence.is_untried(input) and @whole.covers(input) }
+  claim @whole == old @whole
 
   loop {
     input = try @cursor
