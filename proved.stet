@@ -2,7 +2,7 @@
 
 import json
 import ./core/space
-import ./unearth { Field, Input, Study, Table }
+import ./unearth { Field, Input, Observation, Study, Table }
 
 // This is about any table, including one that was read from JSON or built by hand.
 pub proof fn an_allowed_input_has_one_row(table: Table, input: Input) {
@@ -42,4 +42,53 @@ pub fn all_proposals(
   }
 
   proposals
+}
+
+// A caller who asks until there's none gets the whole budget, or every input that wasn't a seed.
+pub fn proposals_to_the_end(
+  fields: [Field],
+  budget: Size,
+  random_seed: u64,
+  seeds: [Observation],
+  answers: Map<Input, Text>,
+) -> List<Input> {
+  claim if succeeds {
+    every input in result { space.whole(fields).covers(input) }
+  }
+
+  claim if succeeds and result.size != budget {
+    every input: Input {
+      if space.whole(fields).covers(input) {
+        result.has(input) or any seed in seeds { seed.input == input }
+      }
+    }
+  }
+
+  var study = Study.new(copy fields, budget, random_seed), proposals = List<Input>()
+  for seed in seeds {
+    invariant study.fields == fields and study.budget_left() == budget
+    invariant has_only_tried(study, seeds, proposals)
+
+    study.record(seed.input, seed.outcome)
+  }
+
+  while study.propose() is some(input) {
+    decreases study.budget_left()
+    invariant study.fields == fields and proposals.size + study.budget_left() == budget
+    invariant has_only_tried(study, seeds, proposals)
+
+    if answers.get(input) is some(outcome) { study.record(input, outcome) }
+    proposals.push(input)
+  }
+
+  proposals
+}
+
+spec fn has_only_tried(study: Study, seeds: [Observation], proposals: [Input]) -> Bool {
+  (every input: Input { study.has_proposed(input) == proposals.has(input) })
+    and every input: Input, outcome: Text {
+      if study.has_seen(input, outcome) {
+        proposals.has(input) or any seed in seeds { seed.input == input }
+      }
+    }
 }

@@ -34,7 +34,7 @@ pub type Study {
 }
   claim @evidence.proposed.size <= @budget
   claim space.are_valid(@fields)
-  claim @planner.whole == space.whole(@fields)
+  claim @planner.whole == space.whole(@fields) and @planner.has_skipped_nothing(@evidence)
   claim every input, _ in @evidence.outcomes { @allows(input) }
 
 pub spec fn Study.allows(self, input: [Value]) -> Bool {
@@ -53,6 +53,14 @@ pub spec fn Study.has_seen(self, input: Input, outcome: Text) -> Bool {
   @evidence.has_seen(input, outcome)
 }
 
+pub spec fn Study.has_tried_all(self) -> Bool {
+  every input: Input {
+    if @allows(input) {
+      @has_proposed(input) or any outcome: Text { @has_seen(input, outcome) }
+    }
+  }
+}
+
 // The budget is the most inputs that will be proposed. The same calls always lead to the same
 // proposals, and another random_seed explores in another order.
 pub fn Study.new(take fields: List<Field>, budget: Size, random_seed: u64 = 0) -> Study
@@ -62,7 +70,9 @@ pub fn Study.new(take fields: List<Field>, budget: Size, random_seed: u64 = 0) -
   }
 
   claim if succeeds {
-    every input: Input, outcome: Text { not result.has_seen(input, outcome) }
+    every input: Input, outcome: Text {
+      not result.has_seen(input, outcome) and not result.has_proposed(input)
+    }
   }
 
   space.check_fields(fields)
@@ -82,6 +92,9 @@ pub fn Study.propose(edit self) -> Input? {
   claim every input: Input {
     @has_proposed(input) == ((old self).has_proposed(input) or result == input)
   }
+
+  // It only stops short of the budget if no input is left.
+  claim (result is none) == ((old self).budget_left() == 0 or (old self).has_tried_all())
 
   claim @budget_left() == (old self).budget_left() - if result is none { 0 } else { 1 }
   claim @fields == old @fields and identical(@evidence.outcomes, old @evidence.outcomes)

@@ -28,6 +28,10 @@ pub spec fn Evidence.has_only_seen(self, input: Input, outcome: Text) -> Bool {
   @outcomes.get(input) is some(seen) and seen.size == 1 and seen[0] == outcome
 }
 
+pub spec fn Evidence.has_tried(self, input: Input) -> Bool {
+  @proposed.has(input) or @outcomes.has(input)
+}
+
 pub spec fn Evidence.is_all_in(self, region: Region) -> Bool {
   every input, _ in @outcomes { region.covers(input) }
 }

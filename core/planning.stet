@@ -36,9 +36,21 @@ pub type Planner {
   claim every _, lead in @waiting { lead.region.is_part_of(@whole) }
   claim every lead in @agenda { lead.region.is_part_of(@whole) }
   claim if @cursor is some(input) { @whole.covers(input) }
+  claim every condition in @whole.conditions { condition.has_no_repeats() }
+
+pub spec fn Planner.has_skipped_nothing(self, evidence: Evidence) -> Bool {
+  every input: Input {
+    if @whole.covers(input) and not evidence.has_tried(input) {
+      @cursor is some(cursor) and not exploring.is_earlier(@whole, input, cursor)
+    }
+  }
+}
 
 pub fn Planner.new(take whole: Region, random_seed: u64) -> Planner {
   proved require whole.has_inputs()
+  proved require every condition in whole.conditions { condition.has_no_repeats() }
+  claim result.whole == old whole
+    and every evidence: Evidence { result.has_skipped_nothing(evidence) }
 
   Planner {
     whole,
@@ -56,11 +68,20 @@ pub fn Planner.note_answer(edit self, input: [Value]) {
 // Returns an input that's neither proposed nor answered, or none if there's no such input.
 pub fn Planner.next(edit self, evidence: Evidence) -> Input? {
   proved require evidence.is_all_in(@whole)
+  proved require @has_skipped_nothing(evidence)
   claim if result is some(input) { evidence.is_untried(input) and @whole.covers(input) }
-  claim @whole == old @whole
+  claim if result is none {
+    every input: Input {
+      if @whole.covers(input) { evidence.has_tried(input) }
+    }
+  }
+
+  claim @whole == old @whole and @has_skipped_nothing(evidence)
 
   var attempts = 0
   while attempts < random_attempts {
+    invariant @whole == old @whole and @cursor == old @cursor
+
     while @sweeping.pop_front() is some(input) {
       if evidence.is_untried(input) { return input }
     }
@@ -122,10 +143,19 @@ fn Planner.follow(edit self, take start: Lead, evidence: Evidence) -> Input? {
 }
 
 fn Planner.first_untried(edit self, evidence: Evidence) -> Input? {
+  proved require @has_skipped_nothing(evidence)
   claim if result is some(input) { evidence.is_untried(input) and @whole.covers(input) }
-  claim @whole == old @whole
+  claim if result is none {
+    every input: Input {
+      if @whole.covers(input) { evidence.has_tried(input) }
+    }
+  }
+
+  claim @whole == old @whole and @has_skipped_nothing(evidence)
 
   loop {
+    invariant @whole == old @whole and @has_skipped_nothing(evidence)
+
     input = try @cursor
     if evidence.is_untried(input) { return input }
     @cursor = exploring.next_in_order(@whole, input)

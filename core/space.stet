@@ -37,6 +37,10 @@ pub spec fn Condition.has_values(self) -> Bool {
   }
 }
 
+pub spec fn Condition.has_no_repeats(self) -> Bool {
+  if self is :one_of(names) { names.all_distinct(name => name) } else { true }
+}
+
 pub spec fn Condition.breadth(self) -> Int {
   claim result >= 0
 
@@ -184,7 +188,7 @@ pub BadField is Shown {
 
 pub fn check_fields(fields: [Field]) fails BadField {
   claim if succeeds {
-    every field in fields { field.values.has_values() }
+    every field in fields { field.values.has_values() and field.values.has_no_repeats() }
   }
 
   if first_repeat(fields.map(field => field.name)) is some(name) { fail :repeated_name(name) }
@@ -205,8 +209,13 @@ pub fn are_valid(fields: [Field]) -> Bool {
 }
 
 fn first_repeat(names: [Text]) -> Text? {
+  claim (result is none) == names.all_distinct(name => name)
+
   var seen = Set<Text>()
-  for name in names {
+  for done, name in names {
+    invariant every each: Text { seen.has(each) == names[..done].has(each) }
+    invariant names[..done].all_distinct(each => each)
+
     if seen.has(name) { return name }
     seen.add(name)
   }
