@@ -2,6 +2,8 @@
 
 pub module
 
+must terminate
+
 import ./core/evidence { Evidence }
 import ./core/gaps
 import ./core/planning { Planner }
@@ -151,7 +153,6 @@ pub fn Study.conflicts(self) -> List<Conflict> {
 // Works out the best table for what has been recorded so far. It can be called at any time.
 pub fn Study.report(self) -> Report {
   claim never panics
-  claim terminates
 
   spec rows = result.table.rows
 

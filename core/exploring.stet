@@ -107,6 +107,12 @@ pub fn next_in_order(region: Region, take input: Input) -> Input? {
   proved require every condition in region.conditions { condition.has_no_repeats() }
   claim if result is some(later) { region.covers(later) }
 
+  claim if result is some(later) {
+    is_earlier(region, old input, later) and every other: Input {
+      if is_earlier(region, other, old input) { is_earlier(region, other, later) }
+    }
+  }
+
   // It skips nothing.
   claim every other: Input {
     if region.covers(other)

@@ -44,13 +44,20 @@ pub fn Lead.advance(edit self, evidence: Evidence, limits: [List<Int>], edit rng
   claim @region == old @region and result.stays_in(@region)
   claim if result is :ask(input) { evidence.is_untried(input) }
 
+  spec var is_first_pass = true
   loop {
+    decreases (if is_first_pass { 1 } else { 0 }, distance(@near, @far, @near.size))
+    invariant is_first_pass
+      or (@probe is some(next) and is_between(@near, next, @far) and is_usable(next, evidence))
+
+    spec is_first_pass = false
     if @probe.take() is some(probe) {
       if evidence.is_untried(probe) {
         @probe = probe
         return :ask(probe)
       }
 
+      proof between_is_closer(@near, probe, @far, @near.size)
       if evidence.sole_outcome(probe) is some(outcome) {
         if evidence.sole_outcome(@near) == outcome { @near = probe } else { @far = probe }
       }
@@ -74,6 +81,42 @@ spec fn steps_between(a: Value, b: Value) -> Int {
   } else {
     1
   }
+}
+
+// The steps between two inputs, in their first few fields.
+spec fn distance(a: [Value], b: [Value], fields: Int) -> Int {
+  claim result >= 0
+
+  if not 0 < fields <= min(a.size, b.size) { return 0 }
+  distance(a, b, fields - 1) + steps_between(a[fields - 1], b[fields - 1])
+}
+
+spec fn is_on_the_way(a: [Value], middle: [Value], b: [Value]) -> Bool {
+  a.size == middle.size and middle.size == b.size and every field in 0..a.size {
+    steps_between(a[field], middle[field]) + steps_between(middle[field], b[field])
+      == steps_between(a[field], b[field])
+  }
+}
+
+spec fn is_between(a: [Value], middle: [Value], b: [Value]) -> Bool {
+  is_on_the_way(a, middle, b) and middle != a and middle != b
+}
+
+proof fn between_is_closer(a: [Value], middle: [Value], b: [Value], fields: Int) {
+  claim if is_on_the_way(a, middle, b) and fields <= a.size {
+    distance(a, middle, fields) + distance(middle, b, fields) == distance(a, b, fields)
+      and (distance(a, middle, fields) > 0
+        or every field in 0..fields { a[field] == middle[field] })
+      and (distance(middle, b, fields) > 0
+        or every field in 0..fields { middle[field] == b[field] })
+  }
+
+  if fields > 0 { between_is_closer(a, middle, b, fields - 1) }
+}
+
+// It can be asked for, or already has one answer.
+spec fn is_usable(input: Input, evidence: Evidence) -> Bool {
+  not evidence.has_tried(input) or (evidence.outcomes.get(input) is some(seen) and seen.size == 1)
 }
 
 spec fn differ_in(a: [Value], b: [Value], fields: [Size]) -> Bool {
@@ -149,7 +192,9 @@ fn Lead.usable_middle(
   edit rng: Rng,
 ) -> Input? {
   proved require @has_room(fields) and limits.size == @region.conditions.size
-  claim if result is some(input) { @region.covers(input) }
+  claim if result is some(input) {
+    @region.covers(input) and is_between(@near, input, @far) and is_usable(input, evidence)
+  }
 
   for attempt in 0..=detours {
     input = if attempt == 0 { @middle(fields, limits) } else { @detour(fields, edit rng) }
@@ -161,7 +206,7 @@ fn Lead.usable_middle(
 
 fn Lead.middle(self, fields: [Size], limits: [List<Int>]) -> Input {
   proved require @has_room(fields) and limits.size == @region.conditions.size
-  claim @region.covers(result)
+  claim @region.covers(result) and is_between(@near, result, @far)
 
   [field] = fields else return @blend(fields)
   (below, above) = @numbers(field)
@@ -178,7 +223,7 @@ fn Lead.middle(self, fields: [Size], limits: [List<Int>]) -> Input {
 
 fn Lead.detour(self, fields: [Size], edit rng: Rng) -> Input {
   proved require @has_room(fields)
-  claim @region.covers(result)
+  claim @region.covers(result) and is_between(@near, result, @far)
 
   [field] = fields else return @blend(rng.sample(fields, fields.size))
   (below, above) = @numbers(field)
@@ -188,9 +233,20 @@ fn Lead.detour(self, fields: [Size], edit rng: Rng) -> Input {
 // The near end, with the far end's values in the first half of these fields.
 fn Lead.blend(self, fields: [Size]) -> Input {
   proved require differ_in(@near, @far, fields) and fields.size > 1
-  claim @region.covers(result)
+  claim @region.covers(result) and is_between(@near, result, @far)
 
   var input = copy @near
-  for field in fields[..fields.size / 2] { input[field] = @far[field] }
+  for done, field in fields[..fields.size / 2] {
+    invariant input.size == @near.size
+      and every at, value in input { value == @near[at] or value == @far[at] }
+    invariant every at, each in fields {
+      input[each] == if at < done { @far[each] } else { @near[each] }
+    }
+
+    input[field] = @far[field]
+  }
+
+  prove input[fields[0]] != @near[fields[0]]
+    and input[fields[fields.size - 1]] != @far[fields[fields.size - 1]]
   input
 }

@@ -80,6 +80,11 @@ pub fn Planner.next(edit self, evidence: Evidence) -> Input? {
 
   var attempts = 0
   while attempts < random_attempts {
+    decreases (
+      random_attempts - attempts,
+      if @answers_at_guess == evidence.outcomes.size { 0 } else { 1 },
+      @ready.size + @agenda.size,
+    )
     invariant @whole == old @whole and @cursor == old @cursor
 
     while @sweeping.pop_front() is some(input) {
@@ -142,6 +147,11 @@ fn Planner.follow(edit self, take start: Lead, evidence: Evidence) -> Input? {
   none
 }
 
+// How many of the inputs the cursor has yet to pass.
+spec fn still_ahead(inputs: [Input], whole: Region, cursor: Input?) -> Int {
+  inputs.count(input => cursor is some(place) and not exploring.is_earlier(whole, input, place))
+}
+
 fn Planner.first_untried(edit self, evidence: Evidence) -> Input? {
   proved require @has_skipped_nothing(evidence)
   claim if result is some(input) { evidence.is_untried(input) and @whole.covers(input) }
@@ -154,6 +164,8 @@ fn Planner.first_untried(edit self, evidence: Evidence) -> Input? {
   claim @whole == old @whole and @has_skipped_nothing(evidence)
 
   loop {
+    decreases still_ahead(evidence.proposed.keys(), @whole, @cursor)
+      + still_ahead(evidence.outcomes.keys(), @whole, @cursor)
     invariant @whole == old @whole and @has_skipped_nothing(evidence)
 
     input = try @cursor
