@@ -2,6 +2,8 @@
 
 pub module
 
+// A panic or an endless loop would lose all of a study's runs.
+must not panic
 must terminate
 
 import ./core/evidence { Evidence }
@@ -85,7 +87,6 @@ pub fn Study.new(take fields: List<Field>, budget: Size, random_seed: u64 = 0) -
 // Returns an input to run, which has never been proposed or recorded. Returns none when the budget
 // is spent, or there's no such input.
 pub fn Study.propose(edit self) -> Input? {
-  claim never panics
   claim if result is some(input) { @allows(input) }
   claim if result is some(input) {
     not (old self).has_proposed(input) and every outcome: Text { not @has_seen(input, outcome) }
@@ -152,8 +153,6 @@ pub fn Study.conflicts(self) -> List<Conflict> {
 
 // Works out the best table for what has been recorded so far. It can be called at any time.
 pub fn Study.report(self) -> Report {
-  claim never panics
-
   spec rows = result.table.rows
 
   // Rows never overlap, and leave nothing out.
@@ -193,7 +192,6 @@ pub fn Study.report(self) -> Report {
 
   claim result.conflicts == @conflicts() and result.table.fields == @fields
 
-  claim result.support.size == rows.size
   claim every at, row in rows {
     every seen: Observation {
       result.support[at].has(seen)

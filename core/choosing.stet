@@ -105,7 +105,7 @@ pub fn boundary_cut(
     (all.disorder() - each.disorder) / F64(1 + repeats).powi(repeat_penalty)
   })
 
-  (chosen else panic("a boundary has samples on both sides")).cut
+  (chosen else never).cut
 }
 
 fn threshold_candidates(
@@ -286,8 +286,7 @@ pub fn guess_cut(samples: [Sample], members: [Size], region: Region) -> Cut {
   }
 
   if cut_for_noise(candidates, tally(samples, members)) is some(cut) { return cut }
-  (candidates.min_by(each => each.disorder)
-    else panic("different samples differ in some field")).cut
+  (candidates.min_by(each => each.disorder) else never).cut
 }
 
 // A cut that removes less than this share of the disorder has found no pattern.
@@ -423,7 +422,7 @@ fn commonest_outcome(samples: [Sample], members: [Size]) -> (Size, F64) {
   proved require members.size > 0 and every member in members { member < samples.size }
 
   counts = tally(samples, members).counts.entry_list()
-  commonest = counts.max_by(each => (each.value, each.key)) else panic("a group isn't empty")
+  commonest = counts.max_by(each => (each.value, each.key)) else never
   (commonest.key, commonest.value / F64(members.size))
 }
 

@@ -13,7 +13,9 @@ pub fn Test.passes(self, value: Value) -> Bool {
   }
 }
 
-pub fn Cut.passes(self, input: [Value]) -> Bool { @test.passes(input[@field]) }
+pub fn Cut.passes(self, input: [Value]) -> Bool {
+  input.get(@field) is some(value) and @test.passes(value)
+}
 
 // The condition has values on both sides of the test.
 pub spec fn Test.splits(self, condition: Condition) -> Bool {
@@ -42,14 +44,9 @@ proof fn narrower_is_less_work(narrow: Int, broad: Int) {
 
 // Returns the values that pass the test, and the rest.
 pub fn Test.divide(self, condition: Condition) -> (Condition, Condition) {
-  claim if @splits(condition) {
-    result.0.breadth() < condition.breadth() and result.1.breadth() < condition.breadth()
-  }
-
-  claim if @splits(condition) {
-    result.0.is_part_of(condition) and result.1.is_part_of(condition)
-  }
-
+  proved require @splits(condition)
+  claim result.0.breadth() < condition.breadth() and result.1.breadth() < condition.breadth()
+  claim result.0.is_part_of(condition) and result.1.is_part_of(condition)
   claim every value: Value {
     result.0.allows(value) == (condition.allows(value) and @passes(value))
   }
@@ -68,17 +65,14 @@ pub fn Test.divide(self, condition: Condition) -> (Condition, Condition) {
         :one_of(names.filter(name => not chosen.has(name))),
       )
     }
-    else => panic("a test is made from the values of the condition that it divides")
+    else => never
   }
 }
 
 // Returns the inputs that pass the test, and the rest.
 pub fn Cut.divide(self, region: Region) -> (Region, Region) {
-  claim if @splits(region) and region.has_inputs() {
-    result.0.is_part_of(region) and result.1.is_part_of(region)
-  }
-
-  claim @field < region.conditions.size
+  proved require @splits(region) and region.has_inputs()
+  claim result.0.is_part_of(region) and result.1.is_part_of(region)
   claim every input: Input {
     result.0.covers(input) == (region.covers(input) and @passes(input))
   }
@@ -87,13 +81,9 @@ pub fn Cut.divide(self, region: Region) -> (Region, Region) {
     result.1.covers(input) == (region.covers(input) and not @passes(input))
   }
 
-  claim if @splits(region) {
-    result.0.breadth() < region.breadth() and result.1.breadth() < region.breadth()
-  }
-
-  claim if @splits(region) {
-    work_limit(result.0.breadth()) + work_limit(result.1.breadth()) < work_limit(region.breadth())
-  }
+  claim result.0.breadth() < region.breadth() and result.1.breadth() < region.breadth()
+  claim work_limit(result.0.breadth()) + work_limit(result.1.breadth())
+    < work_limit(region.breadth())
 
   (passing, rest) = @test.divide(region.conditions[@field])
   sides = (region.replacing(@field, passing), region.replacing(@field, rest))
@@ -104,8 +94,9 @@ pub fn Cut.divide(self, region: Region) -> (Region, Region) {
 
 // Returns a cut right next to an input in the region, or none if the region has no other input.
 pub fn beside(input: [Value], region: Region) -> Cut? {
-  claim if result is some(cut) and region.covers(input) { cut.splits(region) }
-  claim if result is none and region.covers(input) {
+  proved require region.covers(input)
+  claim if result is some(cut) { cut.splits(region) }
+  claim if result is none {
     every other: Input {
       if region.covers(other) { other == input }
     }

@@ -67,7 +67,12 @@ fn random_near_zero(low: Int, high: Int, edit rng: Rng) -> Int {
   center = i128(Int(0).clamp(low, high))
   width = i128(high) - low
   var bits = 0
-  while width >> bits > 0 { bits += 1 }
+  while width >> bits > 0 {
+    invariant bits <= 64
+
+    bits += 1
+  }
+
   radius = i128(1) << rng.below(bits + 1)
   random_number(
     Int(max(center - radius, i128(low))),

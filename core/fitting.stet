@@ -63,8 +63,7 @@ pub fn fit(whole: Region, evidence: Evidence) -> List<Row> {
     isolate(edit rows, conflict)
   }
 
-  rows.sort_by(row => reading_order(whole, row.region))
-  rows
+  in_reading_order(rows, whole)
 }
 
 fn undisputed_rows(whole: Region, evidence: Evidence) -> List<Row> {
@@ -80,14 +79,25 @@ fn undisputed_rows(whole: Region, evidence: Evidence) -> List<Row> {
 }
 
 // Sorts by where the first field's values start, and then by the second's, and so on.
-fn reading_order(whole: Region, region: Region) -> List<Int> {
-  List.filled_by(
-    whole.conditions.size,
-    field => whole.conditions[field].position(region.conditions[field].first()),
-  )
+fn in_reading_order(rows: [Row], whole: Region) -> List<Row> {
+  proved require lie_in(rows, whole)
+  claim is_permutation(result, rows)
+
+  var keyed = rows.map(row => (starts(row.region, whole), row))
+  prove keyed.map(each => each.1) == rows
+  keyed.sort_with((a, b) => a.0 < b.0)
+  keyed.map(each => each.1)
+}
+
+fn starts(region: Region, whole: Region) -> List<Int> {
+  proved require region.is_part_of(whole)
+
+  List.filled_by(whole.conditions.size, field => region.start(field, whole))
 }
 
 fn row_of(part: Part, known: [Sample]) -> Row {
+  proved require every member in part.members { member < known.size }
+
   first = part.members.first() else return Row { region: part.region, decision: :unknown }
   Row { region: part.region, decision: :always(known[first].outcome) }
 }
@@ -119,8 +129,7 @@ fn isolate(edit rows: List<Row>, conflict: Conflict) {
     if input != conflict.input and vary_at(rows, input) { vary_at(old rows, input) }
   }
 
-  at = rows.find_where(row => row.region.has(conflict.input))
-    else panic("the rows cover every input")
+  at = rows.find_where(row => row.region.has(conflict.input)) else never
   rows.append(pieces(rows.swap_remove(at), conflict))
 }
 

@@ -36,7 +36,7 @@ pub fn in_row(fields: [Field], row: Size, region: Region, support: [Observation]
     for field, condition in region.conditions {
       invariant every each in found { is_empty_part(each.0, region, support) }
 
-      for values in untried(condition, support.map(seen => seen.input[field])) {
+      for values in untried(condition, column(support, field)) {
         found.push((region.replacing(field, values), :untried_values(fields[field].name)))
       }
     }
@@ -112,11 +112,17 @@ fn empty_space(region: Region, support: [Observation]) -> Region? {
     invariant is_empty_part(box, region, support)
 
     beam = box.replacing(field, limits)
-    obstacles = support.filter(seen => beam.has(seen.input)).map(seen => seen.input[field])
+    obstacles = column(support.filter(seen => beam.has(seen.input)), field)
     box.conditions[field] = widen(box.conditions[field], limits, obstacles)
   }
 
   box
+}
+
+fn column(support: [Observation], field: Size) -> List<Value> {
+  proved require every seen in support { field < seen.input.size }
+
+  support.map(seen => seen.input[field])
 }
 
 // Returns none if the box is a single input.

@@ -117,13 +117,21 @@ fn Guess.nearest_opposite(self, part: Part, member: Size) -> Size {
   claim part.members.has(result)
 
   from = @samples[member]
-  opposite = part.members.filter(other => @samples[other].label != from.label)
-  opposite.min_by(other => distance(from.input, @samples[other].input))
-    else panic("the part is mixed")
+  opposite = without_label(@samples, part.members, from.label)
+  opposite.min_by(other => distance(from.input, @samples[other].input)) else never
+}
+
+fn without_label(known: [Sample], members: [Size], label: Size) -> List<Size> {
+  proved require every member in members { member < known.size }
+
+  members.filter(member => known[member].label != label)
 }
 
 // Roughly the number of halvings between two inputs.
 fn distance(a: [Value], b: [Value]) -> F64 {
+  proved require a.size == b.size
+  proved require every field, value in a { (value is :number(_)) == (b[field] is :number(_)) }
+
   var total = 0.0
   for field, value in a {
     if value == b[field] { continue }

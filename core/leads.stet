@@ -164,11 +164,15 @@ fn Lead.ending(self, field: Size, evidence: Evidence) -> Progress? {
 
 // The two ends' numbers, with the lower one first.
 fn Lead.numbers(self, field: Size) -> (Int, Int) {
+  proved require @near.get(field) is some(:number(_))
+
   (a, b) = (@near[field].as_number(), @far[field].as_number())
   (min(a, b), max(a, b))
 }
 
 fn Lead.near_with(self, field: Size, take value: Value) -> Input {
+  proved require field < @near.size
+
   var input = copy @near
   input[field] = value
   input

@@ -43,11 +43,8 @@ fn merge_along(take rows: List<Row>, field: Size, whole: Region) -> List<Row> {
   claim lie_in(result, whole) and result.size <= old rows.size
   claim say_the_same(old rows, result)
 
-  values = whole.conditions[field]
-
   // In this order, a row can only extend the latest one that's the same in the other fields.
-  var ordered = rows
-  ordered.sort_by_int(row => values.position(row.region.conditions[field].first()))
+  ordered = sorted_along(rows, field, whole)
 
   var merged = List<Row>(), latest = Map<(Region, Decision), Size>()
   spec sorted = ordered
@@ -71,6 +68,16 @@ fn merge_along(take rows: List<Row>, field: Size, whole: Region) -> List<Row> {
   }
 
   merged
+}
+
+fn sorted_along(rows: [Row], field: Size, whole: Region) -> List<Row> {
+  proved require lie_in(rows, whole) and field < whole.conditions.size
+  claim is_permutation(result, rows)
+
+  var keyed = rows.map(row => (row.region.start(field, whole), row))
+  prove keyed.map(each => each.1) == rows
+  keyed.sort_by_int(each => each.0)
+  keyed.map(each => each.1)
 }
 
 // Returns one row for the inputs of both, if there is one.
@@ -108,13 +115,14 @@ fn union(first: Condition, second: Condition, values: Condition) -> Condition? {
     }
   }
 
-  match (first, second) {
-    (:between(low, end), :between(start, high))
+  match (first, second, values) {
+    (:between(low, end), :between(start, high), _)
         if low <= end < start <= high and end + 1 == start => {
       :between(low, high)
     }
-    (:one_of(ours), :one_of(theirs)) if not ours.any(name => theirs.has(name)) => {
-      :one_of((ours + theirs).sorted_by(name => values.position(:category(name))))
+    (:one_of(ours), :one_of(theirs), :one_of(all)) if not ours.any(name => theirs.has(name)) => {
+      names = Set.of(ours + theirs)
+      :one_of(all.filter(name => names.has(name)))
     }
     else => none
   }

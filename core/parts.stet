@@ -36,7 +36,6 @@ pub type Unexplained = guess | leave_mixed
 
 pub fn partition(whole: Region, samples: [Sample], unexplained: Unexplained) -> List<Part> {
   proved require whole.has_inputs() and are_consistent(samples) and are_all_in(samples, whole)
-  claim never panics
   claim result.size > 0 and every part in result { part.is_valid(samples, whole) }
   claim every input: Input {
     parts_covering(result, input) == if whole.covers(input) { 1 } else { 0 }

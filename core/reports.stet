@@ -13,6 +13,9 @@ pub data Report {
   unexplored: List<Gap>,             // The largest is first.
   conflicts: List<Conflict>,
 }
+  where support.size == table.rows.size,
+    unexplored.all(gap => gap.region.conditions.size == table.fields.size),
+    conflicts.all(conflict => conflict.input.size == table.fields.size)
 
 pub Report is Shown {
   fn text(self) -> Text { showing.report_text(self) }
@@ -27,7 +30,6 @@ pub fn report(fields: [Field], evidence: Evidence) -> Report {
     and fitting.vary_with_cause(result.table.rows, evidence)
   claim fitting.are_grounded(result.table.rows, evidence)
   claim result.conflicts == evidence.conflicts()
-  claim result.support.size == result.table.rows.size
   claim every at, row in result.table.rows {
     every seen: Observation {
       result.support[at].has(seen)

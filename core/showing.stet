@@ -30,6 +30,8 @@ fn cells(table: Table) -> List<List<Text>> {
 }
 
 fn matters(table: Table, column: Size) -> Bool {
+  proved require column < table.fields.size
+
   table.rows.any(row => row.region.conditions[column] != table.fields[column].values)
 }
 
@@ -73,6 +75,8 @@ fn section(heading: Str, lines: [List<Text>]) -> Text {
 }
 
 fn gap_cells(gap: Gap, fields: [Field]) -> List<Text> {
+  proved require gap.region.conditions.size == fields.size
+
   share: Text = if gap.share < 0.0001 { "<0.01%" } else { "{(gap.share * 100.0).to_fixed(2)}%" }
   reason: Text = match gap.reason {
     :no_support => "no observations"
@@ -84,6 +88,8 @@ fn gap_cells(gap: Gap, fields: [Field]) -> List<Text> {
 }
 
 fn region_text(region: Region, fields: [Field]) -> Text {
+  proved require region.conditions.size == fields.size
+
   var parts = List<Text>()
   for at, field in fields {
     condition = region.conditions[at]
@@ -96,6 +102,8 @@ fn region_text(region: Region, fields: [Field]) -> Text {
 }
 
 fn input_text(input: [Value], fields: [Field]) -> Text {
+  proved require input.size == fields.size
+
   List
     .filled_by(fields.size, at => match input[at] {
       :number(number) => "{word(fields[at].name)} {number}"

@@ -4,13 +4,17 @@ pub type Value = number(Int) | category(Text)
 
 // Panics if the value is a category.
 pub fn Value.as_number(self) -> Int {
-  :number(number) = self else panic("the value is a category, and not a number")
+  require self is :number(_), "the value is a category, and not a number"
+
+  :number(number) = self else never
   number
 }
 
 // Panics if the value is a number.
 pub fn Value.as_category(self) -> Str {
-  :category(name) = self else panic("the value is a number, and not a category")
+  require self is :category(_), "the value is a number, and not a category"
+
+  :category(name) = self else never
   name
 }
 
@@ -77,6 +81,8 @@ internal fn Condition.count(self) -> i128 {
 }
 
 internal fn Condition.first(self) -> Value {
+  proved require @has_values()
+
   match self {
     :between(low, _) => :number(low)
     :one_of(names) => :category(names[0])
@@ -85,9 +91,11 @@ internal fn Condition.first(self) -> Value {
 
 // A number that puts this condition's values in order.
 internal fn Condition.position(self, value: Value) -> Int {
+  proved require @allows(value)
+
   match self {
     :between(_, _) => value.as_number()
-    :one_of(names) => names.find(value.as_category()) else panic("the condition allows the value")
+    :one_of(names) => names.find(value.as_category()) else never
   }
 }
 
@@ -116,7 +124,8 @@ pub spec fn Region.breadth(self) -> Int {
 }
 
 internal fn Region.first(self) -> Input {
-  claim if @has_inputs() { @covers(result) }
+  proved require @has_inputs()
+  claim @covers(result)
 
   @conditions.map(condition => condition.first())
 }
@@ -143,8 +152,17 @@ pub fn Region.has(self, input: [Value]) -> Bool {
   true
 }
 
+// Where its values of this field start, among those of a larger region.
+internal fn Region.start(self, field: Size, whole: Region) -> Int {
+  proved require @is_part_of(whole) and field < whole.conditions.size
+
+  whole.conditions[field].position(@conditions[field].first())
+}
+
 // The fraction of a larger region's inputs that are in this one.
 internal fn Region.share_of(self, whole: Region) -> F64 {
+  proved require @conditions.size == whole.conditions.size
+
   var share = 1.0
   for field, condition in @conditions {
     share *= F64(condition.count()) / F64(whole.conditions[field].count())
@@ -154,6 +172,8 @@ internal fn Region.share_of(self, whole: Region) -> F64 {
 }
 
 internal fn Region.replacing(self, field: Size, take condition: Condition) -> Region {
+  proved require field < @conditions.size
+
   var conditions = copy @conditions
   conditions[field] = condition
   Region { conditions }
