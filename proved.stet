@@ -2,7 +2,18 @@
 
 import json
 import ./core/space
-import ./unearth { Field, Input, Observation, Study, Table }
+import ./unearth { Field, Input, Observation, Study, Table, Value }
+
+// The code and its claims both ask `allows`, so these two say what it has to answer.
+pub proof fn a_range_has_both_ends(name: Str, low: Int, high: Int, value: Value) {
+  claim Field.number(name, low, high).values.allows(value)
+    == any number in low..=high { value == :number(number) }
+}
+
+pub proof fn a_category_has_just_its_names(name: Str, names: List<Text>, value: Value) {
+  claim Field.category(name, names).values.allows(value)
+    == any each in names { value == :category(each) }
+}
 
 // This is about any table, including one that was read from JSON or built by hand.
 pub proof fn an_allowed_input_has_one_row(table: Table, input: Input) {

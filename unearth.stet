@@ -69,6 +69,10 @@ pub spec fn Study.has_tried_all(self) -> Bool {
 // proposals, and another random_seed explores in another order.
 pub fn Study.new(take fields: List<Field>, budget: Size, random_seed: u64 = 0) -> Study
     fails BadField {
+  claim succeeds
+    == (old fields.all_distinct(field => field.name)
+      and every field in old fields { field.values.has_values() and field.values.has_no_repeats() })
+
   claim if succeeds {
     result.budget_left() == budget and result.fields == old fields
   }

@@ -207,9 +207,9 @@ pub BadField is Shown {
 }
 
 pub fn check_fields(fields: [Field]) fails BadField {
-  claim if succeeds {
-    every field in fields { field.values.has_values() and field.values.has_no_repeats() }
-  }
+  claim succeeds
+    == (fields.all_distinct(field => field.name)
+      and every field in fields { field.values.has_values() and field.values.has_no_repeats() })
 
   if first_repeat(fields.map(field => field.name)) is some(name) { fail :repeated_name(name) }
   for field in fields {
