@@ -111,3 +111,30 @@ test "a corner is unexplored even if each of its values has been tried" {
   expect study.report().unexplored.map(gap => gap.region.conditions)
     == [[:between(1, 9), :between(1, 9)]]
 }
+
+test "with nothing but conflicts, the other inputs are unknown" {
+  var study = Study.new(ages(), 0)
+  for outcome in ["uk", "UK"] { study.record([:number(50)], outcome) }
+  expect study.report().table.rows.map(each => each.decision)
+    == [:unknown, :varies(["uk", "UK"]), :unknown]
+
+  study.record([:number(0)], "fr")
+  expect study.report().table.decide([:number(99)]) == :always("fr")
+}
+
+fn observed_with(random_seed: u64) -> List<Observation> {
+  var study = Study.new(ages(), 20, random_seed)
+  while study.propose() is some(input) { study.record(input, "{input[0].as_number() < 18}") }
+  study.observations()
+}
+
+test "the same calls give the same proposals, and another random seed varies them" {
+  expect observed_with(1) == observed_with(1) and observed_with(1) != observed_with(2)
+}
+
+test "names are still grouped when there are many groups" {
+  var study = Study.new([Field.category("code", List.filled_by(40, n => "{n}"))], 0)
+  for n in 0..40 { study.record([:category("{n}")], "{n % 20}") }
+  expect study.report().table.rows
+    == List.filled_by(20, n => row([:one_of(["{n}", "{n + 20}"])], "{n}"))
+}

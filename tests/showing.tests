@@ -66,3 +66,33 @@ test "a table whose row lacks a condition isn't read" {
   expect json.decode<Table>(text.replace("COND", `{"between":[0,9]}`)).rows.size == 1
   expect json.decode<Table>(text.replace("COND", "")) fails json.Error { .. }
 }
+
+test "a report with no observations says so" {
+  expect "{Study.new([Field.number("age", 0, 99)], 0).report()}" == """
+    row  outcome    observations
+    0    (unknown)  0
+
+    No effect was seen from:
+    age
+
+    Largest unexplored regions:
+    row 0  100.00%  no observations  every input
+
+    """
+}
+
+test "a report lists the five largest gaps, and doesn't round a small one to nothing" {
+  var study = Study.new([Field.number("n", 0, 999_999)], 0)
+  for n in [0, 10, 20, 30] { study.record([:number(n)], "{n}") }
+
+  expect "{study.report()}".ends_with("""
+    Largest unexplored regions:
+    row 3  100.00%  untried n  n >= 31
+    row 0  <0.01%   untried n  n 1 to 5
+    row 1  <0.01%   untried n  n 11 to 15
+    row 2  <0.01%   untried n  n 21 to 25
+    row 1  <0.01%   untried n  n 6 to 9
+    and 2 more
+
+    """)
+}
