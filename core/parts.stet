@@ -5,6 +5,7 @@ import ./choosing
 import ./cuts { Cut }
 import ./samples { Sample, are_all_in, are_consistent, are_in, is_uniform, share_an_outcome }
 import ./space { Input, Region }
+import ./weighing { separates }
 
 // A region, the positions of the samples that are in it, and the boundaries between those.
 pub data Part { region: Frozen<Region>, members: List<Size>, boundaries: List<Boundary> }
@@ -83,9 +84,7 @@ fn Part.next_cut(self, samples: [Sample], unexplained: Unexplained) -> Cut? {
     and are_in(samples, @members, @region)
     and @holds_its_boundaries(samples)
   proved require every sample in samples { sample.input.size == @region.conditions.size }
-  claim if result is some(cut) {
-    choosing.separates(cut, samples, @members) and cut.splits(@region)
-  }
+  claim if result is some(cut) { separates(cut, samples, @members) and cut.splits(@region) }
 
   claim if result is none and unexplained == :guess { share_an_outcome(samples, @members) }
 
@@ -110,7 +109,7 @@ fn Part.next_cut(self, samples: [Sample], unexplained: Unexplained) -> Cut? {
 fn Part.divide(self, cut: Cut, samples: [Sample]) -> (Part, Part) {
   proved require @region.has_inputs() and @lists_its_samples(samples)
   proved require are_in(samples, @members, @region) and @holds_its_boundaries(samples)
-  proved require cut.splits(@region) and choosing.separates(cut, samples, @members)
+  proved require cut.splits(@region) and separates(cut, samples, @members)
   proved require every sample in samples { cut.field < sample.input.size }
   claim result.0.is_valid(samples, @region) and result.1.is_valid(samples, @region)
   claim cuts.work_limit(result.0.region.breadth()) + cuts.work_limit(result.1.region.breadth())
@@ -136,7 +135,7 @@ fn Part.beside(self, cut: Cut, passes: Bool, take region: Region, samples: [Samp
 
   claim result.region == old region and result.holds_its_boundaries(samples)
   claim result.lists_its_samples(samples) and are_in(samples, result.members, result.region)
-  claim if choosing.separates(cut, samples, @members) { result.members.size > 0 }
+  claim if separates(cut, samples, @members) { result.members.size > 0 }
 
   Part {
     region: Frozen.of(region),
