@@ -77,7 +77,6 @@ pub fn proposals_to_the_end(
 
   var study = Study.new(copy fields, budget, random_seed), proposals = List<Input>()
   for seed in seeds {
-    invariant study.fields == fields and study.budget_left() == budget
     invariant has_only_tried(study, seeds, proposals)
 
     study.record(seed.input, seed.outcome)

@@ -51,11 +51,7 @@ pub fn find_all(whole: Region, samples: [Sample]) -> List<Boundary> {
 
   var found = List<Boundary>()
   for field, condition in whole.conditions {
-    invariant every boundary in found { boundary.is_valid(samples) }
-
     for _, line in lines_along(field, samples) {
-      invariant every boundary in found { boundary.is_valid(samples) }
-
       prove is_line(samples, line, field)
         and (condition is :between(_, _) or are_names(samples, line, field))
       if is_uniform(samples, line) { continue }

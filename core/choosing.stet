@@ -26,14 +26,10 @@ pub fn boundary_cut(
   var candidates = List<Candidate>()
   by_field = boundaries.group_by(boundary => boundary.field)
   for field, along in by_field {
-    invariant all_separate(candidates, samples, members)
-    invariant candidates.size > 0 or _rest.has(boundaries[0].field)
-
     prove every boundary in along {
       boundary.field == field and boundary.is_among(samples, members)
     }
 
-    prove along[0].is_among(samples, members)
     candidates.append(match region.conditions[field] {
       :between(_, _) => threshold_candidates(samples, members, field, along)
       :one_of(_) => grouping_candidates(samples, members, field, along)
@@ -70,7 +66,6 @@ fn threshold_candidates(
 
   claim result.size > 0 and all_separate(result, samples, members)
 
-  prove every boundary in along { boundary.is_threshold(samples) }
   limits = Set.of(along.map(boundary => boundary.limit(samples)))
   var found = number_candidates(samples, members, field)
   prove has_cut_between(
@@ -78,7 +73,6 @@ fn threshold_candidates(
     samples[along[0].members[0]].input[field],
     samples[along[0].members[1]].input[field],
   )
-  prove any each in found { each.cut.test is :at_most(limit) and limits.has(limit) }
   found.retain(each => each.cut.test is :at_most(limit) and limits.has(limit))
   found
 }
@@ -97,10 +91,7 @@ fn grouping_candidates(
   claim result.size > 0 and all_separate(result, samples, members)
 
   var found = List<Candidate>()
-  for done, names in take distinct_groups(samples, along) {
-    invariant found.size == done
-
-    prove has_only_some(names, samples, members, field)
+  for names in take distinct_groups(samples, along) {
     found.push(weigh(Cut { field, test: :among(names) }, samples, members))
   }
 
@@ -155,9 +146,7 @@ fn distinct_groups(samples: [Sample], boundaries: [Boundary]) -> List<Set<Text>>
   }
 
   var found = List<Set<Text>>()
-  for done, boundary in boundaries {
-    invariant done == 0 or found.size > 0
-
+  for boundary in boundaries {
     for at, names in take few_groups(samples, boundary) {
       invariant at == 0 or found.size > 0
 
@@ -177,17 +166,7 @@ fn few_groups(samples: [Sample], boundary: Boundary) -> List<Set<Text>> {
   }
 
   groups = boundary.groups(samples)
-  if groups.size <= groups_to_weigh {
-    prove every at, names in groups {
-      every member in boundary.members {
-        if is_named(samples, member, boundary.field, groups[if at == 0 { 1 } else { 0 }]) {
-          not is_named(samples, member, boundary.field, names)
-        }
-      }
-    }
-
-    return groups
-  }
+  if groups.size <= groups_to_weigh { return groups }
 
   // If most names have an outcome of their own, taking one group at a time is quadratic.
   var half = copy groups[0]

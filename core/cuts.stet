@@ -31,15 +31,11 @@ pub spec fn Cut.splits(self, region: Region) -> Bool {
   @field < region.conditions.size and @test.splits(region.conditions[@field])
 }
 
-// More than the work that's left in a region of this breadth, however it's cut.
+// A limit on the pieces that a region of this breadth can lead to, however it's cut.
 pub spec fn work_limit(breadth: Int) -> Int {
   claim result >= 1
 
   if breadth <= 0 { 1 } else { 3 * work_limit(breadth - 1) }
-}
-
-proof fn narrower_is_less_work(narrow: Int, broad: Int) {
-  claim if 0 <= narrow < broad { 3 * work_limit(narrow) <= work_limit(broad) }
 }
 
 // Returns the values that pass the test, and the rest.
@@ -86,10 +82,7 @@ pub fn Cut.divide(self, region: Region) -> (Region, Region) {
     < work_limit(region.breadth())
 
   (passing, rest) = @test.divide(region.conditions[@field])
-  sides = (region.replacing(@field, passing), region.replacing(@field, rest))
-  proof narrower_is_less_work(sides.0.breadth(), region.breadth())
-  proof narrower_is_less_work(sides.1.breadth(), region.breadth())
-  sides
+  (region.replacing(@field, passing), region.replacing(@field, rest))
 }
 
 // Returns a cut right next to an input in the region, or none if the region has no other input.

@@ -119,6 +119,7 @@ pub fn next_in_order(region: Region, take input: Input) -> Input? {
   }
 
   // It skips nothing.
+  // It skips no input, and only returns none after the last.
   claim every other: Input {
     if region.covers(other)
         and (if result is some(later) { is_earlier(region, other, later) } else { true }) {

@@ -149,10 +149,13 @@ fn pieces(row: Row, conflict: Conflict) -> List<Row> {
 
   var found = List<Row>(), around = copy row.region
   while cuts.beside(conflict.input, around) is some(cut) {
-    // `around` closes in on the input, and what's cut off it becomes the other pieces.
     decreases around.breadth()
     invariant around.is_part_of(row.region) and lie_in(found, row.region)
+
+    // `around` closes in on the input.
     invariant around.covers(conflict.input)
+
+    // What's cut off it becomes the other pieces.
     invariant every input: Input {
       rows_covering(found, input) + (if around.covers(input) { 1 } else { 0 })
         == if row.region.covers(input) { 1 } else { 0 }

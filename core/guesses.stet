@@ -79,14 +79,7 @@ fn Guess.checks(self, part: Part, edit rng: Rng) -> List<Lead> {
     invariant are_allowed(unchecked, part.region)
 
     var input = exploring.random_input(part.region, edit rng)
-    spec before = unchecked
     for field, edit values in unchecked {
-      invariant every later in field..unchecked.size { unchecked[later].size == before[later].size }
-      invariant unchecked.sum(each => each.size) <= before.sum(each => each.size)
-      invariant unchecked.sum(each => each.size) < before.sum(each => each.size)
-        or every done in 0..field { before[done].size == 0 }
-      invariant are_allowed(unchecked, part.region) and part.region.covers(input)
-
       if values.pop() is some(value) { input[field] = value }
     }
 

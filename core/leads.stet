@@ -46,6 +46,7 @@ pub fn Lead.advance(edit self, evidence: Evidence, limits: [List<Int>], edit rng
 
   spec var is_first_pass = true
   loop {
+    // Each probe after the first lies between the ends, so it brings them closer.
     decreases (if is_first_pass { 1 } else { 0 }, distance(@near, @far, @near.size))
     invariant is_first_pass
       or (@probe is some(next) and is_between(@near, next, @far) and is_usable(next, evidence))
@@ -132,9 +133,6 @@ fn differing_fields(a: [Value], b: [Value]) -> List<Size> {
 
   var fields = List<Size>()
   for field, value in a {
-    invariant differ_in(a, b, fields) and every earlier in fields { earlier < field }
-    invariant fields.size > 0 or every done in 0..field { a[done] == b[done] }
-
     if value != b[field] { fields.push(field) }
   }
 
@@ -241,8 +239,6 @@ fn Lead.blend(self, fields: [Size]) -> Input {
 
   var input = copy @near
   for done, field in fields[..fields.size / 2] {
-    invariant input.size == @near.size
-      and every at, value in input { value == @near[at] or value == @far[at] }
     invariant every at, each in fields {
       input[each] == if at < done { @far[each] } else { @near[each] }
     }
@@ -250,7 +246,5 @@ fn Lead.blend(self, fields: [Size]) -> Input {
     input[field] = @far[field]
   }
 
-  prove input[fields[0]] != @near[fields[0]]
-    and input[fields[fields.size - 1]] != @far[fields[fields.size - 1]]
   input
 }

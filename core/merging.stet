@@ -28,11 +28,7 @@ pub fn merge(whole: Region, take rows: List<Row>) -> List<Row> {
     decreases merged.size
 
     size_before = merged.size
-    for field, _ in whole.conditions {
-      invariant merged.size <= size_before and lie_in(merged, whole)
-
-      merged = merge_along(merged, field, whole)
-    }
+    for field, _ in whole.conditions { merged = merge_along(merged, field, whole) }
 
     if merged.size == size_before { return merged }
   }
@@ -55,8 +51,6 @@ fn merge_along(take rows: List<Row>, field: Size, whole: Region) -> List<Row> {
     }
 
     invariant merged.size <= done and lie_in(merged, whole)
-    invariant every _, at in latest { at < merged.size }
-    invariant add_no_decision(sorted, merged)
 
     others = (row.region.replacing(field, :one_of([])), copy row.decision)
     if latest.get(others) is some(at) and join(merged[at], row, field, whole) is some(joined) {

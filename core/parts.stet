@@ -56,14 +56,9 @@ pub fn partition(whole: Region, samples: [Sample], unexplained: Unexplained) -> 
     invariant every each in todo { each.is_valid(samples, whole) }
 
     invariant todo.size + done.size > 0
-    invariant every each in done { each.is_valid(samples, whole) }
     invariant every input: Input {
       parts_covering(done, input) + parts_covering(todo, input)
         == if whole.covers(input) { 1 } else { 0 }
-    }
-
-    invariant if unexplained == :guess {
-      every each in done { share_an_outcome(samples, each.members) }
     }
 
     if part.next_cut(samples, unexplained) is some(cut) {

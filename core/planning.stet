@@ -80,12 +80,12 @@ pub fn Planner.next(edit self, evidence: Evidence) -> Input? {
 
   var attempts = 0
   while attempts < random_attempts {
+    // A pass uses up an attempt or a lead. A new guess adds leads, but there's at most one.
     decreases (
       random_attempts - attempts,
       if @answers_at_guess == evidence.outcomes.size { 0 } else { 1 },
       @ready.size + @agenda.size,
     )
-    invariant @whole == old @whole and @cursor == old @cursor
 
     while @sweeping.pop_front() is some(input) {
       if evidence.is_untried(input) { return input }

@@ -234,7 +234,6 @@ fn first_repeat(names: [Text]) -> Text? {
   var seen = Set<Text>()
   for done, name in names {
     invariant every each: Text { seen.has(each) == names[..done].has(each) }
-    invariant names[..done].all_distinct(each => each)
 
     if seen.has(name) { return name }
     seen.add(name)

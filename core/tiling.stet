@@ -53,6 +53,8 @@ fn cover_once(rows: [Row], whole: Region) -> Bool {
     decreases todo.sum(each => cuts.work_limit(each.region.breadth()))
     invariant every each in todo { each.fits(rows) and each.region.is_part_of(whole) }
     invariant every each in todo { each.lists_its_rows(rows) }
+
+    // An input that's at fault stays in a piece that has yet to be checked.
     invariant every input: Input {
       if whole.covers(input) and rows_covering(rows, input) != 1 {
         todo.count(each => each.region.covers(input)) > 0
@@ -102,25 +104,18 @@ fn Piece.has_one_row(self, rows: [Row]) -> Bool {
   }
 
   first = @region.first()
-  prove every input: Input {
-    if @region.covers(input) {
-      members_covering(rows, @members, input) == members_covering(rows, @members, first)
-    }
-  }
-
   @members.count(member => rows[member].region.has(first)) == 1
 }
 
-// Which cut it returns only affects the time. The middle row halves a table that's in order.
+// Returns none if no row has an edge inside the piece. Which cut it is only affects the time, and
+// the middle row halves a table that's in order.
 fn Piece.next_cut(self, rows: [Row]) -> Cut? {
   proved require @fits(rows)
   claim if result is some(cut) { cut.splits(@region) } else { @is_uniform(rows) }
 
   middle = try @members.get(@members.size / 2)
   if @cut_along(rows[middle].region, rows) is some(cut) { return cut }
-  for done, member in @members {
-    invariant every earlier in @members[..done] { has_all_or_none(rows[earlier].region, @region) }
-
+  for member in @members {
     if @cut_along(rows[member].region, rows) is some(cut) { return cut }
   }
 

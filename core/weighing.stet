@@ -121,7 +121,6 @@ pub fn category_candidates(samples: [Sample], members: [Size], field: Size) -> L
 
   var order = by_name(samples, members, field)
   order.sort_by(group => group.commonest)
-  prove are_name_groups(order, samples, members, field)
 
   var disorders = List<F64>(), passing = Tally {}, rest = tally(samples, members)
   for group in order[..order.size - 1] {
