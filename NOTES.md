@@ -7,17 +7,19 @@
 
 ## Rules that must always hold
 1. The table agrees with every answer that I've recorded.
-2. Every input that my fields allow matches exactly one row.
-3. I'm never asked to run an input twice, or one that I've already answered.
+2. Every input that my fields allow matches exactly one row, and no other input matches any. That holds for a table that I read back or build by hand too.
+3. I'm never asked to run an input twice, or one that I've already answered, or one that my fields don't allow.
 4. I'm never asked for more runs than my budget, and the proposals only stop sooner if no input is left.
 5. If one input gave me two different answers, I'm told, and I'm not told so otherwise.
 6. A row's support is exactly my observations in that row, and a region that's reported as unexplored has none.
+7. A row is `unknown` only when there's no observation without a conflict, and a row with one outcome takes it from such an observation.
+8. The package never loses my runs to a panic or an endless loop of its own.
 
 ## Other rules
 - Names and outcomes are compared exactly, so "UK" and "uk" differ.
 - Recording the same answer again changes nothing, and doesn't add to a row's support.
 - An input with a conflict doesn't sway the rows around it. Cutting it out can add up to two rows for each field, and those may have no support.
-- A row is `unknown` only when there's no observation without a conflict.
+- A table's rules are checked at each edit. To move a threshold in code, change a copy of the rows, and build a new `Table` from it.
 - A threshold that hasn't been pinned down is put halfway between the nearest observations. A name that was never tried goes with the larger group.
 - The proposals don't stop when the table looks settled. The caller can stop asking.
 - "Barely explored" is read as "holds no observation". Each row reports the values that it was never tried with, and one large empty box, which needn't be the largest. They may overlap. A report's text lists the five largest.

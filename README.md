@@ -2,7 +2,7 @@
 
 Recovers a readable rule table from decision code that can only be called. You describe the input fields and record some seed cases. The package proposes inputs, you run the old code on them, and it returns a table, the observations behind each row, and the regions that it hasn't explored. It never calls the old code itself, so that can be anywhere.
 
-Add it to a project with `stet add DIR legacy/unearth`, where DIR is this folder.
+Add it to a project with `stet add DIR legacy/unearth`, where DIR is this folder. That takes a minute or two, since it proves that the package can't panic.
 
 ```stet
 import legacy/unearth { Field, Input, Study }
@@ -54,7 +54,7 @@ demo/main.stet is a longer example, which also catches a hidden dependency.
 | `observations()`, `conflicts()`, `budget_left()` | Return those, without the work of a report. |
 | `table.decide(input)` | Returns `:always(outcome)`, `:varies(outcomes)` or `:unknown`, or none if the fields don't allow the input. |
 
-A table is plain data. `json.encode(report.table)` saves it, and `json.decode<unearth.Table>(text)` reads it back.
+A table is plain data. `json.encode(report.table)` saves it, and `json.decode<unearth.Table>(text)` reads it back. That fails if the rows overlap or leave an input out, if a row is empty or goes beyond its fields, or if a study would refuse those fields.
 
 - **Fields** are whole numbers or categories. Use cents for money, day numbers for dates, and a category of two names for a flag. If the old code throws an error, record that as an outcome.
 - **A hidden dependency** shows when you record two different answers for one input. That input is listed in `conflicts`, and gets a row of its own that says `varies`. No input is proposed twice, so to look for one, run some again yourself.
@@ -69,18 +69,35 @@ With six fields and a short table, a study of 100,000 runs takes about 6 seconds
 
 ## What's proved
 
-These hold for every call that returns. That the calls end, and don't panic, is only tested.
+Of any table, whether it came from a report, from JSON or from your own code:
 
-- The table agrees with every recorded answer. For an input with several, it lists each of them.
-- Every input that the fields allow is in exactly one row, and no other input is in any.
-- No input is proposed twice, or after it has an answer, or beyond the budget.
+- Every input that its fields allow is in exactly one row, and no other input is in any. `decide` gives that row's decision.
+- It reads back from its own JSON unchanged.
+
+Of a study:
+
+- A report's table agrees with every recorded answer. For an input with several, it lists each of them.
+- A row with one outcome has an outcome that was seen for an input without a conflict. No row is `unknown` once there's such an input.
+- Every proposal fits the fields. None is made twice, or after its input has an answer, or beyond the budget.
+- `propose` returns none exactly when the budget is spent, or every input has been proposed or answered.
 - An input is reported as a conflict, and the table says that it varies, exactly if it gave different answers.
-- Every answer for an allowed input is kept, and a row's support is exactly the observations in that row.
-- No region that's reported as unexplored holds an observation.
+- Every answer for an allowed input is kept, and a row's support has just the observations in that row.
+- A region that's reported as unexplored has some inputs, lies inside its row and holds no observation.
+- `Study.new` refuses just the fields that are empty or repeat a name, and `record` refuses just the inputs that they don't allow.
+
+Every call of the package ends, and none panics.
+
+### Where the proofs stop
+
+- They don't limit time or memory, and a program can still run out of memory. They rely on the claims of Stet's own libraries.
+- Three mistakes of your own are checked at run time, and panic: calling `as_number` or `as_category` on the other kind of value, building or editing a `Table` so that it would be refused as JSON, and editing a `Report` so that its parts don't fit its table.
+- A table that's read back holds no observations. An edit that changes an outcome, or moves a threshold in both of its rows, isn't noticed.
 
 ## What's only tested
 
-- That proposals fit the fields, and go on until the budget or the inputs run out.
-- That the right thresholds and groups are found, and the table is short. The tests recover hand-written rules and random tables.
+- That the right thresholds and groups are found, and the table is short. So it's only tested which of the seen outcomes an unobserved input gets. The tests recover hand-written rules and random tables.
 - That every row with an unobserved input has an unexplored region, and those regions' sizes and order.
-- The checks on fields, and the text and JSON forms.
+- That a report lists no observation or conflict twice, that a `varies` row lists nothing but its input's answers, and the order of rows and lists.
+- The text forms, the layout of the JSON, the reason that a refusal gives, and the times above.
+
+The tests also make random calls in any order, on fields that range from one value to every Int.
