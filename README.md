@@ -2,7 +2,7 @@
 
 Recovers a readable rule table from decision code that can only be called. You describe the input fields and record some seed cases. The package proposes inputs, you run the old code on them, and it returns a table, the observations behind each row, and the regions that it hasn't explored. It never calls the old code itself, so that can be anywhere.
 
-Add it to a project with `stet add DIR legacy/unearth`, where DIR is this folder. That takes a minute or two, since it proves that the package can't panic.
+Add it to a project with `stet add DIR legacy/unearth`, where DIR is this folder. That takes a minute or two, and so does your first `stet prove`, since they prove that the package can't panic.
 
 ```stet
 import legacy/unearth { Field, Input, Study }
@@ -91,6 +91,7 @@ Every call of the package ends, and none panics.
 
 - They don't limit time or memory, and a program can still run out of memory. They rely on the claims of Stet's own libraries.
 - Three mistakes of your own are checked at run time, and panic: calling `as_number` or `as_category` on the other kind of value, building or editing a `Table` so that it would be refused as JSON, and editing a `Report` so that its parts don't fit its table.
+- `stet add` still counts 9 loops that may not end, since their proofs use the package's claims. A function of yours that calls the package can say `claim never panics` and `claim terminates`, but Stet doesn't accept `must not panic` or `must terminate` on its file. slow/importer.sh tries those two claims, and the example above, from a new project.
 - A table that's read back holds no observations. An edit that changes an outcome, or moves a threshold in both of its rows, isn't noticed.
 
 ## What's only tested

@@ -125,21 +125,26 @@ fn column(support: [Observation], field: Size) -> List<Value> {
   support.map(seen => seen.input[field])
 }
 
+spec fn narrows(box: Region, field: Size, half: Condition) -> Bool {
+  field < box.conditions.size
+    and half.is_part_of(box.conditions[field])
+    and half.breadth() < box.conditions[field].breadth()
+}
+
 // Returns none if the box is a single input.
 fn sparsest_half(box: Region, inside: [Input]) -> (Size, Condition)? {
   proved require inside.size > 0 and every input in inside { box.covers(input) }
-  claim if result is some((field, half)) {
-    field < box.conditions.size and half.is_part_of(box.conditions[field])
-  }
-
-  claim if result is some((field, half)) {
-    field < box.conditions.size and half.breadth() < box.conditions[field].breadth()
-  }
+  claim if result is some((field, half)) { narrows(box, field, half) }
 
   var options = List<(F64, Size, Condition)>()
   for field, condition in box.conditions {
+    // The prover can find this, but only by a long search.
+    invariant every option in options { narrows(box, option.1, option.2) }
+
     values = inside.map(input => input[field])
     for half in halves(condition, values) {
+      invariant every option in options { narrows(box, option.1, option.2) }
+
       fraction = F64(half.count()) / F64(condition.count())
       options.push((F64(values.count(value => half.allows(value))) / fraction, field, half))
     }

@@ -116,6 +116,8 @@ fn Guess.nearest_opposite(self, part: Part, member: Size) -> Size {
 
 fn without_label(known: [Sample], members: [Size], label: Size) -> List<Size> {
   proved require every member in members { member < known.size }
+  claim every member in result { members.has(member) }
+  claim result.size > 0 or every member in members { known[member].label == label }
 
   members.filter(member => known[member].label != label)
 }
