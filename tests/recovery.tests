@@ -105,7 +105,8 @@ test "a special case for zero is found" {
 }
 
 test "a part that no table could describe doesn't use up the whole budget" {
-  var study = Study.new(shipping_fields(), budget: 600, random_seed: u64(each(0..10)))
+  set_time_limit(120s)
+  var study = Study.new(shipping_fields(), budget: 600, random_seed: u64(each(0..20)))
   run(edit study, input => {
     if input[0].as_category() == "uk" { "van {input[1].as_number() % 7}" } else { shipping(input) }
   })
