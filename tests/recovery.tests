@@ -1,5 +1,6 @@
 // Recovers known rules, and checks the table against them.
 
+import random
 import unearth { Condition, Field, Input, Region, Row, Study, Value }
 
 fn run(edit study: Study, old_code: fn([Value]) -> Text) {
@@ -113,4 +114,24 @@ test "a part that no table could describe doesn't use up the whole budget" {
 
   rows = study.report().table.rows
   expect rows.filter(row => row.region.conditions[0] != :one_of(["uk"])) == shipping_rows()[1..]
+}
+
+test "arithmetic for one name stays out of the others' rows, wherever their thresholds are" {
+  set_time_limit(120s)
+  var rng = random.new(u64(each(0..40)))
+  (near, far, period) = (rng.between(1, 3_000), rng.between(1, 3_000), rng.between(2, 20))
+  var study = Study.new(shipping_fields(), budget: 400, random_seed: rng.next())
+  run(edit study, input => match input[0].as_category() {
+    "fr" | "de" => "near {input[1].as_number() <= near}"
+    "us" | "ca" => "far {input[1].as_number() <= far}"
+    else => "van {input[1].as_number() % period}"
+  })
+
+  ignored = Condition.between(-500, 500)
+  expect study.report().table.rows.filter(each => each.region.conditions[0] != :one_of(["uk"])) == [
+    row([:one_of(["fr", "de"]), :between(1, near), ignored], "near true"),
+    row([:one_of(["fr", "de"]), :between(near + 1, 30_000), ignored], "near false"),
+    row([:one_of(["us", "ca"]), :between(1, far), ignored], "far true"),
+    row([:one_of(["us", "ca"]), :between(far + 1, 30_000), ignored], "far false"),
+  ]
 }
