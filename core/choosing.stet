@@ -42,12 +42,13 @@ pub fn boundary_cut(
   // Entropy alone favors the boundaries that happen to have the most samples. A cut that's made too
   // early shows itself by leaving the same rule on both sides, where it takes twice the rows.
   rules = by_rule(samples, boundaries)
+  repeat_cost = min(few_rules / F64(rules.size), 1.0)
   candidates.sort_by(each => each.disorder)
   prove all_separate(candidates, samples, members)
   prove every each in candidates { each.cut.field < region.conditions.size }
   chosen = candidates.first_items(cuts_to_compare).max_by(each => {
     repeats = rules.count(rule => is_on_both_sides(rule, each.cut, samples))
-    (all.disorder() - each.disorder) / F64(1 + repeats).powi(repeat_penalty)
+    (all.disorder() - each.disorder) / (1.0 + F64(repeats) * repeat_cost).powi(repeat_penalty)
   })
 
   (chosen else never).cut
@@ -104,6 +105,10 @@ const cuts_to_compare = 24
 // On random hidden tables, this power gave shorter tables than 1 or 2. Ignoring the gain altogether
 // was worse, since a thin slice has too few samples to show the rules that it repeats.
 const repeat_penalty = 4
+
+// Among more rules than this, one repeat matters less. Arithmetic has a threshold everywhere, so it
+// seems to repeat its neighbors' rules, and the cut that sets it apart would otherwise be put off.
+const few_rules = 16.0
 
 fn by_rule(samples: [Sample], boundaries: [Boundary]) -> List<List<Boundary>> {
   proved require are_consistent(samples)
