@@ -89,6 +89,17 @@ test "a later counterexample is followed up" {
   expect study.report().table.rows[1] == row([:between(777_000, 777_199)], "odd")
 }
 
+test "a counterexample is followed up at once, even late in a long study" {
+  var study = Study.new([Field.number("code", 0, 1_000_000_000)], budget: 5_070)
+  for _ in 0..5_000 {
+    study.record(study.propose() else panic("budget is left"), "usual")
+  }
+
+  study.record([:number(777_100)], "odd")
+  run(edit study, input => if 777_000 <= input[0].as_number() < 777_200 { "odd" } else { "usual" })
+  expect study.report().table.rows[1] == row([:between(777_000, 777_199)], "odd")
+}
+
 test "one odd name among 200 is found by trying each about once" {
   names = List.filled_by(200, n => "shop {n}")
   fields: List<Field> = [Field.category("shop", names), Field.number("amount", 0, 9_999)]
