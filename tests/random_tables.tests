@@ -1,7 +1,7 @@
 // Hides random tables of 12 rows behind a function, and expects to get them back.
 
 import random { Rng }
-import unearth { Condition, Field, Region, Row, Study, Table }
+import unearth { Condition, Field, Input, Region, Row, Study, Table }
 
 fn fields() -> List<Field> {
   [
@@ -58,21 +58,50 @@ fn overlap(a: Region, b: Region) -> Bool {
   true
 }
 
+fn random_input(region: Region, edit rng: Rng) -> Input {
+  region.conditions.map(condition => match condition {
+    :between(low, high) => :number(rng.between(low, high))
+    :one_of(names) => :category(names[rng.below(names.size)])
+  })
+}
+
+fn answer(edit study: Study, input: Input, hidden: Table) {
+  some(:always(outcome)) = hidden.decide(input) else panic("the hidden table is whole")
+  study.record(input, outcome)
+}
+
+fn agree(rows: [Row], hidden: Table) -> Bool {
+  rows.all(row => {
+    hidden.rows.all(real => real.decision == row.decision or not overlap(real.region, row.region))
+  })
+}
+
 test "the table is right for every input, and has no more rows than the hidden one" {
   set_time_limit(120s)
   var rng = random.new(u64(each(0..20)))
   hidden = random_table(edit rng)
   var study = Study.new(fields(), budget: 800)
-  while study.propose() is some(input) {
-    some(:always(outcome)) = hidden.decide(input) else panic("the hidden table is whole")
-    study.record(input, outcome)
-  }
+  while study.propose() is some(input) { answer(edit study, input, hidden) }
 
   rows = study.report().table.rows
-  expect rows.size <= hidden.rows.size
-  for row in rows {
-    expect hidden.rows.all(
-      real => real.decision == row.decision or not overlap(real.region, row.region)
-    )
+  expect rows.size <= hidden.rows.size and agree(rows, hidden)
+}
+
+test "many seeds don't waste a small budget, whenever they're recorded" {
+  set_time_limit(120s)
+  var rng = random.new(u64(each(0..3)))
+  hidden = random_table(edit rng)
+  whole = Region { conditions: fields().map(field => field.values) }
+  seeded_at = each(0, 10, 100)
+
+  var study = Study.new(fields(), budget: 400)
+  for run in 0..400 {
+    if run == seeded_at {
+      for _ in 0..12_000 { answer(edit study, random_input(whole, edit rng), hidden) }
+    }
+
+    answer(edit study, study.propose() else panic("budget is left"), hidden)
   }
+
+  expect agree(study.report().table.rows, hidden)
 }
