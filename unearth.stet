@@ -130,7 +130,7 @@ pub fn Study.record(edit self, input: [Value], outcome: Str) fails BadInput {
 
   space.check_input(@fields, input)
   @evidence.add(input, outcome)
-  @planner.note_answer(input)
+  @planner.note_answer(input, outcome)
 }
 
 // Every distinct observation, in the order that their inputs were first recorded.

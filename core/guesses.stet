@@ -33,6 +33,15 @@ pub fn Guess.new(whole: Region, evidence: Evidence) -> Guess {
   Guess { samples: known, parts: found, shares: found.map(part => part.region.share_of(whole)) }
 }
 
+// Whether the input's part has no sample, or its first has another outcome.
+pub fn Guess.is_surprised_by(self, input: [Value], outcome: Str) -> Bool {
+  not @parts.any(part => {
+    part.members.first() is some(first)
+      and @samples[first].outcome == outcome
+      and part.region.has(input)
+  })
+}
+
 // The leads that the parts suggest. The largest part is first, so that a small one with endless
 // detail can't keep the rest waiting.
 pub fn Guess.leads(self, edit rng: Rng) -> List<Lead> {

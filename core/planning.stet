@@ -12,7 +12,8 @@ import ./space { Input, Region, Value }
 const random_attempts = 16
 
 // A new guess takes a pass over all the answers, so it waits until they've grown by one part in
-// this many. That keeps a long study from taking quadratic time.
+// this many. That keeps a long study from taking quadratic time. When there's news, only the
+// proposals since the last lull count, or many seeds or a long quiet spell would delay it.
 const growth_between_guesses = 32
 
 pub type Planner {
@@ -20,7 +21,8 @@ pub type Planner {
   rng: Rng,
   guess: Guess,
   answers_at_guess: Size = 0,
-  has_news: Bool = false,  // Whether a lead has found a boundary since the guess was made.
+  proposals_at_lull: Size = 0,  // A lull is a guess that led to no news.
+  has_news: Bool = false,  // Whether a boundary or a counterexample has turned up since the guess.
   is_random_due: Bool = false,
   limits: List<List<Int>>,  // The thresholds that have been found in each field.
   sweeping: Deque<Input> = Deque(),
@@ -61,8 +63,12 @@ pub fn Planner.new(take whole: Region, random_seed: u64) -> Planner {
   }
 }
 
-pub fn Planner.note_answer(edit self, input: [Value]) {
-  if @waiting.swap_remove(input) is some(lead) { @ready.push_back(lead) }
+pub fn Planner.note_answer(edit self, input: [Value], outcome: Str) {
+  if @waiting.swap_remove(input) is some(lead) {
+    @ready.push_back(lead)
+  } else if not @has_news {
+    @has_news = @guess.is_surprised_by(input, outcome)
+  }
 }
 
 // Returns an input that's neither proposed nor answered, or none if there's no such input.
@@ -110,9 +116,12 @@ fn Planner.next_on_agenda(edit self) -> Lead? {
 }
 
 fn Planner.is_stale(self, evidence: Evidence) -> Bool {
-  has_grown =
-    evidence.outcomes.size - @answers_at_guess > @answers_at_guess / growth_between_guesses
-  has_grown and (@has_news or @agenda.is_empty())
+  growth = evidence.outcomes.size - @answers_at_guess
+  if @has_news {
+    growth > 0 and growth > (evidence.proposed.size - @proposals_at_lull) / growth_between_guesses
+  } else {
+    @agenda.is_empty() and growth > @answers_at_guess / growth_between_guesses
+  }
 }
 
 fn Planner.guess_again(edit self, evidence: Evidence) {
@@ -120,6 +129,7 @@ fn Planner.guess_again(edit self, evidence: Evidence) {
 
   @guess = Guess.new(@whole, evidence)
   @answers_at_guess = evidence.outcomes.size
+  if not @has_news { @proposals_at_lull = evidence.proposed.size }
   @has_news = false
   @agenda.clear()
   for lead in take @guess.leads(edit @rng) { @agenda.push_back(lead) }
