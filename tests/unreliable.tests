@@ -22,3 +22,25 @@ test "a threshold that moves between runs doesn't use up the whole budget" {
   expect table.decide([:number(100_000)]) == :always("low")
   expect table.decide([:number(100_001)]) == :always("middle")
 }
+
+test "the steady thresholds are found, whichever one moves, and however far" {
+  var rng = random.new(u64(each(0..40)))
+  limits = List.filled_by(4, at => at * 250_000 + rng.below(100_000))
+  moving = rng.below(4)
+  var later = copy limits
+  later[moving] += rng.between(1, 100_000)
+
+  var study = Study.new([Field.number("amount", 0, 999_999)], budget: 400, random_seed: rng.next())
+  while study.propose() is some(input) {
+    for today in [limits, later] {
+      study.record(input, "{today.count(limit => limit < input[0].as_number())}")
+    }
+  }
+
+  table = study.report().table
+  for at, limit in limits {
+    if at == moving { continue }
+    expect table.decide([:number(limit)]) == :always("{at}")
+    expect table.decide([:number(limit + 1)]) == :always("{at + 1}")
+  }
+}
