@@ -11,6 +11,7 @@ pub type Lead {
   near: Input,
   far: Input,
   probe: Input?,  // The input whose answer will move one of the two ends.
+  has_met_conflict: Bool = false,
 }
   claim @region.covers(@near) and @region.covers(@far)
   claim if @probe is some(probe) { @region.covers(probe) }
@@ -19,6 +20,7 @@ pub type Progress =
   | ask(Input)          // Go on once this untried input is answered.
   | sweep(List<Input>)  // The lead ends with these untried inputs, which differ in one category.
   | threshold(field: Size, limit: Int)
+  | blocked  // It keeps meeting conflicts, so the outcome may vary all the way between the ends.
   | dead_end
 
 pub spec fn Progress.stays_in(self, region: Region) -> Bool {
@@ -26,7 +28,7 @@ pub spec fn Progress.stays_in(self, region: Region) -> Bool {
     :ask(input) => region.covers(input)
     :sweep(inputs) => every input in inputs { region.covers(input) }
     :threshold(field, _) => field < region.conditions.size
-    :dead_end => true
+    :blocked | :dead_end => true
   }
 }
 
@@ -61,6 +63,8 @@ pub fn Lead.advance(edit self, evidence: Evidence, limits: [List<Int>], edit rng
       proof between_is_closer(@near, probe, @far, @near.size)
       if evidence.sole_outcome(probe) is some(outcome) {
         if evidence.sole_outcome(@near) == outcome { @near = probe } else { @far = probe }
+      } else if replace(edit @has_met_conflict, true) {
+        return :blocked
       }
     }
 

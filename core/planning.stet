@@ -149,6 +149,7 @@ fn Planner.follow(edit self, take start: Lead, evidence: Evidence) -> Input? {
     }
     :sweep(inputs) => for input in take inputs { @sweeping.push_back(input) }
     :threshold(field, limit) => @limits[field].push_unique(limit)
+    :blocked => {}  // The next guess can take it up again, once other leads have had a turn.
     :dead_end => return none
   }
 
