@@ -44,3 +44,28 @@ test "the steady thresholds are found, whichever one moves, and however far" {
     expect table.decide([:number(limit + 1)]) == :always("{at + 1}")
   }
 }
+
+fn shop_fields(shops: Size) -> List<Field> {
+  [Field.category("shop", List.filled_by(shops, n => "{n}")), Field.number("amount", 0, 99_999)]
+}
+
+fn shop_of(input: Input) -> Int {
+  input[0].as_category().to_int() else panic("shops are numbered")
+}
+
+test "a name that's never run doesn't hide the other names' thresholds" {
+  var study = Study.new(shop_fields(20), budget: 400, random_seed: u64(each(0..5)))
+  limits = [20_000, 45_000, 70_000]
+  while study.propose() is some(input) {
+    group = shop_of(input) % 3
+    if shop_of(input) != 19 {
+      study.record(input, "{group} {input[1].as_number() <= limits[group]}")
+    }
+  }
+
+  table = study.report().table
+  for shop, limit in limits {
+    expect table.decide([:category("{shop}"), :number(limit)]) == :always("{shop} true")
+    expect table.decide([:category("{shop}"), :number(limit + 1)]) == :always("{shop} false")
+  }
+}
