@@ -69,3 +69,58 @@ test "a name that's never run doesn't hide the other names' thresholds" {
     expect table.decide([:category("{shop}"), :number(limit + 1)]) == :always("{shop} false")
   }
 }
+
+test "a name that's never run goes with the larger group" {
+  odd_day: Text = each("mon", "sun")
+  var study = Study.new([Field.category("day", ["mon", "tue", "wed", "thu", "sun"])], budget: 5)
+  while study.propose() is some(input) {
+    day = input[0].as_category()
+    if day != "wed" {
+      study.record(input, if day == odd_day { "shut" } else { "open" })
+    }
+  }
+
+  expect study.report().table.decide([:category("wed")]) == :always("open")
+}
+
+type Trouble = never_run | always_varies | some_are_lost
+
+test "each group's threshold is found, whichever of the names lack an answer" {
+  set_time_limit(120s)
+  var rng = random.new(u64(each(0..10)))
+  (trouble, shops) = (each(Trouble.all), each(20, 100))
+  groups = List.filled_by(shops, _ => rng.below(3))
+  limits = List.filled_by(3, _ => rng.below(99_999))
+  odd_shop = rng.below(shops)
+
+  var lost = List<Input>()
+  var study = Study.new(shop_fields(shops), budget: 300 + 7 * shops, random_seed: rng.next())
+  while study.propose() is some(input) {
+    match trouble {
+      :never_run => if shop_of(input) == odd_shop { continue }
+      :always_varies => if shop_of(input) == odd_shop { study.record(input, "closed") }
+      :some_are_lost => if rng.chance(0.05) {
+        lost.push(input)
+        continue
+      }
+    }
+
+    group = groups[shop_of(input)]
+    study.record(input, "{group} {input[1].as_number() <= limits[group]}")
+  }
+
+  table = study.report().table
+  for shop, group in groups {
+    if shop == odd_shop and trouble != :some_are_lost { continue }
+
+    // A threshold can't be pinned down without the answers on both sides of it.
+    if [0, 1].any(step => lost.has([:category("{shop}"), :number(limits[group] + step)])) {
+      continue
+    }
+
+    for amount in [0, limits[group], limits[group] + 1, 99_999] {
+      expect table.decide([:category("{shop}"), :number(amount)])
+        == :always("{group} {amount <= limits[group]}")
+    }
+  }
+}
