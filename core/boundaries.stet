@@ -2,6 +2,7 @@
 // have different outcomes.
 
 import ./cuts { Cut }
+import ./evidence { Evidence }
 import ./samples {
   Sample, are_all_in, are_consistent, are_names, are_numbers, is_uniform, share_an_outcome,
   value_of,
@@ -114,15 +115,22 @@ pub fn Boundary.beside(self, cut: Cut, passes: Bool, samples: [Sample]) -> Bound
   if is_uniform(samples, members) { none } else { Boundary { field: @field, members } }
 }
 
-// Whether the boundary shows which side each of the region's values belongs on. One that lacks some
-// of a category's names doesn't, and cutting along it would part names that behave alike.
-pub fn Boundary.is_complete(self, region: Region) -> Bool {
-  proved require @field < region.conditions.size
+// Whether the boundary shows all that it can. While some of a category's names have yet to be
+// tried, cutting along it would part names that behave alike. It doesn't wait for a name that was
+// tried, since that may never get one answer.
+pub fn Boundary.is_complete(self, region: Region, samples: [Sample], evidence: Evidence) -> Bool {
+  proved require @field < region.conditions.size and @is_valid(samples)
 
-  match region.conditions[@field] {
-    :between(_, _) => true
-    :one_of(names) => @members.size == names.size
+  :one_of(names) = region.conditions[@field] else return true
+  if @members.size == names.size { return true }
+
+  var input = copy samples[@members[0]].input
+  for name in names {
+    input[@field] = :category(name)
+    if evidence.is_untried(input) { return false }
   }
+
+  true
 }
 
 // The highest number below a threshold.

@@ -171,7 +171,9 @@ fn few_groups(samples: [Sample], boundary: Boundary) -> List<Set<Text>> {
   }
 
   groups = boundary.groups(samples)
-  if groups.size <= groups_to_weigh { return groups }
+
+  // A tie goes to the first group, and a name with no answer goes with the rest.
+  if groups.size <= groups_to_weigh { return groups.sorted_by(names => names.size) }
 
   // If most names have an outcome of their own, taking one group at a time is quadratic.
   var half = copy groups[0]

@@ -75,7 +75,7 @@ fn undisputed_rows(whole: Region, evidence: Evidence) -> List<Row> {
   }
 
   known = undisputed(evidence)
-  parts.partition(whole, known, :guess).map(part => row_of(part, known))
+  parts.partition(whole, known, evidence, :guess).map(part => row_of(part, known))
 }
 
 // Sorts by where the first field's values start, and then by the second's, and so on.

@@ -29,7 +29,7 @@ pub fn Guess.new(whole: Region, evidence: Evidence) -> Guess {
   claim result.lies_in(whole)
 
   known = undisputed(evidence)
-  found = parts.partition(whole, known, :leave_mixed)
+  found = parts.partition(whole, known, evidence, :leave_mixed)
   Guess { samples: known, parts: found, shares: found.map(part => part.region.share_of(whole)) }
 }
 

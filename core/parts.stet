@@ -3,6 +3,7 @@
 import ./boundaries { Boundary }
 import ./choosing
 import ./cuts { Cut }
+import ./evidence { Evidence }
 import ./samples { Sample, are_all_in, are_consistent, are_in, is_uniform, share_an_outcome }
 import ./space { Input, Region }
 import ./weighing { separates }
@@ -35,7 +36,12 @@ pub spec fn parts_covering(parts: [Part], input: Input) -> Int {
 // What to do with a part that has several outcomes, but no boundary to show where they change.
 pub type Unexplained = guess | leave_mixed
 
-pub fn partition(whole: Region, samples: [Sample], unexplained: Unexplained) -> List<Part> {
+pub fn partition(
+  whole: Region,
+  samples: [Sample],
+  evidence: Evidence,
+  unexplained: Unexplained,
+) -> List<Part> {
   proved require whole.has_inputs() and are_consistent(samples) and are_all_in(samples, whole)
   claim result.size > 0 and every part in result { part.is_valid(samples, whole) }
   claim every input: Input {
@@ -61,7 +67,7 @@ pub fn partition(whole: Region, samples: [Sample], unexplained: Unexplained) -> 
         == if whole.covers(input) { 1 } else { 0 }
     }
 
-    if part.next_cut(samples, unexplained) is some(cut) {
+    if part.next_cut(samples, evidence, unexplained) is some(cut) {
       (passing, rest) = part.divide(cut, samples)
       prove passing.region.is_part_of(whole) and rest.region.is_part_of(whole)
       todo.push(rest)
@@ -74,7 +80,7 @@ pub fn partition(whole: Region, samples: [Sample], unexplained: Unexplained) -> 
   done
 }
 
-fn Part.next_cut(self, samples: [Sample], unexplained: Unexplained) -> Cut? {
+fn Part.next_cut(self, samples: [Sample], evidence: Evidence, unexplained: Unexplained) -> Cut? {
   proved require are_consistent(samples)
     and are_in(samples, @members, @region)
     and @holds_its_boundaries(samples)
@@ -90,7 +96,7 @@ fn Part.next_cut(self, samples: [Sample], unexplained: Unexplained) -> Cut? {
       and boundary.field < @region.conditions.size
   }
 
-  complete = @boundaries.filter(boundary => boundary.is_complete(@region))
+  complete = @boundaries.filter(boundary => boundary.is_complete(@region, samples, evidence))
   if not complete.is_empty() {
     return choosing.boundary_cut(samples, @members, @region, complete)
   }

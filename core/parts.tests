@@ -7,7 +7,9 @@ fn region(low: Int, high: Int, take names: List<Text>) -> Region {
 }
 
 fn regions(samples: [Sample], unexplained: Unexplained) -> List<Region> {
-  partition(region(0, 9, ["a", "b", "c"]), samples, unexplained).map(part => part.region)
+  var evidence = Evidence.new()
+  for each in samples { evidence.add(each.input, each.outcome) }
+  partition(region(0, 9, ["a", "b", "c"]), samples, evidence, unexplained).map(part => part.region)
 }
 
 test "samples that aren't neighbors are only divided by a guess" {
@@ -33,7 +35,7 @@ test "a threshold is cut between two neighbors, even if a guess would be tidier"
 
 test "names are grouped by what they do when nothing else changes" {
   samples = [sample(3, "a", 0), sample(3, "b", 1), sample(3, "c", 0)]
-  expect regions(samples, :leave_mixed) == [region(0, 9, ["a", "c"]), region(0, 9, ["b"])]
+  expect regions(samples, :leave_mixed) == [region(0, 9, ["b"]), region(0, 9, ["a", "c"])]
 }
 
 test "names aren't grouped by a boundary that lacks some of them" {
