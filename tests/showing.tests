@@ -96,3 +96,13 @@ test "a report lists the five largest gaps, and doesn't round a small one to not
 
     """)
 }
+
+test "outcomes that differ by an invisible character don't look the same" {
+  var study = Study.new([Field.number("n", 0, 0)], 0)
+  for outcome in ["ok", "ok\u{a0}", "\u{feff}ok", "ok\u{200e}", "ok\u{200f}", "né"] {
+    study.record([:number(0)], outcome)
+  }
+
+  expect "{study.report().table}".lines()[1]
+    == `0    varies: ok, "ok\u{a0}", "\u{feff}ok", "ok\u{200e}", "ok\u{200f}", né`
+}
