@@ -1,5 +1,6 @@
 import json
 import unearth { Field, Report, Study, Table }
+import unicode
 
 fn report_on_ages() -> Report {
   var study = Study.new([Field.number("age", 0, 99), Field.category("plan", ["basic"])], 0)
@@ -105,4 +106,35 @@ test "outcomes that differ by an invisible character don't look the same" {
 
   expect "{study.report().table}".lines()[1]
     == `0    varies: ok, "ok\u{a0}", "\u{feff}ok", "ok\u{200e}", "ok\u{200f}", né`
+}
+
+// All spaces look alike, and some characters don't show at all.
+fn appearance(text: Str) -> Text {
+  var seen = ""
+  for c in text.chars {
+    if c.is_space() {
+      seen.push(' ')
+    } else if not unicode.is_default_ignorable(c) {
+      seen.push_char(c)
+    }
+  }
+
+  seen.trim()
+}
+
+test "no character is lost from a name, or shown as another" {
+  set_time_limit(120s)
+  var names: List<Text> = ["a"]
+  for (first, last) in [(0, 0x3200), (0xfe00, 0xffff), (0xe0000, 0xe0200)] {
+    for code in first..=last {
+      names.push("a{Char.of(u32(code)) else panic("it's no surrogate")}")
+    }
+  }
+
+  var looks = Map<Text, Text>()
+  for name in names {
+    var study = Study.new([], 0)
+    study.record([], name)
+    expect looks.get_or_insert(appearance("{study.report().table}"), name).bytes == name.bytes
+  }
 }
