@@ -136,13 +136,26 @@ fn decision_text(decision: Decision) -> Text {
 
 fn words(names: [Text]) -> Text { names.map(name => word(name)).join(", ") }
 
-// Quotes a name that could be taken for the table's own wording, or for two names.
+// Quotes a name that could be taken for the table's own wording, for two names, or for another
+// name.
 fn word(name: Str) -> Text {
   is_plain = not name.is_empty()
     and name == name.trim()
     and name != "any"
     and not name.starts_with("all but ")
     and not name.contains("  ")
-    and not name.chars.any(c => c is ',' | ';' | ':' | '"' | '(' or c.is_unsafe_to_print())
-  if is_plain { name } else { json.quote(name) }
+    and not name.chars.any(c => c is ',' | ';' | ':' | '"' | '(' or is_hidden(c))
+  if is_plain { return name }
+
+  var quoted = ""
+  for c in json.quote(name).chars {
+    if is_hidden(c) { quoted.add("\\u\{{Int(c).hex(1)}}") } else { quoted.push_char(c) }
+  }
+
+  quoted
+}
+
+// A reader couldn't see it, or tell it from a space or from others of its kind.
+fn is_hidden(c: Char) -> Bool {
+  not unicode.is_printable(c) or unicode.is_default_ignorable(c)
 }
