@@ -1,5 +1,5 @@
 import json
-import unearth { Field, Report, Study, Table }
+import unearth { Field, Region, Report, Row, Study, Table }
 import unicode
 
 fn report_on_ages() -> Report {
@@ -137,4 +137,13 @@ test "no character is lost from a name, or shown as another" {
     study.record([], name)
     expect looks.get_or_insert(appearance("{study.report().table}"), name).bytes == name.bytes
   }
+}
+
+test "a row that has every name, in another order, doesn't depend on them" {
+  table = Table {
+    fields: [Field.category("plan", ["a", "b"])],
+    rows: [Row { region: Region { conditions: [:one_of(["b", "a"])] }, decision: :always("yes") }],
+  }
+
+  expect "{table}" == "row  outcome\n0    yes\n"
 }
