@@ -147,3 +147,29 @@ test "a row that has every name, in another order, doesn't depend on them" {
 
   expect "{table}" == "row  outcome\n0    yes\n"
 }
+
+type Plan = a | b | c | d
+
+fn plan_row(take names: List<Text>, n: Int) -> Row {
+  Row { region: Region { conditions: [:one_of(names), :between(n, n)] }, decision: :always("x") }
+}
+
+test "a row's names read back from its text, in any order and with repeats" (
+  first: Plan,
+  others: List<Plan>,
+) {
+  all = Plan.all.map(plan => copy plan.name)
+  names = ([first] + others).map(plan => copy plan.name)
+  var rows: List<Row> = [plan_row(names, 0)]
+  for name in all {
+    rows.push(plan_row([name], 1))
+    if not names.has(name) { rows.push(plan_row([name], 0)) }
+  }
+
+  text = "{Table { fields: [Field.category("plan", all), Field.number("n", 0, 1)], rows }}"
+  cell = text.lines()[1][1..].cut('0').0.trim()
+  listed = cell.trim_prefix("all but ").split(',').map(name => copy name.trim())
+  for name in all {
+    expect names.has(name) == (cell == "any" or listed.has(name) != cell.starts_with("all but "))
+  }
+}
