@@ -80,8 +80,7 @@ fn names_without(names: [Text], values: [Value]) -> List<Text> {
     result.has(name) == (names.has(name) and not values.has(:category(name)))
   }
 
-  seen = Set.of(values.map(value => copy value.as_category()))
-  names.filter(name => not seen.has(name))
+  space.without(names, values.map(value => copy value.as_category()))
 }
 
 // Keeps to the sparsest half of the region until it's empty, and then widens that as far as it can.

@@ -32,7 +32,16 @@ fn cells(table: Table) -> List<List<Text>> {
 fn matters(table: Table, column: Size) -> Bool {
   proved require column < table.fields.size
 
-  table.rows.any(row => row.region.conditions[column] != table.fields[column].values)
+  table.rows.any(row => not is_any(row.region.conditions[column], table.fields[column]))
+}
+
+// A table that was edited by hand may list names in any order, or twice.
+fn is_any(condition: Condition, field: Field) -> Bool {
+  condition == field.values
+    or (condition is :one_of(names)
+      and field.values is :one_of(all)
+      and names.size >= all.size
+      and space.without(all, names).is_empty())
 }
 
 pub fn report_text(report: Report) -> Text {
@@ -93,7 +102,7 @@ fn region_text(region: Region, fields: [Field]) -> Text {
   var parts = List<Text>()
   for at, field in fields {
     condition = region.conditions[at]
-    if condition != field.values {
+    if not is_any(condition, field) {
       parts.push("{word(field.name)} {condition_text(condition, field)}")
     }
   }
@@ -113,14 +122,14 @@ fn input_text(input: [Value], fields: [Field]) -> Text {
 }
 
 fn condition_text(condition: Condition, field: Field) -> Text {
-  if condition == field.values { return "any" }
+  if is_any(condition, field) { return "any" }
   match condition {
     :between(low, high) if low == high => "{low}"
     :between(low, high) if field.values is :between(least, _) and low == least => "<= {high}"
     :between(low, high) if field.values is :between(_, most) and high == most => ">= {low}"
     :between(low, high) => "{low} to {high}"
     :one_of(names) if field.values is :one_of(all) and names.size > 2 * (all.size - names.size) => {
-      "all but {words(all.filter(name => not names.has(name)))}"
+      "all but {words(space.without(all, names))}"
     }
     :one_of(names) => words(names)
   }

@@ -21,6 +21,15 @@ pub fn Value.as_category(self) -> Str {
 // Rounds down, so the result is less than high unless the two are equal.
 pub fn halfway(low: Int, high: Int) -> Int { Int((i128(low) + i128(high)) >> 1) }
 
+pub fn without(names: [Text], unwanted: [Text]) -> List<Text> {
+  claim every name: Text {
+    result.has(name) == (names.has(name) and not unwanted.has(name))
+  }
+
+  dropped = Set.of(unwanted)
+  names.filter(name => not dropped.has(name))
+}
+
 // One value for each field, in the order of the fields.
 pub type Input = List<Value>
 
