@@ -42,13 +42,13 @@ pub fn boundary_cut(
   // Entropy alone favors the boundaries that happen to have the most samples. A cut that's made too
   // early shows itself by leaving the same rule on both sides, where it takes twice the rows.
   rules = by_rule(samples, boundaries)
-  repeat_cost = min(few_rules / F64(rules.size), 1.0)
   candidates.sort_by(each => each.disorder)
   prove all_separate(candidates, samples, members)
   prove every each in candidates { each.cut.field < region.conditions.size }
   chosen = candidates.first_items(cuts_to_compare).max_by(each => {
     repeats = rules.count(rule => is_on_both_sides(rule, each.cut, samples))
-    (all.disorder() - each.disorder) / (1.0 + F64(repeats) * repeat_cost).powi(repeat_penalty)
+    cost = max(rules.size, few_rules) + repeats * few_rules
+    (all.disorder() - each.disorder) / F64(cost).powi(repeat_penalty)
   })
 
   (chosen else never).cut
@@ -108,7 +108,7 @@ const repeat_penalty = 4
 
 // Among more rules than this, one repeat matters less. Arithmetic has a threshold everywhere, so it
 // seems to repeat its neighbors' rules, and the cut that sets it apart would otherwise be put off.
-const few_rules = 16.0
+const few_rules = 16
 
 fn by_rule(samples: [Sample], boundaries: [Boundary]) -> List<List<Boundary>> {
   proved require are_consistent(samples)
