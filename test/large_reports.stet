@@ -1,0 +1,40 @@
+// Makes, shows and reads back reports that are large in one way each. Each takes a few seconds at
+// most, and the time limit is there to catch work that grows much faster than the report.
+
+import json
+import unearth { Field, Study, Table }
+
+const time_limit = 20s
+
+fn check(name: Str, study: Study, rows: Int) {
+  start = Clock.monotonic()
+  report = study.report()
+  is_right = report.table.rows.size == rows
+    and report.support.sum(seen => seen.size) == study.observations().size
+    and "{report}".lines().size > rows
+    and json.try_decode<Table>(json.encode(report.table)) == report.table
+  time = Clock.monotonic() - start
+
+  Console.print("{name}: {report.table.rows.size} rows, {time}")
+  if not is_right { panic("the report on {name} is wrong") }
+  if time > time_limit { panic("the report on {name} took {time}") }
+}
+
+const zip_codes = 20_000
+
+fn zip_study() -> Study {
+  names = List.filled_by(zip_codes, zip => zip.zero_pad(5))
+  Study.new([Field.category("zip", names), Field.number("grams", 0, 99)], 0)
+}
+
+fn record(edit study: Study, zip: Int, grams: Int, outcome: Int) {
+  study.record([:category(zip.zero_pad(5)), :number(grams)], "{outcome}")
+}
+
+fn names_that_never_matter() {
+  var study = zip_study()
+  for grams in 0..80 { record(edit study, 0, grams, grams) }
+  check("names that never matter", study, 80)
+}
+
+fn main() { names_that_never_matter() }
