@@ -37,4 +37,13 @@ fn names_that_never_matter() {
   check("names that never matter", study, 80)
 }
 
-fn main() { names_that_never_matter() }
+fn names_in_groups(groups: Int) {
+  var study = zip_study()
+  for zip in 0..zip_codes { record(edit study, zip, 0, zip % groups) }
+  check("names in {groups} groups", study, groups)
+}
+
+fn main() {
+  for groups in [zip_codes, 5_000, 200, 1] { names_in_groups(groups) }
+  names_that_never_matter()
+}
