@@ -22,8 +22,15 @@ pub spec fn is_empty_part(gap: Region, region: Region, support: [Observation]) -
 }
 
 // Returns a row's gaps. It has some unless all of its inputs have been observed.
-pub fn in_row(fields: [Field], row: Size, region: Region, support: [Observation]) -> List<Gap> {
+pub fn in_row(
+  fields: [Field],
+  whole: Region,
+  row: Size,
+  region: Region,
+  support: [Observation],
+) -> List<Gap> {
   proved require region.has_inputs() and region.conditions.size == fields.size
+  proved require whole == space.whole(fields)
   proved require every seen in support { region.covers(seen.input) }
   claim every gap in result {
     gap.row == row and is_empty_part(gap.region, region, support)
@@ -47,7 +54,6 @@ pub fn in_row(fields: [Field], row: Size, region: Region, support: [Observation]
     }
   }
 
-  whole = space.whole(fields)
   found.map(((gap, reason)) => Gap { row, region: gap, reason, share: gap.share_of(whole) })
 }
 

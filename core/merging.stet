@@ -114,10 +114,17 @@ fn union(first: Condition, second: Condition, values: Condition) -> Condition? {
         if low <= end < start <= high and end + 1 == start => {
       :between(low, high)
     }
-    (:one_of(ours), :one_of(theirs), :one_of(all)) if not ours.any(name => theirs.has(name)) => {
+    (:one_of(ours), :one_of(theirs), :one_of(all)) if not have_any_in_common(ours, theirs) => {
       names = Set.of(ours + theirs)
       :one_of(all.filter(name => names.has(name)))
     }
     else => none
   }
+}
+
+fn have_any_in_common(ours: [Text], theirs: [Text]) -> Bool {
+  claim result == any name in ours { theirs.has(name) }
+
+  names = Set.of(theirs)
+  ours.any(name => names.has(name))
 }

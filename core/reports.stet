@@ -42,13 +42,14 @@ pub fn report(fields: [Field], evidence: Evidence) -> Report {
       and gaps.is_empty_part(gap.region, result.table.rows[gap.row].region, result.support[gap.row])
   }
 
-  rows = fitting.fit(space.whole(fields), evidence)
+  whole = space.whole(fields)
+  rows = fitting.fit(whole, evidence)
   observations = evidence.observations()
   support = rows.map(row => observations.filter(seen => row.region.has(seen.input)))
 
   var unexplored = List<Gap>()
   for at, row in rows {
-    unexplored.append(gaps.in_row(fields, at, row.region, support[at]))
+    unexplored.append(gaps.in_row(fields, whole, at, row.region, support[at]))
   }
 
   unexplored.sort_by(gap => -gap.share)

@@ -71,16 +71,6 @@ pub spec fn Condition.is_part_of(self, outer: Condition) -> Bool {
   }
 }
 
-fn Condition.fits(self, outer: Condition) -> Bool {
-  claim result == @is_part_of(outer)
-
-  match (self, outer) {
-    (:between(low, high), :between(least, most)) => least <= low <= high <= most
-    (:one_of(names), :one_of(all)) => not names.is_empty() and names.all(name => all.has(name))
-    else => false
-  }
-}
-
 // The number of values, which may be too many for an Int.
 internal fn Condition.count(self) -> i128 {
   match self {
@@ -137,17 +127,6 @@ internal fn Region.first(self) -> Input {
   claim @covers(result)
 
   @conditions.map(condition => condition.first())
-}
-
-internal fn Region.fits(self, fields: [Field]) -> Bool {
-  claim result == @is_part_of(whole(fields))
-
-  if @conditions.size != fields.size { return false }
-  for at, condition in @conditions {
-    if not condition.fits(fields[at].values) { return false }
-  }
-
-  true
 }
 
 pub fn Region.has(self, input: [Value]) -> Bool {

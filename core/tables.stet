@@ -43,7 +43,7 @@ pub data Table { fields: List<Field>, rows: List<Row> }
   where every row in rows { row.region.conditions.size == fields.size },
     "each row needs one condition for each field",
     space.are_valid(fields), "each field needs some values, and no name may be repeated",
-    rows.all(row => row.region.fits(fields)),
+    tiling.all_fit(rows, fields),
     "each condition needs some values, and only ones that its field allows",
     tiling.is_exact(rows, fields), "each input that the fields allow must be in exactly one row"
 

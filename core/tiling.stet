@@ -8,6 +8,9 @@ import ./tables { Row, rows_covering, tile }
 // A region, and the positions of the rows that may reach into it.
 type Piece { region: Region, members: List<Size> }
 
+// It's quick to go through this many rows one at a time.
+const few_rows = 32
+
 spec fn Piece.fits(self, rows: [Row]) -> Bool {
   (every member in @members { member < rows.size })
     and every row in rows { row.region.conditions.size == @region.conditions.size }
@@ -33,7 +36,41 @@ pub fn is_exact(rows: [Row], fields: [Field]) -> Bool {
       and tile(rows, space.whole(fields)))
 
   whole = space.whole(fields)
-  whole.fits(fields) and rows.all(row => row.region.fits(fields)) and cover_once(rows, whole)
+
+  // With no rows, this input would be left out.
+  prove if whole.has_inputs() { whole.covers(whole.first()) }
+  not rows.is_empty() and all_fit(rows, fields) and cover_once(rows, whole)
+}
+
+// Whether each row has some values of each field, and only ones that the field allows.
+pub fn all_fit(rows: [Row], fields: [Field]) -> Bool {
+  claim result == every row in rows { row.region.is_part_of(space.whole(fields)) }
+
+  if rows.any(row => row.region.conditions.size != fields.size) { return false }
+  for at, field in fields {
+    if not column_fits(rows, at, field.values) { return false }
+  }
+
+  true
+}
+
+fn column_fits(rows: [Row], field: Size, values: Condition) -> Bool {
+  proved require every row in rows { field < row.region.conditions.size }
+  claim result == every row in rows { row.region.conditions[field].is_part_of(values) }
+
+  match values {
+    :between(least, most) => rows.all(row => {
+      row.region.conditions[field] is :between(low, high) and least <= low <= high <= most
+    })
+    :one_of(all) => {
+      allowed = Set.of(all)
+      rows.all(row => {
+        row.region.conditions[field] is :one_of(names)
+          and not names.is_empty()
+          and names.all(name => allowed.has(name))
+      })
+    }
+  }
 }
 
 fn cover_once(rows: [Row], whole: Region) -> Bool {
@@ -126,8 +163,29 @@ fn Piece.cut_along(self, row: Region, rows: [Row]) -> Cut? {
   proved require @fits(rows) and row.conditions.size == @region.conditions.size
   claim if result is some(cut) { cut.splits(@region) } else { has_all_or_none(row, @region) }
 
-  options = edges(row, @region)
+  var options = edges(row, @region)
+
+  // If each row has its own names, cutting them off a row at a time is quadratic.
+  if @members.size > few_rows and options.any(cut => cut.test is :among(_)) {
+    halves = List.filled_by(@region.conditions.size, field => @half_of_names(field, rows))
+    options.append(edges(Region { conditions: halves }, @region))
+  }
+
   options.min_by(cut => @work_after(cut, rows))
+}
+
+// Gathers the rows' names until it has half as many as the piece. A range is returned as it is.
+fn Piece.half_of_names(self, field: Size, rows: [Row]) -> Condition {
+  proved require @fits(rows) and field < @region.conditions.size
+
+  :one_of(all) = @region.conditions[field] else return @region.conditions[field]
+  var gathered = Set<Text>()
+  for member in @members {
+    if gathered.size >= all.size / 2 { break }
+    if rows[member].region.conditions[field] is :one_of(names) { gathered.extend(names) }
+  }
+
+  :one_of(gathered.keys())
 }
 
 // This is least for a cut that has as many rows on each side, and goes through few.
