@@ -43,7 +43,17 @@ fn names_in_groups(groups: Int) {
   check("names in {groups} groups", study, groups)
 }
 
+fn every_run_conflicts() {
+  var study = Study.new([Field.number("n", 0, 999_999)], 0)
+  for n in 0..1_000_000 by 16 {
+    for outcome in ["first", "second"] { study.record([:number(n)], outcome) }
+  }
+
+  check("62,500 conflicts", study, 125_000)
+}
+
 fn main() {
+  every_run_conflicts()
   for groups in [zip_codes, 5_000, 200, 1] { names_in_groups(groups) }
   names_that_never_matter()
 }
