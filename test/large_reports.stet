@@ -2,7 +2,7 @@
 // most, and the time limit is there to catch work that grows much faster than the report.
 
 import json
-import unearth { Field, Study, Table }
+import unearth { Field, Study, Table, Value }
 
 const time_limit = 20s
 
@@ -52,7 +52,21 @@ fn every_run_conflicts() {
   check("62,500 conflicts", study, 125_000)
 }
 
+// Each input has a row to itself.
+fn checkerboard(fields: Size, side: Int) {
+  var study = Study.new(List.filled_by(fields, at => Field.number("{at}", 0, side - 1)), 0)
+  for cell in 0..side.pow(fields) {
+    digits = List.filled_by(fields, at => cell / side.pow(at) % side)
+    study.record(digits.map(digit => Value.number(digit)), "{digits.sum() % 2}")
+  }
+
+  check("a checkerboard of {fields} fields", study, side.pow(fields))
+}
+
 fn main() {
+  checkerboard(1, 80_000)
+  checkerboard(2, 280)
+  checkerboard(4, 16)
   every_run_conflicts()
   for groups in [zip_codes, 5_000, 200, 1] { names_in_groups(groups) }
   names_that_never_matter()
