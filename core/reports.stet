@@ -4,8 +4,9 @@ import ./evidence { Conflict, Evidence, Observation }
 import ./fitting
 import ./gaps { Gap }
 import ./showing
-import ./space { Field }
-import ./tables { Table, tile }
+import ./space { Field, Region }
+import ./tables { Row, Table, lie_in, tile }
+import ./tiling
 
 pub data Report {
   table: Table,
@@ -44,8 +45,7 @@ pub fn report(fields: [Field], evidence: Evidence) -> Report {
 
   whole = space.whole(fields)
   rows = fitting.fit(whole, evidence)
-  observations = evidence.observations()
-  support = rows.map(row => observations.filter(seen => row.region.has(seen.input)))
+  support = support_of(rows, whole, evidence.observations())
 
   var unexplored = List<Gap>()
   for at, row in rows {
@@ -60,4 +60,18 @@ pub fn report(fields: [Field], evidence: Evidence) -> Report {
     unexplored,
     conflicts: evidence.conflicts(),
   }
+}
+
+fn support_of(rows: [Row], whole: Region, observations: [Observation]) -> List<List<Observation>> {
+  proved require whole.has_inputs() and lie_in(rows, whole) and tile(rows, whole)
+  proved require every seen in observations { whole.covers(seen.input) }
+  claim result.size == rows.size
+  claim every at, row in rows {
+    every seen: Observation {
+      result[at].has(seen) == (observations.has(seen) and row.region.covers(seen.input))
+    }
+  }
+
+  by_row = tiling.sort_into(rows, whole, observations.map(seen => seen.input))
+  by_row.map(inside => inside.map(at => observations[at]))
 }

@@ -1,9 +1,10 @@
 // Checks that rows leave no input out, and never overlap. There may be far too many inputs to try,
-// so it cuts along the rows' edges until one input can stand for a whole piece.
+// so it cuts along the rows' edges until one input can stand for a whole piece. The same cuts
+// sort many inputs into their rows.
 
 import ./cuts { Cut, Test }
 import ./space { Condition, Field, Input, Region, Value }
-import ./tables { Row, rows_covering, tile }
+import ./tables { Row, lie_in, rows_covering, tile }
 
 // A region, and the positions of the rows that may reach into it.
 type Piece { region: Region, members: List<Size> }
@@ -78,14 +79,7 @@ fn cover_once(rows: [Row], whole: Region) -> Bool {
   proved require every row in rows { row.region.is_part_of(whole) }
   claim result == tile(rows, whole)
 
-  members: List<Size> = List.filled_by(rows.size, at => at)
-  prove every input: Input {
-    members_covering(rows, members, input) == rows_covering(rows, input)
-  } by {
-    all_rows_are_counted(rows, members, input, rows.size)
-  }
-
-  var todo: List<Piece> = [Piece { region: whole, members }]
+  var todo: List<Piece> = [Piece.new(rows, whole)]
   while todo.pop() is some(piece) {
     decreases todo.sum(each => cuts.work_limit(each.region.breadth()))
     invariant every each in todo { each.fits(rows) and each.region.is_part_of(whole) }
@@ -108,6 +102,133 @@ fn cover_once(rows: [Row], whole: Region) -> Bool {
   }
 
   true
+}
+
+// The positions of the inputs that are in each row, in order.
+pub fn sort_into(rows: [Row], whole: Region, inputs: [Input]) -> List<List<Size>> {
+  proved require whole.has_inputs() and lie_in(rows, whole) and tile(rows, whole)
+  proved require every input in inputs { whole.covers(input) }
+  claim result.size == rows.size
+  claim every place, row in rows { lists_those_in(result[place], inputs, row.region) }
+
+  places = locate(rows, whole, inputs)
+  var by_row = rows.map(_ => List<Size>())
+  for done, found in places {
+    invariant by_row.size == rows.size
+    invariant every place, row in rows {
+      every at: Size {
+        by_row[place].has(at) == (at < done and row.region.covers(inputs[at]))
+      }
+    }
+
+    by_row[found].push(done)
+  }
+
+  by_row
+}
+
+pub spec fn lists_those_in(positions: [Size], inputs: [Input], region: Region) -> Bool {
+  every at: Size {
+    positions.has(at) == (at < inputs.size and region.covers(inputs[at]))
+  }
+}
+
+// The position of each input's row. Trying every row for each of them would be quadratic.
+fn locate(rows: [Row], whole: Region, inputs: [Input]) -> List<Size> {
+  proved require whole.has_inputs() and lie_in(rows, whole) and tile(rows, whole)
+  proved require every input in inputs { whole.covers(input) }
+  claim result.size == inputs.size
+  claim every at, input in inputs { is_row_of(rows, result[at], input) }
+
+  var found: List<Size> = List.filled(inputs.size, 0)
+  var todo: List<Search> = [
+    Search { piece: Piece.new(rows, whole), inside: List.filled_by(inputs.size, at => at) },
+  ]
+  while todo.pop() is some(search) {
+    decreases todo.sum(each => cuts.work_limit(each.piece.region.breadth()))
+    invariant found.size == inputs.size
+    invariant every each in todo { each.is_valid(rows, whole, inputs) }
+    invariant every at, input in inputs {
+      is_row_of(rows, found[at], input) or todo.count(each => each.inside.has(at)) > 0
+    }
+
+    if search.piece.next_cut(rows) is some(cut) {
+      (passing, rest) = cut.divide(search.piece.region)
+      todo.push(search.beside(cut, false, rest, rows, inputs))
+      todo.push(search.beside(cut, true, passing, rows, inputs))
+    } else {
+      row = search.piece.sole_row(rows)
+      spec before = found
+      for done, at in search.inside {
+        invariant found.size == before.size and every each in 0..found.size {
+          found[each] == if search.inside[..done].has(each) { row } else { before[each] }
+        }
+
+        found[at] = row
+      }
+    }
+  }
+
+  found
+}
+
+spec fn is_row_of(rows: [Row], at: Size, input: Input) -> Bool {
+  at < rows.size and rows[at].region.covers(input)
+}
+
+// A piece, and the positions of the inputs that are in it.
+type Search { piece: Piece, inside: List<Size> }
+
+spec fn Search.is_valid(self, rows: [Row], whole: Region, inputs: [Input]) -> Bool {
+  @piece.fits(rows)
+    and @piece.region.is_part_of(whole)
+    and @piece.lists_its_rows(rows)
+    and every at in @inside { at < inputs.size and @piece.region.covers(inputs[at]) }
+}
+
+fn Search.beside(
+  self,
+  cut: Cut,
+  passes: Bool,
+  take region: Region,
+  rows: [Row],
+  inputs: [Input],
+) -> Search {
+  proved require @piece.fits(rows) and cut.field < @piece.region.conditions.size
+  proved require every at in @inside { at < inputs.size }
+
+  Search {
+    piece: Piece { region, members: @piece.members_beside(cut, passes, rows) },
+    inside: @inside.filter(at => cut.passes(inputs[at]) == passes),
+  }
+}
+
+fn Piece.sole_row(self, rows: [Row]) -> Size {
+  proved require @region.has_inputs() and @is_uniform(rows) and @lists_its_rows(rows)
+  proved require every input: Input {
+    if @region.covers(input) { rows_covering(rows, input) == 1 }
+  }
+
+  claim every input: Input {
+    if @region.covers(input) { is_row_of(rows, result, input) }
+  }
+
+  first = @region.first()
+  @members.first_where(member => rows[member].region.has(first)) else never
+}
+
+fn Piece.new(rows: [Row], whole: Region) -> Piece {
+  proved require lie_in(rows, whole)
+  claim result.region == whole and result.fits(rows) and result.lists_its_rows(rows)
+
+  members: List<Size> = List.filled_by(rows.size, at => at)
+  prove every input: Input {
+    members_covering(rows, members, input) == rows_covering(rows, input)
+  } by {
+    all_rows_are_counted(rows, members, input, rows.size)
+  }
+
+  Piece { region: whole, members }
 }
 
 proof fn all_rows_are_counted(rows: [Row], members: [Size], input: [Value], done: Int) {
