@@ -1,12 +1,12 @@
 // Makes the rows that agree with the evidence.
 
-import ./cuts
-import ./evidence { Conflict, Evidence }
+import ./evidence { Evidence }
+import ./isolating
 import ./merging
 import ./parts { Part }
 import ./samples { Sample, undisputed }
 import ./space { Input, Region }
-import ./tables { Decision, Row, lie_in, never_vary, only_decide, rows_covering, tile }
+import ./tables { Decision, Row, lie_in, never_vary, only_decide, tile }
 
 pub spec fn agree(rows: [Row], evidence: Evidence) -> Bool {
   every input, outcomes in evidence.outcomes {
@@ -47,23 +47,8 @@ pub fn fit(whole: Region, evidence: Evidence) -> List<Row> {
   claim tile(result, whole) and agree(result, evidence) and vary_with_cause(result, evidence)
   claim are_grounded(result, evidence) and lie_in(result, whole)
 
-  var rows = merging.merge(whole, undisputed_rows(whole, evidence))
-  conflicts = evidence.conflicts()
-  for done, conflict in conflicts {
-    invariant tile(rows, whole) and vary_with_cause(rows, evidence)
-    invariant are_grounded(rows, evidence) and lie_in(rows, whole)
-    invariant every input, outcomes in evidence.outcomes {
-      if outcomes.size == 1 { only_decide(rows, input, :always(outcomes[0])) }
-    }
-
-    invariant every earlier in conflicts[..done] {
-      only_decide(rows, earlier.input, :varies(earlier.outcomes))
-    }
-
-    isolate(edit rows, conflict)
-  }
-
-  in_reading_order(rows, whole)
+  rows = merging.merge(whole, undisputed_rows(whole, evidence))
+  in_reading_order(isolating.isolate_conflicts(rows, whole, evidence), whole)
 }
 
 fn undisputed_rows(whole: Region, evidence: Evidence) -> List<Row> {
@@ -100,73 +85,4 @@ fn row_of(part: Part, known: [Sample]) -> Row {
 
   first = part.members.first() else return Row { region: part.region, decision: :unknown }
   Row { region: part.region, decision: :always(known[first].outcome) }
-}
-
-// Gives a conflict's input a row of its own. The rest of the row that it was in keeps its decision.
-fn isolate(edit rows: List<Row>, conflict: Conflict) {
-  proved require rows_covering(rows, conflict.input) > 0
-  proved require every row in rows { row.region.has_inputs() }
-  claim every whole: Region {
-    if lie_in(old rows, whole) { lie_in(rows, whole) }
-  }
-
-  claim every row in rows {
-    row.decision is :varies(_) or any was in old rows { was.decision == row.decision }
-  }
-
-  claim every input: Input { rows_covering(rows, input) == rows_covering(old rows, input) }
-  claim if rows_covering(old rows, conflict.input) == 1 {
-    only_decide(rows, conflict.input, :varies(conflict.outcomes))
-  }
-
-  claim every input: Input, kept: Decision {
-    if input != conflict.input and only_decide(old rows, input, kept) {
-      only_decide(rows, input, kept)
-    }
-  }
-
-  claim every input: Input {
-    if input != conflict.input and vary_at(rows, input) { vary_at(old rows, input) }
-  }
-
-  at = rows.find_where(row => row.region.has(conflict.input)) else never
-  rows.append(pieces(rows.swap_remove(at), conflict))
-}
-
-fn pieces(row: Row, conflict: Conflict) -> List<Row> {
-  require row.region.has(conflict.input)
-
-  proved require row.region.has_inputs()
-  claim tile(result, row.region) and lie_in(result, row.region)
-  claim every piece in result {
-    piece.decision == row.decision or piece.decision is :varies(_)
-  }
-
-  claim only_decide(result, conflict.input, :varies(conflict.outcomes))
-  claim every input: Input {
-    if input != conflict.input { only_decide(result, input, row.decision) }
-  }
-
-  var found = List<Row>(), around = copy row.region
-  while cuts.beside(conflict.input, around) is some(cut) {
-    decreases around.breadth()
-    invariant around.is_part_of(row.region) and lie_in(found, row.region)
-
-    // `around` closes in on the input.
-    invariant around.covers(conflict.input)
-
-    // What's cut off it becomes the other pieces.
-    invariant every input: Input {
-      rows_covering(found, input) + (if around.covers(input) { 1 } else { 0 })
-        == if row.region.covers(input) { 1 } else { 0 }
-    }
-
-    (passing, rest) = cut.divide(around)
-    (near, far) = if cut.passes(conflict.input) { (passing, rest) } else { (rest, passing) }
-    found.push(Row { region: far, decision: row.decision })
-    around = near
-  }
-
-  found.push(Row { region: around, decision: :varies(conflict.outcomes) })
-  found
 }

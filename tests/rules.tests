@@ -45,3 +45,12 @@ test "any calls, in any order, keep the rules" (budget: Budget, steps: List<Step
   while session.propose(budget) is some(input) { session.record(input, sim.one_of(Outcome.all)) }
   world.check_report(session.study.report(), session.log)
 }
+
+test "cutting out a conflict adds at most two rows for each field" (spots: List<Spot>) {
+  var study = Study.new(world.fields(), 0)
+  for spot in spots {
+    for outcome in ["a", "b"] { study.record(spot.input(), outcome) }
+  }
+
+  expect study.report().table.rows.size <= 1 + study.conflicts().size * 2 * world.fields().size
+}
