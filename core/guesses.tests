@@ -9,3 +9,12 @@ fn leads_for(names: Size, numbers: Int) -> Int {
 test "there isn't a lead for each of many names in each of many parts" {
   expect leads_for(500, 200) < 1_000
 }
+
+type Few = Int where 1 <= it <= 60
+
+test "the leads cover a part's names, and don't outnumber the names and answers" (
+  names: Few,
+  numbers: Few,
+) {
+  expect names - 1 <= leads_for(names, numbers) <= names + numbers
+}
