@@ -51,6 +51,8 @@ pub fn Guess.leads(self, edit rng: Rng) -> List<Lead> {
 
   var found = List<Lead>()
   for at in @shares.sorted_indexes((a, b) => a > b) {
+    // A new guess is due long before the answers double, so more leads would only take up memory.
+    if found.size > @samples.size { break }
     part = @parts[at]
     if is_uniform(@samples, part.members) {
       found.append(@checks(part, edit rng))
