@@ -177,7 +177,9 @@ pub fn Study.report(self) -> Report {
 
   // Nobody is sent looking for a hidden dependency that was never seen.
   claim every input: Input {
-    if result.table.decide(input) is some(:varies(_)) { @has_conflict(input) }
+    if result.table.decide(input) is some(:varies(outcomes)) {
+      @has_conflict(input) and every outcome in outcomes { @has_seen(input, outcome) }
+    }
   }
 
   // No outcome is made up, or taken from a conflict.
@@ -211,6 +213,11 @@ pub fn Study.report(self) -> Report {
 
   claim every gap in result.unexplored {
     gap.row < rows.size and gap.region.is_part_of(rows[gap.row].region)
+  }
+
+  // The table never reaches past a row's observations without saying so.
+  claim every at, row in rows {
+    gaps.cover_the_outskirts(result.unexplored, row.region, result.support[at])
   }
 
   reports.report(@fields, @evidence)

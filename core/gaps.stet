@@ -21,6 +21,30 @@ pub spec fn is_empty_part(gap: Region, region: Region, support: [Observation]) -
   gap.is_part_of(region) and every seen in support { not gap.covers(seen.input) }
 }
 
+// It's a name that none of the values has, or a number below or above them all.
+spec fn is_beyond(value: Value, values: [Value]) -> Bool {
+  match value {
+    :category(_) => not values.has(value)
+    :number(number) => (every other in values { other is :number(n) and number < n })
+      or every other in values { other is :number(n) and n < number }
+  }
+}
+
+spec fn is_outlying(input: Input, field: Int, support: [Observation]) -> Bool {
+  0 <= field < input.size
+    and (every seen in support { field < seen.input.size })
+    and is_beyond(input[field], support.map(seen => seen.input[field]))
+}
+
+// An input of the region is in a gap if there's no support, or it lies beyond that in some field.
+pub spec fn cover_the_outskirts(gaps: [Gap], region: Region, support: [Observation]) -> Bool {
+  every input: Input, field: Int {
+    if region.covers(input) and (support.size == 0 or is_outlying(input, field, support)) {
+      any gap in gaps { gap.region.covers(input) }
+    }
+  }
+}
+
 // Returns a row's gaps. It has some unless all of its inputs have been observed.
 pub fn in_row(
   fields: [Field],
@@ -36,16 +60,23 @@ pub fn in_row(
     gap.row == row and is_empty_part(gap.region, region, support)
   }
 
+  claim cover_the_outskirts(result, region, support)
+
   var found = List<(Region, Reason)>()
   if support.is_empty() {
     found.push((region, :no_support))
   } else {
-    for field, condition in region.conditions {
+    for at, field in fields {
       invariant every each in found { is_empty_part(each.0, region, support) }
-
-      for values in untried(condition, column(support, field)) {
-        found.push((region.replacing(field, values), :untried_values(fields[field].name)))
+      invariant every input: Input, done: Int {
+        if done < at and region.covers(input) and is_outlying(input, done, support) {
+          any each in found { each.0.covers(input) }
+        }
       }
+
+      found.append(
+        outskirts(region, at, support).map(part => (part, Reason.untried_values(field.name)))
+      )
     }
 
     if empty_space(region, support) is some(empty)
@@ -57,11 +88,31 @@ pub fn in_row(
   found.map(((gap, reason)) => Gap { row, region: gap, reason, share: gap.share_of(whole) })
 }
 
+fn outskirts(region: Region, field: Size, support: [Observation]) -> List<Region> {
+  proved require field < region.conditions.size and region.has_inputs()
+  proved require support.size > 0 and every seen in support { region.covers(seen.input) }
+  claim every part in result { is_empty_part(part, region, support) }
+  claim every input: Input {
+    if region.covers(input) and is_outlying(input, field, support) {
+      any part in result { part.covers(input) }
+    }
+  }
+
+  untried(region.conditions[field], column(support, field))
+    .map(values => region.replacing(field, values))
+}
+
 // The names that aren't among the values, or the numbers beyond them at either end.
 fn untried(condition: Condition, values: [Value]) -> List<Condition> {
   proved require every value in values { condition.allows(value) }
   claim every part in result {
     part.is_part_of(condition) and every value in values { not part.allows(value) }
+  }
+
+  claim every value: Value {
+    if values.size > 0 and condition.allows(value) and is_beyond(value, values) {
+      any part in result { part.allows(value) }
+    }
   }
 
   var found = List<Condition>()

@@ -43,16 +43,14 @@ pub fn report(fields: [Field], evidence: Evidence) -> Report {
       and gaps.is_empty_part(gap.region, result.table.rows[gap.row].region, result.support[gap.row])
   }
 
+  claim every at, row in result.table.rows {
+    gaps.cover_the_outskirts(result.unexplored, row.region, result.support[at])
+  }
+
   whole = space.whole(fields)
   rows = fitting.fit(whole, evidence)
   support = support_of(rows, whole, evidence.observations())
-
-  var unexplored = List<Gap>()
-  for at, row in rows {
-    unexplored.append(gaps.in_row(fields, whole, at, row.region, support[at]))
-  }
-
-  unexplored.sort_by(gap => -gap.share)
+  unexplored = gaps_of(fields, rows, support)
 
   Report {
     table: Table { fields: copy fields, rows },
@@ -74,4 +72,30 @@ fn support_of(rows: [Row], whole: Region, observations: [Observation]) -> List<L
 
   by_row = tiling.sort_into(rows, whole, observations.map(seen => seen.input))
   by_row.map(inside => inside.map(at => observations[at]))
+}
+
+fn gaps_of(fields: [Field], rows: [Row], support: [List<Observation>]) -> List<Gap> {
+  proved require support.size == rows.size and lie_in(rows, space.whole(fields))
+  proved require every at, row in rows {
+    every seen in support[at] { row.region.covers(seen.input) }
+  }
+
+  claim every gap in result {
+    gap.row < rows.size and gaps.is_empty_part(gap.region, rows[gap.row].region, support[gap.row])
+  }
+
+  claim every at, row in rows { gaps.cover_the_outskirts(result, row.region, support[at]) }
+
+  whole = space.whole(fields)
+  var found = List<Gap>()
+  for at, row in rows {
+    invariant every done in 0..at {
+      gaps.cover_the_outskirts(found, rows[done].region, support[done])
+    }
+
+    found.append(gaps.in_row(fields, whole, at, row.region, support[at]))
+  }
+
+  found.sort_by(gap => -gap.share)
+  found
 }
