@@ -136,12 +136,14 @@ pub fn Study.record(edit self, input: [Value], outcome: Str) fails BadInput {
 // Every distinct observation, in the order that their inputs were first recorded.
 pub fn Study.observations(self) -> List<Observation> {
   claim every seen: Observation { result.has(seen) == @has_seen(seen.input, seen.outcome) }
+  claim result.all_distinct(seen => seen)
 
   @evidence.observations()
 }
 
 // The inputs that have given more than one outcome.
 pub fn Study.conflicts(self) -> List<Conflict> {
+  claim result.all_distinct(conflict => conflict.input)
   claim every input: Input {
     @has_conflict(input) == any conflict in result { conflict.input == input }
   }
@@ -204,6 +206,9 @@ pub fn Study.report(self) -> Report {
         == (@has_seen(seen.input, seen.outcome) and row.region.covers(seen.input))
     }
   }
+
+  // No row looks better supported than it is.
+  claim every support in result.support { support.all_distinct(seen => seen) }
 
   claim every gap in result.unexplored {
     every input: Input, outcome: Text {

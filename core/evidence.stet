@@ -57,9 +57,11 @@ pub fn Evidence.add(edit self, input: [Value], outcome: Str) {
 // Every distinct observation, in the order that their inputs were first seen.
 pub fn Evidence.observations(self) -> List<Observation> {
   claim every seen: Observation { result.has(seen) == @has_seen(seen.input, seen.outcome) }
+  claim result.all_distinct(seen => seen)
 
   var found = List<Observation>()
   for input, outcomes in @outcomes {
+    invariant found.all_distinct(seen => seen)
     invariant every seen: Observation {
       found.has(seen) == (@has_seen(seen.input, seen.outcome) and not _rest.has(seen.input))
     }
@@ -71,6 +73,7 @@ pub fn Evidence.observations(self) -> List<Observation> {
 }
 
 pub fn Evidence.conflicts(self) -> List<Conflict> {
+  claim result.all_distinct(conflict => conflict.input)
   claim every conflict in result {
     conflict.outcomes.size > 1 and @outcomes.get(conflict.input) == conflict.outcomes
   }

@@ -31,6 +31,7 @@ pub fn report(fields: [Field], evidence: Evidence) -> Report {
     and fitting.vary_with_cause(result.table.rows, evidence)
   claim fitting.are_grounded(result.table.rows, evidence)
   claim result.conflicts == evidence.conflicts()
+  claim every each in result.support { each.all_distinct(seen => seen) }
   claim every at, row in result.table.rows {
     every seen: Observation {
       result.support[at].has(seen)
@@ -63,7 +64,9 @@ pub fn report(fields: [Field], evidence: Evidence) -> Report {
 fn support_of(rows: [Row], whole: Region, observations: [Observation]) -> List<List<Observation>> {
   proved require whole.has_inputs() and lie_in(rows, whole) and tile(rows, whole)
   proved require every seen in observations { whole.covers(seen.input) }
+  proved require observations.all_distinct(seen => seen)
   claim result.size == rows.size
+  claim every each in result { each.all_distinct(seen => seen) }
   claim every at, row in rows {
     every seen: Observation {
       result[at].has(seen) == (observations.has(seen) and row.region.covers(seen.input))

@@ -110,11 +110,13 @@ pub fn sort_into(rows: [Row], whole: Region, inputs: [Input]) -> List<List<Size>
   proved require every input in inputs { whole.covers(input) }
   claim result.size == rows.size
   claim every place, row in rows { lists_those_in(result[place], inputs, row.region) }
+  claim every positions in result { positions.all_distinct(at => at) }
 
   places = locate(rows, whole, inputs)
   var by_row = rows.map(_ => List<Size>())
   for done, found in places {
     invariant by_row.size == rows.size
+    invariant every positions in by_row { positions.all_distinct(at => at) }
     invariant every place, row in rows {
       every at: Size {
         by_row[place].has(at) == (at < done and row.region.covers(inputs[at]))
