@@ -61,7 +61,6 @@ pub fn Evidence.observations(self) -> List<Observation> {
 
   var found = List<Observation>()
   for input, outcomes in @outcomes {
-    invariant found.all_distinct(seen => seen)
     invariant every seen: Observation {
       found.has(seen) == (@has_seen(seen.input, seen.outcome) and not _rest.has(seen.input))
     }

@@ -118,7 +118,6 @@ pub fn next_in_order(region: Region, take input: Input) -> Input? {
     }
   }
 
-  // It skips nothing.
   // It skips no input, and only returns none after the last.
   claim every other: Input {
     if region.covers(other)

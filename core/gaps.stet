@@ -199,6 +199,7 @@ fn sparsest_half(box: Region, inside: [Input]) -> (Size, Condition)? {
 
     values = inside.map(input => input[field])
     for half in halves(condition, values) {
+      // This one too. An importer has no saved proofs to fall back on.
       invariant every option in options { narrows(box, option.1, option.2) }
 
       fraction = F64(half.count()) / F64(condition.count())

@@ -174,7 +174,7 @@ pub fn Field.number(name: Str, low: Int, high: Int) -> Field {
   Field { name, values: :between(low, high) }
 }
 
-// One of a list of names, whose order only affects how they're shown.
+// One of a list of names. Any of them can be grouped together, whatever their order.
 pub fn Field.category(name: Str, take values: List<Text>) -> Field {
   Field { name, values: :one_of(values) }
 }

@@ -115,8 +115,6 @@ pub fn sort_into(rows: [Row], whole: Region, inputs: [Input]) -> List<List<Size>
   places = locate(rows, whole, inputs)
   var by_row = rows.map(_ => List<Size>())
   for done, found in places {
-    invariant by_row.size == rows.size
-    invariant every positions in by_row { positions.all_distinct(at => at) }
     invariant every place, row in rows {
       every at: Size {
         by_row[place].has(at) == (at < done and row.region.covers(inputs[at]))
@@ -224,21 +222,8 @@ fn Piece.new(rows: [Row], whole: Region) -> Piece {
   claim result.region == whole and result.fits(rows) and result.lists_its_rows(rows)
 
   members: List<Size> = List.filled_by(rows.size, at => at)
-  prove every input: Input {
-    members_covering(rows, members, input) == rows_covering(rows, input)
-  } by {
-    all_rows_are_counted(rows, members, input, rows.size)
-  }
 
   Piece { region: whole, members }
-}
-
-proof fn all_rows_are_counted(rows: [Row], members: [Size], input: [Value], done: Int) {
-  require 0 <= done <= rows.size and members.size == rows.size
-  require every at, member in members { member == at }
-  claim members_covering(rows, members[..done], input) == rows_covering(rows[..done], input)
-
-  if done > 0 { all_rows_are_counted(rows, members, input, done - 1) }
 }
 
 spec fn has_all_or_none(row: Region, region: Region) -> Bool {
