@@ -58,14 +58,17 @@ A table is plain data. `json.encode(report.table)` saves it, and `json.decode<un
 
 - **Fields** are whole numbers or categories. Use cents for money, day numbers for dates, and a category of two names for a flag. If the old code throws an error, record that as an outcome.
 - **A hidden dependency** shows when you record two different answers for one input. That input is listed in `conflicts`, and gets a row of its own that says `varies`. No input is proposed twice, so to look for one, run some again yourself.
-- **Batches** work: propose many, and answer them in any order, or never. Answering one at a time gets the most from a budget, since each step of a bisection needs the last.
-- **To resume** in another process, record the old observations as seeds.
+- **Batches** work: propose many, and answer them in any order, or never. Answering one at a time gets the most from a budget, since each step of a bisection needs the last. A threshold may be a little off if an input right beside it has no answer.
+- **To resume** in another process, record the old observations as seeds, and start with the budget that was left. The new study doesn't know of proposals that had no answer, and may make them again.
 
 ## What to expect
 
 Between its observations the table is a guess. A rule that covers very few inputs, such as one account number, is only likely to be found if a seed meets it. A threshold costs about one run for each halving of its range, and a grouping costs one for each name. Allow 50 to 100 runs for each row that you expect. A rule that compares two fields, or does arithmetic, comes out as many small rows. The table is usually short, but needn't be the shortest.
 
-With six fields and a short table, a study of 100,000 runs takes about 6 seconds. One of 10,000 runs on pure noise takes about 3.
+With six fields and a short table, a study of 100,000 runs takes about 10 seconds. One of 10,000 runs on pure noise takes about 5, and 500 runs on top of 20,000 seeds of noise take about 10.
+
+- Time grows with the square of the number of fields. With 100, a thousand runs take about 5 seconds.
+- Each row holds its own list of names, and `record` searches the field's list. A report of 900 rows that each have 5,000 names takes about 4 seconds and 600 MB.
 
 ## What's proved
 
@@ -76,13 +79,14 @@ Of any table, whether it came from a report, from JSON or from your own code:
 
 Of a study:
 
-- A report's table agrees with every recorded answer. For an input with several, it lists each of them.
+- A report's table agrees with every recorded answer. For an input with several, it lists just those.
 - A row with one outcome has an outcome that was seen for an input without a conflict. No row is `unknown` once there's such an input.
 - Every proposal fits the fields. None is made twice, or after its input has an answer, or beyond the budget.
 - `propose` returns none exactly when the budget is spent, or every input has been proposed or answered.
 - An input is reported as a conflict, and the table says that it varies, exactly if it gave different answers.
-- Every answer for an allowed input is kept, and a row's support has just the observations in that row.
+- Every answer for an allowed input is kept, and a row's support has just the observations in that row. No observation or conflict is listed twice.
 - A region that's reported as unexplored has some inputs, lies inside its row and holds no observation.
+- An input is in such a region if its row has no observations, or if it has a name that none of them has, or a number below or above all of theirs.
 - `Study.new` refuses just the fields that are empty or repeat a name, and `record` refuses just the inputs that they don't allow.
 
 Every call of the package ends, and none panics.
@@ -90,15 +94,15 @@ Every call of the package ends, and none panics.
 ### Where the proofs stop
 
 - They don't limit time or memory, and a program can still run out of memory. They rely on the claims of Stet's own libraries.
-- Three mistakes of your own are checked at run time, and panic: calling `as_number` or `as_category` on the other kind of value, building or editing a `Table` so that it would be refused as JSON, and editing a `Report` so that its parts don't fit its table.
-- `stet add` still counts 9 loops that may not end, since their proofs use the package's claims. A function of yours that calls the package can say `claim never panics` and `claim terminates`, but Stet doesn't accept `must not panic` or `must terminate` on its file. slow/importer.sh tries those two claims, and the example above, from a new project.
-- A table that's read back holds no observations. An edit that changes an outcome, or moves a threshold in both of its rows, isn't noticed.
+- Four mistakes of your own are checked at run time, and panic: passing a budget that isn't a `Size`, such as a negative one, calling `as_number` or `as_category` on the other kind of value, building or editing a `Table` so that it would be refused as JSON, and editing a `Report` so that it lacks one list of support for each row, or a gap or conflict has the wrong number of fields. Other edits of a `Report` aren't checked.
+- `stet add` still counts 10 loops that may not end, since their proofs use the package's claims. A function of yours that calls the package can say `claim never panics` and `claim terminates`, but Stet doesn't accept `must not panic` or `must terminate` on its file. slow/importer.sh tries those two claims, and the example above, from a new project.
+- A table that's read back holds no observations. An edit that changes an outcome, or moves a threshold in both of its rows, isn't noticed. Nor is a `varies` row that has several inputs, or fewer than two outcomes.
 
 ## What's only tested
 
-- That the right thresholds and groups are found, and the table is short. So it's only tested which of the seen outcomes an unobserved input gets. The tests recover hand-written rules and random tables.
-- That every row with an unobserved input has an unexplored region, and those regions' sizes and order.
-- That a report lists no observation or conflict twice, that a `varies` row lists nothing but its input's answers, and the order of rows and lists.
+- That the right thresholds and groups are found, and the table is short. So it's only tested which of the seen outcomes an unobserved input gets. The tests recover hand-written rules and random tables, also with many seeds, lost answers and outcomes that vary.
+- That a row has an unexplored region if its only unobserved inputs lie between its observations, and the regions' sizes and order.
+- That a `varies` row has a single input, and the order of rows and lists.
 - The text forms, the layout of the JSON, the reason that a refusal gives, and the times above.
 
 The tests also make random calls in any order, on fields that range from one value to every Int.
