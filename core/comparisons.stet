@@ -1,0 +1,85 @@
+// Sums, differences and ratios of two number fields, as a caller lists them.
+
+import ./formulas { Formula, Operation, Range }
+import ./space { Condition, Field }
+
+// `first` and `second` are the names of two number fields.
+pub data Comparison { name: Text, operation: Operation, first: Text, second: Text }
+
+pub fn Comparison.sum(name: Str, first: Str, second: Str) -> Comparison {
+  Comparison { name, operation: :sum, first, second }
+}
+
+// The first field minus the second.
+pub fn Comparison.difference(name: Str, first: Str, second: Str) -> Comparison {
+  Comparison { name, operation: :difference, first, second }
+}
+
+// The first field over the second, times the scale. Its conditions count half steps, so 86 is
+// exactly 43, and 87 is anything between 43 and 44.
+pub fn Comparison.ratio(name: Str, first: Str, second: Str, scale: Int) -> Comparison {
+  Comparison { name, operation: :ratio(scale), first, second }
+}
+
+// The whole range of its column, which a table's rows have to cover.
+pub fn Comparison.values(self, fields: [Field]) -> Condition fails BadComparison {
+  @formula(fields).values.condition()
+}
+
+pub type Fault =
+  | repeated_name
+  | missing_field(Text)
+  | category(Text)
+  | one_field_twice
+  | scale_below_one
+  | negative_field(Text)
+  | overflow
+
+pub data BadComparison { name: Text, fault: Fault }
+
+pub BadComparison is Shown {
+  fn text(self) -> Text {
+    reason: Text = match @fault {
+      :repeated_name => "has the name of a field or another comparison"
+      :missing_field(field) => "names {field}, which isn't a field"
+      :category(field) => "names {field}, which is a category"
+      :one_field_twice => "names one field twice"
+      :scale_below_one => "has a scale below 1"
+      :negative_field(field) => "is a ratio, but {field} can be negative"
+      :overflow => "could overflow"
+    }
+
+    "the comparison {@name} {reason}"
+  }
+}
+
+fn Comparison.refusal(self, take fault: Fault) -> BadComparison {
+  BadComparison { name: @name, fault }
+}
+
+fn Comparison.formula(self, fields: [Field]) -> Formula fails BadComparison {
+  (first, firsts) = @operand(@first, fields)
+  (second, seconds) = @operand(@second, fields)
+  if first == second { fail @refusal(:one_field_twice) }
+  if @operation is :ratio(scale) and scale < 1 { fail @refusal(:scale_below_one) }
+  Formula.new(@operation, first, firsts, second, seconds) else fail @refusal(:overflow)
+}
+
+// The position and the range of one of its fields.
+fn Comparison.operand(self, name: Str, fields: [Field]) -> (Size, Range) fails BadComparison {
+  at = fields.find_where(field => field.name == name) else fail @refusal(:missing_field(name))
+  range = Range.of_numbers(fields[at].values) else fail @refusal(:category(name))
+  if @operation is :ratio(_) and range.low < 0 { fail @refusal(:negative_field(name)) }
+  (at, range)
+}
+
+pub fn check(fields: [Field], comparisons: [Comparison]) fails BadComparison {
+  for at, comparison in comparisons {
+    if fields.any(field => field.name == comparison.name)
+        or comparisons[..at].any(earlier => earlier.name == comparison.name) {
+      fail comparison.refusal(:repeated_name)
+    }
+
+    _ = comparison.formula(fields)
+  }
+}

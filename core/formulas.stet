@@ -1,0 +1,90 @@
+// The arithmetic of a comparison. A ratio is counted in half steps, which keeps it a whole number
+// without rounding it: 2n is exactly n, and 2n + 1 is anything between n and n + 1.
+
+import ./space { Condition }
+
+// The numbers from low to high, including both.
+pub data Range { low: Int, high: Int } where low <= high
+
+// Returns none for names.
+pub fn Range.of_numbers(condition: Condition) -> Range? {
+  :between(low, high) = condition else return none
+  if low <= high { Range { low, high } } else { none }
+}
+
+pub fn Range.condition(self) -> Condition { :between(@low, @high) }
+
+pub fn Range.has(self, number: i128) -> Bool { @low <= number <= @high }
+
+pub type Operation = sum | difference | ratio(scale: Int)
+
+spec fn Operation.has_scale(self) -> Bool {
+  if self is :ratio(scale) { scale >= 1 } else { true }
+}
+
+// Returns none for dividing by 0.
+fn Operation.apply(self, a: Int, b: Int) -> i128? {
+  proved require @has_scale()
+
+  match self {
+    :sum => i128(a) + b
+    :difference => i128(a) - b
+    :ratio(_) if b <= 0 => none
+    :ratio(scale) => half_steps(i128(a) * scale, b)
+  }
+}
+
+fn half_steps(dividend: i128, divisor: Int) -> i128 {
+  proved require divisor > 0
+
+  2 * (dividend / divisor) + if dividend % divisor == 0 { 0 } else { 1 }
+}
+
+// The least and the most that it gives for these ranges, apart from dividing by 0.
+fn Operation.extremes(self, firsts: Range, seconds: Range) -> (i128, i128)? {
+  proved require @has_scale()
+
+  (for_least, for_most) = match self {
+    :sum => (seconds.low, seconds.high)
+    :difference => (seconds.high, seconds.low)
+    :ratio(_) => (seconds.high, max(seconds.low, 1))
+  }
+
+  (try @apply(firsts.low, for_least), try @apply(firsts.high, for_most))
+}
+
+fn Operation.may_divide_by_zero(self, seconds: Range) -> Bool {
+  self is :ratio(_) and seconds.low <= 0
+}
+
+// A comparison, with the positions of its fields and the range of its column.
+pub type Formula {
+  pub readonly operation: Operation,
+  pub readonly first: Size,
+  pub readonly second: Size,
+  pub readonly values: Range,
+}
+  claim @operation.has_scale()
+
+// Returns none if a value might not fit in an Int.
+pub fn Formula.new(
+  operation: Operation,
+  first: Size,
+  firsts: Range,
+  second: Size,
+  seconds: Range,
+) -> Formula? {
+  proved require operation.has_scale()
+
+  // Dividing by 0 gives the top of the column, which is half a step above any other ratio.
+  (least, most) = match operation.extremes(firsts, seconds) {
+    some((low, high)) if operation.may_divide_by_zero(seconds) => (low, high + 1)
+    some(ends) => ends
+    none => (i128(1), i128(1))
+  }
+
+  values = Range { low: try Int.of(least), high: try Int.of(most) }
+  Formula { operation, first, second, values }
+}
+
+pub fn Formula.value(self, a: Int, b: Int) -> i128 { @operation.apply(a, b) else @values.high }
