@@ -6,7 +6,9 @@ pub module
 must not panic
 must terminate
 
+import ./core/comparisons as comparing
 import ./core/evidence { Evidence }
+import ./core/formulas
 import ./core/gaps
 import ./core/planning { Planner }
 import ./core/reports
@@ -20,6 +22,10 @@ pub type Condition = space.Condition
 pub type Region = space.Region
 pub type BadField = space.BadField
 pub type BadInput = space.BadInput
+pub type Comparison = comparing.Comparison
+pub type Operation = formulas.Operation
+pub type BadComparison = comparing.BadComparison
+pub type Fault = comparing.Fault
 pub type Observation = evidence.Observation
 pub type Conflict = evidence.Conflict
 pub type Decision = tables.Decision

@@ -1,6 +1,7 @@
 // Sums, differences and ratios of two number fields, as a caller lists them.
 
 import ./formulas { Formula, Operation, Range }
+import ./layouts { Layout }
 import ./space { Condition, Field }
 
 // `first` and `second` are the names of two number fields.
@@ -82,4 +83,32 @@ pub fn check(fields: [Field], comparisons: [Comparison]) fails BadComparison {
 
     _ = comparison.formula(fields)
   }
+}
+
+pub fn are_valid(fields: [Field], comparisons: [Comparison]) -> Bool {
+  check(fields, comparisons) catch _ { return false }
+  true
+}
+
+pub fn formulas_of(fields: [Field], comparisons: [Comparison]) -> List<Formula> {
+  proved require are_valid(fields, comparisons)
+
+  comparisons.map(comparison => comparison.formula(fields) catch _ { never })
+}
+
+pub fn layout(fields: [Field], comparisons: [Comparison]) -> Layout {
+  proved require space.are_valid(fields) and are_valid(fields, comparisons)
+
+  Layout.new(space.whole(fields), formulas_of(fields, comparisons))
+}
+
+// The fields, and then each comparison as if it were a field of its own.
+pub fn columns(fields: [Field], comparisons: [Comparison]) -> List<Field> {
+  proved require are_valid(fields, comparisons)
+
+  found = formulas_of(fields, comparisons)
+  fields + List.filled_by(found.size, at => Field {
+    name: comparisons[at].name,
+    values: found[at].values.condition(),
+  })
 }

@@ -1,7 +1,7 @@
 // The arithmetic of a comparison. A ratio is counted in half steps, which keeps it a whole number
 // without rounding it: 2n is exactly n, and 2n + 1 is anything between n and n + 1.
 
-import ./space { Condition }
+import ./space { Condition, Region, Value }
 
 // The numbers from low to high, including both.
 pub data Range { low: Int, high: Int } where low <= high
@@ -88,3 +88,29 @@ pub fn Formula.new(
 }
 
 pub fn Formula.value(self, a: Int, b: Int) -> i128 { @operation.apply(a, b) else @values.high }
+
+// The input has numbers for its two fields, and their value is in its column.
+pub spec fn Formula.takes(self, input: [Value]) -> Bool {
+  input.get(@first) is some(:number(a))
+    and input.get(@second) is some(:number(b))
+    and @values.has(@value(a, b))
+}
+
+pub spec fn Formula.suits(self, inputs: Region) -> Bool {
+  inputs.conditions.get(@first) is some(:between(a_low, a_high))
+    and inputs.conditions.get(@second) is some(:between(b_low, b_high))
+    and every a: Int, b: Int {
+      if a_low <= a <= a_high and b_low <= b <= b_high { @values.has(@value(a, b)) }
+    }
+}
+
+// Its value for the input. No column allows what it gives for an input that it doesn't take.
+pub spec fn Formula.cell(self, input: [Value]) -> Value {
+  if @takes(input) { :number(@value_for(input)) } else { :category("") }
+}
+
+pub fn Formula.value_for(self, input: [Value]) -> Int {
+  proved require @takes(input)
+
+  Int(@value(input[@first].as_number(), input[@second].as_number()))
+}

@@ -15,7 +15,7 @@ pub data Report {
   conflicts: List<Conflict>,
 }
   where support.size == table.rows.size,
-    unexplored.all(gap => gap.region.conditions.size == table.fields.size),
+    unexplored.all(gap => gap.region.conditions.size == table.fields.size + table.comparisons.size),
     conflicts.all(conflict => conflict.input.size == table.fields.size)
 
 pub Report is Shown {

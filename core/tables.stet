@@ -1,6 +1,8 @@
 // The rule table, as plain data.
 
 import json { Json }
+import ./comparisons as comparing { Comparison }
+import ./layouts
 import ./showing
 import ./space { Field, Input, Region, Value }
 import ./tiling
@@ -38,29 +40,54 @@ pub spec fn never_vary(rows: [Row]) -> Bool {
   every row in rows { row.decision is not :varies(_) }
 }
 
-// These rules are tested on a table that's read or built by hand.
-pub data Table { fields: List<Field>, rows: List<Row> }
-  where every row in rows { row.region.conditions.size == fields.size },
-    "each row needs one condition for each field",
+// Each row has a condition for each field, and then for each comparison. These rules are tested on
+// a table that's read or built by hand.
+pub data Table { fields: List<Field>, rows: List<Row>, comparisons: List<Comparison> = [] }
+  where every row in rows { row.region.conditions.size == fields.size + comparisons.size },
+    "each row needs one condition for each field and comparison",
     space.are_valid(fields), "each field needs some values, and no name may be repeated",
-    tiling.all_fit(rows, fields),
+    comparing.are_valid(fields, comparisons), "each comparison must be one that a study accepts",
+    tiling.all_fit(rows, comparing.columns(fields, comparisons)),
     "each condition needs some values, and only ones that its field allows",
-    tiling.is_exact(rows, fields), "each input that the fields allow must be in exactly one row"
+    tiling.is_exact(rows, comparing.columns(fields, comparisons)),
+    "each input that the fields allow must be in exactly one row"
 
-pub Table is Json
+pub Table is Json { omits_defaults = true }
 
 pub Table is Shown {
   fn text(self) -> Text { showing.table_text(self) }
 }
 
+pub spec fn Table.allows(self, input: [Value]) -> Bool { space.whole(@fields).covers(input) }
+
+// Whether the fields allow the input, and it meets the conditions of a row or a gap.
+pub spec fn Table.puts_in(self, input: [Value], region: Region) -> Bool {
+  @allows(input)
+    and region.covers(layouts.point_of(comparing.formulas_of(@fields, @comparisons), input))
+}
+
+// The input followed by the values of its comparisons, which is what `Region.has` takes. Returns
+// none for an input that the fields don't allow.
+pub fn Table.with_comparisons(self, input: [Value]) -> Input? {
+  claim (result is not none) == @allows(input)
+
+  space.check_input(@fields, input) catch _ { return none }
+  layouts.point(comparing.formulas_of(@fields, @comparisons), input)
+}
+
 // Returns none for an input that the fields don't allow.
 pub fn Table.decide(self, input: [Value]) -> Decision? {
-  claim (result is not none) == space.whole(@fields).covers(input)
+  claim (result is not none) == @allows(input)
 
   // The order of the rows can't change a decision.
   claim every row in @rows {
-    if row.region.covers(input) { result == row.decision }
+    if @puts_in(input, row.region) { result == row.decision }
   }
 
-  (try @rows.first_where(row => row.region.has(input))).decision
+  if @comparisons.is_empty() { return @decision_at(input) }
+  @decision_at(try @with_comparisons(input))
+}
+
+fn Table.decision_at(self, point: [Value]) -> Decision? {
+  (try @rows.first_where(row => row.region.has(point))).decision
 }

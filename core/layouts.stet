@@ -1,0 +1,46 @@
+// A table has a column for each field, and then one for each comparison. A *point* is an input
+// followed by the values of its comparisons, and that's what a row's region has or lacks.
+
+import ./formulas { Formula }
+import ./space { Input, Region, Value }
+
+pub type Layout {
+  pub readonly inputs: Region,  // Just the fields.
+  pub readonly formulas: List<Formula>,
+  pub readonly whole: Region,  // All the columns, as if each comparison were a field of its own.
+}
+  claim @inputs.has_inputs() and @whole.has_inputs()
+  claim @whole.conditions == @inputs.conditions + @formulas.map(each => each.values.condition())
+  claim every formula in @formulas { formula.suits(@inputs) }
+
+pub fn Layout.new(take inputs: Region, take listed: List<Formula>) -> Layout {
+  proved require inputs.has_inputs() and every formula in listed { formula.suits(inputs) }
+
+  conditions = inputs.conditions + listed.map(each => each.values.condition())
+  Layout { inputs, formulas: listed, whole: Region { conditions } }
+}
+
+pub fn Layout.field_count(self) -> Size { @inputs.conditions.size }
+
+pub spec fn point_of(listed: [Formula], input: [Value]) -> [Value] {
+  input + listed.map(formula => formula.cell(input))
+}
+
+// The fields allow the input, and its point is in the region.
+pub spec fn Layout.puts_in(self, input: [Value], region: Region) -> Bool {
+  @inputs.covers(input) and region.covers(point_of(@formulas, input))
+}
+
+pub fn point(listed: [Formula], input: [Value]) -> Input {
+  proved require every formula in listed { formula.takes(input) }
+  claim result == point_of(listed, input)
+
+  input + listed.map(formula => Value.number(formula.value_for(input)))
+}
+
+pub fn Layout.point(self, input: [Value]) -> Input {
+  proved require @inputs.covers(input)
+  claim result == point_of(@formulas, input) and @whole.covers(result)
+
+  point(@formulas, input)
+}
