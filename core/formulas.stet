@@ -12,9 +12,36 @@ pub fn Range.of_numbers(condition: Condition) -> Range? {
   if low <= high { Range { low, high } } else { none }
 }
 
+pub fn Range.only(number: Int) -> Range { Range { low: number, high: number } }
+
 pub fn Range.condition(self) -> Condition { :between(@low, @high) }
 
 pub fn Range.has(self, number: i128) -> Bool { @low <= number <= @high }
+
+pub fn Range.count(self) -> i128 { i128(@high) - @low + 1 }
+
+pub spec fn Range.is_part_of(self, outer: Range) -> Bool { outer.low <= @low and @high <= outer.high }
+
+// Its numbers from least to most, or none if it has no such number.
+pub fn Range.within(self, least: i128, most: i128) -> Range? {
+  claim if result is some(part) { part.is_part_of(self) }
+
+  (low, high) = (max(least, i128(@low)), min(most, i128(@high)))
+  if low <= high { Range { low: Int(low), high: Int(high) } } else { none }
+}
+
+// Divides it evenly, into no more than this many parts.
+pub fn Range.stretches(self, parts: u16) -> List<Range> {
+  claim every stretch in result { stretch.is_part_of(self) }
+
+  var found = List<Range>()
+  for at in 0..Int(parts) {
+    (from, to) = (@count() * at / parts, @count() * (at + 1) / parts)
+    if @within(@low + from, @low + to - 1) is some(stretch) { found.push(stretch) }
+  }
+
+  found
+}
 
 pub type Operation = sum | difference | ratio(scale: Int)
 
@@ -88,6 +115,61 @@ pub fn Formula.new(
 }
 
 pub fn Formula.value(self, a: Int, b: Int) -> i128 { @operation.apply(a, b) else @values.high }
+
+pub fn Formula.reads(self, field: Size) -> Bool { field == @first or field == @second }
+
+// The least and the most that it gives for these ranges of its fields.
+pub fn Formula.reach(self, firsts: Range, seconds: Range) -> (i128, i128) {
+  top = i128(@values.high)
+  (least, most) = @operation.extremes(firsts, seconds) else (top, top)
+  (least, if @operation.may_divide_by_zero(seconds) { top } else { most })
+}
+
+// Drops numbers from the ends of its fields' ranges if they can't give a wanted value. Returns none
+// if it finds that no numbers can.
+pub fn Formula.narrow(self, firsts: Range, seconds: Range, wanted: Range) -> (Range, Range)? {
+  claim if result is some((a, b)) { a.is_part_of(firsts) and b.is_part_of(seconds) }
+
+  (least, most) = @reach(firsts, seconds)
+  values = try wanted.within(least, most)
+  (low, high) = (i128(values.low), i128(values.high))
+  match @operation {
+    :sum => (
+      try firsts.within(low - seconds.high, high - seconds.low),
+      try seconds.within(low - firsts.high, high - firsts.low),
+    )
+    :difference => (
+      try firsts.within(low + seconds.low, high + seconds.high),
+      try seconds.within(firsts.low - high, firsts.high - low),
+    )
+    :ratio(scale) => {
+      (a, b) = try ratio_at_least(values.low, scale, firsts, seconds)
+      if high == most { (a, b) } else { ratio_at_most(values.high, scale, a, b) }
+    }
+  }
+}
+
+// Narrows to `a * scale >= n * b`, or `>` if the limit is an odd number of half steps, or `b == 0`.
+fn ratio_at_least(limit: Int, scale: Int, a: Range, b: Range) -> (Range, Range)? {
+  proved require scale >= 1
+  claim if result is some((x, y)) { x.is_part_of(a) and y.is_part_of(b) }
+
+  (n, excess) = (i128(limit / 2), limit % 2)
+  least_a = if b.low > 0 { (n * b.low + excess + scale - 1) / scale } else { 0 }
+  most_b = if n > 0 { max((i128(a.high) * scale - excess) / n, 0) } else { i128(b.high) }
+  (try a.within(least_a, a.high), try b.within(b.low, most_b))
+}
+
+// Narrows to `a * scale <= n * b`, or `<` if the limit is an odd number of half steps, and `b > 0`.
+fn ratio_at_most(limit: Int, scale: Int, a: Range, b: Range) -> (Range, Range)? {
+  proved require scale >= 1
+  claim if result is some((x, y)) { x.is_part_of(a) and y.is_part_of(b) }
+
+  (n, shortfall) = (i128(limit / 2) + limit % 2, limit % 2)
+  most_a = (n * b.high - shortfall).floor_div(scale)
+  least_b = if n > 0 { max((i128(a.low) * scale + shortfall + n - 1) / n, 1) } else { 1 }
+  (try a.within(a.low, most_a), try b.within(least_b, b.high))
+}
 
 // The input has numbers for its two fields, and their value is in its column.
 pub spec fn Formula.takes(self, input: [Value]) -> Bool {

@@ -147,13 +147,13 @@ internal fn Region.start(self, field: Size, whole: Region) -> Int {
   whole.conditions[field].position(@conditions[field].first())
 }
 
-// The fraction of a larger region's inputs that are in this one.
+// The fraction of a larger region's inputs that are in this one, going by that region's fields.
 internal fn Region.share_of(self, whole: Region) -> F64 {
-  proved require @conditions.size == whole.conditions.size
+  proved require @conditions.size >= whole.conditions.size
 
   var share = 1.0
-  for field, condition in @conditions {
-    share *= F64(condition.count()) / F64(whole.conditions[field].count())
+  for field, condition in whole.conditions {
+    share *= F64(@conditions[field].count()) / F64(condition.count())
   }
 
   share

@@ -1,0 +1,154 @@
+// The real inputs of a region that has conditions on comparisons. They don't form a box, so this
+// narrows the fields' ranges by each condition in turn, and fixes one field at a time.
+
+import random { Rng }
+import ./exploring
+import ./formulas { Formula, Range }
+import ./layouts { Layout }
+import ./space { Condition, Region }
+
+// A condition on a comparison.
+pub data Bound { formula: Formula, values: Range }
+
+// Each field's range. No bound reads a category's.
+type Ranges = List<Range>
+
+spec fn Bound.fits(self, fields: Int) -> Bool {
+  @formula.first < fields and @formula.second < fields
+}
+
+spec fn all_fit(bounds: [Bound], fields: Int) -> Bool {
+  every bound in bounds { bound.fits(fields) }
+}
+
+// Whether it could rule out some input in these ranges.
+fn Bound.cuts(self, ranges: [Range]) -> Bool {
+  proved require @fits(ranges.size)
+
+  (least, most) = @formula.reach(ranges[@formula.first], ranges[@formula.second])
+  not (@values.has(least) and @values.has(most))
+}
+
+pub type Zone { ranges: Ranges, bounds: List<Bound> }
+  claim all_fit(@bounds, @ranges.size)
+
+pub fn Zone.new(layout: Layout, region: Region) -> Zone {
+  proved require region.is_part_of(layout.whole)
+
+  fields = layout.field_count()
+  ranges = region.conditions[..fields].map(each => Range.of_numbers(each) else Range.only(0))
+  var bounds = List<Bound>()
+  for at, formula in layout.formulas {
+    bound = Bound { formula, values: Range.of_numbers(region.conditions[fields + at]) else never }
+    if bound.cuts(ranges) { bounds.push(bound) }
+  }
+
+  Zone { ranges, bounds }
+}
+
+// Two bounds can go on narrowing each other a step at a time, so it stops after this many passes.
+const narrowing_passes = 32
+
+// Returns none if it finds that no input in the ranges meets the bounds.
+fn narrowed(take start: Ranges, bounds: [Bound]) -> Ranges? {
+  proved require all_fit(bounds, start.size)
+
+  var ranges = start
+  for _ in 0..narrowing_passes {
+    var has_changed = false
+    for bound in bounds {
+      (first, second) = (bound.formula.first, bound.formula.second)
+      (firsts, seconds) = try bound.formula.narrow(ranges[first], ranges[second], bound.values)
+      if firsts != ranges[first] or seconds != ranges[second] { has_changed = true }
+      ranges[first] = firsts
+      ranges[second] = seconds
+    }
+
+    if not has_changed { break }
+  }
+
+  ranges
+}
+
+fn narrowed_to(ranges: [Range], field: Size, range: Range, bounds: [Bound]) -> Ranges? {
+  proved require all_fit(bounds, ranges.size) and field < ranges.size
+
+  var changed = copy ranges
+  changed[field] = range
+  narrowed(changed, bounds)
+}
+
+// A size that's only compared with others needs fewer probes than one that's reported.
+pub table Precision | probes: u16 {
+  rough             | 16
+  fine              | 256
+}
+
+// The fraction of all real inputs that are in the region.
+pub fn share_of(region: Region, layout: Layout, precision: Precision) -> F64 {
+  proved require region.is_part_of(layout.whole)
+
+  region.share_of(layout.inputs) * Zone.new(layout, region).fill(precision)
+}
+
+// The fraction of the inputs in its fields' ranges that meet its bounds.
+fn Zone.fill(self, precision: Precision) -> F64 {
+  if @bounds.is_empty() { return 1.0 }
+
+  // A slice stands for as many others like it as its weight says.
+  var slices: List<(Ranges, F64)> = [(narrowed(@ranges, @bounds) else return 0.0, 1.0)]
+  var rng = random.new(0)
+
+  // The last field of a bound needs no probes, so it should be the widest.
+  for field in @bound_fields().sorted_by(field => @ranges[field].count()) {
+    probes = u16(max(precision.probes / max(slices.size, 1), 1))
+    slices = slices.flat_map(((ranges, weight)) => @sliced(ranges, weight, field, probes, edit rng))
+  }
+
+  slices.sum(((ranges, weight)) => {
+    var share = weight
+    for field, range in ranges { share *= F64(range.count()) / F64(@ranges[field].count()) }
+    share
+  })
+}
+
+// The same, among the inputs that also meet this condition.
+pub fn Zone.fill_where(self, field: Size, condition: Condition, precision: Precision) -> F64 {
+  proved require field < @ranges.size
+
+  if @bounds.is_empty() { return 1.0 }
+  var part = copy self
+  if Range.of_numbers(condition) is some(range) { part.ranges[field] = range }
+  part.fill(precision)
+}
+
+fn Zone.bound_fields(self) -> List<Size> {
+  var fields = List<Size>()
+  for bound in @bounds {
+    fields.push_unique(bound.formula.first)
+    fields.push_unique(bound.formula.second)
+  }
+
+  fields
+}
+
+// Divides a field's range into stretches, and lets one number stand for each.
+fn Zone.sliced(
+  self,
+  ranges: Ranges,
+  weight: F64,
+  field: Size,
+  probes: u16,
+  edit rng: Rng,
+) -> List<(Ranges, F64)> {
+  proved require ranges.size == @ranges.size and field < ranges.size
+
+  if not @bounds.any(bound => bound.formula.reads(field) and bound.cuts(ranges)) {
+    return [(ranges, weight)]
+  }
+
+  ranges[field].stretches(probes).filter_map(stretch => {
+    number = exploring.random_number(stretch.low, stretch.high, edit rng)
+    (try narrowed_to(ranges, field, Range.only(number), @bounds), weight * F64(stretch.count()))
+  })
+}
