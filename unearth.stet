@@ -10,6 +10,7 @@ import ./core/comparisons as comparing
 import ./core/evidence { Evidence }
 import ./core/formulas
 import ./core/gaps
+import ./core/layouts { Layout }
 import ./core/planning { Planner }
 import ./core/reports
 import ./core/space
@@ -38,12 +39,15 @@ pub type Report = reports.Report
 // One attempt to recover a table. It never calls the old code itself.
 pub type Study {
   pub readonly fields: List<Field>,
+  pub readonly comparisons: List<Comparison>,
   pub readonly budget: Size,
+  layout: Layout,
   evidence: Evidence,
   planner: Planner,
 }
   claim @evidence.proposed.size <= @budget
-  claim space.are_valid(@fields)
+  claim space.are_valid(@fields) and comparing.are_valid(@fields, @comparisons)
+  claim @layout == comparing.layout(@fields, @comparisons)
   claim @planner.whole == space.whole(@fields) and @planner.has_skipped_nothing(@evidence)
   claim every input, _ in @evidence.outcomes { @allows(input) }
 
@@ -80,7 +84,7 @@ pub fn Study.new(take fields: List<Field>, budget: Size, random_seed: u64 = 0) -
       and every field in old fields { field.values.has_values() and field.values.has_no_repeats() })
 
   claim if succeeds {
-    result.budget_left() == budget and result.fields == old fields
+    result.budget_left() == budget and result.fields == old fields and result.comparisons == []
   }
 
   claim if succeeds {
@@ -90,8 +94,47 @@ pub fn Study.new(take fields: List<Field>, budget: Size, random_seed: u64 = 0) -
   }
 
   space.check_fields(fields)
+  Study.checked(fields, [], budget, random_seed)
+}
+
+// The same as `new`, with comparisons that the old code may be making. Each is a column of the
+// table, after the fields.
+pub fn Study.with_comparisons(
+  take fields: List<Field>,
+  take comparisons: List<Comparison>,
+  budget: Size,
+  random_seed: u64 = 0,
+) -> Study fails BadField | BadComparison {
+  claim succeeds
+    == (space.are_valid(old fields) and comparing.are_valid(old fields, old comparisons))
+  claim if succeeds {
+    result.budget_left() == budget
+      and result.fields == old fields
+      and result.comparisons == old comparisons
+  }
+
+  claim if succeeds {
+    every input: Input, outcome: Text {
+      not result.has_seen(input, outcome) and not result.has_proposed(input)
+    }
+  }
+
+  space.check_fields(fields)
+  comparing.check(fields, comparisons)
+  Study.checked(fields, comparisons, budget, random_seed)
+}
+
+fn Study.checked(
+  take fields: List<Field>,
+  take comparisons: List<Comparison>,
+  budget: Size,
+  random_seed: u64,
+) -> Study {
+  proved require space.are_valid(fields) and comparing.are_valid(fields, comparisons)
+
+  layout = comparing.layout(fields, comparisons)
   planner = Planner.new(space.whole(fields), random_seed)
-  Study { fields, budget, evidence: Evidence.new(), planner }
+  Study { fields, comparisons, budget, layout, evidence: Evidence.new(), planner }
 }
 
 // Returns an input to run, which has never been proposed or recorded. Returns none when the budget
@@ -110,7 +153,8 @@ pub fn Study.propose(edit self) -> Input? {
   claim (result is none) == ((old self).budget_left() == 0 or (old self).has_tried_all())
 
   claim @budget_left() == (old self).budget_left() - if result is none { 0 } else { 1 }
-  claim @fields == old @fields and identical(@evidence.outcomes, old @evidence.outcomes)
+  claim @fields == old @fields and @comparisons == old @comparisons
+  claim identical(@evidence.outcomes, old @evidence.outcomes)
 
   if @budget_left() == 0 { return none }
   input = try @planner.next(@evidence)
@@ -131,6 +175,7 @@ pub fn Study.record(edit self, input: [Value], outcome: Str) fails BadInput {
   }
 
   claim @fields == old @fields
+    and @comparisons == old @comparisons
     and @budget == old @budget
     and identical(@evidence.proposed, old @evidence.proposed)
 
@@ -169,7 +214,7 @@ pub fn Study.report(self) -> Report {
 
   // Rows never overlap, and leave nothing out.
   claim every input: Input {
-    rows.count(row => row.region.covers(input)) == if @allows(input) { 1 } else { 0 }
+    rows.count(row => result.table.puts_in(input, row.region)) == if @allows(input) { 1 } else { 0 }
   }
 
   // The table agrees with every observation.
@@ -204,12 +249,13 @@ pub fn Study.report(self) -> Report {
     }
   }
 
-  claim result.conflicts == @conflicts() and result.table.fields == @fields
+  claim result.conflicts == @conflicts()
+  claim result.table.fields == @fields and result.table.comparisons == @comparisons
 
   claim every at, row in rows {
     every seen: Observation {
       result.support[at].has(seen)
-        == (@has_seen(seen.input, seen.outcome) and row.region.covers(seen.input))
+        == (@has_seen(seen.input, seen.outcome) and result.table.puts_in(seen.input, row.region))
     }
   }
 
@@ -218,7 +264,7 @@ pub fn Study.report(self) -> Report {
 
   claim every gap in result.unexplored {
     every input: Input, outcome: Text {
-      if @has_seen(input, outcome) { not gap.region.covers(input) }
+      if @has_seen(input, outcome) { not result.table.puts_in(input, gap.region) }
     }
   }
 
@@ -228,8 +274,13 @@ pub fn Study.report(self) -> Report {
 
   // The table never reaches past a row's observations without saying so.
   claim every at, row in rows {
-    gaps.cover_the_outskirts(result.unexplored, row.region, result.support[at])
+    gaps.cover_the_outskirts(
+      result.unexplored,
+      @layout,
+      row.region,
+      reports.points_of(@layout, result.support[at]),
+    )
   }
 
-  reports.report(@fields, @evidence)
+  reports.report(@fields, @comparisons, @layout, @evidence)
 }

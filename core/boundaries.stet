@@ -3,6 +3,7 @@
 
 import ./cuts { Cut }
 import ./evidence { Evidence }
+import ./layouts { Layout }
 import ./samples {
   Sample, are_all_in, are_consistent, are_names, are_numbers, is_uniform, share_an_outcome,
   value_of,
@@ -46,15 +47,22 @@ pub spec fn Boundary.is_among(self, samples: [Sample], members: [Size]) -> Bool 
   @is_valid(samples) and every member in @members { members.has(member) }
 }
 
-pub fn find_all(whole: Region, samples: [Sample]) -> List<Boundary> {
-  proved require are_consistent(samples) and are_all_in(samples, whole)
+pub fn find_all(layout: Layout, samples: [Sample]) -> List<Boundary> {
+  proved require are_consistent(samples) and are_all_in(samples, layout.whole)
   claim every boundary in result { boundary.is_valid(samples) }
 
   var found = List<Boundary>()
-  for field, condition in whole.conditions {
-    for _, line in lines_along(field, samples) {
-      prove is_line(samples, line, field)
-        and (condition is :between(_, _) or are_names(samples, line, field))
+  for field, condition in layout.inputs.conditions {
+    // The comparisons change along with a number, but not with a name.
+    columns = if condition is :one_of(_) {
+      layout.whole.conditions.size
+    } else {
+      layout.field_count()
+    }
+
+    for _, line in lines_along(field, columns, samples) {
+      prove condition is :between(_, _)
+        or (is_line(samples, line, field) and are_names(samples, line, field))
       if is_uniform(samples, line) { continue }
       match condition {
         :between(_, _) => found.append(thresholds(field, line, samples))
@@ -66,21 +74,28 @@ pub fn find_all(whole: Region, samples: [Sample]) -> List<Boundary> {
   found
 }
 
-// Groups the samples by their values in the other fields.
-fn lines_along(field: Size, samples: [Sample]) -> Map<Input, List<Size>> {
-  proved require are_consistent(samples) and every sample in samples { field < sample.input.size }
-  claim every _, line in result { is_line(samples, line, field) }
+// Groups the samples by their other values in this many columns.
+fn lines_along(field: Size, columns: Size, samples: [Sample]) -> Map<Input, List<Size>> {
+  proved require are_consistent(samples) and field < columns
+  proved require every sample in samples { columns <= sample.input.size }
+  claim every _, line in result {
+    every member in line { member < samples.size }
+  }
+
+  claim if (every sample in samples { columns == sample.input.size }) {
+    every _, line in result { is_line(samples, line, field) }
+  }
 
   var lines = Map<Input, List<Size>>()
   for at, sample in samples {
     invariant every others, line in lines {
       every member in line {
         member < samples.size
-          and others == samples[member].input[..field] + samples[member].input[field + 1..]
+          and others == samples[member].input[..field] + samples[member].input[field + 1..columns]
       }
     }
 
-    lines.get_or_insert(sample.input[..field] + sample.input[field + 1..], []).push(at)
+    lines.get_or_insert(sample.input[..field] + sample.input[field + 1..columns], []).push(at)
   }
 
   lines
@@ -118,13 +133,20 @@ pub fn Boundary.beside(self, cut: Cut, passes: Bool, samples: [Sample]) -> Bound
 // Whether the boundary shows all that it can. While some of a category's names have yet to be
 // tried, cutting along it would part names that behave alike. It doesn't wait for a name that was
 // tried, since that may never get one answer.
-pub fn Boundary.is_complete(self, region: Region, samples: [Sample], evidence: Evidence) -> Bool {
+pub fn Boundary.is_complete(
+  self,
+  region: Region,
+  layout: Layout,
+  samples: [Sample],
+  evidence: Evidence,
+) -> Bool {
   proved require @field < region.conditions.size and @is_valid(samples)
+  proved require region.is_part_of(layout.whole) and are_all_in(samples, layout.whole)
 
   :one_of(names) = region.conditions[@field] else return true
   if @members.size == names.size { return true }
 
-  var input = copy samples[@members[0]].input
+  var input = copy samples[@members[0]].input[..layout.field_count()]
   for name in names {
     input[@field] = :category(name)
     if evidence.is_untried(input) { return false }

@@ -85,17 +85,18 @@ pub fn Cut.divide(self, region: Region) -> (Region, Region) {
   (region.replacing(@field, passing), region.replacing(@field, rest))
 }
 
-// Returns a cut right next to an input in the region, or none if the region has no other input.
+// Returns a cut right next to an input in the region, or none if the region has no other input. The
+// region may have further columns, for comparisons, and those aren't cut.
 pub fn beside(input: [Value], region: Region) -> Cut? {
-  proved require region.covers(input)
-  claim if result is some(cut) { cut.splits(region) }
+  proved require region.begins_with(input)
+  claim if result is some(cut) { cut.splits(region) and cut.field < input.size }
   claim if result is none {
     every other: Input {
-      if region.covers(other) { other == input }
+      if other.size == input.size and region.begins_with(other) { other == input }
     }
   }
 
-  for field, condition in region.conditions {
+  for field, condition in region.conditions[..input.size] {
     match condition {
       :between(low, high) => {
         number = input[field].as_number()

@@ -2,30 +2,33 @@
 
 import ./evidence { Evidence }
 import ./isolating
+import ./layouts { Layout }
 import ./merging
 import ./parts { Part }
 import ./samples { Sample, undisputed }
-import ./space { Input, Region }
+import ./space { Input, Region, Value }
 import ./tables { Decision, Row, lie_in, never_vary, only_decide, tile }
 
-pub spec fn agree(rows: [Row], evidence: Evidence) -> Bool {
+pub spec fn agree(rows: [Row], layout: Layout, evidence: Evidence) -> Bool {
   every input, outcomes in evidence.outcomes {
     only_decide(
       rows,
-      input,
+      layout.point_of(input),
       if outcomes.size == 1 { :always(outcomes[0]) } else { :varies(outcomes) },
     )
   }
 }
 
-pub spec fn vary_at(rows: [Row], input: Input) -> Bool {
-  any row in rows { row.region.covers(input) and row.decision is :varies(_) }
+pub spec fn vary_at(rows: [Row], point: [Value]) -> Bool {
+  any row in rows { row.region.covers(point) and row.decision is :varies(_) }
 }
 
 // A row only says that the outcome varies if each of its inputs has had several.
-pub spec fn vary_with_cause(rows: [Row], evidence: Evidence) -> Bool {
+pub spec fn vary_with_cause(rows: [Row], layout: Layout, evidence: Evidence) -> Bool {
   every input: Input {
-    if vary_at(rows, input) { evidence.outcomes.get(input) is some(seen) and seen.size > 1 }
+    if layout.inputs.covers(input) and vary_at(rows, layout.point_of(input)) {
+      evidence.outcomes.get(input) is some(seen) and seen.size > 1
+    }
   }
 }
 
@@ -42,25 +45,28 @@ pub spec fn are_grounded(rows: [Row], evidence: Evidence) -> Bool {
   every row in rows { is_grounded(row.decision, evidence) }
 }
 
-pub fn fit(whole: Region, evidence: Evidence) -> List<Row> {
-  proved require whole.has_inputs() and evidence.is_all_in(whole)
-  claim tile(result, whole) and agree(result, evidence) and vary_with_cause(result, evidence)
-  claim are_grounded(result, evidence) and lie_in(result, whole)
+pub fn fit(layout: Layout, evidence: Evidence) -> List<Row> {
+  proved require evidence.is_all_in(layout.inputs)
+  claim tile(result, layout.whole) and lie_in(result, layout.whole)
+  claim agree(result, layout, evidence) and vary_with_cause(result, layout, evidence)
+  claim are_grounded(result, evidence)
 
-  rows = merging.merge(whole, undisputed_rows(whole, evidence))
-  in_reading_order(isolating.isolate_conflicts(rows, whole, evidence), whole)
+  rows = merging.merge(layout.whole, undisputed_rows(layout, evidence))
+  in_reading_order(isolating.isolate_conflicts(rows, layout, evidence), layout.whole)
 }
 
-fn undisputed_rows(whole: Region, evidence: Evidence) -> List<Row> {
-  proved require whole.has_inputs() and evidence.is_all_in(whole)
-  claim lie_in(result, whole)
-  claim tile(result, whole) and never_vary(result) and are_grounded(result, evidence)
+fn undisputed_rows(layout: Layout, evidence: Evidence) -> List<Row> {
+  proved require evidence.is_all_in(layout.inputs)
+  claim lie_in(result, layout.whole)
+  claim tile(result, layout.whole) and never_vary(result) and are_grounded(result, evidence)
   claim every input, outcomes in evidence.outcomes {
-    if outcomes.size == 1 { only_decide(result, input, :always(outcomes[0])) }
+    if outcomes.size == 1 {
+      only_decide(result, layout.point_of(input), :always(outcomes[0]))
+    }
   }
 
-  known = undisputed(evidence)
-  parts.partition(whole, known, evidence, :guess).map(part => row_of(part, known))
+  known = undisputed(layout, evidence)
+  parts.partition(layout, known, evidence, :guess).map(part => row_of(part, known))
 }
 
 // Sorts by where the first field's values start, and then by the second's, and so on.

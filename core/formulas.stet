@@ -20,7 +20,9 @@ pub fn Range.has(self, number: i128) -> Bool { @low <= number <= @high }
 
 pub fn Range.count(self) -> i128 { i128(@high) - @low + 1 }
 
-pub spec fn Range.is_part_of(self, outer: Range) -> Bool { outer.low <= @low and @high <= outer.high }
+pub spec fn Range.is_part_of(self, outer: Range) -> Bool {
+  outer.low <= @low and @high <= outer.high
+}
 
 // Its numbers from least to most, or none if it has no such number.
 pub fn Range.within(self, least: i128, most: i128) -> Range? {
@@ -123,6 +125,13 @@ pub fn Formula.reach(self, firsts: Range, seconds: Range) -> (i128, i128) {
   top = i128(@values.high)
   (least, most) = @operation.extremes(firsts, seconds) else (top, top)
   (least, if @operation.may_divide_by_zero(seconds) { top } else { most })
+}
+
+// False if these ranges of its fields put it wholly outside the wanted values.
+pub fn Formula.may_give(self, firsts: Range, seconds: Range, wanted: Range) -> Bool {
+  (@operation.may_divide_by_zero(seconds) and wanted.has(@values.high))
+    or (@operation.extremes(firsts, seconds) is some((least, most))
+      and wanted.within(least, most) is not none)
 }
 
 // Drops numbers from the ends of its fields' ranges if they can't give a wanted value. Returns none

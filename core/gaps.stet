@@ -1,11 +1,12 @@
 // Finds regions where the table rests on no observation at all.
 
-import ./evidence { Observation }
+import ./layouts { Layout }
 import ./space { Condition, Field, Input, Region, Value, halfway }
+import ./zones { Zone }
 
 pub type Reason =
   | no_support            // The whole row has no observations.
-  | untried_values(Text)  // The row was never tried with these values of the named field.
+  | untried_values(Text)  // The row was never tried with these values of the named column.
   | between_observations  // A large space that the row's observations leave empty.
 
 // Some or all of a row, with no observation in it. The gaps in one row may overlap.
@@ -13,12 +14,13 @@ pub data Gap {
   row: Size,  // A position in the table's rows.
   region: Region,
   reason: Reason,
-  share: F64,  // The fraction of all inputs that are in the region.
+  // The fraction of all inputs that are in the region. Comparisons make it an estimate.
+  share: F64,
 }
 
-// The gap is part of the region, and none of the observations is in it.
-pub spec fn is_empty_part(gap: Region, region: Region, support: [Observation]) -> Bool {
-  gap.is_part_of(region) and every seen in support { not gap.covers(seen.input) }
+// The gap is part of the region, and none of the observed points is in it.
+pub spec fn is_empty_part(gap: Region, region: Region, support: [Input]) -> Bool {
+  gap.is_part_of(region) and every seen in support { not gap.covers(seen) }
 }
 
 // It's a name that none of the values has, or a number below or above them all.
@@ -30,43 +32,51 @@ spec fn is_beyond(value: Value, values: [Value]) -> Bool {
   }
 }
 
-spec fn is_outlying(input: Input, field: Int, support: [Observation]) -> Bool {
+spec fn is_outlying(input: Input, field: Int, support: [Input]) -> Bool {
   0 <= field < input.size
-    and (every seen in support { field < seen.input.size })
-    and is_beyond(input[field], support.map(seen => seen.input[field]))
+    and (every seen in support { field < seen.size })
+    and is_beyond(input[field], support.map(seen => seen[field]))
 }
 
-// An input of the region is in a gap if there's no support, or it lies beyond that in some field.
-pub spec fn cover_the_outskirts(gaps: [Gap], region: Region, support: [Observation]) -> Bool {
+// An input of the region is in a gap if there's no support, or it lies beyond that in some column.
+pub spec fn cover_the_outskirts(
+  gaps: [Gap],
+  layout: Layout,
+  region: Region,
+  support: [Input],
+) -> Bool {
   every input: Input, field: Int {
-    if region.covers(input) and (support.size == 0 or is_outlying(input, field, support)) {
-      any gap in gaps { gap.region.covers(input) }
+    if layout.puts_in(input, region)
+        and (support.size == 0 or is_outlying(layout.point_of(input), field, support)) {
+      any gap in gaps { layout.puts_in(input, gap.region) }
     }
   }
 }
 
-// Returns a row's gaps. It has some unless all of its inputs have been observed.
+// Returns a row's gaps, given its observations' points. It has some unless all of its inputs have
+// been observed.
 pub fn in_row(
-  fields: [Field],
-  whole: Region,
+  columns: [Field],
+  layout: Layout,
   row: Size,
   region: Region,
-  support: [Observation],
+  support: [Input],
 ) -> List<Gap> {
-  proved require region.has_inputs() and region.conditions.size == fields.size
-  proved require whole == space.whole(fields)
-  proved require every seen in support { region.covers(seen.input) }
+  proved require region.is_part_of(layout.whole) and region.conditions.size == columns.size
+  proved require every seen in support { region.covers(seen) }
   claim every gap in result {
-    gap.row == row and is_empty_part(gap.region, region, support)
+    gap.row == row
+      and is_empty_part(gap.region, region, support)
+      and layout.may_have_inputs(gap.region)
   }
 
-  claim cover_the_outskirts(result, region, support)
+  claim cover_the_outskirts(result, layout, region, support)
 
   var found = List<(Region, Reason)>()
   if support.is_empty() {
     found.push((region, :no_support))
   } else {
-    for at, field in fields {
+    for at, field in columns {
       invariant every each in found { is_empty_part(each.0, region, support) }
       invariant every input: Input, done: Int {
         if done < at and region.covers(input) and is_outlying(input, done, support) {
@@ -79,18 +89,24 @@ pub fn in_row(
       )
     }
 
-    if empty_space(region, support) is some(empty)
+    if empty_space(layout, region, support) is some(empty)
         and not found.any(((known, _)) => known == empty) {
       found.push((empty, :between_observations))
     }
   }
 
-  found.map(((gap, reason)) => Gap { row, region: gap, reason, share: gap.share_of(whole) })
+  found.retain(((gap, _)) => layout.may_have_inputs(gap))
+  found.map(((gap, reason)) => Gap {
+    row,
+    region: gap,
+    reason,
+    share: zones.share_of(gap, layout, :fine),
+  })
 }
 
-fn outskirts(region: Region, field: Size, support: [Observation]) -> List<Region> {
+fn outskirts(region: Region, field: Size, support: [Input]) -> List<Region> {
   proved require field < region.conditions.size and region.has_inputs()
-  proved require support.size > 0 and every seen in support { region.covers(seen.input) }
+  proved require support.size > 0 and every seen in support { region.covers(seen) }
   claim every part in result { is_empty_part(part, region, support) }
   claim every input: Input {
     if region.covers(input) and is_outlying(input, field, support) {
@@ -142,12 +158,12 @@ fn names_without(names: [Text], values: [Value]) -> List<Text> {
 
 // Keeps to the sparsest half of the region until it's empty, and then widens that as far as it can.
 // Finding the very largest empty box would take time exponential in the number of fields.
-fn empty_space(region: Region, support: [Observation]) -> Region? {
-  proved require support.size > 0
-  proved require every seen in support { region.covers(seen.input) }
+fn empty_space(layout: Layout, region: Region, support: [Input]) -> Region? {
+  proved require support.size > 0 and region.is_part_of(layout.whole)
+  proved require every seen in support { region.covers(seen) }
   claim if result is some(empty) { is_empty_part(empty, region, support) }
 
-  var box = copy region, inside = support.map(seen => seen.input)
+  var box = copy region, inside = copy support
 
   // An input with a conflict has several observations, which are next to each other.
   inside.dedup()
@@ -156,10 +172,10 @@ fn empty_space(region: Region, support: [Observation]) -> Region? {
     invariant every input in inside { box.covers(input) }
     invariant is_empty_part(box, region, [])
     invariant every seen in support {
-      if box.covers(seen.input) { inside.has(seen.input) }
+      if box.covers(seen) { inside.has(seen) }
     }
 
-    (field, half) = try sparsest_half(box, inside)
+    (field, half) = try sparsest_half(layout, box, inside)
     inside.retain(input => half.allows(input[field]))
     box.conditions[field] = half
   }
@@ -168,17 +184,17 @@ fn empty_space(region: Region, support: [Observation]) -> Region? {
     invariant is_empty_part(box, region, support)
 
     beam = box.replacing(field, limits)
-    obstacles = column(support.filter(seen => beam.has(seen.input)), field)
+    obstacles = column(support.filter(seen => beam.has(seen)), field)
     box.conditions[field] = widen(box.conditions[field], limits, obstacles)
   }
 
   box
 }
 
-fn column(support: [Observation], field: Size) -> List<Value> {
-  proved require every seen in support { field < seen.input.size }
+fn column(support: [Input], field: Size) -> List<Value> {
+  proved require every seen in support { field < seen.size }
 
-  support.map(seen => seen.input[field])
+  support.map(seen => seen[field])
 }
 
 spec fn narrows(box: Region, field: Size, half: Condition) -> Bool {
@@ -187,13 +203,16 @@ spec fn narrows(box: Region, field: Size, half: Condition) -> Bool {
     and half.breadth() < box.conditions[field].breadth()
 }
 
-// Returns none if the box is a single input.
-fn sparsest_half(box: Region, inside: [Input]) -> (Size, Condition)? {
+// Returns none if the box is a single input. It goes by real inputs, or it would head for the
+// places that are only empty because no input meets their comparisons.
+fn sparsest_half(layout: Layout, box: Region, inside: [Input]) -> (Size, Condition)? {
+  proved require box.is_part_of(layout.whole)
   proved require inside.size > 0 and every input in inside { box.covers(input) }
   claim if result is some((field, half)) { narrows(box, field, half) }
 
+  zone = Zone.new(layout, box)
   var options = List<(F64, Size, Condition)>()
-  for field, condition in box.conditions {
+  for field, condition in box.conditions[..layout.field_count()] {
     // The prover can find this, but only by a long search.
     invariant every option in options { narrows(box, option.1, option.2) }
 
@@ -202,7 +221,8 @@ fn sparsest_half(box: Region, inside: [Input]) -> (Size, Condition)? {
       // This one too. An importer has no saved proofs to fall back on.
       invariant every option in options { narrows(box, option.1, option.2) }
 
-      fraction = F64(half.count()) / F64(condition.count())
+      fraction = F64(half.count()) / F64(condition.count()) * zone.fill_where(field, half, :rough)
+      if fraction == 0.0 { continue }
       options.push((F64(values.count(value => half.allows(value))) / fraction, field, half))
     }
   }

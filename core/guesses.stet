@@ -3,6 +3,7 @@
 import random { Rng }
 import ./evidence { Evidence }
 import ./exploring
+import ./layouts { Layout }
 import ./leads { Lead }
 import ./parts { Part }
 import ./samples { Sample, are_consistent, are_in, is_uniform, share_an_outcome, undisputed }
@@ -28,8 +29,9 @@ pub fn Guess.new(whole: Region, evidence: Evidence) -> Guess {
   proved require whole.has_inputs() and evidence.is_all_in(whole)
   claim result.lies_in(whole)
 
-  known = undisputed(evidence)
-  found = parts.partition(whole, known, evidence, :leave_mixed)
+  layout = Layout.new(whole, [])
+  known = undisputed(layout, evidence)
+  found = parts.partition(layout, known, evidence, :leave_mixed)
   Guess { samples: known, parts: found, shares: found.map(part => part.region.share_of(whole)) }
 }
 

@@ -4,6 +4,7 @@
 import ./cuts { Cut }
 import ./evidence { Evidence }
 import ./fitting { agree, are_grounded, is_grounded, vary_with_cause }
+import ./layouts { Layout }
 import ./space { Input, Region }
 import ./tables { Row, lie_in, never_vary, only_decide, rows_covering, tile }
 import ./tiling
@@ -13,38 +14,42 @@ spec fn is_disputed(input: Input, evidence: Evidence) -> Bool {
 }
 
 // It's right for the inputs that have no conflict.
-spec fn is_sound(row: Row, whole: Region, evidence: Evidence) -> Bool {
-  row.region.is_part_of(whole)
+spec fn is_sound(row: Row, layout: Layout, evidence: Evidence) -> Bool {
+  row.region.is_part_of(layout.whole)
     and is_grounded(row.decision, evidence)
     and row.decision is not :varies(_)
     and every input, outcomes in evidence.outcomes {
-      if outcomes.size == 1 and row.region.covers(input) { row.decision == :always(outcomes[0]) }
+      if outcomes.size == 1 and layout.puts_in(input, row.region) {
+        row.decision == :always(outcomes[0])
+      }
     }
 }
 
 // A row, and its inputs that have a conflict.
 type Pending { row: Row, disputed: List<Input> }
 
-spec fn Pending.is_valid(self, whole: Region, evidence: Evidence) -> Bool {
-  is_sound(@row, whole, evidence) and every input: Input {
-    @disputed.has(input) == (@row.region.covers(input) and is_disputed(input, evidence))
+spec fn Pending.is_valid(self, layout: Layout, evidence: Evidence) -> Bool {
+  is_sound(@row, layout, evidence) and every input: Input {
+    @disputed.has(input) == (layout.puts_in(input, @row.region) and is_disputed(input, evidence))
   }
 }
 
-pub fn isolate_conflicts(rows: [Row], whole: Region, evidence: Evidence) -> List<Row> {
-  proved require whole.has_inputs() and evidence.is_all_in(whole)
-  proved require tile(rows, whole) and every row in rows { is_sound(row, whole, evidence) }
-  claim tile(result, whole) and agree(result, evidence) and vary_with_cause(result, evidence)
-  claim are_grounded(result, evidence) and lie_in(result, whole)
+pub fn isolate_conflicts(rows: [Row], layout: Layout, evidence: Evidence) -> List<Row> {
+  proved require evidence.is_all_in(layout.inputs)
+  proved require tile(rows, layout.whole) and every row in rows { is_sound(row, layout, evidence) }
+  claim tile(result, layout.whole)
+    and agree(result, layout, evidence)
+    and vary_with_cause(result, layout, evidence)
+  claim are_grounded(result, evidence) and lie_in(result, layout.whole)
 
-  var todo = all_pending(rows, whole, evidence), done = List<Row>()
+  var todo = all_pending(rows, layout, evidence), done = List<Row>()
   while todo.pop() is some(pending) {
     decreases todo.sum(each => cuts.work_limit(each.row.region.breadth()))
-    invariant every each in todo { each.is_valid(whole, evidence) }
-    invariant every row in done { is_final(row, whole, evidence) }
+    invariant every each in todo { each.is_valid(layout, evidence) }
+    invariant every row in done { is_final(row, layout, evidence) }
     invariant every input: Input {
       rows_covering(done, input) + todo.count(each => each.row.region.covers(input))
-        == if whole.covers(input) { 1 } else { 0 }
+        == if layout.whole.covers(input) { 1 } else { 0 }
     }
 
     if pending.next_cut() is some(cut) {
@@ -59,17 +64,17 @@ pub fn isolate_conflicts(rows: [Row], whole: Region, evidence: Evidence) -> List
   done
 }
 
-fn all_pending(rows: [Row], whole: Region, evidence: Evidence) -> List<Pending> {
-  proved require whole.has_inputs() and evidence.is_all_in(whole)
-  proved require tile(rows, whole) and every row in rows { is_sound(row, whole, evidence) }
-  claim every each in result { each.is_valid(whole, evidence) }
+fn all_pending(rows: [Row], layout: Layout, evidence: Evidence) -> List<Pending> {
+  proved require evidence.is_all_in(layout.inputs)
+  proved require tile(rows, layout.whole) and every row in rows { is_sound(row, layout, evidence) }
+  claim every each in result { each.is_valid(layout, evidence) }
   claim every input: Input {
     result.count(each => each.row.region.covers(input)) == rows_covering(rows, input)
   }
 
   disputed = evidence.conflicts().map(conflict => conflict.input)
   prove every input: Input { disputed.has(input) == is_disputed(input, evidence) }
-  by_row = tiling.sort_into(rows, whole, disputed)
+  by_row = tiling.sort_into(rows, layout.whole, disputed.map(input => layout.point(input)))
   List.filled_by(rows.size, at => Pending {
     row: rows[at],
     disputed: by_row[at].map(each => disputed[each]),
@@ -78,23 +83,30 @@ fn all_pending(rows: [Row], whole: Region, evidence: Evidence) -> List<Pending> 
 
 // Going by the middle conflict halves them if they were recorded in order.
 fn Pending.next_cut(self) -> Cut? {
-  proved require every input in @disputed { @row.region.covers(input) }
-  claim if result is some(cut) { cut.splits(@row.region) } else { @needs_no_cut() }
+  proved require every input in @disputed {
+    @row.region.begins_with(input) and input.size == @disputed[0].size
+  }
+
+  claim if result is some(cut) { @can_take(cut) } else { @needs_no_cut() }
 
   cuts.beside(try @disputed.get(@disputed.size / 2), @row.region)
 }
 
+spec fn Pending.can_take(self, cut: Cut) -> Bool {
+  cut.splits(@row.region) and @disputed.size > 0 and cut.field < @disputed[0].size
+}
+
 spec fn Pending.needs_no_cut(self) -> Bool {
   @disputed.size == 0 or every input: Input {
-    if @row.region.covers(input) { input == @disputed[0] }
+    if input.size == @disputed[0].size and @row.region.begins_with(input) { input == @disputed[0] }
   }
 }
 
 fn Pending.divide(self, cut: Cut) -> (Pending, Pending) {
-  proved require cut.splits(@row.region) and @row.region.has_inputs()
-  claim every whole: Region, evidence: Evidence {
-    if @is_valid(whole, evidence) {
-      result.0.is_valid(whole, evidence) and result.1.is_valid(whole, evidence)
+  proved require @can_take(cut) and @row.region.has_inputs()
+  claim every layout: Layout, evidence: Evidence {
+    if @is_valid(layout, evidence) {
+      result.0.is_valid(layout, evidence) and result.1.is_valid(layout, evidence)
     }
   }
 
@@ -111,22 +123,25 @@ fn Pending.beside(self, cut: Cut, passes: Bool, take region: Region) -> Pending 
   }
 }
 
-spec fn is_final(row: Row, whole: Region, evidence: Evidence) -> Bool {
-  row.region.is_part_of(whole) and is_grounded(row.decision, evidence) and every input: Input {
-    if row.region.covers(input) {
-      match evidence.outcomes.get(input) {
-        some(seen) => row.decision == if seen.size == 1 { :always(seen[0]) } else { :varies(seen) }
-        none => row.decision is not :varies(_)
+spec fn is_final(row: Row, layout: Layout, evidence: Evidence) -> Bool {
+  row.region.is_part_of(layout.whole)
+    and is_grounded(row.decision, evidence)
+    and every input: Input {
+      if layout.puts_in(input, row.region) {
+        match evidence.outcomes.get(input) {
+          some(seen) => row.decision
+            == if seen.size == 1 { :always(seen[0]) } else { :varies(seen) }
+          none => row.decision is not :varies(_)
+        }
       }
     }
-  }
 }
 
 fn Pending.final_row(self, evidence: Evidence) -> Row {
   proved require @needs_no_cut() and every input in @disputed { is_disputed(input, evidence) }
   claim result.region == @row.region
-  claim every whole: Region {
-    if @is_valid(whole, evidence) { is_final(result, whole, evidence) }
+  claim every layout: Layout {
+    if @is_valid(layout, evidence) { is_final(result, layout, evidence) }
   }
 
   input = @disputed.first() else return @row

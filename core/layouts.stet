@@ -1,7 +1,7 @@
 // A table has a column for each field, and then one for each comparison. A *point* is an input
 // followed by the values of its comparisons, and that's what a row's region has or lacks.
 
-import ./formulas { Formula }
+import ./formulas { Formula, Range }
 import ./space { Input, Region, Value }
 
 pub type Layout {
@@ -26,9 +26,11 @@ pub spec fn point_of(listed: [Formula], input: [Value]) -> [Value] {
   input + listed.map(formula => formula.cell(input))
 }
 
+pub spec fn Layout.point_of(self, input: [Value]) -> [Value] { point_of(@formulas, input) }
+
 // The fields allow the input, and its point is in the region.
 pub spec fn Layout.puts_in(self, input: [Value], region: Region) -> Bool {
-  @inputs.covers(input) and region.covers(point_of(@formulas, input))
+  @inputs.covers(input) and region.covers(@point_of(input))
 }
 
 pub fn point(listed: [Formula], input: [Value]) -> Input {
@@ -40,7 +42,29 @@ pub fn point(listed: [Formula], input: [Value]) -> Input {
 
 pub fn Layout.point(self, input: [Value]) -> Input {
   proved require @inputs.covers(input)
-  claim result == point_of(@formulas, input) and @whole.covers(result)
+  claim result == @point_of(input) and @whole.covers(result)
 
   point(@formulas, input)
+}
+
+// False if the ranges of some comparison's two fields put it wholly outside its condition. The
+// region may lack inputs even if this is true.
+pub fn Layout.may_have_inputs(self, region: Region) -> Bool {
+  proved require region.is_part_of(@whole)
+  claim every input: Input {
+    if @puts_in(input, region) { result }
+  }
+
+  for at, formula in @formulas {
+    (firsts, seconds) = (range_at(region, formula.first), range_at(region, formula.second))
+    if not formula.may_give(firsts, seconds, range_at(region, @field_count() + at)) { return false }
+  }
+
+  true
+}
+
+pub fn range_at(region: Region, column: Size) -> Range {
+  proved require region.conditions.get(column) is some(:between(low, high)) and low <= high
+
+  Range.of_numbers(region.conditions[column]) else never
 }

@@ -4,6 +4,7 @@ import ./boundaries { Boundary }
 import ./choosing
 import ./cuts { Cut }
 import ./evidence { Evidence }
+import ./layouts { Layout }
 import ./samples { Sample, are_all_in, are_consistent, are_in, is_uniform, share_an_outcome }
 import ./space { Input, Region }
 import ./weighing { separates }
@@ -37,24 +38,25 @@ pub spec fn parts_covering(parts: [Part], input: Input) -> Int {
 pub type Unexplained = guess | leave_mixed
 
 pub fn partition(
-  whole: Region,
+  layout: Layout,
   samples: [Sample],
   evidence: Evidence,
   unexplained: Unexplained,
 ) -> List<Part> {
-  proved require whole.has_inputs() and are_consistent(samples) and are_all_in(samples, whole)
-  claim result.size > 0 and every part in result { part.is_valid(samples, whole) }
+  proved require are_consistent(samples) and are_all_in(samples, layout.whole)
+  claim result.size > 0 and every part in result { part.is_valid(samples, layout.whole) }
   claim every input: Input {
-    parts_covering(result, input) == if whole.covers(input) { 1 } else { 0 }
+    parts_covering(result, input) == if layout.whole.covers(input) { 1 } else { 0 }
   }
 
   claim if unexplained == :guess {
     every part in result { share_an_outcome(samples, part.members) }
   }
 
+  whole = layout.whole
   members: List<Size> = List.filled_by(samples.size, at => at)
   var todo: List<Part> = [
-    Part { region: Frozen.of(whole), members, boundaries: boundaries.find_all(whole, samples) },
+    Part { region: Frozen.of(whole), members, boundaries: boundaries.find_all(layout, samples) },
   ]
   var done = List<Part>()
   while todo.pop() is some(part) {
@@ -67,7 +69,7 @@ pub fn partition(
         == if whole.covers(input) { 1 } else { 0 }
     }
 
-    if part.next_cut(samples, evidence, unexplained) is some(cut) {
+    if part.next_cut(layout, samples, evidence, unexplained) is some(cut) {
       (passing, rest) = part.divide(cut, samples)
       prove passing.region.is_part_of(whole) and rest.region.is_part_of(whole)
       todo.push(rest)
@@ -80,11 +82,17 @@ pub fn partition(
   done
 }
 
-fn Part.next_cut(self, samples: [Sample], evidence: Evidence, unexplained: Unexplained) -> Cut? {
+fn Part.next_cut(
+  self,
+  layout: Layout,
+  samples: [Sample],
+  evidence: Evidence,
+  unexplained: Unexplained,
+) -> Cut? {
   proved require are_consistent(samples)
     and are_in(samples, @members, @region)
     and @holds_its_boundaries(samples)
-  proved require every sample in samples { sample.input.size == @region.conditions.size }
+  proved require @region.is_part_of(layout.whole) and are_all_in(samples, layout.whole)
   claim if result is some(cut) { separates(cut, samples, @members) and cut.splits(@region) }
 
   claim if result is none and unexplained == :guess { share_an_outcome(samples, @members) }
@@ -96,7 +104,8 @@ fn Part.next_cut(self, samples: [Sample], evidence: Evidence, unexplained: Unexp
       and boundary.field < @region.conditions.size
   }
 
-  complete = @boundaries.filter(boundary => boundary.is_complete(@region, samples, evidence))
+  complete =
+    @boundaries.filter(boundary => boundary.is_complete(@region, layout, samples, evidence))
   if not complete.is_empty() {
     return choosing.boundary_cut(samples, @members, @region, complete)
   }

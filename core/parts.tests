@@ -9,7 +9,8 @@ fn region(low: Int, high: Int, take names: List<Text>) -> Region {
 fn regions(samples: [Sample], unexplained: Unexplained) -> List<Region> {
   var evidence = Evidence.new()
   for each in samples { evidence.add(each.input, each.outcome) }
-  partition(region(0, 9, ["a", "b", "c"]), samples, evidence, unexplained).map(part => part.region)
+  layout = Layout.new(region(0, 9, ["a", "b", "c"]), [])
+  partition(layout, samples, evidence, unexplained).map(part => part.region)
 }
 
 test "samples that aren't neighbors are only divided by a guess" {

@@ -1,10 +1,12 @@
 // The table, together with the reasons to trust or doubt it.
 
+import ./comparisons as comparing { Comparison }
 import ./evidence { Conflict, Evidence, Observation }
 import ./fitting
 import ./gaps { Gap }
+import ./layouts { Layout }
 import ./showing
-import ./space { Field, Region }
+import ./space { Field, Input }
 import ./tables { Row, Table, lie_in, tile }
 import ./tiling
 
@@ -22,81 +24,116 @@ pub Report is Shown {
   fn text(self) -> Text { showing.report_text(self) }
 }
 
-pub fn report(fields: [Field], evidence: Evidence) -> Report {
-  proved require space.are_valid(fields)
-    and space.whole(fields).has_inputs()
-    and evidence.is_all_in(space.whole(fields))
-  claim result.table.fields == fields and tile(result.table.rows, space.whole(fields))
-  claim fitting.agree(result.table.rows, evidence)
-    and fitting.vary_with_cause(result.table.rows, evidence)
+// The points of some observations.
+pub spec fn are_points(points: [Input], layout: Layout, observations: [Observation]) -> Bool {
+  points.size == observations.size
+    and every at, seen in observations { points[at] == layout.point_of(seen.input) }
+}
+
+pub fn points_of(layout: Layout, observations: [Observation]) -> List<Input> {
+  proved require every seen in observations { layout.inputs.covers(seen.input) }
+  claim are_points(result, layout, observations)
+
+  observations.map(seen => layout.point(seen.input))
+}
+
+pub fn report(
+  fields: [Field],
+  comparisons: [Comparison],
+  layout: Layout,
+  evidence: Evidence,
+) -> Report {
+  proved require space.are_valid(fields) and comparing.are_valid(fields, comparisons)
+  proved require layout == comparing.layout(fields, comparisons)
+  proved require evidence.is_all_in(layout.inputs)
+  claim result.table.fields == fields and result.table.comparisons == comparisons
+  claim tile(result.table.rows, layout.whole)
+  claim fitting.agree(result.table.rows, layout, evidence)
+    and fitting.vary_with_cause(result.table.rows, layout, evidence)
   claim fitting.are_grounded(result.table.rows, evidence)
   claim result.conflicts == evidence.conflicts()
   claim every each in result.support { each.all_distinct(seen => seen) }
   claim every at, row in result.table.rows {
     every seen: Observation {
       result.support[at].has(seen)
-        == (evidence.has_seen(seen.input, seen.outcome) and row.region.covers(seen.input))
+        == (evidence.has_seen(seen.input, seen.outcome) and layout.puts_in(seen.input, row.region))
     }
   }
 
   claim every gap in result.unexplored {
     gap.row < result.support.size
-      and gaps.is_empty_part(gap.region, result.table.rows[gap.row].region, result.support[gap.row])
+      and gaps.is_empty_part(
+        gap.region,
+        result.table.rows[gap.row].region,
+        points_of(layout, result.support[gap.row]),
+      )
   }
 
   claim every at, row in result.table.rows {
-    gaps.cover_the_outskirts(result.unexplored, row.region, result.support[at])
+    gaps.cover_the_outskirts(
+      result.unexplored,
+      layout,
+      row.region,
+      points_of(layout, result.support[at]),
+    )
   }
 
-  whole = space.whole(fields)
-  rows = fitting.fit(whole, evidence)
-  support = support_of(rows, whole, evidence.observations())
-  unexplored = gaps_of(fields, rows, support)
+  rows = fitting.fit(layout, evidence)
+  support = support_of(rows, layout, evidence.observations())
+  unexplored = gaps_of(comparing.columns(fields, comparisons), layout, rows, support)
 
   Report {
-    table: Table { fields: copy fields, rows },
+    table: Table { fields: copy fields, rows, comparisons: copy comparisons },
     support,
     unexplored,
     conflicts: evidence.conflicts(),
   }
 }
 
-fn support_of(rows: [Row], whole: Region, observations: [Observation]) -> List<List<Observation>> {
-  proved require whole.has_inputs() and lie_in(rows, whole) and tile(rows, whole)
-  proved require every seen in observations { whole.covers(seen.input) }
+fn support_of(rows: [Row], layout: Layout, observations: [Observation]) -> List<List<Observation>> {
+  proved require lie_in(rows, layout.whole) and tile(rows, layout.whole)
+  proved require every seen in observations { layout.inputs.covers(seen.input) }
   proved require observations.all_distinct(seen => seen)
   claim result.size == rows.size
   claim every each in result { each.all_distinct(seen => seen) }
   claim every at, row in rows {
     every seen: Observation {
-      result[at].has(seen) == (observations.has(seen) and row.region.covers(seen.input))
+      result[at].has(seen) == (observations.has(seen) and layout.puts_in(seen.input, row.region))
     }
   }
 
-  by_row = tiling.sort_into(rows, whole, observations.map(seen => seen.input))
+  by_row = tiling.sort_into(rows, layout.whole, points_of(layout, observations))
   by_row.map(inside => inside.map(at => observations[at]))
 }
 
-fn gaps_of(fields: [Field], rows: [Row], support: [List<Observation>]) -> List<Gap> {
-  proved require support.size == rows.size and lie_in(rows, space.whole(fields))
+fn gaps_of(
+  columns: [Field],
+  layout: Layout,
+  rows: [Row],
+  support: [List<Observation>],
+) -> List<Gap> {
+  proved require columns.size == layout.whole.conditions.size
+  proved require support.size == rows.size and lie_in(rows, layout.whole)
   proved require every at, row in rows {
-    every seen in support[at] { row.region.covers(seen.input) }
+    every seen in support[at] { layout.puts_in(seen.input, row.region) }
   }
 
   claim every gap in result {
-    gap.row < rows.size and gaps.is_empty_part(gap.region, rows[gap.row].region, support[gap.row])
+    gap.row < rows.size
+      and gaps.is_empty_part(gap.region, rows[gap.row].region, points_of(layout, support[gap.row]))
   }
 
-  claim every at, row in rows { gaps.cover_the_outskirts(result, row.region, support[at]) }
+  claim every at, row in rows {
+    gaps.cover_the_outskirts(result, layout, row.region, points_of(layout, support[at]))
+  }
 
-  whole = space.whole(fields)
   var found = List<Gap>()
   for at, row in rows {
     invariant every done in 0..at {
-      gaps.cover_the_outskirts(found, rows[done].region, support[done])
+      gaps.cover_the_outskirts(found, layout, rows[done].region, points_of(layout, support[done]))
     }
 
-    found.append(gaps.in_row(fields, whole, at, row.region, support[at]))
+    found.append(gaps.in_row(columns, layout, at, row.region, points_of(layout, support[at])))
   }
 
   found.sort_by(gap => -gap.share)

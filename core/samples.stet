@@ -1,9 +1,11 @@
 // The observations that the table is learned from.
 
 import ./evidence { Evidence }
+import ./layouts { Layout }
 import ./space { Input, Region, Value }
 
-// An input that has given just one outcome. The label numbers that outcome, for counting.
+// An input that has given just one outcome. The label numbers that outcome, for counting. The
+// values of its comparisons come after its own, so they can be cut like any other field.
 pub data Sample { input: Input, outcome: Text, label: Size }
 
 // Labels stand for outcomes, and no input has two outcomes.
@@ -43,21 +45,29 @@ pub spec fn are_names(samples: [Sample], members: [Size], field: Size) -> Bool {
   every member in members { value_of(samples, member, field) is some(:category(_)) }
 }
 
+pub spec fn Sample.was_seen(self, layout: Layout, evidence: Evidence) -> Bool {
+  any input: Input {
+    @input == layout.point_of(input) and evidence.has_only_seen(input, @outcome)
+  }
+}
+
 // Leaves out the conflicts, which say nothing reliable about the inputs around them.
-pub fn undisputed(evidence: Evidence) -> List<Sample> {
-  claim are_consistent(result)
-  claim every sample in result { evidence.has_only_seen(sample.input, sample.outcome) }
+pub fn undisputed(layout: Layout, evidence: Evidence) -> List<Sample> {
+  proved require evidence.is_all_in(layout.inputs)
+  claim are_consistent(result) and are_all_in(result, layout.whole)
+  claim every sample in result { sample.was_seen(layout, evidence) }
   claim every input, outcomes in evidence.outcomes {
     if outcomes.size == 1 {
-      any sample in result { sample.input == input and sample.outcome == outcomes[0] }
+      any sample in result {
+        sample.input == layout.point_of(input) and sample.outcome == outcomes[0]
+      }
     }
   }
 
   var samples = List<Sample>(), labels = Map<Text, Size>()
   for input, outcomes in evidence.outcomes {
     invariant every sample in samples {
-      labels.get(sample.outcome) == sample.label
-        and evidence.has_only_seen(sample.input, sample.outcome)
+      labels.get(sample.outcome) == sample.label and sample.was_seen(layout, evidence)
     }
 
     invariant every _, label in labels { label < labels.size }
@@ -67,7 +77,7 @@ pub fn undisputed(evidence: Evidence) -> List<Sample> {
 
     [outcome] = outcomes else continue
     label = labels.get_or_insert(outcome, labels.size)
-    samples.push(Sample { input, outcome, label })
+    samples.push(Sample { input: layout.point(input), outcome, label })
   }
 
   samples

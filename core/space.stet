@@ -106,6 +106,12 @@ pub spec fn Region.covers(self, input: [Value]) -> Bool {
     and every field, condition in @conditions { condition.allows(input[field]) }
 }
 
+// Its first conditions allow these values.
+pub spec fn Region.begins_with(self, values: [Value]) -> Bool {
+  values.size <= @conditions.size
+    and every field, value in values { @conditions[field].allows(value) }
+}
+
 pub spec fn Region.has_inputs(self) -> Bool {
   every condition in @conditions { condition.has_values() }
 }

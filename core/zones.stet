@@ -39,7 +39,7 @@ pub fn Zone.new(layout: Layout, region: Region) -> Zone {
   ranges = region.conditions[..fields].map(each => Range.of_numbers(each) else Range.only(0))
   var bounds = List<Bound>()
   for at, formula in layout.formulas {
-    bound = Bound { formula, values: Range.of_numbers(region.conditions[fields + at]) else never }
+    bound = Bound { formula, values: layouts.range_at(region, fields + at) }
     if bound.cuts(ranges) { bounds.push(bound) }
   }
 
