@@ -32,7 +32,7 @@ Rules 3 and 4 hold within one study.
 - In the text, a name with a character that can't be seen is quoted, and the character is written as its code, as in `"ok\u{a0}"`.
 - The same calls always give the same proposals. `Study.new` takes a `random_seed` to vary them.
 - A comparison is the sum, the difference or the ratio of two number fields, and is a column after the fields. An input never has a value for it.
-- A ratio is never rounded, and dividing by 0 is above every limit. Where the answers allow several limits for a ratio, it gets the roundest.
+- A ratio is never rounded, and dividing by 0 is above every limit. Where the runs on both sides of its limit leave a choice, it gets the roundest number.
 - A comparison is refused, by name, if it names a missing field, a category or one field twice, reuses a name, or could overflow. So is a ratio whose scale is below 1, or whose fields allow a negative number.
 - A table's rows fit together as if each comparison were a field of its own, so a row may be one that no input meets.
 - A comparison is left out of the rows if the table that's found without it is no longer.

@@ -5,14 +5,16 @@ import ./cuts { Cut }
 import ./evidence { Evidence }
 import ./layouts { Layout }
 import ./samples {
-  Sample, are_all_in, are_consistent, are_names, are_numbers, is_uniform, share_an_outcome,
+  Sample, are_all_in, are_consistent, are_in, are_names, are_numbers, is_uniform, share_an_outcome,
   value_of,
 }
 import ./space { Input, Region }
+import ./weighing { separates }
 
 // The members are positions of samples, which have more than one outcome. For a number they're two
-// neighbors, with the lower one first. For a category they're all the names that were tried.
-pub data Boundary { field: Size, members: List<Size> }
+// neighbors, and the limit is the highest number below the threshold that parts them. For a
+// category they're all the names that were tried, and there's no limit.
+pub data Boundary { field: Size, members: List<Size>, limit: Int? = none }
 
 // Among the members, this field's value settles the outcome.
 pub spec fn is_line(samples: [Sample], members: [Size], field: Size) -> Bool {
@@ -27,14 +29,12 @@ pub spec fn is_line(samples: [Sample], members: [Size], field: Size) -> Bool {
 }
 
 pub spec fn Boundary.is_threshold(self, samples: [Sample]) -> Bool {
-  @members.size == 2
-    and value_of(samples, @members[0], @field) is some(:number(below))
-    and value_of(samples, @members[1], @field) is some(:number(above))
-    and below + 1 == above
+  @limit is not none and @members.size == 2 and are_numbers(samples, @members, @field)
 }
 
 pub spec fn Boundary.is_grouping(self, samples: [Sample]) -> Bool {
-  are_names(samples, @members, @field)
+  @limit is none
+    and are_names(samples, @members, @field)
     and is_line(samples, @members, @field)
     and not share_an_outcome(samples, @members)
 }
@@ -111,7 +111,7 @@ fn thresholds(field: Size, line: [Size], samples: [Sample]) -> List<Boundary> {
     (below, lower) = order[at - 1]
     (above, upper) = order[at]
     if below < above and below + 1 == above and samples[lower].label != samples[upper].label {
-      found.push(Boundary { field, members: [lower, upper] })
+      found.push(Boundary { field, members: [lower, upper], limit: below })
     }
   }
 
@@ -127,7 +127,11 @@ pub fn Boundary.beside(self, cut: Cut, passes: Bool, samples: [Sample]) -> Bound
   }
 
   members = @members.filter(member => cut.passes(samples[member].input) == passes)
-  if is_uniform(samples, members) { none } else { Boundary { field: @field, members } }
+  if is_uniform(samples, members) {
+    none
+  } else {
+    Boundary { field: @field, members, limit: @limit }
+  }
 }
 
 // Whether the boundary shows all that it can. While some of a category's names have yet to be
@@ -155,11 +159,22 @@ pub fn Boundary.is_complete(
   true
 }
 
-// The highest number below a threshold.
-pub fn Boundary.limit(self, samples: [Sample]) -> Int {
-  proved require @is_threshold(samples)
+// Whether some of these samples are on each side of its threshold, if it has one. Its own two are,
+// unless it's a side of the step that a ratio's true limit lies in.
+pub fn Boundary.divides(self, region: Region, samples: [Sample], members: [Size]) -> Bool {
+  proved require @is_among(samples, members) and are_in(samples, members, region)
+  claim if result and @limit is some(limit) {
+    separates(Cut { field: @field, test: :at_most(limit) }, samples, members)
+  }
 
-  samples[@members[0]].input[@field].as_number()
+  limit = @limit else return true
+  cut = Cut { field: @field, test: :at_most(limit) }
+  region.conditions[@field] is :between(low, high)
+    and low <= limit < high
+    and [true, false].all(side => {
+      @members.any(member => cut.passes(samples[member].input) == side)
+        or members.any(member => cut.passes(samples[member].input) == side)
+    })
 }
 
 pub spec fn is_named(samples: [Sample], member: Size, field: Size, names: Set<Text>) -> Bool {
@@ -210,9 +225,8 @@ pub type Rule = threshold(field: Size, limit: Int) | grouping(field: Size, least
 pub fn Boundary.rule(self, samples: [Sample]) -> Rule {
   proved require are_consistent(samples) and @is_valid(samples)
 
-  match samples[@members[0]].input[@field] {
-    :number(limit) => :threshold(@field, limit)
-    :category(_) =>
-      :grouping(@field, @groups(samples).filter_map(names => names.keys().min()).sorted())
+  match @limit {
+    some(limit) => :threshold(@field, limit)
+    none => :grouping(@field, @groups(samples).filter_map(names => names.keys().min()).sorted())
   }
 }

@@ -6,8 +6,17 @@ import ./cuts { Cut }
 import ./samples { Sample, are_consistent, are_in, are_names, are_numbers, share_an_outcome }
 import ./space { Region }
 import ./weighing {
-  Candidate, Tally, all_separate, are_alike, category_candidates, has_cut_between,
-  number_candidates, separates, tally, weigh,
+  Candidate, Tally, all_separate, are_alike, category_candidates, number_candidates, separates,
+  tally, weigh, weigh_limits,
+}
+
+pub spec fn can_cut(boundary: Boundary, samples: [Sample], members: [Size]) -> Bool {
+  boundary.is_among(samples, members)
+    and if boundary.limit is some(limit) {
+      separates(Cut { field: boundary.field, test: :at_most(limit) }, samples, members)
+    } else {
+      true
+    }
 }
 
 // Returns the best cut along one of the boundaries. There must be some, and all must be complete.
@@ -20,14 +29,14 @@ pub fn boundary_cut(
   proved require are_consistent(samples) and are_in(samples, members, region)
   proved require every sample in samples { sample.input.size == region.conditions.size }
   proved require boundaries.size > 0
-    and every boundary in boundaries { boundary.is_among(samples, members) }
+    and every boundary in boundaries { can_cut(boundary, samples, members) }
   claim separates(result, samples, members)
 
   var candidates = List<Candidate>()
   by_field = boundaries.group_by(boundary => boundary.field)
   for field, along in by_field {
     prove every boundary in along {
-      boundary.field == field and boundary.is_among(samples, members)
+      boundary.field == field and can_cut(boundary, samples, members)
     }
 
     candidates.append(match region.conditions[field] {
@@ -62,20 +71,14 @@ fn threshold_candidates(
 ) -> List<Candidate> {
   proved require are_numbers(samples, members, field) and along.size > 0
   proved require every boundary in along {
-    boundary.field == field and boundary.is_among(samples, members)
+    boundary.field == field and can_cut(boundary, samples, members)
   }
 
   claim result.size > 0 and all_separate(result, samples, members)
 
-  limits = Set.of(along.map(boundary => boundary.limit(samples)))
-  var found = number_candidates(samples, members, field)
-  prove has_cut_between(
-    found,
-    samples[along[0].members[0]].input[field],
-    samples[along[0].members[1]].input[field],
-  )
-  found.retain(each => each.cut.test is :at_most(limit) and limits.has(limit))
-  found
+  var limits = along.map(boundary => boundary.limit else never).sorted()
+  limits.dedup()
+  weigh_limits(limits, samples, members, field)
 }
 
 fn grouping_candidates(

@@ -118,6 +118,11 @@ pub fn Formula.new(
 
 pub fn Formula.value(self, a: Int, b: Int) -> i128 { @operation.apply(a, b) else @values.high }
 
+// How far a ratio is past the whole number below it, from 0 to 1.
+pub fn Formula.fraction(self, a: Int, b: Int) -> F64 {
+  if @operation is :ratio(scale) and b > 0 { F64(i128(a) * scale % b) / F64(b) } else { 0.0 }
+}
+
 pub fn Formula.reads(self, field: Size) -> Bool { field == @first or field == @second }
 
 // The least and the most that it gives for these ranges of its fields.

@@ -4,6 +4,7 @@ import ./boundaries { Boundary }
 import ./choosing
 import ./cuts { Cut }
 import ./evidence { Evidence }
+import ./explaining
 import ./layouts { Layout }
 import ./samples { Sample, are_all_in, are_consistent, are_in, is_uniform, share_an_outcome }
 import ./space { Input, Region }
@@ -55,9 +56,8 @@ pub fn partition(
 
   whole = layout.whole
   members: List<Size> = List.filled_by(samples.size, at => at)
-  var todo: List<Part> = [
-    Part { region: Frozen.of(whole), members, boundaries: boundaries.find_all(layout, samples) },
-  ]
+  found = explaining.explain(boundaries.find_all(layout, samples), layout, samples)
+  var todo: List<Part> = [Part { region: Frozen.of(whole), members, boundaries: found }]
   var done = List<Part>()
   while todo.pop() is some(part) {
     decreases todo.sum(each => cuts.work_limit(each.region.breadth()))
@@ -104,8 +104,11 @@ fn Part.next_cut(
       and boundary.field < @region.conditions.size
   }
 
-  complete =
-    @boundaries.filter(boundary => boundary.is_complete(@region, layout, samples, evidence))
+  complete = @boundaries.filter(boundary => {
+    boundary.divides(@region, samples, @members)
+      and boundary.is_complete(@region, layout, samples, evidence)
+  })
+
   if not complete.is_empty() {
     return choosing.boundary_cut(samples, @members, @region, complete)
   }

@@ -87,10 +87,7 @@ pub fn number_candidates(samples: [Sample], members: [Size], field: Size) -> Lis
 
   claim result.size > 0 or are_alike(samples, members, field)
 
-  var order =
-    members.map(member => (samples[member].input[field].as_number(), samples[member].label))
-  order.sort_by_int(((number, _)) => number)
-
+  order = in_order(samples, members, field)
   var found = List<Candidate>(), passing = Tally {}, rest = tally(samples, members)
   for at in 1..order.size {
     invariant all_separate(found, samples, members)
@@ -110,6 +107,43 @@ pub fn number_candidates(samples: [Sample], members: [Size], field: Size) -> Lis
   }
 
   found
+}
+
+// A cut at each of these limits, which are in order.
+pub fn weigh_limits(
+  limits: [Int],
+  samples: [Sample],
+  members: [Size],
+  field: Size,
+) -> List<Candidate> {
+  proved require are_numbers(samples, members, field)
+  claim result.size == limits.size and every at, each in result {
+    each.cut.field == field and each.cut.test is :at_most(limit) and limit == limits[at]
+  }
+
+  order = in_order(samples, members, field)
+  var found = List<Candidate>(), passing = Tally {}, rest = tally(samples, members), passed = 0
+  for limit in limits {
+    while order.get(passed) is some((number, label)) and number <= limit {
+      passing.change(label, 1.0)
+      rest.change(label, -1.0)
+      passed += 1
+    }
+
+    found.push(candidate(Cut { field, test: :at_most(limit) }, passing, rest))
+  }
+
+  found
+}
+
+// Each member's number and label, with the least number first.
+fn in_order(samples: [Sample], members: [Size], field: Size) -> List<(Int, Size)> {
+  proved require are_numbers(samples, members, field)
+
+  var order =
+    members.map(member => (samples[member].input[field].as_number(), samples[member].label))
+  order.sort_by_int(((number, _)) => number)
+  order
 }
 
 // Orders the names by their commonest outcome and how common it is. Returns the tidiest cut of that
