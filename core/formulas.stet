@@ -157,10 +157,21 @@ pub fn Formula.narrow(self, firsts: Range, seconds: Range, wanted: Range) -> (Ra
       try seconds.within(firsts.low - high, firsts.high - low),
     )
     :ratio(scale) => {
-      (a, b) = try ratio_at_least(values.low, scale, firsts, seconds)
+      divisors = if low == high { try exact_divisors(values.low, scale, seconds) } else { seconds }
+      (a, b) = try ratio_at_least(values.low, scale, firsts, divisors)
       if high == most { (a, b) } else { ratio_at_most(values.high, scale, a, b) }
     }
   }
+}
+
+// A ratio can only be exactly 43 in 100 if it divides by a multiple of 100.
+fn exact_divisors(value: Int, scale: Int, b: Range) -> Range? {
+  proved require scale >= 1
+  claim if result is some(y) { y.is_part_of(b) }
+
+  if value % 2 != 0 { return b }
+  step = scale / scale.gcd(value / 2)
+  b.within((i128(b.low) + step - 1) / step * step, b.high / step * step)
 }
 
 // Narrows to `a * scale >= n * b`, or `>` if the limit is an odd number of half steps, or `b == 0`.

@@ -5,13 +5,13 @@ import random { Rng }
 import ./exploring
 import ./formulas { Formula, Range }
 import ./layouts { Layout }
-import ./space { Condition, Region }
+import ./space { Condition, Input, Region, Value }
 
 // A condition on a comparison.
 pub data Bound { formula: Formula, values: Range }
 
 // Each field's range. No bound reads a category's.
-type Ranges = List<Range>
+pub type Ranges = List<Range>
 
 spec fn Bound.fits(self, fields: Int) -> Bool {
   @formula.first < fields and @formula.second < fields
@@ -29,7 +29,7 @@ fn Bound.cuts(self, ranges: [Range]) -> Bool {
   not (@values.has(least) and @values.has(most))
 }
 
-pub type Zone { ranges: Ranges, bounds: List<Bound> }
+pub type Zone { pub readonly ranges: Ranges, pub readonly bounds: List<Bound> }
   claim all_fit(@bounds, @ranges.size)
 
 pub fn Zone.new(layout: Layout, region: Region) -> Zone {
@@ -151,4 +151,73 @@ fn Zone.sliced(
     number = exploring.random_number(stretch.low, stretch.high, edit rng)
     (try narrowed_to(ranges, field, Range.only(number), @bounds), weight * F64(stretch.count()))
   })
+}
+
+// Whether the input's comparisons meet its bounds.
+pub fn all_allow(bounds: [Bound], input: [Value]) -> Bool {
+  bounds.all(bound => {
+    input.get(bound.formula.first) is some(:number(a))
+      and input.get(bound.formula.second) is some(:number(b))
+      and bound.values.has(bound.formula.value(a, b))
+  })
+}
+
+// The same zone, without the numbers at the ends of its ranges that it finds no input for.
+pub fn Zone.tightened(self) -> Zone {
+  Zone { ranges: narrowed(@ranges, @bounds) else @ranges, bounds: @bounds }
+}
+
+// No input of the zone gives the formula a value outside this range.
+pub fn Zone.values_of(self, formula: Formula) -> Range? {
+  proved require formula.first < @ranges.size and formula.second < @ranges.size
+
+  (least, most) = formula.reach(@ranges[formula.first], @ranges[formula.second])
+  (@bounds.first_where(bound => bound.formula == formula)?.values else formula.values).within(
+    least, most,
+  )
+}
+
+pub fn Zone.limited_to(self, formula: Formula, values: Range) -> Zone {
+  proved require formula.first < @ranges.size and formula.second < @ranges.size
+
+  Zone { ranges: @ranges, bounds: @bounds + [Bound { formula, values }] }
+}
+
+// Changes the input's numbers where that's needed to meet the bounds. Returns none if it finds no
+// way, though there may be one.
+pub fn Zone.steer(self, take wish: Input, edit rng: Rng) -> Input? {
+  proved require wish.size == @ranges.size
+
+  if @bounds.is_empty() { return wish }
+  var input = wish, ranges = try narrowed(@ranges, @bounds), fields = @bound_fields()
+  rng.shuffle(edit fields)
+  for field in fields {
+    :number(wanted) = input[field] else continue
+    range = ranges[field]
+    is_extreme = wanted == @ranges[field].low or wanted == @ranges[field].high
+    number = if range.has(wanted) or is_extreme {
+      wanted.clamp(range.low, range.high)
+    } else {
+      exploring.random_number(range.low, range.high, edit rng)
+    }
+
+    ranges = try fixed_near(ranges, field, number, @bounds)
+    input[field] = :number(ranges[field].low)
+  }
+
+  input
+}
+
+// Fixes a field at this number, or at the next one up or down that the bounds seem to allow.
+fn fixed_near(ranges: [Range], field: Size, number: Int, bounds: [Bound]) -> Ranges? {
+  proved require all_fit(bounds, ranges.size) and field < ranges.size and ranges[field].has(number)
+
+  if narrowed_to(ranges, field, Range { low: number, high: ranges[field].high }, bounds)
+        is some(above)
+      and narrowed_to(above, field, Range.only(above[field].low), bounds) is some(fixed) {
+    return fixed
+  }
+
+  below = try narrowed_to(ranges, field, Range { low: ranges[field].low, high: number }, bounds)
+  narrowed_to(below, field, Range.only(below[field].high), bounds)
 }

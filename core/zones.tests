@@ -96,3 +96,35 @@ test "comparisons that share a field are weighed together" {
   rising = layout.whole.replacing(3, :between(0, 1_000_000)).replacing(4, :between(0, 1_000_000))
   expect is_close(share_of(rising, layout, :fine), 1.0 / 6.0)
 }
+
+test "an input is steered into the zone, and left alone if it's there" (
+  a: Small,
+  b: Small,
+  scale: Scale,
+  seed: u64,
+) {
+  var rng = random.new(seed)
+  operation = each(Operation.sum, Operation.difference, Operation.ratio(scale))
+  layout = layout_of(:between(0, a), :between(0, b), [operation])
+  region = random_part(layout.whole, edit rng)
+  wish = exploring.random_input(Region { conditions: copy region.conditions[..3] }, edit rng)
+
+  steered = Zone.new(layout, region).steer(wish, edit rng)
+  expect (steered is none) == (true_share(region, layout) == 0.0)
+  if steered is some(input) {
+    expect region.has(layout.point(input)) and input[1] == wish[1]
+  }
+
+  if region.has(layout.point(wish)) { expect steered == wish }
+}
+
+test "an exact ratio is found among wide ranges" (seed: u64) {
+  var rng = random.new(seed)
+  wide = Condition.between(0, 1_000_000_000_000)
+  layout = layout_of(wide, wide, [:ratio(10_000)])
+  limit = rng.below(100_000)
+  zone = Zone.new(layout, layout.whole.replacing(3, :between(2 * limit, 2 * limit)))
+  input = zone.steer(exploring.random_input(layout.inputs, edit rng), edit rng)
+    else panic("none was found")
+  expect input[0].as_number() * 10_000 == limit * input[2].as_number() and input[2] != :number(0)
+}
