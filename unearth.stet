@@ -10,7 +10,6 @@ import ./core/comparisons as comparing
 import ./core/evidence { Evidence }
 import ./core/formulas
 import ./core/gaps
-import ./core/layouts { Layout }
 import ./core/planning { Planner }
 import ./core/reports
 import ./core/space
@@ -41,14 +40,13 @@ pub type Study {
   pub readonly fields: List<Field>,
   pub readonly comparisons: List<Comparison>,
   pub readonly budget: Size,
-  layout: Layout,
   evidence: Evidence,
   planner: Planner,
 }
   claim @evidence.proposed.size <= @budget
   claim space.are_valid(@fields) and comparing.are_valid(@fields, @comparisons)
-  claim @layout == comparing.layout(@fields, @comparisons)
-  claim @planner.whole == space.whole(@fields) and @planner.has_skipped_nothing(@evidence)
+  claim @planner.layout == comparing.layout(@fields, @comparisons)
+  claim @planner.layout.inputs == space.whole(@fields) and @planner.has_skipped_nothing(@evidence)
   claim every input, _ in @evidence.outcomes { @allows(input) }
 
 pub spec fn Study.allows(self, input: [Value]) -> Bool {
@@ -132,9 +130,8 @@ fn Study.checked(
 ) -> Study {
   proved require space.are_valid(fields) and comparing.are_valid(fields, comparisons)
 
-  layout = comparing.layout(fields, comparisons)
-  planner = Planner.new(space.whole(fields), random_seed)
-  Study { fields, comparisons, budget, layout, evidence: Evidence.new(), planner }
+  planner = Planner.new(comparing.layout(fields, comparisons), random_seed)
+  Study { fields, comparisons, budget, evidence: Evidence.new(), planner }
 }
 
 // Returns an input to run, which has never been proposed or recorded. Returns none when the budget
@@ -276,11 +273,11 @@ pub fn Study.report(self) -> Report {
   claim every at, row in rows {
     gaps.cover_the_outskirts(
       result.unexplored,
-      @layout,
+      @planner.layout,
       row.region,
-      reports.points_of(@layout, result.support[at]),
+      reports.points_of(@planner.layout, result.support[at]),
     )
   }
 
-  reports.report(@fields, @comparisons, @layout, @evidence)
+  reports.report(@fields, @comparisons, @planner.layout, @evidence)
 }

@@ -3,53 +3,53 @@
 import random { Rng }
 import ./evidence { Evidence }
 import ./exploring
+import ./formulas { Formula, Range }
 import ./layouts { Layout }
 import ./leads { Lead }
 import ./parts { Part }
 import ./samples { Sample, are_consistent, are_in, is_uniform, share_an_outcome, undisputed }
 import ./space { Input, Region, Value }
+import ./zones { Zone }
 
 pub type Guess {
+  pub readonly layout: Layout,
   samples: List<Sample>,
   parts: List<Part>,
   shares: List<F64>,  // Each part's share of all the inputs.
 }
   claim @parts.size > 0 and @shares.size == @parts.size and are_consistent(@samples)
-  claim every part in @parts { holds_samples(part, @samples) }
+  claim every part in @parts { @can_have(part) }
 
-spec fn holds_samples(part: Part, known: [Sample]) -> Bool {
-  part.region.has_inputs() and are_in(known, part.members, part.region)
+spec fn Guess.can_have(self, part: Part) -> Bool {
+  part.region.is_part_of(@layout.whole) and are_in(@samples, part.members, part.region)
 }
 
-pub spec fn Guess.lies_in(self, whole: Region) -> Bool {
-  every part in @parts { part.region.is_part_of(whole) }
-}
+pub fn Guess.new(layout: Layout, evidence: Evidence) -> Guess {
+  proved require evidence.is_all_in(layout.inputs)
+  claim result.layout == layout
 
-pub fn Guess.new(whole: Region, evidence: Evidence) -> Guess {
-  proved require whole.has_inputs() and evidence.is_all_in(whole)
-  claim result.lies_in(whole)
-
-  layout = Layout.new(whole, [])
   known = undisputed(layout, evidence)
   found = parts.partition(layout, known, evidence, :leave_mixed)
-  Guess { samples: known, parts: found, shares: found.map(part => part.region.share_of(whole)) }
+  shares = found.map(part => zones.share_of(part.region, layout, :rough))
+  Guess { layout, samples: known, parts: found, shares }
 }
 
 // Whether the input's part has no sample, or its first has another outcome.
 pub fn Guess.is_surprised_by(self, input: [Value], outcome: Str) -> Bool {
+  proved require @layout.inputs.covers(input)
+
+  point = @layout.point(input)
   not @parts.any(part => {
     part.members.first() is some(first)
       and @samples[first].outcome == outcome
-      and part.region.has(input)
+      and part.region.has(point)
   })
 }
 
 // The leads that the parts suggest. The largest part is first, so that a small one with endless
 // detail can't keep the rest waiting.
 pub fn Guess.leads(self, edit rng: Rng) -> List<Lead> {
-  claim every lead in result {
-    any part in @parts { lead.region == part.region }
-  }
+  claim every lead in result { lead.region.is_part_of(@layout.inputs) }
 
   var found = List<Lead>()
   for at in @shares.sorted_indexes((a, b) => a > b) {
@@ -58,6 +58,7 @@ pub fn Guess.leads(self, edit rng: Rng) -> List<Lead> {
     part = @parts[at]
     if is_uniform(@samples, part.members) {
       found.append(@checks(part, edit rng))
+      found.append(@edge_checks(part, edit rng))
     } else {
       found.push(@counterexample(part, edit rng))
     }
@@ -66,37 +67,105 @@ pub fn Guess.leads(self, edit rng: Rng) -> List<Lead> {
   found
 }
 
+// The part's conditions on the fields.
+fn Guess.box(self, part: Part) -> Frozen<Region> {
+  proved require @can_have(part)
+  claim result.conditions == part.region.conditions[..@layout.field_count()]
+
+  if @layout.formulas.is_empty() { return part.region }
+  Frozen.of(Region { conditions: copy part.region.conditions[..@layout.field_count()] })
+}
+
+fn Guess.input_of(self, member: Size) -> Input {
+  proved require member < @samples.size and @layout.field_count() <= @samples[member].input.size
+
+  copy @samples[member].input[..@layout.field_count()]
+}
+
 // A lead between two of the part's samples that disagree. The closer they are, the fewer runs it
 // takes.
 fn Guess.counterexample(self, part: Part, edit rng: Rng) -> Lead {
-  proved require holds_samples(part, @samples) and not share_an_outcome(@samples, part.members)
-  claim result.region == part.region
+  proved require @can_have(part) and not share_an_outcome(@samples, part.members)
+  claim result.region.is_part_of(@layout.inputs)
 
   far = @nearest_opposite(part, part.members[rng.below(part.members.size)])
   near = @nearest_opposite(part, far)
-  Lead.new(part.region, @samples[near].input, @samples[far].input)
+  Lead.new(@box(part), @input_of(near), @input_of(far), Zone.new(@layout, part.region).bounds)
 }
 
 // Leads to the values that the part covers with no sample to show for it. One lead tries such a
 // value in every field, since most will only confirm the guess.
 fn Guess.checks(self, part: Part, edit rng: Rng) -> List<Lead> {
-  proved require holds_samples(part, @samples)
-  claim every lead in result { lead.region == part.region }
+  proved require @can_have(part)
+  claim every lead in result { lead.region.is_part_of(@layout.inputs) }
 
-  var unchecked = List.filled_by(part.region.conditions.size, field => @unchecked(part, field))
+  (box, zone) = (@box(part), Zone.new(@layout, part.region).tightened())
+  var unchecked = List.filled_by(box.conditions.size, field => @unchecked(part, zone, field))
   for edit values in unchecked { rng.shuffle(edit values) }
 
   var found = List<Lead>()
   while unchecked.any(values => not values.is_empty()) {
     decreases unchecked.sum(values => values.size)
-    invariant are_allowed(unchecked, part.region)
+    invariant are_allowed(unchecked, box)
 
-    var input = exploring.random_input(part.region, edit rng)
+    var input = exploring.random_input(box, edit rng)
     for field, edit values in unchecked {
       if values.pop() is some(value) { input[field] = value }
     }
 
-    found.push(@lead_to(part, input, edit rng))
+    if zone.steer(input, edit rng) is some(inside) {
+      found.push(@lead_to(part, box, inside, edit rng))
+    }
+  }
+
+  found
+}
+
+// Leads to the values of each comparison that are most worth trying: the least, the most and zero.
+fn Guess.edge_checks(self, part: Part, edit rng: Rng) -> List<Lead> {
+  proved require @can_have(part)
+  claim every lead in result { lead.region.is_part_of(@layout.inputs) }
+
+  var found = List<Lead>()
+  for at, formula in @layout.formulas {
+    (box, zone) = (@box(part), Zone.new(@layout, part.region).tightened())
+    values = zone.values_of(formula) else continue
+    seen =
+      part.members.map(member => @samples[member].input[@layout.field_count() + at].as_number())
+    for targets in unseen_edges(values, seen) {
+      for target in targets {
+        wish = exploring.random_input(box, edit rng)
+        input = zone.limited_to(formula, target).steer(wish, edit rng) else continue
+        found.push(@lead_to(part, box, input, edit rng))
+        break
+      }
+    }
+  }
+
+  found
+}
+
+// For each landmark that wasn't seen, the ranges to look for an input in. No input may give the
+// very end of a ratio's range, so those widen until they reach a value that was seen.
+fn unseen_edges(values: Range, seen: [Int]) -> List<List<Range>> {
+  (least, most) = (seen.min() else return [], seen.max() else return [])
+  var found: List<List<Range>> = [
+    widening(values.low, values.within(values.low, i128(least) - 1)),
+    widening(values.high, values.within(i128(most) + 1, values.high)),
+  ]
+  if values.low < 0 < values.high and not seen.has(0) { found.push([Range.only(0)]) }
+  found
+}
+
+// Ever wider ranges around a number, until they fill the room.
+fn widening(center: Int, room: Range?) -> List<Range> {
+  all = room else return []
+  var found = List<Range>()
+  for bits in 0..=64 by 2 {
+    radius = (i128(1) << bits) - 1
+    range = all.within(center - radius, center + radius) else continue
+    found.push(range)
+    if range == all { break }
   }
 
   found
@@ -108,23 +177,30 @@ spec fn are_allowed(by_field: [List<Value>], region: Region) -> Bool {
   }
 }
 
-fn Guess.unchecked(self, part: Part, field: Size) -> List<Value> {
-  proved require holds_samples(part, @samples) and field < part.region.conditions.size
+fn Guess.unchecked(self, part: Part, zone: Zone, field: Size) -> List<Value> {
+  proved require @can_have(part) and field < @layout.field_count() and zone.lies_in(part.region)
   claim every value in result { part.region.conditions[field].allows(value) }
 
   seen = Set.of(part.members.map(member => @samples[member].input[field]))
-  exploring.landmarks(part.region.conditions[field]).filter(value => not seen.has(value))
+  landmarks = match part.region.conditions[field] {
+    :between(_, _) => exploring.landmarks(zone.ranges[field].condition())
+    :one_of(_) => exploring.landmarks(part.region.conditions[field])
+  }
+
+  landmarks.filter(value => not seen.has(value))
 }
 
 // The member that's nearest to this one, among those with another outcome.
 fn Guess.nearest_opposite(self, part: Part, member: Size) -> Size {
-  proved require holds_samples(part, @samples) and not share_an_outcome(@samples, part.members)
+  proved require @can_have(part) and not share_an_outcome(@samples, part.members)
   proved require part.members.has(member)
   claim part.members.has(result)
 
   from = @samples[member]
+  fields = @layout.field_count()
   opposite = without_label(@samples, part.members, from.label)
-  opposite.min_by(other => distance(from.input, @samples[other].input)) else never
+  opposite.min_by(other => distance(from.input[..fields], @samples[other].input[..fields]))
+    else never
 }
 
 fn without_label(known: [Sample], members: [Size], label: Size) -> List<Size> {
@@ -154,18 +230,34 @@ fn distance(a: [Value], b: [Value]) -> F64 {
 
 // A lead to a random input. Half of them go by the parts' sizes, and half treat all parts alike.
 pub fn Guess.random_lead(self, edit rng: Rng) -> Lead {
-  claim any part in @parts { result.region == part.region }
+  claim result.region.is_part_of(@layout.inputs)
 
   by_size = if rng.chance(0.5) { rng.weighted(@shares) } else { none }
-  at = by_size else rng.below(@parts.size)
-  @lead_to(@parts[at], exploring.random_input(@parts[at].region, edit rng), edit rng)
+  part = @parts[by_size else rng.below(@parts.size)]
+  (box, zone) = (@box(part), Zone.new(@layout, part.region))
+  wish = exploring.random_input(box, edit rng)
+  input = @aimed(zone, wish, edit rng) else zone.steer(wish, edit rng) else wish
+  @lead_to(part, box, input, edit rng)
+}
+
+// How often a random input is picked by the value of a comparison. Picking by the fields would
+// rarely meet a rule about a few days between two dates.
+const chance_to_aim = 0.3
+
+fn Guess.aimed(self, zone: Zone, wish: Input, edit rng: Rng) -> Input? {
+  if @layout.formulas.is_empty() or not rng.chance(chance_to_aim) { return none }
+
+  formula = try rng.choice(@layout.formulas)
+  column = Region { conditions: [(try zone.values_of(formula)).condition()] }
+  target = exploring.random_input(column, edit rng)[0].as_number()
+  zone.limited_to(formula, Range.only(target)).steer(wish, edit rng)
 }
 
 // A lead that tries the input, and bisects if its outcome isn't that of one of the part's samples.
-fn Guess.lead_to(self, part: Part, take input: Input, edit rng: Rng) -> Lead {
-  proved require holds_samples(part, @samples) and part.region.covers(input)
-  claim result.region == part.region
+fn Guess.lead_to(self, part: Part, box: Frozen<Region>, take input: Input, edit rng: Rng) -> Lead {
+  proved require @can_have(part) and box == @box(part) and box.covers(input)
+  claim result.region.is_part_of(@layout.inputs)
 
-  near = if rng.choice(part.members) is some(member) { @samples[member].input } else { input }
-  Lead.new(part.region, near, input)
+  near = if rng.choice(part.members) is some(member) { @input_of(member) } else { input }
+  Lead.new(box, near, input, Zone.new(@layout, part.region).bounds)
 }

@@ -5,9 +5,11 @@ import random { Rng }
 import ./evidence { Evidence }
 import ./exploring
 import ./space { Input, Region, Value, halfway }
+import ./zones { Bound }
 
 pub type Lead {
   pub readonly region: Frozen<Region>,  // Shared, since a part with many names has a lead for each.
+  bounds: List<Bound>,  // Its part's conditions on comparisons, which it keeps to if it can.
   near: Input,
   far: Input,
   probe: Input?,  // The input whose answer will move one of the two ends.
@@ -34,10 +36,15 @@ pub spec fn Progress.stays_in(self, region: Region) -> Bool {
 
 // Both inputs are in the region. If `far` is untried, the lead starts by asking for it, and is a
 // dead end if the outcome is the same.
-pub fn Lead.new(take region: Frozen<Region>, take near: Input, take far: Input) -> Lead {
+pub fn Lead.new(
+  take region: Frozen<Region>,
+  take near: Input,
+  take far: Input,
+  take bounds: List<Bound> = [],
+) -> Lead {
   proved require region.covers(near) and region.covers(far)
 
-  Lead { region, near, far, probe: far }
+  Lead { region, bounds, near, far, probe: far }
 }
 
 // Goes as far as it can on the answers so far. `limits` has each field's known thresholds.
@@ -202,12 +209,38 @@ fn Lead.usable_middle(
     @region.covers(input) and is_between(@near, input, @far) and is_usable(input, evidence)
   }
 
+  // An input outside the bounds tends to lead back to a limit that's already known.
+  var stray: Input? = none
   for attempt in 0..=detours {
     input = if attempt == 0 { @middle(fields, limits) } else { @detour(fields, edit rng) }
-    if evidence.is_untried(input) or evidence.sole_outcome(input) is not none { return input }
+    if not can_use(input, evidence) { continue }
+    if zones.all_allow(@bounds, input) { return input }
+    stray = input
   }
 
-  none
+  if stray is none { return none }
+  input = @diagonal()
+  if input != @near and can_use(input, evidence) and zones.all_allow(@bounds, input) {
+    input
+  } else {
+    stray
+  }
+}
+
+fn can_use(input: Input, evidence: Evidence) -> Bool {
+  claim result == is_usable(input, evidence)
+
+  evidence.is_untried(input) or evidence.sole_outcome(input) is not none
+}
+
+// Moves all of the near end's numbers halfway, which stays inside a narrow band of a comparison.
+fn Lead.diagonal(self) -> Input {
+  claim @region.covers(result) and (result == @near or is_between(@near, result, @far))
+
+  List.filled_by(@near.size, field => match (@near[field], @far[field]) {
+    (:number(from), :number(to)) => :number(Int(from + (i128(to) - from) / 2))
+    else => @near[field]
+  })
 }
 
 fn Lead.middle(self, fields: [Size], limits: [List<Int>]) -> Input {

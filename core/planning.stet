@@ -5,6 +5,7 @@ import random { Rng }
 import ./evidence { Evidence }
 import ./exploring
 import ./guesses { Guess }
+import ./layouts { Layout }
 import ./leads { Lead }
 import ./space { Input, Region, Value }
 
@@ -17,7 +18,7 @@ const random_attempts = 16
 const growth_between_guesses = 32
 
 pub type Planner {
-  pub readonly whole: Region,
+  pub readonly layout: Layout,
   rng: Rng,
   guess: Guess,
   answers_at_guess: Size = 0,
@@ -31,39 +32,40 @@ pub type Planner {
   agenda: Deque<Lead> = Deque(),  // Leads that haven't been started.
   cursor: Input?,  // Every input before this one has been tried. It's none once they all have.
 }
-  // Nothing that could become a proposal is outside the whole.
-  claim @whole.has_inputs() and @limits.size == @whole.conditions.size and @guess.lies_in(@whole)
-  claim every input in @sweeping { @whole.covers(input) }
-  claim every lead in @ready { lead.region.is_part_of(@whole) }
-  claim every _, lead in @waiting { lead.region.is_part_of(@whole) }
-  claim every lead in @agenda { lead.region.is_part_of(@whole) }
-  claim if @cursor is some(input) { @whole.covers(input) }
-  claim every condition in @whole.conditions { condition.has_no_repeats() }
+  // Nothing that could become a proposal is outside the fields.
+  claim @limits.size == @layout.inputs.conditions.size and @guess.layout == @layout
+  claim every input in @sweeping { @layout.inputs.covers(input) }
+  claim every lead in @ready { lead.region.is_part_of(@layout.inputs) }
+  claim every _, lead in @waiting { lead.region.is_part_of(@layout.inputs) }
+  claim every lead in @agenda { lead.region.is_part_of(@layout.inputs) }
+  claim if @cursor is some(input) { @layout.inputs.covers(input) }
+  claim every condition in @layout.inputs.conditions { condition.has_no_repeats() }
 
 pub spec fn Planner.has_skipped_nothing(self, evidence: Evidence) -> Bool {
   every input: Input {
-    if @whole.covers(input) and not evidence.has_tried(input) {
-      @cursor is some(cursor) and not exploring.is_earlier(@whole, input, cursor)
+    if @layout.inputs.covers(input) and not evidence.has_tried(input) {
+      @cursor is some(cursor) and not exploring.is_earlier(@layout.inputs, input, cursor)
     }
   }
 }
 
-pub fn Planner.new(take whole: Region, random_seed: u64) -> Planner {
-  proved require whole.has_inputs()
-  proved require every condition in whole.conditions { condition.has_no_repeats() }
-  claim result.whole == old whole
+pub fn Planner.new(take layout: Layout, random_seed: u64) -> Planner {
+  proved require every condition in layout.inputs.conditions { condition.has_no_repeats() }
+  claim result.layout == old layout
     and every evidence: Evidence { result.has_skipped_nothing(evidence) }
 
   Planner {
-    whole,
+    layout,
     rng: random.new(random_seed),
-    guess: Guess.new(whole, Evidence.new()),
-    limits: whole.conditions.map(_ => List<Int>()),
-    cursor: whole.conditions.map(condition => condition.first()),
+    guess: Guess.new(layout, Evidence.new()),
+    limits: layout.inputs.conditions.map(_ => List<Int>()),
+    cursor: layout.inputs.conditions.map(condition => condition.first()),
   }
 }
 
 pub fn Planner.note_answer(edit self, input: [Value], outcome: Str) {
+  proved require @layout.inputs.covers(input)
+
   if @waiting.swap_remove(input) is some(lead) {
     @ready.push_back(lead)
   } else if not @has_news {
@@ -73,16 +75,16 @@ pub fn Planner.note_answer(edit self, input: [Value], outcome: Str) {
 
 // Returns an input that's neither proposed nor answered, or none if there's no such input.
 pub fn Planner.next(edit self, evidence: Evidence) -> Input? {
-  proved require evidence.is_all_in(@whole)
+  proved require evidence.is_all_in(@layout.inputs)
   proved require @has_skipped_nothing(evidence)
-  claim if result is some(input) { evidence.is_untried(input) and @whole.covers(input) }
+  claim if result is some(input) { evidence.is_untried(input) and @layout.inputs.covers(input) }
   claim if result is none {
     every input: Input {
-      if @whole.covers(input) { evidence.has_tried(input) }
+      if @layout.inputs.covers(input) { evidence.has_tried(input) }
     }
   }
 
-  claim @whole == old @whole and @has_skipped_nothing(evidence)
+  claim @layout == old @layout and @has_skipped_nothing(evidence)
 
   var attempts = 0
   while attempts < random_attempts {
@@ -125,9 +127,9 @@ fn Planner.is_stale(self, evidence: Evidence) -> Bool {
 }
 
 fn Planner.guess_again(edit self, evidence: Evidence) {
-  proved require evidence.is_all_in(@whole)
+  proved require evidence.is_all_in(@layout.inputs)
 
-  @guess = Guess.new(@whole, evidence)
+  @guess = Guess.new(@layout, evidence)
   @answers_at_guess = evidence.outcomes.size
   if not @has_news { @proposals_at_lull = evidence.proposed.size }
   @has_news = false
@@ -137,9 +139,9 @@ fn Planner.guess_again(edit self, evidence: Evidence) {
 
 // Returns the lead's next question, or none if it has ended.
 fn Planner.follow(edit self, take start: Lead, evidence: Evidence) -> Input? {
-  proved require start.region.is_part_of(@whole)
-  claim if result is some(input) { evidence.is_untried(input) and @whole.covers(input) }
-  claim @whole == old @whole
+  proved require start.region.is_part_of(@layout.inputs)
+  claim if result is some(input) { evidence.is_untried(input) and @layout.inputs.covers(input) }
+  claim @layout == old @layout
 
   var lead = start
   match take lead.advance(evidence, @limits, edit @rng) {
@@ -165,22 +167,22 @@ spec fn still_ahead(inputs: [Input], whole: Region, cursor: Input?) -> Int {
 
 fn Planner.first_untried(edit self, evidence: Evidence) -> Input? {
   proved require @has_skipped_nothing(evidence)
-  claim if result is some(input) { evidence.is_untried(input) and @whole.covers(input) }
+  claim if result is some(input) { evidence.is_untried(input) and @layout.inputs.covers(input) }
   claim if result is none {
     every input: Input {
-      if @whole.covers(input) { evidence.has_tried(input) }
+      if @layout.inputs.covers(input) { evidence.has_tried(input) }
     }
   }
 
-  claim @whole == old @whole and @has_skipped_nothing(evidence)
+  claim @layout == old @layout and @has_skipped_nothing(evidence)
 
   loop {
-    decreases still_ahead(evidence.proposed.keys(), @whole, @cursor)
-      + still_ahead(evidence.outcomes.keys(), @whole, @cursor)
-    invariant @whole == old @whole and @has_skipped_nothing(evidence)
+    decreases still_ahead(evidence.proposed.keys(), @layout.inputs, @cursor)
+      + still_ahead(evidence.outcomes.keys(), @layout.inputs, @cursor)
+    invariant @layout == old @layout and @has_skipped_nothing(evidence)
 
     input = try @cursor
     if evidence.is_untried(input) { return input }
-    @cursor = exploring.next_in_order(@whole, input)
+    @cursor = exploring.next_in_order(@layout.inputs, input)
   }
 }

@@ -32,6 +32,17 @@ fn Bound.cuts(self, ranges: [Range]) -> Bool {
 pub type Zone { pub readonly ranges: Ranges, pub readonly bounds: List<Bound> }
   claim all_fit(@bounds, @ranges.size)
 
+// It has a range for each field, which is within the region's if the field is a number.
+pub spec fn Zone.lies_in(self, region: Region) -> Bool {
+  @ranges.size <= region.conditions.size and every field, range in @ranges {
+    if region.conditions[field] is :between(low, high) {
+      low <= range.low and range.high <= high
+    } else {
+      true
+    }
+  }
+}
+
 pub fn Zone.new(layout: Layout, region: Region) -> Zone {
   proved require region.is_part_of(layout.whole)
 
