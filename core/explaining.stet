@@ -1,6 +1,6 @@
 // A step in one field also moves the comparisons of that field, so a threshold that's found there
-// may really be a comparison's limit. Each goes to the limit that would explain the most of them. A
-// real limit is crossed in many places, and a false one only by chance.
+// may really be a comparison's limit. A real limit is crossed at another threshold each time, so it
+// can stand in for many. A false one only meets a few boundaries of each real threshold.
 
 import ./boundaries { Boundary }
 import ./formulas { Formula }
@@ -12,10 +12,16 @@ import ./samples { Sample, are_all_in }
 type Place = (Int, F64)
 
 // A limit anywhere from `low` up to `high` would explain the boundary at this position.
-type Crossing { boundary: Size, low: Place, high: Place }
+type Crossing { boundary: Size, low: Place, high: Place, votes: F64 }
 
-// A limit anywhere in this stretch of a column would explain this many boundaries.
-type Cause { column: Size, low: Place, high: Place, votes: Int }
+// A stretch of a column, and the votes of the boundaries that a limit there would explain.
+type Cause { column: Size, low: Place, high: Place, votes: F64 }
+
+// The boundaries at one threshold share this many votes. They're whole, so that ties are exact.
+const votes_per_threshold = 1_000_000
+
+// A limit has to stand in for about two thresholds.
+const votes_to_beat = 1_750_000.0
 
 // Moves the thresholds that are better explained by a comparison to its column.
 pub fn explain(take found: List<Boundary>, layout: Layout, samples: [Sample]) -> List<Boundary> {
@@ -25,17 +31,16 @@ pub fn explain(take found: List<Boundary>, layout: Layout, samples: [Sample]) ->
 
   if layout.formulas.is_empty() { return found }
 
-  var own_votes = Map<(Size, Int?), Int>()
-  for boundary in found { own_votes.increment((boundary.field, boundary.limit)) }
+  var sizes = Map<(Size, Int?), Int>()
+  for boundary in found { sizes.increment((boundary.field, boundary.limit)) }
+  votes = found.map(boundary => F64(votes_per_threshold / sizes[(boundary.field, boundary.limit)]))
 
-  // A tie goes to the field, or else to the comparison that was listed first.
+  // A tie goes to the comparison that was listed first.
   var best = Map<Size, Cause>()
   for at, formula in layout.formulas {
     column = layout.field_count() + at
-    for (boundary, cause) in causes(column, crossings(formula, column, found, samples)) {
-      to_beat =
-        best.get(boundary)?.votes else own_votes[(found[boundary].field, found[boundary].limit)]
-      if cause.votes > to_beat { best[boundary] = cause }
+    for (boundary, cause) in causes(column, crossings(formula, column, found, votes, samples)) {
+      if cause.votes > (best.get(boundary)?.votes else votes_to_beat) { best[boundary] = cause }
     }
   }
 
@@ -57,6 +62,7 @@ fn crossings(
   formula: Formula,
   column: Size,
   found: [Boundary],
+  votes: [F64],
   samples: [Sample],
 ) -> List<Crossing> {
   var crossed = List<Crossing>()
@@ -64,7 +70,7 @@ fn crossings(
     if not formula.reads(boundary.field) { continue }
     [a, b] = boundary.members.map(member => place(formula, column, samples[member])) else continue
     if a != b {
-      crossed.push(Crossing { boundary: at, low: min(a, b), high: max(a, b) })
+      crossed.push(Crossing { boundary: at, low: min(a, b), high: max(a, b), votes: votes[at] })
     }
   }
 
@@ -76,16 +82,22 @@ fn place(formula: Formula, column: Size, sample: Sample) -> Place {
   (sample.input[column].as_number(), formula.fraction(a, b))
 }
 
-// Finds the stretch of each crossing that the most others overlap, in one sweep up the column.
+// Finds the stretch of each crossing that has the most votes, in one sweep up the column.
 fn causes(column: Size, crossed: [Crossing]) -> List<(Size, Cause)> {
-  starts = crossed.map(each => each.low).sorted()
-  var started = 0, found = List<(Size, Cause)>()
+  starts = crossed.sorted_by(each => each.low)
+  var started = 0, low: Place = (0, 0.0), votes = 0.0, found = List<(Size, Cause)>()
 
   // The stretches so far that no later one outvotes, so the first has the most votes.
   var leaders = List<Cause>()
-  for ended, crossing in crossed.sorted_by(each => each.high) {
-    while starts.get(started) is some(start) and start < crossing.high { started += 1 }
-    cause = Cause { column, low: starts[started - 1], high: crossing.high, votes: started - ended }
+  for crossing in crossed.sorted_by(each => each.high) {
+    while starts.get(started) is some(next) and next.low < crossing.high {
+      low = next.low
+      votes += next.votes
+      started += 1
+    }
+
+    cause = Cause { column, low, high: crossing.high, votes }
+    votes -= crossing.votes
     leaders.truncate(leaders.partition_point(leader => leader.votes >= cause.votes))
     leaders.push(cause)
     found.push(

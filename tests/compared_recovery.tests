@@ -186,3 +186,16 @@ test "a small study runs out of inputs, and a conflict takes just one of them" {
     }
   }
 }
+
+// One step of so small a field takes its ratio past many limits at once.
+test "a ratio isn't made to stand in for the thresholds of a small field" {
+  fields: List<Field> = [Field.number("pay", 0, 30_000), Field.number("children", 0, 5)]
+  table = recovered(
+    fields,
+    [Comparison.ratio("each", "pay", "children", 100)],
+    400,
+    (pay, children) => { "{pay <= 2_000} {children > 2} {children == 0}" },
+  )
+
+  expect table.rows.size == 6 and not "{table}".contains("each")
+}
