@@ -197,7 +197,7 @@ fn few_groups(samples: [Sample], boundary: Boundary) -> List<Set<Text>> {
 
 // Returns the best cut that the members suggest, for when they show no boundary. They must have
 // more than one outcome.
-pub fn guess_cut(samples: [Sample], members: [Size], region: Region) -> Cut {
+pub fn guess_cut(samples: [Sample], members: [Size], region: Region, ignored: [Size]) -> Cut {
   proved require are_consistent(samples) and are_in(samples, members, region)
   proved require not share_an_outcome(samples, members)
   claim separates(result, samples, members)
@@ -207,6 +207,8 @@ pub fn guess_cut(samples: [Sample], members: [Size], region: Region) -> Cut {
     invariant all_separate(candidates, samples, members)
     invariant candidates.size > 0 or every done in 0..field { are_alike(samples, members, done) }
 
+    // The fields come first, and the members differ in one of those.
+    if ignored.has(field) and not candidates.is_empty() { continue }
     candidates.append(match condition {
       :between(_, _) => number_candidates(samples, members, field)
       :one_of(_) => category_candidates(samples, members, field)

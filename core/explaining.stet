@@ -24,7 +24,12 @@ const votes_per_threshold = 1_000_000
 const votes_to_beat = 1_750_000.0
 
 // Moves the thresholds that are better explained by a comparison to its column.
-pub fn explain(take found: List<Boundary>, layout: Layout, samples: [Sample]) -> List<Boundary> {
+pub fn explain(
+  take found: List<Boundary>,
+  layout: Layout,
+  samples: [Sample],
+  ignored: [Size],
+) -> List<Boundary> {
   proved require are_all_in(samples, layout.whole)
   proved require every boundary in found { boundary.is_valid(samples) }
   claim every boundary in result { boundary.is_valid(samples) }
@@ -39,6 +44,7 @@ pub fn explain(take found: List<Boundary>, layout: Layout, samples: [Sample]) ->
   var best = Map<Size, Cause>()
   for at, formula in layout.formulas {
     column = layout.field_count() + at
+    if ignored.has(column) { continue }
     for (boundary, cause) in causes(column, crossings(formula, column, found, votes, samples)) {
       if cause.votes > (best.get(boundary)?.votes else votes_to_beat) { best[boundary] = cause }
     }

@@ -1,6 +1,7 @@
 // Makes the rows that agree with the evidence.
 
 import ./evidence { Evidence }
+import ./formulas { Formula, Range }
 import ./isolating
 import ./layouts { Layout }
 import ./merging
@@ -51,22 +52,64 @@ pub fn fit(layout: Layout, evidence: Evidence) -> List<Row> {
   claim agree(result, layout, evidence) and vary_with_cause(result, layout, evidence)
   claim are_grounded(result, evidence)
 
-  rows = merging.merge(layout.whole, undisputed_rows(layout, evidence))
+  rows = plainest_rows(layout, evidence)
   in_reading_order(isolating.isolate_conflicts(rows, layout, evidence), layout.whole)
 }
 
-fn undisputed_rows(layout: Layout, evidence: Evidence) -> List<Row> {
+spec fn fit_the_undisputed(rows: [Row], layout: Layout, evidence: Evidence) -> Bool {
+  lie_in(rows, layout.whole)
+    and tile(rows, layout.whole)
+    and never_vary(rows)
+    and are_grounded(rows, evidence)
+    and every input, outcomes in evidence.outcomes {
+      if outcomes.size == 1 {
+        only_decide(rows, layout.point_of(input), :always(outcomes[0]))
+      }
+    }
+}
+
+// Whether a comparison saves more rows than it might by chance. Any limit may save one or two, as a
+// sum of 0 does for two fields that are both 0, and more where other arithmetic takes many rows. A
+// real limit's saving grows in step with the runs, so the bar only grows as a square root.
+fn pays_its_way(formula: Formula, column: Size, rows: [Row], without: [Row]) -> Bool {
+  ranges = rows.filter_map(row => Range.of_numbers(try row.region.conditions.get(column)))
+  limits = Set.of(ranges.map(range => range.low)).size - 1
+
+  // Setting apart the step that holds a ratio's true limit saves no rows, but gets the rest right.
+  saved = without.size - ranges.count(range => not formula.is_between_steps(range))
+  F64(saved) > F64(limits) * max(2.0, F64(without.size).sqrt() / 2.0)
+}
+
+// Leaves out each comparison that the table can do without, starting with the last.
+fn plainest_rows(layout: Layout, evidence: Evidence) -> List<Row> {
   proved require evidence.is_all_in(layout.inputs)
-  claim lie_in(result, layout.whole)
-  claim tile(result, layout.whole) and never_vary(result) and are_grounded(result, evidence)
-  claim every input, outcomes in evidence.outcomes {
-    if outcomes.size == 1 {
-      only_decide(result, layout.point_of(input), :always(outcomes[0]))
+  claim fit_the_undisputed(result, layout, evidence)
+
+  var rows = undisputed_rows(layout, evidence, [])
+  compared = List.filled_by(layout.formulas.size, at => Size(layout.field_count() + at))
+  for column in compared.reversed() {
+    invariant fit_the_undisputed(rows, layout, evidence)
+
+    unused = compared.filter(
+      each => rows.all(row => row.region.conditions[each] == layout.whole.conditions[each])
+    )
+    if unused.has(column) { continue }
+    without = undisputed_rows(layout, evidence, unused + [column])
+    if not pays_its_way(layout.formulas[column - layout.field_count()], column, rows, without) {
+      rows = without
     }
   }
 
+  rows
+}
+
+fn undisputed_rows(layout: Layout, evidence: Evidence, ignored: [Size]) -> List<Row> {
+  proved require evidence.is_all_in(layout.inputs)
+  claim fit_the_undisputed(result, layout, evidence)
+
   known = undisputed(layout, evidence)
-  parts.partition(layout, known, evidence, :guess).map(part => row_of(part, known))
+  found = parts.partition(layout, known, evidence, :guess, ignored)
+  merging.merge(layout.whole, found.map(part => row_of(part, known)))
 }
 
 // Sorts by where the first field's values start, and then by the second's, and so on.

@@ -123,6 +123,11 @@ pub fn Formula.fraction(self, a: Int, b: Int) -> F64 {
   if @operation is :ratio(scale) and b > 0 { F64(i128(a) * scale % b) / F64(b) } else { 0.0 }
 }
 
+// Whether the range is just the ratios between one whole number and the next.
+pub fn Formula.is_between_steps(self, range: Range) -> Bool {
+  @operation is :ratio(_) and range.low == range.high and range.low % 2 == 1
+}
+
 pub fn Formula.reads(self, field: Size) -> Bool { field == @first or field == @second }
 
 // The least and the most that it gives for these ranges of its fields.

@@ -29,7 +29,7 @@ pub fn Guess.new(layout: Layout, evidence: Evidence) -> Guess {
   claim result.layout == layout
 
   known = undisputed(layout, evidence)
-  found = parts.partition(layout, known, evidence, :leave_mixed)
+  found = parts.partition(layout, known, evidence, :leave_mixed, [])
   shares = found.map(part => zones.share_of(part.region, layout, :rough))
   Guess { layout, samples: known, parts: found, shares }
 }

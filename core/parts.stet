@@ -38,11 +38,13 @@ pub spec fn parts_covering(parts: [Part], input: Input) -> Int {
 // What to do with a part that has several outcomes, but no boundary to show where they change.
 pub type Unexplained = guess | leave_mixed
 
+// `ignored` has the columns of the comparisons that it mustn't cut.
 pub fn partition(
   layout: Layout,
   samples: [Sample],
   evidence: Evidence,
   unexplained: Unexplained,
+  ignored: [Size],
 ) -> List<Part> {
   proved require are_consistent(samples) and are_all_in(samples, layout.whole)
   claim result.size > 0 and every part in result { part.is_valid(samples, layout.whole) }
@@ -56,7 +58,7 @@ pub fn partition(
 
   whole = layout.whole
   members: List<Size> = List.filled_by(samples.size, at => at)
-  found = explaining.explain(boundaries.find_all(layout, samples), layout, samples)
+  found = explaining.explain(boundaries.find_all(layout, samples), layout, samples, ignored)
   var todo: List<Part> = [Part { region: Frozen.of(whole), members, boundaries: found }]
   var done = List<Part>()
   while todo.pop() is some(part) {
@@ -69,7 +71,7 @@ pub fn partition(
         == if whole.covers(input) { 1 } else { 0 }
     }
 
-    if part.next_cut(layout, samples, evidence, unexplained) is some(cut) {
+    if part.next_cut(layout, samples, evidence, unexplained, ignored) is some(cut) {
       (passing, rest) = part.divide(cut, samples)
       prove passing.region.is_part_of(whole) and rest.region.is_part_of(whole)
       todo.push(rest)
@@ -88,6 +90,7 @@ fn Part.next_cut(
   samples: [Sample],
   evidence: Evidence,
   unexplained: Unexplained,
+  ignored: [Size],
 ) -> Cut? {
   proved require are_consistent(samples)
     and are_in(samples, @members, @region)
@@ -114,7 +117,7 @@ fn Part.next_cut(
   }
 
   match unexplained {
-    :guess => choosing.guess_cut(samples, @members, @region)
+    :guess => choosing.guess_cut(samples, @members, @region, ignored)
     :leave_mixed => none
   }
 }

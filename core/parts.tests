@@ -10,7 +10,7 @@ fn regions(samples: [Sample], unexplained: Unexplained) -> List<Region> {
   var evidence = Evidence.new()
   for each in samples { evidence.add(each.input, each.outcome) }
   layout = Layout.new(region(0, 9, ["a", "b", "c"]), [])
-  partition(layout, samples, evidence, unexplained).map(part => part.region)
+  partition(layout, samples, evidence, unexplained, []).map(part => part.region)
 }
 
 test "samples that aren't neighbors are only divided by a guess" {

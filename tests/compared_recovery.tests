@@ -199,3 +199,35 @@ test "a ratio isn't made to stand in for the thresholds of a small field" {
 
   expect table.rows.size == 6 and not "{table}".contains("each")
 }
+
+fn sum_difference_and_ratio() -> List<Comparison> {
+  [
+    Comparison.sum("total", "a", "b"),
+    Comparison.difference("lead", "a", "b"),
+    Comparison.ratio("share", "a", "b", 100),
+  ]
+}
+
+fn up_to(a: Int, b: Int) -> List<Field> { [Field.number("a", 0, a), Field.number("b", 0, b)] }
+
+fn heading(table: Table) -> Text {
+  "{table}".lines()[0].words().map(word => copy word).join(" ")
+}
+
+test "a rule for two zeros isn't put down to their sum" {
+  table =
+    recovered(up_to(9_999, 9_999), sum_difference_and_ratio(), 300, (a, b) => "{a == 0 and b == 0}")
+  expect table.rows.size == 3 and heading(table) == "row a b outcome"
+}
+
+test "wrong guesses aren't used to sketch the comparison that wasn't listed" {
+  set_time_limit(120s)
+  var study = Study.with_comparisons(
+    up_to(3_000, 3_000),
+    copy sum_difference_and_ratio()[..2],
+    2_000,
+    u64(each(0..2)),
+  )
+  run(edit study, input => "{input[0].as_number() * 100 > 90 * input[1].as_number()}")
+  expect heading(study.report().table) == "row a b outcome"
+}

@@ -183,26 +183,29 @@ test "any calls keep the rules, whichever comparisons are listed" (
 
 fn pair(a: Int, b: Int) -> Input { [:number(a), :number(b)] }
 
-fn lead_study(budget: Size) -> Study {
+fn lead_study() -> Study {
   Study.with_comparisons(
-    [Field.number("a", 0, 3), Field.number("b", 0, 3)],
+    [Field.number("a", 0, 9), Field.number("b", 0, 9)],
     [Comparison.difference("lead", "a", "b")],
-    budget,
+    budget: 0,
   )
 }
 
 test "seeds suggest a comparison, and its fields aren't said to have no effect" {
-  var study = lead_study(0)
-  for (a, b) in [(1, 0), (3, 2), (0, 1), (2, 3)] { study.record(pair(a, b), "{a > b}") }
+  var study = lead_study()
+  for n in 0..9 {
+    study.record(pair(n + 1, n), "true")
+    study.record(pair(n, n + 1), "false")
+  }
 
   text = "{study.report()}"
   expect not text.contains("No effect") and text.starts_with("""
     row  lead  outcome  observations
-    0    <= 0  false    2
-    1    >= 1  true     2
+    0    <= 0  false    9
+    1    >= 1  true     9
 
     """)
-  expect text.contains("row 0  18.75%  untried lead          lead <= -2\n")
+  expect text.contains("row 0  36.00%  untried lead          lead <= -2\n")
 }
 
 test "a study refuses bad fields first, and then bad comparisons" {
@@ -215,6 +218,6 @@ test "a study refuses bad fields first, and then bad comparisons" {
 }
 
 test "an input has no value for a comparison" {
-  var study = lead_study(0)
+  var study = lead_study()
   expect study.record([:number(2), :number(1), :number(1)], "yes") fails :wrong_size(2, 3)
 }
