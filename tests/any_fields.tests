@@ -2,7 +2,7 @@
 
 import big { Integer }
 import sim
-import unearth { Field, Input, Observation, Study, Value }
+import unearth { Comparison, Field, Input, Observation, Operation, Study, Value }
 import ./boxes
 import ./world { Outcome }
 
@@ -108,4 +108,53 @@ test "the last input is found at the ends of an Int, and past fields of one valu
 
   expect session.proposals.size == 100
   session.check()
+}
+
+type Guesses = List<(Operation, u8, u8)> where it.size <= 12
+
+// Most of these are refused, and the rest come close to the ends of an Int.
+fn accepted(fields: [Field], guesses: Guesses) -> List<Comparison> {
+  var listed = List<Comparison>()
+  if fields.is_empty() { return listed }
+  for at, (operation, first, second) in guesses {
+    comparison = Comparison {
+      name: "guess {at}",
+      operation,
+      first: fields[first % fields.size].name,
+      second: fields[second % fields.size].name,
+    }
+
+    _ = comparison.values(fields) catch _ { continue }
+    listed.push(comparison)
+  }
+
+  listed
+}
+
+test "the table agrees with every answer, whatever the fields and comparisons" (
+  shapes: Shapes,
+  guesses: Guesses,
+  budget: Budget,
+  random_seed: u64,
+) {
+  set_time_limit(120s)
+  var session = Session.new(shapes, budget, random_seed)
+  session.study =
+    Study.with_comparisons(session.fields, accepted(session.fields, guesses), budget, random_seed)
+  while session.propose() is some(input) {
+    session.record(input, sim.one_of(Outcome.all))
+    if Sim.below(8) == 7 {
+      session.record(session.fields.map(field => some_value(field)), :a)
+    }
+  }
+
+  report = session.study.report()
+  expect "{report}".lines().size > report.table.rows.size
+  for input, answers in session.log.group_by(seen => seen.input) {
+    outcomes = answers.map(seen => seen.outcome)
+    expect report.table.decide(input)
+      == if outcomes is [outcome] { :always(outcome) } else { :varies(outcomes) }
+    point = report.table.with_comparisons(input) else panic("the input was recorded")
+    expect not report.unexplored.any(gap => gap.region.has(point))
+  }
 }

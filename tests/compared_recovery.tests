@@ -231,3 +231,47 @@ test "wrong guesses aren't used to sketch the comparison that wasn't listed" {
   run(edit study, input => "{input[0].as_number() * 100 > 90 * input[1].as_number()}")
   expect heading(study.report().table) == "row a b outcome"
 }
+
+test "a narrow band of a difference is found, with the same outcome on both sides" {
+  expect "{stays((start, end) => "{7 <= end - start <= 30}")}"
+    == "row  days     outcome\n0    <= 6     false\n1    7 to 30  true\n2    >= 31    false\n"
+}
+
+test "a threshold is found among the inputs whose two fields are equal" {
+  table = stays((start, end) => if start == end { "{start > 1_000}" } else { "apart" })
+  expect table.rows.size == 4
+  expect table.decide(pair(1_000, 1_000)) == :always("false")
+  expect table.decide(pair(1_001, 1_001)) == :always("true")
+}
+
+test "a ratio may have a rule for one exact value" {
+  table = loans((amount, income) => "{(amount * 100 - 43 * income).sign()}")
+  expect "{table}" == "row  load  outcome\n0    < 43  -1\n1    43    0\n2    > 43  1\n"
+}
+
+test "a limit is found though most of a ratio's values can't occur" {
+  fields: List<Field> = [Field.number("a", 0, 100_000), Field.number("b", 1, 12)]
+  table = recovered(fields, sum_difference_and_ratio(), 300, (a, b) => "{a > 437 * b}")
+  expect "{table}" == "row  share     outcome\n0    <= 43700  false\n1    > 43700   true\n"
+}
+
+test "a limit is found in fields of a million million, at a scale of 10,000" {
+  large = 1_000_000_000_000
+  table = recovered(
+    up_to(large, large),
+    [Comparison.ratio("share", "a", "b", 10_000)],
+    400,
+    (a, b) => { "{a * 10_000 >= 4_337 * b}" },
+  )
+
+  expect "{table}" == "row  share    outcome\n0    < 4337   false\n1    >= 4337  true\n"
+}
+
+test "a true limit between two steps of the scale only blurs that step" {
+  table = loans((amount, income) => "{amount * 3 > income}")
+  lines = "{table}".lines()[1..].map(line => line.words().map(word => copy word).join(" "))
+  others = lines.filter(line => not line.contains("> 33 and < 34"))
+  expect others.size == 2
+  expect others.any(line => line.ends_with(" any any <= 33 false"))
+  expect others.any(line => line.ends_with(" any any >= 34 true"))
+}

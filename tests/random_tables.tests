@@ -1,7 +1,7 @@
 // Hides random tables of 12 rows behind a function, and expects to get them back.
 
 import random { Rng }
-import unearth { Condition, Field, Input, Region, Row, Study, Table }
+import unearth { Comparison, Condition, Field, Input, Region, Row, Study, Table }
 
 fn fields() -> List<Field> {
   [
@@ -104,4 +104,24 @@ test "many seeds don't waste a small budget, whenever they're recorded" {
   }
 
   expect agree(study.report().table.rows, hidden)
+}
+
+test "wrong guesses at comparisons leave the table as right, and stay out of it" {
+  set_time_limit(120s)
+  var rng = random.new(u64(each(0..10)))
+  hidden = random_table(edit rng)
+  guesses: List<Comparison> = [
+    Comparison.sum("total", "age", "score"),
+    Comparison.difference("lead", "income", "score"),
+    Comparison.ratio("per year", "income", "age", 1),
+    Comparison.ratio("share", "score", "age", 100),
+  ]
+
+  var study = Study.with_comparisons(fields(), guesses, budget: 1_200)
+  while study.propose() is some(input) { answer(edit study, input, hidden) }
+
+  rows = study.report().table.rows
+  whole = guesses.map(guess => guess.values(fields()))
+  expect rows.all(row => row.region.conditions[5..] == whole)
+  expect rows.size <= hidden.rows.size and agree(rows, hidden)
 }
