@@ -2,7 +2,8 @@
 
 import json
 import ./core/space
-import ./unearth { Field, Input, Observation, Study, Table, Value }
+import ./core/tables
+import ./unearth { Comparison, Field, Input, Observation, Region, Study, Table, Value }
 
 // The code and its claims both ask `allows`, so these two say what it has to answer.
 pub proof fn a_range_has_both_ends(name: Str, low: Int, high: Int, value: Value) {
@@ -17,8 +18,53 @@ pub proof fn a_category_has_just_its_names(name: Str, names: List<Text>, value: 
 
 // This is about any table, including one that was read from JSON or built by hand.
 pub proof fn an_allowed_input_has_one_row(table: Table, input: Input) {
-  claim table.rows.count(row => row.region.covers(input))
-    == if space.whole(table.fields).covers(input) { 1 } else { 0 }
+  spec is_allowed = space.whole(table.fields).covers(input)
+
+  claim table.rows.count(row => table.puts_in(input, row.region)) == if is_allowed { 1 } else { 0 }
+  claim if table.comparisons.is_empty() {
+    table.rows.count(row => row.region.covers(input)) == if is_allowed { 1 } else { 0 }
+  }
+
+  tables.has_one_row(table, input)
+}
+
+// The claims all ask `puts_in` whether a row or a gap has an input, so this law and the next say
+// what it has to answer.
+pub proof fn a_region_goes_by_the_comparisons(table: Table, input: Input, region: Region) {
+  claim table.puts_in(input, region)
+    == (table.with_comparisons(input) is some(point) and region.covers(point))
+  claim if table.with_comparisons(input) is some(point) {
+    point.size == input.size + table.comparisons.size and point[..input.size] == input
+  }
+}
+
+pub proof fn a_comparison_has_its_true_value(
+  table: Table,
+  input: Input,
+  at: Size,
+  first: Size,
+  second: Size,
+  limit: Int,
+) {
+  require at < table.comparisons.size and first < table.fields.size and second < table.fields.size
+  require table.fields[first].name == table.comparisons[at].first
+  require table.fields[second].name == table.comparisons[at].second
+  claim if table.with_comparisons(input) is some(point) {
+    input[first] is :number(a)
+      and input[second] is :number(b)
+      and point[input.size + at] is :number(value)
+      and match table.comparisons[at].operation {
+        :sum => value == a + b
+        :difference => value == a - b
+
+        // No row's condition reaches higher, so the row that has it has no upper limit.
+        :ratio(_) if b == 0 => every row in table.rows {
+          row.region.conditions[input.size + at] is :between(_, high) and high <= value
+        }
+        :ratio(scale) => (value <= 2 * limit) == (a * scale <= limit * b)
+          and (value < 2 * limit) == (a * scale < limit * b)
+      }
+  }
 }
 
 pub proof fn a_saved_table_reads_back(table: Table) {
@@ -27,9 +73,20 @@ pub proof fn a_saved_table_reads_back(table: Table) {
 
 pub type Call = propose | record(Input, Text)
 
+fn start(
+  take fields: List<Field>,
+  take comparisons: List<Comparison>,
+  budget: Size,
+  random_seed: u64,
+) -> Study {
+  if comparisons.is_empty() { return Study.new(fields, budget, random_seed) }
+  Study.with_comparisons(fields, comparisons, budget, random_seed)
+}
+
 // However proposals and answers are interleaved, no input is proposed twice or beyond the budget.
 pub fn all_proposals(
   take fields: List<Field>,
+  take comparisons: List<Comparison>,
   budget: Size,
   random_seed: u64,
   calls: [Call],
@@ -41,7 +98,7 @@ pub fn all_proposals(
     }
   }
 
-  var study = Study.new(fields, budget, random_seed), proposals = List<Input>()
+  var study = start(fields, comparisons, budget, random_seed), proposals = List<Input>()
   for call in calls {
     invariant proposals.size + study.budget_left() == budget
     invariant every input in proposals { study.has_proposed(input) }
@@ -58,6 +115,7 @@ pub fn all_proposals(
 // A caller who asks until there's none gets the whole budget, or every input that wasn't a seed.
 pub fn proposals_to_the_end(
   fields: [Field],
+  take comparisons: List<Comparison>,
   budget: Size,
   random_seed: u64,
   seeds: [Observation],
@@ -75,7 +133,7 @@ pub fn proposals_to_the_end(
     }
   }
 
-  var study = Study.new(copy fields, budget, random_seed), proposals = List<Input>()
+  var study = start(copy fields, comparisons, budget, random_seed), proposals = List<Input>()
   for seed in seeds {
     invariant has_only_tried(study, seeds, proposals)
 

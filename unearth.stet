@@ -45,8 +45,8 @@ pub type Study {
 }
   claim @evidence.proposed.size <= @budget
   claim space.are_valid(@fields) and comparing.are_valid(@fields, @comparisons)
-  claim @planner.layout == comparing.layout(@fields, @comparisons)
-  claim @planner.layout.inputs == space.whole(@fields) and @planner.has_skipped_nothing(@evidence)
+  claim comparing.is_laid_out(@planner.layout, @fields, @comparisons)
+  claim @planner.has_skipped_nothing(@evidence)
   claim every input, _ in @evidence.outcomes { @allows(input) }
 
 pub spec fn Study.allows(self, input: [Value]) -> Bool {
@@ -212,6 +212,8 @@ pub fn Study.report(self) -> Report {
   // Rows never overlap, and leave nothing out.
   claim every input: Input {
     rows.count(row => result.table.puts_in(input, row.region)) == if @allows(input) { 1 } else { 0 }
+  } by {
+    tables.has_one_row(result.table, input)
   }
 
   // The table agrees with every observation.
@@ -223,6 +225,8 @@ pub fn Study.report(self) -> Report {
         result.table.decide(input) == :always(outcome)
       }
     }
+  } by {
+    conflicts_have_several(self, input)
   }
 
   // Nobody is sent looking for a hidden dependency that was never seen.
@@ -230,6 +234,8 @@ pub fn Study.report(self) -> Report {
     if result.table.decide(input) is some(:varies(outcomes)) {
       @has_conflict(input) and every outcome in outcomes { @has_seen(input, outcome) }
     }
+  } by {
+    conflicts_have_several(self, input)
   }
 
   // No outcome is made up, or taken from a conflict.
@@ -279,5 +285,24 @@ pub fn Study.report(self) -> Report {
     )
   }
 
-  reports.report(@fields, @comparisons, @planner.layout, @evidence)
+  found = reports.report(@fields, @comparisons, @planner.layout, @evidence)
+  prove every input: Input, region: Region {
+    found.table.puts_in(input, region) == @planner.layout.puts_in(input, region)
+  }
+
+  prove every input: Input { found.table.allows(input) == @allows(input) }
+  prove every gap in found.unexplored {
+    every input: Input, outcome: Text {
+      if @has_seen(input, outcome) {
+        not @planner.layout.puts_in(Observation { input, outcome }.input, gap.region)
+      }
+    }
+  }
+
+  found
+}
+
+proof fn conflicts_have_several(study: Study, input: Input) {
+  claim study.has_conflict(input)
+    == (study.evidence.outcomes.get(input) is some(seen) and seen.size > 1)
 }

@@ -58,7 +58,16 @@ fn Comparison.refusal(self, take fault: Fault) -> BadComparison {
   BadComparison { name: @name, fault }
 }
 
+internal spec fn Comparison.is_worked_out_by(self, formula: Formula, fields: [Field]) -> Bool {
+  formula.suits(space.whole(fields))
+    and formula.operation == @operation
+    and fields[formula.first].name == @first
+    and fields[formula.second].name == @second
+}
+
 fn Comparison.formula(self, fields: [Field]) -> Formula fails BadComparison {
+  claim if succeeds { @is_worked_out_by(result, fields) }
+
   (first, firsts) = @operand(@first, fields)
   (second, seconds) = @operand(@second, fields)
   if first == second { fail @refusal(:one_field_twice) }
@@ -74,7 +83,18 @@ fn Comparison.operand(self, name: Str, fields: [Field]) -> (Size, Range) fails B
   (at, range)
 }
 
+fn Comparison.formula_if_any(self, fields: [Field]) -> Formula? {
+  claim if result is some(formula) { @is_worked_out_by(formula, fields) }
+
+  @formula(fields) catch _ { return none }
+}
+
 pub fn check(fields: [Field], comparisons: [Comparison]) fails BadComparison {
+  claim succeeds or comparisons.size > 0
+  claim if succeeds {
+    every comparison in comparisons { comparison.formula_if_any(fields) is not none }
+  }
+
   for at, comparison in comparisons {
     if fields.any(field => field.name == comparison.name)
         or comparisons[..at].any(earlier => earlier.name == comparison.name) {
@@ -90,25 +110,39 @@ pub fn are_valid(fields: [Field], comparisons: [Comparison]) -> Bool {
   true
 }
 
+// One for each comparison, if they're valid.
 pub fn formulas_of(fields: [Field], comparisons: [Comparison]) -> List<Formula> {
-  proved require are_valid(fields, comparisons)
+  claim every formula in result { formula.suits(space.whole(fields)) }
+  claim if are_valid(fields, comparisons) {
+    result.size == comparisons.size
+      and every at, formula in result { comparisons[at].is_worked_out_by(formula, fields) }
+  }
 
-  comparisons.map(comparison => comparison.formula(fields) catch _ { never })
+  comparisons.filter_map(comparison => comparison.formula_if_any(fields))
+}
+
+pub spec fn is_laid_out(layout: Layout, fields: [Field], comparisons: [Comparison]) -> Bool {
+  layout.inputs == space.whole(fields) and layout.formulas == formulas_of(fields, comparisons)
 }
 
 pub fn layout(fields: [Field], comparisons: [Comparison]) -> Layout {
-  proved require space.are_valid(fields) and are_valid(fields, comparisons)
+  proved require space.are_valid(fields)
+  claim is_laid_out(result, fields, comparisons)
 
   Layout.new(space.whole(fields), formulas_of(fields, comparisons))
 }
 
 // The fields, and then each comparison as if it were a field of its own.
 pub fn columns(fields: [Field], comparisons: [Comparison]) -> List<Field> {
-  proved require are_valid(fields, comparisons)
+  claim if are_valid(fields, comparisons) {
+    result.size == fields.size + comparisons.size
+      and space.whole(result).conditions
+        == space.whole(fields).conditions
+          + formulas_of(fields, comparisons).map(each => each.values.condition())
+  }
 
-  found = formulas_of(fields, comparisons)
-  fields + List.filled_by(found.size, at => Field {
-    name: comparisons[at].name,
-    values: found[at].values.condition(),
+  fields + comparisons.filter_map(comparison => Field {
+    name: comparison.name,
+    values: (try comparison.formula_if_any(fields)).values.condition(),
   })
 }

@@ -36,32 +36,51 @@ pub fn explain(
 
   if layout.formulas.is_empty() { return found }
 
-  var sizes = Map<(Size, Int?), Int>()
-  for boundary in found { sizes.increment((boundary.field, boundary.limit)) }
-  votes = found.map(boundary => F64(votes_per_threshold / sizes[(boundary.field, boundary.limit)]))
+  votes = votes_of(found)
 
   // A tie goes to the comparison that was listed first.
   var best = Map<Size, Cause>()
   for at, formula in layout.formulas {
+    invariant every _, cause in best { is_comparison(cause.column, layout) }
+
     column = layout.field_count() + at
     if ignored.has(column) { continue }
     for (boundary, cause) in causes(column, crossings(formula, column, found, votes, samples)) {
+      invariant every _, each in best { is_comparison(each.column, layout) }
+
       if cause.votes > (best.get(boundary)?.votes else votes_to_beat) { best[boundary] = cause }
     }
   }
 
   var explained = List<Boundary>()
   for at, boundary in take found {
-    if best.get(at) is some(cause) {
-      for limit in cause.limits() {
-        explained.push(Boundary { field: cause.column, members: boundary.members, limit })
-      }
+    invariant every each in explained { each.is_valid(samples) }
+
+    if boundary.limit is not none and best.get(at) is some(cause) {
+      explained.append(cause.limits()
+        .map(limit => Boundary { ..boundary, field: cause.column, limit }))
     } else {
       explained.push(boundary)
     }
   }
 
   explained
+}
+
+spec fn is_comparison(column: Size, layout: Layout) -> Bool {
+  column < layout.whole.conditions.size and layout.whole.conditions[column] is :between(_, _)
+}
+
+fn votes_of(found: [Boundary]) -> List<F64> {
+  claim result.size == found.size
+
+  var votes = List.filled(found.size, 0.0)
+  positions = List.filled_by(found.size, at => at)
+  for _, alike in positions.group_by(at => (found[at].field, found[at].limit)) {
+    for at in alike { votes[at] = F64(votes_per_threshold / alike.size) }
+  }
+
+  votes
 }
 
 fn crossings(
@@ -71,6 +90,9 @@ fn crossings(
   votes: [F64],
   samples: [Sample],
 ) -> List<Crossing> {
+  proved require votes.size == found.size and every boundary in found { boundary.is_valid(samples) }
+  proved require every sample in samples { has_numbers(sample, formula, column) }
+
   var crossed = List<Crossing>()
   for at, boundary in found {
     if not formula.reads(boundary.field) { continue }
@@ -83,19 +105,32 @@ fn crossings(
   crossed
 }
 
+spec fn has_numbers(sample: Sample, formula: Formula, column: Size) -> Bool {
+  sample.input.get(formula.first) is some(:number(_))
+    and sample.input.get(formula.second) is some(:number(_))
+    and sample.input.get(column) is some(:number(_))
+}
+
 fn place(formula: Formula, column: Size, sample: Sample) -> Place {
+  proved require has_numbers(sample, formula, column)
+
   (a, b) = (sample.input[formula.first].as_number(), sample.input[formula.second].as_number())
   (sample.input[column].as_number(), formula.fraction(a, b))
 }
 
 // Finds the stretch of each crossing that has the most votes, in one sweep up the column.
 fn causes(column: Size, crossed: [Crossing]) -> List<(Size, Cause)> {
+  claim every each in result { each.1.column == column }
+
   starts = crossed.sorted_by(each => each.low)
   var started = 0, low: Place = (0, 0.0), votes = 0.0, found = List<(Size, Cause)>()
 
   // The stretches so far that no later one outvotes, so the first has the most votes.
   var leaders = List<Cause>()
   for crossing in crossed.sorted_by(each => each.high) {
+    invariant (every leader in leaders { leader.column == column })
+      and every each in found { each.1.column == column }
+
     while starts.get(started) is some(next) and next.low < crossing.high {
       low = next.low
       votes += next.votes
@@ -105,10 +140,9 @@ fn causes(column: Size, crossed: [Crossing]) -> List<(Size, Cause)> {
     cause = Cause { column, low, high: crossing.high, votes }
     votes -= crossing.votes
     leaders.truncate(leaders.partition_point(leader => leader.votes >= cause.votes))
+    first = leaders.partition_point(leader => leader.high <= crossing.low)
+    found.push((crossing.boundary, leaders.get(first) else cause))
     leaders.push(cause)
-    found.push(
-      (crossing.boundary, leaders[leaders.partition_point(leader => leader.high <= crossing.low)])
-    )
   }
 
   found
@@ -118,8 +152,8 @@ fn causes(column: Size, crossed: [Crossing]) -> List<(Size, Cause)> {
 // is to set that step apart.
 fn Cause.limits(self) -> List<Int> {
   (low, high) = (@low.0, @high.0)
-  if low >= high { return [low - 1, low] }
-  if low + 1 == high { return [low] }
+  if low == high and low > 0 { return [low - 1, low] }
+  if i128(high) - low <= 1 { return [low] }
 
   // Only a ratio skips values. Its limit is `<= n` or `< n`, for a whole number that it skipped.
   [min(2 * roundest(low - low / 2, high / 2), high - 1)]

@@ -85,22 +85,46 @@ fn plainest_rows(layout: Layout, evidence: Evidence) -> List<Row> {
   proved require evidence.is_all_in(layout.inputs)
   claim fit_the_undisputed(result, layout, evidence)
 
-  var rows = undisputed_rows(layout, evidence, [])
-  compared = List.filled_by(layout.formulas.size, at => Size(layout.field_count() + at))
-  for column in compared.reversed() {
+  var rows = merged_rows(layout, evidence, [])
+  for at, formula in reverse layout.formulas {
     invariant fit_the_undisputed(rows, layout, evidence)
 
-    unused = compared.filter(
-      each => rows.all(row => row.region.conditions[each] == layout.whole.conditions[each])
-    )
+    column = layout.field_count() + at
+    unused = unused_comparisons(rows, layout)
     if unused.has(column) { continue }
-    without = undisputed_rows(layout, evidence, unused + [column])
-    if not pays_its_way(layout.formulas[column - layout.field_count()], column, rows, without) {
-      rows = without
-    }
+    without = merged_rows(layout, evidence, unused + [Size(column)])
+    if not pays_its_way(formula, column, rows, without) { rows = without }
   }
 
   rows
+}
+
+fn unused_comparisons(rows: [Row], layout: Layout) -> List<Size> {
+  var unused = List<Size>()
+  for column, values in layout.whole.conditions {
+    if column >= layout.field_count()
+        and rows.all(row => row.region.conditions.get(column) == values) {
+      unused.push(column)
+    }
+  }
+
+  unused
+}
+
+fn merged_rows(layout: Layout, evidence: Evidence, ignored: [Size]) -> List<Row> {
+  proved require evidence.is_all_in(layout.inputs)
+  claim fit_the_undisputed(result, layout, evidence)
+
+  rows = undisputed_rows(layout, evidence, ignored)
+  merged = merging.merge(layout.whole, rows)
+  prove tile(merged, layout.whole)
+  prove every input, outcomes in evidence.outcomes {
+    if outcomes.size == 1 {
+      only_decide(merged, layout.point(input), :always(outcomes[0]))
+    }
+  }
+
+  merged
 }
 
 fn undisputed_rows(layout: Layout, evidence: Evidence, ignored: [Size]) -> List<Row> {
@@ -108,8 +132,7 @@ fn undisputed_rows(layout: Layout, evidence: Evidence, ignored: [Size]) -> List<
   claim fit_the_undisputed(result, layout, evidence)
 
   known = undisputed(layout, evidence)
-  found = parts.partition(layout, known, evidence, :guess, ignored)
-  merging.merge(layout.whole, found.map(part => row_of(part, known)))
+  parts.partition(layout, known, evidence, :guess, ignored).map(part => row_of(part, known))
 }
 
 // Sorts by where the first field's values start, and then by the second's, and so on.

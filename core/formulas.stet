@@ -27,6 +27,7 @@ pub spec fn Range.is_part_of(self, outer: Range) -> Bool {
 // Its numbers from least to most, or none if it has no such number.
 pub fn Range.within(self, least: i128, most: i128) -> Range? {
   claim if result is some(part) { part.is_part_of(self) }
+  claim (result is none) == (most < least or most < @low or @high < least)
 
   (low, high) = (max(least, i128(@low)), min(most, i128(@high)))
   if low <= high { Range { low: Int(low), high: Int(high) } } else { none }
@@ -47,8 +48,13 @@ pub fn Range.stretches(self, parts: u16) -> List<Range> {
 
 pub type Operation = sum | difference | ratio(scale: Int)
 
-spec fn Operation.has_scale(self) -> Bool {
+internal spec fn Operation.has_scale(self) -> Bool {
   if self is :ratio(scale) { scale >= 1 } else { true }
+}
+
+// A ratio can't have negative numbers.
+internal spec fn Operation.suits(self, firsts: Range, seconds: Range) -> Bool {
+  self is not :ratio(_) or (firsts.low >= 0 and seconds.low >= 0)
 }
 
 // Returns none for dividing by 0.
@@ -63,10 +69,53 @@ fn Operation.apply(self, a: Int, b: Int) -> i128? {
   }
 }
 
+// No Int times a scale is further from zero.
+const largest_product: i128 = (i128(1) << 126) - (i128(1) << 63)
+
 fn half_steps(dividend: i128, divisor: Int) -> i128 {
-  proved require divisor > 0
+  proved require divisor > 0 and -largest_product <= dividend <= largest_product
+  claim result <= 2 * largest_product + 1
+  claim every limit: Int {
+    if dividend >= 0 {
+      (result <= 2 * limit) == (dividend <= limit * divisor)
+        and (result < 2 * limit) == (dividend < limit * divisor)
+    }
+  }
 
   2 * (dividend / divisor) + if dividend % divisor == 0 { 0 } else { 1 }
+}
+
+proof fn half_steps_keep_order(less: i128, by_more: Int, more: i128, by_less: Int) {
+  require 0 <= less <= more <= largest_product and 0 < by_less <= by_more
+  claim half_steps(less, by_more) <= half_steps(more, by_less)
+
+  prove less / by_more * by_less <= less / by_more * by_more
+  prove less / by_more <= more / by_less
+}
+
+proof fn lies_between_extremes(
+  operation: Operation,
+  firsts: Range,
+  seconds: Range,
+  a: Int,
+  b: Int,
+) {
+  require operation.has_scale()
+  claim if operation.suits(firsts, seconds)
+      and firsts.has(a)
+      and seconds.has(b)
+      and operation.apply(a, b) is some(value) {
+    operation.extremes(firsts, seconds) is some((least, most)) and least <= value <= most
+  }
+
+  if operation is :ratio(scale)
+      and operation.suits(firsts, seconds)
+      and firsts.has(a)
+      and seconds.has(b)
+      and b > 0 {
+    half_steps_keep_order(i128(firsts.low) * scale, seconds.high, i128(a) * scale, b)
+    half_steps_keep_order(i128(a) * scale, b, i128(firsts.high) * scale, max(seconds.low, 1))
+  }
 }
 
 // The least and the most that it gives for these ranges, apart from dividing by 0.
@@ -103,7 +152,13 @@ pub fn Formula.new(
   second: Size,
   seconds: Range,
 ) -> Formula? {
-  proved require operation.has_scale()
+  proved require operation.has_scale() and operation.suits(firsts, seconds)
+  claim if result is some(made) {
+    made.operation == operation
+      and made.first == first
+      and made.second == second
+      and made.has_room_for(firsts, seconds)
+  }
 
   // Dividing by 0 gives the top of the column, which is half a step above any other ratio.
   (least, most) = match operation.extremes(firsts, seconds) {
@@ -112,6 +167,7 @@ pub fn Formula.new(
     none => (i128(1), i128(1))
   }
 
+  proof lies_between_extremes(operation, firsts, seconds, firsts.low, seconds.high)
   values = Range { low: try Int.of(least), high: try Int.of(most) }
   Formula { operation, first, second, values }
 }
@@ -139,6 +195,17 @@ pub fn Formula.reach(self, firsts: Range, seconds: Range) -> (i128, i128) {
 
 // False if these ranges of its fields put it wholly outside the wanted values.
 pub fn Formula.may_give(self, firsts: Range, seconds: Range, wanted: Range) -> Bool {
+  claim every a: Int, b: Int {
+    if @operation.suits(firsts, seconds)
+        and firsts.has(a)
+        and seconds.has(b)
+        and wanted.has(@value(a, b)) {
+      result
+    }
+  } by {
+    lies_between_extremes(@operation, firsts, seconds, a, b)
+  }
+
   (@operation.may_divide_by_zero(seconds) and wanted.has(@values.high))
     or (@operation.extremes(firsts, seconds) is some((least, most))
       and wanted.within(least, most) is not none)
@@ -208,12 +275,35 @@ pub spec fn Formula.takes(self, input: [Value]) -> Bool {
     and @values.has(@value(a, b))
 }
 
-pub spec fn Formula.suits(self, inputs: Region) -> Bool {
-  inputs.conditions.get(@first) is some(:between(a_low, a_high))
-    and inputs.conditions.get(@second) is some(:between(b_low, b_high))
-    and every a: Int, b: Int {
-      if a_low <= a <= a_high and b_low <= b <= b_high { @values.has(@value(a, b)) }
+// Its column has all that it gives for these ranges, and keeps the top for dividing by 0.
+pub spec fn Formula.has_room_for(self, firsts: Range, seconds: Range) -> Bool {
+  @operation.suits(firsts, seconds)
+    and if @operation.extremes(firsts, seconds) is some((least, most)) {
+      @values.low <= least
+        and most + (if @operation.may_divide_by_zero(seconds) { 1 } else { 0 }) <= @values.high
+    } else {
+      true
     }
+}
+
+pub proof fn takes_what_it_suits(formula: Formula, inputs: Region, input: [Value]) {
+  claim if formula.suits(inputs) and inputs.covers(input) { formula.takes(input) }
+
+  if formula.suits(inputs)
+      and inputs.covers(input)
+      and Range.of_numbers(inputs.conditions[formula.first]) is some(firsts)
+      and Range.of_numbers(inputs.conditions[formula.second]) is some(seconds) {
+    (a, b) = (input[formula.first].as_number(), input[formula.second].as_number())
+    lies_between_extremes(formula.operation, firsts, seconds, a, b)
+  }
+}
+
+pub spec fn Formula.suits(self, inputs: Region) -> Bool {
+  @first < inputs.conditions.size
+    and @second < inputs.conditions.size
+    and Range.of_numbers(inputs.conditions[@first]) is some(firsts)
+    and Range.of_numbers(inputs.conditions[@second]) is some(seconds)
+    and @has_room_for(firsts, seconds)
 }
 
 // Its value for the input. No column allows what it gives for an input that it doesn't take.

@@ -65,12 +65,59 @@ pub fn in_row(
   proved require region.is_part_of(layout.whole) and region.conditions.size == columns.size
   proved require every seen in support { region.covers(seen) }
   claim every gap in result {
-    gap.row == row
-      and is_empty_part(gap.region, region, support)
-      and layout.may_have_inputs(gap.region)
+    gap.row == row and is_empty_part(gap.region, region, support)
   }
 
   claim cover_the_outskirts(result, layout, region, support)
+
+  var found = List<Gap>()
+  empty = empty_parts(columns, layout, region, support)
+  for done, (part, reason) in empty {
+    invariant every gap in found {
+      gap.row == row and is_empty_part(gap.region, region, support)
+    }
+
+    invariant every each in empty[..done] {
+      every input: Input {
+        if layout.puts_in(input, each.0) {
+          any gap in found { gap.region == each.0 }
+        }
+      }
+    }
+
+    if layout.may_have_inputs(part) {
+      found.push(Gap { row, region: part, reason, share: zones.share_of(part, layout, :fine) })
+    }
+  }
+
+  prove every input: Input, field: Int {
+    if layout.puts_in(input, region)
+        and (support.size == 0 or is_outlying(layout.point(input), field, support)) {
+      any each in empty { each.0.covers(layout.point(input)) }
+    }
+  }
+
+  found
+}
+
+// Some of these may only have points that no input gives.
+fn empty_parts(
+  columns: [Field],
+  layout: Layout,
+  region: Region,
+  support: [Input],
+) -> List<(Region, Reason)> {
+  proved require region.is_part_of(layout.whole) and region.conditions.size == columns.size
+  proved require every seen in support { region.covers(seen) }
+  claim every each in result {
+    is_empty_part(each.0, region, support) and each.0.is_part_of(layout.whole)
+  }
+
+  claim every point: Input, field: Int {
+    if region.covers(point) and (support.size == 0 or is_outlying(point, field, support)) {
+      any each in result { each.0.covers(point) }
+    }
+  }
 
   var found = List<(Region, Reason)>()
   if support.is_empty() {
@@ -95,13 +142,7 @@ pub fn in_row(
     }
   }
 
-  found.retain(((gap, _)) => layout.may_have_inputs(gap))
-  found.map(((gap, reason)) => Gap {
-    row,
-    region: gap,
-    reason,
-    share: zones.share_of(gap, layout, :fine),
-  })
+  found
 }
 
 fn outskirts(region: Region, field: Size, support: [Input]) -> List<Region> {

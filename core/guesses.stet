@@ -7,7 +7,9 @@ import ./formulas { Formula, Range }
 import ./layouts { Layout }
 import ./leads { Lead }
 import ./parts { Part }
-import ./samples { Sample, are_consistent, are_in, is_uniform, share_an_outcome, undisputed }
+import ./samples {
+  Sample, are_consistent, are_in, are_numbers, is_uniform, share_an_outcome, undisputed,
+}
 import ./space { Input, Region, Value }
 import ./zones { Zone }
 
@@ -71,9 +73,18 @@ pub fn Guess.leads(self, edit rng: Rng) -> List<Lead> {
 fn Guess.box(self, part: Part) -> Frozen<Region> {
   proved require @can_have(part)
   claim result.conditions == part.region.conditions[..@layout.field_count()]
+  claim result.is_part_of(@layout.inputs)
 
   if @layout.formulas.is_empty() { return part.region }
   Frozen.of(Region { conditions: copy part.region.conditions[..@layout.field_count()] })
+}
+
+// The same, with the ranges narrowed to suit its conditions on comparisons.
+fn Guess.tight_zone(self, part: Part) -> Zone {
+  proved require @can_have(part)
+  claim result.ranges.size == @layout.field_count() and result.lies_in(part.region)
+
+  Zone.new(@layout, part.region).tightened()
 }
 
 fn Guess.input_of(self, member: Size) -> Input {
@@ -99,7 +110,7 @@ fn Guess.checks(self, part: Part, edit rng: Rng) -> List<Lead> {
   proved require @can_have(part)
   claim every lead in result { lead.region.is_part_of(@layout.inputs) }
 
-  (box, zone) = (@box(part), Zone.new(@layout, part.region).tightened())
+  (box, zone) = (@box(part), @tight_zone(part))
   var unchecked = List.filled_by(box.conditions.size, field => @unchecked(part, zone, field))
   for edit values in unchecked { rng.shuffle(edit values) }
 
@@ -128,10 +139,9 @@ fn Guess.edge_checks(self, part: Part, edit rng: Rng) -> List<Lead> {
 
   var found = List<Lead>()
   for at, formula in @layout.formulas {
-    (box, zone) = (@box(part), Zone.new(@layout, part.region).tightened())
+    (box, zone) = (@box(part), @tight_zone(part))
     values = zone.values_of(formula) else continue
-    seen =
-      part.members.map(member => @samples[member].input[@layout.field_count() + at].as_number())
+    seen = numbers_of(@samples, part.members, @layout.field_count() + at)
     for targets in unseen_edges(values, seen) {
       for target in targets {
         wish = exploring.random_input(box, edit rng)
@@ -143,6 +153,12 @@ fn Guess.edge_checks(self, part: Part, edit rng: Rng) -> List<Lead> {
   }
 
   found
+}
+
+fn numbers_of(known: [Sample], members: [Size], column: Size) -> List<Int> {
+  proved require are_numbers(known, members, column)
+
+  members.map(member => known[member].input[column].as_number())
 }
 
 // For each landmark that wasn't seen, the ranges to look for an input in. No input may give the
@@ -178,7 +194,7 @@ spec fn are_allowed(by_field: [List<Value>], region: Region) -> Bool {
 }
 
 fn Guess.unchecked(self, part: Part, zone: Zone, field: Size) -> List<Value> {
-  proved require @can_have(part) and field < @layout.field_count() and zone.lies_in(part.region)
+  proved require @can_have(part) and field < zone.ranges.size and zone.lies_in(part.region)
   claim every value in result { part.region.conditions[field].allows(value) }
 
   seen = Set.of(part.members.map(member => @samples[member].input[field]))
@@ -245,6 +261,9 @@ pub fn Guess.random_lead(self, edit rng: Rng) -> Lead {
 const chance_to_aim = 0.3
 
 fn Guess.aimed(self, zone: Zone, wish: Input, edit rng: Rng) -> Input? {
+  proved require zone.ranges.size == @layout.field_count() and wish.size == zone.ranges.size
+  claim if result is some(input) { zone.only_moves_within(wish, input) }
+
   if @layout.formulas.is_empty() or not rng.chance(chance_to_aim) { return none }
 
   formula = try rng.choice(@layout.formulas)

@@ -74,7 +74,7 @@ fn all_pending(rows: [Row], layout: Layout, evidence: Evidence) -> List<Pending>
 
   disputed = evidence.conflicts().map(conflict => conflict.input)
   prove every input: Input { disputed.has(input) == is_disputed(input, evidence) }
-  by_row = tiling.sort_into(rows, layout.whole, disputed.map(input => layout.point(input)))
+  by_row = tiling.sort_inputs(rows, layout, disputed)
   List.filled_by(rows.size, at => Pending {
     row: rows[at],
     disputed: by_row[at].map(each => disputed[each]),

@@ -33,6 +33,13 @@ pub spec fn Layout.puts_in(self, input: [Value], region: Region) -> Bool {
   @inputs.covers(input) and region.covers(@point_of(input))
 }
 
+pub proof fn all_take(listed: [Formula], inputs: Region, input: [Value]) {
+  require inputs.covers(input) and every formula in listed { formula.suits(inputs) }
+  claim every formula in listed { formula.takes(input) } by {
+    formulas.takes_what_it_suits(formula, inputs, input)
+  }
+}
+
 pub fn point(listed: [Formula], input: [Value]) -> Input {
   proved require every formula in listed { formula.takes(input) }
   claim result == point_of(listed, input)
@@ -44,6 +51,7 @@ pub fn Layout.point(self, input: [Value]) -> Input {
   proved require @inputs.covers(input)
   claim result == @point_of(input) and @whole.covers(result)
 
+  proof all_take(@formulas, @inputs, input)
   point(@formulas, input)
 }
 
@@ -56,6 +64,14 @@ pub fn Layout.may_have_inputs(self, region: Region) -> Bool {
   }
 
   for at, formula in @formulas {
+    prove every input: Input {
+      if @puts_in(input, region) {
+        region.conditions[formula.first].allows(input[formula.first])
+          and region.conditions[formula.second].allows(input[formula.second])
+          and region.conditions[@field_count() + at].allows(formula.cell(input))
+      }
+    }
+
     (firsts, seconds) = (range_at(region, formula.first), range_at(region, formula.second))
     if not formula.may_give(firsts, seconds, range_at(region, @field_count() + at)) { return false }
   }

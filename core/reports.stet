@@ -44,12 +44,13 @@ pub fn report(
   evidence: Evidence,
 ) -> Report {
   proved require space.are_valid(fields) and comparing.are_valid(fields, comparisons)
-  proved require layout == comparing.layout(fields, comparisons)
+  proved require comparing.is_laid_out(layout, fields, comparisons)
   proved require evidence.is_all_in(layout.inputs)
   claim result.table.fields == fields and result.table.comparisons == comparisons
-  claim tile(result.table.rows, layout.whole)
-  claim fitting.agree(result.table.rows, layout, evidence)
-    and fitting.vary_with_cause(result.table.rows, layout, evidence)
+  claim every input: Input { decides_as_seen(result.table, evidence, input) } by {
+    decides_by_its_rows(result.table, layout, evidence, input)
+  }
+
   claim fitting.are_grounded(result.table.rows, evidence)
   claim result.conflicts == evidence.conflicts()
   claim every each in result.support { each.all_distinct(seen => seen) }
@@ -69,6 +70,12 @@ pub fn report(
       )
   }
 
+  claim every gap in result.unexplored {
+    every seen: Observation {
+      if evidence.has_seen(seen.input, seen.outcome) { not layout.puts_in(seen.input, gap.region) }
+    }
+  }
+
   claim every at, row in result.table.rows {
     gaps.cover_the_outskirts(
       result.unexplored,
@@ -82,12 +89,62 @@ pub fn report(
   support = support_of(rows, layout, evidence.observations())
   unexplored = gaps_of(comparing.columns(fields, comparisons), layout, rows, support)
 
+  prove layout.whole.conditions.size == fields.size + comparisons.size
+  prove every gap in unexplored { gap.region.conditions.size == layout.whole.conditions.size }
+  prove every gap in unexplored {
+    every seen in support[gap.row] { not layout.puts_in(seen.input, gap.region) }
+  }
+
+  prove every gap in unexplored {
+    every seen: Observation {
+      if evidence.has_seen(seen.input, seen.outcome) { not layout.puts_in(seen.input, gap.region) }
+    }
+  }
+
   Report {
-    table: Table { fields: copy fields, rows, comparisons: copy comparisons },
+    table: table_of(fields, comparisons, layout, rows),
     support,
     unexplored,
     conflicts: evidence.conflicts(),
   }
+}
+
+// An observed input gets its one outcome, or all of them, and no other input is said to vary.
+pub spec fn decides_as_seen(table: Table, evidence: Evidence, input: Input) -> Bool {
+  match evidence.outcomes.get(input) {
+    some(seen) => table.decide(input)
+      == if seen.size == 1 { :always(seen[0]) } else { :varies(seen) }
+    none => table.decide(input) is not some(:varies(_))
+  }
+}
+
+proof fn decides_by_its_rows(table: Table, layout: Layout, evidence: Evidence, input: Input) {
+  require comparing.is_laid_out(layout, table.fields, table.comparisons)
+    and evidence.is_all_in(layout.inputs)
+  require fitting.agree(table.rows, layout, evidence)
+    and fitting.vary_with_cause(table.rows, layout, evidence)
+  claim decides_as_seen(table, evidence, input)
+
+  if table.decide(input) is some(decision) {
+    prove any row in table.rows {
+      row.region.covers(layout.point_of(input)) and row.decision == decision
+    }
+  }
+}
+
+fn table_of(
+  fields: [Field],
+  comparisons: [Comparison],
+  layout: Layout,
+  take rows: List<Row>,
+) -> Table {
+  proved require space.are_valid(fields) and comparing.are_valid(fields, comparisons)
+  proved require comparing.is_laid_out(layout, fields, comparisons)
+  proved require lie_in(rows, layout.whole) and tile(rows, layout.whole)
+  claim result.fields == fields and result.comparisons == comparisons and result.rows == old rows
+
+  prove layout.whole.conditions.size == fields.size + comparisons.size
+  Table { fields: copy fields, rows, comparisons: copy comparisons }
 }
 
 fn support_of(rows: [Row], layout: Layout, observations: [Observation]) -> List<List<Observation>> {
@@ -102,7 +159,7 @@ fn support_of(rows: [Row], layout: Layout, observations: [Observation]) -> List<
     }
   }
 
-  by_row = tiling.sort_into(rows, layout.whole, points_of(layout, observations))
+  by_row = tiling.sort_inputs(rows, layout, observations.map(seen => seen.input))
   by_row.map(inside => inside.map(at => observations[at]))
 }
 
@@ -129,6 +186,7 @@ fn gaps_of(
 
   var found = List<Gap>()
   for at, row in rows {
+    invariant support.size == rows.size
     invariant every done in 0..at {
       gaps.cover_the_outskirts(found, layout, rows[done].region, points_of(layout, support[done]))
     }

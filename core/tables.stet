@@ -70,9 +70,15 @@ pub spec fn Table.puts_in(self, input: [Value], region: Region) -> Bool {
 // none for an input that the fields don't allow.
 pub fn Table.with_comparisons(self, input: [Value]) -> Input? {
   claim (result is not none) == @allows(input)
+  claim if result is some(point) {
+    point == layouts.point_of(comparing.formulas_of(@fields, @comparisons), input)
+      and space.whole(comparing.columns(@fields, @comparisons)).covers(point)
+  }
 
   space.check_input(@fields, input) catch _ { return none }
-  layouts.point(comparing.formulas_of(@fields, @comparisons), input)
+  formulas = comparing.formulas_of(@fields, @comparisons)
+  proof layouts.all_take(formulas, space.whole(@fields), input)
+  layouts.point(formulas, input)
 }
 
 // Returns none for an input that the fields don't allow.
@@ -84,10 +90,31 @@ pub fn Table.decide(self, input: [Value]) -> Decision? {
     if @puts_in(input, row.region) { result == row.decision }
   }
 
+  claim if result is some(decision) {
+    any row in @rows { @puts_in(input, row.region) and row.decision == decision }
+  }
+
   if @comparisons.is_empty() { return @decision_at(input) }
   @decision_at(try @with_comparisons(input))
 }
 
 fn Table.decision_at(self, point: [Value]) -> Decision? {
+  claim (result is not none) == space.whole(comparing.columns(@fields, @comparisons)).covers(point)
+  claim every row in @rows {
+    if row.region.covers(point) { result == row.decision }
+  }
+
+  claim result is none or any row in @rows { row.region.covers(point) }
+
   (try @rows.first_where(row => row.region.has(point))).decision
+}
+
+pub proof fn has_one_row(table: Table, input: Input) {
+  claim table.rows.count(row => table.puts_in(input, row.region))
+    == if table.allows(input) { 1 } else { 0 }
+
+  if table.with_comparisons(input) is some(point) {
+    prove every row in table.rows { table.puts_in(input, row.region) == row.region.covers(point) }
+    prove rows_covering(table.rows, point) == 1
+  }
 }

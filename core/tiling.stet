@@ -3,6 +3,7 @@
 // sort many inputs into their rows.
 
 import ./cuts { Cut, Test }
+import ./layouts { Layout }
 import ./space { Condition, Field, Input, Region, Value }
 import ./tables { Row, lie_in, rows_covering, tile }
 
@@ -105,7 +106,22 @@ fn cover_once(rows: [Row], whole: Region) -> Bool {
 }
 
 // The positions of the inputs that are in each row, in order.
-pub fn sort_into(rows: [Row], whole: Region, inputs: [Input]) -> List<List<Size>> {
+pub fn sort_inputs(rows: [Row], layout: Layout, inputs: [Input]) -> List<List<Size>> {
+  proved require lie_in(rows, layout.whole) and tile(rows, layout.whole)
+  proved require every input in inputs { layout.inputs.covers(input) }
+  claim result.size == rows.size
+  claim every place, row in rows {
+    every at: Size {
+      result[place].has(at) == (at < inputs.size and layout.puts_in(inputs[at], row.region))
+    }
+  }
+
+  claim every positions in result { positions.all_distinct(at => at) }
+
+  sort_into(rows, layout.whole, inputs.map(input => layout.point(input)))
+}
+
+fn sort_into(rows: [Row], whole: Region, inputs: [Input]) -> List<List<Size>> {
   proved require whole.has_inputs() and lie_in(rows, whole) and tile(rows, whole)
   proved require every input in inputs { whole.covers(input) }
   claim result.size == rows.size
@@ -127,7 +143,7 @@ pub fn sort_into(rows: [Row], whole: Region, inputs: [Input]) -> List<List<Size>
   by_row
 }
 
-pub spec fn lists_those_in(positions: [Size], inputs: [Input], region: Region) -> Bool {
+spec fn lists_those_in(positions: [Size], inputs: [Input], region: Region) -> Bool {
   every at: Size {
     positions.has(at) == (at < inputs.size and region.covers(inputs[at]))
   }

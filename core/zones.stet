@@ -32,19 +32,16 @@ fn Bound.cuts(self, ranges: [Range]) -> Bool {
 pub type Zone { pub readonly ranges: Ranges, pub readonly bounds: List<Bound> }
   claim all_fit(@bounds, @ranges.size)
 
-// It has a range for each field, which is within the region's if the field is a number.
+// Each range is within the region's, if the field is a number.
 pub spec fn Zone.lies_in(self, region: Region) -> Bool {
   @ranges.size <= region.conditions.size and every field, range in @ranges {
-    if region.conditions[field] is :between(low, high) {
-      low <= range.low and range.high <= high
-    } else {
-      true
-    }
+    if region.conditions[field] is :between(low, high) { low <= range.low and range.high <= high }
   }
 }
 
 pub fn Zone.new(layout: Layout, region: Region) -> Zone {
   proved require region.is_part_of(layout.whole)
+  claim result.ranges.size == layout.field_count() and result.lies_in(region)
 
   fields = layout.field_count()
   ranges = region.conditions[..fields].map(each => Range.of_numbers(each) else Range.only(0))
@@ -57,17 +54,26 @@ pub fn Zone.new(layout: Layout, region: Region) -> Zone {
   Zone { ranges, bounds }
 }
 
+spec fn are_within(inner: [Range], outer: [Range]) -> Bool {
+  inner.size == outer.size and every field, range in inner { range.is_part_of(outer[field]) }
+}
+
 // Two bounds can go on narrowing each other a step at a time, so it stops after this many passes.
 const narrowing_passes = 32
 
 // Returns none if it finds that no input in the ranges meets the bounds.
 fn narrowed(take start: Ranges, bounds: [Bound]) -> Ranges? {
   proved require all_fit(bounds, start.size)
+  claim if result is some(ranges) { are_within(ranges, old start) }
 
   var ranges = start
   for _ in 0..narrowing_passes {
+    invariant are_within(ranges, old start)
+
     var has_changed = false
     for bound in bounds {
+      invariant are_within(ranges, old start)
+
       (first, second) = (bound.formula.first, bound.formula.second)
       (firsts, seconds) = try bound.formula.narrow(ranges[first], ranges[second], bound.values)
       if firsts != ranges[first] or seconds != ranges[second] { has_changed = true }
@@ -83,6 +89,8 @@ fn narrowed(take start: Ranges, bounds: [Bound]) -> Ranges? {
 
 fn narrowed_to(ranges: [Range], field: Size, range: Range, bounds: [Bound]) -> Ranges? {
   proved require all_fit(bounds, ranges.size) and field < ranges.size
+  proved require range.is_part_of(ranges[field])
+  claim if result is some(found) { are_within(found, ranges) }
 
   var changed = copy ranges
   changed[field] = range
@@ -112,6 +120,8 @@ fn Zone.fill(self, precision: Precision) -> F64 {
 
   // The last field of a bound needs no probes, so it should be the widest.
   for field in @bound_fields().sorted_by(field => @ranges[field].count()) {
+    invariant every slice in slices { slice.0.size == @ranges.size }
+
     probes = u16(max(precision.probes / max(slices.size, 1), 1))
     slices = slices.flat_map(((ranges, weight)) => @sliced(ranges, weight, field, probes, edit rng))
   }
@@ -134,6 +144,8 @@ pub fn Zone.fill_where(self, field: Size, condition: Condition, precision: Preci
 }
 
 fn Zone.bound_fields(self) -> List<Size> {
+  claim every field in result { field < @ranges.size }
+
   var fields = List<Size>()
   for bound in @bounds {
     fields.push_unique(bound.formula.first)
@@ -153,6 +165,7 @@ fn Zone.sliced(
   edit rng: Rng,
 ) -> List<(Ranges, F64)> {
   proved require ranges.size == @ranges.size and field < ranges.size
+  claim every slice in result { slice.0.size == ranges.size }
 
   if not @bounds.any(bound => bound.formula.reads(field) and bound.cuts(ranges)) {
     return [(ranges, weight)]
@@ -175,6 +188,8 @@ pub fn all_allow(bounds: [Bound], input: [Value]) -> Bool {
 
 // The same zone, without the numbers at the ends of its ranges that it finds no input for.
 pub fn Zone.tightened(self) -> Zone {
+  claim are_within(result.ranges, @ranges)
+
   Zone { ranges: narrowed(@ranges, @bounds) else @ranges, bounds: @bounds }
 }
 
@@ -183,26 +198,37 @@ pub fn Zone.values_of(self, formula: Formula) -> Range? {
   proved require formula.first < @ranges.size and formula.second < @ranges.size
 
   (least, most) = formula.reach(@ranges[formula.first], @ranges[formula.second])
-  (@bounds.first_where(bound => bound.formula == formula)?.values else formula.values).within(
-    least, most,
-  )
+  allowed = @bounds.first_where(bound => bound.formula == formula)?.values else formula.values
+  allowed.within(least, most)
 }
 
 pub fn Zone.limited_to(self, formula: Formula, values: Range) -> Zone {
   proved require formula.first < @ranges.size and formula.second < @ranges.size
+  claim result.ranges == @ranges
 
   Zone { ranges: @ranges, bounds: @bounds + [Bound { formula, values }] }
+}
+
+// Each value that differs was a number, and is now one in its range.
+pub spec fn Zone.only_moves_within(self, before: [Value], after: [Value]) -> Bool {
+  after.size == before.size and after.size == @ranges.size and every field, value in after {
+    value == before[field]
+      or (before[field] is :number(_) and value is :number(number) and @ranges[field].has(number))
+  }
 }
 
 // Changes the input's numbers where that's needed to meet the bounds. Returns none if it finds no
 // way, though there may be one.
 pub fn Zone.steer(self, take wish: Input, edit rng: Rng) -> Input? {
   proved require wish.size == @ranges.size
+  claim if result is some(input) { @only_moves_within(old wish, input) }
 
   if @bounds.is_empty() { return wish }
   var input = wish, ranges = try narrowed(@ranges, @bounds), fields = @bound_fields()
   rng.shuffle(edit fields)
   for field in fields {
+    invariant are_within(ranges, @ranges) and @only_moves_within(old wish, input)
+
     :number(wanted) = input[field] else continue
     range = ranges[field]
     is_extreme = wanted == @ranges[field].low or wanted == @ranges[field].high
@@ -222,6 +248,7 @@ pub fn Zone.steer(self, take wish: Input, edit rng: Rng) -> Input? {
 // Fixes a field at this number, or at the next one up or down that the bounds seem to allow.
 fn fixed_near(ranges: [Range], field: Size, number: Int, bounds: [Bound]) -> Ranges? {
   proved require all_fit(bounds, ranges.size) and field < ranges.size and ranges[field].has(number)
+  claim if result is some(found) { are_within(found, ranges) }
 
   if narrowed_to(ranges, field, Range { low: number, high: ranges[field].high }, bounds)
         is some(above)
