@@ -2,7 +2,7 @@
 // most, and the time limit is there to catch work that grows much faster than the report.
 
 import json
-import unearth { Field, Study, Table, Value }
+import unearth { Comparison, Field, Study, Table, Value }
 
 const time_limit = 20s
 
@@ -63,7 +63,24 @@ fn checkerboard(fields: Size, side: Int) {
   check("a checkerboard of {fields} fields", study, side.pow(fields))
 }
 
+fn a_limit_among_many_seeds() {
+  fields: List<Field> = [Field.number("a", 0, 279), Field.number("b", 1, 280)]
+  guesses: List<Comparison> = [
+    Comparison.sum("total", "a", "b"),
+    Comparison.ratio("share", "a", "b", 100),
+  ]
+  var study = Study.with_comparisons(fields, guesses, 0)
+  for a in 0..280 {
+    for b in 1..=280 {
+      study.record([:number(a), :number(b)], "{min(a * 100 / b / 25, 19)}")
+    }
+  }
+
+  check("a ratio with many limits", study, 20)
+}
+
 fn main() {
+  a_limit_among_many_seeds()
   checkerboard(1, 80_000)
   checkerboard(2, 280)
   checkerboard(4, 16)
