@@ -2,6 +2,7 @@
 
 ## Open questions
 - **Is it all right that a saved ratio's condition counts half steps?** "Above 43" has to differ from "43 or more", and a new kind of `Condition` would break the programs that match on one. So 86 stands for exactly 43, and 87 for anything between 43 and 44. The text shows ordinary numbers, but someone who edits the JSON has to know. The alternative is a new kind of condition, and an edit to those programs.
+- **Does "existing programs need no edit" cover one that takes a `Table` apart?** `Table { fields, rows } = table` now needs `..`, since a table has a third part, `comparisons`. Building one, reading its parts and matching on any variant or failure are as they were. The alternative is a second kind of table, study and report.
 
 ## Rules that must always hold
 Rules 3 and 4 hold within one study.

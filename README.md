@@ -43,18 +43,63 @@ row 1  0.83%  between observations  country de; grams 999 to 2000
 
 demo/main.stet is a longer example, which also catches a hidden dependency.
 
+## Comparing two fields
+
+If you can guess which fields the old code compares, list their sum, their difference or their ratio. Each becomes a column after the fields, and the study finds its limits. An input still has one value for each field.
+
+```stet
+import legacy/unearth { Comparison, Field, Input, Study }
+
+fn old_lender(input: Input) -> Text {
+  (amount, income) = (input[0].as_number(), input[1].as_number())
+  if amount > 80_000 { return "decline" }
+  if amount * 100 > income * 43 { "refer" } else { "ok" }
+}
+
+fn main() {
+  fields: List<Field> = [Field.number("amount", 500, 100_000), Field.number("income", 0, 500_000)]
+  comparisons: List<Comparison> = [
+    Comparison.ratio("load", "amount", "income", scale: 100),
+    Comparison.difference("spare", "income", "amount"),  // A wrong guess.
+  ]
+
+  var study = Study.with_comparisons(fields, comparisons, budget: 300)
+  while study.propose() is some(input) { study.record(input, old_lender(input)) }
+
+  Console.print("{study.report().table}")
+}
+```
+```text
+row  amount    load   outcome
+0    <= 80000  <= 43  ok
+1    <= 80000  > 43   refer
+2    >= 80001  any    decline
+```
+
+- **Ratios are never rounded.** A limit is a whole number at the scale, and `> 43` differs from `>= 43`. Dividing by 0, even 0 by 0, is above every limit.
+- **If the true limit falls between two steps of the scale,** as a third does at 100, the study sets that step apart, as `> 33 and < 34`. The rows on either side are right. The step itself is cut into many small rows, which are only guesses, and more runs add more. A finer scale narrows it, and one that has the limit, such as 3 or 300, removes it.
+- **A wrong guess** costs a few runs for each row, and stays out of the table once there are enough runs. A comparison has to save more than two rows for each of its limits, and more in a long table, so a real one is left out too if there are only a few seeds, or its fields have two or three values.
+- **A comparison is refused** if it names a missing field, a category or one field twice, or has the name of a field or another comparison. So is a ratio whose scale is below 1, or whose fields allow a negative number.
+- **It's also refused if it could overflow:** if a sum or a difference might not fit in an Int, or a ratio times its scale might reach 2^62. Fields within a million million of zero are always accepted, at scales up to 10,000.
+- **A row may hold no input.** Rows fit together as if each comparison were a field of its own, so one may ask for `start >= 100`, `end <= 50` and `days >= 0`. That happens beside a conflict, and in a table of your own.
+- **An unexplored region may hold no input,** if its conditions on several comparisons rule each other out, or no two whole numbers in its ranges give its ratio. One isn't listed if the ranges of a comparison's two fields put it wholly outside its condition. Its size is a share of real inputs. With conditions on comparisons that's an estimate, usually within a few percent, and a thin region's may be 0.
+- **In a `Condition`, and so in JSON, a ratio counts half steps.** 86 is exactly 43, and 87 is anything between 43 and 44. So `<= 43` ends at 86 and `> 43` starts at 87, while `< 43` ends at 85. The top of the column is for dividing by 0, if the second field allows that. Sums and differences are ordinary numbers.
+
 ## The calls
 
 | Call | What it does |
 |-|-|
 | `Study.new(fields, budget)` | Starts a study. It fails with `BadField` if a field is empty, or a name is repeated. |
+| `Study.with_comparisons(fields, comparisons, budget)` | The same, with comparisons. It also fails with `BadComparison`, which has the `name` and the `fault`. |
 | `record(input, outcome)` | Records an answer, for a seed, a proposal or a repeated run. It fails with `BadInput` if the fields don't allow the input. |
 | `propose()` | Returns the next input to run, or none once the budget is spent or every input has been tried. |
 | `report()` | Returns the `table`, each row's `support`, the `unexplored` regions and the `conflicts`. Call it at any time. |
 | `observations()`, `conflicts()`, `budget_left()` | Return those, without the work of a report. |
 | `table.decide(input)` | Returns `:always(outcome)`, `:varies(outcomes)` or `:unknown`, or none if the fields don't allow the input. |
+| `table.with_comparisons(input)` | Returns the input followed by its comparisons' values, which is what a row's or a gap's `region.has` takes. |
+| `comparison.values(fields)` | Returns the whole range of its column, for building a table by hand. |
 
-A table is plain data. `json.encode(report.table)` saves it, and `json.decode<unearth.Table>(text)` reads it back. That fails if the rows overlap or leave an input out, if a row is empty or goes beyond its fields, or if a study would refuse those fields.
+A table is plain data. `json.encode(report.table)` saves it, and `json.decode<unearth.Table>(text)` reads it back. That fails if the rows overlap or leave an input out, if a row is empty or goes beyond its fields, or if a study would refuse those fields or comparisons. A table without comparisons is saved as it always was.
 
 - **Fields** are whole numbers or categories. Use cents for money, day numbers for dates, and a category of two names for a flag. If the old code throws an error, record that as an outcome.
 - **A hidden dependency** shows when you record two different answers for one input. That input is listed in `conflicts`, and gets a row of its own that says `varies`. No input is proposed twice, so to look for one, run some again yourself.
@@ -63,11 +108,12 @@ A table is plain data. `json.encode(report.table)` saves it, and `json.decode<un
 
 ## What to expect
 
-Between its observations the table is a guess. A rule that covers very few inputs, such as one account number, is only likely to be found if a seed meets it. A threshold costs about one run for each halving of its range, and a grouping costs one for each name. Allow 50 to 100 runs for each row that you expect. A rule that compares two fields, or does arithmetic, comes out as many small rows. The table is usually short, but needn't be the shortest.
+Between its observations the table is a guess. A rule that covers very few inputs, such as one account number, is only likely to be found if a seed meets it. A threshold costs about one run for each halving of its range, and a grouping costs one for each name. Allow 50 to 100 runs for each row that you expect. A rule that does arithmetic, other than a comparison that you listed, comes out as many small rows. The table is usually short, but needn't be the shortest.
 
 With six fields and a short table, a study of 100,000 runs takes about 10 seconds. One of 10,000 runs on pure noise takes about 5, and 500 runs on top of 20,000 seeds of noise take about 10.
 
 - Time grows with the square of the number of fields. With 100, a thousand runs take about 5 seconds.
+- Three comparisons make a study of noise take about half as long again. A report is worked out again without each comparison that it would use, so with 30 of them, one on 3,000 runs of noise takes about 10 seconds.
 - Each row holds its own list of names, and `record` searches the field's list. A report of 900 rows that each have 5,000 names takes about 4 seconds and 600 MB.
 
 ## What's proved
@@ -75,18 +121,19 @@ With six fields and a short table, a study of 100,000 runs takes about 10 second
 Of any table, whether it came from a report, from JSON or from your own code:
 
 - Every input that its fields allow is in exactly one row, and no other input is in any. `decide` gives that row's decision.
+- An input meets a condition on a comparison by its true sum, difference or ratio. Dividing by 0 is at least as high as any row's condition reaches.
 - It reads back from its own JSON unchanged.
 
 Of a study:
 
-- A report's table agrees with every recorded answer. For an input with several, it lists just those.
+- A report's table agrees with every recorded answer, whichever comparisons are listed. For an input with several, it lists just those.
 - A row with one outcome has an outcome that was seen for an input without a conflict. No row is `unknown` once there's such an input.
 - Every proposal fits the fields. None is made twice, or after its input has an answer, or beyond the budget.
 - `propose` returns none exactly when the budget is spent, or every input has been proposed or answered.
 - An input is reported as a conflict, and the table says that it varies, exactly if it gave different answers.
 - Every answer for an allowed input is kept, and a row's support has just the observations in that row. No observation or conflict is listed twice.
-- A region that's reported as unexplored has some inputs, lies inside its row and holds no observation.
-- An input is in such a region if its row has no observations, or if it has a name that none of them has, or a number below or above all of theirs.
+- A region that's reported as unexplored lies inside its row and holds no observation. It has some values in each column, so without comparisons it has some inputs.
+- An input is in such a region if its row has no observations, or if it has a name that none of them has, or a number or a comparison below or above all of theirs.
 - `Study.new` refuses just the fields that are empty or repeat a name, and `record` refuses just the inputs that they don't allow.
 
 Every call of the package ends, and none panics.
@@ -94,14 +141,17 @@ Every call of the package ends, and none panics.
 ### Where the proofs stop
 
 - They don't limit time or memory, and a program can still run out of memory. They rely on the claims of Stet's own libraries.
-- Four mistakes of your own are checked at run time, and panic: passing a budget that isn't a `Size`, such as a negative one, calling `as_number` or `as_category` on the other kind of value, building or editing a `Table` so that it would be refused as JSON, and editing a `Report` so that it lacks one list of support for each row, or a gap or conflict has the wrong number of fields. Other edits of a `Report` aren't checked.
+- Four mistakes of your own are checked at run time, and panic: passing a budget that isn't a `Size`, such as a negative one, calling `as_number` or `as_category` on the other kind of value, building or editing a `Table` so that it would be refused as JSON, and editing a `Report` so that it lacks one list of support for each row, or a gap or conflict has the wrong number of columns. Other edits of a `Report` aren't checked.
 - `stet add` still counts 10 loops that may not end, since their proofs use the package's claims. A function of yours that calls the package can say `claim never panics` and `claim terminates`, but Stet doesn't accept `must not panic` or `must terminate` on its file. slow/importer.sh tries those two claims, and the example above, from a new project.
 - A table that's read back holds no observations. An edit that changes an outcome, or moves a threshold in both of its rows, isn't noticed. Nor is a `varies` row that has several inputs, or fewer than two outcomes.
 
 ## What's only tested
 
-- That the right thresholds and groups are found, and the table is short. So it's only tested which of the seen outcomes an unobserved input gets. The tests recover hand-written rules and random tables, also with many seeds, lost answers and outcomes that vary.
+- That the right thresholds, limits and groups are found, wrong guesses stay out, and the table is short. So it's only tested which of the seen outcomes an unobserved input gets. The tests recover hand-written rules and random tables, also with many seeds, lost answers and outcomes that vary.
 - That a row has an unexplored region if its only unobserved inputs lie between its observations, and the regions' sizes and order.
+- That no region is listed whose fields' ranges put a comparison outside its condition.
+- Which comparisons are refused, and that dividing by 0 is above the largest other ratio. It's proved that an accepted one can't overflow.
+- That a study without comparisons gives the proposals, text and JSON that it did before there were any.
 - That a `varies` row has a single input, and the order of rows and lists.
 - The text forms, the layout of the JSON, the reason that a refusal gives, and the times above.
 

@@ -11,11 +11,17 @@ stet new . tool empty
 rm -f src/main.tests
 stet add "$package" legacy/unearth
 
-# The README's example is proved, and prints what the README shows.
-block() { sed -n "/^\`\`\`$1/,/^\`\`\`\$/p" "$package/README.md" | grep -v '^```'; }
-block stet > src/main.stet
-stet prove
-[ "$(stet run src/main.stet)" = "$(block text)" ]
+# The README's examples are proved, and print what the README shows.
+block() {
+  awk -v start="\`\`\`$1" -v wanted="$2" '
+    /^```/ { inside = $0 == start && ++seen == wanted; next }
+    inside' "$package/README.md"
+}
+for example in 1 2; do
+  block stet $example > src/main.stet
+  stet prove
+  [ "$(stet run src/main.stet)" = "$(block text $example)" ]
+done
 
 # An importer can claim that its use of the package never panics or hangs.
 cat > src/main.stet <<'END'
