@@ -234,8 +234,6 @@ pub fn Study.report(self) -> Report {
     if result.table.decide(input) is some(:varies(outcomes)) {
       @has_conflict(input) and every outcome in outcomes { @has_seen(input, outcome) }
     }
-  } by {
-    conflicts_have_several(self, input)
   }
 
   // No outcome is made up, or taken from a conflict.
@@ -288,15 +286,6 @@ pub fn Study.report(self) -> Report {
   found = reports.report(@fields, @comparisons, @planner.layout, @evidence)
   prove every input: Input, region: Region {
     found.table.puts_in(input, region) == @planner.layout.puts_in(input, region)
-  }
-
-  prove every input: Input { found.table.allows(input) == @allows(input) }
-  prove every gap in found.unexplored {
-    every input: Input, outcome: Text {
-      if @has_seen(input, outcome) {
-        not @planner.layout.puts_in(Observation { input, outcome }.input, gap.region)
-      }
-    }
   }
 
   found

@@ -46,16 +46,12 @@ pub fn explain(
     column = layout.field_count() + at
     if ignored.has(column) { continue }
     for (boundary, cause) in causes(column, crossings(formula, column, found, votes, samples)) {
-      invariant every _, each in best { is_comparison(each.column, layout) }
-
       if cause.votes > (best.get(boundary)?.votes else votes_to_beat) { best[boundary] = cause }
     }
   }
 
   var explained = List<Boundary>()
   for at, boundary in take found {
-    invariant every each in explained { each.is_valid(samples) }
-
     if boundary.limit is not none and best.get(at) is some(cause) {
       explained.append(cause.limits()
         .map(limit => Boundary { ..boundary, field: cause.column, limit }))

@@ -87,8 +87,6 @@ fn plainest_rows(layout: Layout, evidence: Evidence) -> List<Row> {
 
   var rows = merged_rows(layout, evidence, [])
   for at, formula in reverse layout.formulas {
-    invariant fit_the_undisputed(rows, layout, evidence)
-
     column = layout.field_count() + at
     unused = unused_comparisons(rows, layout)
     if unused.has(column) { continue }
@@ -115,16 +113,7 @@ fn merged_rows(layout: Layout, evidence: Evidence, ignored: [Size]) -> List<Row>
   proved require evidence.is_all_in(layout.inputs)
   claim fit_the_undisputed(result, layout, evidence)
 
-  rows = undisputed_rows(layout, evidence, ignored)
-  merged = merging.merge(layout.whole, rows)
-  prove tile(merged, layout.whole)
-  prove every input, outcomes in evidence.outcomes {
-    if outcomes.size == 1 {
-      only_decide(merged, layout.point(input), :always(outcomes[0]))
-    }
-  }
-
-  merged
+  merging.merge(layout.whole, undisputed_rows(layout, evidence, ignored))
 }
 
 fn undisputed_rows(layout: Layout, evidence: Evidence, ignored: [Size]) -> List<Row> {

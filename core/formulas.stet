@@ -88,9 +88,6 @@ fn half_steps(dividend: i128, divisor: Int) -> i128 {
 proof fn half_steps_keep_order(less: i128, by_more: Int, more: i128, by_less: Int) {
   require 0 <= less <= more <= largest_product and 0 < by_less <= by_more
   claim half_steps(less, by_more) <= half_steps(more, by_less)
-
-  prove less / by_more * by_less <= less / by_more * by_more
-  prove less / by_more <= more / by_less
 }
 
 proof fn lies_between_extremes(

@@ -73,10 +73,6 @@ pub fn in_row(
   var found = List<Gap>()
   empty = empty_parts(columns, layout, region, support)
   for done, (part, reason) in empty {
-    invariant every gap in found {
-      gap.row == row and is_empty_part(gap.region, region, support)
-    }
-
     invariant every each in empty[..done] {
       every input: Input {
         if layout.puts_in(input, each.0) {
@@ -87,13 +83,6 @@ pub fn in_row(
 
     if layout.may_have_inputs(part) {
       found.push(Gap { row, region: part, reason, share: zones.share_of(part, layout, :fine) })
-    }
-  }
-
-  prove every input: Input, field: Int {
-    if layout.puts_in(input, region)
-        and (support.size == 0 or is_outlying(layout.point(input), field, support)) {
-      any each in empty { each.0.covers(layout.point(input)) }
     }
   }
 
@@ -210,7 +199,6 @@ fn empty_space(layout: Layout, region: Region, support: [Input]) -> Region? {
   inside.dedup()
   while not inside.is_empty() {
     decreases box.breadth()
-    invariant every input in inside { box.covers(input) }
     invariant is_empty_part(box, region, [])
     invariant every seen in support {
       if box.covers(seen) { inside.has(seen) }

@@ -75,10 +75,16 @@ fn all_pending(rows: [Row], layout: Layout, evidence: Evidence) -> List<Pending>
   disputed = evidence.conflicts().map(conflict => conflict.input)
   prove every input: Input { disputed.has(input) == is_disputed(input, evidence) }
   by_row = tiling.sort_inputs(rows, layout, disputed)
-  List.filled_by(rows.size, at => Pending {
-    row: rows[at],
-    disputed: by_row[at].map(each => disputed[each]),
-  })
+  by_place = by_row.map(inside => inside.map(at => disputed[at]))
+
+  // The prover can do without this, but only by a long search.
+  prove every at, row in rows {
+    every input: Input {
+      by_place[at].has(input) == (disputed.has(input) and layout.puts_in(input, row.region))
+    }
+  }
+
+  List.filled_by(rows.size, at => Pending { row: rows[at], disputed: by_place[at] })
 }
 
 // Going by the middle conflict halves them if they were recorded in order.

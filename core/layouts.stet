@@ -64,14 +64,6 @@ pub fn Layout.may_have_inputs(self, region: Region) -> Bool {
   }
 
   for at, formula in @formulas {
-    prove every input: Input {
-      if @puts_in(input, region) {
-        region.conditions[formula.first].allows(input[formula.first])
-          and region.conditions[formula.second].allows(input[formula.second])
-          and region.conditions[@field_count() + at].allows(formula.cell(input))
-      }
-    }
-
     (firsts, seconds) = (range_at(region, formula.first), range_at(region, formula.second))
     if not formula.may_give(firsts, seconds, range_at(region, @field_count() + at)) { return false }
   }

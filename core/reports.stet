@@ -124,12 +124,6 @@ proof fn decides_by_its_rows(table: Table, layout: Layout, evidence: Evidence, i
   require fitting.agree(table.rows, layout, evidence)
     and fitting.vary_with_cause(table.rows, layout, evidence)
   claim decides_as_seen(table, evidence, input)
-
-  if table.decide(input) is some(decision) {
-    prove any row in table.rows {
-      row.region.covers(layout.point_of(input)) and row.decision == decision
-    }
-  }
 }
 
 fn table_of(
@@ -186,11 +180,6 @@ fn gaps_of(
 
   var found = List<Gap>()
   for at, row in rows {
-    invariant support.size == rows.size
-    invariant every done in 0..at {
-      gaps.cover_the_outskirts(found, layout, rows[done].region, points_of(layout, support[done]))
-    }
-
     found.append(gaps.in_row(columns, layout, at, row.region, points_of(layout, support[at])))
   }
 

@@ -68,12 +68,8 @@ fn narrowed(take start: Ranges, bounds: [Bound]) -> Ranges? {
 
   var ranges = start
   for _ in 0..narrowing_passes {
-    invariant are_within(ranges, old start)
-
     var has_changed = false
     for bound in bounds {
-      invariant are_within(ranges, old start)
-
       (first, second) = (bound.formula.first, bound.formula.second)
       (firsts, seconds) = try bound.formula.narrow(ranges[first], ranges[second], bound.values)
       if firsts != ranges[first] or seconds != ranges[second] { has_changed = true }
