@@ -1,7 +1,7 @@
 // Runs long studies, including some of code that no short table describes, and prints their times.
 
 import json
-import unearth { Comparison, Field, Study, Table, Value }
+import unearth { Field, Study, Table, Value }
 
 fn names(count: Size) -> List<Text> { List.filled_by(count, n => "name {n}") }
 
@@ -28,10 +28,9 @@ fn recover(
   budget: Size,
   rows: Int?,
   old_code: fn([Value]) -> Text,
-  take comparisons: List<Comparison> = [],
 ) {
   start = Clock.monotonic()
-  var study = Study.with_comparisons(fields, comparisons, budget)
+  var study = Study.new(fields, budget)
   while study.propose() is some(input) { study.record(input, old_code(input)) }
   report = study.report()
   Console.print("{name}: {budget} runs, {report.table.rows.size} rows, {Clock.monotonic() - start}")
@@ -59,26 +58,7 @@ fn many_conflicts() {
   if rows.count(row => row.decision is :varies(_)) != 1_000 { panic("a conflict has no row") }
 }
 
-fn with_comparisons() {
-  listed: List<Comparison> = [
-    Comparison.sum("total", "income", "debt"),
-    Comparison.difference("left", "income", "debt"),
-    Comparison.ratio("load", "debt", "income", 100),
-  ]
-
-  recover("a listed ratio", six_fields(), 30_000, 2, input => {
-    "{input[1].as_number() * 100 >= 43 * input[0].as_number()}"
-  }, listed)
-
-  recover("a limit between steps", six_fields(), 10_000, none, input => {
-    "{input[1].as_number() * 3 >= input[0].as_number()}"
-  }, listed)
-
-  recover("noise, with comparisons", six_fields(), 10_000, none, noise, listed)
-}
-
 fn main() {
-  with_comparisons()
   many_conflicts()
   recover("a short table", six_fields(), 100_000, 3, input => {
     if input[0].as_number() < 5_000 { "low" } else { input[5].as_category() }
