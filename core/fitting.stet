@@ -118,10 +118,21 @@ fn merged_rows(layout: Layout, evidence: Evidence, ignored: [Size]) -> List<Row>
 
 fn undisputed_rows(layout: Layout, evidence: Evidence, ignored: [Size]) -> List<Row> {
   proved require evidence.is_all_in(layout.inputs)
-  claim fit_the_undisputed(result, layout, evidence)
+  claim lie_in(result, layout.whole)
+  claim tile(result, layout.whole) and never_vary(result) and are_grounded(result, evidence)
+  claim every input, outcomes in evidence.outcomes {
+    if outcomes.size == 1 {
+      only_decide(result, layout.point_of(input), :always(outcomes[0]))
+    }
+  }
 
   known = undisputed(layout, evidence)
-  parts.partition(layout, known, evidence, :guess, ignored).map(part => row_of(part, known))
+  rows = parts.partition(layout, known, evidence, :guess, ignored).map(part => row_of(part, known))
+
+  // Without these it takes a long search, and an importer has no saved proofs to fall back on.
+  prove every sample in known { only_decide(rows, sample.input, :always(sample.outcome)) }
+  prove every sample in known { is_grounded(:always(sample.outcome), evidence) }
+  rows
 }
 
 // Sorts by where the first field's values start, and then by the second's, and so on.

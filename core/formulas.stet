@@ -86,7 +86,7 @@ fn half_steps(dividend: i128, divisor: Int) -> i128 {
 }
 
 proof fn half_steps_keep_order(less: i128, by_more: Int, more: i128, by_less: Int) {
-  require 0 <= less <= more <= largest_product and 0 < by_less <= by_more
+  require 0 <= less <= more <= largest_product and 0 < by_less <= by_more <= Int.max_value()
   claim half_steps(less, by_more) <= half_steps(more, by_less)
 }
 
@@ -99,16 +99,16 @@ proof fn lies_between_extremes(
 ) {
   require operation.has_scale()
   claim if operation.suits(firsts, seconds)
-      and firsts.has(a)
-      and seconds.has(b)
+      and firsts.low <= a <= firsts.high
+      and seconds.low <= b <= seconds.high
       and operation.apply(a, b) is some(value) {
     operation.extremes(firsts, seconds) is some((least, most)) and least <= value <= most
   }
 
   if operation is :ratio(scale)
       and operation.suits(firsts, seconds)
-      and firsts.has(a)
-      and seconds.has(b)
+      and firsts.low <= a <= firsts.high
+      and seconds.low <= b <= seconds.high
       and b > 0 {
     half_steps_keep_order(i128(firsts.low) * scale, seconds.high, i128(a) * scale, b)
     half_steps_keep_order(i128(a) * scale, b, i128(firsts.high) * scale, max(seconds.low, 1))

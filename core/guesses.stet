@@ -121,6 +121,9 @@ fn Guess.checks(self, part: Part, edit rng: Rng) -> List<Lead> {
 
     var input = exploring.random_input(box, edit rng)
     for field, edit values in unchecked {
+      // The prover only finds this by a long search, and an importer has no saved proofs.
+      invariant box.covers(input) and are_allowed(unchecked, box)
+
       if values.pop() is some(value) { input[field] = value }
     }
 

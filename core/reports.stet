@@ -119,6 +119,7 @@ pub spec fn decides_as_seen(table: Table, evidence: Evidence, input: Input) -> B
 }
 
 proof fn decides_by_its_rows(table: Table, layout: Layout, evidence: Evidence, input: Input) {
+  require input.size <= Size.max_items()
   require comparing.is_laid_out(layout, table.fields, table.comparisons)
     and evidence.is_all_in(layout.inputs)
   require fitting.agree(table.rows, layout, evidence)

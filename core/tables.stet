@@ -110,6 +110,7 @@ fn Table.decision_at(self, point: [Value]) -> Decision? {
 }
 
 pub proof fn has_one_row(table: Table, input: Input) {
+  require input.size <= Size.max_items()
   claim table.rows.count(row => table.puts_in(input, row.region))
     == if table.allows(input) { 1 } else { 0 }
 
