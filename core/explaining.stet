@@ -18,7 +18,7 @@ type Crossing { boundary: Size, low: Place, high: Place, votes: F64 }
 type Cause { column: Size, low: Place, high: Place, votes: F64 }
 
 // The boundaries at one threshold share this many votes. They're whole, so that ties are exact.
-const votes_per_threshold = 1_000_000
+const votes_per_threshold = 1_000_000.0
 
 // A limit has to stand in for about two thresholds.
 const votes_to_beat = 1_750_000.0
@@ -68,15 +68,12 @@ spec fn is_comparison(column: Size, layout: Layout) -> Bool {
 }
 
 fn votes_of(found: [Boundary]) -> List<F64> {
-  claim result.size == found.size
-
-  var votes = List.filled(found.size, 0.0)
-  positions = List.filled_by(found.size, at => at)
-  for _, alike in positions.group_by(at => (found[at].field, found[at].limit)) {
-    for at in alike { votes[at] = F64(votes_per_threshold / alike.size) }
+  var sizes = Map<(Size, Int?), F64>()
+  for boundary in found {
+    sizes.get_or_insert((boundary.field, boundary.limit), 0.0) += 1.0
   }
 
-  votes
+  found.map(boundary => (votes_per_threshold / sizes[(boundary.field, boundary.limit)]).floor())
 }
 
 fn crossings(
