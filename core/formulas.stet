@@ -250,7 +250,8 @@ fn ratio_at_least(limit: Int, scale: Int, a: Range, b: Range) -> (Range, Range)?
 
   (n, excess) = (i128(limit / 2), limit % 2)
   least_a = if b.low > 0 { (n * b.low + excess + scale - 1) / scale } else { 0 }
-  most_b = if n > 0 { max((i128(a.high) * scale - excess) / n, 0) } else { i128(b.high) }
+  room = i128(a.high) * scale - excess
+  most_b = if room < 0 { 0 } else if n > 0 { room / n } else { i128(b.high) }
   (try a.within(least_a, a.high), try b.within(b.low, most_b))
 }
 

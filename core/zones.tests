@@ -128,3 +128,10 @@ test "an exact ratio is found among wide ranges" (seed: u64) {
     else panic("none was found")
   expect input[0].as_number() * 10_000 == limit * input[2].as_number() and input[2] != :number(0)
 }
+
+test "0 is only above a limit of 0 if it's divided by 0" {
+  var rng = random.new(u64(each(0..10)))
+  layout = layout_of(:between(0, 0), :between(0, 99), [:ratio(1)])
+  zone = Zone.new(layout, layout.whole.replacing(3, :between(1, 1)))
+  expect zone.steer([:number(0), :category("x"), :number(50)], edit rng) is some([_, _, :number(0)])
+}
