@@ -159,7 +159,7 @@ pub fn Formula.new(
 
   // Dividing by 0 gives the top of the column, which is half a step above any other ratio.
   (least, most) = match operation.extremes(firsts, seconds) {
-    some((low, high)) if operation.may_divide_by_zero(seconds) => (low, high + 1)
+    some((low, high)) if operation.may_divide_by_zero(seconds) => (low, i128(try Int.of(high)) + 1)
     some(ends) => ends
     none => (i128(1), i128(1))
   }
