@@ -36,8 +36,6 @@ pub fn explain(
 
   if layout.formulas.is_empty() { return found }
 
-  votes = votes_of(found)
-
   // A tie goes to the comparison that was listed first.
   var best = Map<Size, Cause>()
   for at, formula in layout.formulas {
@@ -45,7 +43,7 @@ pub fn explain(
 
     column = layout.field_count() + at
     if ignored.has(column) { continue }
-    for (boundary, cause) in causes(column, crossings(formula, column, found, votes, samples)) {
+    for (boundary, cause) in causes(column, crossings(formula, column, found, samples)) {
       if cause.votes > (best.get(boundary)?.votes else votes_to_beat) { best[boundary] = cause }
     }
   }
@@ -67,31 +65,27 @@ spec fn is_comparison(column: Size, layout: Layout) -> Bool {
   column < layout.whole.conditions.size and layout.whole.conditions[column] is :between(_, _)
 }
 
-fn votes_of(found: [Boundary]) -> List<F64> {
+fn crossings(
+  formula: Formula,
+  column: Size,
+  found: [Boundary],
+  samples: [Sample],
+) -> List<Crossing> {
+  proved require every boundary in found { boundary.is_valid(samples) }
+  proved require every sample in samples { has_numbers(sample, formula, column) }
+
   var sizes = Map<(Size, Int?), F64>()
   for boundary in found {
     sizes.get_or_insert((boundary.field, boundary.limit), 0.0) += 1.0
   }
 
-  found.map(boundary => (votes_per_threshold / sizes[(boundary.field, boundary.limit)]).floor())
-}
-
-fn crossings(
-  formula: Formula,
-  column: Size,
-  found: [Boundary],
-  votes: [F64],
-  samples: [Sample],
-) -> List<Crossing> {
-  proved require votes.size == found.size and every boundary in found { boundary.is_valid(samples) }
-  proved require every sample in samples { has_numbers(sample, formula, column) }
-
   var crossed = List<Crossing>()
   for at, boundary in found {
     if not formula.reads(boundary.field) { continue }
     [a, b] = boundary.members.map(member => place(formula, column, samples[member])) else continue
+    votes = (votes_per_threshold / sizes[(boundary.field, boundary.limit)]).floor()
     if a != b {
-      crossed.push(Crossing { boundary: at, low: min(a, b), high: max(a, b), votes: votes[at] })
+      crossed.push(Crossing { boundary: at, low: min(a, b), high: max(a, b), votes })
     }
   }
 
