@@ -1,11 +1,10 @@
 # Notes
 
 ## Open questions
-- **Is it all right that a saved ratio's condition counts half steps?** "Above 43" has to differ from "43 or more", and a new kind of `Condition` would break the programs that match on one. So 86 stands for exactly 43, and 87 for anything between 43 and 44. The text shows ordinary numbers, but someone who edits the JSON has to know. The alternative is a new kind of condition, and an edit to those programs.
-- **Does "existing programs need no edit" cover one that takes a `Table` apart?** `Table { fields, rows } = table` now needs `..`, since a table has a third part, `comparisons`. Building one, reading its parts and matching on any variant or failure are as they were. The alternative is a second kind of table, study and report.
+- **Should an input that was already proposed be proposed again, once its last answer is withdrawn?** The ticket puts every input that's left with no answer back among those yet to propose. SPEC.md and rule 3 say that none is proposed twice, and the ticket doesn't lift that. So only an input that was never proposed, such as a seed, goes back. One that was proposed is like a proposal that got no answer, and you can still record one for it. The alternative is to loosen rule 3, and charge the budget for the second proposal.
 
 ## Rules that must always hold
-Rules 3 and 4 hold within one study.
+Rules 3 and 4 hold within one study. In all of them, an answer that I've withdrawn counts as never given.
 
 1. The table agrees with every answer that I've recorded, whichever comparisons I list.
 2. Every input that my fields allow matches exactly one row, by the true values of its comparisons, and no other input matches any. That holds for a table that I read back or build by hand too.
@@ -15,17 +14,21 @@ Rules 3 and 4 hold within one study.
 6. A row's support is exactly my observations in that row, and a region that's reported as unexplored has none.
 7. A row is `unknown` only when there's no observation without a conflict, and a row with one outcome takes it from such an observation.
 8. The package never loses my runs to a panic or an endless loop of its own.
+9. Withdrawing removes the answer that I name, and no other. It shows nowhere in a later report.
 
 ## Other rules
-- The budget counts proposals, whether or not they're answered. Seeds and repeated runs are free.
-- An input with several answers gets a row of its own, which lists them all. No answer is dropped or outvoted.
+- The budget counts proposals, whether or not they're answered. Seeds and repeated runs are free. Withdrawing uses none of it, and gives none back.
+- An input with several answers gets a row of its own, which lists them all. No answer is outvoted, or dropped unless it's withdrawn.
 - A person may mark any row as varying, with any list of outcomes.
 - Names and outcomes are compared exactly, so "UK" and "uk" differ.
-- Recording the same answer again changes nothing, and doesn't add to a row's support.
+- Recording the same answer again changes nothing, and doesn't add to a row's support. One withdrawal removes it, and recording it after that makes a new answer.
+- Withdrawing says whether the study had the answer, and changes nothing if it didn't. An input that the fields don't allow is refused, as when recording.
+- The other answers keep their order after a withdrawal. So an input keeps its place among the observations while it has any answer, even if its first is withdrawn.
+- An input that's left with one answer is no longer a conflict. One that's left with none can be proposed, even if the proposals had run out, unless it has been proposed before or the budget is spent.
 - An input with a conflict doesn't sway the rows around it. Cutting it out can add up to two rows for each field, and those may have no support. It adds no condition on a comparison.
 - A table's rules are checked at each edit. To move a threshold in code, change a copy of the rows, and build a new `Table` from it.
 - A threshold that hasn't been pinned down is put halfway between the nearest observations. A name that has no answer goes with the larger of two groups. Among more groups, it needn't go with the largest.
-- A counterexample, or a new boundary, is taken up after a wait of about a 32nd of the proposals since the table last looked settled. Seeds don't add to that wait.
+- A counterexample, a new boundary or a withdrawal is taken up by the proposals after a wait of about a 32nd of the proposals since the table last looked settled. Seeds don't add to that wait.
 - A bisection is set aside at its second conflict. A name that never gets one answer doesn't hold up the others, though it's still proposed often, with other values.
 - The proposals don't stop when the table looks settled. The caller can stop asking.
 - "Barely explored" is read as "holds no observation". Each row reports the values that it was never tried with, and one large empty box, which needn't be the largest. They may overlap. A report's text lists the five largest.
