@@ -134,8 +134,8 @@ fn Study.checked(
   Study { fields, comparisons, budget, evidence: Evidence.new(), planner }
 }
 
-// Returns an input to run, which has never been proposed or recorded. Returns none when the budget
-// is spent, or there's no such input.
+// Returns an input to run, which has never been proposed and has no answer. Returns none when the
+// budget is spent, or there's no such input.
 pub fn Study.propose(edit self) -> Input? {
   claim if result is some(input) { @allows(input) }
   claim if result is some(input) {
@@ -179,6 +179,16 @@ pub fn Study.record(edit self, input: [Value], outcome: Str) fails BadInput {
   space.check_input(@fields, input)
   @evidence.add(input, outcome)
   @planner.note_answer(input, outcome)
+}
+
+// Takes back an answer, which then counts as never given, and returns whether the study had it. An
+// input that's left with no answer can be proposed, unless it already has been. The budget stays as
+// it is.
+pub fn Study.withdraw(edit self, input: [Value], outcome: Str) -> Bool fails BadInput {
+  space.check_input(@fields, input)
+  if not @evidence.remove(input, outcome) { return false }
+  @planner.note_withdrawal(input, @evidence)
+  true
 }
 
 // Every distinct observation, in the order that their inputs were first recorded.

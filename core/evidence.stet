@@ -54,6 +54,19 @@ pub fn Evidence.add(edit self, input: [Value], outcome: Str) {
   @outcomes.get_or_insert(copy input, []).push_unique(outcome)
 }
 
+// Returns whether it had that answer. The others keep their order.
+pub fn Evidence.remove(edit self, input: [Value], outcome: Str) -> Bool {
+  seen = @outcomes.get(input) else return false
+  at = seen.find(outcome) else return false
+  if seen.size == 1 {
+    @outcomes.retain((other, _) => other != input)
+  } else {
+    @outcomes[input].remove(at)
+  }
+
+  true
+}
+
 // Every distinct observation, in the order that their inputs were first seen.
 pub fn Evidence.observations(self) -> List<Observation> {
   claim every seen: Observation { result.has(seen) == @has_seen(seen.input, seen.outcome) }

@@ -73,6 +73,11 @@ pub fn Planner.note_answer(edit self, input: [Value], outcome: Str) {
   }
 }
 
+// The evidence has just lost one of this input's answers.
+pub fn Planner.note_withdrawal(edit self, input: [Value], evidence: Evidence) {
+  if evidence.is_untried(input) { @cursor = @layout.inputs.first() }
+}
+
 // Returns an input that's neither proposed nor answered, or none if there's no such input.
 pub fn Planner.next(edit self, evidence: Evidence) -> Input? {
   proved require evidence.is_all_in(@layout.inputs)

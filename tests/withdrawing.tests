@@ -1,0 +1,175 @@
+// Withdrawing an answer that was recorded by mistake.
+
+import unearth { Comparison, Conflict, Field, Input, Observation, Study, Value }
+
+fn run_to_the_end(edit study: Study, old_code: fn([Value]) -> Text) {
+  while study.propose() is some(input) { study.record(input, old_code(input)) }
+}
+
+fn rows_of(study: Study) -> List<(unearth.Decision, Int)> {
+  report = study.report()
+  List.filled_by(
+    report.support.size,
+    at => (report.table.rows[at].decision, report.support[at].size),
+  )
+}
+
+fn grams() -> List<Field> { [Field.number("grams", 1, 30_000)] }
+
+fn shipping(input: [Value]) -> Text {
+  if input[0].as_number() <= 2_000 { "post" } else { "truck" }
+}
+
+fn digit_study() -> Study { Study.new([Field.number("n", 1, 9)], budget: 0) }
+
+fn answers(study: Study) -> List<Text> {
+  study.observations().map(seen => "{seen.input[0].as_number()} {seen.outcome}")
+}
+
+test "withdrawing a mistake leaves the report as it was before" {
+  var study = Study.new(grams(), budget: 100)
+  run_to_the_end(edit study, shipping)
+  (text, observations) = ("{study.report()}", study.observations())
+  expect study.report().table.rows.size == 2
+
+  study.record([:number(2_000)], "timeout")
+  expect study.conflicts().size == 1
+  expect study.withdraw([:number(2_000)], "timeout")
+  expect "{study.report()}" == text and study.observations() == observations
+  expect study.budget_left() == 0
+}
+
+test "a conflict shrinks to one answer, and then to none" {
+  var study = digit_study()
+  for outcome in ["a", "b", "c"] { study.record([:number(5)], outcome) }
+
+  expect study.withdraw([:number(5)], "b")
+  expect study.report().table.decide([:number(5)]) == :varies(["a", "c"])
+  expect study.conflicts() == [Conflict { input: [:number(5)], outcomes: ["a", "c"] }]
+
+  expect study.withdraw([:number(5)], "a")
+  expect study.conflicts().is_empty() and rows_of(study) == [(:always("c"), 1)]
+
+  expect study.withdraw([:number(5)], "c")
+  expect rows_of(study) == [(:unknown, 0)]
+  expect study.report().unexplored.map(gap => (gap.region.conditions, gap.share))
+    == [([:between(1, 9)], 1.0)]
+}
+
+test "only the answer that's named is withdrawn, and only once" {
+  var study = digit_study()
+  for _ in 0..2 { study.record([:number(5)], "ok") }
+
+  expect not study.withdraw([:number(5)], "OK")
+  expect not study.withdraw([:number(6)], "ok")
+  expect study.withdraw([:number(10)], "ok") fails :not_allowed("n", :number(10))
+  expect study.withdraw([:number(5), :number(5)], "ok") fails :wrong_size(1, 2)
+  expect answers(study) == ["5 ok"]
+
+  expect study.withdraw([:number(5)], "ok")
+  expect study.observations().is_empty()
+  expect not study.withdraw([:number(5)], "ok")
+}
+
+test "the other answers keep their order, and one that's recorded again is new" {
+  var study = digit_study()
+  for at, outcome in ["a", "b", "a", "a"] { study.record([:number(at + 1)], outcome) }
+
+  expect study.withdraw([:number(2)], "b")
+  expect answers(study) == ["1 a", "3 a", "4 a"] and rows_of(study) == [(:always("a"), 3)]
+
+  study.record([:number(2)], "b")
+  expect answers(study) == ["1 a", "3 a", "4 a", "2 b"]
+  table = study.report().table
+  for n in 1..=9 {
+    expect table.decide([:number(n)]) == :always(if n == 2 { "b" } else { "a" })
+  }
+}
+
+test "an input keeps its place when the first of its answers is withdrawn" {
+  var study = digit_study()
+  for (n, outcome) in [(1, "a"), (2, "b"), (1, "c"), (1, "d")] {
+    study.record([:number(n)], outcome)
+  }
+
+  expect study.withdraw([:number(1)], "a")
+  expect answers(study) == ["1 c", "1 d", "2 b"]
+}
+
+fn low_or_high(input: [Value]) -> Text {
+  if input[0].as_number() <= 2 { "low" } else { "high" }
+}
+
+test "a withdrawn seed is proposed, even after the proposals had run out" {
+  var study = Study.new([Field.number("n", 1, 4)], budget: 10)
+  study.record([:number(2)], "typo")
+  run_to_the_end(edit study, low_or_high)
+  expect answers(study).sorted() == ["1 low", "2 typo", "3 high", "4 high"]
+
+  expect study.withdraw([:number(2)], "typo")
+  expect study.budget_left() == 7
+  expect study.propose() is some([:number(2)])
+  study.record([:number(2)], "low")
+  expect study.propose() is none and study.budget_left() == 6
+  expect rows_of(study) == [(:always("low"), 2), (:always("high"), 2)]
+}
+
+test "withdrawn seeds are found among too many inputs to meet them by chance" {
+  var study = Study.new([Field.number("n", 1, 2_000)], budget: 10)
+  for n in 1..=2_000 { study.record([:number(n)], "post") }
+  expect study.propose() is none
+
+  for n in [1_234, 777, 1_900] {
+    expect study.withdraw([:number(n)], "post")
+    expect study.propose() is some([:number(proposed)]) and proposed == n
+  }
+
+  expect study.propose() is none
+}
+
+test "an input isn't proposed twice, even if its only answer is withdrawn" {
+  var study = Study.new([Field.number("n", 1, 4)], budget: 10)
+  run_to_the_end(edit study, low_or_high)
+
+  expect study.withdraw([:number(1)], "low")
+  expect study.propose() is none and study.budget_left() == 6
+  expect study.report().unexplored.map(gap => gap.region.conditions) == [[:between(1, 1)]]
+
+  study.record([:number(1)], "low")
+  expect rows_of(study) == [(:always("low"), 2), (:always("high"), 2)]
+}
+
+fn is_ahead(input: [Value]) -> Text {
+  if input[0].as_number() > input[1].as_number() { "yes" } else { "no" }
+}
+
+const disputed: Input = [:number(2), :number(1)]
+
+fn disputed_lead() -> Study {
+  var study = Study.with_comparisons(
+    [Field.number("a", 0, 3), Field.number("b", 0, 3)],
+    [Comparison.difference("lead", "a", "b")],
+    budget: 100,
+  )
+
+  run_to_the_end(edit study, is_ahead)
+  expect study.observations().size == 16
+  study.record(disputed, "no")
+  study
+}
+
+test "a comparison's two rows come back when the mistake is withdrawn" {
+  var study = disputed_lead()
+  expect study.withdraw(disputed, "no")
+  expect rows_of(study) == [(:always("no"), 10), (:always("yes"), 6)]
+}
+
+test "the answer that's left decides its input, even against a comparison" {
+  var study = disputed_lead()
+  expect study.withdraw(disputed, "yes")
+  expect study.conflicts().is_empty()
+
+  input: Input = [:number(each(0..4)), :number(each(0..4))]
+  expect study.report().table.decide(input)
+    == :always(if input == disputed { "no" } else { is_ahead(input) })
+}
