@@ -75,10 +75,11 @@ pub fn Lead.advance(edit self, evidence: Evidence, limits: [List<Int>], edit rng
       }
     }
 
-    // Either end may have gained a conflict since the lead began.
-    has_outcomes =
-      evidence.sole_outcome(@near) is not none and evidence.sole_outcome(@far) is not none
-    if @near == @far or not has_outcomes { return :dead_end }
+    // Either end may have gained or lost an answer since the lead began.
+    ends_disagree = evidence.sole_outcome(@near) is some(near)
+      and evidence.sole_outcome(@far) is some(far)
+      and near != far
+    if not ends_disagree { return :dead_end }
     fields = differing_fields(@near, @far)
     if fields is [field] and @ending(field, evidence) is some(ending) { return ending }
     @probe = @usable_middle(fields, evidence, limits, edit rng) else return :dead_end

@@ -48,3 +48,16 @@ test "a lead finds the field that matters, and then tries its other names" {
   evidence.add([:number(9), :category("a")], "no")
   expect lead.advance(evidence, [[], []], edit rng) == :sweep([[:number(9), :category("c")]])
 }
+
+test "a lead ends if the answer at one end is withdrawn, or corrected to that of the other" {
+  var evidence = Evidence.new(), rng = random.new(0)
+  evidence.add([:number(0)], "low")
+  evidence.add([:number(1023)], "typo")
+  var lead = Lead.new(Frozen.of(line()), [:number(0)], [:number(1023)])
+  expect lead.advance(evidence, [[]], edit rng) == :ask([:number(511)])
+  evidence.add([:number(511)], "low")
+
+  expect evidence.remove([:number(1023)], "typo")
+  if each(true, false) { evidence.add([:number(1023)], "low") }
+  expect lead.advance(evidence, [[]], edit rng) == :dead_end
+}

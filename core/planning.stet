@@ -21,9 +21,9 @@ pub type Planner {
   pub readonly layout: Layout,
   rng: Rng,
   guess: Guess,
-  answers_at_guess: Size = 0,
+  answers_at_guess: Size = 0,   // Less one for each withdrawal since.
   proposals_at_lull: Size = 0,  // A lull is a guess that led to no news.
-  has_news: Bool = false,  // Whether a boundary or a counterexample has turned up since the guess.
+  has_news: Bool = false,       // A boundary, a counterexample or a withdrawal since the guess.
   is_random_due: Bool = false,
   limits: List<List<Int>>,  // The thresholds that have been found in each field.
   sweeping: Deque<Input> = Deque(),
@@ -75,6 +75,10 @@ pub fn Planner.note_answer(edit self, input: [Value], outcome: Str) {
 
 // The evidence has just lost one of this input's answers.
 pub fn Planner.note_withdrawal(edit self, input: [Value], evidence: Evidence) {
+  @has_news = true
+
+  // Otherwise the next guess would wait until the answers had grown back.
+  if @answers_at_guess > 0 { @answers_at_guess -= 1 }
   if evidence.is_untried(input) { @cursor = @layout.inputs.first() }
 }
 

@@ -173,3 +173,42 @@ test "the answer that's left decides its input, even against a comparison" {
   expect study.report().table.decide(input)
     == :always(if input == disputed { "no" } else { is_ahead(input) })
 }
+
+fn run(edit study: Study, runs: Size, old_code: fn([Value]) -> Text) {
+  for _ in 0..runs {
+    input = study.propose() else panic("there's budget left")
+    study.record(input, old_code(input))
+  }
+}
+
+const shipping_table = "row  grams    outcome\n0    <= 2000  post\n1    >= 2001  truck\n"
+
+test "the threshold is found after a misleading seed is withdrawn" {
+  var study = Study.new(grams(), 200, u64(each(0..20)))
+  study.record([:number(1_200)], "truck")
+  run(edit study, each(50, 5, 10), shipping)
+
+  expect study.withdraw([:number(1_200)], "truck")
+  run_to_the_end(edit study, shipping)
+  expect "{study.report().table}" == shipping_table and study.conflicts().is_empty()
+}
+
+test "withdrawing more seeds than there are runs left doesn't stall the search" {
+  var study = Study.new(grams(), 40, u64(each(0..5)))
+  for n in 1_001..=3_000 { study.record([:number(n)], "typo {n / 2 % 2}") }
+  run(edit study, 1, shipping)
+
+  for n in 1_001..=3_000 { expect study.withdraw([:number(n)], "typo {n / 2 % 2}") }
+  run_to_the_end(edit study, shipping)
+  expect "{study.report().table}" == shipping_table
+}
+
+test "an answer that a conflict was hiding is followed up at once, even among many seeds" {
+  var study = Study.new(grams(), 30, u64(each(0..5)))
+  for n in 3_000..=30_000 by 10 { study.record([:number(n)], "truck") }
+  for outcome in ["post", "timeout"] { study.record([:number(1)], outcome) }
+  run(edit study, 1, _ => "truck")
+
+  expect study.withdraw([:number(1)], "timeout")
+  expect study.propose() is some([:number(n)]) and n < 3_000
+}
