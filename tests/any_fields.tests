@@ -34,7 +34,7 @@ fn some_value(field: Field) -> Value {
   }
 }
 
-type Step = seed(Outcome) | propose | answer(Outcome) | run(Outcome)
+type Step = seed(Outcome) | propose | answer(Outcome) | run(Outcome) | withdraw
 
 type Session {
   study: Study,
@@ -54,6 +54,17 @@ fn Session.record(edit self, input: Input, outcome: Outcome) {
   @study.record(input, outcome.name)
   @log.push_unique(Observation { input, outcome: outcome.name })
   @tried.add(input)
+}
+
+fn Session.withdraw(edit self, take named: Observation) {
+  expect @study.withdraw(named.input, named.outcome) == @log.has(named)
+
+  // The others keep the order that they're listed in, where an input's answers are together.
+  listed = @log.group_by(seen => seen.input).values().flat_map(answers => answers)
+  @log = listed.filter(seen => seen != named)
+  if not @proposals.has(named.input) and not @log.any(seen => seen.input == named.input) {
+    @tried.swap_remove(named.input)
+  }
 }
 
 fn Session.propose(edit self) -> Input? {
@@ -88,6 +99,7 @@ test "any calls keep the rules, whatever the fields" (
         session.record(sim.one_of(session.proposals), outcome)
       }
       :run(outcome) => if session.propose() is some(input) { session.record(input, outcome) }
+      :withdraw => if not session.log.is_empty() { session.withdraw(sim.one_of(session.log)) }
     }
   }
 

@@ -115,14 +115,19 @@ fn check_gaps(report: Report, log: [Observation]) {
   }
 }
 
-// A number picks one of all the inputs, or one of the proposals so far.
-type Step = seed(u8, Outcome) | propose | answer(u8, Outcome) | run(Outcome)
+// A number picks one of all the inputs, or one of the proposals or answers so far.
+type Step = seed(u8, Outcome) | propose | answer(u8, Outcome) | run(Outcome) | withdraw(u8)
 
 type Session { study: Study, log: List<Observation> = [], proposals: List<Input> = [] }
 
 fn Session.record(edit self, input: Input, outcome: Str) {
   @study.record(input, outcome)
   @log.push_unique(Observation { input, outcome })
+}
+
+fn Session.withdraw(edit self, take named: Observation) {
+  expect @study.withdraw(named.input, named.outcome) == @log.has(named)
+  @log.retain(seen => seen != named)
 }
 
 fn Session.propose(edit self) -> Input? {
@@ -161,6 +166,9 @@ test "any calls keep the rules, whichever comparisons are listed" (
         session.record(session.proposals[pick % session.proposals.size], outcome.name)
       }
       :run(outcome) => if session.propose() is some(input) { session.record(input, outcome.name) }
+      :withdraw(pick) => if not session.log.is_empty() {
+        session.withdraw(session.log[pick % session.log.size])
+      }
     }
   }
 
