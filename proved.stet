@@ -3,7 +3,7 @@
 import json
 import ./core/space
 import ./core/tables
-import ./unearth { Comparison, Field, Input, Observation, Region, Study, Table, Value }
+import ./unearth { Comparison, Field, Input, Observation, Region, Report, Study, Table, Value }
 
 // The code and its claims both ask `allows`, so these two say what it has to answer.
 pub proof fn a_range_has_both_ends(name: Str, low: Int, high: Int, value: Value) {
@@ -71,7 +71,7 @@ pub proof fn a_saved_table_reads_back(table: Table) {
   claim json.try_decode<Table>(json.encode(table)) == table
 }
 
-pub type Call = propose | record(Input, Text)
+pub type Call = propose | record(Input, Text) | withdraw(Input, Text)
 
 fn start(
   take fields: List<Field>,
@@ -83,7 +83,7 @@ fn start(
   Study.with_comparisons(fields, comparisons, budget, random_seed)
 }
 
-// However proposals and answers are interleaved, no input is proposed twice or beyond the budget.
+// However the calls are interleaved, no input is proposed twice or beyond the budget.
 pub fn all_proposals(
   take fields: List<Field>,
   take comparisons: List<Comparison>,
@@ -106,6 +106,7 @@ pub fn all_proposals(
     match call {
       :propose => if study.propose() is some(input) { proposals.push(input) }
       :record(input, outcome) => study.record(input, outcome) catch _ { continue }
+      :withdraw(input, outcome) => _ = study.withdraw(input, outcome) catch _ { continue }
     }
   }
 
@@ -159,4 +160,51 @@ spec fn has_only_tried(study: Study, seeds: [Observation], proposals: [Input]) -
         proposals.has(input) or any seed in seeds { seed.input == input }
       }
     }
+}
+
+// A withdrawn answer shows nowhere in the report.
+pub fn report_without(edit study: Study, mistake: Observation) -> Report {
+  spec input = mistake.input
+  spec outcome = mistake.outcome
+
+  claim succeeds == study.allows(input)
+  claim if succeeds {
+    every support in result.support { not support.has(mistake) }
+  }
+
+  claim if succeeds {
+    every conflict in result.conflicts {
+      conflict.input != input or not conflict.outcomes.has(outcome)
+    }
+  }
+
+  claim if succeeds and result.table.decide(input) is some(:varies(outcomes)) {
+    not outcomes.has(outcome)
+  }
+
+  // A row only has its outcome if another input gave that too.
+  claim if succeeds {
+    every row in result.table.rows {
+      if row.decision == :always(outcome) {
+        any other: Input { other != input and study.has_seen(other, outcome) }
+      }
+    }
+  }
+
+  _ = study.withdraw(mistake.input, mistake.outcome)
+  study.report()
+}
+
+// Withdrawing a seed's only answer starts the proposals again, if there's any budget left.
+pub fn proposal_without(edit study: Study, seed: Observation) -> Input? {
+  claim if succeeds
+      and (old study).budget_left() > 0
+      and (old study).has_seen(seed.input, seed.outcome)
+      and not (old study).has_conflict(seed.input)
+      and not (old study).has_proposed(seed.input) {
+    result is some(input) and (input == seed.input or not (old study).has_tried_all())
+  }
+
+  _ = study.withdraw(seed.input, seed.outcome)
+  study.propose()
 }

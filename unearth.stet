@@ -185,6 +185,21 @@ pub fn Study.record(edit self, input: [Value], outcome: Str) fails BadInput {
 // input that's left with no answer can be proposed, unless it already has been. The budget stays as
 // it is.
 pub fn Study.withdraw(edit self, input: [Value], outcome: Str) -> Bool fails BadInput {
+  claim succeeds == @allows(input)
+  claim if succeeds { result == (old self).has_seen(input, outcome) }
+  claim if not (old self).has_seen(input, outcome) { identical(self, old self) }
+
+  // It removes that answer, and no other.
+  claim every other: Input, answer: Text {
+    @has_seen(other, answer)
+      == ((old self).has_seen(other, answer) and not (other == input and answer == outcome))
+  }
+
+  claim @fields == old @fields
+    and @comparisons == old @comparisons
+    and @budget == old @budget
+    and identical(@evidence.proposed, old @evidence.proposed)
+
   space.check_input(@fields, input)
   if not @evidence.remove(input, outcome) { return false }
   @planner.note_withdrawal(input, @evidence)

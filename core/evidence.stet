@@ -56,6 +56,18 @@ pub fn Evidence.add(edit self, input: [Value], outcome: Str) {
 
 // Returns whether it had that answer. The others keep their order.
 pub fn Evidence.remove(edit self, input: [Value], outcome: Str) -> Bool {
+  claim result == (old self).has_seen(input, outcome)
+  claim every other: Input, answer: Text {
+    @has_seen(other, answer)
+      == ((old self).has_seen(other, answer) and not (other == input and answer == outcome))
+  }
+
+  claim every other: Input {
+    other == input or @outcomes.get(other) == (old @outcomes).get(other)
+  }
+
+  claim identical(@proposed, old @proposed) and (result or identical(self, old self))
+
   seen = @outcomes.get(input) else return false
   at = seen.find(outcome) else return false
   if seen.size == 1 {

@@ -75,6 +75,13 @@ pub fn Planner.note_answer(edit self, input: [Value], outcome: Str) {
 
 // The evidence has just lost one of this input's answers.
 pub fn Planner.note_withdrawal(edit self, input: [Value], evidence: Evidence) {
+  claim @layout == old @layout
+  claim if evidence.is_untried(input) {
+    @has_skipped_nothing(evidence)
+  } else {
+    @cursor == old @cursor
+  }
+
   @has_news = true
 
   // Otherwise the next guess would wait until the answers had grown back.
