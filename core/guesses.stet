@@ -26,6 +26,13 @@ spec fn Guess.can_have(self, part: Part) -> Bool {
   part.region.is_part_of(@layout.whole) and are_in(@samples, part.members, part.region)
 }
 
+// The lead's region, which it never leaves, is just the part's conditions on the fields. Without
+// comparisons, that's the part's own region.
+spec fn Guess.confines(self, lead: Lead, part: Part) -> Bool {
+  @layout.field_count() <= part.region.conditions.size
+    and lead.region.conditions == part.region.conditions[..@layout.field_count()]
+}
+
 pub fn Guess.new(layout: Layout, evidence: Evidence) -> Guess {
   proved require evidence.is_all_in(layout.inputs)
   claim result.layout == layout
@@ -52,6 +59,9 @@ pub fn Guess.is_surprised_by(self, input: [Value], outcome: Str) -> Bool {
 // detail can't keep the rest waiting.
 pub fn Guess.leads(self, edit rng: Rng) -> List<Lead> {
   claim every lead in result { lead.region.is_part_of(@layout.inputs) }
+  claim every lead in result {
+    any part in @parts { @confines(lead, part) }
+  }
 
   var found = List<Lead>()
   for at in @shares.sorted_indexes((a, b) => a > b) {
@@ -98,6 +108,7 @@ fn Guess.input_of(self, member: Size) -> Input {
 fn Guess.counterexample(self, part: Part, edit rng: Rng) -> Lead {
   proved require @can_have(part) and not share_an_outcome(@samples, part.members)
   claim result.region.is_part_of(@layout.inputs)
+  claim @confines(result, part)
 
   far = @nearest_opposite(part, part.members[rng.below(part.members.size)])
   near = @nearest_opposite(part, far)
@@ -109,6 +120,7 @@ fn Guess.counterexample(self, part: Part, edit rng: Rng) -> Lead {
 fn Guess.checks(self, part: Part, edit rng: Rng) -> List<Lead> {
   proved require @can_have(part)
   claim every lead in result { lead.region.is_part_of(@layout.inputs) }
+  claim every lead in result { @confines(lead, part) }
 
   (box, zone) = (@box(part), @tight_zone(part))
   var unchecked = List.filled_by(box.conditions.size, field => @unchecked(part, zone, field))
@@ -139,6 +151,7 @@ fn Guess.checks(self, part: Part, edit rng: Rng) -> List<Lead> {
 fn Guess.edge_checks(self, part: Part, edit rng: Rng) -> List<Lead> {
   proved require @can_have(part)
   claim every lead in result { lead.region.is_part_of(@layout.inputs) }
+  claim every lead in result { @confines(lead, part) }
 
   var found = List<Lead>()
   for at, formula in @layout.formulas {
@@ -250,6 +263,7 @@ fn distance(a: [Value], b: [Value]) -> F64 {
 // A lead to a random input. Half of them go by the parts' sizes, and half treat all parts alike.
 pub fn Guess.random_lead(self, edit rng: Rng) -> Lead {
   claim result.region.is_part_of(@layout.inputs)
+  claim any part in @parts { @confines(result, part) }
 
   by_size = if rng.chance(0.5) { rng.weighted(@shares) } else { none }
   part = @parts[by_size else rng.below(@parts.size)]
@@ -279,6 +293,7 @@ fn Guess.aimed(self, zone: Zone, wish: Input, edit rng: Rng) -> Input? {
 fn Guess.lead_to(self, part: Part, box: Frozen<Region>, take input: Input, edit rng: Rng) -> Lead {
   proved require @can_have(part) and box == @box(part) and box.covers(input)
   claim result.region.is_part_of(@layout.inputs)
+  claim @confines(result, part)
 
   near = if rng.choice(part.members) is some(member) { @input_of(member) } else { input }
   Lead.new(box, near, input, Zone.new(@layout, part.region).bounds)
