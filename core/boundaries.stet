@@ -32,6 +32,25 @@ pub spec fn Boundary.is_threshold(self, samples: [Sample]) -> Bool {
   @limit is not none and @members.size == 2 and are_numbers(samples, @members, @field)
 }
 
+// If it's a field's threshold, its two samples are exactly one apart, and the lower is at the
+// limit. That isn't asked of a comparison, since one step in a field can move a ratio by any
+// amount.
+pub spec fn Boundary.is_pinned(self, layout: Layout, samples: [Sample]) -> Bool {
+  if @limit is some(limit) and @field < layout.field_count() {
+    @members.size == 2
+      and value_of(samples, @members[0], @field) is some(:number(below))
+      and value_of(samples, @members[1], @field) is some(:number(above))
+      and below == limit
+      and below + 1 == above
+  } else {
+    true
+  }
+}
+
+pub spec fn are_pinned(found: [Boundary], layout: Layout, samples: [Sample]) -> Bool {
+  every boundary in found { boundary.is_pinned(layout, samples) }
+}
+
 pub spec fn Boundary.is_grouping(self, samples: [Sample]) -> Bool {
   @limit is none
     and are_names(samples, @members, @field)
@@ -50,6 +69,7 @@ pub spec fn Boundary.is_among(self, samples: [Sample], members: [Size]) -> Bool 
 pub fn find_all(layout: Layout, samples: [Sample]) -> List<Boundary> {
   proved require are_consistent(samples) and are_all_in(samples, layout.whole)
   claim every boundary in result { boundary.is_valid(samples) }
+  claim are_pinned(result, layout, samples)
 
   var found = List<Boundary>()
   for field, condition in layout.inputs.conditions {
@@ -104,6 +124,7 @@ fn lines_along(field: Size, columns: Size, samples: [Sample]) -> Map<Input, List
 fn thresholds(field: Size, line: [Size], samples: [Sample]) -> List<Boundary> {
   proved require are_numbers(samples, line, field)
   claim every boundary in result { boundary.is_threshold(samples) }
+  claim every layout: Layout { are_pinned(result, layout, samples) }
 
   order = line.map(member => (samples[member].input[field].as_number(), member)).sorted()
   var found = List<Boundary>()
@@ -125,6 +146,9 @@ pub fn Boundary.beside(self, cut: Cut, passes: Bool, samples: [Sample]) -> Bound
     rest.is_among(samples, @members)
       and every member in rest.members { cut.passes(samples[member].input) == passes }
   }
+
+  // A threshold is kept whole, or not at all.
+  claim if result is some(rest) { rest.limit is none or rest == self }
 
   members = @members.filter(member => cut.passes(samples[member].input) == passes)
   if is_uniform(samples, members) {

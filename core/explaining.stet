@@ -2,7 +2,7 @@
 // may really be a comparison's limit. A real limit is crossed at another threshold each time, so it
 // can stand in for many. A false one only meets a few boundaries of each real threshold.
 
-import ./boundaries { Boundary }
+import ./boundaries { Boundary, are_pinned }
 import ./formulas { Formula }
 import ./layouts { Layout }
 import ./samples { Sample, are_all_in }
@@ -32,7 +32,9 @@ pub fn explain(
 ) -> List<Boundary> {
   proved require are_all_in(samples, layout.whole)
   proved require every boundary in found { boundary.is_valid(samples) }
+  proved require are_pinned(found, layout, samples)
   claim every boundary in result { boundary.is_valid(samples) }
+  claim are_pinned(result, layout, samples)
 
   if layout.formulas.is_empty() { return found }
 
@@ -62,7 +64,8 @@ pub fn explain(
 }
 
 spec fn is_comparison(column: Size, layout: Layout) -> Bool {
-  column < layout.whole.conditions.size and layout.whole.conditions[column] is :between(_, _)
+  layout.field_count() <= column < layout.whole.conditions.size
+    and layout.whole.conditions[column] is :between(_, _)
 }
 
 fn crossings(

@@ -1,6 +1,6 @@
 // Divides the inputs into parts, until the samples in each part have one outcome.
 
-import ./boundaries { Boundary }
+import ./boundaries { Boundary, are_pinned }
 import ./choosing
 import ./cuts { Cut }
 import ./evidence { Evidence }
@@ -31,6 +31,10 @@ spec fn Part.holds_its_boundaries(self, samples: [Sample]) -> Bool {
   every boundary in @boundaries { boundary.is_among(samples, @members) }
 }
 
+spec fn Part.has_no_new_threshold(self, outer: Part) -> Bool {
+  every boundary in @boundaries { boundary.limit is none or outer.boundaries.has(boundary) }
+}
+
 pub spec fn parts_covering(parts: [Part], input: Input) -> Int {
   parts.count(part => part.region.covers(input))
 }
@@ -48,6 +52,7 @@ pub fn partition(
 ) -> List<Part> {
   proved require are_consistent(samples) and are_all_in(samples, layout.whole)
   claim result.size > 0 and every part in result { part.is_valid(samples, layout.whole) }
+  claim every part in result { are_pinned(part.boundaries, layout, samples) }
   claim every input: Input {
     parts_covering(result, input) == if layout.whole.covers(input) { 1 } else { 0 }
   }
@@ -64,6 +69,7 @@ pub fn partition(
   while todo.pop() is some(part) {
     decreases todo.sum(each => cuts.work_limit(each.region.breadth()))
     invariant every each in todo { each.is_valid(samples, whole) }
+    invariant every each in todo { are_pinned(each.boundaries, layout, samples) }
 
     invariant todo.size + done.size > 0
     invariant every input: Input {
@@ -96,6 +102,7 @@ fn Part.next_cut(
     and are_in(samples, @members, @region)
     and @holds_its_boundaries(samples)
   proved require @region.is_part_of(layout.whole) and are_all_in(samples, layout.whole)
+  proved require are_pinned(@boundaries, layout, samples)
   claim if result is some(cut) { separates(cut, samples, @members) and cut.splits(@region) }
 
   claim if result is none and unexplained == :guess { share_an_outcome(samples, @members) }
@@ -128,6 +135,7 @@ fn Part.divide(self, cut: Cut, samples: [Sample]) -> (Part, Part) {
   proved require cut.splits(@region) and separates(cut, samples, @members)
   proved require every sample in samples { cut.field < sample.input.size }
   claim result.0.is_valid(samples, @region) and result.1.is_valid(samples, @region)
+  claim result.0.has_no_new_threshold(self) and result.1.has_no_new_threshold(self)
   claim cuts.work_limit(result.0.region.breadth()) + cuts.work_limit(result.1.region.breadth())
     < cuts.work_limit(@region.breadth())
   claim every input: Input {
@@ -151,6 +159,7 @@ fn Part.beside(self, cut: Cut, passes: Bool, take region: Region, samples: [Samp
 
   claim result.region == old region and result.holds_its_boundaries(samples)
   claim result.lists_its_samples(samples) and are_in(samples, result.members, result.region)
+  claim result.has_no_new_threshold(self)
   claim if separates(cut, samples, @members) { result.members.size > 0 }
 
   Part {
