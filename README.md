@@ -85,6 +85,34 @@ row  amount    load   outcome
 - **An unexplored region may hold no input,** if its conditions on several comparisons rule each other out, or no two whole numbers in its ranges give its ratio. One isn't listed if the ranges of a comparison's two fields put it wholly outside its condition. Its size is a share of real inputs. With conditions on comparisons that's an estimate, usually within a few percent, and a thin region's may be 0.
 - **In a `Condition`, and so in JSON, a ratio counts half steps.** 86 is exactly 43, and 87 is anything between 43 and 44. So `<= 43` ends at 86 and `> 43` starts at 87, while `< 43` ends at 85. The top of the column is for dividing by 0, if the second field allows that. Sums and differences are ordinary numbers.
 
+## Correcting an answer
+
+Withdraw the mistake, by its input and its outcome, and record the right answer. If you only record the right one, the two are reported as a conflict.
+
+```stet
+import legacy/unearth { Field, Study }
+
+fn main() {
+  var study = Study.new([Field.number("grams", 1, 30_000)], budget: 0)
+  study.record([:number(2_000)], "timeout")  // A mistake.
+  study.record([:number(2_001)], "truck")
+
+  if not study.withdraw([:number(2_000)], "timeout") { Console.print("There was no such answer.") }
+  study.record([:number(2_000)], "post")
+
+  Console.print("{study.report().table}")
+}
+```
+```text
+row  grams    outcome
+0    <= 2000  post
+1    >= 2001  truck
+```
+
+- **A withdrawn answer counts as never given.** It leaves the observations, the conflicts and every later report. The other answers keep their order.
+- **An input that's left with no answer is open again,** even if the proposals had run out, though it needn't be proposed next. But no input is proposed twice, so if the study has already proposed it, record its right answer yourself.
+- **The budget stays as it is.** Runs that went on chasing the mistake aren't given back, and their answers are kept. If it set the study trying each name of a category, that carries on.
+
 ## The calls
 
 | Call | What it does |
@@ -92,7 +120,8 @@ row  amount    load   outcome
 | `Study.new(fields, budget)` | Starts a study. It fails with `BadField` if a field is empty, or a name is repeated. |
 | `Study.with_comparisons(fields, comparisons, budget)` | The same, with comparisons. It also fails with `BadComparison`, which has the `name` and the `fault`. |
 | `record(input, outcome)` | Records an answer, for a seed, a proposal or a repeated run. It fails with `BadInput` if the fields don't allow the input. |
-| `propose()` | Returns the next input to run, or none once the budget is spent or every input has been tried. |
+| `withdraw(input, outcome)` | Removes that answer, and returns whether the study had it. It fails with `BadInput` as `record` does. |
+| `propose()` | Returns the next input to run, or none once the budget is spent or every input has been proposed or has an answer. |
 | `report()` | Returns the `table`, each row's `support`, the `unexplored` regions and the `conflicts`. Call it at any time. |
 | `observations()`, `conflicts()`, `budget_left()` | Return those, without the work of a report. |
 | `table.decide(input)` | Returns `:always(outcome)`, `:varies(outcomes)` or `:unknown`, or none if the fields don't allow the input. |
@@ -114,6 +143,7 @@ With six fields and a short table, a study of 100,000 runs takes about 10 second
 
 - Time grows with the square of the number of fields. With 100, a thousand runs take about 5 seconds.
 - Three comparisons make a study of noise take about half as long again. A report is worked out again without each comparison that it would use, so with 30 of them, one on 3,000 runs of noise takes about 10 seconds.
+- Withdrawing an input's only answer takes a pass over the others, which is about 2 ms among 100,000. Withdrawing one of several doesn't.
 - Each row holds its own list of names, and `record` searches the field's list. A report of 900 rows that each have 5,000 names takes about 4 seconds and 600 MB.
 
 ## What's proved
@@ -124,17 +154,24 @@ Of any table, whether it came from a report, from JSON or from your own code:
 - An input meets a condition on a comparison by its true sum, difference or ratio. Dividing by 0 is at least as high as any row's condition reaches.
 - It reads back from its own JSON unchanged.
 
-Of a study:
+Of a study, where an answer that's been withdrawn counts as never given:
 
 - A report's table agrees with every recorded answer, whichever comparisons are listed. For an input with several, it lists just those.
 - A row with one outcome has an outcome that was seen for an input without a conflict. No row is `unknown` once there's such an input.
-- Every proposal fits the fields. None is made twice, or after its input has an answer, or beyond the budget.
+- Every proposal fits the fields. None is made twice, or while its input has an answer, or beyond the budget.
 - `propose` returns none exactly when the budget is spent, or every input has been proposed or answered.
 - An input is reported as a conflict, and the table says that it varies, exactly if it gave different answers.
-- Every answer for an allowed input is kept, and a row's support has just the observations in that row. No observation or conflict is listed twice.
+- Every answer for an allowed input is kept until it's withdrawn, and a row's support has just the observations in that row. No observation or conflict is listed twice.
 - A region that's reported as unexplored lies inside its row and holds no observation. It has some values in each column, so without comparisons it has some inputs.
 - An input is in such a region if its row has no observations, or if it has a name that none of them has, or a number or a comparison below or above all of theirs.
-- `Study.new` refuses just the fields that are empty or repeat a name, and `record` refuses just the inputs that they don't allow.
+- `Study.new` refuses just the fields that are empty or repeat a name, and `record` and `withdraw` refuse just the inputs that they don't allow.
+- `withdraw` removes the answer that you name and no other, and returns whether the study had it. If it didn't, nothing changes. The budget that's left is the same either way.
+- A withdrawn answer is in no row's support and no conflict, and isn't listed if its input still varies. Its outcome is only a row's one outcome if another input gave it too.
+
+Of the search, which divides the inputs into working rows of its own, with or without comparisons:
+
+- A search that starts in a row only asks for inputs within that row's conditions on the fields. It may step outside a condition on a comparison.
+- The two runs that pin a field's threshold are exactly one apart in that field, and the threshold is the lower one's value. A report also guesses thresholds that no runs have pinned.
 
 Every call of the package ends, and none panics.
 
@@ -152,7 +189,8 @@ Every call of the package ends, and none panics.
 - That no region is listed whose fields' ranges put a comparison outside its condition.
 - Which comparisons are refused, and that dividing by 0 is above the largest other ratio. It's proved that an accepted one can't overflow.
 - That a study without comparisons gives the proposals, text and JSON that it did before there were any.
-- That a `varies` row has a single input, and the order of rows and lists.
+- That the search recovers from a mistake once it's withdrawn.
+- That a `varies` row has a single input, and the order of rows and lists, including that of the answers after a withdrawal.
 - The text forms, the layout of the JSON, the reason that a refusal gives, and the times above.
 
 The tests also make random calls in any order, on fields that range from one value to every Int.

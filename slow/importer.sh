@@ -17,7 +17,7 @@ block() {
     /^```/ { inside = $0 == start && ++seen == wanted; next }
     inside' "$package/README.md"
 }
-for example in 1 2; do
+for example in 1 2 3; do
   block stet $example > src/main.stet
   stet prove
   [ "$(stet run src/main.stet)" = "$(block text $example)" ]
@@ -39,6 +39,7 @@ fn recover() -> Text {
     if study.propose() is some(input) { study.record(input, "yes") }
   }
 
+  _ = study.withdraw([:number(0)], "yes")
   report = study.report()
   "{report}{json.decode<Table>(json.encode(report.table))}"
 }
