@@ -148,32 +148,34 @@ With six fields and a short table, a study of 100,000 runs takes about 10 second
 
 ## What's proved
 
+These rules are about the data that the calls return. How a table or a report is printed is only tested.
+
 Of any table, whether it came from a report, from JSON or from your own code:
 
 - Every input that its fields allow is in exactly one row, and no other input is in any. `decide` gives that row's decision.
-- An input meets a condition on a comparison by its true sum, difference or ratio. Dividing by 0 is at least as high as any row's condition reaches.
+- An input meets a condition on a comparison by its true sum, difference or ratio. One that divides by 0 is only in a row that has no upper limit on that ratio.
 - It reads back from its own JSON unchanged.
 
 Of a study, where an answer that's been withdrawn counts as never given:
 
 - A report's table agrees with every recorded answer, whichever comparisons are listed. For an input with several, it lists just those.
-- A row with one outcome has an outcome that was seen for an input without a conflict. No row is `unknown` once there's such an input.
-- Every proposal fits the fields. None is made twice, or while its input has an answer, or beyond the budget.
+- No outcome is made up. If a row always gives one outcome, some input gave that answer and no other. Once any input has just one answer, no row is `unknown`.
+- Every proposal is an input that the fields allow. None is made twice, or while its input has an answer, or beyond the budget.
 - `propose` returns none exactly when the budget is spent, or every input has been proposed or answered.
 - An input is reported as a conflict, and the table says that it varies, exactly if it gave different answers.
 - Every answer for an allowed input is kept until it's withdrawn, and a row's support has just the observations in that row. No observation or conflict is listed twice.
 - A region that's reported as unexplored lies inside its row and holds no observation. It has some values in each column, so without comparisons it has some inputs.
-- An input is in such a region if its row has no observations, or if it has a name that none of them has, or a number or a comparison below or above all of theirs.
+- Whatever lies beyond a row's observations is reported as unexplored: a name that none of them has, a number or a comparison below or above all of theirs, or the whole row if it has none.
 - `Study.new` refuses just the fields that are empty or repeat a name, and `record` and `withdraw` refuse just the inputs that they don't allow.
 - `withdraw` removes the answer that you name and no other, and returns whether the study had it. If it didn't, nothing changes. The budget that's left is the same either way.
-- A withdrawn answer is in no row's support and no conflict, and isn't listed if its input still varies. Its outcome is only a row's one outcome if another input gave it too.
+- A withdrawn answer is in no row's support and no conflict, and isn't listed if its input still varies. No row says `:always` with that outcome unless another input gave it too.
 
-Of the search, which divides the inputs into working rows of its own, with or without comparisons:
+Of the search, with or without comparisons. It works from a draft table of its own, whose rows may differ from a report's:
 
-- A search that starts in a row only asks for inputs within that row's conditions on the fields. It may step outside a condition on a comparison.
-- The two runs that pin a field's threshold are exactly one apart in that field, and the threshold is the lower one's value. A report also guesses thresholds that no runs have pinned.
+- A search that starts in a draft row stays within that row's conditions on the fields, though it may step outside one on a comparison. That `propose` follows these searches is only tested.
+- Two runs only count as pinning a field's threshold if they're exactly one apart in that field. That the search finds such runs, and that the table's threshold goes between them, is only tested. A report also guesses thresholds, and its table doesn't mark which are guesses.
 
-Every call of the package ends, and none panics.
+Every call of the package ends, and none panics, apart from the four mistakes below.
 
 ### Where the proofs stop
 
