@@ -1,0 +1,38 @@
+// Ways for a caller to run a study.
+
+import unearth { Field, Input, Study, Value }
+
+pub fn names(count: Size) -> List<Text> { List.filled_by(count, n => "n{n}") }
+
+// The position of one of those names.
+pub fn place_of(name: Value) -> Int {
+  name.as_category()[1..].to_int() else panic("the names are numbered")
+}
+
+pub fn grams() -> Field { Field.number("grams", 1, 30_000) }
+
+// Takes this many proposals, or all that are left, and then answers them. Returns how many it took.
+pub fn run_batch(edit study: Study, size: Size, old_code: fn([Value]) -> Text) -> Size {
+  var batch = List<Input>()
+  while batch.size < size and study.propose() is some(input) { batch.push(input) }
+  for input in batch { study.record(input, old_code(input)) }
+  batch.size
+}
+
+// Runs a study to its end, and resumes it after each batch, as README.md describes.
+pub fn resuming(
+  fields: List<Field>,
+  budget: Size,
+  random_seed: u64,
+  batch: Size,
+  old_code: fn([Value]) -> Text,
+) -> Study {
+  var study = Study.new(fields, budget, random_seed)
+  while run_batch(edit study, batch, old_code) > 0 {
+    observations = study.observations()
+    study = Study.new(fields, study.budget_left(), random_seed)
+    for seen in observations { study.record(seen.input, seen.outcome) }
+  }
+
+  study
+}
