@@ -1,7 +1,8 @@
 // Resuming a study: a new one has the same random seed, and the old one's observations as seeds.
 
-import unearth { Field }
-import ./sessions { grams, resuming }
+import random
+import unearth { Field, Input, Study, Value }
+import ./sessions { grams, names, place_of, resuming, run_batch }
 
 test "a study that's resumed after each answer finds a rule for a tenth of the inputs" {
   set_time_limit(120s)
@@ -32,4 +33,69 @@ test "a resumed study proposes each input once, and then stops" {
 
   expect study.observations().size == 9 and study.budget_left() == 11
   expect study.report().support.map(seen => seen.size) == [4, 5]
+}
+
+// Each needs something else that an unbroken study carries from one run to the next.
+table Kind          | budget: Size {
+  narrow_band       | 80   // Fresh random inputs.
+  grid              | 180  // The thresholds that it has already found.
+  beside_arithmetic | 300  // Turns for random inputs, though there's always more to bisect.
+  groups            | 130  // The search that's under way.
+}
+
+// Old code of some kind, with its lowest threshold after `limit`.
+data Hidden { kind: Kind, limit: Int }
+
+fn Hidden.fields(self) -> List<Field> {
+  match @kind {
+    :narrow_band => [grams()]
+    :grid | :beside_arithmetic => [grams(), Field.number("miles", 1, 30_000)]
+    :groups => [grams(), Field.category("zip", names(50))]
+  }
+}
+
+fn Hidden.outcome(self, input: [Value]) -> Text {
+  weight = input[0].as_number()
+  match @kind {
+    :beside_arithmetic if weight <= 4_000 => "{weight % 7}"
+    :narrow_band | :beside_arithmetic => "{@limit < weight <= @limit + 4_000}"
+    :grid => "{(weight - 1) / @limit} {(input[1].as_number() - 1) / @limit}"
+    :groups => "{place_of(input[1]) % 2 == 0 and weight > @limit}"
+  }
+}
+
+// Whether the table is right on both sides of each threshold that isn't arithmetic.
+fn Hidden.is_recovered_by(self, study: Study) -> Bool {
+  table = study.report().table
+  others: List<Input> = match @kind {
+    :narrow_band => [[]]
+    :grid | :beside_arithmetic => [1, @limit, @limit + 1, 30_000].map(miles => [:number(miles)])
+    :groups => names(50).map(name => [:category(name)])
+  }
+
+  [@limit, @limit + 4_000, 2 * @limit, 3 * @limit].all(edge => [edge, edge + 1].all(weight => {
+    others.all(rest => {
+      input = [Value.number(weight)] + rest
+      table.decide(input) == :always(@outcome(input))
+    })
+  }))
+}
+
+test "a resumed study recovers about as many rules as an unbroken one, on a tight budget" {
+  set_time_limit(120s)
+  (kind, batch) = (each(Kind.all), each(1, 10))
+  budget = if batch == 1 { kind.budget } else { 2 * kind.budget }
+
+  var rng = random.new(0), unbroken = 0, resumed = 0
+  for _ in 0..12 {
+    (hidden, random_seed) = (Hidden { kind, limit: rng.between(7_500, 9_999) }, rng.next())
+    var study = Study.new(hidden.fields(), budget, random_seed)
+    while run_batch(edit study, batch, input => hidden.outcome(input)) > 0 {}
+    if hidden.is_recovered_by(study) { unbroken += 1 }
+
+    study = resuming(hidden.fields(), budget, random_seed, batch, input => hidden.outcome(input))
+    if hidden.is_recovered_by(study) { resumed += 1 }
+  }
+
+  expect unbroken >= 8 and resumed >= unbroken - 2
 }
