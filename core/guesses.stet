@@ -8,7 +8,7 @@ import ./layouts { Layout }
 import ./leads { Lead }
 import ./parts { Part }
 import ./samples {
-  Sample, are_consistent, are_in, are_numbers, is_uniform, share_an_outcome, undisputed,
+  Sample, are_all_in, are_consistent, are_in, are_numbers, is_uniform, share_an_outcome, undisputed,
 }
 import ./space { Input, Region, Value }
 import ./zones { Zone }
@@ -20,6 +20,7 @@ pub type Guess {
   shares: List<F64>,  // Each part's share of all the inputs.
 }
   claim @parts.size > 0 and @shares.size == @parts.size and are_consistent(@samples)
+  claim are_all_in(@samples, @layout.whole)
   claim every part in @parts { @can_have(part) }
 
 spec fn Guess.can_have(self, part: Part) -> Bool {
@@ -72,11 +73,61 @@ pub fn Guess.leads(self, edit rng: Rng) -> List<Lead> {
       found.append(@checks(part, edit rng))
       found.append(@edge_checks(part, edit rng))
     } else {
-      found.push(@counterexample(part, edit rng))
+      found.push(@counterexample(part, part.members[rng.below(part.members.size)]))
     }
   }
 
   found
+}
+
+// Where the parts end in each field, which is at a threshold or at the field's own end.
+pub fn Guess.limits(self) -> List<List<Int>> {
+  claim result.size == @layout.field_count()
+
+  List.filled_by(@layout.field_count(), field => {
+    ranges = @parts.filter_map(part => Range.of_numbers(part.region.conditions[field]))
+    Set.of(ranges.map(range => range.high)).keys()
+  })
+}
+
+// The positions of up to this many samples, ending with the last one recorded.
+pub fn Guess.latest(self, count: Size) -> List<Size> {
+  claim every member in result { @has_sample(member) }
+
+  first = max(@samples.size - count, 0)
+  List.filled_by(@samples.size - first, at => first + at)
+}
+
+pub spec fn Guess.has_sample(self, member: Size) -> Bool { member < @samples.size }
+
+// Whether an input that's one away from the sample has another outcome.
+pub fn Guess.pins_threshold(self, member: Size, evidence: Evidence) -> Bool {
+  proved require @has_sample(member)
+
+  input = @input_of(member)
+  for field, value in input {
+    :number(number) = value else continue
+    for step in [-1, 1] {
+      var neighbor = copy input
+      neighbor[field] = :number(number.checked_add(step) else continue)
+      if evidence.sole_outcome(neighbor) is some(outcome) and outcome != @samples[member].outcome {
+        return true
+      }
+    }
+  }
+
+  false
+}
+
+// A lead from the sample to one that disagrees, if its part has any.
+pub fn Guess.lead_from(self, member: Size) -> Lead? {
+  claim if result is some(lead) { lead.region.is_part_of(@layout.inputs) }
+  claim if result is some(lead) {
+    any part in @parts { @confines(lead, part) }
+  }
+
+  part = try @parts.first_where(part => part.members.has(member))
+  if is_uniform(@samples, part.members) { none } else { @counterexample(part, member) }
 }
 
 // The part's conditions on the fields.
@@ -103,14 +154,15 @@ fn Guess.input_of(self, member: Size) -> Input {
   copy @samples[member].input[..@layout.field_count()]
 }
 
-// A lead between two of the part's samples that disagree. The closer they are, the fewer runs it
-// takes.
-fn Guess.counterexample(self, part: Part, edit rng: Rng) -> Lead {
+// A lead between two of the part's samples that disagree, near this one. The closer they are, the
+// fewer runs it takes.
+fn Guess.counterexample(self, part: Part, member: Size) -> Lead {
   proved require @can_have(part) and not share_an_outcome(@samples, part.members)
+  proved require part.members.has(member)
   claim result.region.is_part_of(@layout.inputs)
   claim @confines(result, part)
 
-  far = @nearest_opposite(part, part.members[rng.below(part.members.size)])
+  far = @nearest_opposite(part, member)
   near = @nearest_opposite(part, far)
   Lead.new(@box(part), @input_of(near), @input_of(far), Zone.new(@layout, part.region).bounds)
 }

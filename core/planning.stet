@@ -17,6 +17,10 @@ const random_attempts = 16
 // proposals since the last lull count, or many seeds or a long quiet spell would delay it.
 const growth_between_guesses = 32
 
+// A resumed study looks this far back for the leads that were under way, so it covers a batch of
+// this size. Each takes a pass over the answers.
+const answers_to_retrace = 100
+
 pub type Planner {
   pub readonly layout: Layout,
   rng: Rng,
@@ -30,6 +34,7 @@ pub type Planner {
   ready: Deque<Lead> = Deque(),  // Leads whose last question has been answered.
   waiting: Map<Input, Lead> = Map(),  // Leads by the question that they've asked.
   agenda: Deque<Lead> = Deque(),  // Leads that haven't been started.
+  retracing: List<Size> = [],  // The guess's latest samples, if it was made from seeds alone.
   cursor: Input?,  // Every input before this one has been tried. It's none once they all have.
 }
   // Nothing that could become a proposal is outside the fields.
@@ -38,6 +43,7 @@ pub type Planner {
   claim every lead in @ready { lead.region.is_part_of(@layout.inputs) }
   claim every _, lead in @waiting { lead.region.is_part_of(@layout.inputs) }
   claim every lead in @agenda { lead.region.is_part_of(@layout.inputs) }
+  claim every member in @retracing { @guess.has_sample(member) }
   claim if @cursor is some(input) { @layout.inputs.covers(input) }
   claim every condition in @layout.inputs.conditions { condition.has_no_repeats() }
 
@@ -108,7 +114,7 @@ pub fn Planner.next(edit self, evidence: Evidence) -> Input? {
     decreases (
       random_attempts - attempts,
       if @answers_at_guess == evidence.outcomes.size { 0 } else { 1 },
-      @ready.size + @agenda.size,
+      @ready.size + @agenda.size + @retracing.size,
     )
 
     while @sweeping.pop_front() is some(input) {
@@ -116,7 +122,7 @@ pub fn Planner.next(edit self, evidence: Evidence) -> Input? {
     }
 
     if @ready.is_empty() and @is_stale(evidence) { @guess_again(evidence) }
-    lead = @ready.pop_front() else @next_on_agenda() else {
+    lead = @ready.pop_front() else @next_on_agenda(evidence) else {
       attempts += 1
       @guess.random_lead(edit @rng)
     }
@@ -129,8 +135,16 @@ pub fn Planner.next(edit self, evidence: Evidence) -> Input? {
 
 // Returns none when it's time for a random lead. One follows each discovery, since those never end
 // if the old code does arithmetic, and the rest of its inputs would then go unexplored.
-fn Planner.next_on_agenda(edit self) -> Lead? {
-  if replace(edit @is_random_due, false) { none } else { @agenda.pop_front() }
+fn Planner.next_on_agenda(edit self, evidence: Evidence) -> Lead? {
+  if replace(edit @is_random_due, false) { return none }
+
+  // A resumed study does what an unbroken one would have done after each of the latest answers.
+  if @retracing.pop() is some(member) {
+    if @guess.pins_threshold(member, evidence) { return none }
+    if @guess.lead_from(member) is some(lead) { return lead }
+  }
+
+  @agenda.pop_front()
 }
 
 fn Planner.is_stale(self, evidence: Evidence) -> Bool {
@@ -145,12 +159,22 @@ fn Planner.is_stale(self, evidence: Evidence) -> Bool {
 fn Planner.guess_again(edit self, evidence: Evidence) {
   proved require evidence.is_all_in(@layout.inputs)
 
+  @retracing.clear()
   @guess = Guess.new(@layout, evidence)
   @answers_at_guess = evidence.outcomes.size
   if not @has_news { @proposals_at_lull = evidence.proposed.size }
   @has_news = false
+  if evidence.proposed.is_empty() { @resume(evidence) }
   @agenda.clear()
   for lead in take @guess.leads(edit @rng) { @agenda.push_back(lead) }
+}
+
+// The seeds may be the answers of an earlier study with the same random seed, so this works out
+// what that one knew, and takes random inputs that it didn't.
+fn Planner.resume(edit self, evidence: Evidence) {
+  @rng = random.stream(@rng.next(), evidence.outcomes.size)
+  @limits = @guess.limits()
+  @retracing = @guess.latest(answers_to_retrace)
 }
 
 // Returns the lead's next question, or none if it has ended.

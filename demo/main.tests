@@ -12,10 +12,10 @@ test "the demo recovers the six rules, and finds the hidden dependency" {
   })
 
   expect rules == [
-    "<= 20 any any decline",
+    "<= 20 hatchback, estate, van any decline",
+    "<= 29 coupe, roadster any decline",
     "21 to 74 hatchback, estate, van <= 85000 standard",
     ">= 21 hatchback, estate, van >= 85001 refer",
-    "21 to 29 coupe, roadster any decline",
     ">= 30 coupe, roadster any high",
     ">= 75 hatchback, estate, van <= 85000 high",
   ]
