@@ -323,6 +323,17 @@ fn Piece.work_after(self, cut: Cut, rows: [Row]) -> F64 {
 fn Piece.members_beside(self, cut: Cut, passes: Bool, rows: [Row]) -> List<Size> {
   proved require @fits(rows) and cut.field < @region.conditions.size
   claim every member in result { member < rows.size }
+
+  // A row whose names all miss this side of the piece would still have it cut along its other
+  // edges, and that takes exponential time.
+  claim every member in result {
+    if rows[member].region.conditions[cut.field] is :one_of(names)
+        and @region.conditions[cut.field] is :one_of(all)
+        and cut.test is :among(chosen) {
+      any name in names { all.has(name) and chosen.has(name) == passes }
+    }
+  }
+
   claim every input: Input {
     if @region.covers(input) and cut.passes(input) == passes {
       members_covering(rows, result, input) == members_covering(rows, @members, input)

@@ -26,17 +26,44 @@ fn log_of_chart(fields: Size, names: Size, draw: Int) -> Study {
   study
 }
 
+// Any number of fields and names, where the zone is looked up by any number of those fields.
+fn check_drawn_log(draw: Int) {
+  var rng = random.new(draw), zones = Map<List<Int>, Int>()
+  (fields, names) = (rng.between(3, 8), rng.between(10, 60))
+  charted = rng.between(2, fields)
+
+  var study = Study.new(categories(fields, names), 0)
+  for _ in 0..8_000 {
+    picks = List.filled_by(fields, _ => rng.below(names))
+    zone = zones.get_or_insert(copy picks[..charted], rng.below(3))
+    study.record(picks.map(p => Value.category("n{p}")), "{zone}")
+  }
+
+  name = "{charted} of {fields} fields of {names} names"
+  table = checked_table(name, study)
+  var rows = copy table.rows
+  rng.shuffle(edit rows)
+  check_reading("{name}, shuffled", table.fields, rows)
+}
+
 fn check_report(name: Str, study: Study, most_rows: Int) {
+  table = checked_table(name, study)
+  if table.rows.size > most_rows { panic("the table for {name} is too long") }
+  check_reading(name, table.fields, table.rows)
+}
+
+fn checked_table(name: Str, study: Study) -> Table {
   start = Clock.monotonic()
   table = study.report().table
   time = Clock.monotonic() - start
 
   Console.print("{name}: {table.rows.size} rows, {time}")
   if time > report_limit { panic("the report on {name} took {time}") }
-  is_right = table.rows.size <= most_rows
-    and study.observations().all(seen => table.decide(seen.input) == :always(seen.outcome))
-  if not is_right { panic("the table for {name} is wrong") }
-  check_reading(name, table.fields, table.rows)
+  if study.observations().any(seen => table.decide(seen.input) != :always(seen.outcome)) {
+    panic("the table for {name} is wrong")
+  }
+
+  table
 }
 
 // The rows read back unchanged, but not if one is removed or given twice.
@@ -59,6 +86,8 @@ fn read(name: Str, fields: [Field], rows: [Row]) -> Table? {
 }
 
 fn main() {
+  for draw in 0..8 { check_drawn_log(draw) }
+
   // A quicker table mustn't be a longer one.
   for draw, rows in [738, 683, 896, 763, 1_127] {
     check_report("six fields of 30 names, draw {draw}", log_of_chart(6, 30, draw), rows)
