@@ -340,6 +340,11 @@ fn Piece.members_beside(self, cut: Cut, passes: Bool, rows: [Row]) -> List<Size>
     }
   }
 
+  if cut.test is :among(chosen) and @region.conditions[cut.field] is :one_of(all) {
+    side: Test = :among(Set.of(all.filter(name => chosen.has(name) == passes)))
+    return @members.filter(member => reaches(rows[member].region.conditions[cut.field], side, true))
+  }
+
   @members.filter(member => reaches(rows[member].region.conditions[cut.field], cut.test, passes))
 }
 
