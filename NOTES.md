@@ -40,7 +40,7 @@ Rules 3 and 4 hold within one study. In all of them, an answer that I've withdra
 - A ratio is never rounded, and dividing by 0 is above every limit. Where the runs on both sides of its limit leave a choice, it gets the roundest number.
 - A comparison is refused, by name, if it names a missing field, a category or one field twice, reuses a name, or could overflow. So is a ratio whose scale is below 1, or whose fields allow a negative number.
 - A table's rows fit together as if each comparison were a field of its own, so a row may be one that no input meets.
-- A comparison is left out of the rows unless it saves more than two rows for each of its limits. If the table without it has over 16 rows, the bar is half the square root of their number. So a real comparison of two tiny fields may be shown by the fields.
+- A comparison is left out of the rows unless it cuts them to a tenth or fewer, or saves more than two rows for each of its limits. If the table without it has over 16 rows, that second bar is half the square root of their number. So a real comparison of two tiny fields may be shown by the fields.
 - A report doesn't say that no effect was seen from a field if a row depends on a comparison of it.
 - A region isn't reported as unexplored if the ranges of a comparison's two fields put it wholly outside its condition. Its size is a share of real inputs, and may be an estimate.
 - A study without comparisons has no trace of them in its proposals, its text or its saved table.

@@ -78,7 +78,8 @@ row  amount    load   outcome
 
 - **Ratios are never rounded.** A limit is a whole number at the scale, and `> 43` differs from `>= 43`. Dividing by 0, even 0 by 0, is above every limit.
 - **If the true limit falls between two steps of the scale,** as a third does at 100, the study sets that step apart, as `> 33 and < 34`. The rows on either side are right. The step itself is cut into many small rows, which are only guesses, and more runs add more. A finer scale narrows it, and one that has the limit, such as 3 or 300, removes it.
-- **A wrong guess** costs a few runs for each row, and stays out of the table once there are enough runs. A comparison has to save more than two rows for each of its limits, and more in a long table, so a real one is left out too if there are only a few seeds, or its fields have two or three values.
+- **A wrong guess** costs a few runs for each row, and stays out of the table once there are enough runs.
+- **A real comparison can be left out too,** and the report then says that no effect was seen from it. One that cuts the table to a tenth of its rows or fewer is used, however many limits it has. Otherwise it has to save more than two rows for each limit, and more in a long table. It may not if there are only a few seeds, if its fields have two or three values, or if it has many limits and too few runs: 100 bands of a sum are left out after 3,000 runs, and used after 5,000. Each comparison is judged by what it saves beside the others, so one may also give way to another that does the same job, or be left out of a table that's long for other reasons.
 - **A comparison is refused** if it names a missing field, a category or one field twice, or has the name of a field or another comparison. So is a ratio whose scale is below 1, or whose fields allow a negative number.
 - **It's also refused if it could overflow:** if a sum or a difference might not fit in an Int, or a ratio times its scale might reach 2^62. Fields within a million million of zero are always accepted, at scales up to 10,000.
 - **A row may hold no input.** Rows fit together as if each comparison were a field of its own, so one may ask for `start >= 100`, `end <= 50` and `days >= 0`. That happens beside a conflict, and in a table of your own.

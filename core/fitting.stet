@@ -72,6 +72,9 @@ spec fn fit_the_undisputed(rows: [Row], layout: Layout, evidence: Evidence) -> B
 // sum of 0 does for two fields that are both 0, and more where other arithmetic takes many rows. A
 // real limit's saving grows in step with the runs, so the bar only grows as a square root.
 fn pays_its_way(formula: Formula, column: Size, rows: [Row], without: [Row]) -> Bool {
+  // Chance doesn't save this much, and a comparison with many limits could never pass the bar.
+  if rows.size <= without.size / 10 { return true }
+
   ranges = rows.filter_map(row => Range.of_numbers(try row.region.conditions.get(column)))
   limits = Set.of(ranges.map(range => range.low)).size - 1
 
@@ -85,13 +88,23 @@ fn plainest_rows(layout: Layout, evidence: Evidence) -> List<Row> {
   proved require evidence.is_all_in(layout.inputs)
   claim fit_the_undisputed(result, layout, evidence)
 
-  var rows = merged_rows(layout, evidence, [])
-  for at, formula in reverse layout.formulas {
-    column = layout.field_count() + at
-    unused = unused_comparisons(rows, layout)
-    if unused.has(column) { continue }
-    without = merged_rows(layout, evidence, unused + [Size(column)])
-    if not pays_its_way(formula, column, rows, without) { rows = without }
+  var rows = merged_rows(layout, evidence, []), put_off = Set<Size>()
+  for is_first_pass in [true, false] {
+    for at, formula in reverse layout.formulas {
+      column = Size(layout.field_count() + at)
+      unused = unused_comparisons(rows, layout)
+      if unused.has(column) or not (is_first_pass or put_off.has(column)) { continue }
+      without = merged_rows(layout, evidence, unused + [column])
+      if pays_its_way(formula, column, rows, without) { continue }
+
+      // A real one saves less beside another that can stand in for it, such as its inverse. So one
+      // that saves over a quarter of the rows is judged again, once the others have gone.
+      if is_first_pass and without.size - rows.size > without.size / 4 {
+        put_off.add(column)
+      } else {
+        rows = without
+      }
+    }
   }
 
   rows
