@@ -1,6 +1,7 @@
 // Batches of proposals, on a category with many names.
 
-import unearth { Condition, Field, Region, Row, Study }
+import random
+import unearth { Condition, Field, Input, Region, Row, Study }
 import ./sessions { grams, names, place_of, run_batch }
 
 fn row(take zips: List<Text>, low: Int, high: Int, outcome: Str) -> Row {
@@ -23,4 +24,37 @@ test "2,000 postcodes are grouped, and a threshold is found for one group" {
   odd = List.filled_by(1_000, n => "n{2 * n + 1}")
   expect study.report().table.rows
     == [row(even, 1, 30_000, "van"), row(odd, 1, 2_000, "post"), row(odd, 2_001, 30_000, "truck")]
+}
+
+// A caller may answer the whole batch, or just its older half and then top it up.
+type Pace = whole_batches | overlapping
+
+test "batches cost a few runs for each name, and a round for each step of a bisection" {
+  set_time_limit(120s)
+  var rng = random.new(each(0..12))
+  pace = each(Pace.all)
+  (zips, batch) = (rng.between(300, 1_000), rng.between(10, 100))
+  limits = List.filled_by(rng.between(2, 3), _ => rng.between(1, 29_999))
+  groups = List.filled_by(zips, _ => rng.below(limits.size))
+
+  fields: List<Field> = [Field.category("zip", names(zips)), grams()]
+  var study = Study.new(fields, 2 * zips + 40 * batch, rng.next()), asked = List<Input>()
+  loop {
+    while asked.size < batch and study.propose() is some(input) { asked.push(input) }
+    if asked.is_empty() { break }
+    later = asked.split_off(if pace == :overlapping { asked.size.ceil_div(2) } else { asked.size })
+    for input in replace(edit asked, later) {
+      group = groups[place_of(input[0])]
+      study.record(input, "{group} {input[1].as_number() <= limits[group]}")
+    }
+  }
+
+  table = study.report().table
+  expect table.rows.size == 2 * limits.size
+  for zip, group in groups {
+    for weight in [limits[group], limits[group] + 1] {
+      expect table.decide([:category("n{zip}"), :number(weight)])
+        == :always("{group} {weight <= limits[group]}")
+    }
+  }
 }
