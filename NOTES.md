@@ -29,6 +29,7 @@ Rules 3 and 4 hold within one study. In all of them, an answer that I've withdra
 - A table's rules are checked at each edit. To move a threshold in code, change a copy of the rows, and build a new `Table` from it.
 - A threshold that hasn't been pinned down is put halfway between the nearest observations. A name that has no answer goes with the larger of two groups. Among more groups, it needn't go with the largest.
 - A counterexample, a new boundary or a withdrawal is taken up by the proposals after a wait of about a 32nd of the proposals since the table last looked settled. Seeds don't add to that wait.
+- In batches, a bisection that has its answer takes its next step before more names are tried. Bisections that run side by side only set off one try of each name between them.
 - A bisection is set aside at its second conflict. A name that never gets one answer doesn't hold up the others, though it's still proposed often, with other values.
 - The proposals don't stop when the table looks settled. The caller can stop asking.
 - "Barely explored" is read as "holds no observation". Each row reports the values that it was never tried with, and one large empty box, which needn't be the largest. They may overlap. A report's text lists the five largest.

@@ -133,7 +133,7 @@ A table is plain data. `json.encode(report.table)` saves it, and `json.decode<un
 
 - **Fields** are whole numbers or categories. Use cents for money, day numbers for dates, and a category of two names for a flag. If the old code throws an error, record that as an outcome.
 - **A hidden dependency** shows when you record two different answers for one input. That input is listed in `conflicts`, and gets a row of its own that says `varies`. No input is proposed twice, so to look for one, run some again yourself.
-- **Batches** work: propose many, and answer them in any order, or never. Answering one at a time gets the most from a budget, since each step of a bisection needs the last. A threshold may be a little off if an input right beside it has no answer.
+- **Batches** work: propose many, and answer them in any order, or never. Answering one at a time gets the most from a budget, since each step of a bisection needs the last, and so takes a batch. A grouping of 2,000 names and a threshold take under 50 batches of 100. A threshold may be a little off if an input right beside it has no answer.
 - **To resume** in another process, record the old observations as seeds, in their order, and start with the budget that was left. The random seed can stay the same. It explores about as well as an unbroken study, even if you resume after each answer, though each resume takes a pass over the answers. The new study doesn't know of proposals that had no answer, and may make them again.
 
 ## What to expect
@@ -192,7 +192,7 @@ Every call of the package ends, and none panics, apart from the four mistakes be
 - That no region is listed whose fields' ranges put a comparison outside its condition.
 - Which comparisons are refused, and that dividing by 0 is above the largest other ratio. It's proved that an accepted one can't overflow.
 - That a study without comparisons gives the proposals, text and JSON that it did before there were any.
-- That a resumed study explores and recovers about as well as an unbroken one.
+- That a resumed study explores and recovers about as well as an unbroken one, and what batches cost.
 - That the search recovers from a mistake once it's withdrawn.
 - That a `varies` row has a single input, and the order of rows and lists, including that of the answers after a withdrawal.
 - The text forms, the layout of the JSON, the reason that a refusal gives, and the times above.

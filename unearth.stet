@@ -178,7 +178,7 @@ pub fn Study.record(edit self, input: [Value], outcome: Str) fails BadInput {
 
   space.check_input(@fields, input)
   @evidence.add(input, outcome)
-  @planner.note_answer(input, outcome)
+  @planner.note_answer(input, outcome, @evidence)
 }
 
 // Takes back an answer, which then counts as never given, and returns whether the study had it. An

@@ -14,6 +14,7 @@ pub type Lead {
   far: Input,
   probe: Input?,  // The input whose answer will move one of the two ends.
   has_met_conflict: Bool = false,
+  pub readonly first_asked_at: Size? = none,  // The number of proposals before its first.
 }
   claim @region.covers(@near) and @region.covers(@far)
   claim if @probe is some(probe) { @region.covers(probe) }
@@ -64,6 +65,7 @@ pub fn Lead.advance(edit self, evidence: Evidence, limits: [List<Int>], edit rng
     if @probe.take() is some(probe) {
       if evidence.is_untried(probe) {
         @probe = probe
+        if @first_asked_at is none { @first_asked_at = evidence.proposed.size }
         return :ask(probe)
       }
 

@@ -8,6 +8,7 @@ import ./guesses { Guess }
 import ./layouts { Layout }
 import ./leads { Lead }
 import ./space { Input, Region, Value }
+import ./sweeps { Sweep }
 
 // After this many random inputs that were all tried before, few are likely to be left.
 const random_attempts = 16
@@ -30,7 +31,7 @@ pub type Planner {
   has_news: Bool = false,       // A boundary, a counterexample or a withdrawal since the guess.
   is_random_due: Bool = false,
   limits: List<List<Int>>,  // The thresholds that have been found in each field.
-  sweeping: Deque<Input> = Deque(),
+  sweep: Sweep = Sweep.new([], Evidence.new()),  // The latest one.
   ready: Deque<Lead> = Deque(),  // Leads whose last question has been answered.
   waiting: Map<Input, Lead> = Map(),  // Leads by the question that they've asked.
   agenda: Deque<Lead> = Deque(),  // Leads that haven't been started.
@@ -39,7 +40,7 @@ pub type Planner {
 }
   // Nothing that could become a proposal is outside the fields.
   claim @limits.size == @layout.inputs.conditions.size and @guess.layout == @layout
-  claim every input in @sweeping { @layout.inputs.covers(input) }
+  claim every input in @sweep.ahead { @layout.inputs.covers(input) }
   claim every lead in @ready { lead.region.is_part_of(@layout.inputs) }
   claim every _, lead in @waiting { lead.region.is_part_of(@layout.inputs) }
   claim every lead in @agenda { lead.region.is_part_of(@layout.inputs) }
@@ -69,9 +70,10 @@ pub fn Planner.new(take layout: Layout, random_seed: u64) -> Planner {
   }
 }
 
-pub fn Planner.note_answer(edit self, input: [Value], outcome: Str) {
+pub fn Planner.note_answer(edit self, input: [Value], outcome: Str, evidence: Evidence) {
   proved require @layout.inputs.covers(input)
 
+  @sweep.note_answer(input, evidence)
   if @waiting.swap_remove(input) is some(lead) {
     @ready.push_back(lead)
   } else if not @has_news {
@@ -117,11 +119,12 @@ pub fn Planner.next(edit self, evidence: Evidence) -> Input? {
       @ready.size + @agenda.size + @retracing.size,
     )
 
-    while @sweeping.pop_front() is some(input) {
-      if evidence.is_untried(input) { return input }
+    // A bisection takes one run from each batch, so it shouldn't wait for a sweep to fill many.
+    if @ready.is_empty() {
+      if @sweep.next(evidence) is some(input) { return input }
+      if @is_stale(evidence) { @guess_again(evidence) }
     }
 
-    if @ready.is_empty() and @is_stale(evidence) { @guess_again(evidence) }
     lead = @ready.pop_front() else @next_on_agenda(evidence) else {
       attempts += 1
       @guess.random_lead(edit @rng)
@@ -189,7 +192,12 @@ fn Planner.follow(edit self, take start: Lead, evidence: Evidence) -> Input? {
       @waiting[input] = lead
       return input
     }
-    :sweep(inputs) => for input in take inputs { @sweeping.push_back(input) }
+
+    // In a batch, many leads find the same grouping, and one sweep does for them all. If this one
+    // found another, the next guess will take it up again.
+    :sweep(line) => if @sweep.was_over_by(lead.first_asked_at else evidence.proposed.size) {
+      @sweep = Sweep.new(line, evidence)
+    }
     :threshold(field, limit) => @limits[field].push_unique(limit)
     :blocked => {}  // The next guess can take it up again, once other leads have had a turn.
     :dead_end => return none
