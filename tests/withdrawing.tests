@@ -1,6 +1,7 @@
 // Withdrawing an answer that was recorded by mistake.
 
 import unearth { Comparison, Conflict, Field, Input, Observation, Study, Value }
+import ./sessions { names }
 
 fn run_to_the_end(edit study: Study, old_code: fn([Value]) -> Text) {
   while study.propose() is some(input) { study.record(input, old_code(input)) }
@@ -211,4 +212,24 @@ test "an answer that a conflict was hiding is followed up at once, even among ma
 
   expect study.withdraw([:number(1)], "timeout")
   expect study.propose() is some([:number(n)]) and n < 3_000
+}
+
+fn shipping_anywhere(input: [Value]) -> Text { shipping(input[1..]) }
+
+test "the other names aren't tried at the weight of a withdrawn seed" {
+  var study = Study.new([Field.category("country", names(250))] + grams(), 200, u64(each(0..5)))
+  study.record([:category("n7"), :number(1_200)], "truck")
+  run(edit study, 50, shipping_anywhere)
+
+  expect study.withdraw([:category("n7"), :number(1_200)], "truck")
+  run_to_the_end(edit study, shipping_anywhere)
+  expect "{study.report().table}" == shipping_table
+}
+
+test "withdrawing the answer to a proposal doesn't start the proposals again" {
+  var study = Study.new([Field.number("n", 1, 4)], budget: 10)
+  run(edit study, 4, _ => "a")
+
+  expect study.withdraw([:number(2)], "a")
+  expect study.propose() is none and study.budget_left() == 6
 }
