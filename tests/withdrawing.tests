@@ -1,7 +1,8 @@
 // Withdrawing an answer that was recorded by mistake.
 
+import random
 import unearth { Comparison, Conflict, Field, Input, Observation, Study, Value }
-import ./sessions { names }
+import ./sessions { names, place_of, run_batch }
 
 fn run_to_the_end(edit study: Study, old_code: fn([Value]) -> Text) {
   while study.propose() is some(input) { study.record(input, old_code(input)) }
@@ -232,4 +233,49 @@ test "withdrawing the answer to a proposal doesn't start the proposals again" {
 
   expect study.withdraw([:number(2)], "a")
   expect study.propose() is none and study.budget_left() == 6
+}
+
+type Remedy = withdraw | withdraw_then_record | record_then_withdraw
+
+fn Remedy.apply(self, edit study: Study, mistake: Observation, right: Str) {
+  if self == :record_then_withdraw { study.record(mistake.input, right) }
+  expect study.withdraw(mistake.input, mistake.outcome)
+  if self == :withdraw_then_record { study.record(mistake.input, right) }
+}
+
+test "few runs go on a mistake once it's withdrawn, wherever and whenever it was made" {
+  set_time_limit(120s)
+  var rng = random.new(each(0..15))
+  (remedy, batch) = (each(Remedy.all), each(1, 5))
+  fields = [Field.category("country", names(rng.between(400, 800)))] + grams()
+  var study = Study.new(fields, 400, rng.next())
+
+  // It's a seed, or the answer to one of the first proposals.
+  run(edit study, rng.below(10), shipping_anywhere)
+  seed: Input = [:category("n{rng.below(400)}"), :number(rng.between(1, 30_000))]
+  input = if rng.chance(0.5) { seed } else { study.propose() else panic("there's budget left") }
+  study.record(input, "timeout")
+  for _ in 0..rng.below(150) / batch { _ = run_batch(edit study, batch, shipping_anywhere) }
+
+  remedy.apply(edit study, Observation { input, outcome: "timeout" }, shipping_anywhere(input))
+  kept = study.observations().size
+  while run_batch(edit study, batch, shipping_anywhere) > 0 {}
+
+  // The ends of a row are tried often anyway, so this is well above chance.
+  later = study.observations()[kept..]
+  expect later.count(seen => seen.input[1] == input[1]) <= later.size / 4
+  expect "{study.report().table}" == shipping_table
+}
+
+test "trying each name carries on if other answers still call for it" {
+  remedy = each(Remedy.all)
+  var study = Study.new([Field.category("country", names(250))] + grams(), 248, u64(each(0..5)))
+  study.record([:category("n0"), :number(1_200)], "0")
+  study.record([:category("n2"), :number(1_200)], "timeout")
+  run(edit study, 50, input => "{place_of(input[0]) % 2}")
+
+  mistake = Observation { input: [:category("n2"), :number(1_200)], outcome: "timeout" }
+  remedy.apply(edit study, mistake, "0")
+  run_to_the_end(edit study, input => "{place_of(input[0]) % 2}")
+  expect study.observations().all(seen => seen.input[1] == :number(1_200))
 }
