@@ -25,6 +25,7 @@ Rules 3 and 4 hold within one study. In all of them, an answer that I've withdra
 - Withdrawing says whether the study had the answer, and changes nothing if it didn't. An input that the fields don't allow is refused, as when recording.
 - The other answers keep their order after a withdrawal. So an input keeps its place among the observations while it has any answer, even if its first is withdrawn.
 - An input that's left with one answer is no longer a conflict. One that's left with none can be proposed, even if the proposals had run out, unless it has been proposed before or the budget is spent.
+- Trying each name of a category stops at a withdrawal, unless two of the names still have different outcomes at those values of the other fields.
 - An input with a conflict doesn't sway the rows around it. Cutting it out can add up to two rows for each field, and those may have no support. It adds no condition on a comparison.
 - A table's rules are checked at each edit. To move a threshold in code, change a copy of the rows, and build a new `Table` from it.
 - A threshold that hasn't been pinned down is put halfway between the nearest observations. A name that has no answer goes with the larger of two groups. Among more groups, it needn't go with the largest.

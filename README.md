@@ -112,7 +112,7 @@ row  grams    outcome
 
 - **A withdrawn answer counts as never given.** It leaves the observations, the conflicts and every later report. The other answers keep their order.
 - **An input that's left with no answer is open again,** even if the proposals had run out, though it needn't be proposed next. But no input is proposed twice, so if the study has already proposed it, record its right answer yourself.
-- **The budget stays as it is.** Runs that went on chasing the mistake aren't given back, and their answers are kept. If it set the study trying each name of a category, that carries on.
+- **The budget stays as it is.** Runs that went on chasing the mistake aren't given back, and their answers are kept. The study drops a search that only the mistake called for, such as trying each name of a category.
 
 ## The calls
 
@@ -193,7 +193,7 @@ Every call of the package ends, and none panics, apart from the four mistakes be
 - Which comparisons are refused, and that dividing by 0 is above the largest other ratio. It's proved that an accepted one can't overflow.
 - That a study without comparisons gives the proposals, text and JSON that it did before there were any.
 - That a resumed study explores and recovers about as well as an unbroken one, and what batches cost.
-- That the search recovers from a mistake once it's withdrawn.
+- That the search recovers from a mistake once it's withdrawn, and stops chasing it.
 - That a `varies` row has a single input, and the order of rows and lists, including that of the answers after a withdrawal.
 - The text forms, the layout of the JSON, the reason that a refusal gives, and the times above.
 

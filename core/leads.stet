@@ -21,7 +21,7 @@ pub type Lead {
 
 pub type Progress =
   | ask(Input)          // Go on once this untried input is answered.
-  | sweep(List<Input>)  // The lead ends with these untried inputs, which differ in one category.
+  | sweep(List<Input>)  // The lead ends with these inputs, one for each name of a category.
   | threshold(field: Size, limit: Int)
   | blocked  // It keeps meeting conflicts, so the outcome may vary all the way between the ends.
   | dead_end
@@ -83,7 +83,7 @@ pub fn Lead.advance(edit self, evidence: Evidence, limits: [List<Int>], edit rng
       and near != far
     if not ends_disagree { return :dead_end }
     fields = differing_fields(@near, @far)
-    if fields is [field] and @ending(field, evidence) is some(ending) { return ending }
+    if fields is [field] and @ending(field) is some(ending) { return ending }
     @probe = @usable_middle(fields, evidence, limits, edit rng) else return :dead_end
   }
 }
@@ -154,7 +154,7 @@ fn differing_fields(a: [Value], b: [Value]) -> List<Size> {
 }
 
 // The ends differ in just this field. Returns none if there's still a number between them.
-fn Lead.ending(self, field: Size, evidence: Evidence) -> Progress? {
+fn Lead.ending(self, field: Size) -> Progress? {
   proved require field < @near.size and @near[field] != @far[field]
   claim if result is some(ending) {
     ending.stays_in(@region) and ending is not :ask(_)
@@ -167,10 +167,7 @@ fn Lead.ending(self, field: Size, evidence: Evidence) -> Progress? {
       (below, above) = @numbers(field)
       if below + 1 == above { :threshold(field, below) } else { none }
     }
-    :one_of(names) => {
-      line = names.map(name => @near_with(field, :category(name)))
-      :sweep(line.filter(input => evidence.is_untried(input)))
-    }
+    :one_of(names) => :sweep(names.map(name => @near_with(field, :category(name))))
   }
 }
 

@@ -46,7 +46,8 @@ test "a lead finds the field that matters, and then tries its other names" {
   var lead = Lead.new(Frozen.of(region), [:number(0), :category("a")], [:number(9), :category("b")])
   expect lead.advance(evidence, [[], []], edit rng) == :ask([:number(9), :category("a")])
   evidence.add([:number(9), :category("a")], "no")
-  expect lead.advance(evidence, [[], []], edit rng) == :sweep([[:number(9), :category("c")]])
+  expect lead.advance(evidence, [[], []], edit rng)
+    == :sweep(["a", "b", "c"].map(name => [:number(9), :category(name)]))
 }
 
 test "a lead ends if the answer at one end is withdrawn, or corrected to that of the other" {

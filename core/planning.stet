@@ -91,6 +91,7 @@ pub fn Planner.note_withdrawal(edit self, input: [Value], evidence: Evidence) {
   }
 
   @has_news = true
+  @sweep.note_withdrawal(input, evidence)
 
   // Otherwise the next guess would wait until the answers had grown back.
   if @answers_at_guess > 0 { @answers_at_guess -= 1 }

@@ -30,6 +30,21 @@ pub fn Sweep.note_answer(edit self, input: [Value], evidence: Evidence) {
   if @line.has(input) { @busy_at = evidence.proposed.size }
 }
 
+// The evidence has just lost one of this input's answers. The sweep ends, unless two names still
+// have different outcomes.
+pub fn Sweep.note_withdrawal(edit self, input: [Value], evidence: Evidence) {
+  if @ahead.is_empty() or not @line.has(input) { return }
+
+  var first: Str? = none
+  for each in @line {
+    outcome = evidence.sole_outcome(each) else continue
+    if first is some(other) and other != outcome { return }
+    first = outcome
+  }
+
+  @ahead.clear()
+}
+
 // Whether it has had nothing to ask or to hear since there were this many proposals.
 pub fn Sweep.was_over_by(self, proposals: Size) -> Bool {
   @ahead.is_empty() and @busy_at <= proposals
