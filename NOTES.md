@@ -37,7 +37,7 @@ Rules 3 and 4 hold within one study. In all of them, an answer that I've withdra
 - Rows are numbered from 0, and sorted by where their values start, column by column. The text leaves out a column that no row depends on.
 - In the text, a name with a character that can't be seen is quoted, and the character is written as its code, as in `"ok\u{a0}"`.
 - The same calls always give the same proposals. `Study.new` takes a `random_seed` to vary them.
-- Seeds that come before the first proposal are taken for an earlier study's answers. Their number varies the random inputs, and the search carries on from the last 100 of them, so their order matters.
+- Seeds that come before the first proposal are taken for an earlier study's answers. Their number varies the random inputs, and the first batch of proposals carries on from the latest of them, up to 100. So their order matters.
 - A comparison is the sum, the difference or the ratio of two number fields, and is a column after the fields. An input never has a value for it.
 - A ratio is never rounded, and dividing by 0 is above every limit. Where the runs on both sides of its limit leave a choice, it gets the roundest number.
 - A comparison is refused, by name, if it names a missing field, a category or one field twice, reuses a name, or could overflow. So is a ratio whose scale is below 1, or whose fields allow a negative number.

@@ -1,5 +1,5 @@
 // Decides which input is most worth running next. In order, it finishes the leads that it has
-// started, starts those that its guess suggests, and then explores at random.
+// started, sweeps a category, starts the leads that its guess suggests, and explores at random.
 
 import random { Rng }
 import ./evidence { Evidence }
@@ -73,6 +73,7 @@ pub fn Planner.new(take layout: Layout, random_seed: u64) -> Planner {
 pub fn Planner.note_answer(edit self, input: [Value], outcome: Str, evidence: Evidence) {
   proved require @layout.inputs.covers(input)
 
+  @retracing.clear()  // The earlier study's last batch was presumably no larger than this one.
   @sweep.note_answer(input, evidence)
   if @waiting.swap_remove(input) is some(lead) {
     @ready.push_back(lead)

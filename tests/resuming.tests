@@ -99,3 +99,19 @@ test "a resumed study recovers about as many rules as an unbroken one, on a tigh
 
   expect unbroken >= 8 and resumed >= unbroken - 2
 }
+
+test "seeds that pin many thresholds don't hold up an earlier counterexample" {
+  limit = each(1_000, 2_345)
+  var study = Study.new([grams()], 14, u64(each(0..5)))
+  study.record([:number(1)], "light")
+  for edge in 4_000..=29_600 by 400 {
+    for weight in [edge, edge + 1] { study.record([:number(weight)], "{(weight - 1) / 400}") }
+  }
+
+  while study.propose() is some(input) {
+    weight = input[0].as_number()
+    study.record(input, if weight <= limit { "light" } else { "{max((weight - 1) / 400, 9)}" })
+  }
+
+  expect study.report().table.rows[0].region.conditions == [:between(1, limit)]
+}
