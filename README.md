@@ -144,6 +144,7 @@ With six fields and a short table, a study of 100,000 runs takes about 10 second
 
 - Time grows with the square of the number of fields. With 100, a thousand runs take about 5 seconds.
 - Three comparisons make a study of noise take about half as long again. A report is worked out again without each comparison that it would use, so with 30 of them, one on 3,000 runs of noise takes about 10 seconds.
+- A report on 10,000 seeds over six categories of 30 names takes about a second, and its table reads back in a fraction of that.
 - Withdrawing an input's only answer takes a pass over the others, which is about 2 ms among 100,000. Withdrawing one of several doesn't.
 - Each row holds its own list of names, and `record` searches the field's list. A report of 900 rows that each have 5,000 names takes about 4 seconds and 600 MB.
 
@@ -187,11 +188,11 @@ Every call of the package ends, and none panics, apart from the four mistakes be
 
 ## What's only tested
 
-- That the right thresholds, limits and groups are found, wrong guesses stay out, and the table is short. So it's only tested which of the seen outcomes an unobserved input gets. The tests recover hand-written rules and random tables, also with many seeds, lost answers and outcomes that vary.
+- That the right thresholds, limits and groups are found, wrong guesses stay out, a comparison that cuts the table to a tenth is used, and the table is short. So it's only tested which of the seen outcomes an unobserved input gets. The tests recover hand-written rules and random tables, also with many seeds, lost answers and outcomes that vary.
 - That a row has an unexplored region if its only unobserved inputs lie between its observations, and the regions' sizes and order.
 - That no region is listed whose fields' ranges put a comparison outside its condition.
 - Which comparisons are refused, and that dividing by 0 is above the largest other ratio. It's proved that an accepted one can't overflow.
-- That a study without comparisons gives the proposals, text and JSON that it did before there were any.
+- That a study without comparisons or seeds, answered one at a time, gives the proposals, text and JSON that it did before there were any.
 - That a resumed study explores and recovers about as well as an unbroken one, and what batches cost.
 - That the search recovers from a mistake once it's withdrawn, and stops chasing it.
 - That a `varies` row has a single input, and the order of rows and lists, including that of the answers after a withdrawal.
