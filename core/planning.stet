@@ -96,7 +96,14 @@ pub fn Planner.note_withdrawal(edit self, input: [Value], evidence: Evidence) {
 
   // Otherwise the next guess would wait until the answers had grown back.
   if @answers_at_guess > 0 { @answers_at_guess -= 1 }
-  if evidence.is_untried(input) { @cursor = @layout.inputs.first() }
+  if evidence.is_untried(input) { @rewind() }
+}
+
+// An importer has no saved proofs, and only finds this one if it has a function to itself.
+fn Planner.rewind(edit self) {
+  claim every evidence: Evidence { @has_skipped_nothing(evidence) }
+
+  @cursor = @layout.inputs.first()
 }
 
 // Returns an input that's neither proposed nor answered, or none if there's no such input.

@@ -33,16 +33,18 @@ pub fn Sweep.note_answer(edit self, input: [Value], evidence: Evidence) {
 // The evidence has just lost one of this input's answers. The sweep ends, unless two names still
 // have different outcomes.
 pub fn Sweep.note_withdrawal(edit self, input: [Value], evidence: Evidence) {
-  if @ahead.is_empty() or not @line.has(input) { return }
+  if not @ahead.is_empty() and @line.has(input) and not @is_called_for(evidence) { @ahead.clear() }
+}
 
+fn Sweep.is_called_for(self, evidence: Evidence) -> Bool {
   var first: Str? = none
-  for each in @line {
-    outcome = evidence.sole_outcome(each) else continue
-    if first is some(other) and other != outcome { return }
+  for input in @line {
+    outcome = evidence.sole_outcome(input) else continue
+    if first is some(other) and other != outcome { return true }
     first = outcome
   }
 
-  @ahead.clear()
+  false
 }
 
 // Whether it has had nothing to ask or to hear since there were this many proposals.
