@@ -19,7 +19,15 @@ pub fn run_batch(edit study: Study, size: Size, old_code: fn([Value]) -> Text) -
   batch.size
 }
 
-// Runs a study to its end, and resumes it after each batch, as README.md describes.
+// A new study that takes over from this one, as README.md describes.
+pub fn resumed(earlier: Study, random_seed: u64 = 0) -> Study {
+  var study =
+    Study.with_comparisons(earlier.fields, earlier.comparisons, earlier.budget_left(), random_seed)
+  for seen in earlier.observations() { study.record(seen.input, seen.outcome) }
+  study
+}
+
+// Runs a study to its end, and resumes it after each batch.
 pub fn resuming(
   fields: List<Field>,
   budget: Size,
@@ -28,11 +36,6 @@ pub fn resuming(
   old_code: fn([Value]) -> Text,
 ) -> Study {
   var study = Study.new(fields, budget, random_seed)
-  while run_batch(edit study, batch, old_code) > 0 {
-    observations = study.observations()
-    study = Study.new(fields, study.budget_left(), random_seed)
-    for seen in observations { study.record(seen.input, seen.outcome) }
-  }
-
+  while run_batch(edit study, batch, old_code) > 0 { study = resumed(study, random_seed) }
   study
 }
