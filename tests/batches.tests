@@ -58,3 +58,29 @@ test "batches cost a few runs for each name, and a round for each step of a bise
     }
   }
 }
+
+test "three batches of four try each name, and start on a threshold" {
+  var study = Study.new([Field.category("country", ["uk", "fr", "de", "ie"]), grams()], 12)
+  study.record([:category("uk"), :number(500)], "van")
+  study.record([:category("fr"), :number(500)], "post")
+  for _ in 0..3 {
+    _ = run_batch(edit study, 4, input => match input[0].as_category() {
+      "fr" | "de" => if input[1].as_number() <= 2_000 { "post" } else { "truck" }
+      else => "van"
+    })
+  }
+
+  runs =
+    study.observations().map(seen => "{seen.input[0].as_category()} {seen.input[1].as_number()}")
+  expect runs[2..].chunks(4).map(batch => batch.join(", ")) == [
+    "de 500, ie 500, fr 23125, ie 30000",
+    "fr 11812, uk 1, fr 1715, uk 30000",
+    "fr 6156, fr 12420, fr 6763, fr 29556",
+  ]
+
+  expect study.report().table.rows == [
+    row(["uk", "ie"], 1, 30_000, "van"),
+    row(["fr", "de"], 1, 3_935, "post"),
+    row(["fr", "de"], 3_936, 30_000, "truck"),
+  ]
+}

@@ -105,3 +105,16 @@ test "an edited table is read exactly if each input is still in one row" (
     expect load(world.fields(), rows) fails json.Error { .. }
   }
 }
+
+test "a table with no outcome is saved, and any row can be marked as varying" {
+  var study = Study.new([Field.number("n", 1, 9)], 0)
+  for outcome in ["yes", "no"] { study.record([:number(1)], outcome) }
+
+  saved = json.encode(study.report().table)
+  expect saved
+    == `{"fields":[{"name":"n","values":{"between":[1,9]}}],"rows":[{"region":{"conditions":[{"between":[1,1]}]},"decision":{"varies":["yes","no"]}},{"region":{"conditions":[{"between":[2,9]}]},"decision":"unknown"}]}`
+
+  edited = json.decode<Table>(saved.replace(`"unknown"`, `{"varies":["maybe"]}`))
+  expect edited.decide([:number(5)]) == :varies(["maybe"])
+  expect edited.decide([:number(10)]) is none
+}

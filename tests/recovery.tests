@@ -146,3 +146,18 @@ test "arithmetic for one name stays out of the others' rows, wherever their thre
     row([:one_of(["us", "ca"]), :between(far + 1, 30_000), ignored], "far false"),
   ]
 }
+
+test "each proposal halves the range between two seeds" {
+  var study = Study.new([Field.number("grams", 1, 30_000)], budget: 15)
+  study.record([:number(1)], "post")
+  study.record([:number(30_000)], "truck")
+  run(edit study, input => if input[0].as_number() <= 2_000 { "post" } else { "truck" })
+
+  expect study.observations()[2..].map(seen => "{seen.input[0].as_number()}").join(" ")
+    == "15000 7500 3750 1875 2812 2343 2109 1992 2050 2021 2006 1999 2002 2000 2001"
+
+  report = study.report()
+  expect report.table.rows
+    == [row([:between(1, 2_000)], "post"), row([:between(2_001, 30_000)], "truck")]
+  expect report.support.map(seen => seen.size) == [5, 12]
+}

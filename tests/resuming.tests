@@ -1,8 +1,9 @@
 // Resuming a study: a new one has the same random seed, and the old one's observations as seeds.
 
+import json
 import random
-import unearth { Field, Input, Study, Value }
-import ./sessions { grams, names, place_of, resuming, run_batch }
+import unearth { Comparison, Conflict, Field, Input, Study, Value }
+import ./sessions { grams, names, place_of, resumed, resuming, run_batch }
 
 test "a study that's resumed after each answer finds a rule for a tenth of the inputs" {
   set_time_limit(120s)
@@ -114,4 +115,47 @@ test "seeds that pin many thresholds don't hold up an earlier counterexample" {
   }
 
   expect study.report().table.rows[0].region.conditions == [:between(1, limit)]
+}
+
+test "a study that's resumed after each answer finds a ratio's limit" {
+  set_time_limit(120s)
+  random_seed = u64(each(0..5))
+  fields: List<Field> = [Field.number("amount", 500, 100_000), Field.number("income", 0, 500_000)]
+  load = Comparison.ratio("load", "amount", "income", 100)
+  var study = Study.with_comparisons(fields, [load], 300, random_seed), proposals = Set<Input>()
+  while study.propose() is some(input) {
+    proposals.add(input)
+    is_high = input[0].as_number() * 100 > input[1].as_number() * 43
+    study.record(input, if is_high { "refer" } else { "ok" })
+    study = resumed(study, random_seed)
+  }
+
+  table = study.report().table
+  expect proposals.size == 300
+  expect "{table}" == "row  load   outcome\n0    <= 43  ok\n1    > 43   refer\n"
+
+  saved = json.encode(table)
+  expect saved.contains(`{"between":[1,86]}]},"decision":{"always":"ok"}`)
+  expect saved.contains(`{"between":[87,20000001]}]},"decision":{"always":"refer"}`)
+}
+
+test "a resumed study keeps a conflict, and asks again for a withdrawn answer" {
+  var study = Study.new([Field.number("n", 1, 4)], budget: 10)
+  expect run_batch(edit study, 10, _ => "a") == 4
+  study.record([:number(3)], "b")
+  expect study.withdraw([:number(2)], "a")
+  expect study.propose() is none and study.budget_left() == 6
+
+  study = resumed(study)
+  expect study.propose() is some([:number(2)])
+  expect study.propose() is none and study.budget_left() == 5
+  study.record([:number(2)], "a")
+  expect "{study.report()}".starts_with("""
+    row  n     outcome       observations
+    0    <= 2  a             2
+    1    3     varies: a, b  2
+    2    4     a             1
+
+    """)
+  expect study.conflicts() == [Conflict { input: [:number(3)], outcomes: ["a", "b"] }]
 }
