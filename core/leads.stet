@@ -57,7 +57,7 @@ pub fn Lead.advance(edit self, evidence: Evidence, limits: [List<Int>], edit rng
   spec var is_first_pass = true
   loop {
     // Each probe after the first lies between the ends, so it brings them closer.
-    decreases (if is_first_pass { 1 } else { 0 }, distance(@near, @far, @near.size))
+    decreases (if is_first_pass { 1 } else { 0 }, steps_apart(@near, @far, @near.size))
     invariant is_first_pass
       or (@probe is some(next) and is_between(@near, next, @far) and is_usable(next, evidence))
 
@@ -99,11 +99,11 @@ spec fn steps_between(a: Value, b: Value) -> Int {
 }
 
 // The steps between two inputs, in their first few fields.
-spec fn distance(a: [Value], b: [Value], fields: Int) -> Int {
+spec fn steps_apart(a: [Value], b: [Value], fields: Int) -> Int {
   claim result >= 0
 
   if not 0 < fields <= min(a.size, b.size) { return 0 }
-  distance(a, b, fields - 1) + steps_between(a[fields - 1], b[fields - 1])
+  steps_apart(a, b, fields - 1) + steps_between(a[fields - 1], b[fields - 1])
 }
 
 spec fn is_on_the_way(a: [Value], middle: [Value], b: [Value]) -> Bool {
@@ -119,10 +119,10 @@ spec fn is_between(a: [Value], middle: [Value], b: [Value]) -> Bool {
 
 proof fn between_is_closer(a: [Value], middle: [Value], b: [Value], fields: Int) {
   claim if is_on_the_way(a, middle, b) and fields <= a.size {
-    distance(a, middle, fields) + distance(middle, b, fields) == distance(a, b, fields)
-      and (distance(a, middle, fields) > 0
+    steps_apart(a, middle, fields) + steps_apart(middle, b, fields) == steps_apart(a, b, fields)
+      and (steps_apart(a, middle, fields) > 0
         or every field in 0..fields { a[field] == middle[field] })
-      and (distance(middle, b, fields) > 0
+      and (steps_apart(middle, b, fields) > 0
         or every field in 0..fields { middle[field] == b[field] })
   }
 

@@ -1,10 +1,10 @@
 // Decides which input is most worth running next. In order, it finishes the leads that it has
-// started, sweeps a category, starts the leads that its guess suggests, and explores at random.
+// started, sweeps a category, starts the leads that its draft suggests, and explores at random.
 
 import random { Rng }
 import ./evidence { Evidence }
 import ./exploring
-import ./guesses { Guess }
+import ./drafts { Draft }
 import ./layouts { Layout }
 import ./leads { Lead }
 import ./space { Input, Region, Value }
@@ -13,10 +13,10 @@ import ./sweeps { Sweep }
 // After this many random inputs that were all tried before, few are likely to be left.
 const random_attempts = 16
 
-// A new guess takes a pass over all the answers, so it waits until they've grown by one part in
+// A new draft takes a pass over all the answers, so it waits until they've grown by one part in
 // this many. That keeps a long study from taking quadratic time. When there's news, only the
 // proposals since the last lull count, or many seeds or a long quiet spell would delay it.
-const growth_between_guesses = 32
+const growth_between_drafts = 32
 
 // A resumed study looks this far back for the leads that were under way, so it covers a batch of
 // this size. Each takes a pass over the answers.
@@ -25,26 +25,26 @@ const answers_to_retrace = 100
 pub type Planner {
   pub readonly layout: Layout,
   rng: Rng,
-  guess: Guess,
-  answers_at_guess: Size = 0,   // Less one for each withdrawal since.
-  proposals_at_lull: Size = 0,  // A lull is a guess that led to no news.
-  has_news: Bool = false,       // A boundary, a counterexample or a withdrawal since the guess.
+  draft: Draft,
+  answers_at_draft: Size = 0,   // Less one for each withdrawal since.
+  proposals_at_lull: Size = 0,  // A lull is a draft that led to no news.
+  has_news: Bool = false,       // A boundary, a counterexample or a withdrawal since the draft.
   is_random_due: Bool = false,
   limits: List<List<Int>>,  // The thresholds that have been found in each field.
   sweep: Sweep = Sweep.new([], Evidence.new()),  // The latest one.
   ready: Deque<Lead> = Deque(),  // Leads whose last question has been answered.
   waiting: Map<Input, Lead> = Map(),  // Leads by the question that they've asked.
   agenda: Deque<Lead> = Deque(),  // Leads that haven't been started.
-  retracing: List<Size> = [],  // The guess's latest samples, if it was made from seeds alone.
+  retracing: List<Size> = [],  // The draft's latest samples, if it was made from seeds alone.
   cursor: Input?,  // Every input before this one has been tried. It's none once they all have.
 }
   // Nothing that could become a proposal is outside the fields.
-  claim @limits.size == @layout.inputs.conditions.size and @guess.layout == @layout
+  claim @limits.size == @layout.inputs.conditions.size and @draft.layout == @layout
   claim every input in @sweep.ahead { @layout.inputs.covers(input) }
   claim every lead in @ready { lead.region.is_part_of(@layout.inputs) }
   claim every _, lead in @waiting { lead.region.is_part_of(@layout.inputs) }
   claim every lead in @agenda { lead.region.is_part_of(@layout.inputs) }
-  claim every member in @retracing { @guess.has_sample(member) }
+  claim every member in @retracing { @draft.has_sample(member) }
   claim if @cursor is some(input) { @layout.inputs.covers(input) }
   claim every condition in @layout.inputs.conditions { condition.has_no_repeats() }
 
@@ -64,7 +64,7 @@ pub fn Planner.new(take layout: Layout, random_seed: u64) -> Planner {
   Planner {
     layout,
     rng: random.new(random_seed),
-    guess: Guess.new(layout, Evidence.new()),
+    draft: Draft.new(layout, Evidence.new()),
     limits: layout.inputs.conditions.map(_ => List<Int>()),
     cursor: layout.inputs.conditions.map(condition => condition.first()),
   }
@@ -78,7 +78,7 @@ pub fn Planner.note_answer(edit self, input: [Value], outcome: Str, evidence: Ev
   if @waiting.swap_remove(input) is some(lead) {
     @ready.push_back(lead)
   } else if not @has_news {
-    @has_news = @guess.is_surprised_by(input, outcome)
+    @has_news = @draft.is_surprised_by(input, outcome)
   }
 }
 
@@ -94,8 +94,8 @@ pub fn Planner.note_withdrawal(edit self, input: [Value], evidence: Evidence) {
   @has_news = true
   @sweep.note_withdrawal(input, evidence)
 
-  // Otherwise the next guess would wait until the answers had grown back.
-  if @answers_at_guess > 0 { @answers_at_guess -= 1 }
+  // Otherwise the next draft would wait until the answers had grown back.
+  if @answers_at_draft > 0 { @answers_at_draft -= 1 }
   if evidence.is_untried(input) { @rewind() }
 }
 
@@ -121,22 +121,22 @@ pub fn Planner.next(edit self, evidence: Evidence) -> Input? {
 
   var attempts = 0
   while attempts < random_attempts {
-    // A pass uses up an attempt or a lead. A new guess adds leads, but there's at most one.
+    // A pass uses up an attempt or a lead. A new draft adds leads, but there's at most one.
     decreases (
       random_attempts - attempts,
-      if @answers_at_guess == evidence.outcomes.size { 0 } else { 1 },
+      if @answers_at_draft == evidence.outcomes.size { 0 } else { 1 },
       @ready.size + @agenda.size + @retracing.size,
     )
 
     // A bisection takes one run from each batch, so it shouldn't wait for a sweep to fill many.
     if @ready.is_empty() {
       if @sweep.next(evidence) is some(input) { return input }
-      if @is_stale(evidence) { @guess_again(evidence) }
+      if @is_stale(evidence) { @redraft(evidence) }
     }
 
     lead = @ready.pop_front() else @next_on_agenda(evidence) else {
       attempts += 1
-      @guess.random_lead(edit @rng)
+      @draft.random_lead(edit @rng)
     }
 
     if @follow(lead, evidence) is some(input) { return input }
@@ -152,41 +152,41 @@ fn Planner.next_on_agenda(edit self, evidence: Evidence) -> Lead? {
 
   // A resumed study does what an unbroken one would have done after each of the latest answers.
   if @retracing.pop() is some(member) {
-    if @guess.pins_threshold(member, evidence) { return none }
-    if @guess.lead_from(member) is some(lead) { return lead }
+    if @draft.pins_threshold(member, evidence) { return none }
+    if @draft.lead_from(member) is some(lead) { return lead }
   }
 
   @agenda.pop_front()
 }
 
 fn Planner.is_stale(self, evidence: Evidence) -> Bool {
-  growth = evidence.outcomes.size - @answers_at_guess
+  growth = evidence.outcomes.size - @answers_at_draft
   if @has_news {
-    growth > 0 and growth > (evidence.proposed.size - @proposals_at_lull) / growth_between_guesses
+    growth > 0 and growth > (evidence.proposed.size - @proposals_at_lull) / growth_between_drafts
   } else {
-    @agenda.is_empty() and growth > @answers_at_guess / growth_between_guesses
+    @agenda.is_empty() and growth > @answers_at_draft / growth_between_drafts
   }
 }
 
-fn Planner.guess_again(edit self, evidence: Evidence) {
+fn Planner.redraft(edit self, evidence: Evidence) {
   proved require evidence.is_all_in(@layout.inputs)
 
   @retracing.clear()
-  @guess = Guess.new(@layout, evidence)
-  @answers_at_guess = evidence.outcomes.size
+  @draft = Draft.new(@layout, evidence)
+  @answers_at_draft = evidence.outcomes.size
   if not @has_news { @proposals_at_lull = evidence.proposed.size }
   @has_news = false
   if evidence.proposed.is_empty() { @resume(evidence) }
   @agenda.clear()
-  for lead in take @guess.leads(edit @rng) { @agenda.push_back(lead) }
+  for lead in take @draft.leads(edit @rng) { @agenda.push_back(lead) }
 }
 
 // The seeds may be the answers of an earlier study with the same random seed, so this works out
 // what that one knew, and takes random inputs that it didn't.
 fn Planner.resume(edit self, evidence: Evidence) {
   @rng = random.stream(@rng.next(), evidence.outcomes.size)
-  @limits = @guess.limits()
-  @retracing = @guess.latest(answers_to_retrace)
+  @limits = @draft.limits()
+  @retracing = @draft.latest(answers_to_retrace)
 }
 
 // Returns the lead's next question, or none if it has ended.
@@ -203,12 +203,12 @@ fn Planner.follow(edit self, take start: Lead, evidence: Evidence) -> Input? {
     }
 
     // In a batch, many leads find the same grouping, and one sweep does for them all. If this one
-    // found another, the next guess will take it up again.
+    // found another, the next draft will take it up again.
     :sweep(line) => if @sweep.was_over_by(lead.first_asked_at else evidence.proposed.size) {
       @sweep = Sweep.new(line, evidence)
     }
     :threshold(field, limit) => @limits[field].push_unique(limit)
-    :blocked => {}  // The next guess can take it up again, once other leads have had a turn.
+    :blocked => {}  // The next draft can take it up again, once other leads have had a turn.
     :dead_end => return none
   }
 

@@ -3,7 +3,7 @@ fn leads_for(names: Size, numbers: Int) -> Int {
   whole = Region { conditions: [:one_of(List.filled_by(names, n => "{n}")), :between(1, numbers)] }
   var evidence = Evidence.new(), rng = random.new(0)
   for number in 1..=numbers { evidence.add([:category("0"), :number(number)], "{number}") }
-  Guess.new(Layout.new(whole, []), evidence).leads(edit rng).size
+  Draft.new(Layout.new(whole, []), evidence).leads(edit rng).size
 }
 
 test "there isn't a lead for each of many names in each of many parts" {

@@ -1,4 +1,4 @@
-// The planner's working idea of the table, and the leads that could prove it wrong.
+// A draft is the planner's working idea of the table. It suggests leads that could prove it wrong.
 
 import random { Rng }
 import ./evidence { Evidence }
@@ -13,7 +13,7 @@ import ./samples {
 import ./space { Input, Region, Value }
 import ./zones { Zone }
 
-pub type Guess {
+pub type Draft {
   pub readonly layout: Layout,
   samples: List<Sample>,
   parts: List<Part>,
@@ -23,29 +23,29 @@ pub type Guess {
   claim are_all_in(@samples, @layout.whole)
   claim every part in @parts { @can_have(part) }
 
-spec fn Guess.can_have(self, part: Part) -> Bool {
+spec fn Draft.can_have(self, part: Part) -> Bool {
   part.region.is_part_of(@layout.whole) and are_in(@samples, part.members, part.region)
 }
 
 // The lead's region, which it never leaves, is just the part's conditions on the fields. Without
 // comparisons, that's the part's own region.
-spec fn Guess.confines(self, lead: Lead, part: Part) -> Bool {
+spec fn Draft.confines(self, lead: Lead, part: Part) -> Bool {
   @layout.field_count() <= part.region.conditions.size
     and lead.region.conditions == part.region.conditions[..@layout.field_count()]
 }
 
-pub fn Guess.new(layout: Layout, evidence: Evidence) -> Guess {
+pub fn Draft.new(layout: Layout, evidence: Evidence) -> Draft {
   proved require evidence.is_all_in(layout.inputs)
   claim result.layout == layout
 
   known = undisputed(layout, evidence)
   found = parts.partition(layout, known, evidence, :leave_mixed, [])
   shares = found.map(part => zones.share_of(part.region, layout, :rough))
-  Guess { layout, samples: known, parts: found, shares }
+  Draft { layout, samples: known, parts: found, shares }
 }
 
 // Whether the input's part has no sample, or its first has another outcome.
-pub fn Guess.is_surprised_by(self, input: [Value], outcome: Str) -> Bool {
+pub fn Draft.is_surprised_by(self, input: [Value], outcome: Str) -> Bool {
   proved require @layout.inputs.covers(input)
 
   point = @layout.point(input)
@@ -58,7 +58,7 @@ pub fn Guess.is_surprised_by(self, input: [Value], outcome: Str) -> Bool {
 
 // The leads that the parts suggest. The largest part is first, so that a small one with endless
 // detail can't keep the rest waiting.
-pub fn Guess.leads(self, edit rng: Rng) -> List<Lead> {
+pub fn Draft.leads(self, edit rng: Rng) -> List<Lead> {
   claim every lead in result { lead.region.is_part_of(@layout.inputs) }
   claim every lead in result {
     any part in @parts { @confines(lead, part) }
@@ -66,7 +66,7 @@ pub fn Guess.leads(self, edit rng: Rng) -> List<Lead> {
 
   var found = List<Lead>()
   for at in @shares.sorted_indexes((a, b) => a > b) {
-    // A new guess is due long before the answers double, so more leads would only take up memory.
+    // A new draft is due long before the answers double, so more leads would only take up memory.
     if found.size > @samples.size { break }
     part = @parts[at]
     if is_uniform(@samples, part.members) {
@@ -81,7 +81,7 @@ pub fn Guess.leads(self, edit rng: Rng) -> List<Lead> {
 }
 
 // Where the parts end in each field, which is at a threshold or at the field's own end.
-pub fn Guess.limits(self) -> List<List<Int>> {
+pub fn Draft.limits(self) -> List<List<Int>> {
   claim result.size == @layout.field_count()
 
   List.filled_by(@layout.field_count(), field => {
@@ -91,17 +91,17 @@ pub fn Guess.limits(self) -> List<List<Int>> {
 }
 
 // The positions of up to this many samples, ending with the last one recorded.
-pub fn Guess.latest(self, count: Size) -> List<Size> {
+pub fn Draft.latest(self, count: Size) -> List<Size> {
   claim every member in result { @has_sample(member) }
 
   first = max(@samples.size - count, 0)
   List.filled_by(@samples.size - first, at => first + at)
 }
 
-pub spec fn Guess.has_sample(self, member: Size) -> Bool { member < @samples.size }
+pub spec fn Draft.has_sample(self, member: Size) -> Bool { member < @samples.size }
 
 // Whether an input that's one away from the sample has another outcome.
-pub fn Guess.pins_threshold(self, member: Size, evidence: Evidence) -> Bool {
+pub fn Draft.pins_threshold(self, member: Size, evidence: Evidence) -> Bool {
   proved require @has_sample(member)
 
   input = @input_of(member)
@@ -120,7 +120,7 @@ pub fn Guess.pins_threshold(self, member: Size, evidence: Evidence) -> Bool {
 }
 
 // A lead from the sample to one that disagrees, if its part has any.
-pub fn Guess.lead_from(self, member: Size) -> Lead? {
+pub fn Draft.lead_from(self, member: Size) -> Lead? {
   claim if result is some(lead) { lead.region.is_part_of(@layout.inputs) }
   claim if result is some(lead) {
     any part in @parts { @confines(lead, part) }
@@ -131,7 +131,7 @@ pub fn Guess.lead_from(self, member: Size) -> Lead? {
 }
 
 // The part's conditions on the fields.
-fn Guess.box(self, part: Part) -> Frozen<Region> {
+fn Draft.box(self, part: Part) -> Frozen<Region> {
   proved require @can_have(part)
   claim result.conditions == part.region.conditions[..@layout.field_count()]
   claim result.is_part_of(@layout.inputs)
@@ -141,14 +141,14 @@ fn Guess.box(self, part: Part) -> Frozen<Region> {
 }
 
 // The same, with the ranges narrowed to suit its conditions on comparisons.
-fn Guess.tight_zone(self, part: Part) -> Zone {
+fn Draft.tight_zone(self, part: Part) -> Zone {
   proved require @can_have(part)
   claim result.ranges.size == @layout.field_count() and result.lies_in(part.region)
 
   Zone.new(@layout, part.region).tightened()
 }
 
-fn Guess.input_of(self, member: Size) -> Input {
+fn Draft.input_of(self, member: Size) -> Input {
   proved require member < @samples.size and @layout.field_count() <= @samples[member].input.size
 
   copy @samples[member].input[..@layout.field_count()]
@@ -156,7 +156,7 @@ fn Guess.input_of(self, member: Size) -> Input {
 
 // A lead between two of the part's samples that disagree, near this one. The closer they are, the
 // fewer runs it takes.
-fn Guess.counterexample(self, part: Part, member: Size) -> Lead {
+fn Draft.counterexample(self, part: Part, member: Size) -> Lead {
   proved require @can_have(part) and not share_an_outcome(@samples, part.members)
   proved require part.members.has(member)
   claim result.region.is_part_of(@layout.inputs)
@@ -168,8 +168,8 @@ fn Guess.counterexample(self, part: Part, member: Size) -> Lead {
 }
 
 // Leads to the values that the part covers with no sample to show for it. One lead tries such a
-// value in every field, since most will only confirm the guess.
-fn Guess.checks(self, part: Part, edit rng: Rng) -> List<Lead> {
+// value in every field, since most will only confirm the draft.
+fn Draft.checks(self, part: Part, edit rng: Rng) -> List<Lead> {
   proved require @can_have(part)
   claim every lead in result { lead.region.is_part_of(@layout.inputs) }
   claim every lead in result { @confines(lead, part) }
@@ -200,7 +200,7 @@ fn Guess.checks(self, part: Part, edit rng: Rng) -> List<Lead> {
 }
 
 // Leads to the values of each comparison that are most worth trying: the least, the most and zero.
-fn Guess.edge_checks(self, part: Part, edit rng: Rng) -> List<Lead> {
+fn Draft.edge_checks(self, part: Part, edit rng: Rng) -> List<Lead> {
   proved require @can_have(part)
   claim every lead in result { lead.region.is_part_of(@layout.inputs) }
   claim every lead in result { @confines(lead, part) }
@@ -261,7 +261,7 @@ spec fn are_allowed(by_field: [List<Value>], region: Region) -> Bool {
   }
 }
 
-fn Guess.unchecked(self, part: Part, zone: Zone, field: Size) -> List<Value> {
+fn Draft.unchecked(self, part: Part, zone: Zone, field: Size) -> List<Value> {
   proved require @can_have(part) and field < zone.ranges.size and zone.lies_in(part.region)
   claim every value in result { part.region.conditions[field].allows(value) }
 
@@ -275,7 +275,7 @@ fn Guess.unchecked(self, part: Part, zone: Zone, field: Size) -> List<Value> {
 }
 
 // The member that's nearest to this one, among those with another outcome.
-fn Guess.nearest_opposite(self, part: Part, member: Size) -> Size {
+fn Draft.nearest_opposite(self, part: Part, member: Size) -> Size {
   proved require @can_have(part) and not share_an_outcome(@samples, part.members)
   proved require part.members.has(member)
   claim part.members.has(result)
@@ -283,7 +283,7 @@ fn Guess.nearest_opposite(self, part: Part, member: Size) -> Size {
   from = @samples[member]
   fields = @layout.field_count()
   opposite = without_label(@samples, part.members, from.label)
-  opposite.min_by(other => distance(from.input[..fields], @samples[other].input[..fields]))
+  opposite.min_by(other => halvings_between(from.input[..fields], @samples[other].input[..fields]))
     else never
 }
 
@@ -296,7 +296,7 @@ fn without_label(known: [Sample], members: [Size], label: Size) -> List<Size> {
 }
 
 // Roughly the number of halvings between two inputs.
-fn distance(a: [Value], b: [Value]) -> F64 {
+fn halvings_between(a: [Value], b: [Value]) -> F64 {
   proved require a.size == b.size
   proved require every field, value in a { (value is :number(_)) == (b[field] is :number(_)) }
 
@@ -313,7 +313,7 @@ fn distance(a: [Value], b: [Value]) -> F64 {
 }
 
 // A lead to a random input. Half of them go by the parts' sizes, and half treat all parts alike.
-pub fn Guess.random_lead(self, edit rng: Rng) -> Lead {
+pub fn Draft.random_lead(self, edit rng: Rng) -> Lead {
   claim result.region.is_part_of(@layout.inputs)
   claim any part in @parts { @confines(result, part) }
 
@@ -329,7 +329,7 @@ pub fn Guess.random_lead(self, edit rng: Rng) -> Lead {
 // rarely meet a rule about a few days between two dates.
 const chance_to_aim = 0.3
 
-fn Guess.aimed(self, zone: Zone, wish: Input, edit rng: Rng) -> Input? {
+fn Draft.aimed(self, zone: Zone, wish: Input, edit rng: Rng) -> Input? {
   proved require zone.ranges.size == @layout.field_count() and wish.size == zone.ranges.size
   claim if result is some(input) { zone.only_moves_within(wish, input) }
 
@@ -342,7 +342,7 @@ fn Guess.aimed(self, zone: Zone, wish: Input, edit rng: Rng) -> Input? {
 }
 
 // A lead that tries the input, and bisects if its outcome isn't that of one of the part's samples.
-fn Guess.lead_to(self, part: Part, box: Frozen<Region>, take input: Input, edit rng: Rng) -> Lead {
+fn Draft.lead_to(self, part: Part, box: Frozen<Region>, take input: Input, edit rng: Rng) -> Lead {
   proved require @can_have(part) and box == @box(part) and box.covers(input)
   claim result.region.is_part_of(@layout.inputs)
   claim @confines(result, part)
