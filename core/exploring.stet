@@ -80,96 +80,3 @@ fn random_near_zero(low: Int, high: Int, edit rng: Rng) -> Int {
     edit rng,
   )
 }
-
-pub spec fn rank(condition: Condition, value: Value) -> Int {
-  match value {
-    :number(number) => number
-    :category(name) => if condition is :one_of(names) {
-      names.find_where(each => each == name) else 0
-    } else {
-      0
-    }
-  }
-}
-
-// The inputs first differ in this field, where `a` has the earlier value.
-pub spec fn is_earlier_at(region: Region, a: [Value], b: [Value], field: Int) -> Bool {
-  0 <= field < region.conditions.size
-    and field < a.size
-    and field < b.size
-    and rank(region.conditions[field], a[field]) < rank(region.conditions[field], b[field])
-    and every before in 0..field { a[before] == b[before] }
-}
-
-pub spec fn is_earlier(region: Region, a: [Value], b: [Value]) -> Bool {
-  any field in 0..region.conditions.size { is_earlier_at(region, a, b, field) }
-}
-
-// Counts through a region's inputs like an odometer, from its first values. Returns none at the
-// end.
-pub fn next_in_order(region: Region, take input: Input) -> Input? {
-  proved require region.covers(input)
-  proved require every condition in region.conditions { condition.has_no_repeats() }
-  claim if result is some(later) { region.covers(later) }
-
-  claim if result is some(later) {
-    is_earlier(region, old input, later) and every other: Input {
-      if is_earlier(region, other, old input) { is_earlier(region, other, later) }
-    }
-  }
-
-  // It skips no input, and only returns none after the last.
-  claim every other: Input {
-    if region.covers(other)
-        and (if result is some(later) { is_earlier(region, other, later) } else { true }) {
-      other == old input or is_earlier(region, other, old input)
-    }
-  }
-
-  spec start = input
-  var next = input
-  for field, condition in reverse region.conditions {
-    invariant region.covers(next) and every before in 0..field { next[before] == start[before] }
-    invariant every after in field..region.conditions.size {
-      every value: Value {
-        if region.conditions[after].allows(value) {
-          rank(region.conditions[after], next[after]) <= rank(region.conditions[after], value)
-        }
-      }
-    }
-
-    invariant every other: Input {
-      if region.covers(other) and (every before in 0..field { other[before] == start[before] }) {
-        other == start or is_earlier(region, other, start)
-      }
-    }
-
-    if value_after(condition, next[field]) is some(value) {
-      next[field] = value
-      return next
-    }
-
-    next[field] = condition.first()
-  }
-
-  none
-}
-
-fn value_after(condition: Condition, value: Value) -> Value? {
-  proved require condition.allows(value) and condition.has_no_repeats()
-  claim if result is some(next) {
-    condition.allows(next) and rank(condition, next) == rank(condition, value) + 1
-  } else {
-    every other: Value {
-      if condition.allows(other) and other != value {
-        rank(condition, other) < rank(condition, value)
-      }
-    }
-  }
-
-  at = condition.position(value)
-  match condition {
-    :between(_, high) => if at < high { :number(at + 1) } else { none }
-    :one_of(names) => :category(try names.get(at + 1))
-  }
-}

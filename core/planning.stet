@@ -2,12 +2,12 @@
 // started, sweeps a category, starts the leads that its draft suggests, and explores at random.
 
 import random { Rng }
+import ./cursors { Cursor }
 import ./evidence { Evidence }
-import ./exploring
 import ./drafts { Draft }
 import ./layouts { Layout }
 import ./leads { Lead }
-import ./space { Input, Region, Value }
+import ./space { Input, Value }
 import ./sweeps { Sweep }
 
 // After this many random inputs that were all tried before, few are likely to be left.
@@ -36,7 +36,7 @@ pub type Planner {
   waiting: Map<Input, Lead> = Map(),  // Leads by the question that they've asked.
   agenda: Deque<Lead> = Deque(),  // Leads that haven't been started.
   retracing: List<Size> = [],  // The draft's latest samples, if it was made from seeds alone.
-  cursor: Input?,  // Every input before this one has been tried. It's none once they all have.
+  cursor: Cursor,
 }
   // Nothing that could become a proposal is outside the fields.
   claim @limits.size == @layout.inputs.conditions.size and @draft.layout == @layout
@@ -45,15 +45,10 @@ pub type Planner {
   claim every _, lead in @waiting { lead.region.is_part_of(@layout.inputs) }
   claim every lead in @agenda { lead.region.is_part_of(@layout.inputs) }
   claim every member in @retracing { @draft.has_sample(member) }
-  claim if @cursor is some(input) { @layout.inputs.covers(input) }
-  claim every condition in @layout.inputs.conditions { condition.has_no_repeats() }
+  claim @cursor.inputs == @layout.inputs
 
 pub spec fn Planner.has_skipped_nothing(self, evidence: Evidence) -> Bool {
-  every input: Input {
-    if @layout.inputs.covers(input) and not evidence.has_tried(input) {
-      @cursor is some(cursor) and not exploring.is_earlier(@layout.inputs, input, cursor)
-    }
-  }
+  @cursor.has_skipped_nothing(evidence)
 }
 
 pub fn Planner.new(take layout: Layout, random_seed: u64) -> Planner {
@@ -66,7 +61,7 @@ pub fn Planner.new(take layout: Layout, random_seed: u64) -> Planner {
     rng: random.new(random_seed),
     draft: Draft.new(layout, Evidence.new()),
     limits: layout.inputs.conditions.map(_ => List<Int>()),
-    cursor: layout.inputs.conditions.map(condition => condition.first()),
+    cursor: Cursor.new(layout.inputs),
   }
 }
 
@@ -96,14 +91,7 @@ pub fn Planner.note_withdrawal(edit self, input: [Value], evidence: Evidence) {
 
   // Otherwise the next draft would wait until the answers had grown back.
   if @answers_at_draft > 0 { @answers_at_draft -= 1 }
-  if evidence.is_untried(input) { @rewind() }
-}
-
-// An importer has no saved proofs, and only finds this one if it has a function to itself.
-fn Planner.rewind(edit self) {
-  claim every evidence: Evidence { @has_skipped_nothing(evidence) }
-
-  @cursor = @layout.inputs.first()
+  if evidence.is_untried(input) { @cursor.rewind() }
 }
 
 // Returns an input that's neither proposed nor answered, or none if there's no such input.
@@ -142,7 +130,7 @@ pub fn Planner.next(edit self, evidence: Evidence) -> Input? {
     if @follow(lead, evidence) is some(input) { return input }
   }
 
-  @first_untried(evidence)
+  @cursor.first_untried(evidence)
 }
 
 // Returns none when it's time for a random lead. One follows each discovery, since those never end
@@ -215,31 +203,4 @@ fn Planner.follow(edit self, take start: Lead, evidence: Evidence) -> Input? {
   @has_news = true
   @is_random_due = true
   none
-}
-
-// How many of the inputs the cursor has yet to pass.
-spec fn still_ahead(inputs: [Input], whole: Region, cursor: Input?) -> Int {
-  inputs.count(input => cursor is some(place) and not exploring.is_earlier(whole, input, place))
-}
-
-fn Planner.first_untried(edit self, evidence: Evidence) -> Input? {
-  proved require @has_skipped_nothing(evidence)
-  claim if result is some(input) { evidence.is_untried(input) and @layout.inputs.covers(input) }
-  claim if result is none {
-    every input: Input {
-      if @layout.inputs.covers(input) { evidence.has_tried(input) }
-    }
-  }
-
-  claim @layout == old @layout and @has_skipped_nothing(evidence)
-
-  loop {
-    decreases still_ahead(evidence.proposed.keys(), @layout.inputs, @cursor)
-      + still_ahead(evidence.outcomes.keys(), @layout.inputs, @cursor)
-    invariant @layout == old @layout and @has_skipped_nothing(evidence)
-
-    input = try @cursor
-    if evidence.is_untried(input) { return input }
-    @cursor = exploring.next_in_order(@layout.inputs, input)
-  }
 }
