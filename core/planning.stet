@@ -7,16 +7,12 @@ import ./evidence { Evidence }
 import ./drafts { Draft }
 import ./layouts { Layout }
 import ./leads { Lead }
+import ./schedules { Schedule }
 import ./space { Input, Value }
 import ./sweeps { Sweep }
 
 // After this many random inputs that were all tried before, few are likely to be left.
 const random_attempts = 16
-
-// A new draft takes a pass over all the answers, so it waits until they've grown by one part in
-// this many. That keeps a long study from taking quadratic time. When there's news, only the
-// proposals since the last lull count, or many seeds or a long quiet spell would delay it.
-const growth_between_drafts = 32
 
 // A resumed study looks this far back for the leads that were under way, so it covers a batch of
 // this size. Each takes a pass over the answers.
@@ -26,9 +22,7 @@ pub type Planner {
   pub readonly layout: Layout,
   rng: Rng,
   draft: Draft,
-  answers_at_draft: Size = 0,   // Less one for each withdrawal since.
-  proposals_at_lull: Size = 0,  // A lull is a draft that led to no news.
-  has_news: Bool = false,       // A boundary, a counterexample or a withdrawal since the draft.
+  schedule: Schedule = Schedule.new(),
   is_random_due: Bool = false,
   limits: List<List<Int>>,  // The thresholds that have been found in each field.
   sweep: Sweep = Sweep.new([], Evidence.new()),  // The latest one.
@@ -72,8 +66,8 @@ pub fn Planner.note_answer(edit self, input: [Value], outcome: Str, evidence: Ev
   @sweep.note_answer(input, evidence)
   if @waiting.swap_remove(input) is some(lead) {
     @ready.push_back(lead)
-  } else if not @has_news {
-    @has_news = @draft.is_surprised_by(input, outcome)
+  } else if not @schedule.has_news and @draft.is_surprised_by(input, outcome) {
+    @schedule.note_news()
   }
 }
 
@@ -86,11 +80,8 @@ pub fn Planner.note_withdrawal(edit self, input: [Value], evidence: Evidence) {
     @cursor == old @cursor
   }
 
-  @has_news = true
+  @schedule.note_withdrawal()
   @sweep.note_withdrawal(input, evidence)
-
-  // Otherwise the next draft would wait until the answers had grown back.
-  if @answers_at_draft > 0 { @answers_at_draft -= 1 }
   if evidence.is_untried(input) { @cursor.rewind() }
 }
 
@@ -112,14 +103,14 @@ pub fn Planner.next(edit self, evidence: Evidence) -> Input? {
     // A pass uses up an attempt or a lead. A new draft adds leads, but there's at most one.
     decreases (
       random_attempts - attempts,
-      if @answers_at_draft == evidence.outcomes.size { 0 } else { 1 },
+      if @schedule.is_up_to_date(evidence) { 0 } else { 1 },
       @ready.size + @agenda.size + @retracing.size,
     )
 
     // A bisection takes one run from each batch, so it shouldn't wait for a sweep to fill many.
     if @ready.is_empty() {
       if @sweep.next(evidence) is some(input) { return input }
-      if @is_stale(evidence) { @redraft(evidence) }
+      if @schedule.is_due(evidence, not @agenda.is_empty()) { @redraft(evidence) }
     }
 
     lead = @ready.pop_front() else @next_on_agenda(evidence) else {
@@ -147,23 +138,12 @@ fn Planner.next_on_agenda(edit self, evidence: Evidence) -> Lead? {
   @agenda.pop_front()
 }
 
-fn Planner.is_stale(self, evidence: Evidence) -> Bool {
-  growth = evidence.outcomes.size - @answers_at_draft
-  if @has_news {
-    growth > 0 and growth > (evidence.proposed.size - @proposals_at_lull) / growth_between_drafts
-  } else {
-    @agenda.is_empty() and growth > @answers_at_draft / growth_between_drafts
-  }
-}
-
 fn Planner.redraft(edit self, evidence: Evidence) {
   proved require evidence.is_all_in(@layout.inputs)
 
   @retracing.clear()
   @draft = Draft.new(@layout, evidence)
-  @answers_at_draft = evidence.outcomes.size
-  if not @has_news { @proposals_at_lull = evidence.proposed.size }
-  @has_news = false
+  @schedule.note_draft(evidence)
   if evidence.proposed.is_empty() { @resume(evidence) }
   @agenda.clear()
   for lead in take @draft.leads(edit @rng) { @agenda.push_back(lead) }
@@ -200,7 +180,7 @@ fn Planner.follow(edit self, take start: Lead, evidence: Evidence) -> Input? {
     :dead_end => return none
   }
 
-  @has_news = true
+  @schedule.note_news()
   @is_random_due = true
   none
 }
