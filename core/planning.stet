@@ -2,6 +2,7 @@
 // started, sweeps a category, starts the leads that its draft suggests, and explores at random.
 
 import random { Rng }
+import ./backlogs { Backlog }
 import ./cursors { Cursor }
 import ./evidence { Evidence }
 import ./drafts { Draft }
@@ -25,19 +26,18 @@ pub type Planner {
   schedule: Schedule = Schedule.new(),
   is_random_due: Bool = false,
   limits: List<List<Int>>,  // The thresholds that have been found in each field.
-  sweep: Sweep = Sweep.new([], Evidence.new()),  // The latest one.
-  ready: Deque<Lead> = Deque(),  // Leads whose last question has been answered.
-  waiting: Map<Input, Lead> = Map(),  // Leads by the question that they've asked.
-  agenda: Deque<Lead> = Deque(),  // Leads that haven't been started.
+  backlog: Backlog = Backlog.new(),
+  sweep: Sweep? = none,        // The latest one, which may be over.
   retracing: List<Size> = [],  // The draft's latest samples, if it was made from seeds alone.
   cursor: Cursor,
 }
   // Nothing that could become a proposal is outside the fields.
   claim @limits.size == @layout.inputs.conditions.size and @draft.layout == @layout
-  claim every input in @sweep.ahead { @layout.inputs.covers(input) }
-  claim every lead in @ready { lead.region.is_part_of(@layout.inputs) }
-  claim every _, lead in @waiting { lead.region.is_part_of(@layout.inputs) }
-  claim every lead in @agenda { lead.region.is_part_of(@layout.inputs) }
+  claim @backlog.stays_in(@layout.inputs)
+  claim if @sweep is some(sweep) {
+    every input in sweep.ahead { @layout.inputs.covers(input) }
+  }
+
   claim every member in @retracing { @draft.has_sample(member) }
   claim @cursor.inputs == @layout.inputs
 
@@ -63,10 +63,9 @@ pub fn Planner.note_answer(edit self, input: [Value], outcome: Str, evidence: Ev
   proved require @layout.inputs.covers(input)
 
   @retracing.clear()  // The earlier study's last batch was presumably no larger than this one.
-  @sweep.note_answer(input, evidence)
-  if @waiting.swap_remove(input) is some(lead) {
-    @ready.push_back(lead)
-  } else if not @schedule.has_news and @draft.is_surprised_by(input, outcome) {
+  if edit @sweep is some(sweep) { sweep.note_answer(input, evidence) }
+  was_awaited = @backlog.note_answer(input)
+  if not was_awaited and not @schedule.has_news and @draft.is_surprised_by(input, outcome) {
     @schedule.note_news()
   }
 }
@@ -81,7 +80,7 @@ pub fn Planner.note_withdrawal(edit self, input: [Value], evidence: Evidence) {
   }
 
   @schedule.note_withdrawal()
-  @sweep.note_withdrawal(input, evidence)
+  if edit @sweep is some(sweep) { sweep.note_withdrawal(input, evidence) }
   if evidence.is_untried(input) { @cursor.rewind() }
 }
 
@@ -104,16 +103,16 @@ pub fn Planner.next(edit self, evidence: Evidence) -> Input? {
     decreases (
       random_attempts - attempts,
       if @schedule.is_up_to_date(evidence) { 0 } else { 1 },
-      @ready.size + @agenda.size + @retracing.size,
+      @backlog.available() + @retracing.size,
     )
 
     // A bisection takes one run from each batch, so it shouldn't wait for a sweep to fill many.
-    if @ready.is_empty() {
-      if @sweep.next(evidence) is some(input) { return input }
-      if @schedule.is_due(evidence, not @agenda.is_empty()) { @redraft(evidence) }
+    if not @backlog.has_ready() {
+      if edit @sweep is some(sweep) and sweep.next(evidence) is some(input) { return input }
+      if @schedule.is_due(evidence, @backlog.has_agenda()) { @redraft(evidence) }
     }
 
-    lead = @ready.pop_front() else @next_on_agenda(evidence) else {
+    lead = @backlog.next_ready() else @next_on_agenda(evidence) else {
       attempts += 1
       @draft.random_lead(edit @rng)
     }
@@ -135,7 +134,7 @@ fn Planner.next_on_agenda(edit self, evidence: Evidence) -> Lead? {
     if @draft.lead_from(member) is some(lead) { return lead }
   }
 
-  @agenda.pop_front()
+  @backlog.next_on_agenda()
 }
 
 fn Planner.redraft(edit self, evidence: Evidence) {
@@ -145,8 +144,7 @@ fn Planner.redraft(edit self, evidence: Evidence) {
   @draft = Draft.new(@layout, evidence)
   @schedule.note_draft(evidence)
   if evidence.proposed.is_empty() { @resume(evidence) }
-  @agenda.clear()
-  for lead in take @draft.leads(edit @rng) { @agenda.push_back(lead) }
+  @backlog.replace_agenda(@draft.leads(edit @rng))
 }
 
 // The seeds may be the answers of an earlier study with the same random seed, so this works out
@@ -166,13 +164,13 @@ fn Planner.follow(edit self, take start: Lead, evidence: Evidence) -> Input? {
   var lead = start
   match take lead.advance(evidence, @limits, edit @rng) {
     :ask(input) => {
-      @waiting[input] = lead
+      @backlog.wait_for(input, lead)
       return input
     }
 
     // In a batch, many leads find the same grouping, and one sweep does for them all. If this one
     // found another, the next draft will take it up again.
-    :sweep(line) => if @sweep.was_over_by(lead.first_asked_at else evidence.proposed.size) {
+    :sweep(line) => if not @has_swept_since(lead.first_asked_at else evidence.proposed.size) {
       @sweep = Sweep.new(line, evidence)
     }
     :threshold(field, limit) => @limits[field].push_unique(limit)
@@ -183,4 +181,8 @@ fn Planner.follow(edit self, take start: Lead, evidence: Evidence) -> Input? {
   @schedule.note_news()
   @is_random_due = true
   none
+}
+
+fn Planner.has_swept_since(self, proposals: Size) -> Bool {
+  @sweep is some(sweep) and not sweep.was_over_by(proposals)
 }
