@@ -15,8 +15,8 @@ import ./zones { Zone }
 
 pub type Draft {
   pub readonly layout: Layout,
-  samples: List<Sample>,
-  parts: List<Part>,
+  pub readonly samples: List<Sample>,
+  pub readonly parts: List<Part>,
   shares: List<F64>,  // Each part's share of all the inputs.
 }
   claim @parts.size > 0 and @shares.size == @parts.size and are_consistent(@samples)
@@ -80,44 +80,7 @@ pub fn Draft.leads(self, edit rng: Rng) -> List<Lead> {
   found
 }
 
-// Where the parts end in each field, which is at a threshold or at the field's own end.
-pub fn Draft.limits(self) -> List<List<Int>> {
-  claim result.size == @layout.field_count()
-
-  List.filled_by(@layout.field_count(), field => {
-    ranges = @parts.filter_map(part => Range.of_numbers(part.region.conditions[field]))
-    Set.of(ranges.map(range => range.high)).keys()
-  })
-}
-
-// The positions of up to this many samples, ending with the last one recorded.
-pub fn Draft.latest(self, count: Size) -> List<Size> {
-  claim every member in result { @has_sample(member) }
-
-  first = max(@samples.size - count, 0)
-  List.filled_by(@samples.size - first, at => first + at)
-}
-
 pub spec fn Draft.has_sample(self, member: Size) -> Bool { member < @samples.size }
-
-// Whether an input that's one away from the sample has another outcome.
-pub fn Draft.pins_threshold(self, member: Size, evidence: Evidence) -> Bool {
-  proved require @has_sample(member)
-
-  input = @input_of(member)
-  for field, value in input {
-    :number(number) = value else continue
-    for step in [-1, 1] {
-      var neighbor = copy input
-      neighbor[field] = :number(number.checked_add(step) else continue)
-      if evidence.sole_outcome(neighbor) is some(outcome) and outcome != @samples[member].outcome {
-        return true
-      }
-    }
-  }
-
-  false
-}
 
 // A lead from the sample to one that disagrees, if its part has any.
 pub fn Draft.lead_from(self, member: Size) -> Lead? {
@@ -148,7 +111,7 @@ fn Draft.tight_zone(self, part: Part) -> Zone {
   Zone.new(@layout, part.region).tightened()
 }
 
-fn Draft.input_of(self, member: Size) -> Input {
+pub fn Draft.input_of(self, member: Size) -> Input {
   proved require member < @samples.size and @layout.field_count() <= @samples[member].input.size
 
   copy @samples[member].input[..@layout.field_count()]

@@ -19,6 +19,13 @@ pub type Lead {
   claim @region.covers(@near) and @region.covers(@far)
   claim if @probe is some(probe) { @region.covers(probe) }
 
+// What the planner does next: follow this lead, or one to a random input.
+pub type Turn = follow(Lead) | explore
+
+pub spec fn Turn.stays_in(self, region: Region) -> Bool {
+  if self is :follow(lead) { lead.region.is_part_of(region) } else { true }
+}
+
 pub type Progress =
   | ask(Input)          // Go on once this untried input is answered.
   | sweep(List<Input>)  // The lead ends with these inputs, one for each name of a category.

@@ -1,5 +1,13 @@
-// Decides which input is most worth running next. In order, it finishes the leads that it has
-// started, sweeps a category, starts the leads that its draft suggests, and explores at random.
+// Decides which input is most worth running next. In order, the planner:
+//
+// 1. goes on with a lead whose question has been answered,
+// 2. tries the next name in its sweep of a category,
+// 3. makes a new draft if one is due, and resumes an earlier study if it has only seeds so far,
+// 4. tries a random input, if a lead has just made a discovery,
+// 5. retraces the earlier study's latest answers, if it has just resumed,
+// 6. starts a lead that the draft suggests,
+// 7. tries a random input,
+// 8. and takes the first input that's untried, if the random ones were all tried before.
 
 import random { Rng }
 import ./backlogs { Backlog }
@@ -7,7 +15,8 @@ import ./cursors { Cursor }
 import ./evidence { Evidence }
 import ./drafts { Draft }
 import ./layouts { Layout }
-import ./leads { Lead }
+import ./leads { Lead, Turn }
+import ./resuming { Retrace }
 import ./schedules { Schedule }
 import ./space { Input, Value }
 import ./sweeps { Sweep }
@@ -15,31 +24,25 @@ import ./sweeps { Sweep }
 // After this many random inputs that were all tried before, few are likely to be left.
 const random_attempts = 16
 
-// A resumed study looks this far back for the leads that were under way, so it covers a batch of
-// this size. Each takes a pass over the answers.
-const answers_to_retrace = 100
-
 pub type Planner {
   pub readonly layout: Layout,
   rng: Rng,
   draft: Draft,
   schedule: Schedule = Schedule.new(),
-  is_random_due: Bool = false,
   limits: List<List<Int>>,  // The thresholds that have been found in each field.
   backlog: Backlog = Backlog.new(),
-  sweep: Sweep? = none,        // The latest one, which may be over.
-  retracing: List<Size> = [],  // The draft's latest samples, if it was made from seeds alone.
+  sweep: Sweep? = none,  // The latest one, which may be over.
+  is_random_due: Bool = false,
+  retrace: Retrace? = none,
   cursor: Cursor,
 }
   // Nothing that could become a proposal is outside the fields.
   claim @limits.size == @layout.inputs.conditions.size and @draft.layout == @layout
-  claim @backlog.stays_in(@layout.inputs)
+  claim @backlog.stays_in(@layout.inputs) and @cursor.inputs == @layout.inputs
+  claim if @retrace is some(retrace) { retrace.suits(@draft) }
   claim if @sweep is some(sweep) {
     every input in sweep.ahead { @layout.inputs.covers(input) }
   }
-
-  claim every member in @retracing { @draft.has_sample(member) }
-  claim @cursor.inputs == @layout.inputs
 
 pub spec fn Planner.has_skipped_nothing(self, evidence: Evidence) -> Bool {
   @cursor.has_skipped_nothing(evidence)
@@ -62,7 +65,7 @@ pub fn Planner.new(take layout: Layout, random_seed: u64) -> Planner {
 pub fn Planner.note_answer(edit self, input: [Value], outcome: Str, evidence: Evidence) {
   proved require @layout.inputs.covers(input)
 
-  @retracing.clear()  // The earlier study's last batch was presumably no larger than this one.
+  @retrace = none
   if edit @sweep is some(sweep) { sweep.note_answer(input, evidence) }
   was_awaited = @backlog.note_answer(input)
   if not was_awaited and not @schedule.has_news and @draft.is_surprised_by(input, outcome) {
@@ -103,18 +106,23 @@ pub fn Planner.next(edit self, evidence: Evidence) -> Input? {
     decreases (
       random_attempts - attempts,
       if @schedule.is_up_to_date(evidence) { 0 } else { 1 },
-      @backlog.available() + @retracing.size,
+      @turns_left(),
     )
 
     // A bisection takes one run from each batch, so it shouldn't wait for a sweep to fill many.
     if not @backlog.has_ready() {
       if edit @sweep is some(sweep) and sweep.next(evidence) is some(input) { return input }
-      if @schedule.is_due(evidence, @backlog.has_agenda()) { @redraft(evidence) }
+      if @schedule.is_due(evidence, @backlog.has_agenda()) {
+        if resuming.is_resuming(evidence) { @resume(evidence) } else { @redraft(evidence) }
+      }
     }
 
-    lead = @backlog.next_ready() else @next_on_agenda(evidence) else {
-      attempts += 1
-      @draft.random_lead(edit @rng)
+    lead = match take @next_turn(evidence) {
+      :follow(chosen) => chosen
+      :explore => {
+        attempts += 1
+        @draft.random_lead(edit @rng)
+      }
     }
 
     if @follow(lead, evidence) is some(input) { return input }
@@ -123,36 +131,36 @@ pub fn Planner.next(edit self, evidence: Evidence) -> Input? {
   @cursor.first_untried(evidence)
 }
 
-// Returns none when it's time for a random lead. One follows each discovery, since those never end
-// if the old code does arithmetic, and the rest of its inputs would then go unexplored.
-fn Planner.next_on_agenda(edit self, evidence: Evidence) -> Lead? {
-  if replace(edit @is_random_due, false) { return none }
+spec fn Planner.turns_left(self) -> Int {
+  @backlog.available() + if @retrace is some(retrace) { retrace.members.size } else { 0 }
+}
 
-  // A resumed study does what an unbroken one would have done after each of the latest answers.
-  if @retracing.pop() is some(member) {
-    if @draft.pins_threshold(member, evidence) { return none }
-    if @draft.lead_from(member) is some(lead) { return lead }
-  }
+fn Planner.next_turn(edit self, evidence: Evidence) -> Turn {
+  if @backlog.next_ready() is some(lead) { return :follow(lead) }
 
-  @backlog.next_on_agenda()
+  // Discoveries never end if the old code does arithmetic, so without a random input after each,
+  // the rest of its inputs would go unexplored.
+  if replace(edit @is_random_due, false) { return :explore }
+  if edit @retrace is some(retrace) and retrace.next(@draft, evidence) is some(turn) { return turn }
+  if @backlog.next_on_agenda() is some(lead) { :follow(lead) } else { :explore }
 }
 
 fn Planner.redraft(edit self, evidence: Evidence) {
   proved require evidence.is_all_in(@layout.inputs)
 
-  @retracing.clear()
+  @retrace = none
   @draft = Draft.new(@layout, evidence)
   @schedule.note_draft(evidence)
-  if evidence.proposed.is_empty() { @resume(evidence) }
   @backlog.replace_agenda(@draft.leads(edit @rng))
 }
 
-// The seeds may be the answers of an earlier study with the same random seed, so this works out
-// what that one knew, and takes random inputs that it didn't.
 fn Planner.resume(edit self, evidence: Evidence) {
-  @rng = random.stream(@rng.next(), evidence.outcomes.size)
-  @limits = @draft.limits()
-  @retracing = @draft.latest(answers_to_retrace)
+  proved require evidence.is_all_in(@layout.inputs)
+
+  resuming.reseed(edit @rng, evidence)
+  @redraft(evidence)
+  @limits = resuming.known_limits(@draft)
+  @retrace = Retrace.new(@draft)
 }
 
 // Returns the lead's next question, or none if it has ended.
