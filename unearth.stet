@@ -10,6 +10,7 @@ import ./core/comparisons as comparing
 import ./core/evidence { Evidence }
 import ./core/formulas
 import ./core/gaps
+import ./core/layouts
 import ./core/planning { Planner }
 import ./core/reports
 import ./core/space
@@ -18,6 +19,7 @@ import ./core/tables
 pub type Field = space.Field
 pub type Value = space.Value
 pub type Input = space.Input
+pub type Point = layouts.Point
 pub type Condition = space.Condition
 pub type Region = space.Region
 pub type BadField = space.BadField

@@ -8,20 +8,20 @@ import ./samples {
   Sample, are_all_in, are_consistent, are_in, are_names, are_numbers, is_uniform, share_an_outcome,
   value_of,
 }
-import ./space { Input, Region }
+import ./space { Region, Value }
 import ./weighing { separates }
 
 // The members are positions of samples, which have more than one outcome. For a number they're two
 // neighbors, and the limit is the highest number below the threshold that parts them. For a
 // category they're all the names that were tried, and there's no limit.
-pub data Boundary { field: Size, members: List<Size>, limit: Int? = none }
+pub data Boundary { column: Size, members: List<Size>, limit: Int? = none }
 
-// Among the members, this field's value settles the outcome.
-pub spec fn is_line(samples: [Sample], members: [Size], field: Size) -> Bool {
-  (every member in members { value_of(samples, member, field) is not none })
+// Among the members, this column's value settles the outcome.
+pub spec fn is_line(samples: [Sample], members: [Size], column: Size) -> Bool {
+  (every member in members { value_of(samples, member, column) is not none })
     and every a in members {
       every b in members {
-        if value_of(samples, a, field) == value_of(samples, b, field) {
+        if value_of(samples, a, column) == value_of(samples, b, column) {
           samples[a].label == samples[b].label
         }
       }
@@ -29,17 +29,17 @@ pub spec fn is_line(samples: [Sample], members: [Size], field: Size) -> Bool {
 }
 
 pub spec fn Boundary.is_threshold(self, samples: [Sample]) -> Bool {
-  @limit is not none and @members.size == 2 and are_numbers(samples, @members, @field)
+  @limit is not none and @members.size == 2 and are_numbers(samples, @members, @column)
 }
 
 // If it's a field's threshold, its two samples are exactly one apart, and the lower is at the
 // limit. That isn't asked of a comparison, since one step in a field can move a ratio by any
 // amount.
 pub spec fn Boundary.is_pinned(self, layout: Layout, samples: [Sample]) -> Bool {
-  if @limit is some(limit) and @field < layout.field_count() {
+  if @limit is some(limit) and @column < layout.field_count() {
     @members.size == 2
-      and value_of(samples, @members[0], @field) is some(:number(below))
-      and value_of(samples, @members[1], @field) is some(:number(above))
+      and value_of(samples, @members[0], @column) is some(:number(below))
+      and value_of(samples, @members[1], @column) is some(:number(above))
       and below == limit
       and below + 1 == above
   } else {
@@ -53,8 +53,8 @@ pub spec fn are_pinned(found: [Boundary], layout: Layout, samples: [Sample]) -> 
 
 pub spec fn Boundary.is_grouping(self, samples: [Sample]) -> Bool {
   @limit is none
-    and are_names(samples, @members, @field)
-    and is_line(samples, @members, @field)
+    and are_names(samples, @members, @column)
+    and is_line(samples, @members, @column)
     and not share_an_outcome(samples, @members)
 }
 
@@ -86,7 +86,7 @@ pub fn find_all(layout: Layout, samples: [Sample]) -> List<Boundary> {
       if is_uniform(samples, line) { continue }
       match condition {
         :between(_, _) => found.append(thresholds(field, line, samples))
-        :one_of(_) => found.push(Boundary { field, members: line })
+        :one_of(_) => found.push(Boundary { column: field, members: line })
       }
     }
   }
@@ -95,27 +95,27 @@ pub fn find_all(layout: Layout, samples: [Sample]) -> List<Boundary> {
 }
 
 // Groups the samples by their other values in this many columns.
-fn lines_along(field: Size, columns: Size, samples: [Sample]) -> Map<Input, List<Size>> {
+fn lines_along(field: Size, columns: Size, samples: [Sample]) -> Map<List<Value>, List<Size>> {
   proved require are_consistent(samples) and field < columns
-  proved require every sample in samples { columns <= sample.input.size }
+  proved require every sample in samples { columns <= sample.point.size }
   claim every _, line in result {
     every member in line { member < samples.size }
   }
 
-  claim if (every sample in samples { columns == sample.input.size }) {
+  claim if (every sample in samples { columns == sample.point.size }) {
     every _, line in result { is_line(samples, line, field) }
   }
 
-  var lines = Map<Input, List<Size>>()
+  var lines = Map<List<Value>, List<Size>>()
   for at, sample in samples {
     invariant every others, line in lines {
       every member in line {
         member < samples.size
-          and others == samples[member].input[..field] + samples[member].input[field + 1..columns]
+          and others == samples[member].point[..field] + samples[member].point[field + 1..columns]
       }
     }
 
-    lines.get_or_insert(sample.input[..field] + sample.input[field + 1..columns], []).push(at)
+    lines.get_or_insert(sample.point[..field] + sample.point[field + 1..columns], []).push(at)
   }
 
   lines
@@ -126,13 +126,13 @@ fn thresholds(field: Size, line: [Size], samples: [Sample]) -> List<Boundary> {
   claim every boundary in result { boundary.is_threshold(samples) }
   claim every layout: Layout { are_pinned(result, layout, samples) }
 
-  order = line.map(member => (samples[member].input[field].as_number(), member)).sorted()
+  order = line.map(member => (samples[member].point[field].as_number(), member)).sorted()
   var found = List<Boundary>()
   for at in 1..order.size {
     (below, lower) = order[at - 1]
     (above, upper) = order[at]
     if below < above and below + 1 == above and samples[lower].label != samples[upper].label {
-      found.push(Boundary { field, members: [lower, upper], limit: below })
+      found.push(Boundary { column: field, members: [lower, upper], limit: below })
     }
   }
 
@@ -141,20 +141,20 @@ fn thresholds(field: Size, line: [Size], samples: [Sample]) -> List<Boundary> {
 
 // Returns what's left of the boundary on one side of a cut, unless that has just one outcome.
 pub fn Boundary.beside(self, cut: Cut, passes: Bool, samples: [Sample]) -> Boundary? {
-  proved require @is_valid(samples) and every sample in samples { cut.field < sample.input.size }
+  proved require @is_valid(samples) and every sample in samples { cut.column < sample.point.size }
   claim if result is some(rest) {
     rest.is_among(samples, @members)
-      and every member in rest.members { cut.passes(samples[member].input) == passes }
+      and every member in rest.members { cut.passes(samples[member].point) == passes }
   }
 
   // A threshold is kept whole, or not at all.
   claim if result is some(rest) { rest.limit is none or rest == self }
 
-  members = @members.filter(member => cut.passes(samples[member].input) == passes)
+  members = @members.filter(member => cut.passes(samples[member].point) == passes)
   if is_uniform(samples, members) {
     none
   } else {
-    Boundary { field: @field, members, limit: @limit }
+    Boundary { column: @column, members, limit: @limit }
   }
 }
 
@@ -168,15 +168,15 @@ pub fn Boundary.is_complete(
   samples: [Sample],
   evidence: Evidence,
 ) -> Bool {
-  proved require @field < region.conditions.size and @is_valid(samples)
+  proved require @column < region.conditions.size and @is_valid(samples)
   proved require region.is_part_of(layout.whole) and are_all_in(samples, layout.whole)
 
-  :one_of(names) = region.conditions[@field] else return true
+  :one_of(names) = region.conditions[@column] else return true
   if @members.size == names.size { return true }
 
-  var input = copy samples[@members[0]].input[..layout.field_count()]
+  var input = copy layout.input_of(samples[@members[0]].point)
   for name in names {
-    input[@field] = :category(name)
+    input[@column] = :category(name)
     if evidence.is_untried(input) { return false }
   }
 
@@ -188,21 +188,21 @@ pub fn Boundary.is_complete(
 pub fn Boundary.divides(self, region: Region, samples: [Sample], members: [Size]) -> Bool {
   proved require @is_among(samples, members) and are_in(samples, members, region)
   claim if result and @limit is some(limit) {
-    separates(Cut { field: @field, test: :at_most(limit) }, samples, members)
+    separates(Cut { column: @column, test: :at_most(limit) }, samples, members)
   }
 
   limit = @limit else return true
-  cut = Cut { field: @field, test: :at_most(limit) }
-  region.conditions[@field] is :between(low, high)
+  cut = Cut { column: @column, test: :at_most(limit) }
+  region.conditions[@column] is :between(low, high)
     and low <= limit < high
     and [true, false].all(side => {
-      @members.any(member => cut.passes(samples[member].input) == side)
-        or members.any(member => cut.passes(samples[member].input) == side)
+      @members.any(member => cut.passes(samples[member].point) == side)
+        or members.any(member => cut.passes(samples[member].point) == side)
     })
 }
 
-pub spec fn is_named(samples: [Sample], member: Size, field: Size, names: Set<Text>) -> Bool {
-  value_of(samples, member, field) is some(:category(name)) and names.has(name)
+pub spec fn is_named(samples: [Sample], member: Size, column: Size, names: Set<Text>) -> Bool {
+  value_of(samples, member, column) is some(:category(name)) and names.has(name)
 }
 
 // A category's names, grouped by their outcomes.
@@ -210,14 +210,14 @@ pub fn Boundary.groups(self, samples: [Sample]) -> List<Set<Text>> {
   proved require are_consistent(samples) and @is_grouping(samples)
   claim result.size > 1
   claim every names in result {
-    any member in @members { is_named(samples, member, @field, names) }
+    any member in @members { is_named(samples, member, @column, names) }
   }
 
   claim every i in 0..result.size {
     every j in 0..i {
       every member in @members {
-        not (is_named(samples, member, @field, result[i])
-          and is_named(samples, member, @field, result[j]))
+        not (is_named(samples, member, @column, result[i])
+          and is_named(samples, member, @column, result[j]))
       }
     }
   }
@@ -227,16 +227,16 @@ pub fn Boundary.groups(self, samples: [Sample]) -> List<Set<Text>> {
     invariant every earlier in @members[..done] { by_label.has(samples[earlier].label) }
     invariant every label, names in by_label {
       every each in @members {
-        if is_named(samples, each, @field, names) { samples[each].label == label }
+        if is_named(samples, each, @column, names) { samples[each].label == label }
       }
     }
 
     invariant every _, names in by_label {
-      any each in @members { is_named(samples, each, @field, names) }
+      any each in @members { is_named(samples, each, @column, names) }
     }
 
     sample = samples[member]
-    by_label.get_or_insert(sample.label, Set()).add(sample.input[@field].as_category())
+    by_label.get_or_insert(sample.label, Set()).add(sample.point[@column].as_category())
   }
 
   by_label.values()
@@ -244,13 +244,15 @@ pub fn Boundary.groups(self, samples: [Sample]) -> List<Set<Text>> {
 
 // Boundaries that probably come from the same test in the old code have the same rule. A group is
 // known by its least name, since the lines through two parts needn't have all the same names.
-pub type Rule = threshold(field: Size, limit: Int) | grouping(field: Size, least_names: List<Text>)
+pub type Rule =
+  | threshold(column: Size, limit: Int)
+  | grouping(column: Size, least_names: List<Text>)
 
 pub fn Boundary.rule(self, samples: [Sample]) -> Rule {
   proved require are_consistent(samples) and @is_valid(samples)
 
   match @limit {
-    some(limit) => :threshold(@field, limit)
-    none => :grouping(@field, @groups(samples).filter_map(names => names.keys().min()).sorted())
+    some(limit) => :threshold(@column, limit)
+    none => :grouping(@column, @groups(samples).filter_map(names => names.keys().min()).sorted())
   }
 }

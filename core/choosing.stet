@@ -13,7 +13,7 @@ import ./weighing {
 pub spec fn can_cut(boundary: Boundary, samples: [Sample], members: [Size]) -> Bool {
   boundary.is_among(samples, members)
     and if boundary.limit is some(limit) {
-      separates(Cut { field: boundary.field, test: :at_most(limit) }, samples, members)
+      separates(Cut { column: boundary.column, test: :at_most(limit) }, samples, members)
     } else {
       true
     }
@@ -27,21 +27,21 @@ pub fn boundary_cut(
   boundaries: [Boundary],
 ) -> Cut {
   proved require are_consistent(samples) and are_in(samples, members, region)
-  proved require every sample in samples { sample.input.size == region.conditions.size }
+  proved require every sample in samples { sample.point.size == region.conditions.size }
   proved require boundaries.size > 0
     and every boundary in boundaries { can_cut(boundary, samples, members) }
   claim separates(result, samples, members)
 
   var candidates = List<Candidate>()
-  by_field = boundaries.group_by(boundary => boundary.field)
-  for field, along in by_field {
+  by_column = boundaries.group_by(boundary => boundary.column)
+  for column, along in by_column {
     prove every boundary in along {
-      boundary.field == field and can_cut(boundary, samples, members)
+      boundary.column == column and can_cut(boundary, samples, members)
     }
 
-    candidates.append(match region.conditions[field] {
-      :between(_, _) => threshold_candidates(samples, members, field, along)
-      :one_of(_) => grouping_candidates(samples, members, field, along)
+    candidates.append(match region.conditions[column] {
+      :between(_, _) => threshold_candidates(samples, members, column, along)
+      :one_of(_) => grouping_candidates(samples, members, column, along)
     })
   }
 
@@ -53,7 +53,7 @@ pub fn boundary_cut(
   rules = by_rule(samples, boundaries)
   candidates.sort_by(each => each.disorder)
   prove all_separate(candidates, samples, members)
-  prove every each in candidates { each.cut.field < region.conditions.size }
+  prove every each in candidates { each.cut.column < region.conditions.size }
   chosen = candidates.first_items(cuts_to_compare).max_by(each => {
     repeats = rules.count(rule => is_on_both_sides(rule, each.cut, samples))
     cost = max(rules.size, few_rules) + repeats * few_rules
@@ -66,37 +66,37 @@ pub fn boundary_cut(
 fn threshold_candidates(
   samples: [Sample],
   members: [Size],
-  field: Size,
+  column: Size,
   along: [Boundary],
 ) -> List<Candidate> {
-  proved require are_numbers(samples, members, field) and along.size > 0
+  proved require are_numbers(samples, members, column) and along.size > 0
   proved require every boundary in along {
-    boundary.field == field and can_cut(boundary, samples, members)
+    boundary.column == column and can_cut(boundary, samples, members)
   }
 
   claim result.size > 0 and all_separate(result, samples, members)
 
   var limits = along.map(boundary => boundary.limit else never).sorted()
   limits.dedup()
-  weigh_limits(limits, samples, members, field)
+  weigh_limits(limits, samples, members, column)
 }
 
 fn grouping_candidates(
   samples: [Sample],
   members: [Size],
-  field: Size,
+  column: Size,
   along: [Boundary],
 ) -> List<Candidate> {
-  proved require are_consistent(samples) and are_names(samples, members, field) and along.size > 0
+  proved require are_consistent(samples) and are_names(samples, members, column) and along.size > 0
   proved require every boundary in along {
-    boundary.field == field and boundary.is_among(samples, members)
+    boundary.column == column and boundary.is_among(samples, members)
   }
 
   claim result.size > 0 and all_separate(result, samples, members)
 
   var found = List<Candidate>()
   for names in take distinct_groups(samples, along) {
-    found.push(weigh(Cut { field, test: :among(names) }, samples, members))
+    found.push(weigh(Cut { column, test: :among(names) }, samples, members))
   }
 
   found
@@ -130,17 +130,17 @@ fn by_rule(samples: [Sample], boundaries: [Boundary]) -> List<List<Boundary>> {
 
 fn is_on_both_sides(rule: [Boundary], cut: Cut, samples: [Sample]) -> Bool {
   proved require every boundary in rule { boundary.is_valid(samples) }
-  proved require every sample in samples { cut.field < sample.input.size }
+  proved require every sample in samples { cut.column < sample.point.size }
 
   [true, false].all(side => rule.any(boundary => boundary.beside(cut, side, samples) is not none))
 }
 
-// Weighing a group takes a pass over the members, so only this many are weighed for each field.
+// Weighing a group takes a pass over the members, so only this many are weighed for each column.
 const groups_to_weigh = 16
 
-spec fn has_only_some(names: Set<Text>, samples: [Sample], members: [Size], field: Size) -> Bool {
-  (any member in members { is_named(samples, member, field, names) })
-    and any member in members { not is_named(samples, member, field, names) }
+spec fn has_only_some(names: Set<Text>, samples: [Sample], members: [Size], column: Size) -> Bool {
+  (any member in members { is_named(samples, member, column, names) })
+    and any member in members { not is_named(samples, member, column, names) }
 }
 
 fn distinct_groups(samples: [Sample], boundaries: [Boundary]) -> List<Set<Text>> {
@@ -149,7 +149,7 @@ fn distinct_groups(samples: [Sample], boundaries: [Boundary]) -> List<Set<Text>>
   claim boundaries.size == 0 or result.size > 0
   claim every names in result {
     any boundary in boundaries {
-      has_only_some(names, samples, boundary.members, boundary.field)
+      has_only_some(names, samples, boundary.members, boundary.column)
     }
   }
 
@@ -170,7 +170,7 @@ fn few_groups(samples: [Sample], boundary: Boundary) -> List<Set<Text>> {
   proved require are_consistent(samples) and boundary.is_grouping(samples)
   claim result.size > 0
   claim every names in result {
-    has_only_some(names, samples, boundary.members, boundary.field)
+    has_only_some(names, samples, boundary.members, boundary.column)
   }
 
   groups = boundary.groups(samples)
@@ -182,10 +182,10 @@ fn few_groups(samples: [Sample], boundary: Boundary) -> List<Set<Text>> {
   var half = copy groups[0]
   for at in 1..groups.size / 2 {
     invariant every member in boundary.members {
-      if is_named(samples, member, boundary.field, half) {
-        not is_named(samples, member, boundary.field, groups[groups.size - 1])
+      if is_named(samples, member, boundary.column, half) {
+        not is_named(samples, member, boundary.column, groups[groups.size - 1])
       } else {
-        not is_named(samples, member, boundary.field, groups[0])
+        not is_named(samples, member, boundary.column, groups[0])
       }
     }
 
@@ -203,15 +203,15 @@ pub fn guess_cut(samples: [Sample], members: [Size], region: Region, ignored: [S
   claim separates(result, samples, members)
 
   var candidates = List<Candidate>()
-  for field, condition in region.conditions {
+  for column, condition in region.conditions {
     invariant all_separate(candidates, samples, members)
-    invariant candidates.size > 0 or every done in 0..field { are_alike(samples, members, done) }
+    invariant candidates.size > 0 or every done in 0..column { are_alike(samples, members, done) }
 
     // The fields come first, and the members differ in one of those.
-    if ignored.has(field) and not candidates.is_empty() { continue }
+    if ignored.has(column) and not candidates.is_empty() { continue }
     candidates.append(match condition {
-      :between(_, _) => number_candidates(samples, members, field)
-      :one_of(_) => category_candidates(samples, members, field)
+      :between(_, _) => number_candidates(samples, members, column)
+      :one_of(_) => category_candidates(samples, members, column)
     })
   }
 

@@ -1,10 +1,11 @@
-// A yes-or-no test of one field, which divides a region in two.
+// A yes-or-no test of one column, which divides a region in two.
 
+import ./layouts { Point }
 import ./space { Condition, Input, Region, Value }
 
 pub type Test = at_most(Int) | among(Set<Text>)
 
-pub data Cut { field: Size, test: Test }
+pub data Cut { column: Size, test: Test }
 
 pub fn Test.passes(self, value: Value) -> Bool {
   match self {
@@ -13,8 +14,9 @@ pub fn Test.passes(self, value: Value) -> Bool {
   }
 }
 
-pub fn Cut.passes(self, input: [Value]) -> Bool {
-  input.get(@field) is some(value) and @test.passes(value)
+// If the column is a field's, the point's input gives the same answer.
+pub fn Cut.passes(self, point: [Value]) -> Bool {
+  point.get(@column) is some(value) and @test.passes(value)
 }
 
 // The condition has values on both sides of the test.
@@ -28,7 +30,7 @@ pub spec fn Test.splits(self, condition: Condition) -> Bool {
 }
 
 pub spec fn Cut.splits(self, region: Region) -> Bool {
-  @field < region.conditions.size and @test.splits(region.conditions[@field])
+  @column < region.conditions.size and @test.splits(region.conditions[@column])
 }
 
 // A limit on the pieces that a region of this breadth can lead to, however it's cut.
@@ -65,31 +67,31 @@ pub fn Test.divide(self, condition: Condition) -> (Condition, Condition) {
   }
 }
 
-// Returns the inputs that pass the test, and the rest.
+// Returns the points that pass the test, and the rest.
 pub fn Cut.divide(self, region: Region) -> (Region, Region) {
   proved require @splits(region) and region.has_inputs()
   claim result.0.is_part_of(region) and result.1.is_part_of(region)
-  claim every input: Input {
-    result.0.covers(input) == (region.covers(input) and @passes(input))
+  claim every point: Point {
+    result.0.covers(point) == (region.covers(point) and @passes(point))
   }
 
-  claim every input: Input {
-    result.1.covers(input) == (region.covers(input) and not @passes(input))
+  claim every point: Point {
+    result.1.covers(point) == (region.covers(point) and not @passes(point))
   }
 
   claim result.0.breadth() < region.breadth() and result.1.breadth() < region.breadth()
   claim work_limit(result.0.breadth()) + work_limit(result.1.breadth())
     < work_limit(region.breadth())
 
-  (passing, rest) = @test.divide(region.conditions[@field])
-  (region.replacing(@field, passing), region.replacing(@field, rest))
+  (passing, rest) = @test.divide(region.conditions[@column])
+  (region.replacing(@column, passing), region.replacing(@column, rest))
 }
 
 // Returns a cut right next to an input in the region, or none if the region has no other input. The
 // region may have further columns, for comparisons, and those aren't cut.
 pub fn beside(input: [Value], region: Region) -> Cut? {
   proved require region.begins_with(input)
-  claim if result is some(cut) { cut.splits(region) and cut.field < input.size }
+  claim if result is some(cut) { cut.splits(region) and cut.column < input.size }
   claim if result is none {
     every other: Input {
       if other.size == input.size and region.begins_with(other) { other == input }
@@ -100,12 +102,14 @@ pub fn beside(input: [Value], region: Region) -> Cut? {
     match condition {
       :between(low, high) => {
         number = input[field].as_number()
-        if low < number { return Cut { field, test: :at_most(number - 1) } }
-        if number < high { return Cut { field, test: :at_most(number) } }
+        if low < number { return Cut { column: field, test: :at_most(number - 1) } }
+        if number < high { return Cut { column: field, test: :at_most(number) } }
       }
       :one_of(names) => {
         name: Text = input[field].as_category()
-        if names.any(other => other != name) { return Cut { field, test: :among(Set.of([name])) } }
+        if names.any(other => other != name) {
+          return Cut { column: field, test: :among(Set.of([name])) }
+        }
       }
     }
   }

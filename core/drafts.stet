@@ -112,9 +112,9 @@ fn Draft.tight_zone(self, part: Part) -> Zone {
 }
 
 pub fn Draft.input_of(self, member: Size) -> Input {
-  proved require member < @samples.size and @layout.field_count() <= @samples[member].input.size
+  proved require member < @samples.size and @layout.field_count() <= @samples[member].point.size
 
-  copy @samples[member].input[..@layout.field_count()]
+  copy @layout.input_of(@samples[member].point)
 }
 
 // A lead between two of the part's samples that disagree, near this one. The closer they are, the
@@ -189,7 +189,7 @@ fn Draft.edge_checks(self, part: Part, edit rng: Rng) -> List<Lead> {
 fn numbers_of(known: [Sample], members: [Size], column: Size) -> List<Int> {
   proved require are_numbers(known, members, column)
 
-  members.map(member => known[member].input[column].as_number())
+  members.map(member => known[member].point[column].as_number())
 }
 
 // For each landmark that wasn't seen, the ranges to look for an input in. No input may give the
@@ -228,7 +228,7 @@ fn Draft.unchecked(self, part: Part, zone: Zone, field: Size) -> List<Value> {
   proved require @can_have(part) and field < zone.ranges.size and zone.lies_in(part.region)
   claim every value in result { part.region.conditions[field].allows(value) }
 
-  seen = Set.of(part.members.map(member => @samples[member].input[field]))
+  seen = Set.of(part.members.map(member => @samples[member].point[field]))
   landmarks = match part.region.conditions[field] {
     :between(_, _) => exploring.landmarks(zone.ranges[field].condition())
     :one_of(_) => exploring.landmarks(part.region.conditions[field])
@@ -243,10 +243,9 @@ fn Draft.nearest_opposite(self, part: Part, member: Size) -> Size {
   proved require part.members.has(member)
   claim part.members.has(result)
 
-  from = @samples[member]
-  fields = @layout.field_count()
-  opposite = without_label(@samples, part.members, from.label)
-  opposite.min_by(other => halvings_between(from.input[..fields], @samples[other].input[..fields]))
+  from = @layout.input_of(@samples[member].point)
+  opposite = without_label(@samples, part.members, @samples[member].label)
+  opposite.min_by(other => halvings_between(from, @layout.input_of(@samples[other].point)))
     else never
 }
 

@@ -54,7 +54,7 @@ pub fn explain(
   for at, boundary in take found {
     if boundary.limit is not none and best.get(at) is some(cause) {
       explained.append(cause.limits()
-        .map(limit => Boundary { ..boundary, field: cause.column, limit }))
+        .map(limit => Boundary { ..boundary, column: cause.column, limit }))
     } else {
       explained.push(boundary)
     }
@@ -79,14 +79,14 @@ fn crossings(
 
   var sizes = Map<(Size, Int?), F64>()
   for boundary in found {
-    sizes.get_or_insert((boundary.field, boundary.limit), 0.0) += 1.0
+    sizes.get_or_insert((boundary.column, boundary.limit), 0.0) += 1.0
   }
 
   var crossed = List<Crossing>()
   for at, boundary in found {
-    if not formula.reads(boundary.field) { continue }
+    if not formula.reads(boundary.column) { continue }
     [a, b] = boundary.members.map(member => place(formula, column, samples[member])) else continue
-    votes = (votes_per_threshold / sizes[(boundary.field, boundary.limit)]).floor()
+    votes = (votes_per_threshold / sizes[(boundary.column, boundary.limit)]).floor()
     if a != b {
       crossed.push(Crossing { boundary: at, low: min(a, b), high: max(a, b), votes })
     }
@@ -96,16 +96,16 @@ fn crossings(
 }
 
 spec fn has_numbers(sample: Sample, formula: Formula, column: Size) -> Bool {
-  sample.input.get(formula.first) is some(:number(_))
-    and sample.input.get(formula.second) is some(:number(_))
-    and sample.input.get(column) is some(:number(_))
+  sample.point.get(formula.first) is some(:number(_))
+    and sample.point.get(formula.second) is some(:number(_))
+    and sample.point.get(column) is some(:number(_))
 }
 
 fn place(formula: Formula, column: Size, sample: Sample) -> Place {
   proved require has_numbers(sample, formula, column)
 
-  (a, b) = (sample.input[formula.first].as_number(), sample.input[formula.second].as_number())
-  (sample.input[column].as_number(), formula.fraction(a, b))
+  (a, b) = (sample.point[formula.first].as_number(), sample.point[formula.second].as_number())
+  (sample.point[column].as_number(), formula.fraction(a, b))
 }
 
 // Finds the stretch of each crossing that has the most votes, in one sweep up the column.

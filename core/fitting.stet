@@ -143,12 +143,12 @@ fn undisputed_rows(layout: Layout, evidence: Evidence, ignored: [Size]) -> List<
   rows = parts.partition(layout, known, evidence, :guess, ignored).map(part => row_of(part, known))
 
   // Without these it takes a long search, and an importer has no saved proofs to fall back on.
-  prove every sample in known { only_decide(rows, sample.input, :always(sample.outcome)) }
+  prove every sample in known { only_decide(rows, sample.point, :always(sample.outcome)) }
   prove every sample in known { is_grounded(:always(sample.outcome), evidence) }
   rows
 }
 
-// Sorts by where the first field's values start, and then by the second's, and so on.
+// Sorts by where the first column's values start, and then by the second's, and so on.
 fn in_reading_order(rows: [Row], whole: Region) -> List<Row> {
   proved require lie_in(rows, whole)
   claim is_permutation(result, rows)
@@ -162,7 +162,7 @@ fn in_reading_order(rows: [Row], whole: Region) -> List<Row> {
 fn starts(region: Region, whole: Region) -> List<Int> {
   proved require region.is_part_of(whole)
 
-  List.filled_by(whole.conditions.size, field => region.start(field, whole))
+  List.filled_by(whole.conditions.size, column => region.start(column, whole))
 }
 
 fn row_of(part: Part, known: [Sample]) -> Row {

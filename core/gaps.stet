@@ -1,6 +1,6 @@
 // Finds regions where the table rests on no observation at all.
 
-import ./layouts { Layout }
+import ./layouts { Layout, Point }
 import ./space { Condition, Field, Input, Region, Value, halfway }
 import ./zones { Zone }
 
@@ -19,7 +19,7 @@ pub data Gap {
 }
 
 // The gap is part of the region, and none of the observed points is in it.
-pub spec fn is_empty_part(gap: Region, region: Region, support: [Input]) -> Bool {
+pub spec fn is_empty_part(gap: Region, region: Region, support: [Point]) -> Bool {
   gap.is_part_of(region) and every seen in support { not gap.covers(seen) }
 }
 
@@ -32,10 +32,10 @@ spec fn is_beyond(value: Value, values: [Value]) -> Bool {
   }
 }
 
-spec fn is_outlying(input: Input, field: Int, support: [Input]) -> Bool {
-  0 <= field < input.size
-    and (every seen in support { field < seen.size })
-    and is_beyond(input[field], support.map(seen => seen[field]))
+spec fn is_outlying(point: Point, column: Int, support: [Point]) -> Bool {
+  0 <= column < point.size
+    and (every seen in support { column < seen.size })
+    and is_beyond(point[column], support.map(seen => seen[column]))
 }
 
 // An input of the region is in a gap if there's no support, or it lies beyond that in some column.
@@ -43,11 +43,11 @@ pub spec fn cover_the_outskirts(
   gaps: [Gap],
   layout: Layout,
   region: Region,
-  support: [Input],
+  support: [Point],
 ) -> Bool {
-  every input: Input, field: Int {
+  every input: Input, column: Int {
     if layout.puts_in(input, region)
-        and (support.size == 0 or is_outlying(layout.point_of(input), field, support)) {
+        and (support.size == 0 or is_outlying(layout.point_of(input), column, support)) {
       any gap in gaps { layout.puts_in(input, gap.region) }
     }
   }
@@ -60,7 +60,7 @@ pub fn in_row(
   layout: Layout,
   row: Size,
   region: Region,
-  support: [Input],
+  support: [Point],
 ) -> List<Gap> {
   proved require region.is_part_of(layout.whole) and region.conditions.size == columns.size
   proved require every seen in support { region.covers(seen) }
@@ -94,7 +94,7 @@ fn empty_parts(
   columns: [Field],
   layout: Layout,
   region: Region,
-  support: [Input],
+  support: [Point],
 ) -> List<(Region, Reason)> {
   proved require region.is_part_of(layout.whole) and region.conditions.size == columns.size
   proved require every seen in support { region.covers(seen) }
@@ -102,8 +102,8 @@ fn empty_parts(
     is_empty_part(each.0, region, support) and each.0.is_part_of(layout.whole)
   }
 
-  claim every point: Input, field: Int {
-    if region.covers(point) and (support.size == 0 or is_outlying(point, field, support)) {
+  claim every point: Point, column: Int {
+    if region.covers(point) and (support.size == 0 or is_outlying(point, column, support)) {
       any each in result { each.0.covers(point) }
     }
   }
@@ -112,16 +112,16 @@ fn empty_parts(
   if support.is_empty() {
     found.push((region, :no_support))
   } else {
-    for at, field in columns {
+    for at, column in columns {
       invariant every each in found { is_empty_part(each.0, region, support) }
-      invariant every input: Input, done: Int {
-        if done < at and region.covers(input) and is_outlying(input, done, support) {
-          any each in found { each.0.covers(input) }
+      invariant every point: Point, done: Int {
+        if done < at and region.covers(point) and is_outlying(point, done, support) {
+          any each in found { each.0.covers(point) }
         }
       }
 
       found.append(
-        outskirts(region, at, support).map(part => (part, Reason.untried_values(field.name)))
+        outskirts(region, at, support).map(part => (part, Reason.untried_values(column.name)))
       )
     }
 
@@ -134,18 +134,18 @@ fn empty_parts(
   found
 }
 
-fn outskirts(region: Region, field: Size, support: [Input]) -> List<Region> {
-  proved require field < region.conditions.size and region.has_inputs()
+fn outskirts(region: Region, column: Size, support: [Point]) -> List<Region> {
+  proved require column < region.conditions.size and region.has_inputs()
   proved require support.size > 0 and every seen in support { region.covers(seen) }
   claim every part in result { is_empty_part(part, region, support) }
-  claim every input: Input {
-    if region.covers(input) and is_outlying(input, field, support) {
-      any part in result { part.covers(input) }
+  claim every point: Point {
+    if region.covers(point) and is_outlying(point, column, support) {
+      any part in result { part.covers(point) }
     }
   }
 
-  untried(region.conditions[field], column(support, field))
-    .map(values => region.replacing(field, values))
+  untried(region.conditions[column], values_in(support, column))
+    .map(values => region.replacing(column, values))
 }
 
 // The names that aren't among the values, or the numbers beyond them at either end.
@@ -188,7 +188,7 @@ fn names_without(names: [Text], values: [Value]) -> List<Text> {
 
 // Keeps to the sparsest half of the region until it's empty, and then widens that as far as it can.
 // Finding the very largest empty box would take time exponential in the number of fields.
-fn empty_space(layout: Layout, region: Region, support: [Input]) -> Region? {
+fn empty_space(layout: Layout, region: Region, support: [Point]) -> Region? {
   proved require support.size > 0 and region.is_part_of(layout.whole)
   proved require every seen in support { region.covers(seen) }
   claim if result is some(empty) { is_empty_part(empty, region, support) }
@@ -205,38 +205,38 @@ fn empty_space(layout: Layout, region: Region, support: [Input]) -> Region? {
     }
 
     (field, half) = try sparsest_half(layout, box, inside)
-    inside.retain(input => half.allows(input[field]))
+    inside.retain(point => half.allows(point[field]))
     box.conditions[field] = half
   }
 
-  for field, limits in region.conditions {
+  for column, limits in region.conditions {
     invariant is_empty_part(box, region, support)
 
-    beam = box.replacing(field, limits)
-    obstacles = column(support.filter(seen => beam.has(seen)), field)
-    box.conditions[field] = widen(box.conditions[field], limits, obstacles)
+    beam = box.replacing(column, limits)
+    obstacles = values_in(support.filter(seen => beam.has(seen)), column)
+    box.conditions[column] = widen(box.conditions[column], limits, obstacles)
   }
 
   box
 }
 
-fn column(support: [Input], field: Size) -> List<Value> {
-  proved require every seen in support { field < seen.size }
+fn values_in(support: [Point], column: Size) -> List<Value> {
+  proved require every seen in support { column < seen.size }
 
-  support.map(seen => seen[field])
+  support.map(seen => seen[column])
 }
 
-spec fn narrows(box: Region, field: Size, half: Condition) -> Bool {
-  field < box.conditions.size
-    and half.is_part_of(box.conditions[field])
-    and half.breadth() < box.conditions[field].breadth()
+spec fn narrows(box: Region, column: Size, half: Condition) -> Bool {
+  column < box.conditions.size
+    and half.is_part_of(box.conditions[column])
+    and half.breadth() < box.conditions[column].breadth()
 }
 
 // Returns none if the box is a single input. It goes by real inputs, or it would head for the
-// places that are only empty because no input meets their comparisons.
-fn sparsest_half(layout: Layout, box: Region, inside: [Input]) -> (Size, Condition)? {
+// places that are only empty because no input meets their comparisons. So it only halves a field.
+fn sparsest_half(layout: Layout, box: Region, inside: [Point]) -> (Size, Condition)? {
   proved require box.is_part_of(layout.whole)
-  proved require inside.size > 0 and every input in inside { box.covers(input) }
+  proved require inside.size > 0 and every point in inside { box.covers(point) }
   claim if result is some((field, half)) { narrows(box, field, half) }
 
   zone = Zone.new(layout, box)
@@ -245,7 +245,7 @@ fn sparsest_half(layout: Layout, box: Region, inside: [Input]) -> (Size, Conditi
     // The prover can find this, but only by a long search.
     invariant every option in options { narrows(box, option.1, option.2) }
 
-    values = inside.map(input => input[field])
+    values = inside.map(point => point[field])
     for half in halves(condition, values) {
       // This one too. An importer has no saved proofs to fall back on.
       invariant every option in options { narrows(box, option.1, option.2) }

@@ -4,7 +4,7 @@
 import ./cuts { Cut }
 import ./evidence { Evidence }
 import ./fitting { agree, are_grounded, is_grounded, vary_with_cause }
-import ./layouts { Layout }
+import ./layouts { Layout, Point }
 import ./space { Input, Region }
 import ./tables { Row, lie_in, never_vary, only_decide, rows_covering, tile }
 import ./tiling
@@ -47,9 +47,9 @@ pub fn isolate_conflicts(rows: [Row], layout: Layout, evidence: Evidence) -> Lis
     decreases todo.sum(each => cuts.work_limit(each.row.region.breadth()))
     invariant every each in todo { each.is_valid(layout, evidence) }
     invariant every row in done { is_final(row, layout, evidence) }
-    invariant every input: Input {
-      rows_covering(done, input) + todo.count(each => each.row.region.covers(input))
-        == if layout.whole.covers(input) { 1 } else { 0 }
+    invariant every point: Point {
+      rows_covering(done, point) + todo.count(each => each.row.region.covers(point))
+        == if layout.whole.covers(point) { 1 } else { 0 }
     }
 
     if pending.next_cut() is some(cut) {
@@ -68,8 +68,8 @@ fn all_pending(rows: [Row], layout: Layout, evidence: Evidence) -> List<Pending>
   proved require evidence.is_all_in(layout.inputs)
   proved require tile(rows, layout.whole) and every row in rows { is_sound(row, layout, evidence) }
   claim every each in result { each.is_valid(layout, evidence) }
-  claim every input: Input {
-    result.count(each => each.row.region.covers(input)) == rows_covering(rows, input)
+  claim every point: Point {
+    result.count(each => each.row.region.covers(point)) == rows_covering(rows, point)
   }
 
   disputed = evidence.conflicts().map(conflict => conflict.input)
@@ -99,7 +99,7 @@ fn Pending.next_cut(self) -> Cut? {
 }
 
 spec fn Pending.can_take(self, cut: Cut) -> Bool {
-  cut.splits(@row.region) and @disputed.size > 0 and cut.field < @disputed[0].size
+  cut.splits(@row.region) and @disputed.size > 0 and cut.column < @disputed[0].size
 }
 
 spec fn Pending.needs_no_cut(self) -> Bool {

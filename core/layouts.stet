@@ -1,8 +1,18 @@
-// A table has a column for each field, and then one for each comparison. A *point* is an input
-// followed by the values of its comparisons, and that's what a row's region has or lacks.
+// A table has a column for each field, and then one for each comparison. Throughout core/:
+//
+// - A *field* is one of the user's, and an *input* has a value for each. The old code, the evidence
+//   and the leads only know of those.
+// - A *column* is a field or a comparison, and a *point* has a value for each. Samples, cuts,
+//   parts, rows and gaps go by those.
+//
+// The fields come first, so a field's position is also its column's. `Layout.point` and
+// `Layout.input_of` convert between an input and its point.
 
 import ./formulas { Formula, Range }
 import ./space { Input, Region, Value }
+
+// An input, followed by the values of its comparisons.
+pub type Point = List<Value>
 
 pub type Layout {
   pub readonly inputs: Region,  // Just the fields.
@@ -40,19 +50,25 @@ pub proof fn all_take(listed: [Formula], inputs: Region, input: [Value]) {
   }
 }
 
-pub fn point(listed: [Formula], input: [Value]) -> Input {
+pub fn point(listed: [Formula], input: [Value]) -> Point {
   proved require every formula in listed { formula.takes(input) }
   claim result == point_of(listed, input)
 
   input + listed.map(formula => Value.number(formula.value_for(input)))
 }
 
-pub fn Layout.point(self, input: [Value]) -> Input {
+pub fn Layout.point(self, input: [Value]) -> Point {
   proved require @inputs.covers(input)
   claim result == @point_of(input) and @whole.covers(result)
 
   proof all_take(@formulas, @inputs, input)
   point(@formulas, input)
+}
+
+pub fn Layout.input_of(self, point: [Value]) -> [Value] {
+  proved require @field_count() <= point.size
+
+  point[..@field_count()]
 }
 
 // False if the ranges of some comparison's two fields put it wholly outside its condition. The

@@ -1,13 +1,14 @@
-// Shortens a table, by joining rows that have the same decision and only differ in one field.
+// Shortens a table, by joining rows that have the same decision and only differ in one column.
 
-import ./space { Condition, Input, Region, Value }
+import ./layouts { Point }
+import ./space { Condition, Region, Value }
 import ./tables { Decision, Row, lie_in, only_decide, rows_covering }
 
-// The same inputs are covered as often, and with no new decision.
+// The same points are covered as often, and with no new decision.
 pub spec fn say_the_same(before: [Row], after: [Row]) -> Bool {
-  (every input: Input { rows_covering(after, input) == rows_covering(before, input) })
-    and (every input: Input, decision: Decision {
-      if only_decide(before, input, decision) { only_decide(after, input, decision) }
+  (every point: Point { rows_covering(after, point) == rows_covering(before, point) })
+    and (every point: Point, decision: Decision {
+      if only_decide(before, point, decision) { only_decide(after, point, decision) }
     })
     and add_no_decision(before, after)
 }
@@ -28,32 +29,32 @@ pub fn merge(whole: Region, take rows: List<Row>) -> List<Row> {
     decreases merged.size
 
     size_before = merged.size
-    for field, _ in whole.conditions { merged = merge_along(merged, field, whole) }
+    for column, _ in whole.conditions { merged = merge_along(merged, column, whole) }
 
     if merged.size == size_before { return merged }
   }
 }
 
-fn merge_along(take rows: List<Row>, field: Size, whole: Region) -> List<Row> {
-  proved require lie_in(rows, whole) and field < whole.conditions.size
+fn merge_along(take rows: List<Row>, column: Size, whole: Region) -> List<Row> {
+  proved require lie_in(rows, whole) and column < whole.conditions.size
   claim lie_in(result, whole) and result.size <= old rows.size
   claim say_the_same(old rows, result)
 
-  // In this order, a row can only extend the latest one that's the same in the other fields.
-  ordered = sorted_along(rows, field, whole)
+  // In this order, a row can only extend the latest one that's the same in the other columns.
+  ordered = sorted_along(rows, column, whole)
 
   var merged = List<Row>(), latest = Map<(Region, Decision), Size>()
   spec sorted = ordered
   prove say_the_same(old rows, sorted)
   for done, row in take ordered {
-    invariant every input: Input {
-      rows_covering(merged, input) == rows_covering(sorted[..done], input)
+    invariant every point: Point {
+      rows_covering(merged, point) == rows_covering(sorted[..done], point)
     }
 
     invariant merged.size <= done and lie_in(merged, whole)
 
-    others = (row.region.replacing(field, :one_of([])), copy row.decision)
-    if latest.get(others) is some(at) and join(merged[at], row, field, whole) is some(joined) {
+    others = (row.region.replacing(column, :one_of([])), copy row.decision)
+    if latest.get(others) is some(at) and join(merged[at], row, column, whole) is some(joined) {
       merged[at] = joined
     } else {
       latest[others] = merged.size
@@ -64,39 +65,39 @@ fn merge_along(take rows: List<Row>, field: Size, whole: Region) -> List<Row> {
   merged
 }
 
-fn sorted_along(rows: [Row], field: Size, whole: Region) -> List<Row> {
-  proved require lie_in(rows, whole) and field < whole.conditions.size
+fn sorted_along(rows: [Row], column: Size, whole: Region) -> List<Row> {
+  proved require lie_in(rows, whole) and column < whole.conditions.size
   claim is_permutation(result, rows)
 
-  var keyed = rows.map(row => (row.region.start(field, whole), row))
+  var keyed = rows.map(row => (row.region.start(column, whole), row))
   prove keyed.map(each => each.1) == rows
   keyed.sort_by_int(each => each.0)
   keyed.map(each => each.1)
 }
 
-// Returns one row for the inputs of both, if there is one.
-fn join(first: Row, second: Row, field: Size, whole: Region) -> Row? {
+// Returns one row for the points of both, if there is one.
+fn join(first: Row, second: Row, column: Size, whole: Region) -> Row? {
   proved require first.region.is_part_of(whole) and second.region.is_part_of(whole)
-  proved require field < whole.conditions.size
+  proved require column < whole.conditions.size
   claim if result is some(joined) { joined.region.is_part_of(whole) }
   claim if result is some(joined) {
     joined.decision == first.decision and joined.decision == second.decision
   }
 
   claim if result is some(joined) {
-    every input: Input {
-      joined.region.covers(input) == (first.region.covers(input) or second.region.covers(input))
-        and not (first.region.covers(input) and second.region.covers(input))
+    every point: Point {
+      joined.region.covers(point) == (first.region.covers(point) or second.region.covers(point))
+        and not (first.region.covers(point) and second.region.covers(point))
     }
   }
 
-  theirs = second.region.conditions[field]
-  if first.decision != second.decision or first.region.replacing(field, theirs) != second.region {
+  theirs = second.region.conditions[column]
+  if first.decision != second.decision or first.region.replacing(column, theirs) != second.region {
     return none
   }
 
-  both = try union(first.region.conditions[field], theirs, whole.conditions[field])
-  Row { region: first.region.replacing(field, both), decision: first.decision }
+  both = try union(first.region.conditions[column], theirs, whole.conditions[column])
+  Row { region: first.region.replacing(column, both), decision: first.decision }
 }
 
 fn union(first: Condition, second: Condition, values: Condition) -> Condition? {

@@ -1,13 +1,13 @@
-// Divides the inputs into parts, until the samples in each part have one outcome.
+// Divides the points into parts, until the samples in each part have one outcome.
 
 import ./boundaries { Boundary, are_pinned }
 import ./choosing
 import ./cuts { Cut }
 import ./evidence { Evidence }
 import ./explaining
-import ./layouts { Layout }
+import ./layouts { Layout, Point }
 import ./samples { Sample, are_all_in, are_consistent, are_in, is_uniform, share_an_outcome }
-import ./space { Input, Region }
+import ./space { Region }
 import ./weighing { separates }
 
 // A region, the positions of the samples that are in it, and the boundaries between those.
@@ -15,7 +15,7 @@ pub data Part { region: Frozen<Region>, members: List<Size>, boundaries: List<Bo
 
 pub spec fn Part.lists_its_samples(self, samples: [Sample]) -> Bool {
   every at, sample in samples {
-    if @region.covers(sample.input) { @members.has(at) }
+    if @region.covers(sample.point) { @members.has(at) }
   }
 }
 
@@ -35,8 +35,8 @@ spec fn Part.has_no_new_threshold(self, outer: Part) -> Bool {
   every boundary in @boundaries { boundary.limit is none or outer.boundaries.has(boundary) }
 }
 
-pub spec fn parts_covering(parts: [Part], input: Input) -> Int {
-  parts.count(part => part.region.covers(input))
+pub spec fn parts_covering(parts: [Part], point: Point) -> Int {
+  parts.count(part => part.region.covers(point))
 }
 
 // What to do with a part that has several outcomes, but no boundary to show where they change.
@@ -53,8 +53,8 @@ pub fn partition(
   proved require are_consistent(samples) and are_all_in(samples, layout.whole)
   claim result.size > 0 and every part in result { part.is_valid(samples, layout.whole) }
   claim every part in result { are_pinned(part.boundaries, layout, samples) }
-  claim every input: Input {
-    parts_covering(result, input) == if layout.whole.covers(input) { 1 } else { 0 }
+  claim every point: Point {
+    parts_covering(result, point) == if layout.whole.covers(point) { 1 } else { 0 }
   }
 
   claim if unexplained == :guess {
@@ -72,9 +72,9 @@ pub fn partition(
     invariant every each in todo { are_pinned(each.boundaries, layout, samples) }
 
     invariant todo.size + done.size > 0
-    invariant every input: Input {
-      parts_covering(done, input) + parts_covering(todo, input)
-        == if whole.covers(input) { 1 } else { 0 }
+    invariant every point: Point {
+      parts_covering(done, point) + parts_covering(todo, point)
+        == if whole.covers(point) { 1 } else { 0 }
     }
 
     if part.next_cut(layout, samples, evidence, unexplained, ignored) is some(cut) {
@@ -111,7 +111,7 @@ fn Part.next_cut(
   prove every boundary in @boundaries {
     boundary.members.size > 0
       and @members.has(boundary.members[0])
-      and boundary.field < @region.conditions.size
+      and boundary.column < @region.conditions.size
   }
 
   complete = @boundaries.filter(boundary => {
@@ -133,14 +133,14 @@ fn Part.divide(self, cut: Cut, samples: [Sample]) -> (Part, Part) {
   proved require @region.has_inputs() and @lists_its_samples(samples)
   proved require are_in(samples, @members, @region) and @holds_its_boundaries(samples)
   proved require cut.splits(@region) and separates(cut, samples, @members)
-  proved require every sample in samples { cut.field < sample.input.size }
+  proved require every sample in samples { cut.column < sample.point.size }
   claim result.0.is_valid(samples, @region) and result.1.is_valid(samples, @region)
   claim result.0.has_no_new_threshold(self) and result.1.has_no_new_threshold(self)
   claim cuts.work_limit(result.0.region.breadth()) + cuts.work_limit(result.1.region.breadth())
     < cuts.work_limit(@region.breadth())
-  claim every input: Input {
-    @region.covers(input) == (result.0.region.covers(input) or result.1.region.covers(input))
-      and not (result.0.region.covers(input) and result.1.region.covers(input))
+  claim every point: Point {
+    @region.covers(point) == (result.0.region.covers(point) or result.1.region.covers(point))
+      and not (result.0.region.covers(point) and result.1.region.covers(point))
   }
 
   (passing, rest) = cut.divide(@region)
@@ -150,11 +150,11 @@ fn Part.divide(self, cut: Cut, samples: [Sample]) -> (Part, Part) {
 // The part's share of one side of a cut.
 fn Part.beside(self, cut: Cut, passes: Bool, take region: Region, samples: [Sample]) -> Part {
   proved require are_in(samples, @members, @region) and @holds_its_boundaries(samples)
-  proved require every sample in samples { cut.field < sample.input.size }
+  proved require every sample in samples { cut.column < sample.point.size }
   proved require @lists_its_samples(samples)
   proved require every sample in samples {
-    region.covers(sample.input)
-      == (@region.covers(sample.input) and cut.passes(sample.input) == passes)
+    region.covers(sample.point)
+      == (@region.covers(sample.point) and cut.passes(sample.point) == passes)
   }
 
   claim result.region == old region and result.holds_its_boundaries(samples)
@@ -164,7 +164,7 @@ fn Part.beside(self, cut: Cut, passes: Bool, take region: Region, samples: [Samp
 
   Part {
     region: Frozen.of(region),
-    members: @members.filter(member => cut.passes(samples[member].input) == passes),
+    members: @members.filter(member => cut.passes(samples[member].point) == passes),
     boundaries: @boundaries.filter_map(boundary => boundary.beside(cut, passes, samples)),
   }
 }

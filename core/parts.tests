@@ -1,5 +1,5 @@
 fn sample(x: Int, name: Str, label: Size) -> Sample {
-  Sample { input: [:number(x), :category(name)], outcome: "{label}", label }
+  Sample { point: [:number(x), :category(name)], outcome: "{label}", label }
 }
 
 fn region(low: Int, high: Int, take names: List<Text>) -> Region {
@@ -8,7 +8,7 @@ fn region(low: Int, high: Int, take names: List<Text>) -> Region {
 
 fn regions(samples: [Sample], unexplained: Unexplained) -> List<Region> {
   var evidence = Evidence.new()
-  for each in samples { evidence.add(each.input, each.outcome) }
+  for each in samples { evidence.add(each.point, each.outcome) }
   layout = Layout.new(region(0, 9, ["a", "b", "c"]), [])
   partition(layout, samples, evidence, unexplained, []).map(part => part.region)
 }

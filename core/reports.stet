@@ -4,7 +4,7 @@ import ./comparisons as comparing { Comparison }
 import ./evidence { Conflict, Evidence, Observation }
 import ./fitting
 import ./gaps { Gap }
-import ./layouts { Layout }
+import ./layouts { Layout, Point }
 import ./showing
 import ./space { Field, Input }
 import ./tables { Row, Table, lie_in, tile }
@@ -25,12 +25,12 @@ pub Report is Shown {
 }
 
 // The points of some observations.
-pub spec fn are_points(points: [Input], layout: Layout, observations: [Observation]) -> Bool {
+pub spec fn are_points(points: [Point], layout: Layout, observations: [Observation]) -> Bool {
   points.size == observations.size
     and every at, seen in observations { points[at] == layout.point_of(seen.input) }
 }
 
-pub fn points_of(layout: Layout, observations: [Observation]) -> List<Input> {
+pub fn points_of(layout: Layout, observations: [Observation]) -> List<Point> {
   proved require every seen in observations { layout.inputs.covers(seen.input) }
   claim are_points(result, layout, observations)
 

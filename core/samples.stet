@@ -1,53 +1,53 @@
 // The observations that the table is learned from.
 
 import ./evidence { Evidence }
-import ./layouts { Layout }
+import ./layouts { Layout, Point }
 import ./space { Input, Region, Value }
 
-// An input that has given just one outcome. The label numbers that outcome, for counting. The
-// values of its comparisons come after its own, so they can be cut like any other field.
-pub data Sample { input: Input, outcome: Text, label: Size }
+// The point of an input that has given just one outcome. The label numbers that outcome, for
+// counting.
+pub data Sample { point: Point, outcome: Text, label: Size }
 
-// Labels stand for outcomes, and no input has two outcomes.
+// Labels stand for outcomes, and no point has two outcomes.
 pub spec fn are_consistent(samples: [Sample]) -> Bool {
   every a in samples {
     every b in samples {
       (a.label == b.label) == (a.outcome == b.outcome)
-        and (a.input != b.input or a.label == b.label)
+        and (a.point != b.point or a.label == b.label)
     }
   }
 }
 
 pub spec fn are_all_in(samples: [Sample], region: Region) -> Bool {
-  every sample in samples { region.covers(sample.input) }
+  every sample in samples { region.covers(sample.point) }
 }
 
 // Each member is the position of a sample that's in the region.
 pub spec fn are_in(samples: [Sample], members: [Size], region: Region) -> Bool {
   every member in members {
-    member < samples.size and region.covers(samples[member].input)
+    member < samples.size and region.covers(samples[member].point)
   }
 }
 
-pub spec fn value_of(samples: [Sample], member: Size, field: Size) -> Value? {
-  if member < samples.size and field < samples[member].input.size {
-    samples[member].input[field]
+pub spec fn value_of(samples: [Sample], member: Size, column: Size) -> Value? {
+  if member < samples.size and column < samples[member].point.size {
+    samples[member].point[column]
   } else {
     none
   }
 }
 
-pub spec fn are_numbers(samples: [Sample], members: [Size], field: Size) -> Bool {
-  every member in members { value_of(samples, member, field) is some(:number(_)) }
+pub spec fn are_numbers(samples: [Sample], members: [Size], column: Size) -> Bool {
+  every member in members { value_of(samples, member, column) is some(:number(_)) }
 }
 
-pub spec fn are_names(samples: [Sample], members: [Size], field: Size) -> Bool {
-  every member in members { value_of(samples, member, field) is some(:category(_)) }
+pub spec fn are_names(samples: [Sample], members: [Size], column: Size) -> Bool {
+  every member in members { value_of(samples, member, column) is some(:category(_)) }
 }
 
 pub spec fn Sample.was_seen(self, layout: Layout, evidence: Evidence) -> Bool {
   any input: Input {
-    @input == layout.point_of(input) and evidence.has_only_seen(input, @outcome)
+    @point == layout.point_of(input) and evidence.has_only_seen(input, @outcome)
   }
 }
 
@@ -59,7 +59,7 @@ pub fn undisputed(layout: Layout, evidence: Evidence) -> List<Sample> {
   claim every input, outcomes in evidence.outcomes {
     if outcomes.size == 1 {
       any sample in result {
-        sample.input == layout.point_of(input) and sample.outcome == outcomes[0]
+        sample.point == layout.point_of(input) and sample.outcome == outcomes[0]
       }
     }
   }
@@ -77,7 +77,7 @@ pub fn undisputed(layout: Layout, evidence: Evidence) -> List<Sample> {
 
     [outcome] = outcomes else continue
     label = labels.get_or_insert(outcome, labels.size)
-    samples.push(Sample { input: layout.point(input), outcome, label })
+    samples.push(Sample { point: layout.point(input), outcome, label })
   }
 
   samples

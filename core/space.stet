@@ -33,7 +33,7 @@ pub fn without(names: [Text], unwanted: [Text]) -> List<Text> {
 // One value for each field, in the order of the fields.
 pub type Input = List<Value>
 
-// Some of one field's values. A range includes both of its ends.
+// Some of the values of one field, or of one comparison. A range includes both of its ends.
 pub type Condition = between(Int, Int) | one_of(List<Text>)
 
 pub fn Condition.allows(self, value: Value) -> Bool {
@@ -98,18 +98,18 @@ internal fn Condition.position(self, value: Value) -> Int {
   }
 }
 
-// The inputs that meet one condition for each field.
+// With a condition for each field, it's a set of inputs. A row's or a gap's has one for each
+// comparison too, and so is a set of points. Its methods serve for both.
 pub data Region { conditions: List<Condition> }
 
 pub spec fn Region.covers(self, input: [Value]) -> Bool {
   input.size == @conditions.size
-    and every field, condition in @conditions { condition.allows(input[field]) }
+    and every at, condition in @conditions { condition.allows(input[at]) }
 }
 
 // Its first conditions allow these values.
 pub spec fn Region.begins_with(self, values: [Value]) -> Bool {
-  values.size <= @conditions.size
-    and every field, value in values { @conditions[field].allows(value) }
+  values.size <= @conditions.size and every at, value in values { @conditions[at].allows(value) }
 }
 
 pub spec fn Region.has_inputs(self) -> Bool {
@@ -118,7 +118,7 @@ pub spec fn Region.has_inputs(self) -> Bool {
 
 pub spec fn Region.is_part_of(self, outer: Region) -> Bool {
   @conditions.size == outer.conditions.size
-    and every field, condition in @conditions { condition.is_part_of(outer.conditions[field]) }
+    and every at, condition in @conditions { condition.is_part_of(outer.conditions[at]) }
 }
 
 // This falls whenever a condition is narrowed.
@@ -139,18 +139,18 @@ pub fn Region.has(self, input: [Value]) -> Bool {
   claim result == @covers(input)
 
   if input.size != @conditions.size { return false }
-  for field, condition in @conditions {
-    if not condition.allows(input[field]) { return false }
+  for at, condition in @conditions {
+    if not condition.allows(input[at]) { return false }
   }
 
   true
 }
 
-// Where its values of this field start, among those of a larger region.
-internal fn Region.start(self, field: Size, whole: Region) -> Int {
-  proved require @is_part_of(whole) and field < whole.conditions.size
+// Where its values of this column start, among those of a larger region.
+internal fn Region.start(self, column: Size, whole: Region) -> Int {
+  proved require @is_part_of(whole) and column < whole.conditions.size
 
-  whole.conditions[field].position(@conditions[field].first())
+  whole.conditions[column].position(@conditions[column].first())
 }
 
 // The fraction of a larger region's inputs that are in this one, going by that region's fields.
@@ -165,11 +165,11 @@ internal fn Region.share_of(self, whole: Region) -> F64 {
   share
 }
 
-internal fn Region.replacing(self, field: Size, take condition: Condition) -> Region {
-  proved require field < @conditions.size
+internal fn Region.replacing(self, column: Size, take condition: Condition) -> Region {
+  proved require column < @conditions.size
 
   var conditions = copy @conditions
-  conditions[field] = condition
+  conditions[column] = condition
   Region { conditions }
 }
 

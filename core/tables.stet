@@ -2,7 +2,7 @@
 
 import json { Json }
 import ./comparisons as comparing { Comparison }
-import ./layouts
+import ./layouts { Point }
 import ./showing
 import ./space { Field, Input, Region, Value }
 import ./tiling
@@ -14,14 +14,14 @@ pub type Decision =
 
 pub data Row { region: Region, decision: Decision }
 
-pub spec fn rows_covering(rows: [Row], input: [Value]) -> Int {
-  rows.count(row => row.region.covers(input))
+pub spec fn rows_covering(rows: [Row], point: [Value]) -> Int {
+  rows.count(row => row.region.covers(point))
 }
 
-// Each input in the whole is in exactly one row, and no other input is in any.
+// Each point in the whole is in exactly one row, and no other point is in any.
 pub spec fn tile(rows: [Row], whole: Region) -> Bool {
-  every input: Input {
-    rows_covering(rows, input) == if whole.covers(input) { 1 } else { 0 }
+  every point: Point {
+    rows_covering(rows, point) == if whole.covers(point) { 1 } else { 0 }
   }
 }
 
@@ -29,10 +29,10 @@ pub spec fn lie_in(rows: [Row], whole: Region) -> Bool {
   every row in rows { row.region.is_part_of(whole) }
 }
 
-// No row decides anything else for this input.
-pub spec fn only_decide(rows: [Row], input: [Value], decision: Decision) -> Bool {
+// No row decides anything else for this point.
+pub spec fn only_decide(rows: [Row], point: [Value], decision: Decision) -> Bool {
   every row in rows {
-    if row.region.covers(input) { row.decision == decision }
+    if row.region.covers(point) { row.decision == decision }
   }
 }
 
@@ -68,7 +68,7 @@ pub spec fn Table.puts_in(self, input: [Value], region: Region) -> Bool {
 
 // The input followed by the values of its comparisons, which is what `Region.has` takes. Returns
 // none for an input that the fields don't allow.
-pub fn Table.with_comparisons(self, input: [Value]) -> Input? {
+pub fn Table.with_comparisons(self, input: [Value]) -> Point? {
   claim (result is not none) == @allows(input)
   claim if result is some(point) {
     point == layouts.point_of(comparing.formulas_of(@fields, @comparisons), input)

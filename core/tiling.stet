@@ -1,9 +1,9 @@
-// Checks that rows leave no input out, and never overlap. There may be far too many inputs to try,
-// so it cuts along the rows' edges until one input can stand for a whole piece. The same cuts
-// sort many inputs into their rows.
+// Checks that rows leave no point out, and never overlap. There may be far too many points to try,
+// so it cuts along the rows' edges until one point can stand for a whole piece. The same cuts
+// sort many points into their rows.
 
 import ./cuts { Cut, Test }
-import ./layouts { Layout }
+import ./layouts { Layout, Point }
 import ./space { Condition, Field, Input, Region, Value }
 import ./tables { Row, lie_in, rows_covering, tile }
 
@@ -18,56 +18,57 @@ spec fn Piece.fits(self, rows: [Row]) -> Bool {
     and every row in rows { row.region.conditions.size == @region.conditions.size }
 }
 
-spec fn members_covering(rows: [Row], members: [Size], input: [Value]) -> Int {
-  members.count(member => member < rows.size and rows[member].region.covers(input))
+spec fn members_covering(rows: [Row], members: [Size], point: [Value]) -> Int {
+  members.count(member => member < rows.size and rows[member].region.covers(point))
 }
 
 spec fn Piece.lists_its_rows(self, rows: [Row]) -> Bool {
-  every input: Input {
-    if @region.covers(input) {
-      members_covering(rows, @members, input) == rows_covering(rows, input)
+  every point: Point {
+    if @region.covers(point) {
+      members_covering(rows, @members, point) == rows_covering(rows, point)
     }
   }
 }
 
-// Whether each input that the fields allow is in exactly one row, and the rows have no others.
-pub fn is_exact(rows: [Row], fields: [Field]) -> Bool {
+// Whether each point that the columns allow is in exactly one row, and the rows have no others.
+// Each column is given as if it were a field.
+pub fn is_exact(rows: [Row], columns: [Field]) -> Bool {
   claim result
-    == (space.whole(fields).has_inputs()
-      and (every row in rows { row.region.is_part_of(space.whole(fields)) })
-      and tile(rows, space.whole(fields)))
+    == (space.whole(columns).has_inputs()
+      and (every row in rows { row.region.is_part_of(space.whole(columns)) })
+      and tile(rows, space.whole(columns)))
 
-  whole = space.whole(fields)
+  whole = space.whole(columns)
 
-  // With no rows, this input would be left out.
+  // With no rows, this point would be left out.
   prove if whole.has_inputs() { whole.covers(whole.first()) }
-  not rows.is_empty() and all_fit(rows, fields) and cover_once(rows, whole)
+  not rows.is_empty() and all_fit(rows, columns) and cover_once(rows, whole)
 }
 
-// Whether each row has some values of each field, and only ones that the field allows.
-pub fn all_fit(rows: [Row], fields: [Field]) -> Bool {
-  claim result == every row in rows { row.region.is_part_of(space.whole(fields)) }
+// Whether each row has some values of each column, and only ones that the column allows.
+pub fn all_fit(rows: [Row], columns: [Field]) -> Bool {
+  claim result == every row in rows { row.region.is_part_of(space.whole(columns)) }
 
-  if rows.any(row => row.region.conditions.size != fields.size) { return false }
-  for at, field in fields {
-    if not column_fits(rows, at, field.values) { return false }
+  if rows.any(row => row.region.conditions.size != columns.size) { return false }
+  for at, each in columns {
+    if not column_fits(rows, at, each.values) { return false }
   }
 
   true
 }
 
-fn column_fits(rows: [Row], field: Size, values: Condition) -> Bool {
-  proved require every row in rows { field < row.region.conditions.size }
-  claim result == every row in rows { row.region.conditions[field].is_part_of(values) }
+fn column_fits(rows: [Row], column: Size, values: Condition) -> Bool {
+  proved require every row in rows { column < row.region.conditions.size }
+  claim result == every row in rows { row.region.conditions[column].is_part_of(values) }
 
   match values {
     :between(least, most) => rows.all(row => {
-      row.region.conditions[field] is :between(low, high) and least <= low <= high <= most
+      row.region.conditions[column] is :between(low, high) and least <= low <= high <= most
     })
     :one_of(all) => {
       allowed = Set.of(all)
       rows.all(row => {
-        row.region.conditions[field] is :one_of(names)
+        row.region.conditions[column] is :one_of(names)
           and not names.is_empty()
           and names.all(name => allowed.has(name))
       })
@@ -86,10 +87,10 @@ fn cover_once(rows: [Row], whole: Region) -> Bool {
     invariant every each in todo { each.fits(rows) and each.region.is_part_of(whole) }
     invariant every each in todo { each.lists_its_rows(rows) }
 
-    // An input that's at fault stays in a piece that has yet to be checked.
-    invariant every input: Input {
-      if whole.covers(input) and rows_covering(rows, input) != 1 {
-        todo.count(each => each.region.covers(input)) > 0
+    // A point that's at fault stays in a piece that has yet to be checked.
+    invariant every point: Point {
+      if whole.covers(point) and rows_covering(rows, point) != 1 {
+        todo.count(each => each.region.covers(point)) > 0
       }
     }
 
@@ -121,19 +122,19 @@ pub fn sort_inputs(rows: [Row], layout: Layout, inputs: [Input]) -> List<List<Si
   sort_into(rows, layout.whole, inputs.map(input => layout.point(input)))
 }
 
-fn sort_into(rows: [Row], whole: Region, inputs: [Input]) -> List<List<Size>> {
+fn sort_into(rows: [Row], whole: Region, points: [Point]) -> List<List<Size>> {
   proved require whole.has_inputs() and lie_in(rows, whole) and tile(rows, whole)
-  proved require every input in inputs { whole.covers(input) }
+  proved require every point in points { whole.covers(point) }
   claim result.size == rows.size
-  claim every place, row in rows { lists_those_in(result[place], inputs, row.region) }
+  claim every place, row in rows { lists_those_in(result[place], points, row.region) }
   claim every positions in result { positions.all_distinct(at => at) }
 
-  places = locate(rows, whole, inputs)
+  places = locate(rows, whole, points)
   var by_row = rows.map(_ => List<Size>())
   for done, found in places {
     invariant every place, row in rows {
       every at: Size {
-        by_row[place].has(at) == (at < done and row.region.covers(inputs[at]))
+        by_row[place].has(at) == (at < done and row.region.covers(points[at]))
       }
     }
 
@@ -143,35 +144,35 @@ fn sort_into(rows: [Row], whole: Region, inputs: [Input]) -> List<List<Size>> {
   by_row
 }
 
-spec fn lists_those_in(positions: [Size], inputs: [Input], region: Region) -> Bool {
+spec fn lists_those_in(positions: [Size], points: [Point], region: Region) -> Bool {
   every at: Size {
-    positions.has(at) == (at < inputs.size and region.covers(inputs[at]))
+    positions.has(at) == (at < points.size and region.covers(points[at]))
   }
 }
 
-// The position of each input's row. Trying every row for each of them would be quadratic.
-fn locate(rows: [Row], whole: Region, inputs: [Input]) -> List<Size> {
+// The position of each point's row. Trying every row for each of them would be quadratic.
+fn locate(rows: [Row], whole: Region, points: [Point]) -> List<Size> {
   proved require whole.has_inputs() and lie_in(rows, whole) and tile(rows, whole)
-  proved require every input in inputs { whole.covers(input) }
-  claim result.size == inputs.size
-  claim every at, input in inputs { is_row_of(rows, result[at], input) }
+  proved require every point in points { whole.covers(point) }
+  claim result.size == points.size
+  claim every at, point in points { is_row_of(rows, result[at], point) }
 
-  var found: List<Size> = List.filled(inputs.size, 0)
+  var found: List<Size> = List.filled(points.size, 0)
   var todo: List<Search> = [
-    Search { piece: Piece.new(rows, whole), inside: List.filled_by(inputs.size, at => at) },
+    Search { piece: Piece.new(rows, whole), inside: List.filled_by(points.size, at => at) },
   ]
   while todo.pop() is some(search) {
     decreases todo.sum(each => cuts.work_limit(each.piece.region.breadth()))
-    invariant found.size == inputs.size
-    invariant every each in todo { each.is_valid(rows, whole, inputs) }
-    invariant every at, input in inputs {
-      is_row_of(rows, found[at], input) or todo.count(each => each.inside.has(at)) > 0
+    invariant found.size == points.size
+    invariant every each in todo { each.is_valid(rows, whole, points) }
+    invariant every at, point in points {
+      is_row_of(rows, found[at], point) or todo.count(each => each.inside.has(at)) > 0
     }
 
     if search.piece.next_cut(rows) is some(cut) {
       (passing, rest) = cut.divide(search.piece.region)
-      todo.push(search.beside(cut, false, rest, rows, inputs))
-      todo.push(search.beside(cut, true, passing, rows, inputs))
+      todo.push(search.beside(cut, false, rest, rows, points))
+      todo.push(search.beside(cut, true, passing, rows, points))
     } else {
       row = search.piece.sole_row(rows)
       spec before = found
@@ -188,18 +189,18 @@ fn locate(rows: [Row], whole: Region, inputs: [Input]) -> List<Size> {
   found
 }
 
-spec fn is_row_of(rows: [Row], at: Size, input: Input) -> Bool {
-  at < rows.size and rows[at].region.covers(input)
+spec fn is_row_of(rows: [Row], at: Size, point: Point) -> Bool {
+  at < rows.size and rows[at].region.covers(point)
 }
 
-// A piece, and the positions of the inputs that are in it.
+// A piece, and the positions of the points that are in it.
 type Search { piece: Piece, inside: List<Size> }
 
-spec fn Search.is_valid(self, rows: [Row], whole: Region, inputs: [Input]) -> Bool {
+spec fn Search.is_valid(self, rows: [Row], whole: Region, points: [Point]) -> Bool {
   @piece.fits(rows)
     and @piece.region.is_part_of(whole)
     and @piece.lists_its_rows(rows)
-    and every at in @inside { at < inputs.size and @piece.region.covers(inputs[at]) }
+    and every at in @inside { at < points.size and @piece.region.covers(points[at]) }
 }
 
 fn Search.beside(
@@ -208,25 +209,25 @@ fn Search.beside(
   passes: Bool,
   take region: Region,
   rows: [Row],
-  inputs: [Input],
+  points: [Point],
 ) -> Search {
-  proved require @piece.fits(rows) and cut.field < @piece.region.conditions.size
-  proved require every at in @inside { at < inputs.size }
+  proved require @piece.fits(rows) and cut.column < @piece.region.conditions.size
+  proved require every at in @inside { at < points.size }
 
   Search {
     piece: Piece { region, members: @piece.members_beside(cut, passes, rows) },
-    inside: @inside.filter(at => cut.passes(inputs[at]) == passes),
+    inside: @inside.filter(at => cut.passes(points[at]) == passes),
   }
 }
 
 fn Piece.sole_row(self, rows: [Row]) -> Size {
   proved require @region.has_inputs() and @is_uniform(rows) and @lists_its_rows(rows)
-  proved require every input: Input {
-    if @region.covers(input) { rows_covering(rows, input) == 1 }
+  proved require every point: Point {
+    if @region.covers(point) { rows_covering(rows, point) == 1 }
   }
 
-  claim every input: Input {
-    if @region.covers(input) { is_row_of(rows, result, input) }
+  claim every point: Point {
+    if @region.covers(point) { is_row_of(rows, result, point) }
   }
 
   first = @region.first()
@@ -243,7 +244,7 @@ fn Piece.new(rows: [Row], whole: Region) -> Piece {
 }
 
 spec fn has_all_or_none(row: Region, region: Region) -> Bool {
-  every a: Input, b: Input {
+  every a: Point, b: Point {
     if region.covers(a) and region.covers(b) { row.covers(a) == row.covers(b) }
   }
 }
@@ -257,11 +258,11 @@ spec fn Piece.is_uniform(self, rows: [Row]) -> Bool {
 fn Piece.has_one_row(self, rows: [Row]) -> Bool {
   proved require @region.has_inputs() and @is_uniform(rows) and @lists_its_rows(rows)
   claim if result {
-    every input: Input {
-      if @region.covers(input) { rows_covering(rows, input) == 1 }
+    every point: Point {
+      if @region.covers(point) { rows_covering(rows, point) == 1 }
     }
   } else {
-    any input: Input { @region.covers(input) and rows_covering(rows, input) != 1 }
+    any point: Point { @region.covers(point) and rows_covering(rows, point) != 1 }
   }
 
   first = @region.first()
@@ -291,7 +292,7 @@ fn Piece.cut_along(self, row: Region, rows: [Row]) -> Cut? {
 
   // If each row has its own names, cutting them off a row at a time is quadratic.
   if @members.size > few_rows and options.any(cut => cut.test is :among(_)) {
-    halves = List.filled_by(@region.conditions.size, field => @half_of_names(field, rows))
+    halves = List.filled_by(@region.conditions.size, column => @half_of_names(column, rows))
     options.append(edges(Region { conditions: halves }, @region))
   }
 
@@ -299,14 +300,14 @@ fn Piece.cut_along(self, row: Region, rows: [Row]) -> Cut? {
 }
 
 // Gathers the rows' names until it has half as many as the piece. A range is returned as it is.
-fn Piece.half_of_names(self, field: Size, rows: [Row]) -> Condition {
-  proved require @fits(rows) and field < @region.conditions.size
+fn Piece.half_of_names(self, column: Size, rows: [Row]) -> Condition {
+  proved require @fits(rows) and column < @region.conditions.size
 
-  :one_of(all) = @region.conditions[field] else return @region.conditions[field]
+  :one_of(all) = @region.conditions[column] else return @region.conditions[column]
   var gathered = Set<Text>()
   for member in @members {
     if gathered.size >= all.size / 2 { break }
-    if rows[member].region.conditions[field] is :one_of(names) { gathered.extend(names) }
+    if rows[member].region.conditions[column] is :one_of(names) { gathered.extend(names) }
   }
 
   :one_of(gathered.keys())
@@ -314,38 +315,40 @@ fn Piece.half_of_names(self, field: Size, rows: [Row]) -> Condition {
 
 // This is least for a cut that has as many rows on each side, and goes through few.
 fn Piece.work_after(self, cut: Cut, rows: [Row]) -> F64 {
-  proved require @fits(rows) and cut.field < @region.conditions.size
+  proved require @fits(rows) and cut.column < @region.conditions.size
 
   F64(@members_beside(cut, true, rows).size).powi(2)
     + F64(@members_beside(cut, false, rows).size).powi(2)
 }
 
 fn Piece.members_beside(self, cut: Cut, passes: Bool, rows: [Row]) -> List<Size> {
-  proved require @fits(rows) and cut.field < @region.conditions.size
+  proved require @fits(rows) and cut.column < @region.conditions.size
   claim every member in result { member < rows.size }
 
   // A row whose names all miss this side of the piece would still have it cut along its other
   // edges, and that takes exponential time.
   claim every member in result {
-    if rows[member].region.conditions[cut.field] is :one_of(names)
-        and @region.conditions[cut.field] is :one_of(all)
+    if rows[member].region.conditions[cut.column] is :one_of(names)
+        and @region.conditions[cut.column] is :one_of(all)
         and cut.test is :among(chosen) {
       any name in names { all.has(name) and chosen.has(name) == passes }
     }
   }
 
-  claim every input: Input {
-    if @region.covers(input) and cut.passes(input) == passes {
-      members_covering(rows, result, input) == members_covering(rows, @members, input)
+  claim every point: Point {
+    if @region.covers(point) and cut.passes(point) == passes {
+      members_covering(rows, result, point) == members_covering(rows, @members, point)
     }
   }
 
-  if cut.test is :among(chosen) and @region.conditions[cut.field] is :one_of(all) {
+  if cut.test is :among(chosen) and @region.conditions[cut.column] is :one_of(all) {
     side: Test = :among(Set.of(all.filter(name => chosen.has(name) == passes)))
-    return @members.filter(member => reaches(rows[member].region.conditions[cut.field], side, true))
+    return @members.filter(
+      member => reaches(rows[member].region.conditions[cut.column], side, true)
+    )
   }
 
-  @members.filter(member => reaches(rows[member].region.conditions[cut.field], cut.test, passes))
+  @members.filter(member => reaches(rows[member].region.conditions[cut.column], cut.test, passes))
 }
 
 // Whether the condition has a value on this side of the test.
@@ -368,14 +371,14 @@ fn edges(row: Region, region: Region) -> List<Cut> {
   claim if result.is_empty() { has_all_or_none(row, region) }
 
   var found = List<Cut>()
-  for field, condition in row.conditions {
+  for column, condition in row.conditions {
     invariant if found.is_empty() {
-      every done in 0..field {
+      every done in 0..column {
         allows_all_or_none(row.conditions[done], region.conditions[done])
       }
     }
 
-    found.append(edge_tests(condition, region.conditions[field]).map(test => Cut { field, test }))
+    found.append(edge_tests(condition, region.conditions[column]).map(test => Cut { column, test }))
   }
 
   found

@@ -1,11 +1,11 @@
-// Lists the cuts of one field that would separate some samples, and weighs how well each does.
+// Lists the cuts of one column that would separate some samples, and weighs how well each does.
 
 import ./cuts { Cut }
 import ./samples { Sample, are_names, are_numbers, value_of }
 import ./space { Value, halfway }
 
 pub spec fn passes(samples: [Sample], member: Size, cut: Cut) -> Bool {
-  value_of(samples, member, cut.field) is some(value) and cut.test.passes(value)
+  value_of(samples, member, cut.column) is some(value) and cut.test.passes(value)
 }
 
 // The cut has members on both sides.
@@ -53,17 +53,17 @@ fn candidate(take cut: Cut, passing: Tally, rest: Tally) -> Candidate {
 }
 
 pub fn weigh(take cut: Cut, samples: [Sample], members: [Size]) -> Candidate {
-  proved require every member in members { value_of(samples, member, cut.field) is not none }
+  proved require every member in members { value_of(samples, member, cut.column) is not none }
   claim identical(result.cut, old cut)
 
-  passing = tally(samples, members.filter(member => cut.passes(samples[member].input)))
-  rest = tally(samples, members.filter(member => not cut.passes(samples[member].input)))
+  passing = tally(samples, members.filter(member => cut.passes(samples[member].point)))
+  rest = tally(samples, members.filter(member => not cut.passes(samples[member].point)))
   candidate(cut, passing, rest)
 }
 
-pub spec fn are_alike(samples: [Sample], members: [Size], field: Size) -> Bool {
+pub spec fn are_alike(samples: [Sample], members: [Size], column: Size) -> Bool {
   every a in members {
-    every b in members { value_of(samples, a, field) == value_of(samples, b, field) }
+    every b in members { value_of(samples, a, column) == value_of(samples, b, column) }
   }
 }
 
@@ -76,18 +76,18 @@ pub spec fn has_cut_between(candidates: [Candidate], a: Value, b: Value) -> Bool
 }
 
 // A cut halfway between each two neighboring numbers.
-pub fn number_candidates(samples: [Sample], members: [Size], field: Size) -> List<Candidate> {
-  proved require are_numbers(samples, members, field)
+pub fn number_candidates(samples: [Sample], members: [Size], column: Size) -> List<Candidate> {
+  proved require are_numbers(samples, members, column)
   claim all_separate(result, samples, members)
   claim every a in members {
     every b in members {
-      has_cut_between(result, samples[a].input[field], samples[b].input[field])
+      has_cut_between(result, samples[a].point[column], samples[b].point[column])
     }
   }
 
-  claim result.size > 0 or are_alike(samples, members, field)
+  claim result.size > 0 or are_alike(samples, members, column)
 
-  order = in_order(samples, members, field)
+  order = in_order(samples, members, column)
   var found = List<Candidate>(), passing = Tally {}, rest = tally(samples, members)
   for at in 1..order.size {
     invariant all_separate(found, samples, members)
@@ -102,7 +102,7 @@ pub fn number_candidates(samples: [Sample], members: [Size], field: Size) -> Lis
     passing.change(label, 1.0)
     rest.change(label, -1.0)
     if below < above {
-      found.push(candidate(Cut { field, test: :at_most(halfway(below, above)) }, passing, rest))
+      found.push(candidate(Cut { column, test: :at_most(halfway(below, above)) }, passing, rest))
     }
   }
 
@@ -114,14 +114,14 @@ pub fn weigh_limits(
   limits: [Int],
   samples: [Sample],
   members: [Size],
-  field: Size,
+  column: Size,
 ) -> List<Candidate> {
-  proved require are_numbers(samples, members, field)
+  proved require are_numbers(samples, members, column)
   claim result.size == limits.size and every at, each in result {
-    each.cut.field == field and each.cut.test is :at_most(limit) and limit == limits[at]
+    each.cut.column == column and each.cut.test is :at_most(limit) and limit == limits[at]
   }
 
-  order = in_order(samples, members, field)
+  order = in_order(samples, members, column)
   var found = List<Candidate>(), passing = Tally {}, rest = tally(samples, members), passed = 0
   for limit in limits {
     while order.get(passed) is some((number, label)) and number <= limit {
@@ -130,30 +130,30 @@ pub fn weigh_limits(
       passed += 1
     }
 
-    found.push(candidate(Cut { field, test: :at_most(limit) }, passing, rest))
+    found.push(candidate(Cut { column, test: :at_most(limit) }, passing, rest))
   }
 
   found
 }
 
 // Each member's number and label, with the least number first.
-fn in_order(samples: [Sample], members: [Size], field: Size) -> List<(Int, Size)> {
-  proved require are_numbers(samples, members, field)
+fn in_order(samples: [Sample], members: [Size], column: Size) -> List<(Int, Size)> {
+  proved require are_numbers(samples, members, column)
 
   var order =
-    members.map(member => (samples[member].input[field].as_number(), samples[member].label))
+    members.map(member => (samples[member].point[column].as_number(), samples[member].label))
   order.sort_by_int(((number, _)) => number)
   order
 }
 
 // Orders the names by their commonest outcome and how common it is. Returns the tidiest cut of that
 // order, and the one in its middle.
-pub fn category_candidates(samples: [Sample], members: [Size], field: Size) -> List<Candidate> {
-  proved require are_names(samples, members, field) and members.size > 0
+pub fn category_candidates(samples: [Sample], members: [Size], column: Size) -> List<Candidate> {
+  proved require are_names(samples, members, column) and members.size > 0
   claim all_separate(result, samples, members)
-  claim result.size > 0 or are_alike(samples, members, field)
+  claim result.size > 0 or are_alike(samples, members, column)
 
-  var order = by_name(samples, members, field)
+  var order = by_name(samples, members, column)
   order.sort_by(group => group.commonest)
 
   var disorders = List<F64>(), passing = Tally {}, rest = tally(samples, members)
@@ -168,8 +168,8 @@ pub fn category_candidates(samples: [Sample], members: [Size], field: Size) -> L
 
   tidiest = disorders.find_min_by(disorder => disorder) else return []
   [
-    cut_before(tidiest + 1, order, samples, members, field),
-    cut_before(order.size / 2, order, samples, members, field),
+    cut_before(tidiest + 1, order, samples, members, column),
+    cut_before(order.size / 2, order, samples, members, column),
   ]
 }
 
@@ -180,11 +180,11 @@ spec fn are_name_groups(
   groups: [NameGroup],
   samples: [Sample],
   members: [Size],
-  field: Size,
+  column: Size,
 ) -> Bool {
   (every group in groups {
     group.members.size > 0 and every member in group.members {
-      members.has(member) and value_of(samples, member, field) == :category(group.name)
+      members.has(member) and value_of(samples, member, column) == :category(group.name)
     }
   })
     and every i in 0..groups.size {
@@ -192,15 +192,16 @@ spec fn are_name_groups(
     }
 }
 
-fn by_name(samples: [Sample], members: [Size], field: Size) -> List<NameGroup> {
-  proved require are_names(samples, members, field) and members.size > 0
-  claim result.size > 0 and are_name_groups(result, samples, members, field)
-  claim result.size > 1 or are_alike(samples, members, field)
+fn by_name(samples: [Sample], members: [Size], column: Size) -> List<NameGroup> {
+  proved require are_names(samples, members, column) and members.size > 0
+  claim result.size > 0 and are_name_groups(result, samples, members, column)
+  claim result.size > 1 or are_alike(samples, members, column)
 
-  entries = members.group_by(member => copy samples[member].input[field].as_category()).entry_list()
+  entries =
+    members.group_by(member => copy samples[member].point[column].as_category()).entry_list()
   prove every entry in entries {
     entry.value.size > 0 and every member in entry.value {
-      members.has(member) and value_of(samples, member, field) == :category(entry.key)
+      members.has(member) and value_of(samples, member, column) == :category(entry.key)
     }
   }
 
@@ -225,15 +226,15 @@ fn cut_before(
   order: [NameGroup],
   samples: [Sample],
   members: [Size],
-  field: Size,
+  column: Size,
 ) -> Candidate {
-  proved require 0 < at < order.size and are_name_groups(order, samples, members, field)
-  proved require are_names(samples, members, field)
+  proved require 0 < at < order.size and are_name_groups(order, samples, members, column)
+  proved require are_names(samples, members, column)
   claim separates(result.cut, samples, members)
 
   // A name with no samples fails the test, so it goes with the larger group.
   smaller = if 2 * at <= order.size { order[..at] } else { order[at..] }
-  cut = Cut { field, test: :among(Set.of(smaller.map(group => group.name))) }
+  cut = Cut { column, test: :among(Set.of(smaller.map(group => group.name))) }
   prove passes(samples, order[0].members[0], cut) != passes(samples, order[at].members[0], cut)
   prove members.has(order[0].members[0]) and members.has(order[at].members[0])
   weigh(cut, samples, members)
