@@ -11,10 +11,71 @@ import ./samples {
 import ./space { Region, Value }
 import ./weighing { separates }
 
-// The members are positions of samples, which have more than one outcome. For a number they're two
-// neighbors, and the limit is the highest number below the threshold that parts them. For a
-// category they're all the names that were tried, and there's no limit.
-pub data Boundary { column: Size, members: List<Size>, limit: Int? = none }
+pub type Boundary = threshold(Threshold) | grouping(Grouping)
+
+// The positions of two samples that are neighbors in a number, and the column's highest value below
+// the threshold that parts them.
+pub data Threshold { column: Size, limit: Int, lower: Size, upper: Size }
+
+// The positions of the samples that differ only in a category, one for each name that was tried.
+pub data Grouping { column: Size, members: List<Size> }
+
+pub fn Boundary.column(self) -> Size {
+  match self {
+    :threshold(threshold) => threshold.column
+    :grouping(grouping) => grouping.column
+  }
+}
+
+pub spec fn Boundary.is_valid(self, samples: [Sample]) -> Bool {
+  match self {
+    :threshold(threshold) => threshold.is_valid(samples)
+    :grouping(grouping) => grouping.is_valid(samples)
+  }
+}
+
+pub spec fn Boundary.has_member(self, member: Size) -> Bool {
+  match self {
+    :threshold(threshold) => member == threshold.lower or member == threshold.upper
+    :grouping(grouping) => grouping.members.has(member)
+  }
+}
+
+pub spec fn Boundary.is_among(self, samples: [Sample], members: [Size]) -> Bool {
+  match self {
+    :threshold(threshold) => threshold.is_among(samples, members)
+    :grouping(grouping) => grouping.is_among(samples, members)
+  }
+}
+
+pub spec fn Threshold.is_valid(self, samples: [Sample]) -> Bool {
+  value_of(samples, @lower, @column) is some(:number(_))
+    and value_of(samples, @upper, @column) is some(:number(_))
+}
+
+pub spec fn Threshold.is_among(self, samples: [Sample], members: [Size]) -> Bool {
+  @is_valid(samples) and members.has(@lower) and members.has(@upper)
+}
+
+// If it's a field's threshold, its two samples are exactly one apart, and the lower is at the
+// limit. That isn't asked of a comparison, since one step in a field can move a ratio by any
+// amount.
+pub spec fn Threshold.is_pinned(self, layout: Layout, samples: [Sample]) -> Bool {
+  if @column < layout.field_count() {
+    value_of(samples, @lower, @column) is some(:number(below))
+      and value_of(samples, @upper, @column) is some(:number(above))
+      and below == @limit
+      and below + 1 == above
+  } else {
+    true
+  }
+}
+
+pub spec fn are_pinned(found: [Boundary], layout: Layout, samples: [Sample]) -> Bool {
+  every boundary in found {
+    if boundary is :threshold(threshold) { threshold.is_pinned(layout, samples) }
+  }
+}
 
 // Among the members, this column's value settles the outcome.
 pub spec fn is_line(samples: [Sample], members: [Size], column: Size) -> Bool {
@@ -28,41 +89,13 @@ pub spec fn is_line(samples: [Sample], members: [Size], column: Size) -> Bool {
     }
 }
 
-pub spec fn Boundary.is_threshold(self, samples: [Sample]) -> Bool {
-  @limit is not none and @members.size == 2 and are_numbers(samples, @members, @column)
-}
-
-// If it's a field's threshold, its two samples are exactly one apart, and the lower is at the
-// limit. That isn't asked of a comparison, since one step in a field can move a ratio by any
-// amount.
-pub spec fn Boundary.is_pinned(self, layout: Layout, samples: [Sample]) -> Bool {
-  if @limit is some(limit) and @column < layout.field_count() {
-    @members.size == 2
-      and value_of(samples, @members[0], @column) is some(:number(below))
-      and value_of(samples, @members[1], @column) is some(:number(above))
-      and below == limit
-      and below + 1 == above
-  } else {
-    true
-  }
-}
-
-pub spec fn are_pinned(found: [Boundary], layout: Layout, samples: [Sample]) -> Bool {
-  every boundary in found { boundary.is_pinned(layout, samples) }
-}
-
-pub spec fn Boundary.is_grouping(self, samples: [Sample]) -> Bool {
-  @limit is none
-    and are_names(samples, @members, @column)
+pub spec fn Grouping.is_valid(self, samples: [Sample]) -> Bool {
+  are_names(samples, @members, @column)
     and is_line(samples, @members, @column)
     and not share_an_outcome(samples, @members)
 }
 
-pub spec fn Boundary.is_valid(self, samples: [Sample]) -> Bool {
-  @is_threshold(samples) or @is_grouping(samples)
-}
-
-pub spec fn Boundary.is_among(self, samples: [Sample], members: [Size]) -> Bool {
+pub spec fn Grouping.is_among(self, samples: [Sample], members: [Size]) -> Bool {
   @is_valid(samples) and every member in @members { members.has(member) }
 }
 
@@ -86,7 +119,7 @@ pub fn find_all(layout: Layout, samples: [Sample]) -> List<Boundary> {
       if is_uniform(samples, line) { continue }
       match condition {
         :between(_, _) => found.append(thresholds(field, line, samples))
-        :one_of(_) => found.push(Boundary { column: field, members: line })
+        :one_of(_) => found.push(:grouping(Grouping { column: field, members: line }))
       }
     }
   }
@@ -123,7 +156,10 @@ fn lines_along(field: Size, columns: Size, samples: [Sample]) -> Map<List<Value>
 
 fn thresholds(field: Size, line: [Size], samples: [Sample]) -> List<Boundary> {
   proved require are_numbers(samples, line, field)
-  claim every boundary in result { boundary.is_threshold(samples) }
+  claim every boundary in result {
+    boundary is :threshold(threshold) and threshold.is_valid(samples)
+  }
+
   claim every layout: Layout { are_pinned(result, layout, samples) }
 
   order = line.map(member => (samples[member].point[field].as_number(), member)).sorted()
@@ -132,7 +168,7 @@ fn thresholds(field: Size, line: [Size], samples: [Sample]) -> List<Boundary> {
     (below, lower) = order[at - 1]
     (above, upper) = order[at]
     if below < above and below + 1 == above and samples[lower].label != samples[upper].label {
-      found.push(Boundary { column: field, members: [lower, upper], limit: below })
+      found.push(:threshold(Threshold { column: field, limit: below, lower, upper }))
     }
   }
 
@@ -143,25 +179,34 @@ fn thresholds(field: Size, line: [Size], samples: [Sample]) -> List<Boundary> {
 pub fn Boundary.beside(self, cut: Cut, passes: Bool, samples: [Sample]) -> Boundary? {
   proved require @is_valid(samples) and every sample in samples { cut.column < sample.point.size }
   claim if result is some(rest) {
-    rest.is_among(samples, @members)
-      and every member in rest.members { cut.passes(samples[member].point) == passes }
+    rest.is_valid(samples) and every member: Size {
+      if rest.has_member(member) {
+        @has_member(member) and cut.passes(samples[member].point) == passes
+      }
+    }
   }
 
   // A threshold is kept whole, or not at all.
-  claim if result is some(rest) { rest.limit is none or rest == self }
+  claim if result is some(rest) { rest is :grouping(_) or rest == self }
 
-  members = @members.filter(member => cut.passes(samples[member].point) == passes)
-  if is_uniform(samples, members) {
-    none
-  } else {
-    Boundary { column: @column, members, limit: @limit }
+  match self {
+    :threshold(threshold) => {
+      is_kept = cut.passes(samples[threshold.lower].point) == passes
+        and cut.passes(samples[threshold.upper].point) == passes
+      if is_kept { self } else { none }
+    }
+    :grouping(grouping) => {
+      members = grouping.members.filter(member => cut.passes(samples[member].point) == passes)
+      if is_uniform(samples, members) { return none }
+      :grouping(Grouping { column: grouping.column, members })
+    }
   }
 }
 
-// Whether the boundary shows all that it can. While some of a category's names have yet to be
+// Whether the grouping shows all that it can. While some of a category's names have yet to be
 // tried, cutting along it would part names that behave alike. It doesn't wait for a name that was
 // tried, since that may never get one answer.
-pub fn Boundary.is_complete(
+pub fn Grouping.is_complete(
   self,
   region: Region,
   layout: Layout,
@@ -183,20 +228,19 @@ pub fn Boundary.is_complete(
   true
 }
 
-// Whether some of these samples are on each side of its threshold, if it has one. Its own two are,
-// unless it's a side of the step that a ratio's true limit lies in.
-pub fn Boundary.divides(self, region: Region, samples: [Sample], members: [Size]) -> Bool {
-  proved require @is_among(samples, members) and are_in(samples, members, region)
-  claim if result and @limit is some(limit) {
-    separates(Cut { column: @column, test: :at_most(limit) }, samples, members)
-  }
+pub fn Threshold.cut(self) -> Cut { Cut { column: @column, test: :at_most(@limit) } }
 
-  limit = @limit else return true
-  cut = Cut { column: @column, test: :at_most(limit) }
+// Whether some of these samples are on each side of it. Its own two are, unless it's a side of the
+// step that a ratio's true limit lies in.
+pub fn Threshold.divides(self, region: Region, samples: [Sample], members: [Size]) -> Bool {
+  proved require @is_among(samples, members) and are_in(samples, members, region)
+  claim if result { separates(@cut(), samples, members) }
+
+  cut = @cut()
   region.conditions[@column] is :between(low, high)
-    and low <= limit < high
+    and low <= @limit < high
     and [true, false].all(side => {
-      @members.any(member => cut.passes(samples[member].point) == side)
+      [@lower, @upper].any(member => cut.passes(samples[member].point) == side)
         or members.any(member => cut.passes(samples[member].point) == side)
     })
 }
@@ -206,8 +250,8 @@ pub spec fn is_named(samples: [Sample], member: Size, column: Size, names: Set<T
 }
 
 // A category's names, grouped by their outcomes.
-pub fn Boundary.groups(self, samples: [Sample]) -> List<Set<Text>> {
-  proved require are_consistent(samples) and @is_grouping(samples)
+pub fn Grouping.groups(self, samples: [Sample]) -> List<Set<Text>> {
+  proved require are_consistent(samples) and @is_valid(samples)
   claim result.size > 1
   claim every names in result {
     any member in @members { is_named(samples, member, @column, names) }
@@ -251,8 +295,11 @@ pub type Rule =
 pub fn Boundary.rule(self, samples: [Sample]) -> Rule {
   proved require are_consistent(samples) and @is_valid(samples)
 
-  match @limit {
-    some(limit) => :threshold(@column, limit)
-    none => :grouping(@column, @groups(samples).filter_map(names => names.keys().min()).sorted())
+  match self {
+    :threshold(threshold) => :threshold(threshold.column, threshold.limit)
+    :grouping(grouping) => {
+      least_names = grouping.groups(samples).filter_map(names => names.keys().min())
+      :grouping(grouping.column, least_names.sorted())
+    }
   }
 }

@@ -1,7 +1,7 @@
 // Chooses where to divide samples that have different outcomes. A poor choice only makes the table
 // longer, and never makes it disagree with a sample.
 
-import ./boundaries { Boundary, Rule, is_named }
+import ./boundaries { Boundary, Grouping, Rule, Threshold, is_named }
 import ./cuts { Cut }
 import ./samples { Sample, are_consistent, are_in, are_names, are_numbers, share_an_outcome }
 import ./space { Region }
@@ -12,8 +12,8 @@ import ./weighing {
 
 pub spec fn can_cut(boundary: Boundary, samples: [Sample], members: [Size]) -> Bool {
   boundary.is_among(samples, members)
-    and if boundary.limit is some(limit) {
-      separates(Cut { column: boundary.column, test: :at_most(limit) }, samples, members)
+    and if boundary is :threshold(threshold) {
+      separates(threshold.cut(), samples, members)
     } else {
       true
     }
@@ -33,16 +33,8 @@ pub fn boundary_cut(
   claim separates(result, samples, members)
 
   var candidates = List<Candidate>()
-  by_column = boundaries.group_by(boundary => boundary.column)
-  for column, along in by_column {
-    prove every boundary in along {
-      boundary.column == column and can_cut(boundary, samples, members)
-    }
-
-    candidates.append(match region.conditions[column] {
-      :between(_, _) => threshold_candidates(samples, members, column, along)
-      :one_of(_) => grouping_candidates(samples, members, column, along)
-    })
+  for column, along in take boundaries.group_by(boundary => boundary.column()) {
+    candidates.append(candidates_along(samples, members, region, column, along))
   }
 
   all = tally(samples, members)
@@ -63,20 +55,48 @@ pub fn boundary_cut(
   (chosen else never).cut
 }
 
-fn threshold_candidates(
+fn candidates_along(
   samples: [Sample],
   members: [Size],
+  region: Region,
   column: Size,
-  along: [Boundary],
+  take along: List<Boundary>,
 ) -> List<Candidate> {
-  proved require are_numbers(samples, members, column) and along.size > 0
+  proved require are_consistent(samples) and are_in(samples, members, region) and along.size > 0
   proved require every boundary in along {
-    boundary.column == column and can_cut(boundary, samples, members)
+    boundary.column() == column and can_cut(boundary, samples, members)
   }
 
   claim result.size > 0 and all_separate(result, samples, members)
 
-  var limits = along.map(boundary => boundary.limit else never).sorted()
+  var thresholds = List<Threshold>(), groupings = List<Grouping>()
+  for boundary in take along {
+    match take boundary {
+      :threshold(threshold) => thresholds.push(threshold)
+      :grouping(grouping) => groupings.push(grouping)
+    }
+  }
+
+  match region.conditions[column] {
+    :between(_, _) => threshold_candidates(samples, members, column, thresholds)
+    :one_of(_) => grouping_candidates(samples, members, column, groupings)
+  }
+}
+
+fn threshold_candidates(
+  samples: [Sample],
+  members: [Size],
+  column: Size,
+  along: [Threshold],
+) -> List<Candidate> {
+  proved require are_numbers(samples, members, column) and along.size > 0
+  proved require every threshold in along {
+    threshold.column == column and separates(threshold.cut(), samples, members)
+  }
+
+  claim result.size > 0 and all_separate(result, samples, members)
+
+  var limits = along.map(threshold => threshold.limit).sorted()
   limits.dedup()
   weigh_limits(limits, samples, members, column)
 }
@@ -85,11 +105,11 @@ fn grouping_candidates(
   samples: [Sample],
   members: [Size],
   column: Size,
-  along: [Boundary],
+  along: [Grouping],
 ) -> List<Candidate> {
   proved require are_consistent(samples) and are_names(samples, members, column) and along.size > 0
-  proved require every boundary in along {
-    boundary.column == column and boundary.is_among(samples, members)
+  proved require every grouping in along {
+    grouping.column == column and grouping.is_among(samples, members)
   }
 
   claim result.size > 0 and all_separate(result, samples, members)
@@ -143,19 +163,19 @@ spec fn has_only_some(names: Set<Text>, samples: [Sample], members: [Size], colu
     and any member in members { not is_named(samples, member, column, names) }
 }
 
-fn distinct_groups(samples: [Sample], boundaries: [Boundary]) -> List<Set<Text>> {
+fn distinct_groups(samples: [Sample], groupings: [Grouping]) -> List<Set<Text>> {
   proved require are_consistent(samples)
-    and every boundary in boundaries { boundary.is_grouping(samples) }
-  claim boundaries.size == 0 or result.size > 0
+    and every grouping in groupings { grouping.is_valid(samples) }
+  claim groupings.size == 0 or result.size > 0
   claim every names in result {
-    any boundary in boundaries {
-      has_only_some(names, samples, boundary.members, boundary.column)
+    any grouping in groupings {
+      has_only_some(names, samples, grouping.members, grouping.column)
     }
   }
 
   var found = List<Set<Text>>()
-  for boundary in boundaries {
-    for at, names in take few_groups(samples, boundary) {
+  for grouping in groupings {
+    for at, names in take few_groups(samples, grouping) {
       invariant at == 0 or found.size > 0
 
       found.push_unique(names)
@@ -166,14 +186,14 @@ fn distinct_groups(samples: [Sample], boundaries: [Boundary]) -> List<Set<Text>>
   found
 }
 
-fn few_groups(samples: [Sample], boundary: Boundary) -> List<Set<Text>> {
-  proved require are_consistent(samples) and boundary.is_grouping(samples)
+fn few_groups(samples: [Sample], grouping: Grouping) -> List<Set<Text>> {
+  proved require are_consistent(samples) and grouping.is_valid(samples)
   claim result.size > 0
   claim every names in result {
-    has_only_some(names, samples, boundary.members, boundary.column)
+    has_only_some(names, samples, grouping.members, grouping.column)
   }
 
-  groups = boundary.groups(samples)
+  groups = grouping.groups(samples)
 
   // A tie goes to the first group, and a name with no answer goes with the rest.
   if groups.size <= groups_to_weigh { return groups.sorted_by(names => names.size) }
@@ -181,11 +201,11 @@ fn few_groups(samples: [Sample], boundary: Boundary) -> List<Set<Text>> {
   // If most names have an outcome of their own, taking one group at a time is quadratic.
   var half = copy groups[0]
   for at in 1..groups.size / 2 {
-    invariant every member in boundary.members {
-      if is_named(samples, member, boundary.column, half) {
-        not is_named(samples, member, boundary.column, groups[groups.size - 1])
+    invariant every member in grouping.members {
+      if is_named(samples, member, grouping.column, half) {
+        not is_named(samples, member, grouping.column, groups[groups.size - 1])
       } else {
-        not is_named(samples, member, boundary.column, groups[0])
+        not is_named(samples, member, grouping.column, groups[0])
       }
     }
 

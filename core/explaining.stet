@@ -2,7 +2,7 @@
 // may really be a comparison's limit. A real limit is crossed at another threshold each time, so it
 // can stand in for many. A false one only meets a few boundaries of each real threshold.
 
-import ./boundaries { Boundary, are_pinned }
+import ./boundaries { Boundary, Threshold, are_pinned }
 import ./formulas { Formula }
 import ./layouts { Layout }
 import ./samples { Sample, are_all_in }
@@ -52,9 +52,10 @@ pub fn explain(
 
   var explained = List<Boundary>()
   for at, boundary in take found {
-    if boundary.limit is not none and best.get(at) is some(cause) {
-      explained.append(cause.limits()
-        .map(limit => Boundary { ..boundary, column: cause.column, limit }))
+    if boundary is :threshold(threshold) and best.get(at) is some(cause) {
+      for limit in cause.limits() {
+        explained.push(:threshold(Threshold { ..threshold, column: cause.column, limit }))
+      }
     } else {
       explained.push(boundary)
     }
@@ -77,16 +78,19 @@ fn crossings(
   proved require every boundary in found { boundary.is_valid(samples) }
   proved require every sample in samples { has_numbers(sample, formula, column) }
 
-  var sizes = Map<(Size, Int?), F64>()
+  var sizes = Map<(Size, Int), F64>()
   for boundary in found {
-    sizes.get_or_insert((boundary.column, boundary.limit), 0.0) += 1.0
+    :threshold(threshold) = boundary else continue
+    sizes.get_or_insert((threshold.column, threshold.limit), 0.0) += 1.0
   }
 
   var crossed = List<Crossing>()
   for at, boundary in found {
-    if not formula.reads(boundary.column) { continue }
-    [a, b] = boundary.members.map(member => place(formula, column, samples[member])) else continue
-    votes = (votes_per_threshold / sizes[(boundary.column, boundary.limit)]).floor()
+    :threshold(threshold) = boundary else continue
+    if not formula.reads(threshold.column) { continue }
+    a = place(formula, column, samples[threshold.lower])
+    b = place(formula, column, samples[threshold.upper])
+    votes = (votes_per_threshold / sizes[(threshold.column, threshold.limit)]).floor()
     if a != b {
       crossed.push(Crossing { boundary: at, low: min(a, b), high: max(a, b), votes })
     }

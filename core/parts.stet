@@ -32,7 +32,7 @@ spec fn Part.holds_its_boundaries(self, samples: [Sample]) -> Bool {
 }
 
 spec fn Part.has_no_new_threshold(self, outer: Part) -> Bool {
-  every boundary in @boundaries { boundary.limit is none or outer.boundaries.has(boundary) }
+  every boundary in @boundaries { boundary is :grouping(_) or outer.boundaries.has(boundary) }
 }
 
 pub spec fn parts_covering(parts: [Part], point: Point) -> Int {
@@ -108,15 +108,9 @@ fn Part.next_cut(
   claim if result is none and unexplained == :guess { share_an_outcome(samples, @members) }
 
   if is_uniform(samples, @members) { return none }
-  prove every boundary in @boundaries {
-    boundary.members.size > 0
-      and @members.has(boundary.members[0])
-      and boundary.column < @region.conditions.size
-  }
-
-  complete = @boundaries.filter(boundary => {
-    boundary.divides(@region, samples, @members)
-      and boundary.is_complete(@region, layout, samples, evidence)
+  complete = @boundaries.filter(boundary => match boundary {
+    :threshold(threshold) => threshold.divides(@region, samples, @members)
+    :grouping(grouping) => grouping.is_complete(@region, layout, samples, evidence)
   })
 
   if not complete.is_empty() {
