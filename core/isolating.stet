@@ -5,9 +5,9 @@ import ./cuts { Cut }
 import ./evidence { Evidence }
 import ./fitting { agree, are_grounded, is_grounded, vary_with_cause }
 import ./layouts { Layout, Point }
+import ./locating
 import ./space { Input, Region }
 import ./tables { Row, lie_in, never_vary, only_decide, rows_covering, tile }
-import ./tiling
 
 spec fn is_disputed(input: Input, evidence: Evidence) -> Bool {
   evidence.outcomes.get(input) is some(seen) and seen.size > 1
@@ -74,7 +74,7 @@ fn all_pending(rows: [Row], layout: Layout, evidence: Evidence) -> List<Pending>
 
   disputed = evidence.conflicts().map(conflict => conflict.input)
   prove every input: Input { disputed.has(input) == is_disputed(input, evidence) }
-  by_row = tiling.sort_inputs(rows, layout, disputed)
+  by_row = locating.sort_inputs(rows, layout, disputed)
   by_place = by_row.map(inside => inside.map(at => disputed[at]))
 
   // The prover can do without this, but only by a long search.

@@ -5,10 +5,10 @@ import ./evidence { Conflict, Evidence, Observation }
 import ./fitting
 import ./gaps { Gap }
 import ./layouts { Layout, Point }
+import ./locating
 import ./showing
 import ./space { Field, Input }
 import ./tables { Row, Table, lie_in, tile }
-import ./tiling
 
 pub data Report {
   table: Table,
@@ -154,7 +154,7 @@ fn support_of(rows: [Row], layout: Layout, observations: [Observation]) -> List<
     }
   }
 
-  by_row = tiling.sort_inputs(rows, layout, observations.map(seen => seen.input))
+  by_row = locating.sort_inputs(rows, layout, observations.map(seen => seen.input))
   by_row.map(inside => inside.map(at => observations[at]))
 }
 
