@@ -54,9 +54,9 @@ fn locate(rows: [Row], whole: Region, points: [Point]) -> List<Size> {
     }
 
     if search.piece.next_cut(rows) is some(cut) {
-      (passing, rest) = cut.divide(search.piece.region)
-      todo.push(search.beside(cut, false, rest, rows, points))
-      todo.push(search.beside(cut, true, passing, rows, points))
+      (passing, rest) = search.piece.divide(cut, rows)
+      todo.push(search.beside(cut, false, rest, points))
+      todo.push(search.beside(cut, true, passing, points))
     } else {
       row = search.piece.sole_row(rows)
       spec before = found
@@ -83,19 +83,9 @@ spec fn Search.is_valid(self, rows: [Row], whole: Region, points: [Point]) -> Bo
     and every at in @inside { at < points.size and @piece.region.covers(points[at]) }
 }
 
-fn Search.beside(
-  self,
-  cut: Cut,
-  passes: Bool,
-  take region: Region,
-  rows: [Row],
-  points: [Point],
-) -> Search {
-  proved require @piece.fits(rows) and cut.column < @piece.region.conditions.size
+// The search's share of the piece that's on one side of a cut.
+fn Search.beside(self, cut: Cut, passes: Bool, take piece: Piece, points: [Point]) -> Search {
   proved require every at in @inside { at < points.size }
 
-  Search {
-    piece: Piece { region, members: @piece.members_beside(cut, passes, rows) },
-    inside: @inside.filter(at => cut.passes(points[at]) == passes),
-  }
+  Search { piece, inside: @inside.filter(at => cut.passes(points[at]) == passes) }
 }

@@ -128,52 +128,67 @@ fn Piece.half_of_names(self, column: Size, rows: [Row]) -> Condition {
 
 // This is least for a cut that has as many rows on each side, and goes through few.
 fn Piece.work_after(self, cut: Cut, rows: [Row]) -> F64 {
-  proved require @fits(rows) and cut.column < @region.conditions.size
+  proved require @fits(rows) and cut.splits(@region)
 
-  F64(@members_beside(cut, true, rows).size).powi(2)
-    + F64(@members_beside(cut, false, rows).size).powi(2)
+  (passing, rest) = cut.test.divide(@region.conditions[cut.column])
+  F64(@members_meeting(cut.column, passing, rows).size).powi(2)
+    + F64(@members_meeting(cut.column, rest, rows).size).powi(2)
 }
 
-pub fn Piece.members_beside(self, cut: Cut, passes: Bool, rows: [Row]) -> List<Size> {
-  proved require @fits(rows) and cut.column < @region.conditions.size
+// Returns the piece that passes the cut, and the rest.
+pub fn Piece.divide(self, cut: Cut, rows: [Row]) -> (Piece, Piece) {
+  proved require @fits(rows) and @lists_its_rows(rows)
+  proved require @region.has_inputs() and cut.splits(@region)
+  claim (result.0.region, result.1.region) == cut.divide(@region)
+  claim result.0.fits(rows) and result.0.lists_its_rows(rows)
+  claim result.1.fits(rows) and result.1.lists_its_rows(rows)
+
+  (passing, rest) = cut.divide(@region)
+  (@narrowed_to(passing, cut.column, rows), @narrowed_to(rest, cut.column, rows))
+}
+
+// The region is narrower than the piece's in just this column.
+fn Piece.narrowed_to(self, take region: Region, column: Size, rows: [Row]) -> Piece {
+  proved require @fits(rows) and @lists_its_rows(rows)
+  proved require region.is_part_of(@region) and column < @region.conditions.size
+  claim result.region == old region and result.fits(rows) and result.lists_its_rows(rows)
+
+  members = @members_meeting(column, region.conditions[column], rows)
+  Piece { region, members }
+}
+
+// The members whose rows have some of these values in the column.
+fn Piece.members_meeting(self, column: Size, values: Condition, rows: [Row]) -> List<Size> {
+  proved require @fits(rows) and column < @region.conditions.size
   claim every member in result { member < rows.size }
 
-  // A row whose names all miss this side of the piece would still have it cut along its other
-  // edges, and that takes exponential time.
+  // A row that has none of the names would still have the piece cut along its other edges, and that
+  // takes exponential time.
   claim every member in result {
-    if rows[member].region.conditions[cut.column] is :one_of(names)
-        and @region.conditions[cut.column] is :one_of(all)
-        and cut.test is :among(chosen) {
-      any name in names { all.has(name) and chosen.has(name) == passes }
+    if rows[member].region.conditions[column] is :one_of(names) and values is :one_of(wanted) {
+      any name in names { wanted.has(name) }
     }
   }
 
   claim every point: Point {
-    if @region.covers(point) and cut.passes(point) == passes {
+    if @region.covers(point) and values.allows(point[column]) {
       members_covering(rows, result, point) == members_covering(rows, @members, point)
     }
   }
 
-  if cut.test is :among(chosen) and @region.conditions[cut.column] is :one_of(all) {
-    side: Test = :among(Set.of(all.filter(name => chosen.has(name) == passes)))
-    return @members.filter(
-      member => reaches(rows[member].region.conditions[cut.column], side, true)
-    )
-  }
-
-  @members.filter(member => reaches(rows[member].region.conditions[cut.column], cut.test, passes))
-}
-
-// Whether the condition has a value on this side of the test.
-fn reaches(condition: Condition, test: Test, passes: Bool) -> Bool {
-  claim every value: Value {
-    if condition.allows(value) and test.passes(value) == passes { result }
-  }
-
-  match (condition, test) {
-    (:between(low, high), :at_most(limit)) => if passes { low <= limit } else { limit < high }
-    (:one_of(names), :among(chosen)) => names.any(name => chosen.has(name) == passes)
-    else => not passes
+  match values {
+    :between(least, most) => @members.filter(member => {
+      rows[member].region.conditions[column] is :between(low, high)
+        and low <= most
+        and least <= high
+    })
+    :one_of(all) => {
+      wanted = Set.of(all)
+      @members.filter(member => {
+        rows[member].region.conditions[column] is :one_of(names)
+          and names.any(name => wanted.has(name))
+      })
+    }
   }
 }
 

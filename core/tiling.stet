@@ -71,9 +71,9 @@ fn cover_once(rows: [Row], whole: Region) -> Bool {
     }
 
     if piece.next_cut(rows) is some(cut) {
-      (passing, rest) = cut.divide(piece.region)
-      todo.push(Piece { region: rest, members: piece.members_beside(cut, false, rows) })
-      todo.push(Piece { region: passing, members: piece.members_beside(cut, true, rows) })
+      (passing, rest) = piece.divide(cut, rows)
+      todo.push(rest)
+      todo.push(passing)
     } else if not piece.has_one_row(rows) {
       return false
     }
