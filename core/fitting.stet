@@ -1,8 +1,8 @@
 // Makes the rows that agree with the evidence.
 
 import ./evidence { Evidence }
-import ./formulas { Formula, Range }
 import ./isolating
+import ./judging
 import ./layouts { Layout }
 import ./merging
 import ./parts { Part }
@@ -52,11 +52,11 @@ pub fn fit(layout: Layout, evidence: Evidence) -> List<Row> {
   claim agree(result, layout, evidence) and vary_with_cause(result, layout, evidence)
   claim are_grounded(result, evidence)
 
-  rows = plainest_rows(layout, evidence)
+  rows = judging.plainest_rows(layout, evidence)
   in_reading_order(isolating.isolate_conflicts(rows, layout, evidence), layout.whole)
 }
 
-spec fn fit_the_undisputed(rows: [Row], layout: Layout, evidence: Evidence) -> Bool {
+pub spec fn fit_the_undisputed(rows: [Row], layout: Layout, evidence: Evidence) -> Bool {
   lie_in(rows, layout.whole)
     and tile(rows, layout.whole)
     and never_vary(rows)
@@ -68,61 +68,9 @@ spec fn fit_the_undisputed(rows: [Row], layout: Layout, evidence: Evidence) -> B
     }
 }
 
-// Whether a comparison saves more rows than it might by chance. Any limit may save one or two, as a
-// sum of 0 does for two fields that are both 0, and more where other arithmetic takes many rows. A
-// real limit's saving grows in step with the runs, so the bar only grows as a square root.
-fn pays_its_way(formula: Formula, column: Size, rows: [Row], without: [Row]) -> Bool {
-  // Chance doesn't save this much, and a comparison with many limits could never pass the bar.
-  if rows.size <= without.size / 10 { return true }
-
-  ranges = rows.filter_map(row => Range.of_numbers(try row.region.conditions.get(column)))
-  limits = Set.of(ranges.map(range => range.low)).size - 1
-
-  // Setting apart the step that holds a ratio's true limit saves no rows, but gets the rest right.
-  saved = without.size - ranges.count(range => not formula.is_between_steps(range))
-  F64(saved) > F64(limits) * max(2.0, F64(without.size).sqrt() / 2.0)
-}
-
-// Leaves out each comparison that the table can do without, starting with the last.
-fn plainest_rows(layout: Layout, evidence: Evidence) -> List<Row> {
-  proved require evidence.is_all_in(layout.inputs)
-  claim fit_the_undisputed(result, layout, evidence)
-
-  var rows = merged_rows(layout, evidence, []), put_off = Set<Size>()
-  for is_first_pass in [true, false] {
-    for at, formula in reverse layout.formulas {
-      column = Size(layout.field_count() + at)
-      unused = unused_comparisons(rows, layout)
-      if unused.has(column) or not (is_first_pass or put_off.has(column)) { continue }
-      without = merged_rows(layout, evidence, unused + [column])
-      if pays_its_way(formula, column, rows, without) { continue }
-
-      // A real one saves less beside another that can stand in for it, such as its inverse. So one
-      // that saves over a quarter of the rows is judged again, once the others have gone.
-      if is_first_pass and without.size - rows.size > without.size / 4 {
-        put_off.add(column)
-      } else {
-        rows = without
-      }
-    }
-  }
-
-  rows
-}
-
-fn unused_comparisons(rows: [Row], layout: Layout) -> List<Size> {
-  var unused = List<Size>()
-  for column, values in layout.whole.conditions {
-    if column >= layout.field_count()
-        and rows.all(row => row.region.conditions.get(column) == values) {
-      unused.push(column)
-    }
-  }
-
-  unused
-}
-
-fn merged_rows(layout: Layout, evidence: Evidence, ignored: [Size]) -> List<Row> {
+// The rows for the inputs that have no conflict. `ignored` has the columns of the comparisons that
+// they mustn't use.
+pub fn merged_rows(layout: Layout, evidence: Evidence, ignored: [Size]) -> List<Row> {
   proved require evidence.is_all_in(layout.inputs)
   claim fit_the_undisputed(result, layout, evidence)
 
