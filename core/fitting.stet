@@ -5,6 +5,7 @@ import ./isolating
 import ./judging
 import ./layouts { Layout }
 import ./merging
+import ./ordering
 import ./parts { Part }
 import ./samples { Sample, undisputed }
 import ./space { Input, Region, Value }
@@ -53,7 +54,7 @@ pub fn fit(layout: Layout, evidence: Evidence) -> List<Row> {
   claim are_grounded(result, evidence)
 
   rows = judging.plainest_rows(layout, evidence)
-  in_reading_order(isolating.isolate_conflicts(rows, layout, evidence), layout.whole)
+  ordering.in_reading_order(isolating.isolate_conflicts(rows, layout, evidence), layout.whole)
 }
 
 pub spec fn fit_the_undisputed(rows: [Row], layout: Layout, evidence: Evidence) -> Bool {
@@ -94,23 +95,6 @@ fn undisputed_rows(layout: Layout, evidence: Evidence, ignored: [Size]) -> List<
   prove every sample in known { only_decide(rows, sample.point, :always(sample.outcome)) }
   prove every sample in known { is_grounded(:always(sample.outcome), evidence) }
   rows
-}
-
-// Sorts by where the first column's values start, and then by the second's, and so on.
-fn in_reading_order(rows: [Row], whole: Region) -> List<Row> {
-  proved require lie_in(rows, whole)
-  claim is_permutation(result, rows)
-
-  var keyed = rows.map(row => (starts(row.region, whole), row))
-  prove keyed.map(each => each.1) == rows
-  keyed.sort_with((a, b) => a.0 < b.0)
-  keyed.map(each => each.1)
-}
-
-fn starts(region: Region, whole: Region) -> List<Int> {
-  proved require region.is_part_of(whole)
-
-  List.filled_by(whole.conditions.size, column => region.start(column, whole))
 }
 
 fn row_of(part: Part, known: [Sample]) -> Row {

@@ -1,6 +1,7 @@
 // Shortens a table, by joining rows that have the same decision and only differ in one column.
 
 import ./layouts { Point }
+import ./ordering
 import ./space { Condition, Region, Value }
 import ./tables { Decision, Row, lie_in, only_decide, rows_covering }
 
@@ -41,7 +42,7 @@ fn merge_along(take rows: List<Row>, column: Size, whole: Region) -> List<Row> {
   claim say_the_same(old rows, result)
 
   // In this order, a row can only extend the latest one that's the same in the other columns.
-  ordered = sorted_along(rows, column, whole)
+  ordered = ordering.sorted_along(rows, column, whole)
 
   var merged = List<Row>(), latest = Map<(Region, Decision), Size>()
   spec sorted = ordered
@@ -63,16 +64,6 @@ fn merge_along(take rows: List<Row>, column: Size, whole: Region) -> List<Row> {
   }
 
   merged
-}
-
-fn sorted_along(rows: [Row], column: Size, whole: Region) -> List<Row> {
-  proved require lie_in(rows, whole) and column < whole.conditions.size
-  claim is_permutation(result, rows)
-
-  var keyed = rows.map(row => (row.region.start(column, whole), row))
-  prove keyed.map(each => each.1) == rows
-  keyed.sort_by_int(each => each.0)
-  keyed.map(each => each.1)
 }
 
 // Returns one row for the points of both, if there is one.
