@@ -33,7 +33,8 @@ pub fn boundary_cut(
   claim separates(result, samples, members)
 
   var candidates = List<Candidate>()
-  for column, along in take boundaries.group_by(boundary => boundary.column()) {
+  by_column = boundaries.group_by(boundary => boundary.column())
+  for column, along in by_column {
     candidates.append(candidates_along(samples, members, region, column, along))
   }
 
@@ -60,7 +61,7 @@ fn candidates_along(
   members: [Size],
   region: Region,
   column: Size,
-  take along: List<Boundary>,
+  along: [Boundary],
 ) -> List<Candidate> {
   proved require are_consistent(samples) and are_in(samples, members, region) and along.size > 0
   proved require every boundary in along {
@@ -70,8 +71,8 @@ fn candidates_along(
   claim result.size > 0 and all_separate(result, samples, members)
 
   var thresholds = List<Threshold>(), groupings = List<Grouping>()
-  for boundary in take along {
-    match take boundary {
+  for boundary in along {
+    match boundary {
       :threshold(threshold) => thresholds.push(threshold)
       :grouping(grouping) => groupings.push(grouping)
     }

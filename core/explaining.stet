@@ -79,7 +79,11 @@ fn crossings(
   proved require every sample in samples { has_numbers(sample, formula, column) }
 
   var sizes = Map<(Size, Int), F64>()
-  for boundary in found {
+  for done, boundary in found {
+    invariant every earlier in found[..done] {
+      if earlier is :threshold(each) { sizes.has((each.column, each.limit)) }
+    }
+
     :threshold(threshold) = boundary else continue
     sizes.get_or_insert((threshold.column, threshold.limit), 0.0) += 1.0
   }

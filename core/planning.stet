@@ -12,8 +12,8 @@
 import random { Rng }
 import ./backlogs { Backlog }
 import ./cursors { Cursor }
-import ./evidence { Evidence }
 import ./drafts { Draft }
+import ./evidence { Evidence }
 import ./layouts { Layout }
 import ./leads { Lead, Turn }
 import ./resuming { Retrace }
@@ -136,6 +136,9 @@ spec fn Planner.turns_left(self) -> Int {
 }
 
 fn Planner.next_turn(edit self, evidence: Evidence) -> Turn {
+  claim result.stays_in(@layout.inputs)
+  claim result is :explore or @turns_left() < (old self).turns_left()
+
   if @backlog.next_ready() is some(lead) { return :follow(lead) }
 
   // Discoveries never end if the old code does arithmetic, so without a random input after each,
@@ -147,6 +150,7 @@ fn Planner.next_turn(edit self, evidence: Evidence) -> Turn {
 
 fn Planner.redraft(edit self, evidence: Evidence) {
   proved require evidence.is_all_in(@layout.inputs)
+  claim @schedule.is_up_to_date(evidence)
 
   @retrace = none
   @draft = Draft.new(@layout, evidence)
@@ -156,6 +160,7 @@ fn Planner.redraft(edit self, evidence: Evidence) {
 
 fn Planner.resume(edit self, evidence: Evidence) {
   proved require evidence.is_all_in(@layout.inputs)
+  claim @schedule.is_up_to_date(evidence)
 
   resuming.reseed(edit @rng, evidence)
   @redraft(evidence)
