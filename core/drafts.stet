@@ -28,7 +28,7 @@ spec fn Draft.can_have(self, part: Part) -> Bool {
 }
 
 // The lead's region, which it never leaves, is just the part's conditions on the fields. Without
-// comparisons, that's the part's own region.
+// comparisons, that's the part's own region. Either way, it's inside the fields.
 spec fn Draft.confines(self, lead: Lead, part: Part) -> Bool {
   @layout.field_count() <= part.region.conditions.size
     and lead.region.conditions == part.region.conditions[..@layout.field_count()]
@@ -59,7 +59,6 @@ pub fn Draft.is_surprised_by(self, input: [Value], outcome: Str) -> Bool {
 // The leads that the parts suggest. The largest part is first, so that a small one with endless
 // detail can't keep the rest waiting.
 pub fn Draft.leads(self, edit rng: Rng) -> List<Lead> {
-  claim every lead in result { lead.region.is_part_of(@layout.inputs) }
   claim every lead in result {
     any part in @parts { @confines(lead, part) }
   }
@@ -84,7 +83,6 @@ pub spec fn Draft.has_sample(self, member: Size) -> Bool { member < @samples.siz
 
 // A lead from the sample to one that disagrees, if its part has any.
 pub fn Draft.lead_from(self, member: Size) -> Lead? {
-  claim if result is some(lead) { lead.region.is_part_of(@layout.inputs) }
   claim if result is some(lead) {
     any part in @parts { @confines(lead, part) }
   }
@@ -122,7 +120,6 @@ pub fn Draft.input_of(self, member: Size) -> Input {
 fn Draft.counterexample(self, part: Part, member: Size) -> Lead {
   proved require @can_have(part) and not share_an_outcome(@samples, part.members)
   proved require part.members.has(member)
-  claim result.region.is_part_of(@layout.inputs)
   claim @confines(result, part)
 
   far = @nearest_opposite(part, member)
@@ -134,7 +131,6 @@ fn Draft.counterexample(self, part: Part, member: Size) -> Lead {
 // value in every field, since most will only confirm the draft.
 fn Draft.checks(self, part: Part, edit rng: Rng) -> List<Lead> {
   proved require @can_have(part)
-  claim every lead in result { lead.region.is_part_of(@layout.inputs) }
   claim every lead in result { @confines(lead, part) }
 
   (box, zone) = (@box(part), @tight_zone(part))
@@ -165,7 +161,6 @@ fn Draft.checks(self, part: Part, edit rng: Rng) -> List<Lead> {
 // Leads to the values of each comparison that are most worth trying: the least, the most and zero.
 fn Draft.edge_checks(self, part: Part, edit rng: Rng) -> List<Lead> {
   proved require @can_have(part)
-  claim every lead in result { lead.region.is_part_of(@layout.inputs) }
   claim every lead in result { @confines(lead, part) }
 
   var found = List<Lead>()
@@ -276,7 +271,6 @@ fn halvings_between(a: [Value], b: [Value]) -> F64 {
 
 // A lead to a random input. Half of them go by the parts' sizes, and half treat all parts alike.
 pub fn Draft.random_lead(self, edit rng: Rng) -> Lead {
-  claim result.region.is_part_of(@layout.inputs)
   claim any part in @parts { @confines(result, part) }
 
   by_size = if rng.chance(0.5) { rng.weighted(@shares) } else { none }
@@ -306,7 +300,6 @@ fn Draft.aimed(self, zone: Zone, wish: Input, edit rng: Rng) -> Input? {
 // A lead that tries the input, and bisects if its outcome isn't that of one of the part's samples.
 fn Draft.lead_to(self, part: Part, box: Frozen<Region>, take input: Input, edit rng: Rng) -> Lead {
   proved require @can_have(part) and box == @box(part) and box.covers(input)
-  claim result.region.is_part_of(@layout.inputs)
   claim @confines(result, part)
 
   near = if rng.choice(part.members) is some(member) { @input_of(member) } else { input }
