@@ -1,3 +1,6 @@
+import ./tests/sessions { run_to_the_end }
+import ./tests/shorthand { row }
+
 fn ages() -> List<Field> { [Field.number("age", 0, 99)] }
 
 test "only different answers for the same input are a conflict" {
@@ -19,10 +22,6 @@ test "bad fields and inputs are refused, and nothing is recorded" {
   var study = Study.new(ages(), 0)
   expect study.record([:number(100)], "no") fails :not_allowed("age", :number(100))
   expect study.observations().is_empty()
-}
-
-fn row(take conditions: List<Condition>, outcome: Str) -> Row {
-  Row { region: Region { conditions }, decision: :always(outcome) }
 }
 
 test "with nothing recorded, the one row has no outcome" {
@@ -124,7 +123,7 @@ test "with nothing but conflicts, the other inputs are unknown" {
 
 fn observed_with(random_seed: u64) -> List<Observation> {
   var study = Study.new(ages(), 20, random_seed)
-  while study.propose() is some(input) { study.record(input, "{input[0].as_number() < 18}") }
+  run_to_the_end(edit study, input => "{input[0].as_number() < 18}")
   study.observations()
 }
 

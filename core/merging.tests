@@ -1,22 +1,31 @@
-fn row(low: Int, high: Int, take names: List<Text>, outcome: Str) -> Row {
-  Row {
-    region: Region { conditions: [:between(low, high), :one_of(names)] },
-    decision: :always(outcome),
-  }
+import /tests/shorthand { row }
+
+fn whole() -> Region {
+  Region { conditions: [:between(0, 9), :one_of(["z", "y", "x"])] }
 }
 
-fn whole() -> Region { row(0, 9, ["z", "y", "x"], "").region }
-
 test "one join can lead to another, and names keep the field's order" {
-  rows = [row(5, 9, ["x"], "a"), row(0, 4, ["z", "y", "x"], "a"), row(5, 9, ["z", "y"], "a")]
-  expect merge(whole(), rows.list()) == [row(0, 9, ["z", "y", "x"], "a")]
+  rows = [
+    row([:between(5, 9), :one_of(["x"])], "a"),
+    row([:between(0, 4), :one_of(["z", "y", "x"])], "a"),
+    row([:between(5, 9), :one_of(["z", "y"])], "a"),
+  ]
+  expect merge(whole(), rows.list()) == [row([:between(0, 9), :one_of(["z", "y", "x"])], "a")]
 }
 
 test "rows aren't joined across another outcome, or around a corner" {
   all: List<Text> = ["z", "y", "x"]
-  stripes = [row(0, 3, all, "a"), row(4, 4, all, "b"), row(5, 9, all, "a")]
+  stripes = [
+    row([:between(0, 3), :one_of(all)], "a"),
+    row([:between(4, 4), :one_of(all)], "b"),
+    row([:between(5, 9), :one_of(all)], "a"),
+  ]
   expect merge(whole(), stripes.list()).size == 3
 
-  corner = [row(0, 4, all, "a"), row(5, 9, ["z"], "a"), row(5, 9, ["y", "x"], "b")]
+  corner = [
+    row([:between(0, 4), :one_of(all)], "a"),
+    row([:between(5, 9), :one_of(["z"])], "a"),
+    row([:between(5, 9), :one_of(["y", "x"])], "b"),
+  ]
   expect merge(whole(), corner.list()).size == 3
 }

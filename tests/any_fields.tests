@@ -4,6 +4,7 @@ import big { Integer }
 import sim
 import unearth { Comparison, Field, Input, Observation, Operation, Study, Value }
 import ./boxes
+import ./shorthand { names }
 import ./world { Outcome }
 
 type Few = Int where 1 <= it <= 5

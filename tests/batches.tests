@@ -1,13 +1,9 @@
 // Batches of proposals, on a category with many names.
 
 import random
-import unearth { Condition, Field, Input, Region, Row, Study }
-import ./sessions { grams, names, place_of, run_batch }
-
-fn row(take zips: List<Text>, low: Int, high: Int, outcome: Str) -> Row {
-  conditions: List<Condition> = [:one_of(zips), :between(low, high)]
-  Row { region: Region { conditions }, decision: :always(outcome) }
-}
+import unearth { Field, Input, Study }
+import ./sessions { run_batch }
+import ./shorthand { grams, names, number_in, post_or_truck, row }
 
 test "2,000 postcodes are grouped, and a threshold is found for one group" {
   set_time_limit(120s)
@@ -15,15 +11,18 @@ test "2,000 postcodes are grouped, and a threshold is found for one group" {
   var study = Study.new([Field.category("zip", names(2_000)), grams()], budget, u64(each(0..5)))
   while study.budget_left() > 0 {
     _ = run_batch(edit study, batch, input => {
-      if place_of(input[0]) % 2 == 0 { return "van" }
-      if input[1].as_number() <= 2_000 { "post" } else { "truck" }
+      if number_in(input[0]) % 2 == 0 { return "van" }
+      post_or_truck(input)
     })
   }
 
   even = List.filled_by(1_000, n => "n{2 * n}")
   odd = List.filled_by(1_000, n => "n{2 * n + 1}")
-  expect study.report().table.rows
-    == [row(even, 1, 30_000, "van"), row(odd, 1, 2_000, "post"), row(odd, 2_001, 30_000, "truck")]
+  expect study.report().table.rows == [
+    row([:one_of(even), :between(1, 30_000)], "van"),
+    row([:one_of(odd), :between(1, 2_000)], "post"),
+    row([:one_of(odd), :between(2_001, 30_000)], "truck"),
+  ]
 }
 
 // A caller may answer the whole batch, or just its older half and then top it up.
@@ -44,7 +43,7 @@ test "batches cost a few runs for each name, and a round for each step of a bise
     if asked.is_empty() { break }
     later = asked.split_off(if pace == :overlapping { asked.size.ceil_div(2) } else { asked.size })
     for input in replace(edit asked, later) {
-      group = groups[place_of(input[0])]
+      group = groups[number_in(input[0])]
       study.record(input, "{group} {input[1].as_number() <= limits[group]}")
     }
   }
@@ -65,7 +64,7 @@ test "three batches of four try each name, and start on a threshold" {
   study.record([:category("fr"), :number(500)], "post")
   for _ in 0..3 {
     _ = run_batch(edit study, 4, input => match input[0].as_category() {
-      "fr" | "de" => if input[1].as_number() <= 2_000 { "post" } else { "truck" }
+      "fr" | "de" => post_or_truck(input)
       else => "van"
     })
   }
@@ -79,8 +78,8 @@ test "three batches of four try each name, and start on a threshold" {
   ]
 
   expect study.report().table.rows == [
-    row(["uk", "ie"], 1, 30_000, "van"),
-    row(["fr", "de"], 1, 3_935, "post"),
-    row(["fr", "de"], 3_936, 30_000, "truck"),
+    row([:one_of(["uk", "ie"]), :between(1, 30_000)], "van"),
+    row([:one_of(["fr", "de"]), :between(1, 3_935)], "post"),
+    row([:one_of(["fr", "de"]), :between(3_936, 30_000)], "truck"),
   ]
 }

@@ -2,12 +2,10 @@
 
 import json
 import random
-import unearth { Comparison, Field, Input, Study, Table, Value }
-
-fn pair(a: Int, b: Int) -> Input { [:number(a), :number(b)] }
-
-fn run(edit study: Study, old_code: fn([Value]) -> Text) {
-  while study.propose() is some(input) { study.record(input, old_code(input)) }
+import unearth { Comparison, Field, Study, Table, Value }
+import ./sessions { run_to_the_end }
+import ./shorthand {
+  amount_and_income, lead, load, pair, random_input, sum_difference_and_ratio, up_to,
 }
 
 // Runs a study of code that reads two numbers, on each of several random seeds.
@@ -18,7 +16,7 @@ fn recovered(
   old_code: fn(Int, Int) -> Text,
 ) -> Table {
   var study = Study.with_comparisons(fields, comparisons, budget, u64(each(0..20)))
-  run(edit study, input => old_code(input[0].as_number(), input[1].as_number()))
+  run_to_the_end(edit study, input => old_code(input[0].as_number(), input[1].as_number()))
   study.report().table
 }
 
@@ -54,8 +52,7 @@ test "the days between two dates take three rows, which can be saved and edited"
 }
 
 fn loans(old_code: fn(Int, Int) -> Text) -> Table {
-  fields: List<Field> = [Field.number("amount", 500, 100_000), Field.number("income", 0, 500_000)]
-  recovered(fields, [Comparison.ratio("load", "amount", "income", 100)], 300, old_code)
+  recovered(amount_and_income(), [load()], 300, old_code)
 }
 
 test "a ratio above a limit" {
@@ -82,7 +79,7 @@ test "a sum that only matters for one name, beside the same limit on one of its 
 
   household = Comparison.sum("household", "income", "partner")
   var study = Study.with_comparisons(fields, [household], 600, u64(each(0..20)))
-  run(edit study, input => {
+  run_to_the_end(edit study, input => {
     partner = if input[0].as_category() == "joint" { input[2].as_number() } else { 0 }
     if input[1].as_number() + partner >= 30_000 { "yes" } else { "no" }
   })
@@ -144,18 +141,13 @@ test "a lender's rules take a short table" {
     Field.category("customer", ["yes", "no"]),
   ]
 
-  load = Comparison.ratio("load", "amount", "income", 100)
-  var study = Study.with_comparisons(fields, [load], 3_000, u64(each(0..5)))
-  run(edit study, lender)
+  var study = Study.with_comparisons(fields, [load()], 3_000, u64(each(0..5)))
+  run_to_the_end(edit study, lender)
 
   table = study.report().table
   var rng = random.new(99), wrong = 0
   for _ in 0..10_000 {
-    input: Input = fields.map(field => match field.values {
-      :between(low, high) => :number(rng.between(low, high))
-      :one_of(names) => :category(names[rng.below(names.size)])
-    })
-
+    input = random_input(fields, edit rng)
     if table.decide(input) != :always(lender(input)) { wrong += 1 }
   }
 
@@ -163,10 +155,12 @@ test "a lender's rules take a short table" {
 }
 
 test "a small study runs out of inputs, and a conflict takes just one of them" {
-  fields: List<Field> = [Field.number("a", 0, 3), Field.number("b", 0, 3)]
-  var study =
-    Study.with_comparisons(fields, [Comparison.difference("lead", "a", "b")], 100, u64(each(0..5)))
-  run(edit study, input => if input[0].as_number() > input[1].as_number() { "yes" } else { "no" })
+  var study = Study.with_comparisons(up_to(3, 3), [lead()], 100, u64(each(0..5)))
+  run_to_the_end(edit study, input => if input[0].as_number() > input[1].as_number() {
+    "yes"
+  } else {
+    "no"
+  })
 
   before = study.report()
   expect study.budget_left() == 100 - 16 and before.unexplored.is_empty()
@@ -200,16 +194,6 @@ test "a ratio isn't made to stand in for the thresholds of a small field" {
   expect table.rows.size == 6 and not "{table}".contains("each")
 }
 
-fn sum_difference_and_ratio() -> List<Comparison> {
-  [
-    Comparison.sum("total", "a", "b"),
-    Comparison.difference("lead", "a", "b"),
-    Comparison.ratio("share", "a", "b", 100),
-  ]
-}
-
-fn up_to(a: Int, b: Int) -> List<Field> { [Field.number("a", 0, a), Field.number("b", 0, b)] }
-
 fn heading(table: Table) -> Text {
   "{table}".lines()[0].words().map(word => copy word).join(" ")
 }
@@ -228,7 +212,7 @@ test "wrong guesses aren't used to sketch the comparison that wasn't listed" {
     2_000,
     u64(each(0..2)),
   )
-  run(edit study, input => "{input[0].as_number() * 100 > 90 * input[1].as_number()}")
+  run_to_the_end(edit study, input => "{input[0].as_number() * 100 > 90 * input[1].as_number()}")
   expect heading(study.report().table) == "row a b outcome"
 }
 

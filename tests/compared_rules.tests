@@ -4,6 +4,7 @@
 import json
 import sim
 import unearth { Comparison, Condition, Field, Input, Observation, Region, Report, Study, Table }
+import ./shorthand { lead, pair, up_to }
 import ./world { Outcome }
 
 type Count = Int where 0 <= it <= 3
@@ -39,7 +40,7 @@ fn all_inputs() -> List<Input> {
   ])
 }
 
-fn place_of(name: Str) -> Size {
+fn field_named(name: Str) -> Size {
   fields().find_where(field => field.name == name) else panic("it's a field")
 }
 
@@ -58,7 +59,8 @@ fn meets(comparison: Comparison, a: Int, b: Int, condition: Condition) -> Bool {
 
 fn is_inside(input: Input, region: Region, table: Table) -> Bool {
   for at, each in table.comparisons {
-    (a, b) = (input[place_of(each.first)].as_number(), input[place_of(each.second)].as_number())
+    (a, b) =
+      (input[field_named(each.first)].as_number(), input[field_named(each.second)].as_number())
     if not meets(each, a, b, region.conditions[4 + at]) { return false }
   }
 
@@ -189,18 +191,8 @@ test "any calls keep the rules, whichever comparisons are listed" (
   session.check()
 }
 
-fn pair(a: Int, b: Int) -> Input { [:number(a), :number(b)] }
-
-fn lead_study() -> Study {
-  Study.with_comparisons(
-    [Field.number("a", 0, 9), Field.number("b", 0, 9)],
-    [Comparison.difference("lead", "a", "b")],
-    budget: 0,
-  )
-}
-
 test "seeds suggest a comparison, and its fields aren't said to have no effect" {
-  var study = lead_study()
+  var study = Study.with_comparisons(up_to(9, 9), [lead()], 0)
   for n in 0..9 {
     study.record(pair(n + 1, n), "true")
     study.record(pair(n, n + 1), "false")
@@ -226,6 +218,6 @@ test "a study refuses bad fields first, and then bad comparisons" {
 }
 
 test "an input has no value for a comparison" {
-  var study = lead_study()
+  var study = Study.with_comparisons(up_to(9, 9), [lead()], 0)
   expect study.record([:number(2), :number(1), :number(1)], "yes") fails :wrong_size(2, 3)
 }

@@ -1,20 +1,10 @@
 // Every input is a seed here, so these only test how the answers are turned into rows.
 
-import unearth { Comparison, Field, Input, Study }
-
-fn pair(a: Int, b: Int) -> Input { [:number(a), :number(b)] }
-
-fn guesses() -> List<Comparison> {
-  [
-    Comparison.sum("total", "a", "b"),
-    Comparison.difference("lead", "a", "b"),
-    Comparison.ratio("share", "a", "b", 100),
-  ]
-}
+import unearth { Study }
+import ./shorthand { pair, sum_difference_and_ratio, up_to }
 
 fn seeded(a_most: Int, b_most: Int, old_code: fn(Int, Int) -> Text) -> Study {
-  fields: List<Field> = [Field.number("a", 0, a_most), Field.number("b", 0, b_most)]
-  var study = Study.with_comparisons(fields, guesses(), 0)
+  var study = Study.with_comparisons(up_to(a_most, b_most), sum_difference_and_ratio(), 0)
   for a in 0..=a_most {
     for b in 0..=b_most { study.record(pair(a, b), old_code(a, b)) }
   }

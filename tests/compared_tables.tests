@@ -1,9 +1,8 @@
 // Tables with comparisons that are built by hand, or read back.
 
 import json
-import unearth { Comparison, Condition, Field, Input, Region, Row, Table }
-
-fn pair(a: Int, b: Int) -> Input { [:number(a), :number(b)] }
+import unearth { Comparison, Condition, Field, Input, Table }
+import ./shorthand { load, pair, row, up_to }
 
 // Each row has all of the fields' values, and a range of the one comparison.
 fn banded(
@@ -11,11 +10,8 @@ fn banded(
   take comparison: Comparison,
   bands: [(Int, Int, Str)],
 ) -> Table {
-  rows = bands.map(((low, high, outcome)) => Row {
-    region: Region {
-      conditions: fields.map(field => field.values) + [Condition.between(low, high)],
-    },
-    decision: :always(outcome),
+  rows = bands.map(((low, high, outcome)) => {
+    row(fields.map(field => field.values) + [Condition.between(low, high)], outcome)
   })
 
   Table { fields, comparisons: [comparison], rows }
@@ -65,10 +61,9 @@ test "a table with a bad comparison, or a row that doesn't fit one, isn't read" 
 }
 
 test "rows have to fit together even where no input meets them" {
-  fields: List<Field> = [Field.number("a", 0, 1), Field.number("b", 0, 1)]
-  rows = [(0, 0, 1), (0, 2, 2), (1, 0, 2)].map(((a, low, high)) => Row {
-    region: Region { conditions: [:between(a, a), :between(0, 1), :between(low, high)] },
-    decision: :always("{a} {low}"),
+  fields = up_to(1, 1)
+  rows = [(0, 0, 1), (0, 2, 2), (1, 0, 2)].map(((a, low, high)) => {
+    row([:between(a, a), :between(0, 1), :between(low, high)], "{a} {low}")
   })
 
   text = json.encode(Table { fields, comparisons: [Comparison.sum("total", "a", "b")], rows })
@@ -80,10 +75,9 @@ test "rows have to fit together even where no input meets them" {
 
 test "the text shows which kind of limit a ratio has" {
   fields: List<Field> = [Field.number("amount", 0, 100), Field.number("income", 0, 1_000)]
-  load = Comparison.ratio("load", "amount", "income", 100)
-  expect load.values(fields) == :between(0, 20_001)
+  expect load().values(fields) == :between(0, 20_001)
 
-  table = banded(fields, load, [
+  table = banded(fields, load(), [
     (0, 19, "a"),
     (20, 40, "b"),
     (41, 85, "c"),

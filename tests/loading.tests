@@ -2,20 +2,21 @@
 
 import json { Json }
 import random { Rng }
-import unearth { Condition, Field, Region, Row, Study, Table }
+import unearth { Condition, Field, Row, Study, Table }
+import ./shorthand { row }
 import ./world { Outcome, Spot }
 
 // This has a table's JSON, and none of its rules.
 data Draft is Json { fields: List<Field>, rows: List<Row> }
 
-fn load(take fields: List<Field>, take rows: List<Row>) -> Table {
+fn read_back(take fields: List<Field>, take rows: List<Row>) -> Table {
   json.decode<Table>(json.encode(Draft { fields, rows }))
 }
 
 // Returns "read", or why the table was refused.
 fn verdict(take fields: List<Field>, regions: [List<Condition>]) -> Text {
-  rows = regions.map(conditions => Row { region: Region { conditions }, decision: :always("yes") })
-  _ = load(fields, rows) catch e { return "{e}" }
+  rows = regions.map(conditions => row(conditions, "yes"))
+  _ = read_back(fields, rows) catch e { return "{e}" }
   "read"
 }
 
@@ -99,10 +100,10 @@ test "an edited table is read exactly if each input is still in one row" (
     condition = nudged(condition, edit rng)
   }
 
-  if world.all_inputs().all(input => rows.count(row => world.is_inside(input, row.region)) == 1) {
-    expect load(world.fields(), rows).rows == rows
+  if world.all_inputs().all(input => rows.count(each => world.is_inside(input, each.region)) == 1) {
+    expect read_back(world.fields(), rows).rows == rows
   } else {
-    expect load(world.fields(), rows) fails json.Error { .. }
+    expect read_back(world.fields(), rows) fails json.Error { .. }
   }
 }
 

@@ -1,7 +1,9 @@
 // Comparisons that the old code tests against many limits.
 
 import random
-import unearth { Comparison, Field, Input, Study, Table, Value }
+import unearth { Comparison, Field, Study, Table, Value }
+import ./sessions { run_to_the_end }
+import ./shorthand { amount_and_income, load, random_input }
 
 fn incomes(most: Int) -> List<Field> {
   [Field.number("wages", 0, most), Field.number("other", 0, most)]
@@ -15,35 +17,23 @@ test "a tax table of 100 bands is shown by its sum" {
   set_time_limit(240s)
   total = Comparison.sum("total", "wages", "other")
   var study = Study.with_comparisons(incomes(200_000), [total], 10_000, u64(each(0..5)))
-  while study.propose() is some(input) { study.record(input, tax_band(input)) }
+  run_to_the_end(edit study, tax_band)
 
   report = study.report()
   expect report.table.rows.size <= 110 and not "{report}".contains("No effect")
 
   var rng = random.new(99)
-  inputs: List<Input> =
-    List.filled_by(10_000, _ => List.filled_by(2, _ => Value.number(rng.between(0, 200_000))))
+  inputs = List.filled_by(10_000, _ => random_input(study.fields, edit rng))
   expect inputs.count(input => report.table.decide(input) != :always(tax_band(input))) < 100
 }
 
 test "the README's lender has three rows, and no column for its wrong guess" {
-  var study = Study.with_comparisons(
-    [Field.number("amount", 500, 100_000), Field.number("income", 0, 500_000)],
-    [
-      Comparison.ratio("load", "amount", "income", 100),
-      Comparison.difference("spare", "income", "amount"),
-    ],
-    300,
-    u64(each(0..5)),
-  )
-
-  while study.propose() is some(input) {
+  spare = Comparison.difference("spare", "income", "amount")
+  var study = Study.with_comparisons(amount_and_income(), [load(), spare], 300, u64(each(0..5)))
+  run_to_the_end(edit study, input => {
     (amount, income) = (input[0].as_number(), input[1].as_number())
-    study.record(
-      input,
-      if amount > 80_000 { "decline" } else if amount * 100 > income * 43 { "refer" } else { "ok" },
-    )
-  }
+    if amount > 80_000 { "decline" } else if amount * 100 > income * 43 { "refer" } else { "ok" }
+  })
 
   expect "{study.report().table}" == """
     row  amount    load   outcome
@@ -96,9 +86,7 @@ test "a comparison that cuts the table to a tenth is used, whatever else is list
   listed = rng.sample(guesses(), guesses().size)
 
   var study = Study.with_comparisons(incomes(200_000), listed, 70 * bands, rng.next())
-  while study.propose() is some(input) {
-    study.record(input, "{min(measure.band(input, width), bands - 1)}")
-  }
+  run_to_the_end(edit study, input => "{min(measure.band(input, width), bands - 1)}")
 
   (table, plain) = (study.report().table, table_from(study, []))
   expect listed.filter(each => has_column(table, each)) == [real]

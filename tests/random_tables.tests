@@ -2,6 +2,7 @@
 
 import random { Rng }
 import unearth { Comparison, Condition, Field, Input, Region, Row, Study, Table }
+import ./shorthand { random_input }
 
 fn fields() -> List<Field> {
   [
@@ -58,13 +59,6 @@ fn overlap(a: Region, b: Region) -> Bool {
   true
 }
 
-fn random_input(region: Region, edit rng: Rng) -> Input {
-  region.conditions.map(condition => match condition {
-    :between(low, high) => :number(rng.between(low, high))
-    :one_of(names) => :category(names[rng.below(names.size)])
-  })
-}
-
 fn answer(edit study: Study, input: Input, hidden: Table) {
   some(:always(outcome)) = hidden.decide(input) else panic("the hidden table is whole")
   study.record(input, outcome)
@@ -91,13 +85,14 @@ test "many seeds don't waste a small budget, whenever they're recorded" {
   set_time_limit(120s)
   var rng = random.new(u64(each(0..3)))
   hidden = random_table(edit rng)
-  whole = Region { conditions: fields().map(field => field.values) }
   seeded_at = each(0, 10, 100)
 
   var study = Study.new(fields(), budget: 400)
   for run in 0..400 {
     if run == seeded_at {
-      for _ in 0..12_000 { answer(edit study, random_input(whole, edit rng), hidden) }
+      for _ in 0..12_000 {
+        answer(edit study, random_input(hidden.fields, edit rng), hidden)
+      }
     }
 
     answer(edit study, study.propose() else panic("budget is left"), hidden)

@@ -2,8 +2,9 @@
 
 import json
 import random
-import unearth { Comparison, Conflict, Field, Input, Study, Value }
-import ./sessions { grams, names, place_of, resumed, resuming, run_batch }
+import unearth { Conflict, Field, Input, Study, Value }
+import ./sessions { resumed, resuming, run_batch }
+import ./shorthand { amount_and_income, grams, load, names, number_in }
 
 test "a study that's resumed after each answer finds a rule for a tenth of the inputs" {
   set_time_limit(120s)
@@ -61,7 +62,7 @@ fn Hidden.outcome(self, input: [Value]) -> Text {
     :beside_arithmetic if weight <= 4_000 => "{weight % 7}"
     :narrow_band | :beside_arithmetic => "{@limit < weight <= @limit + 4_000}"
     :grid => "{(weight - 1) / @limit} {(input[1].as_number() - 1) / @limit}"
-    :groups => "{place_of(input[1]) % 2 == 0 and weight > @limit}"
+    :groups => "{number_in(input[1]) % 2 == 0 and weight > @limit}"
   }
 }
 
@@ -120,9 +121,8 @@ test "seeds that pin many thresholds don't hold up an earlier counterexample" {
 test "a study that's resumed after each answer finds a ratio's limit" {
   set_time_limit(120s)
   random_seed = u64(each(0..5))
-  fields: List<Field> = [Field.number("amount", 500, 100_000), Field.number("income", 0, 500_000)]
-  load = Comparison.ratio("load", "amount", "income", 100)
-  var study = Study.with_comparisons(fields, [load], 300, random_seed), proposals = Set<Input>()
+  var study = Study.with_comparisons(amount_and_income(), [load()], 300, random_seed)
+  var proposals = Set<Input>()
   while study.propose() is some(input) {
     proposals.add(input)
     is_high = input[0].as_number() * 100 > input[1].as_number() * 43

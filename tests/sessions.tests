@@ -2,14 +2,17 @@
 
 import unearth { Field, Input, Study, Value }
 
-pub fn names(count: Size) -> List<Text> { List.filled_by(count, n => "n{n}") }
-
-// The position of one of those names.
-pub fn place_of(name: Value) -> Int {
-  name.as_category()[1..].to_int() else panic("the names are numbered")
+pub fn run_to_the_end(edit study: Study, old_code: fn([Value]) -> Text) {
+  while study.propose() is some(input) { study.record(input, old_code(input)) }
 }
 
-pub fn grams() -> Field { Field.number("grams", 1, 30_000) }
+// Answers exactly this many proposals, one at a time.
+pub fn run_for(edit study: Study, runs: Size, old_code: fn([Value]) -> Text) {
+  for _ in 0..runs {
+    input = study.propose() else panic("there's budget left")
+    study.record(input, old_code(input))
+  }
+}
 
 // Takes this many proposals, or all that are left, and then answers them. Returns how many it took.
 pub fn run_batch(edit study: Study, size: Size, old_code: fn([Value]) -> Text) -> Size {

@@ -1,6 +1,7 @@
 import json
-import unearth { Field, Region, Report, Row, Study, Table }
+import unearth { Field, Report, Row, Study, Table }
 import unicode
+import ./shorthand { row }
 
 fn report_on_ages() -> Report {
   var study = Study.new([Field.number("age", 0, 99), Field.category("plan", ["basic"])], 0)
@@ -142,7 +143,7 @@ test "no character is lost from a name, or shown as another" {
 test "a row that has every name, in another order, doesn't depend on them" {
   table = Table {
     fields: [Field.category("plan", ["a", "b"])],
-    rows: [Row { region: Region { conditions: [:one_of(["b", "a"])] }, decision: :always("yes") }],
+    rows: [row([:one_of(["b", "a"])], "yes")],
   }
 
   expect "{table}" == "row  outcome\n0    yes\n"
@@ -150,9 +151,7 @@ test "a row that has every name, in another order, doesn't depend on them" {
 
 type Plan = a | b | c | d
 
-fn plan_row(take names: List<Text>, n: Int) -> Row {
-  Row { region: Region { conditions: [:one_of(names), :between(n, n)] }, decision: :always("x") }
-}
+fn plan_row(take names: List<Text>, n: Int) -> Row { row([:one_of(names), :between(n, n)], "x") }
 
 test "a row's names read back from its text, in any order and with repeats" (
   first: Plan,

@@ -6,6 +6,7 @@ import json
 import random
 import unearth { Comparison, Field, Input, Study, Value }
 import ./sessions { resumed }
+import ./shorthand { random_input }
 
 fn digest(text: Str) -> u64 {
   var hash: u64 = 0
@@ -71,10 +72,7 @@ fn Transcript.run_unreliably(edit self) {
 
 fn Transcript.seed(edit self, count: Size) {
   var rng = random.new(7)
-  @answer(List.filled_by(count, _ => fields().map(field => match field.values {
-    :between(low, high) => Value.number(rng.between(low, high))
-    :one_of(names) => Value.category(names[rng.below(names.size)])
-  })))
+  @answer(List.filled_by(count, _ => random_input(fields(), edit rng)))
 }
 
 // Covers the proposals, every unexplored region, the report's text and the saved table.

@@ -1,12 +1,9 @@
 // Withdrawing an answer that was recorded by mistake.
 
 import random
-import unearth { Comparison, Conflict, Field, Input, Observation, Study, Value }
-import ./sessions { names, place_of, run_batch }
-
-fn run_to_the_end(edit study: Study, old_code: fn([Value]) -> Text) {
-  while study.propose() is some(input) { study.record(input, old_code(input)) }
-}
+import unearth { Conflict, Field, Input, Observation, Study, Value }
+import ./sessions { run_batch, run_for, run_to_the_end }
+import ./shorthand { grams, lead, names, number_in, post_or_truck, up_to }
 
 fn rows_of(study: Study) -> List<(unearth.Decision, Int)> {
   report = study.report()
@@ -16,12 +13,6 @@ fn rows_of(study: Study) -> List<(unearth.Decision, Int)> {
   )
 }
 
-fn grams() -> List<Field> { [Field.number("grams", 1, 30_000)] }
-
-fn shipping(input: [Value]) -> Text {
-  if input[0].as_number() <= 2_000 { "post" } else { "truck" }
-}
-
 fn digit_study() -> Study { Study.new([Field.number("n", 1, 9)], budget: 0) }
 
 fn answers(study: Study) -> List<Text> {
@@ -29,8 +20,8 @@ fn answers(study: Study) -> List<Text> {
 }
 
 test "withdrawing a mistake leaves the report as it was before" {
-  var study = Study.new(grams(), budget: 100)
-  run_to_the_end(edit study, shipping)
+  var study = Study.new([grams()], budget: 100)
+  run_to_the_end(edit study, post_or_truck)
   (text, observations) = ("{study.report()}", study.observations())
   expect study.report().table.rows.size == 2
 
@@ -148,12 +139,7 @@ fn is_ahead(input: [Value]) -> Text {
 const disputed: Input = [:number(2), :number(1)]
 
 fn disputed_lead() -> Study {
-  var study = Study.with_comparisons(
-    [Field.number("a", 0, 3), Field.number("b", 0, 3)],
-    [Comparison.difference("lead", "a", "b")],
-    budget: 100,
-  )
-
+  var study = Study.with_comparisons(up_to(3, 3), [lead()], budget: 100)
   run_to_the_end(edit study, is_ahead)
   expect study.observations().size == 16
   study.record(disputed, "no")
@@ -176,60 +162,51 @@ test "the answer that's left decides its input, even against a comparison" {
     == :always(if input == disputed { "no" } else { is_ahead(input) })
 }
 
-fn run(edit study: Study, runs: Size, old_code: fn([Value]) -> Text) {
-  for _ in 0..runs {
-    input = study.propose() else panic("there's budget left")
-    study.record(input, old_code(input))
-  }
-}
-
 const shipping_table = "row  grams    outcome\n0    <= 2000  post\n1    >= 2001  truck\n"
 
 test "the threshold is found after a misleading seed is withdrawn" {
-  var study = Study.new(grams(), 200, u64(each(0..20)))
+  var study = Study.new([grams()], 200, u64(each(0..20)))
   study.record([:number(1_200)], "truck")
-  run(edit study, each(50, 5, 10), shipping)
+  run_for(edit study, each(50, 5, 10), post_or_truck)
 
   expect study.withdraw([:number(1_200)], "truck")
-  run_to_the_end(edit study, shipping)
+  run_to_the_end(edit study, post_or_truck)
   expect "{study.report().table}" == shipping_table and study.conflicts().is_empty()
 }
 
 test "withdrawing more seeds than there are runs left doesn't stall the search" {
-  var study = Study.new(grams(), 40, u64(each(0..5)))
+  var study = Study.new([grams()], 40, u64(each(0..5)))
   for n in 1_001..=3_000 { study.record([:number(n)], "typo {n / 2 % 2}") }
-  run(edit study, 1, shipping)
+  run_for(edit study, 1, post_or_truck)
 
   for n in 1_001..=3_000 { expect study.withdraw([:number(n)], "typo {n / 2 % 2}") }
-  run_to_the_end(edit study, shipping)
+  run_to_the_end(edit study, post_or_truck)
   expect "{study.report().table}" == shipping_table
 }
 
 test "an answer that a conflict was hiding is followed up at once, even among many seeds" {
-  var study = Study.new(grams(), 30, u64(each(0..5)))
+  var study = Study.new([grams()], 30, u64(each(0..5)))
   for n in 3_000..=30_000 by 10 { study.record([:number(n)], "truck") }
   for outcome in ["post", "timeout"] { study.record([:number(1)], outcome) }
-  run(edit study, 1, _ => "truck")
+  run_for(edit study, 1, _ => "truck")
 
   expect study.withdraw([:number(1)], "timeout")
   expect study.propose() is some([:number(n)]) and n < 3_000
 }
 
-fn shipping_anywhere(input: [Value]) -> Text { shipping(input[1..]) }
-
 test "the other names aren't tried at the weight of a withdrawn seed" {
-  var study = Study.new([Field.category("country", names(250))] + grams(), 200, u64(each(0..5)))
+  var study = Study.new([Field.category("country", names(250)), grams()], 200, u64(each(0..5)))
   study.record([:category("n7"), :number(1_200)], "truck")
-  run(edit study, 50, shipping_anywhere)
+  run_for(edit study, 50, post_or_truck)
 
   expect study.withdraw([:category("n7"), :number(1_200)], "truck")
-  run_to_the_end(edit study, shipping_anywhere)
+  run_to_the_end(edit study, post_or_truck)
   expect "{study.report().table}" == shipping_table
 }
 
 test "withdrawing the answer to a proposal doesn't start the proposals again" {
   var study = Study.new([Field.number("n", 1, 4)], budget: 10)
-  run(edit study, 4, _ => "a")
+  run_for(edit study, 4, _ => "a")
 
   expect study.withdraw([:number(2)], "a")
   expect study.propose() is none and study.budget_left() == 6
@@ -247,19 +224,19 @@ test "few runs go on a mistake once it's withdrawn, wherever and whenever it was
   set_time_limit(120s)
   var rng = random.new(each(0..15))
   (remedy, batch) = (each(Remedy.all), each(1, 5))
-  fields = [Field.category("country", names(rng.between(400, 800)))] + grams()
+  fields: List<Field> = [Field.category("country", names(rng.between(400, 800))), grams()]
   var study = Study.new(fields, 400, rng.next())
 
   // It's a seed, or the answer to one of the first proposals.
-  run(edit study, rng.below(10), shipping_anywhere)
+  run_for(edit study, rng.below(10), post_or_truck)
   seed: Input = [:category("n{rng.below(400)}"), :number(rng.between(1, 30_000))]
   input = if rng.chance(0.5) { seed } else { study.propose() else panic("there's budget left") }
   study.record(input, "timeout")
-  for _ in 0..rng.below(150) / batch { _ = run_batch(edit study, batch, shipping_anywhere) }
+  for _ in 0..rng.below(150) / batch { _ = run_batch(edit study, batch, post_or_truck) }
 
-  remedy.apply(edit study, Observation { input, outcome: "timeout" }, shipping_anywhere(input))
+  remedy.apply(edit study, Observation { input, outcome: "timeout" }, post_or_truck(input))
   kept = study.observations().size
-  while run_batch(edit study, batch, shipping_anywhere) > 0 {}
+  while run_batch(edit study, batch, post_or_truck) > 0 {}
 
   // The ends of a row are tried often anyway, so this is well above chance.
   later = study.observations()[kept..]
@@ -269,13 +246,13 @@ test "few runs go on a mistake once it's withdrawn, wherever and whenever it was
 
 test "trying each name carries on if other answers still call for it" {
   remedy = each(Remedy.all)
-  var study = Study.new([Field.category("country", names(250))] + grams(), 248, u64(each(0..5)))
+  var study = Study.new([Field.category("country", names(250)), grams()], 248, u64(each(0..5)))
   study.record([:category("n0"), :number(1_200)], "0")
   study.record([:category("n2"), :number(1_200)], "timeout")
-  run(edit study, 50, input => "{place_of(input[0]) % 2}")
+  run_for(edit study, 50, input => "{number_in(input[0]) % 2}")
 
   mistake = Observation { input: [:category("n2"), :number(1_200)], outcome: "timeout" }
   remedy.apply(edit study, mistake, "0")
-  run_to_the_end(edit study, input => "{place_of(input[0]) % 2}")
+  run_to_the_end(edit study, input => "{number_in(input[0]) % 2}")
   expect study.observations().all(seen => seen.input[1] == :number(1_200))
 }
