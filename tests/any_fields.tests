@@ -1,9 +1,9 @@
 // Makes calls in any order, on fields that may have one value, or be as wide as an Int.
 
-import big { Integer }
 import sim
-import unearth { Comparison, Field, Input, Observation, Operation, Study, Value }
+import unearth { Comparison, Field, Input, Operation, Value }
 import ./boxes
+import ./sessions { Session }
 import ./shorthand { names }
 import ./world { Outcome }
 
@@ -37,52 +37,15 @@ fn some_value(field: Field) -> Value {
 
 type Step = seed(Outcome) | propose | answer(Outcome) | run(Outcome) | withdraw
 
-type Session {
-  study: Study,
-  fields: List<Field>,
-  budget: Budget,
-  log: List<Observation> = [],
-  proposals: List<Input> = [],
-  tried: Set<Input> = Set(),
+fn fields_of(shapes: [Shape]) -> List<Field> {
+  List.filled_by(shapes.size, at => shapes[at].field("field {at}"))
 }
 
-fn Session.new(shapes: [Shape], budget: Budget, random_seed: u64) -> Session {
-  fields = List.filled_by(shapes.size, at => shapes[at].field("field {at}"))
-  Session { study: Study.new(fields, budget, random_seed), fields, budget }
+fn some_input(fields: [Field]) -> Input { fields.map(field => some_value(field)) }
+
+fn check(session: Session) {
+  boxes.check_report(session.study.report(), session.fields, session.log)
 }
-
-fn Session.record(edit self, input: Input, outcome: Outcome) {
-  @study.record(input, outcome.name)
-  @log.push_unique(Observation { input, outcome: outcome.name })
-  @tried.add(input)
-}
-
-fn Session.withdraw(edit self, take named: Observation) {
-  expect @study.withdraw(named.input, named.outcome) == @log.has(named)
-
-  // The others keep the order that they're listed in, where an input's answers are together.
-  listed = @log.group_by(seen => seen.input).values().flat_map(answers => answers)
-  @log = listed.filter(seen => seen != named)
-  if not @proposals.has(named.input) and not @log.any(seen => seen.input == named.input) {
-    @tried.swap_remove(named.input)
-  }
-}
-
-fn Session.propose(edit self) -> Input? {
-  whole = boxes.whole(@fields)
-  is_exhausted = Integer.from_int(@tried.size) == boxes.volume(whole)
-  proposal = @study.propose()
-  expect (proposal is none) == (@proposals.size == @budget or is_exhausted)
-
-  input = try proposal
-  expect input.size == @fields.size and world.is_inside(input, whole) and not @tried.has(input)
-  @proposals.push(input)
-  @tried.add(input)
-  expect @study.budget_left() == @budget - @proposals.size
-  input
-}
-
-fn Session.check(self) { boxes.check_report(@study.report(), @fields, @log) }
 
 test "any calls keep the rules, whatever the fields" (
   shapes: Shapes,
@@ -91,36 +54,34 @@ test "any calls keep the rules, whatever the fields" (
   steps: List<Step>,
 ) {
   set_time_limit(120s)
-  var session = Session.new(shapes, budget, random_seed)
+  var session = Session.new(fields_of(shapes), budget, random_seed)
   for step in steps {
     match step {
-      :seed(outcome) => session.record(session.fields.map(field => some_value(field)), outcome)
+      :seed(outcome) => session.record(some_input(session.fields), outcome.name)
       :propose => _ = session.propose()
-      :answer(outcome) => if not session.proposals.is_empty() {
-        session.record(sim.one_of(session.proposals), outcome)
-      }
-      :run(outcome) => if session.propose() is some(input) { session.record(input, outcome) }
-      :withdraw => if not session.log.is_empty() { session.withdraw(sim.one_of(session.log)) }
+      :answer(outcome) => session.answer_one(Sim.below(1_000), outcome.name)
+      :run(outcome) => session.run(outcome.name)
+      :withdraw => session.withdraw_one(Sim.below(1_000))
     }
   }
 
-  session.check()
-  while session.propose() is some(input) { session.record(input, sim.one_of(Outcome.all)) }
-  session.check()
+  check(session)
+  while session.propose() is some(input) { session.record(input, sim.one_of(Outcome.all).name) }
+  check(session)
 }
 
 test "the last input is found at the ends of an Int, and past fields of one value" {
   shapes: List<Shape> = [:highest(5), :fixed(7), :names(4), :names(1), :lowest(5)]
-  var session = Session.new(shapes, 150, 0)
+  var session = Session.new(fields_of(shapes), 150, 0)
   is_answered = each(true, false)
   while session.propose() is some(input) {
     if is_answered {
-      session.record(input, Outcome.all[session.proposals.size % 3])
+      session.record(input, Outcome.all[session.proposals.size % 3].name)
     }
   }
 
   expect session.proposals.size == 100
-  session.check()
+  check(session)
 }
 
 type Guesses = List<(Operation, u8, u8)> where it.size <= 12
@@ -151,14 +112,11 @@ test "the table agrees with every answer, whatever the fields and comparisons" (
   random_seed: u64,
 ) {
   set_time_limit(120s)
-  var session = Session.new(shapes, budget, random_seed)
-  session.study =
-    Study.with_comparisons(session.fields, accepted(session.fields, guesses), budget, random_seed)
+  fields = fields_of(shapes)
+  var session = Session.new(fields, budget, random_seed, accepted(fields, guesses))
   while session.propose() is some(input) {
-    session.record(input, sim.one_of(Outcome.all))
-    if Sim.below(8) == 7 {
-      session.record(session.fields.map(field => some_value(field)), :a)
-    }
+    session.record(input, sim.one_of(Outcome.all).name)
+    if Sim.below(8) == 7 { session.record(some_input(session.fields), "a") }
   }
 
   report = session.study.report()

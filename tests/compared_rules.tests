@@ -4,6 +4,7 @@
 import json
 import sim
 import unearth { Comparison, Condition, Field, Input, Observation, Region, Report, Study, Table }
+import ./sessions { Session }
 import ./shorthand { lead, pair, up_to }
 import ./world { Outcome }
 
@@ -120,35 +121,10 @@ fn check_gaps(report: Report, log: [Observation]) {
 // A number picks one of all the inputs, or one of the proposals or answers so far.
 type Step = seed(u8, Outcome) | propose | answer(u8, Outcome) | run(Outcome) | withdraw(u8)
 
-type Session { study: Study, log: List<Observation> = [], proposals: List<Input> = [] }
-
-fn Session.record(edit self, input: Input, outcome: Str) {
-  @study.record(input, outcome)
-  @log.push_unique(Observation { input, outcome })
-}
-
-fn Session.withdraw(edit self, take named: Observation) {
-  expect @study.withdraw(named.input, named.outcome) == @log.has(named)
-  @log.retain(seen => seen != named)
-}
-
-fn Session.propose(edit self) -> Input? {
-  untried = all_inputs().filter(input => {
-    not @proposals.has(input) and not @log.any(seen => seen.input == input)
-  })
-
-  proposal = @study.propose()
-  expect (proposal is none) == (@proposals.size == @study.budget or untried.is_empty())
-  input = try proposal
-  expect untried.has(input)
-  @proposals.push(input)
-  input
-}
-
-fn Session.check(self) {
-  report = @study.report()
-  check_rows(report, @log)
-  check_gaps(report, @log)
+fn check(session: Session) {
+  report = session.study.report()
+  check_rows(report, session.log)
+  check_gaps(report, session.log)
 }
 
 test "any calls keep the rules, whichever comparisons are listed" (
@@ -159,22 +135,18 @@ test "any calls keep the rules, whichever comparisons are listed" (
 ) {
   set_time_limit(120s)
   comparisons = List.filled_by(listed.size, at => listed[at].comparison("column {at}"))
-  var session = Session { study: Study.with_comparisons(fields(), comparisons, budget) }
+  var session = Session.new(fields(), budget, comparisons: comparisons)
   for step in steps {
     match step {
       :seed(pick, outcome) => session.record(all_inputs()[pick % 96], outcome.name)
       :propose => _ = session.propose()
-      :answer(pick, outcome) => if not session.proposals.is_empty() {
-        session.record(session.proposals[pick % session.proposals.size], outcome.name)
-      }
-      :run(outcome) => if session.propose() is some(input) { session.record(input, outcome.name) }
-      :withdraw(pick) => if not session.log.is_empty() {
-        session.withdraw(session.log[pick % session.log.size])
-      }
+      :answer(pick, outcome) => session.answer_one(pick, outcome.name)
+      :run(outcome) => session.run(outcome.name)
+      :withdraw(pick) => session.withdraw_one(pick)
     }
   }
 
-  session.check()
+  check(session)
 
   // The rest of the answers are noise, or follow a rule that a comparison may describe.
   is_noise = sim.one_of([true, false])
@@ -188,7 +160,7 @@ test "any calls keep the rules, whichever comparisons are listed" (
     session.record(input, outcome)
   }
 
-  session.check()
+  check(session)
 }
 
 test "seeds suggest a comparison, and its fields aren't said to have no effect" {

@@ -1,9 +1,11 @@
+// The rules of NOTES.md, for any calls on a world that's small enough to check every input.
+
 import sim
-import unearth { Input, Observation, Study }
+import unearth { Observation, Study }
+import ./sessions { Session }
 import ./world { Outcome, Spot }
 
-// A number picks one of the proposals so far. It may have been answered already, or never be. In
-// `withdraw` it picks one of the answers.
+// A number picks one of the proposals or answers so far.
 type Step =
   | seed(Spot, Outcome)
   | propose
@@ -14,51 +16,15 @@ type Step =
 
 type Budget = Int where 0 <= it <= 80
 
-type Session { study: Study, log: List<Observation> = [], proposals: List<Input> = [] }
-
-fn Session.record(edit self, input: Input, outcome: Outcome) {
-  @study.record(input, outcome.name)
-  answer = Observation { input, outcome: outcome.name }
-  if @log.has(answer) { return }
-
-  // An input's answers are listed together.
-  last = @log.find_last_where(seen => seen.input == input) else (@log.size - 1)
-  @log.insert(last + 1, answer)
-}
-
-fn Session.withdraw(edit self, take named: Observation) {
-  expect @study.withdraw(named.input, named.outcome) == @log.has(named)
-  @log.retain(seen => seen != named)
-  expect @study.observations() == @log
-  expect @study.budget_left() == @study.budget - @proposals.size
-}
-
-fn Session.propose(edit self, budget: Budget) -> Input? {
-  untried = world.all_inputs().filter(input => {
-    not @proposals.has(input) and not @log.any(seen => seen.input == input)
-  })
-
-  proposal = @study.propose()
-  expect (proposal is none) == (@proposals.size == budget or untried.is_empty())
-  input = try proposal
-  expect untried.has(input)
-  @proposals.push(input)
-  input
-}
-
 test "any calls, in any order, keep the rules" (budget: Budget, steps: List<Step>) {
-  var session = Session { study: Study.new(world.fields(), budget) }
+  var session = Session.new(world.fields(), budget)
   for step in steps {
     match step {
-      :seed(spot, outcome) => session.record(spot.input(), outcome)
-      :propose => _ = session.propose(budget)
-      :answer(pick, outcome) => if not session.proposals.is_empty() {
-        session.record(session.proposals[pick % session.proposals.size], outcome)
-      }
-      :run(outcome) => if session.propose(budget) is some(input) { session.record(input, outcome) }
-      :withdraw(pick) => if not session.log.is_empty() {
-        session.withdraw(session.log[pick % session.log.size])
-      }
+      :seed(spot, outcome) => session.record(spot.input(), outcome.name)
+      :propose => _ = session.propose()
+      :answer(pick, outcome) => session.answer_one(pick, outcome.name)
+      :run(outcome) => session.run(outcome.name)
+      :withdraw(pick) => session.withdraw_one(pick)
       :withdraw_any(spot, outcome) =>
         session.withdraw(Observation { input: spot.input(), outcome: outcome.name })
     }
@@ -74,7 +40,7 @@ test "any calls, in any order, keep the rules" (budget: Budget, steps: List<Step
   }
 
   // Whatever has happened, the rest of the budget can be spent.
-  while session.propose(budget) is some(input) { session.record(input, sim.one_of(Outcome.all)) }
+  while session.propose() is some(input) { session.record(input, sim.one_of(Outcome.all).name) }
   world.check_report(session.study.report(), session.log)
 }
 
