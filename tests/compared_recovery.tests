@@ -70,6 +70,23 @@ test "a ratio at or above a limit" {
   expect table.decide(pair(4_300, 10_000)) == :always("refer")
 }
 
+test "the README's lender has three rows, and no column for its wrong guess" {
+  spare = Comparison.difference("spare", "income", "amount")
+  var study = Study.with_comparisons(amount_and_income(), [load(), spare], 300, u64(each(0..5)))
+  run_to_the_end(edit study, input => {
+    (amount, income) = (input[0].as_number(), input[1].as_number())
+    if amount > 80_000 { "decline" } else if amount * 100 > income * 43 { "refer" } else { "ok" }
+  })
+
+  expect "{study.report().table}" == """
+    row  amount    load   outcome
+    0    <= 80000  <= 43  ok
+    1    <= 80000  > 43   refer
+    2    >= 80001  any    decline
+
+    """
+}
+
 test "a sum that only matters for one name, beside the same limit on one of its fields" {
   fields: List<Field> = [
     Field.category("kind", ["single", "joint"]),

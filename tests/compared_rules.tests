@@ -3,9 +3,8 @@
 
 import json
 import sim
-import unearth { Comparison, Condition, Field, Input, Observation, Region, Report, Study, Table }
+import unearth { Comparison, Condition, Field, Input, Observation, Region, Report, Table }
 import ./sessions { Session }
-import ./shorthand { lead, pair, up_to }
 import ./world { Outcome }
 
 type Count = Int where 0 <= it <= 3
@@ -161,35 +160,4 @@ test "any calls keep the rules, whichever comparisons are listed" (
   }
 
   check(session)
-}
-
-test "seeds suggest a comparison, and its fields aren't said to have no effect" {
-  var study = Study.with_comparisons(up_to(9, 9), [lead()], 0)
-  for n in 0..9 {
-    study.record(pair(n + 1, n), "true")
-    study.record(pair(n, n + 1), "false")
-  }
-
-  text = "{study.report()}"
-  expect not text.contains("No effect") and text.starts_with("""
-    row  lead  outcome  observations
-    0    <= 0  false    9
-    1    >= 1  true     9
-
-    """)
-  expect text.contains("row 0  36.00%  untried lead          lead <= -2\n")
-}
-
-test "a study refuses bad fields first, and then bad comparisons" {
-  twice = Comparison.sum("twice", "a", "a")
-  expect Study.with_comparisons(fields() + fields(), [twice], 0) fails :repeated_name("a")
-  expect Study.with_comparisons(fields(), [twice], 0) fails unearth.BadComparison {
-    name: "twice",
-    ..,
-  }
-}
-
-test "an input has no value for a comparison" {
-  var study = Study.with_comparisons(up_to(9, 9), [lead()], 0)
-  expect study.record([:number(2), :number(1), :number(1)], "yes") fails :wrong_size(2, 3)
 }

@@ -1,7 +1,7 @@
-// Every input is a seed here, so these only test how the answers are turned into rows.
+// Every answer is a seed here, so these only test how the answers are turned into rows.
 
 import unearth { Study }
-import ./shorthand { pair, sum_difference_and_ratio, up_to }
+import ./shorthand { lead, pair, sum_difference_and_ratio, up_to }
 
 fn seeded(a_most: Int, b_most: Int, old_code: fn(Int, Int) -> Text) -> Study {
   var study = Study.with_comparisons(up_to(a_most, b_most), sum_difference_and_ratio(), 0)
@@ -41,4 +41,21 @@ test "cutting out a conflict brings in no comparison" {
   study.record(pair(2, 3), "other")
   table = study.report().table
   expect table.rows.size == 5 and "{table}".starts_with("row  a     b     outcome\n")
+}
+
+test "seeds suggest a comparison, and its fields aren't said to have no effect" {
+  var study = Study.with_comparisons(up_to(9, 9), [lead()], 0)
+  for n in 0..9 {
+    study.record(pair(n + 1, n), "true")
+    study.record(pair(n, n + 1), "false")
+  }
+
+  text = "{study.report()}"
+  expect not text.contains("No effect") and text.starts_with("""
+    row  lead  outcome  observations
+    0    <= 0  false    9
+    1    >= 1  true     9
+
+    """)
+  expect text.contains("row 0  36.00%  untried lead          lead <= -2\n")
 }

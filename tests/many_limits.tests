@@ -3,7 +3,7 @@
 import random
 import unearth { Comparison, Field, Study, Table, Value }
 import ./sessions { run_to_the_end }
-import ./shorthand { amount_and_income, load, random_input }
+import ./shorthand { random_input }
 
 fn incomes(most: Int) -> List<Field> {
   [Field.number("wages", 0, most), Field.number("other", 0, most)]
@@ -25,23 +25,6 @@ test "a tax table of 100 bands is shown by its sum" {
   var rng = random.new(99)
   inputs = List.filled_by(10_000, _ => random_input(study.fields, edit rng))
   expect inputs.count(input => report.table.decide(input) != :always(tax_band(input))) < 100
-}
-
-test "the README's lender has three rows, and no column for its wrong guess" {
-  spare = Comparison.difference("spare", "income", "amount")
-  var study = Study.with_comparisons(amount_and_income(), [load(), spare], 300, u64(each(0..5)))
-  run_to_the_end(edit study, input => {
-    (amount, income) = (input[0].as_number(), input[1].as_number())
-    if amount > 80_000 { "decline" } else if amount * 100 > income * 43 { "refer" } else { "ok" }
-  })
-
-  expect "{study.report().table}" == """
-    row  amount    load   outcome
-    0    <= 80000  <= 43  ok
-    1    <= 80000  > 43   refer
-    2    >= 80001  any    decline
-
-    """
 }
 
 // The ratios can stand in for each other, though only one has its limits on whole steps.

@@ -1,6 +1,7 @@
 // What a study refuses, and the reasons that it gives.
 
 import unearth { Comparison, Field, Input, Study }
+import ./shorthand { lead, up_to }
 
 fn verdict(take fields: List<Field>, take comparisons: List<Comparison> = []) -> Text {
   _ = Study.with_comparisons(fields, comparisons, 0) catch e { return "{e}" }
@@ -36,4 +37,18 @@ test "recording and withdrawing say why they refuse an input" {
   expect call.verdict([:number(17), :category("a")]) == "the field age can't be the number 17"
   expect call.verdict([:number(18), :category("A")]) == "the field plan can't be the category A"
   expect call.verdict([:number(18), :number(0)]) == "the field plan can't be the number 0"
+}
+
+test "a study refuses bad fields first, and then bad comparisons" {
+  twice = Comparison.sum("twice", "a", "a")
+  expect Study.with_comparisons(up_to(3, 3) + up_to(3, 3), [twice], 0) fails :repeated_name("a")
+  expect Study.with_comparisons(up_to(3, 3), [twice], 0) fails unearth.BadComparison {
+    name: "twice",
+    ..,
+  }
+}
+
+test "an input has no value for a comparison" {
+  var study = Study.with_comparisons(up_to(9, 9), [lead()], 0)
+  expect study.record([:number(2), :number(1), :number(1)], "yes") fails :wrong_size(2, 3)
 }

@@ -1,7 +1,7 @@
 // Fields, inputs, rows and old code that many tests use.
 
 import random { Rng }
-import unearth { Comparison, Condition, Field, Input, Region, Row, Value }
+import unearth { Comparison, Condition, Field, Input, Region, Report, Row, Study, Value }
 
 pub fn names(count: Size) -> List<Text> { List.filled_by(count, n => "n{n}") }
 
@@ -43,4 +43,22 @@ pub fn random_input(fields: [Field], edit rng: Rng) -> Input {
 
 pub fn row(take conditions: List<Condition>, outcome: Str) -> Row {
   Row { region: Region { conditions }, decision: :always(outcome) }
+}
+
+// It has a conflict, gaps and a field that has no effect.
+pub fn report_on_ages() -> Report {
+  var study = Study.new([Field.number("age", 0, 99), Field.category("plan", ["basic"])], 0)
+  for (age, outcome) in [
+    (0, "child"),
+    (17, "child"),
+    (18, "adult"),
+    (64, "adult"),
+    (65, "senior"),
+    (99, "senior"),
+    (99, "free"),
+  ] {
+    study.record([:number(age), :category("basic")], outcome)
+  }
+
+  study.report()
 }

@@ -1,24 +1,8 @@
-import json
-import unearth { Field, Report, Row, Study, Table }
+// How tables and reports are written for people to read.
+
+import unearth { Field, Row, Study, Table }
 import unicode
-import ./shorthand { row }
-
-fn report_on_ages() -> Report {
-  var study = Study.new([Field.number("age", 0, 99), Field.category("plan", ["basic"])], 0)
-  for (age, outcome) in [
-    (0, "child"),
-    (17, "child"),
-    (18, "adult"),
-    (64, "adult"),
-    (65, "senior"),
-    (99, "senior"),
-    (99, "free"),
-  ] {
-    study.record([:number(age), :category("basic")], outcome)
-  }
-
-  study.report()
-}
+import ./shorthand { report_on_ages, row }
 
 test "a report shows the rows, the conflicts and the gaps" {
   expect "{report_on_ages()}" == """
@@ -55,18 +39,6 @@ test "names that could mislead are quoted, and a long list is given by what it l
     1    all but "any", "a, b"  ""
 
     """
-}
-
-test "a table can be kept as JSON, and used with no study" {
-  table = report_on_ages().table
-  loaded = json.decode<Table>(json.encode(table))
-  expect loaded == table and loaded.decide([:number(30), :category("basic")]) == :always("adult")
-}
-
-test "a table whose row lacks a condition isn't read" {
-  text = `{"fields":[{"name":"age","values":{"between":[0,9]}}],"rows":[{"region":{"conditions":[COND]},"decision":{"always":"yes"}}]}`
-  expect json.decode<Table>(text.replace("COND", `{"between":[0,9]}`)).rows.size == 1
-  expect json.decode<Table>(text.replace("COND", "")) fails json.Error { .. }
 }
 
 test "a report with no observations says so" {

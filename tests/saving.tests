@@ -1,9 +1,9 @@
-// Reads tables that no study made.
+// Saves tables as JSON and reads them back, including ones that no study made.
 
 import json { Json }
 import random { Rng }
 import unearth { Condition, Field, Row, Study, Table }
-import ./shorthand { row }
+import ./shorthand { report_on_ages, row }
 import ./world { Outcome, Spot }
 
 // This has a table's JSON, and none of its rules.
@@ -22,6 +22,18 @@ fn verdict(take fields: List<Field>, regions: [List<Condition>]) -> Text {
 
 fn ages() -> List<Field> { [Field.number("age", 0, 9)] }
 fn plans() -> List<Field> { [Field.category("plan", ["a", "b"])] }
+
+test "a table can be kept as JSON, and used with no study" {
+  table = report_on_ages().table
+  loaded = json.decode<Table>(json.encode(table))
+  expect loaded == table and loaded.decide([:number(30), :category("basic")]) == :always("adult")
+}
+
+test "a table whose row lacks a condition isn't read" {
+  text = `{"fields":[{"name":"age","values":{"between":[0,9]}}],"rows":[{"region":{"conditions":[COND]},"decision":{"always":"yes"}}]}`
+  expect json.decode<Table>(text.replace("COND", `{"between":[0,9]}`)).rows.size == 1
+  expect json.decode<Table>(text.replace("COND", "")) fails json.Error { .. }
+}
 
 test "rows that overlap, or leave an input out, aren't read" {
   expect verdict(ages(), [[:between(0, 6)], [:between(7, 9)]]) == "read"
