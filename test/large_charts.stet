@@ -1,14 +1,12 @@
 // Reports on logs of past calls to a chart of names, and reads their tables back.
 
-import json { Json }
+import json
 import random
 import unearth { Field, Row, Study, Table, Value }
+import ./support { UncheckedTable }
 
 const report_limit = 10s
 const reading_limit = 5s
-
-// This has a table's JSON, and none of its rules.
-data Draft is Json { fields: List<Field>, rows: List<Row> }
 
 fn categories(count: Size, names: Size) -> List<Field> {
   List.filled_by(count, at => Field.category("field {at}", List.filled_by(names, n => "n{n}")))
@@ -77,7 +75,7 @@ fn check_reading(name: Str, fields: [Field], rows: [Row]) {
 }
 
 fn read(name: Str, fields: [Field], rows: [Row]) -> Table? {
-  saved = json.encode(Draft { fields: copy fields, rows: copy rows })
+  saved = json.encode(UncheckedTable { fields: copy fields, rows: copy rows })
   start = Clock.monotonic()
   table = json.try_decode<Table>(saved)
   time = Clock.monotonic() - start

@@ -1,12 +1,13 @@
 // Withdraws many answers from long studies, and prints the times.
 
 import unearth { Field, Study, Value }
+import ./support { names }
 
 fn fields() -> List<Field> {
   [
     Field.number("income", 0, 1_000_000),
     Field.number("debt", 0, 1_000_000),
-    Field.category("state", List.filled_by(50, n => "name {n}")),
+    Field.category("state", names(50)),
   ]
 }
 

@@ -1,16 +1,14 @@
 // Saves tables as JSON and reads them back, including ones that no study made.
 
-import json { Json }
+import json
 import random { Rng }
 import unearth { Condition, Field, Row, Study, Table }
 import ./shorthand { report_on_ages, row }
 import ./world { Outcome, Spot }
-
-// This has a table's JSON, and none of its rules.
-data Draft is Json { fields: List<Field>, rows: List<Row> }
+import /test/support { UncheckedTable }
 
 fn read_back(take fields: List<Field>, take rows: List<Row>) -> Table {
-  json.decode<Table>(json.encode(Draft { fields, rows }))
+  json.decode<Table>(json.encode(UncheckedTable { fields, rows }))
 }
 
 // Returns "read", or why the table was refused.

@@ -7,12 +7,7 @@ import random
 import unearth { Comparison, Field, Input, Study, Value }
 import ./sessions { resumed }
 import ./shorthand { random_input }
-
-fn digest(text: Str) -> u64 {
-  var hash: u64 = 0
-  for byte in text.bytes { hash = (hash ^ u64(byte)) *% 0x100000001b3 }
-  hash
-}
+import /test/support { hash }
 
 fn fields() -> List<Field> {
   [
@@ -33,7 +28,7 @@ fn OldCode.outcome(self, input: [Value]) -> Text {
   match self {
     :thresholds => "{debt > 700 and plan != "c"}"
     :arithmetic => "{debt * 2 > income}"
-    :noise => "{digest("{input}") % 3}"
+    :noise => "{hash("{input}") % 3}"
     :ratio_and_sum if plan == "a" => "a {debt + income > 60_000}"
     :ratio_and_sum => "{min(input[3].as_number() * 10 / max(income, 1), 5)}"
   }
@@ -79,7 +74,7 @@ fn Transcript.seed(edit self, count: Size) {
 fn Transcript.digest(self) -> Text {
   report = @study.report()
   gaps = report.unexplored.map(gap => "{gap}").join("")
-  digest("{@text}{gaps}{report}{json.encode(report.table)}").hex(16)
+  hash("{@text}{gaps}{report}{json.encode(report.table)}").hex(16)
 }
 
 // Those of a study of each kind of old code.
