@@ -190,17 +190,26 @@ pub fn Boundary.beside(self, cut: Cut, passes: Bool, samples: [Sample]) -> Bound
   claim if result is some(rest) { rest is :grouping(_) or rest == self }
 
   match self {
-    :threshold(threshold) => {
-      is_kept = cut.passes(samples[threshold.lower].point) == passes
-        and cut.passes(samples[threshold.upper].point) == passes
-      if is_kept { self } else { none }
-    }
-    :grouping(grouping) => {
-      members = grouping.members.filter(member => cut.passes(samples[member].point) == passes)
-      if is_uniform(samples, members) { return none }
-      :grouping(Grouping { column: grouping.column, members })
-    }
+    :threshold(threshold) => if threshold.is_beside(cut, passes, samples) { self } else { none }
+    :grouping(grouping) => :grouping(try grouping.beside(cut, passes, samples))
   }
+}
+
+fn Threshold.is_beside(self, cut: Cut, passes: Bool, samples: [Sample]) -> Bool {
+  proved require @is_valid(samples)
+
+  cut.passes(samples[@lower].point) == passes and cut.passes(samples[@upper].point) == passes
+}
+
+fn Grouping.beside(self, cut: Cut, passes: Bool, samples: [Sample]) -> Grouping? {
+  proved require @is_valid(samples)
+  claim if result is some(rest) {
+    rest.is_among(samples, @members)
+      and every member in rest.members { cut.passes(samples[member].point) == passes }
+  }
+
+  members = @members.filter(member => cut.passes(samples[member].point) == passes)
+  if is_uniform(samples, members) { none } else { Grouping { column: @column, members } }
 }
 
 // Whether the grouping shows all that it can. While some of a category's names have yet to be

@@ -4,7 +4,6 @@ import sim
 import unearth { Comparison, Field, Input, Operation, Value }
 import ./boxes
 import ./sessions { Session }
-import ./shorthand { names }
 import ./world { Outcome }
 
 type Few = Int where 1 <= it <= 5
