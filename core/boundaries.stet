@@ -34,13 +34,6 @@ pub spec fn Boundary.is_valid(self, samples: [Sample]) -> Bool {
   }
 }
 
-pub spec fn Boundary.has_member(self, member: Size) -> Bool {
-  match self {
-    :threshold(threshold) => member == threshold.lower or member == threshold.upper
-    :grouping(grouping) => grouping.members.has(member)
-  }
-}
-
 pub spec fn Boundary.is_among(self, samples: [Sample], members: [Size]) -> Bool {
   match self {
     :threshold(threshold) => threshold.is_among(samples, members)
@@ -175,13 +168,26 @@ fn thresholds(field: Size, line: [Size], samples: [Sample]) -> List<Boundary> {
   found
 }
 
+// Those of the members that are on this side of the cut are all kept.
+pub spec fn keeps_side(
+  kept: [Size],
+  members: [Size],
+  cut: Cut,
+  passes: Bool,
+  samples: [Sample],
+) -> Bool {
+  every member in members {
+    if member < samples.size and cut.passes(samples[member].point) == passes { kept.has(member) }
+  }
+}
+
 // Returns what's left of the boundary on one side of a cut, unless that has just one outcome.
 pub fn Boundary.beside(self, cut: Cut, passes: Bool, samples: [Sample]) -> Boundary? {
   proved require @is_valid(samples) and every sample in samples { cut.column < sample.point.size }
   claim if result is some(rest) {
-    rest.is_valid(samples) and every member: Size {
-      if rest.has_member(member) {
-        @has_member(member) and cut.passes(samples[member].point) == passes
+    every members: List<Size>, kept: List<Size> {
+      if @is_among(samples, members) and keeps_side(kept, members, cut, passes, samples) {
+        rest.is_among(samples, kept)
       }
     }
   }

@@ -1,6 +1,6 @@
 // Divides the points into parts, until the samples in each part have one outcome.
 
-import ./boundaries { Boundary, are_pinned }
+import ./boundaries { Boundary, are_pinned, keeps_side }
 import ./choosing
 import ./cuts { Cut }
 import ./evidence { Evidence }
@@ -156,9 +156,13 @@ fn Part.beside(self, cut: Cut, passes: Bool, take region: Region, samples: [Samp
   claim result.has_no_new_threshold(self)
   claim if separates(cut, samples, @members) { result.members.size > 0 }
 
+  members = @members.filter(member => cut.passes(samples[member].point) == passes)
+
+  // The prover only finds this by a long search, and an importer has no saved proofs.
+  prove keeps_side(members, @members, cut, passes, samples)
   Part {
     region: Frozen.of(region),
-    members: @members.filter(member => cut.passes(samples[member].point) == passes),
+    members,
     boundaries: @boundaries.filter_map(boundary => boundary.beside(cut, passes, samples)),
   }
 }
