@@ -35,9 +35,14 @@ pub fn boundary_cut(
   var candidates = List<Candidate>()
   by_column = boundaries.group_by(boundary => boundary.column())
   for column, along in by_column {
+    // The first boundary's column gives some.
+    invariant candidates.size > 0 or _rest.has(boundaries[0].column())
+
     candidates.append(candidates_along(samples, members, region, column, along))
   }
 
+  // The prover only finds this by a long search, and an importer has no saved proofs.
+  prove candidates.size > 0
   all = tally(samples, members)
   if cut_for_noise(candidates, all) is some(cut) { return cut }
 
