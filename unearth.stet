@@ -310,12 +310,7 @@ pub fn Study.report(self) -> Report {
     )
   }
 
-  found = reports.report(@fields, @comparisons, @planner.layout, @evidence)
-  prove every input: Input, region: Region {
-    found.table.puts_in(input, region) == @planner.layout.puts_in(input, region)
-  }
-
-  found
+  reports.report(@fields, @comparisons, @planner.layout, @evidence)
 }
 
 proof fn conflicts_have_several(study: Study, input: Input) {

@@ -52,6 +52,8 @@ pub fn Cursor.first_untried(edit self, evidence: Evidence) -> Input? {
   loop {
     decreases still_ahead(evidence.proposed.keys(), @inputs, @place)
       + still_ahead(evidence.outcomes.keys(), @inputs, @place)
+
+    // It only moves past an input that's been tried.
     invariant @inputs == old @inputs and @has_skipped_nothing(evidence)
 
     input = try @place

@@ -140,7 +140,6 @@ fn Draft.checks(self, part: Part, edit rng: Rng) -> List<Lead> {
   var found = List<Lead>()
   while unchecked.any(values => not values.is_empty()) {
     decreases unchecked.sum(values => values.size)
-    invariant are_allowed(unchecked, box)
 
     var input = exploring.random_input(box, edit rng)
     for field, edit values in unchecked {

@@ -91,8 +91,10 @@ fn undisputed_rows(layout: Layout, evidence: Evidence, ignored: [Size]) -> List<
   known = undisputed(layout, evidence)
   rows = parts.partition(layout, known, evidence, :guess, ignored).map(part => row_of(part, known))
 
-  // Without these it takes a long search, and an importer has no saved proofs to fall back on.
+  // Without this it takes a long search, and an importer has no saved proofs to fall back on.
   prove every sample in known { only_decide(rows, sample.point, :always(sample.outcome)) }
+
+  // This one too.
   prove every sample in known { is_grounded(:always(sample.outcome), evidence) }
   rows
 }

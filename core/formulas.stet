@@ -164,7 +164,6 @@ pub fn Formula.new(
     none => (i128(1), i128(1))
   }
 
-  proof lies_between_extremes(operation, firsts, seconds, firsts.low, seconds.high)
   values = Range { low: try Int.of(least), high: try Int.of(most) }
   Formula { operation, first, second, values }
 }

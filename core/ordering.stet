@@ -9,11 +9,7 @@ pub fn in_reading_order(take rows: List<Row>, whole: Region) -> List<Row> {
   claim is_permutation(result, old rows)
 
   var sorted = rows
-  for column in reverse 0..whole.conditions.size {
-    invariant is_permutation(sorted, old rows)
-
-    sorted = sorted_along(sorted, column, whole)
-  }
+  for column in reverse 0..whole.conditions.size { sorted = sorted_along(sorted, column, whole) }
 
   sorted
 }

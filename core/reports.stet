@@ -138,7 +138,6 @@ fn table_of(
   proved require lie_in(rows, layout.whole) and tile(rows, layout.whole)
   claim result.fields == fields and result.comparisons == comparisons and result.rows == old rows
 
-  prove layout.whole.conditions.size == fields.size + comparisons.size
   Table { fields: copy fields, rows, comparisons: copy comparisons }
 }
 

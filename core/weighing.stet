@@ -90,7 +90,6 @@ pub fn number_candidates(samples: [Sample], members: [Size], column: Size) -> Li
   order = in_order(samples, members, column)
   var found = List<Candidate>(), passing = Tally {}, rest = tally(samples, members)
   for at in 1..order.size {
-    invariant all_separate(found, samples, members)
     invariant every j in 0..min(at, order.size) {
       every i in 0..j {
         has_cut_between(found, :number(order[i].0), :number(order[j].0))
